@@ -1,0 +1,45 @@
+# Notes
+
+## Open questions
+
+Each has the answer that the app gives today.
+
+- **How long is "never"?** Once Faisal has endorsed Noura's dismissal of a lesson, Noura can't endorse his dismissal of that lesson, even if his endorsement has since lapsed or been taken back. In a small plant that can leave a dismissal that nobody may endorse, and the app then says so.
+- **May three supervisors endorse in a ring?** Yes. The brief only forbids pairs.
+- **May the second supervisor be from the same unit?** No. A unit can have several supervisors, as for shifts, and they share its one reply.
+- **Whose dismissal is it, if two supervisors have worded it?** Both of theirs. Otherwise a colleague could move a comma to get round the rule about pairs.
+- **Does "every unit" mean today's units and today's equipment?** Yes. A new unit has to answer the old lessons too, and a unit that gains tagged equipment needs an endorsement for an old dismissal. Either reopens a complete lesson.
+- **Can a supervisor who disagrees block a dismissal?** No. They can challenge it with a reason, which stays on show, but one endorsement is enough.
+- **Who reads a crew's comments?** Their own unit and the safety officers. A supervisor who is asked to endorse the reply doesn't.
+
+## Rules that always hold
+
+From the brief:
+
+1. Two supervisors never endorse each other's dismissals of the same lesson, even by pressing at once.
+2. A dismissal needs an endorsement if the unit has any of the tagged equipment.
+3. An endorsement comes from a second supervisor: one of another unit, who had no hand in the reply.
+4. An endorsement counts only for the wording that was endorsed.
+5. A lesson is complete only when every unit has replied, and every dismissal that needs an endorsement has one for its current wording.
+
+Ours:
+
+6. Only a unit's own supervisors reply for it.
+7. Nobody writes in someone else's name.
+8. No wording, endorsement, challenge or comment is ever altered or erased, and no lesson is erased.
+9. Once a unit has replied, the lesson's account is fixed, and it never loses a tag.
+10. Only a safety officer posts lessons, lists the units and their equipment, and says who works where.
+
+Who may see and do what:
+
+| | Sees | Does |
+|-|-|-|
+| A visitor | The sign-in form | Signs in, or makes an account |
+| Someone with no unit yet | Nothing about the plant | Waits for a safety officer |
+| Crew | Every lesson, the units, how each unit stands, and their own unit's reply and comments | Comments on that reply, and marks it as read |
+| A supervisor | The same, and every unit's reply | Replies for their unit, comments on that reply, and endorses or challenges other units' dismissals |
+| A safety officer | Everything, with people's email addresses | Posts lessons, keeps the units, equipment and people, and comments on any reply. They can't reply or endorse |
+
+## Other rules
+
+- Dates and times are the plant's, in Saudi time, wherever the reader is.
