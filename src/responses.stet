@@ -1,0 +1,182 @@
+// All that the units have said about one lesson, and the rules of endorsement. Nothing here is ever
+// edited or removed. Rewording a reply adds a wording, and changing one's mind adds a review.
+import ../share/standing { Standing }
+
+must not panic
+
+// A unit has either changed something, or dismissed the lesson as one that can't happen there.
+pub type Stance = changed | dismissed
+
+pub type Explanation = Text
+  where not it.is_blank() and it.char_count() <= 3_000, "Explain it, in up to 3,000 characters."
+
+pub data Answer { stance: Stance, text: Explanation }
+
+// One version of a unit's reply. The unit's last wording is its current one.
+pub data Wording { unit_id: Text, author_id: Text, answer: Answer, written_at: Moment }
+
+pub type Verdict = endorsed | challenged
+pub type Note = Text where it.char_count() <= 1_000, "Keep it to 1,000 characters."
+
+// A peer's verdict on the wording that is at `position` among the lesson's wordings.
+pub data Review {
+  position: Size,
+  reviewer_id: Text,
+  verdict: Verdict,
+  note: Note,
+  reviewed_at: Moment,
+}
+
+// Both lists are oldest first.
+pub data Responses { wordings: List<Wording> = [], reviews: List<Review> = [] }
+  where reviews.all(review => review.position < wordings.size)
+
+// ## Who has endorsed whom
+
+// A wording belongs to its author, and to whoever wrote an earlier one for the same unit.
+pub fn Responses.had_hand_in(self, person_id: Str, position: Size) -> Bool {
+  wording = @wordings.get(position) else return false
+  @wordings[..position + 1].any(it => it.unit_id == wording.unit_id and it.author_id == person_id)
+}
+
+// No two people have ever endorsed each other, counting endorsements that have lapsed or been taken
+// back. A review is also paired with itself, so nobody has endorsed themselves either.
+pub fn Responses.has_no_swap(self) -> Bool {
+  @reviews.all(first => not @reviews.any(second => @is_swap(first, second)))
+}
+
+fn Responses.is_swap(self, first: Review, second: Review) -> Bool {
+  first.verdict is :endorsed
+    and second.verdict is :endorsed
+    and @had_hand_in(first.reviewer_id, second.position)
+    and @had_hand_in(second.reviewer_id, first.position)
+}
+
+// ## How a unit stands
+
+// Returns the position of the unit's current wording.
+pub fn Responses.current(self, unit_id: Str) -> Size? {
+  @wordings.find_last_where(wording => wording.unit_id == unit_id)
+}
+
+// A review stands until its reviewer gives another verdict on the same wording.
+pub fn Responses.stands(self, index: Size) -> Bool {
+  review = @reviews.get(index) else return false
+  not @reviews[index + 1..].any(later => {
+    later.position == review.position and later.reviewer_id == review.reviewer_id
+  })
+}
+
+fn Responses.has_verdict(self, position: Size, verdict: Verdict) -> Bool {
+  any i in 0..@reviews.size {
+    @reviews[i].position == position and @reviews[i].verdict == verdict and @stands(i)
+  }
+}
+
+pub fn Responses.standing(self, unit_id: Str, has_equipment: Bool) -> Standing {
+  claim result.is_settled == is_answered(self, unit_id, has_equipment)
+
+  position = @current(unit_id) else return :unanswered
+  if @wordings[position].answer.stance is :changed { return :changed }
+  if not has_equipment { return :not_equipped }
+  if @has_verdict(position, :endorsed) { return :endorsed }
+  if @has_verdict(position, :challenged) { :challenged } else { :awaiting }
+}
+
+// The brief's rule for one unit, which shares no helper with the code above.
+pub spec fn is_answered(responses: Responses, unit_id: Str, has_equipment: Bool) -> Bool {
+  Responses { wordings, reviews } = responses
+  any w in 0..wordings.size {
+    wordings[w].unit_id == unit_id
+      and every later in w + 1..wordings.size { wordings[later].unit_id != unit_id }
+      and if wordings[w].answer.stance is :dismissed and has_equipment {
+        any r in 0..reviews.size {
+          reviews[r].position == w
+            and reviews[r].verdict is :endorsed
+            and every later in r + 1..reviews.size {
+              reviews[later].position != w or reviews[later].reviewer_id != reviews[r].reviewer_id
+            }
+        }
+      }
+  }
+}
+
+// ## Adding to the record
+
+pub fn Responses.add_wording(edit self, wording: Wording) {
+  claim @wordings == old @wordings + [wording] and @reviews == old @reviews
+  claim if (old self).has_no_swap() { @has_no_swap() }
+
+  // No new wording can ride on an endorsement of an earlier one, even if it's the same text.
+  claim if wording.answer.stance is :dismissed { not is_answered(self, wording.unit_id, true) }
+
+  @wordings.push(wording)
+}
+
+pub table Objection | message: Str {
+  reworded          | "That reply has been reworded since you read it. Read it again first."
+  not_a_dismissal   | "That reply reports a change, so it needs no endorsement."
+  own_wording       | "You helped to write that reply, so another supervisor has to review it."
+  swap              | "A supervisor who wrote this dismissal has endorsed yours for the same lesson, so you can't endorse theirs."
+  repeated          | "You've already given that verdict on this wording."
+}
+
+// Returns why this supervisor may not give that verdict, or none if they may.
+pub fn Responses.objection(self, reviewer_id: Str, position: Size, verdict: Verdict) -> Objection? {
+  wording = @wordings.get(position) else return :reworded
+  if @current(wording.unit_id) != position { return :reworded }
+  if wording.answer.stance is :changed { return :not_a_dismissal }
+  if @had_hand_in(reviewer_id, position) { return :own_wording }
+  if verdict is :endorsed and @would_swap(reviewer_id, position) { return :swap }
+  latest = @reviews.last_where(it => it.position == position and it.reviewer_id == reviewer_id)
+  if latest?.verdict == verdict { :repeated } else { none }
+}
+
+fn Responses.would_swap(self, endorser_id: Str, position: Size) -> Bool {
+  @reviews.any(review => {
+    review.verdict is :endorsed
+      and @had_hand_in(endorser_id, review.position)
+      and @had_hand_in(review.reviewer_id, position)
+  })
+}
+
+pub fn Responses.add_review(edit self, review: Review) {
+  claim if succeeds {
+    @reviews == old @reviews + [review] and @wordings == old @wordings
+  }
+
+  claim if (old self).has_no_swap() { @has_no_swap() }
+
+  // The rule isn't kept by refusing everything. A peer's first endorsement of a current dismissal
+  // is only refused if it would make a swap.
+  claim if fails and review.verdict is :endorsed and (old self).is_open_to(review) {
+    (old self).had_hand_in(review.reviewer_id, review.position)
+      or any earlier in old @reviews { (old self).is_swap(earlier, review) }
+  }
+
+  if @objection(review.reviewer_id, review.position, review.verdict) is some(objection) {
+    fail objection
+  }
+
+  // allow(slow-guard): A lesson has a few dozen reviews at most.
+  @reviews.push(review)
+}
+
+spec fn Responses.is_open_to(self, review: Review) -> Bool {
+  @wordings.get(review.position) is some(wording)
+    and wording.answer.stance is :dismissed
+    and @current(wording.unit_id) == review.position
+    and not @reviews.any(
+      it => it.position == review.position and it.reviewer_id == review.reviewer_id
+    )
+}
+
+// The harm that the brief names, without `had_hand_in`: Faisal endorses words that Noura wrote, and
+// Noura endorses words that Faisal wrote.
+pub proof fn authors_never_swap(responses: Responses, first: Review, second: Review) {
+  require responses.has_no_swap()
+  require responses.reviews.has(first) and first.verdict is :endorsed
+  require responses.reviews.has(second) and second.verdict is :endorsed
+  claim responses.wordings[first.position].author_id != second.reviewer_id
+    or responses.wordings[second.position].author_id != first.reviewer_id
+}

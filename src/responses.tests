@@ -1,0 +1,91 @@
+fn write(edit responses: Responses, unit_id: Str, author_id: Str, stance: Stance = :dismissed) {
+  answer = Answer { stance, text: "Ours are interlocked." }
+  responses.add_wording(Wording { unit_id, author_id, answer, written_at: Moment.epoch() })
+}
+
+fn judge(
+  edit responses: Responses,
+  reviewer_id: Str,
+  position: Size,
+  verdict: Verdict = :endorsed,
+) {
+  responses.add_review(Review {
+    position,
+    reviewer_id,
+    verdict,
+    note: "",
+    reviewed_at: Moment.epoch(),
+  })
+}
+
+// Faisal's dismissal is at position 0, Noura's is at 1, and Khalid's is at 2.
+fn three_dismissals() -> Responses {
+  var responses = Responses {}
+  write(edit responses, "inlet", "faisal")
+  write(edit responses, "ngl", "noura")
+  write(edit responses, "sulfur", "khalid")
+  responses
+}
+
+test "only a dismissal from a unit with the equipment waits for an endorsement" {
+  var responses = three_dismissals()
+  expect responses.standing("utilities", each(true, false)) is :unanswered
+  expect responses.standing("inlet", true) is :awaiting
+  expect responses.standing("inlet", false) is :not_equipped
+  write(edit responses, "inlet", "faisal", :changed)
+  expect responses.standing("inlet", true) is :changed
+  expect judge(edit responses, "noura", 3) fails Objection.not_a_dismissal
+}
+
+test "an endorsement lapses when the reply is reworded" {
+  var responses = three_dismissals()
+  judge(edit responses, "noura", 0)
+  expect responses.standing("inlet", true) is :endorsed
+  expect responses.standing("sulfur", true) is :awaiting
+  write(edit responses, "inlet", "faisal")
+  expect responses.standing("inlet", true) is :awaiting
+  expect judge(edit responses, "khalid", each(0, 99)) fails Objection.reworded
+  judge(edit responses, "noura", 3)
+  expect responses.standing("inlet", true) is :endorsed
+}
+
+test "a challenge takes back its author's endorsement, and nobody else's" {
+  var responses = three_dismissals()
+  judge(edit responses, "noura", 0)
+  expect judge(edit responses, "noura", 0) fails Objection.repeated
+  judge(edit responses, "khalid", 0, :challenged)
+  expect responses.standing("inlet", true) is :endorsed
+  judge(edit responses, "noura", 0, :challenged)
+  expect responses.standing("inlet", true) is :challenged
+  judge(edit responses, "khalid", 0)
+  expect responses.standing("inlet", true) is :endorsed
+}
+
+test "an endorsement can't be returned, even once it's been taken back or has lapsed" {
+  var responses = three_dismissals()
+  judge(edit responses, "noura", 0)
+  expect judge(edit responses, "faisal", 1) fails Objection.swap
+  judge(edit responses, "noura", 0, :challenged)
+  expect judge(edit responses, "faisal", 1) fails Objection.swap
+  write(edit responses, "inlet", "faisal", each(:changed, :dismissed))
+  write(edit responses, "ngl", "noura")
+  expect judge(edit responses, "faisal", 4) fails Objection.swap
+  judge(edit responses, "faisal", 4, :challenged)
+}
+
+test "a colleague's rewording doesn't make a dismissal someone else's" {
+  var responses = three_dismissals()
+  judge(edit responses, "noura", 0)
+  write(edit responses, "ngl", "majed")
+  expect judge(edit responses, "faisal", 3) fails Objection.swap
+  expect judge(edit responses, each("noura", "majed"), 3) fails Objection.own_wording
+}
+
+test "three supervisors may endorse in a ring, and a challenge is no favor" {
+  var responses = three_dismissals()
+  judge(edit responses, "noura", 0, :challenged)
+  judge(edit responses, "faisal", 1)
+  judge(edit responses, "noura", 2)
+  judge(edit responses, "khalid", 0)
+  expect responses.standing(each("inlet", "ngl", "sulfur"), true) is :endorsed
+}
