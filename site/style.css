@@ -36,3 +36,12 @@ fieldset[name=code] { display: contents }
   .entrance > aside { padding-bottom: 2.5rem }
   .entrance > main { align-self: start }
 }
+
+/* Units and equipment */
+.tags { display: inline-flex; flex-wrap: wrap; gap: .3rem }
+.tag { padding: .1rem .5rem; border: 1px solid var(--border); border-radius: 4px; background: var(--muted); font-size: .8rem }
+.picker { display: grid; gap: .35rem }
+.unit-code { min-width: 3rem; padding: .25rem .45rem; border-radius: 4px; background: var(--foreground); color: var(--background); font-size: .75rem; font-weight: 700; letter-spacing: .04em; text-align: center }
+.unit-cards { display: grid; grid-template-columns: repeat(auto-fill, minmax(min(100%, 21rem), 1fr)); gap: 1rem }
+.unit-card { align-content: start }
+.unit-card h2 { font-size: 1.05rem }

@@ -13,6 +13,18 @@ pub fn all_kinds(db: State) -> List<Kind> {
   kinds.sorted_by(kind => unicode.name_key(kind.name))
 }
 
+pub fn names(db: State, ids: [Text]) -> List<Text> {
+  found: List<Text> = ids.filter_map(id => db.equipment.get(id))
+  found.sorted_by(name => unicode.name_key(name))
+}
+
+pub fn check_listed(db: State, ids: [Text]) {
+  if not ids.all(id => db.equipment.has(id)) { fail calls.invalid(was_removed) }
+  if Set.of(ids).size < ids.size {
+    fail calls.invalid("Choose each kind of equipment only once.")
+  }
+}
+
 export query list(_: Staff, db: State) -> List<Kind> { all_kinds(db) }
 
 export mutation add(_: Staff, edit db: State, edit tx: Tx, name: Name) -> Text {

@@ -5,3 +5,9 @@ pub type UserName = Text
 
 pub type Name = Text
   where not it.is_blank() and it.char_count() <= 60, "Enter a name of up to 60 characters."
+
+pub type UnitCode = Text
+  where not it.is_blank() and it.char_count() <= 6, "Enter a code of up to 6 characters."
+
+// A unit is never removed, since its replies stay on record. A retired one isn't asked to answer.
+pub data Unit { code: UnitCode, name: Name, equipment: List<Text> = [], is_retired: Bool = false }

@@ -2,13 +2,14 @@
 import server/members
 import server/saved_state
 import server/store
-import ./records { Name, UserName }
+import ./records { Name, Unit, UserName }
 import ./roles { officer_rank }
 
 pub type State {
   // By user id. Others are shown these, and not email addresses.
   pub names: store.Table<Text, UserName> = store.Table(),
   pub equipment: store.Table<Text, Name> = store.Table(),  // the kinds of equipment, by id
+  pub units: store.Table<Text, Unit> = store.Table(),      // by id
 }
 
 pub State is store.Tables
@@ -32,7 +33,7 @@ pub State is saved_state.Stored {
   // This runs after every change, and a change that breaks a rule saves nothing. `stet prove` also
   // shows that no mutation can break one.
   fn rules(before: State, after: State, edit tx: saved_state.Tx) {
-    State { names, equipment } = after
+    State { names, equipment, units } = after
     is_officer = tx.role >= officer_rank
 
     only_own_name = names.all_changes(before.names, (user_id, _, _) => user_id == tx.user_id)
@@ -41,6 +42,7 @@ pub State is saved_state.Stored {
     proved require kept_names
 
     is_plant_unchanged = equipment.all_changes(before.equipment, (_, _, _) => false)
+      and units.all_changes(before.units, (_, _, _) => false)
     kept_plant =
       tx.keeps_rule("only an officer changes the plant", is_officer or is_plant_unchanged)
     proved require kept_plant

@@ -30,4 +30,5 @@ fn is_only_for_officers(make_edit: fn(edit State)) -> Bool {
 
 test "only an officer changes the plant" {
   expect is_only_for_officers(db => db.equipment.put("pump", "Fan"))
+  expect is_only_for_officers(db => db.units.put("new", Unit { code: "NEW", name: "New" }))
 }

@@ -36,6 +36,7 @@ pub view Shell(children: view()) in Layout {
       <nav>
         <NavLink href="/" section="lessons"><Icon name={icons.clipboard_list}/>"Lessons"</NavLink>
         if @me.role is :officer {
+          <NavLink href="/units" section="units"><Icon name={icons.factory}/>"Units"</NavLink>
           <NavLink href="/equipment" section="equipment">
             <Icon name={icons.wrench}/>"Equipment"
           </NavLink>
@@ -84,3 +85,10 @@ pub view Entrance(children: view()) {
 // An input and its label. If what's typed is refused, Stet puts the reason after the label, inside
 // the div.
 pub view Field(label: Str, ...input) {<div><label>{label} <input .../></label></div>}
+
+pub view FormButtons(save: Str, on.cancel) {
+  <footer>
+    <button class="primary">{save}</button>
+    <button type="button" on.click={on.cancel()}>"Cancel"</button>
+  </footer>
+}

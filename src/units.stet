@@ -1,0 +1,71 @@
+// The plant's units, and the equipment that each has.
+import calls { Edit }
+import unicode
+import server/backend { Staff, Tx }
+import ./equipment
+import ./records { Name, Unit, UnitCode }
+import ./state { State }
+
+// What an officer types about a unit.
+pub data UnitDetails {
+  code: UnitCode,
+  name: Name,
+  equipment: List<Text> = [],
+  is_retired: Bool = false,
+}
+
+fn details_of(unit: Unit) -> UnitDetails {
+  Unit { code, name, equipment: kinds, is_retired } = unit
+  UnitDetails { code, name, equipment: kinds, is_retired }
+}
+
+fn UnitDetails.to_row(self) -> Unit {
+  Unit { code: @code, name: @name, equipment: @equipment, is_retired: @is_retired }
+}
+
+pub data ListedUnit { key id: Text, unit: UnitDetails, equipment_names: List<Text> }
+
+// Returns each unit with its id, in the order that they were added. A plant usually lists them in
+// the order that the gas flows.
+pub fn all_units(db: State) -> List<(Text, Unit)> { db.units.all().to_list() }
+
+export query list(_: Staff, db: State) -> List<ListedUnit> {
+  all_units(db).map(((id, unit)) => ListedUnit {
+    id,
+    unit: details_of(unit),
+    equipment_names: equipment.names(db, unit.equipment),
+  })
+}
+
+export mutation add(_: Staff, edit db: State, edit tx: Tx, unit: UnitDetails) -> Text {
+  id = tx.new_id()
+  check_unit(db, id, unit)
+  db.units.insert(id, unit.to_row())
+  id
+}
+
+export mutation update(
+  _: Staff,
+  edit db: State,
+  id: Text,
+  change: Edit<UnitDetails>,
+) -> UnitDetails {
+  saved = db.units.get(id) else fail calls.not_found("There's no such unit.")
+  unit = change.over(details_of(saved))
+  check_unit(db, id, unit)
+  db.units.put(id, unit.to_row())
+  unit
+}
+
+fn check_unit(db: State, id: Str, unit: UnitDetails) {
+  equipment.check_listed(db, unit.equipment)
+  for (other_id, other) in all_units(db) {
+    if other_id != id and unicode.name_key(other.code) == unicode.name_key(unit.code) {
+      fail calls.invalid("{other.name} already has that code.", field: "code")
+    }
+
+    if other_id != id and unicode.name_key(other.name) == unicode.name_key(unit.name) {
+      fail calls.invalid("Another unit already has that name.", field: "name")
+    }
+  }
+}

@@ -1,0 +1,47 @@
+import test_tabs { css, role }
+import server/scenarios
+import ./account { signed_in }
+import ./main { play }
+
+with scenarios
+
+test "an officer adds a unit, changes its equipment and retires it" with test_tabs {
+  play(() => {
+    officer = signed_in("admin")
+    officer.send(Server.equipment.add_usual())
+    tab = officer.open_tab("/units")
+    expect tab.is_visible("The plant has no units yet.")
+    tab.click("Add a unit")
+    tab.type("Name", "Sulfur Recovery")
+    tab.type("Short code", "SRU")
+    for name in ["Sulfur pit", "Fired heater"] {
+      tab.type("Equipment in this unit", name)
+      tab.click(role(:option, name))
+    }
+
+    tab.click("Add unit")
+    expect tab.texts(css(".tag")) == ["Fired heater", "Sulfur pit"]
+
+    tab.click("Edit Sulfur Recovery")
+    tab.press_in("Equipment in this unit", "backspace")
+    tab.click("Retired, so no lesson waits for it")
+    tab.click("Save")
+    expect tab.texts(css(".tag")) == ["Sulfur pit"] and tab.is_visible("Retired")
+  })
+}
+
+test "a unit needs a name and a code of its own, and equipment that's on the list" {
+  play(() => {
+    officer = signed_in("admin")
+    _ = officer.send(Server.units.add(UnitDetails { code: "UTL", name: "Utilities" }))
+    (unit, refusal) = each(
+      (UnitDetails { code: "utl", name: "Steam" }, "Utilities already has that code."),
+      (UnitDetails { code: "U2", name: "utilities " }, "Another unit already has that name."),
+      (
+        UnitDetails { code: "U2", name: "Steam", equipment: ["made-up"] },
+        "That kind of equipment is no longer on the plant's list.",
+      ),
+    )
+    expect officer.send(Server.units.add(unit)) fails e and e.message == refusal
+  })
+}
