@@ -10,6 +10,7 @@
 /* The frame */
 .brand svg { color: var(--night); background: var(--hazard); border-radius: 5px; padding: 4px; width: 1.75rem; height: 1.75rem }
 .me { display: flex; align-items: center; gap: .5rem; color: inherit; text-decoration: none; line-height: 1.2 }
+.me small { display: block }
 
 /* Signing in */
 .entrance { display: grid; grid-template-columns: 1fr 1fr; min-height: 100dvh }
@@ -45,3 +46,6 @@ fieldset[name=code] { display: contents }
 .unit-cards { display: grid; grid-template-columns: repeat(auto-fill, minmax(min(100%, 21rem), 1fr)); gap: 1rem }
 .unit-card { align-content: start }
 .unit-card h2 { font-size: 1.05rem }
+.facts { display: grid; grid-template-columns: auto 1fr; gap: .35rem 1rem; margin: 0; font-size: .9rem }
+.facts dt { color: var(--muted-foreground); font-weight: 400 }
+.facts dd { margin: 0 }

@@ -3,7 +3,7 @@ import server/scenarios { anonymous }
 import server/two_worlds
 import ./account { joined, signed_in }
 import ./main { play }
-import ./people { invited }
+import ./people { Placement, invited }
 
 // The whole plant shares one board, so this is about roles. It finds each export by itself, and
 // fails if someone can use one that isn't listed for them.
@@ -18,11 +18,12 @@ test "only an officer can tell what someone's email address is" with scenarios {
   set_time_limit(5m)
   two_worlds.run(play, worlds => {
     (admin, (bo, _)) = (signed_in("admin"), invited("bo"))
+    ann = Placement { name: "Ann", role: :waiting }
     _ = worlds.secretly_either(
       owner: admin,
       outsiders: [bo, anonymous()],
-      () => admin.post_call(Server.people.invite("Ann", "ann@example.com", :member)),
-      () => admin.post_call(Server.people.invite("Ann", "amy@example.com", :member)),
+      () => admin.post_call(Server.people.invite(ann, "ann@example.com")),
+      () => admin.post_call(Server.people.invite(ann, "amy@example.com")),
     )
   })
 }

@@ -2,17 +2,19 @@
 import calls
 import server/backend { Password, Session, User }
 import ../share/joining { anyone_may_join }
+import ../share/roles { Role }
+import ./access
 import ./account_mail
 import ./records { UserName }
-import ./roles { Role }
 import ./state { database, State }
 
 pub fn name_of(db: State, user_id: Str) -> Text { db.names.get(user_id) else "" }
 
-pub data Me { name: Text, role: Role }
+pub data Me { name: Text, role: Role, unit_name: Text? }
 
 export query me(user: User, db: State) -> Me {
-  Me { name: name_of(db, user.id), role: roles.with_rank(user.role) }
+  unit = if db.active_post(user.id) is some(post) { db.units.get(post.unit_id) } else { none }
+  Me { name: name_of(db, user.id), role: access.role_of(db, user), unit_name: unit?.name }
 }
 
 // The page calls this twice: the first call mails a code, and the second brings it. Without that, a

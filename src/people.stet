@@ -1,16 +1,16 @@
-// What safety officers do to other people's accounts. They can demote or disable each other, but
-// not themselves, so one is always left.
+// What safety officers do to people's accounts. They can demote or disable each other, but not
+// themselves, so one is always left.
 //
-// Nothing here sets a password or an address, since whoever can do that can sign in as anyone, and
-// read what's private to them. People choose their own passwords, by a link that's mailed to them.
+// Nothing here sets a password or an address, since whoever can do that can sign in as anyone.
+// People choose their own passwords, by a link that's mailed to them.
+import calls { Edit }
 import server/backend { After, Staff, Tx }
-import server/members
+import server/members { Member }
 import server/password_reset
-import ./account
+import ../share/roles { Role }
 import ./account_mail
-import ./records { UserName }
-import ./roles { Role }
-import ./state { database, State }
+import ./records { Post, UserName }
+import ./state { database, State, officer_rank }
 
 // If the role went to whoever joined first, a stranger could take over a new server. If no officer
 // can sign in, a new ADMIN_EMAIL adds another, who can then disable the old ones.
@@ -19,71 +19,116 @@ pub fn add_first_officer() {
     "ADMIN_EMAIL",
     "ADMIN_PASSWORD",
     database,
-    roles.officer_rank,
-    (draft, admin) => { draft.state.names.insert(admin.id, "Safety officer") },
+    officer_rank,
+    (draft, officer) => { draft.state.names.insert(officer.id, "Safety Officer") },
   )
 }
 
+// What an officer says about someone. The unit is ignored for a role that has none.
+pub data Placement { name: UserName, role: Role = :crew, unit_id: Text? = none }
+
 pub data Person {
   key id: Text,
-  name: Text,
   email: Text,
-  role: Role,
+  placement: Placement,
   is_invited: Bool,
   is_disabled: Bool,
-  may_change: Bool,
+  is_me: Bool,
 }
 
 export query list(staff: Staff) -> List<Person> {
   database.members().list().items.map(member => Person {
     id: member.id,
-    name: account.name_of(database.state(), member.id),
     email: member.name,
-    role: roles.with_rank(member.role),
+    placement: placement_of(database.state(), member),
     is_invited: member.invited,
     is_disabled: member.disabled,
-    may_change: member.id != staff.id,
+    is_me: member.id == staff.id,
   })
 }
 
-// Adds a member, and mails them a link. Until they've used it, inviting them again sends a new one.
-// Checking the mail settings needs a port, which a transaction can't use. So this returns `After`,
-// and Invitation's `save` is the transaction.
-export mutation invite(_: Staff, name: UserName, email: Text, role: Role) -> After<Invitation, ()> {
-  account_mail.check_can_send()
-  After(Invitation { name, email, role })
+fn placement_of(db: State, member: Member) -> Placement {
+  name = db.names.get(member.id) else panic("every account is made with a name")
+  if member.role >= officer_rank { return Placement { name, role: :officer } }
+  post = db.posts.get(member.id) else return Placement { name, role: :waiting }
+  role: Role = if post.is_supervisor { :supervisor } else { :crew }
+  Placement { name, role, unit_id: post.unit_id }
 }
 
-data Invitation { name: UserName, email: Text, role: Role }
+// Adds an account, and mails a link. Until that's used, inviting them again sends a new one.
+// Checking the mail settings needs a port, which a transaction can't use. So this returns `After`,
+// and Invitation's `save` is the transaction.
+export mutation invite(_: Staff, placement: Placement, email: Text) -> After<Invitation, ()> {
+  account_mail.check_can_send()
+  After(Invitation { placement, email })
+}
+
+data Invitation { placement: Placement, email: Text }
 
 Invitation is backend.Change {
   fn save(self, staff: Staff, edit db: State, edit tx: Tx) {
     member = password_reset.invite(edit tx, @email, members.as_staff(staff), database)
-    members.set_role(edit tx, member.id, @role.rank(), members.as_staff(staff), database)
-    db.names.put(member.id, @name)
+    save_placement(staff, edit db, edit tx, member, @placement)
   }
+}
+
+export mutation place(
+  staff: Staff,
+  edit db: State,
+  edit tx: Tx,
+  id: Text,
+  change: Edit<Placement>,
+) -> Placement {
+  member = find_member(tx, id)
+  placement = change.over(placement_of(db, member))
+  if id == staff.id and placement.role is not :officer {
+    fail calls.forbidden("Only another safety officer can change your role.")
+  }
+
+  save_placement(staff, edit db, edit tx, member, placement)
+  placement_of(db, find_member(tx, id))
+}
+
+fn find_member(tx: Tx, id: Str) -> Member {
+  tx.members.get(id) else fail calls.not_found("That person no longer has an account.")
+}
+
+fn save_placement(staff: Staff, edit db: State, edit tx: Tx, member: Member, placement: Placement) {
+  rank = if placement.role is :officer { officer_rank } else { 0 }
+  if rank != member.role {
+    members.set_role(edit tx, member.id, rank, members.as_staff(staff), database)
+  }
+
+  db.names.put(member.id, placement.name)
+  if not placement.role.has_unit { return db.posts.remove(member.id) }
+  if member.disabled {
+    fail calls.invalid("Enable their account before you give them a unit.")
+  }
+
+  unit_id = placement.unit_id else ""
+  if not db.units.has(unit_id) { fail calls.invalid("Choose their unit.", field: "unit_id") }
+  db.posts.put(member.id, Post { unit_id, is_supervisor: placement.role is :supervisor })
 }
 
 // Removes someone who hasn't accepted, which ends their link and frees their address.
 export mutation withdraw(staff: Staff, edit db: State, edit tx: Tx, id: Text) {
   members.withdraw_invitation(edit tx, id, members.as_staff(staff), database)
   db.names.remove(id)
+  db.posts.remove(id)
 }
 
-export mutation set_role(staff: Staff, edit _db: State, edit tx: Tx, id: Text, role: Role) {
-  members.set_role(edit tx, id, role.rank(), members.as_staff(staff), database)
-}
-
-// For someone who has left. They're signed out and can't sign in, and their rows stay.
+// This is for someone who has left. They lose their post and can't sign in, but what they wrote and
+// endorsed stays.
 export mutation set_disabled(
   staff: Staff,
-  edit _db: State,
+  edit db: State,
   edit tx: Tx,
   id: Text,
   is_disabled: Bool,
 ) {
   if is_disabled {
     members.disable(edit tx, id, members.as_staff(staff), database)
+    db.posts.remove(id)
   } else {
     members.enable(edit tx, id, members.as_staff(staff), database)
   }

@@ -2,17 +2,32 @@
 import server/members
 import server/saved_state
 import server/store
-import ./records { Name, Unit, UserName }
-import ./roles { officer_rank }
+import ./records { Name, Post, Unit, UserName }
+
+// The rank of a safety officer's account. Everyone else's is 0.
+pub const officer_rank = 5
+
+pub data PostIndexes { unit: store.Index<Text> }
+
+pub PostIndexes is store.Indexes<Text, Post> {
+  fn add_keys(edit self, _user_id: Text, post: Post) { @unit.add(post.unit_id) }
+}
 
 pub type State {
   // By user id. Others are shown these, and not email addresses.
   pub names: store.Table<Text, UserName> = store.Table(),
   pub equipment: store.Table<Text, Name> = store.Table(),  // the kinds of equipment, by id
-  pub units: store.Table<Text, Unit> = store.Table(),      // by id
+  pub units: store.Table<Text, Unit> = store.Table(),  // by id
+  pub posts: store.Table<Text, Post, store.InMemory, PostIndexes> = store.Table(),  // by user id
 }
 
 pub State is store.Tables
+
+// A post in a retired unit gives its holder nothing.
+pub fn State.active_post(self, user_id: Str) -> Post? {
+  post = try @posts.get(user_id)
+  if (try @units.get(post.unit_id)).is_retired { none } else { post }
+}
 
 pub const database = saved_state.Database<State>.new()
 
@@ -33,7 +48,7 @@ pub State is saved_state.Stored {
   // This runs after every change, and a change that breaks a rule saves nothing. `stet prove` also
   // shows that no mutation can break one.
   fn rules(before: State, after: State, edit tx: saved_state.Tx) {
-    State { names, equipment, units } = after
+    State { names, equipment, units, posts } = after
     is_officer = tx.role >= officer_rank
 
     only_own_name = names.all_changes(before.names, (user_id, _, _) => user_id == tx.user_id)
@@ -43,6 +58,7 @@ pub State is saved_state.Stored {
 
     is_plant_unchanged = equipment.all_changes(before.equipment, (_, _, _) => false)
       and units.all_changes(before.units, (_, _, _) => false)
+      and posts.all_changes(before.posts, (_, _, _) => false)
     kept_plant =
       tx.keeps_rule("only an officer changes the plant", is_officer or is_plant_unchanged)
     proved require kept_plant

@@ -31,4 +31,8 @@ fn is_only_for_officers(make_edit: fn(edit State)) -> Bool {
 test "only an officer changes the plant" {
   expect is_only_for_officers(db => db.equipment.put("pump", "Fan"))
   expect is_only_for_officers(db => db.units.put("new", Unit { code: "NEW", name: "New" }))
+  expect is_only_for_officers(db => db.posts.put("faisal", Post {
+    unit_id: "ngl",
+    is_supervisor: true,
+  }))
 }

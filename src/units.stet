@@ -1,7 +1,9 @@
 // The plant's units, and the equipment that each has.
 import calls { Edit }
 import unicode
-import server/backend { Staff, Tx }
+import server/backend { Staff, Tx, User }
+import ./access
+import ./account
 import ./equipment
 import ./records { Name, Unit, UnitCode }
 import ./state { State }
@@ -23,17 +25,39 @@ fn UnitDetails.to_row(self) -> Unit {
   Unit { code: @code, name: @name, equipment: @equipment, is_retired: @is_retired }
 }
 
-pub data ListedUnit { key id: Text, unit: UnitDetails, equipment_names: List<Text> }
+pub data ListedUnit {
+  key id: Text,
+  unit: UnitDetails,
+  equipment_names: List<Text>,
+  supervisors: List<Text>,
+  crew_count: Int,
+}
 
 // Returns each unit with its id, in the order that they were added. A plant usually lists them in
 // the order that the gas flows.
 pub fn all_units(db: State) -> List<(Text, Unit)> { db.units.all().to_list() }
 
-export query list(_: Staff, db: State) -> List<ListedUnit> {
+pub fn supervisor_ids(db: State, unit_id: Str) -> List<Text> {
+  posted_ids(db, unit_id, is_supervisor: true)
+}
+
+pub fn crew_ids(db: State, unit_id: Str) -> List<Text> {
+  posted_ids(db, unit_id, is_supervisor: false)
+}
+
+fn posted_ids(db: State, unit_id: Str, is_supervisor: Bool) -> List<Text> {
+  posted = db.posts.all_with_key(it => it.unit, unit_id).to_list()
+  posted.filter(((_, post)) => post.is_supervisor == is_supervisor).map(((id, _)) => id)
+}
+
+export query list(user: User, db: State) -> List<ListedUnit> {
+  _ = access.viewer(db, user)
   all_units(db).map(((id, unit)) => ListedUnit {
     id,
     unit: details_of(unit),
     equipment_names: equipment.names(db, unit.equipment),
+    supervisors: supervisor_ids(db, id).map(it => account.name_of(db, it)).sorted(),
+    crew_count: crew_ids(db, id).size,
   })
 }
 

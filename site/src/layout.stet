@@ -35,8 +35,8 @@ pub view Shell(children: view()) in Layout {
       <a class="brand" href="/"><Icon name={icons.triangle_alert}/>"Could It Happen Here"</a>
       <nav>
         <NavLink href="/" section="lessons"><Icon name={icons.clipboard_list}/>"Lessons"</NavLink>
+        <NavLink href="/units" section="units"><Icon name={icons.factory}/>"Units"</NavLink>
         if @me.role is :officer {
-          <NavLink href="/units" section="units"><Icon name={icons.factory}/>"Units"</NavLink>
           <NavLink href="/equipment" section="equipment">
             <Icon name={icons.wrench}/>"Equipment"
           </NavLink>
@@ -46,7 +46,12 @@ pub view Shell(children: view()) in Layout {
       <div class="row">
         <a class="me" href="/account" aria-label="Your account">
           <Avatar name={@me.name}/>
-          <span class="wide-only">{@me.name}</span>
+          <span class="wide-only">
+            {@me.name}
+            <small class="muted">
+              {@me.role.label} if @me.unit_name is some(unit) { ", {unit}" }
+            </small>
+          </span>
         </a>
         <button
           class="ghost icon"

@@ -1,74 +1,119 @@
-// The officer's list of accounts. For anyone else the query is refused, and they get the error
-// page.
+// The officer's list of accounts.
+import fields
+import icons { Icon }
+import extra/data_table { DataTable, column }
+import widgets/dialog
+import widgets/menus { Menu, MenuItem }
 import ../../src/people { Person }
-import ../../src/roles { Role }
-import ./layout { Field, Shell }
+import ../../src/units { ListedUnit }
+import ./layout { Shell }
+import ./people_forms { InviteDialog, PlaceDialog }
+
+// A person, with the texts that the table sorts, searches and filters by.
+pub data PersonRow { id: Text, name: Text, email: Text, role: Text, unit: Text, account: Text }
+
+pub PersonRow is fields.Fields
+
+fn row_for(person: Person, all_units: [ListedUnit]) -> PersonRow {
+  PersonRow {
+    id: person.id,
+    name: person.placement.name,
+    email: person.email,
+    role: person.placement.role.label,
+    unit: all_units
+        .first_where(it => it.id == person.placement.unit_id)
+        .map(it => people_forms.unit_label(it))
+      else "",
+    account: account_status(person.is_disabled, person.is_invited),
+  }
+}
+
+table account_status(is_disabled: Bool, is_invited: Bool) -> Str {
+  true  | _     => "Disabled"
+  false | true  => "Invited"
+  false | false => "Active"
+}
 
 view PeopleScreen() at "/people" in Shell {
   live everyone = await Server.people.list()
+  live all_units = await Server.units.list()
+  live newcomers = @everyone.filter(it => it.placement.role is :waiting and not it.is_disabled)
+  var is_inviting = false
+  var editing_id: Text? = none
 
   <title>"People"</title>
-  <main class="flow narrow">
-    <h1>"People"</h1>
-    <ul class="list">
-      for person in @everyone { <PersonRow person={person}/> }
-    </ul>
-    <h2>"Invite someone"</h2>
-    <form
-      class="card"
-      on.submit={
-        await Server.people.invite(form)
-        form.reset()
-      }
-    >
-      <Field label="Their name" name="name" required autocomplete="off"/>
-      <Field label="Their email" name="email" type="email" required autocomplete="off"/>
-      <label>
-        "Their role"
-        <select name="role">
-          for role in Role.all key role {
-            <option value={role}>{role.name}</option>
-          }
-        </select>
-      </label>
-      <button class="primary">"Invite"</button>
-    </form>
+  <main class="flow">
+    <header>
+      <hgroup><h1>"People"</h1><p>"Who works in each unit, and who answers for it."</p></hgroup>
+      <button class="primary" on.click={@is_inviting = true}>
+        <Icon name={icons.user_plus}/>"Invite someone"
+      </button>
+    </header>
+    if not @newcomers.is_empty() {
+      <p class="alert warning">
+        "{@newcomers.size.with_noun("person is", "people are")} waiting for a unit. Anyone can make an account, so check their address first."
+      </p>
+    }
+    <PeopleTable everyone={@everyone} all_units={@all_units} on.choose={@editing_id = value}/>
+    if @is_inviting {
+      <InviteDialog all_units={@all_units} on.close={@is_inviting = false}/>
+    }
+    if @everyone.first_where(it => it.id == @editing_id) is some(person) {
+      <PlaceDialog person={person} all_units={@all_units} on.close={@editing_id = none}/>
+    }
   </main>
 }
 
-view PersonRow(person: Person) {
-  <li tabindex="-1">
-    <div>
-      "{person.name} ({person.email})"
-      <small>
-        {person.role.name}
-        if person.is_invited { ", invited" }
-      </small>
-    </div>
-    if person.may_change {
-      for role in Role.all.filter(it => it != person.role) key role {
-        <button
-          aria-label="Make {person.email} {role.name}"
-          on.click={await Server.people.set_role(person.id, role)}
-        >
-          "Make {role.name}"
-        </button>
-      }
-      verb = if person.is_disabled { "Enable" } else { "Disable" }
-      <button
-        aria-label="{verb} {person.email}"
-        on.click={await Server.people.set_disabled(person.id, not person.is_disabled)}
-      >
-        {verb}
-      </button>
-      if person.is_invited {
-        <button
-          aria-label="Delete {person.email}"
-          on.click={await Server.people.withdraw(person.id)}
-        >
-          "Delete"
-        </button>
+view PeopleTable(everyone: [Person], all_units: [ListedUnit], on.choose: Text) {
+  live columns = [
+    column("name", "Name"),
+    column("email", "Email"),
+    column("role", "Role", filter: true),
+    column("unit", "Unit", filter: true),
+    column("account", "Account"),
+    data_table.actions_column("Actions"),
+  ]
+  live newcomers_first = everyone.sorted_by(
+    it => (it.is_disabled, it.placement.role is not :waiting, it.placement.name[..])
+  )
+  live rows = @newcomers_first.map(person => row_for(person, all_units))
+  live table = data_table.table(@rows, row => row.id, @columns)
+
+  <DataTable table={@table} label="People">
+    view cell(row, field) {
+      if field != "actions" {
+        "{@table.cell_text(row, field)}"
+      } else if everyone.first_where(it => it.id == row.id) is some(person) {
+        <PersonMenu person={person} on.choose={on.choose(person.id)}/>
       }
     }
-  </li>
+  </DataTable>
+}
+
+view PersonMenu(person: Person, on.choose) {
+  action disable() {
+    skip if running
+
+    detail = "They're signed out and lose their post. What they wrote and endorsed stays."
+    if await dialog.confirm(
+      "Disable {person.placement.name}?",
+      detail,
+      accept: "Disable account",
+      is_destructive: true,
+    ) {
+      await Server.people.set_disabled(person.id, true)
+    }
+  }
+
+  <Menu class="ghost icon" aria-label="Actions for {person.email}">
+    view label() { <Icon name={icons.ellipsis}/> }
+    <MenuItem on.click={on.choose()}>"Edit name, role or unit"</MenuItem>
+    if person.is_disabled {
+      <MenuItem on.click={await Server.people.set_disabled(person.id, false)}>"Enable"</MenuItem>
+    } else if person.is_invited {
+      <MenuItem on.click={await Server.people.withdraw(person.id)}>"Withdraw invitation"</MenuItem>
+    } else if not person.is_me {
+      <MenuItem on.click={disable()}>"Disable"</MenuItem>
+    }
+  </Menu>
 }
