@@ -23,3 +23,5 @@ pub fn viewer(db: State, user: User) -> Viewer {
 
   Viewer { id: user.id, role, unit_id: db.active_post(user.id)?.unit_id }
 }
+
+pub fn Viewer.is_officer(self) -> Bool { @role is :officer }

@@ -1,4 +1,6 @@
 // The rows that the server saves. A form shows the message that follows each `where`.
+import time
+import ../share/severity { Severity }
 
 pub type UserName = Text
   where not it.is_blank() and it.char_count() <= 100, "Enter a name of up to 100 characters."
@@ -14,3 +16,32 @@ pub data Unit { code: UnitCode, name: Name, equipment: List<Text> = [], is_retir
 
 // Where someone works. Anyone who doesn't supervise their unit is in its crew.
 pub data Post { unit_id: Text, is_supervisor: Bool }
+
+pub type Title = Text
+  where not it.is_blank() and it.char_count() <= 120, "Enter a title of up to 120 characters."
+
+pub type Passage = Text
+  where not it.is_blank() and it.char_count() <= 5_000, "Fill this in, with up to 5,000 characters."
+
+pub type Remark = Text
+  where not it.is_blank() and it.char_count() <= 1_000, "Fill this in, with up to 1,000 characters."
+
+// The account of a near miss, which is what the units reply to.
+pub data Report {
+  title: Title,
+  story: Passage,
+  advice: Passage,
+  severity: Severity,
+  happened_on: time.Date,
+}
+
+// `tags` has the ids of the kinds of equipment that were involved. A lesson that was posted in
+// error is withdrawn, with a reason, and keeps its number.
+pub data Lesson {
+  report: Report,
+  tags: List<Text>,
+  due: time.Date,
+  author_id: Text,
+  posted_at: Moment,
+  withdrawal: Remark? = none,
+}

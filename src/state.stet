@@ -2,7 +2,7 @@
 import server/members
 import server/saved_state
 import server/store
-import ./records { Name, Post, Unit, UserName }
+import ./records { Lesson, Name, Post, Unit, UserName }
 
 // The rank of a safety officer's account. Everyone else's is 0.
 pub const officer_rank = 5
@@ -19,6 +19,7 @@ pub type State {
   pub equipment: store.Table<Text, Name> = store.Table(),  // the kinds of equipment, by id
   pub units: store.Table<Text, Unit> = store.Table(),  // by id
   pub posts: store.Table<Text, Post, store.InMemory, PostIndexes> = store.Table(),  // by user id
+  pub lessons: store.Table<Int, Lesson> = store.Table(),  // by number
 }
 
 pub State is store.Tables
@@ -48,7 +49,7 @@ pub State is saved_state.Stored {
   // This runs after every change, and a change that breaks a rule saves nothing. `stet prove` also
   // shows that no mutation can break one.
   fn rules(before: State, after: State, edit tx: saved_state.Tx) {
-    State { names, equipment, units, posts } = after
+    State { names, equipment, units, posts, lessons } = after
     is_officer = tx.role >= officer_rank
 
     only_own_name = names.all_changes(before.names, (user_id, _, _) => user_id == tx.user_id)
@@ -62,5 +63,17 @@ pub State is saved_state.Stored {
     kept_plant =
       tx.keeps_rule("only an officer changes the plant", is_officer or is_plant_unchanged)
     proved require kept_plant
+
+    only_officers_post = is_officer or lessons.all_changes(before.lessons, (_, _, _) => false)
+    kept_posting = tx.keeps_rule("only an officer posts or edits a lesson", only_officers_post)
+    proved require kept_posting
+
+    lessons_stay = lessons.all_changes(before.lessons, (_, _, lesson) => lesson is not none)
+    kept_lessons = tx.keeps_rule("no lesson is erased", lessons_stay)
+    proved require kept_lessons
+
+    in_own_name = lessons.all_new_values(before.lessons, it => it.author_id, id => id == tx.user_id)
+    kept_authors = tx.keeps_rule("nobody writes in someone else's name", in_own_name)
+    proved require kept_authors
   }
 }

@@ -15,15 +15,13 @@ pub data PersonRow { id: Text, name: Text, email: Text, role: Text, unit: Text, 
 pub PersonRow is fields.Fields
 
 fn row_for(person: Person, all_units: [ListedUnit]) -> PersonRow {
+  unit = all_units.first_where(it => it.id == person.placement.unit_id)
   PersonRow {
     id: person.id,
     name: person.placement.name,
     email: person.email,
     role: person.placement.role.label,
-    unit: all_units
-        .first_where(it => it.id == person.placement.unit_id)
-        .map(it => people_forms.unit_label(it))
-      else "",
+    unit: if unit is some(listed) { people_forms.unit_label(listed) } else { "" },
     account: account_status(person.is_disabled, person.is_invited),
   }
 }

@@ -1,0 +1,130 @@
+// Posting a lesson, correcting it and withdrawing it.
+import calls { Edit, Seen }
+import time
+import server/backend { Staff, Tx, User }
+import ../share/plant_time
+import ../share/severity { Severity }
+import ./access
+import ./account
+import ./equipment
+import ./records { Lesson, Passage, Remark, Report, Title }
+import ./state { State }
+
+// What an officer types about a lesson.
+pub data LessonDetails {
+  title: Title,
+  story: Passage,
+  advice: Passage,
+  severity: Severity = :serious,
+  happened_on: time.Date,
+  tags: List<Text> = [],
+  due: time.Date,
+}
+
+pub fn details_of(lesson: Lesson) -> LessonDetails {
+  Report { title, story, advice, severity, happened_on } = lesson.report
+  LessonDetails { title, story, advice, severity, happened_on, tags: lesson.tags, due: lesson.due }
+}
+
+fn LessonDetails.report(self) -> Report {
+  LessonDetails { title, story, advice, severity, happened_on, .. } = self
+  Report { title, story, advice, severity, happened_on }
+}
+
+// A lesson as everyone in the plant reads it.
+pub data Bulletin {
+  number: Int,
+  details: LessonDetails,
+  tag_names: List<Text>,
+  author: Text,
+  posted_at: Moment,
+  withdrawal: Text?,
+  may_edit: Bool,
+}
+
+pub fn find(db: State, number: Int) -> Lesson {
+  db.lessons.get(number) else fail calls.not_found("There's no lesson with that number.")
+}
+
+pub fn find_active(db: State, number: Int) -> Lesson {
+  lesson = find(db, number)
+  if lesson.withdrawal is not none { fail calls.invalid("That lesson has been withdrawn.") }
+  lesson
+}
+
+export query bulletin(user: User, db: State, number: Int) -> Bulletin {
+  viewer = access.viewer(db, user)
+  lesson = find(db, number)
+  Bulletin {
+    number,
+    details: details_of(lesson),
+    tag_names: equipment.names(db, lesson.tags),
+    author: account.name_of(db, lesson.author_id),
+    posted_at: lesson.posted_at,
+    withdrawal: lesson.withdrawal,
+    may_edit: viewer.is_officer() and lesson.withdrawal is none,
+  }
+}
+
+// Returns the lesson's number. None is ever removed, so they're numbered from 1 with no gaps.
+export mutation post(_: Staff, edit db: State, edit tx: Tx, details: LessonDetails) -> Int {
+  check_details(db, details, plant_time.date_at(tx.now), was_due: none)
+  number = db.lessons.size() + 1
+  db.lessons.insert(number, Lesson {
+    report: details.report(),
+    tags: details.tags,
+    due: details.due,
+    author_id: tx.user_id,
+    posted_at: tx.now,
+  })
+
+  number
+}
+
+export mutation update(
+  _: Staff,
+  edit db: State,
+  edit tx: Tx,
+  number: Int,
+  change: Edit<LessonDetails>,
+) -> LessonDetails {
+  lesson = find_active(db, number)
+  details = change.over(details_of(lesson))
+  check_details(db, details, plant_time.date_at(tx.now), was_due: lesson.due)
+  db.lessons.put(number, Lesson {
+    ..lesson,
+    report: details.report(),
+    tags: details.tags,
+    due: details.due,
+  })
+
+  details
+}
+
+export mutation withdraw(
+  _: Staff,
+  edit db: State,
+  number: Int,
+  seen: Seen<LessonDetails>,
+  reason: Remark,
+) {
+  lesson = find_active(db, number)
+  seen.check_unchanged(details_of(lesson))
+  db.lessons.put(number, Lesson { ..lesson, withdrawal: reason })
+}
+
+fn check_details(db: State, details: LessonDetails, today: time.Date, was_due: time.Date?) {
+  if details.tags.is_empty() {
+    fail calls.invalid("Tag at least one kind of equipment.", field: "tags")
+  }
+
+  equipment.check_listed(db, details.tags)
+  if details.happened_on > today {
+    fail calls.invalid("That day hasn't come yet.", field: "happened_on")
+  }
+
+  // An overdue lesson can be corrected without moving its date.
+  if details.due < today and was_due != details.due {
+    fail calls.invalid("That day has already passed.", field: "due")
+  }
+}
