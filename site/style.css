@@ -49,3 +49,24 @@ fieldset[name=code] { display: contents }
 .facts { display: grid; grid-template-columns: auto 1fr; gap: .35rem 1rem; margin: 0; font-size: .9rem }
 .facts dt { color: var(--muted-foreground); font-weight: 400 }
 .facts dd { margin: 0 }
+
+/* Text that people wrote, and the small print around it */
+.words { white-space: pre-wrap; overflow-wrap: anywhere }
+.byline { color: var(--muted-foreground); font-size: .82rem }
+.eyebrow { margin-bottom: .35rem; color: var(--muted-foreground); font-size: .72rem; font-weight: 700; letter-spacing: .06em; text-transform: uppercase }
+.pair { display: grid; grid-template-columns: repeat(auto-fill, minmax(max(13rem, 40%), 1fr)); gap: 1rem; align-items: start }
+
+/* A lesson */
+.lesson-code { color: var(--muted-foreground); font-size: .82rem; font-weight: 700; white-space: nowrap }
+.severity { padding: .1rem .45rem; border-radius: 3px; background: var(--muted); font-size: .7rem; font-weight: 700; white-space: nowrap }
+.severity-serious { background: var(--hazard); color: var(--night) }
+.severity-fatal { background: #b3261e; color: #fff }
+.bulletin {
+  padding-top: 2rem;
+  background:
+    repeating-linear-gradient(-45deg, var(--hazard) 0 12px, var(--night) 12px 24px) top / 100% 8px no-repeat,
+    var(--card);
+}
+.bulletin h1 { overflow-wrap: anywhere }
+.advice { padding: .85rem 1rem; border-radius: var(--radius); background: color-mix(in srgb, var(--hazard) 14%, var(--card)) }
+.tools { --gap: .25rem }

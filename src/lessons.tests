@@ -1,3 +1,4 @@
+import test_tabs { css, role }
 import server/scenarios { wait }
 import ./plant { day, details_seen, in_plant }
 
@@ -47,5 +48,44 @@ test "a withdrawn lesson keeps its number, and can't be edited" {
     expect plant.edit_lesson(it => it.title = "Again") fails e
       and e.message == "That lesson has been withdrawn."
     expect plant.post(plant.lesson()) == 2
+  })
+}
+
+test "an officer posts a lesson, corrects it and withdraws it, while a crew member reads"
+    with test_tabs {
+  in_plant(plant => {
+    office = plant.officer.open_tab("/")
+    office.click("Post a lesson")
+    expect office.value("Replies due by") == "2027-03-15"
+    office.type("Title", "Flashback")
+    office.type("What happened", "The purge was cut short.")
+    office.type("What every unit should check", "Time your purge.")
+    office.type("Day it happened", "2027-02-27")
+    office.type("How bad it could have been", "fatal")
+    office.click("Post to every unit")
+    expect office.is_visible("Tag at least one kind of equipment.")
+    office.type("Equipment involved", "heater")
+    office.click(role(:option, "Fired heater"))
+    office.click("Post to every unit")
+    expect office.address() == "/lessons/2"
+
+    crew = plant.ali.open_tab("/lessons/2")
+    expect crew.texts(css(".bulletin .words")) == ["The purge was cut short.", "Time your purge."]
+    expect crew.texts(css(".bulletin .tag")) == ["Fired heater"]
+    expect crew.is_visible("What happened on Feb 27, 2027") and crew.is_visible("Fatal potential")
+    expect crew.has_text(css(".bulletin .byline"), "Posted by Safety Officer, Mar 1, 2027, 12:00")
+    expect not crew.is_visible("Edit") and not crew.is_visible("Withdraw")
+
+    office.click("Edit")
+    office.type("Title", "Flashback at light-off")
+    office.click("Save")
+    office.click("Withdraw")
+    office.type("Reason", "Posted twice.")
+    office.click("Withdraw lesson")
+    wait(10s)
+    expect crew.texts(css("h1")) == ["Flashback at light-off"]
+    expect crew.is_visible("This lesson has been withdrawn: Posted twice.")
+    crew.visit("/lessons/3")
+    expect crew.is_visible("There's no lesson with that number.")
   })
 }

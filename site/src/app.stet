@@ -6,6 +6,8 @@ import ./layout { Entrance, Layout }
 import ./account_screen
 import ./board_screen
 import ./equipment_screen
+import ./lesson_editor
+import ./lesson_screen
 import ./people_screen
 import ./reset_screens
 import ./sign_in { SignInForm }

@@ -1,5 +1,6 @@
 // The frames that go around the screens.
 import avatar { Avatar }
+import drafts
 import icons { Icon }
 import router
 import widgets/dialog
@@ -65,6 +66,7 @@ pub view Shell(children: view()) in Layout {
     </header>
     children()
   </div>
+  <drafts.UnsavedDrafts/>
 }
 
 view NavLink(section: Str, children: view(), ...a) {
@@ -96,4 +98,9 @@ pub view FormButtons(save: Str, on.cancel) {
     <button class="primary">{save}</button>
     <button type="button" on.click={on.cancel()}>"Cancel"</button>
   </footer>
+}
+
+// People write in Arabic as well as in English, so the text sets its own direction.
+pub view TextArea(label: Str, ...textarea) {
+  <div><label>{label} <textarea dir="auto" ...></textarea></label></div>
 }

@@ -15,7 +15,7 @@ pub data PersonRow { id: Text, name: Text, email: Text, role: Text, unit: Text, 
 pub PersonRow is fields.Fields
 
 fn row_for(person: Person, all_units: [ListedUnit]) -> PersonRow {
-  unit = all_units.first_where(it => it.id == person.placement.unit_id)
+  unit: read ListedUnit? = all_units.first_where(it => it.id == person.placement.unit_id)
   PersonRow {
     id: person.id,
     name: person.placement.name,

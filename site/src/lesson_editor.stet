@@ -1,0 +1,94 @@
+// The screens on which an officer writes a lesson and corrects one.
+import drafts
+import editing { Draft }
+import router
+import ../../share/plant_time
+import ../../share/severity { Severity }
+import ../../src/lessons { LessonDetails }
+import ./equipment_picker { EquipmentPicker }
+import ./labels { lesson_code }
+import ./layout { Field, FormButtons, Shell, TextArea }
+import ../../src/equipment
+
+const usual_time_to_reply = 24h * 14
+
+view NewLesson() at "/new-lesson" in Shell {
+  live kinds = await Server.equipment.list()
+  var opened_at = Clock.now()
+  var draft = Draft<LessonDetails>.blank().preset((edit new) => {
+    new.happened_on.set(plant_time.date_at(@opened_at))
+    new.due.set(plant_time.date_at(@opened_at + usual_time_to_reply))
+  })
+
+  <title>"Post a lesson"</title>
+  <main class="flow narrow">
+    <hgroup><h1>"Post a lesson"</h1><p>"Every unit will have to answer it."</p></hgroup>
+    if @kinds.is_empty() {
+      <p class="alert warning">
+        <a href="/equipment">"List the plant's equipment first, so that you can tag it."</a>
+      </p>
+    }
+    <form
+      edits={edit @draft}
+      key={1}
+      on.submit={
+        number = await Server.lessons.post(form)
+        form.reset()
+        router.push("/lessons/{number}")
+      }
+    >
+      <ReportFields lesson={edit @draft}/>
+      <ScopeFields lesson={edit @draft}/>
+      <drafts.Autosave name="lesson"/>
+      <footer><button class="primary">"Post to every unit"</button></footer>
+    </form>
+  </main>
+}
+
+view EditLesson(number: Int) at "/lessons/{number}/edit" in Shell {
+  live bulletin = await Server.lessons.bulletin(number)
+  var draft = Draft.of(@bulletin.details)
+
+  <title>"Edit {lesson_code(number)}"</title>
+  <main class="flow narrow">
+    <h1>"Edit {lesson_code(number)}"</h1>
+    <form
+      edits={edit @draft}
+      key={number}
+      on.submit={
+        await Server.lessons.update(number, form)
+        router.push("/lessons/{number}")
+      }
+    >
+      <ReportFields lesson={edit @draft}/>
+      <ScopeFields lesson={edit @draft}/>
+      <FormButtons save="Save" on.cancel={router.push("/lessons/{number}")}/>
+    </form>
+  </main>
+}
+
+view ReportFields(edit lesson: Draft<LessonDetails>) {
+  <Field label="Title" value={edit @lesson.title} dir="auto" required/>
+  <TextArea label="What happened" value={edit @lesson.story} required/>
+  <TextArea label="What every unit should check" value={edit @lesson.advice} required/>
+  <div class="pair">
+    <Field label="Day it happened" type="date" value={edit @lesson.happened_on} required/>
+    <label>
+      "How bad it could have been"
+      <select value={edit @lesson.severity}>
+        for level in Severity.all { <option value={level.name}>{level.label}</option> }
+      </select>
+    </label>
+  </div>
+}
+
+view ScopeFields(edit lesson: Draft<LessonDetails>) {
+  <EquipmentPicker
+    label="Equipment involved"
+    hint="A unit that has any of these can't dismiss the lesson without an endorsement."
+    ids={edit @lesson.tags}
+  />
+  <div class="pair">
+    <Field label="Replies due by" type="date" value={edit @lesson.due} required/>
+  </div>
+}
