@@ -2,6 +2,8 @@
 import calls
 import server/backend { User }
 import ../share/roles { Role }
+import ./records { Lesson }
+import ./responses { Responses }
 import ./state { State, officer_rank }
 
 // Someone who belongs to the plant. Only `viewer` makes one, so no export can skip that test.
@@ -25,3 +27,34 @@ pub fn viewer(db: State, user: User) -> Viewer {
 }
 
 pub fn Viewer.is_officer(self) -> Bool { @role is :officer }
+
+// ## Replies
+
+pub fn may_reply(db: State, user_id: Str, unit_id: Str) -> Bool {
+  db.supervised_unit(user_id) == unit_id
+}
+
+// Returns the position of the unit's current wording, if it's this user's place to review it.
+// `Responses.objection` then says whether the lesson's own record allows their verdict.
+pub fn wording_to_review(
+  db: State,
+  user_id: Str,
+  lesson: Lesson,
+  record: Responses,
+  unit_id: Str,
+) -> Size {
+  own_unit = db.supervised_unit(user_id)
+    else fail calls.forbidden("Only a supervisor can review a dismissal.")
+  if own_unit == unit_id {
+    fail calls.forbidden("A supervisor of another unit has to review your unit's dismissal.")
+  }
+
+  position = record.current(unit_id) else fail calls.not_found("That unit hasn't replied yet.")
+  unit = db.units.get(unit_id) else fail calls.not_found("There's no such unit.")
+  if unit.is_retired { fail calls.invalid("That unit has been retired.") }
+  if not unit.has_any(lesson.tags) {
+    fail calls.invalid("That unit has none of the tagged equipment, so it needs no endorsement.")
+  }
+
+  position
+}

@@ -39,6 +39,7 @@ pub data Bulletin {
   author: Text,
   posted_at: Moment,
   withdrawal: Text?,
+  has_replies: Bool,
   may_edit: Bool,
 }
 
@@ -62,6 +63,7 @@ export query bulletin(user: User, db: State, number: Int) -> Bulletin {
     author: account.name_of(db, lesson.author_id),
     posted_at: lesson.posted_at,
     withdrawal: lesson.withdrawal,
+    has_replies: db.responses.has(number),
     may_edit: viewer.is_officer() and lesson.withdrawal is none,
   }
 }
@@ -91,6 +93,7 @@ export mutation update(
   lesson = find_active(db, number)
   details = change.over(details_of(lesson))
   check_details(db, details, plant_time.date_at(tx.now), was_due: lesson.due)
+  if db.responses.has(number) { check_keeps_meaning(lesson, details) }
   db.lessons.put(number, Lesson {
     ..lesson,
     report: details.report(),
@@ -126,5 +129,17 @@ fn check_details(db: State, details: LessonDetails, today: time.Date, was_due: t
   // An overdue lesson can be corrected without moving its date.
   if details.due < today and was_due != details.due {
     fail calls.invalid("That day has already passed.", field: "due")
+  }
+}
+
+// Replies would otherwise answer words that their authors never read, and dropping a tag could
+// excuse a dismissal from its endorsement.
+fn check_keeps_meaning(lesson: Lesson, details: LessonDetails) {
+  if details.report() != lesson.report {
+    fail calls.invalid("A unit has replied, so the account of what happened can't be changed.")
+  }
+
+  if not lesson.tags.all(tag => details.tags.has(tag)) {
+    fail calls.invalid("A unit has replied, so a tag can't be removed.", field: "tags")
   }
 }

@@ -59,6 +59,10 @@ pub fn Responses.current(self, unit_id: Str) -> Size? {
   @wordings.find_last_where(wording => wording.unit_id == unit_id)
 }
 
+pub fn Responses.answer_of(self, unit_id: Str) -> Answer? {
+  @wordings[try @current(unit_id)].answer
+}
+
 // A review stands until its reviewer gives another verdict on the same wording.
 pub fn Responses.stands(self, index: Size) -> Bool {
   review = @reviews.get(index) else return false

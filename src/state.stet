@@ -3,6 +3,8 @@ import server/members
 import server/saved_state
 import server/store
 import ./records { Lesson, Name, Post, Unit, UserName }
+import ./responses { Responses }
+import ./rules
 
 // The rank of a safety officer's account. Everyone else's is 0.
 pub const officer_rank = 5
@@ -20,6 +22,7 @@ pub type State {
   pub units: store.Table<Text, Unit> = store.Table(),  // by id
   pub posts: store.Table<Text, Post, store.InMemory, PostIndexes> = store.Table(),  // by user id
   pub lessons: store.Table<Int, Lesson> = store.Table(),  // by number
+  pub responses: store.Table<Int, Responses> = store.Table(),  // by lesson, once it has a reply
 }
 
 pub State is store.Tables
@@ -28,6 +31,18 @@ pub State is store.Tables
 pub fn State.active_post(self, user_id: Str) -> Post? {
   post = try @posts.get(user_id)
   if (try @units.get(post.unit_id)).is_retired { none } else { post }
+}
+
+pub fn State.supervised_unit(self, user_id: Str) -> Text? {
+  // The rules and the mutations both call this, so only this claim would notice a mistake in it.
+  claim if result is some(unit_id) { @posts.row(user_id) == Post { unit_id, is_supervisor: true } }
+
+  post = try @active_post(user_id)
+  if post.is_supervisor { post.unit_id } else { none }
+}
+
+pub fn State.responses_to(self, number: Int) -> Responses {
+  @responses.get(number) else Responses {}
 }
 
 pub const database = saved_state.Database<State>.new()
@@ -49,7 +64,7 @@ pub State is saved_state.Stored {
   // This runs after every change, and a change that breaks a rule saves nothing. `stet prove` also
   // shows that no mutation can break one.
   fn rules(before: State, after: State, edit tx: saved_state.Tx) {
-    State { names, equipment, units, posts, lessons } = after
+    State { names, lessons, equipment: _, units: _, posts: _, responses: _ } = after
     is_officer = tx.role >= officer_rank
 
     only_own_name = names.all_changes(before.names, (user_id, _, _) => user_id == tx.user_id)
@@ -57,9 +72,7 @@ pub State is saved_state.Stored {
       tx.keeps_rule("only an officer sets someone else's name", is_officer or only_own_name)
     proved require kept_names
 
-    is_plant_unchanged = equipment.all_changes(before.equipment, (_, _, _) => false)
-      and units.all_changes(before.units, (_, _, _) => false)
-      and posts.all_changes(before.posts, (_, _, _) => false)
+    is_plant_unchanged = rules.is_plant_unchanged(before, after)
     kept_plant =
       tx.keeps_rule("only an officer changes the plant", is_officer or is_plant_unchanged)
     proved require kept_plant
@@ -75,5 +88,27 @@ pub State is saved_state.Stored {
     in_own_name = lessons.all_new_values(before.lessons, it => it.author_id, id => id == tx.user_id)
     kept_authors = tx.keeps_rule("nobody writes in someone else's name", in_own_name)
     proved require kept_authors
+
+    are_fixed = rules.answered_lessons_stay_fixed(before, after)
+    kept_fixed = tx.keeps_rule("an answered lesson keeps its account and its tags", are_fixed)
+    proved require kept_fixed
+
+    only_grow = rules.responses_only_grow(before, after)
+    kept_record = tx.keeps_rule("no wording or review is altered or erased", only_grow)
+    proved require kept_record
+
+    by_supervisor = rules.new_wordings_are_by_supervisor(before, after, tx.user_id)
+    kept_replies = tx.keeps_rule("only a unit's supervisor replies for it", by_supervisor)
+    proved require kept_replies
+
+    by_peer = rules.new_reviews_are_by_peer(before, after, tx.user_id)
+    kept_reviews = tx.keeps_rule("a review comes from a second supervisor", by_peer)
+    proved require kept_reviews
+  }
+
+  fn invariants(before: State, after: State, edit checks: saved_state.Checks) {
+    no_swap = rules.makes_no_swap(before, after)
+    kept_no_swap = checks.keeps_rule("two supervisors never endorse each other", no_swap)
+    proved require kept_no_swap
   }
 }

@@ -2,6 +2,7 @@
 // would notice if a rule were weakened or removed.
 
 import time
+import ./responses { Answer, Review, Wording }
 
 // Returns the rule that `user_id` would break by this edit, if any. Huda is the safety officer.
 fn broken_by(user_id: Str, make_edit: fn(edit State)) -> Text? {
@@ -13,11 +14,52 @@ fn broken_by(user_id: Str, make_edit: fn(edit State)) -> Text? {
   tx.broken_rule.map(rule => "{rule.text()}")
 }
 
+// Faisal and Noura have each dismissed lesson 1, and Noura has endorsed Faisal's dismissal.
 fn sample_state() -> State {
   var db = State {}
   db.equipment.insert("pump", "Pump")
   db.lessons.insert(1, lesson_by("huda"))
+  for (name, unit_id) in [
+    ("faisal", "inlet"), ("majed", "inlet"), ("noura", "ngl"), ("khalid", "sulfur"),
+  ] {
+    db.units.put(unit_id, Unit { code: "U", name: "Unit", equipment: ["pump"] })
+    db.posts.insert(name, Post { unit_id, is_supervisor: true })
+  }
+
+  db.posts.insert("ali", Post { unit_id: "inlet", is_supervisor: false })
+  force_wording(edit db, "faisal", "inlet")
+  force_wording(edit db, "noura", "ngl")
+  force_endorsement(edit db, "noura", 0)
   db
+}
+
+// These add to lesson 1's record without any of the usual checks.
+fn force_wording(edit db: State, author_id: Str, unit_id: Str) {
+  answer = Answer { stance: :dismissed, text: "Not here." }
+  tamper(edit db, it => it.wordings.push(Wording {
+    unit_id,
+    author_id,
+    answer,
+    written_at: Moment.epoch(),
+  }))
+}
+
+fn force_endorsement(edit db: State, reviewer_id: Str, position: Size) {
+  review = Review {
+    position,
+    reviewer_id,
+    verdict: :endorsed,
+    note: "",
+    reviewed_at: Moment.epoch(),
+  }
+
+  tamper(edit db, it => it.reviews.push(review))
+}
+
+fn tamper(edit db: State, change: fn(edit Responses)) {
+  var record = db.responses_to(1)
+  change(edit record)
+  db.responses.put(1, record)
 }
 
 fn lesson_by(author_id: Str) -> Lesson {
@@ -60,4 +102,42 @@ test "only an officer posts or edits a lesson, in their own name, and none is er
   expect broken_by("huda", db => db.lessons.put(2, lesson_by("faisal")))
     == "nobody writes in someone else's name"
   expect broken_by("huda", db => db.lessons.remove(1)) == "no lesson is erased"
+}
+
+test "an answered lesson keeps its account and its tags" {
+  var edited = lesson_by("huda")
+  edited.tags.push("fan")
+  expect broken_by("huda", db => db.lessons.put(1, edited)) is none
+  if each(true, false) { edited.tags = ["fan"] } else { edited.report.story = "Nothing happened." }
+  expect broken_by("huda", db => db.lessons.put(1, edited))
+    == "an answered lesson keeps its account and its tags"
+}
+
+test "no wording or review is altered or erased" {
+  rule = "no wording or review is altered or erased"
+  expect broken_by("huda", db => db.responses.remove(1)) == rule
+  expect broken_by("noura", db => tamper(edit db, it => it.reviews.clear())) == rule
+  expect broken_by("faisal", db => tamper(edit db, it => it.wordings[0].answer.text = "New."))
+    == rule
+}
+
+test "only a unit's supervisor replies for it, in their own name" {
+  rule = "only a unit's supervisor replies for it"
+  expect broken_by("majed", db => force_wording(edit db, "majed", "inlet")) is none
+  expect broken_by("majed", db => force_wording(edit db, "faisal", "inlet")) == rule
+  outsider = each("noura", "ali", "huda")
+  expect broken_by(outsider, db => force_wording(edit db, outsider, "inlet")) == rule
+}
+
+test "a review comes from a second supervisor, in their own name" {
+  rule = "a review comes from a second supervisor"
+  expect broken_by("khalid", db => force_endorsement(edit db, "khalid", 1)) is none
+  expect broken_by("noura", db => force_endorsement(edit db, "khalid", 1)) == rule
+  (outsider, position) = each(("majed", 0), ("ali", 1), ("huda", 1))
+  expect broken_by(outsider, db => force_endorsement(edit db, outsider, position)) == rule
+}
+
+test "two supervisors never endorse each other" {
+  expect broken_by("faisal", db => force_endorsement(edit db, "faisal", 1))
+    == "two supervisors never endorse each other"
 }

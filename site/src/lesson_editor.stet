@@ -60,7 +60,11 @@ view EditLesson(number: Int) at "/lessons/{number}/edit" in Shell {
         router.push("/lessons/{number}")
       }
     >
-      <ReportFields lesson={edit @draft}/>
+      if @bulletin.has_replies {
+        <p class="alert">"A unit has replied, so you can only add tags or move the due date."</p>
+      } else {
+        <ReportFields lesson={edit @draft}/>
+      }
       <ScopeFields lesson={edit @draft}/>
       <FormButtons save="Save" on.cancel={router.push("/lessons/{number}")}/>
     </form>

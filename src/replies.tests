@@ -1,0 +1,123 @@
+import server/scenarios { TestClient }
+import ./people { invited, reassign }
+import ./plant { day, details_seen, in_plant }
+
+with scenarios
+
+pub const dismissal: Answer = Answer { stance: :dismissed, text: "Ours is interlocked." }
+pub const rewording: Answer = Answer { stance: :dismissed, text: "Ours is welded shut." }
+pub const improvement: Answer = Answer { stance: :changed, text: "We fitted a second gauge." }
+
+pub fn reply(
+  supervisor: TestClient,
+  unit_id: Str,
+  answer: Answer,
+  was: Answer? = none,
+  number: Int = 1,
+) {
+  seen = Seen.of(details_seen(supervisor, number))
+  _ = supervisor.send(Server.replies.save(number, unit_id, seen, Edit.of(was, some(answer))))
+}
+
+// A lesson's wordings are at positions 0, 1, 2 and so on, in the order that they were saved.
+pub fn endorse(peer: TestClient, unit_id: Str, position: Int, number: Int = 1) {
+  peer.send(Server.replies.review(number, unit_id, Seen.of(position), :endorsed, ""))
+}
+
+pub fn challenge(peer: TestClient, unit_id: Str, position: Int, note: Str = "It can be bypassed.") {
+  peer.send(Server.replies.review(1, unit_id, Seen.of(position), :challenged, note))
+}
+
+test "only a unit's own supervisor replies for it" {
+  in_plant(plant => {
+    for outsider in [plant.noura, plant.ali, plant.officer] {
+      expect reply(outsider, plant.inlet, dismissal) fails e
+        and e.message == "Only a unit's own supervisor can reply for it."
+    }
+
+    reply(plant.faisal, plant.inlet, dismissal)
+  })
+}
+
+test "only a supervisor of another unit, who had no hand in a dismissal, reviews it" {
+  in_plant(plant => {
+    reply(plant.faisal, plant.inlet, dismissal)
+    (night_shift, _) = invited("Majed", :supervisor, plant.inlet)
+    for outsider in [plant.faisal, night_shift, plant.yusuf, plant.officer] {
+      expect endorse(outsider, plant.inlet, 0) fails e and e.kind is :forbidden
+      expect challenge(outsider, plant.inlet, 0) fails e and e.kind is :forbidden
+    }
+
+    reassign(plant.officer, "Faisal", :supervisor, plant.sulfur)
+    expect endorse(plant.faisal, plant.inlet, 0) fails e
+      and e.message.contains("You helped to write")
+    expect challenge(plant.noura, plant.inlet, 0, " ") fails e
+      and e.message == "Say why you disagree."
+    endorse(plant.noura, plant.inlet, 0)
+  })
+}
+
+test "a reply that needs no endorsement can't be given one" {
+  in_plant(plant => {
+    expect endorse(plant.noura, plant.inlet, 0) fails e and e.message.contains("hasn't replied")
+    reply(plant.faisal, plant.inlet, improvement)
+    expect endorse(plant.noura, plant.inlet, 0) fails e and e.message.contains("reports a change")
+    reply(plant.khalid, plant.sulfur, dismissal)
+    expect endorse(plant.noura, plant.sulfur, 1) fails e
+      and e.message.contains("none of the tagged")
+  })
+}
+
+test "two supervisors can endorse each other on different lessons, but not on the same one" {
+  in_plant(plant => {
+    second = plant.post(plant.lesson())
+    for number in [1, second] {
+      reply(plant.faisal, plant.inlet, dismissal, number: number)
+      reply(plant.noura, plant.ngl, dismissal, number: number)
+    }
+
+    endorse(plant.noura, plant.inlet, 0)
+    expect endorse(plant.faisal, plant.ngl, 1) fails e and e.message.contains("has endorsed yours")
+    endorse(plant.faisal, plant.ngl, 1, number: second)
+  })
+}
+
+test "a screen that's out of date can't endorse new words, or overwrite them" {
+  in_plant(plant => {
+    reply(plant.faisal, plant.inlet, dismissal)
+    reply(plant.faisal, plant.inlet, rewording, was: dismissal)
+    expect endorse(plant.noura, plant.inlet, 0) fails e and e.message.contains("has been reworded")
+    expect reply(plant.faisal, plant.inlet, improvement, was: dismissal) fails e
+      and e.code == "changed_elsewhere"
+  })
+}
+
+test "a lesson that has been edited can't be answered unread" {
+  in_plant(plant => {
+    seen = Seen.of(details_seen(plant.faisal))
+    plant.edit_lesson(it => it.advice = "Check the hinges too.")
+    replying = Server.replies.save(1, plant.inlet, seen, Edit.of(none, some(dismissal)))
+    expect plant.faisal.send(replying) fails e and e.message.contains("Read it again")
+  })
+}
+
+test "once a unit has replied, a lesson can only gain tags or a new due date" {
+  in_plant(plant => {
+    reply(plant.faisal, plant.inlet, dismissal)
+    expect plant.edit_lesson(it => it.story = "Something else.") fails e
+      and e.message.contains("can't be changed")
+    expect plant.edit_lesson(it => it.tags = [plant.heater]) fails e
+      and e.message.contains("can't be removed")
+    plant.edit_lesson(it => it.tags.push(plant.heater))
+    plant.edit_lesson(it => it.due = day("2027-04-01"))
+  })
+}
+
+test "a withdrawn lesson takes no replies or reviews" {
+  in_plant(plant => {
+    reply(plant.faisal, plant.inlet, dismissal)
+    plant.withdraw()
+    expect reply(plant.noura, plant.ngl, dismissal) fails e and e.message.contains("withdrawn")
+    expect endorse(plant.noura, plant.inlet, 0) fails e and e.message.contains("withdrawn")
+  })
+}

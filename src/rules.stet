@@ -1,0 +1,62 @@
+// The tests behind `State.rules`. Each compares the saved data before a change and after it.
+import ./responses { Responses, Review }
+import ./state { State }
+
+pub fn is_plant_unchanged(before: State, after: State) -> Bool {
+  after.equipment.all_changes(before.equipment, (_, _, _) => false)
+    and after.units.all_changes(before.units, (_, _, _) => false)
+    and after.posts.all_changes(before.posts, (_, _, _) => false)
+}
+
+pub fn answered_lessons_stay_fixed(before: State, after: State) -> Bool {
+  after.lessons.all_changes(before.lessons, (number, old_lesson, new_lesson) => {
+    (some(was), some(now)) = (old_lesson, new_lesson) else return true
+    not before.responses.has(number)
+      or (now.report == was.report and was.tags.all(tag => now.tags.has(tag)))
+  })
+}
+
+pub fn responses_only_grow(before: State, after: State) -> Bool {
+  after.responses.all_changes(before.responses, (_, old_row, new_row) => {
+    was = old_row else return true
+    now = new_row else return false
+    begins_with(now.wordings, was.wordings) and begins_with(now.reviews, was.reviews)
+  })
+}
+
+fn begins_with<T: Equal>(items: [T], start: [T]) -> Bool {
+  start.size <= items.size and items[..start.size] == start
+}
+
+pub fn new_wordings_are_by_supervisor(before: State, after: State, user_id: Str) -> Bool {
+  after.responses.all_changes(before.responses, (_, was, new_row) => {
+    now = new_row else return true
+    every i in (was?.wordings.size else 0)..now.wordings.size {
+      now.wordings[i].author_id == user_id
+        and before.supervised_unit(user_id) == now.wordings[i].unit_id
+    }
+  })
+}
+
+pub fn new_reviews_are_by_peer(before: State, after: State, user_id: Str) -> Bool {
+  after.responses.all_changes(before.responses, (_, was, new_row) => {
+    now = new_row else return true
+    every i in (was?.reviews.size else 0)..now.reviews.size {
+      now.reviews[i].reviewer_id == user_id and is_by_peer(before, now, now.reviews[i])
+    }
+  })
+}
+
+fn is_by_peer(db: State, record: Responses, review: Review) -> Bool {
+  wording = record.wordings.get(review.position) else return false
+  own_unit = db.supervised_unit(review.reviewer_id) else return false
+  own_unit != wording.unit_id and not record.had_hand_in(review.reviewer_id, review.position)
+}
+
+// A new release starts with an empty `before`, so this then tests every lesson.
+pub fn makes_no_swap(before: State, after: State) -> Bool {
+  after.responses.all_changes(before.responses, (_, old_row, new_row) => {
+    now = new_row else return true
+    now.has_no_swap() or (old_row is some(was) and not was.has_no_swap())
+  })
+}
