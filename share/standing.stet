@@ -7,3 +7,11 @@ pub table Standing | label: Str           | is_settled: Bool {
   endorsed         | "Dismissal endorsed" | true
   not_equipped     | "No such equipment"  | true
 }
+
+// How the whole plant stands on one lesson.
+pub table Stage | label: Str  | is_open: Bool {
+  open          | "Open"      | true
+  overdue       | "Overdue"   | true
+  complete      | "Complete"  | false
+  withdrawn     | "Withdrawn" | false
+}

@@ -97,3 +97,11 @@ pub fn Plant.withdraw(self, number: Int = 1) {
   seen = Seen.of(details_seen(@officer, number))
   @officer.send(Server.lessons.withdraw(number, seen, "Posted twice."))
 }
+
+pub fn Plant.edit_unit(self, id: Str, change: fn(edit UnitDetails)) {
+  listed = @officer.send(Server.units.list())
+  seen = copy (listed.first_where(it => it.id == id) else panic("not listed")).unit
+  var edited = copy seen
+  change(edit edited)
+  _ = @officer.send(Server.units.update(id, Edit.of(seen, edited)))
+}

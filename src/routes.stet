@@ -6,6 +6,7 @@ import ./account_mail
 import ./equipment
 import ./lessons
 import ./people
+import ./progress
 import ./replies
 import ./reset
 import ./state { database }
@@ -24,6 +25,7 @@ pub fn add(edit router: backend.Router) {
   equipment.add_routes(edit router)
   lessons.add_routes(edit router)
   people.add_routes(edit router)
+  progress.add_routes(edit router)
   replies.add_routes(edit router)
   reset.add_routes(edit router)
   units.add_routes(edit router)

@@ -37,6 +37,17 @@ pub data ListedUnit {
 // the order that the gas flows.
 pub fn all_units(db: State) -> List<(Text, Unit)> { db.units.all().to_list() }
 
+pub fn in_service(db: State) -> List<(Text, Unit)> {
+  // A lesson is complete once these have answered, so none may be left out.
+  claim every id: Text {
+    if db.units.row(id) is some(unit) and not unit.is_retired { result.has((id, unit)) }
+  }
+
+  claim every (id, unit) in result { db.units.row(id) == unit and not unit.is_retired }
+
+  all_units(db).filter(((_, unit)) => not unit.is_retired)
+}
+
 pub fn supervisor_ids(db: State, unit_id: Str) -> List<Text> {
   posted_ids(db, unit_id, is_supervisor: true)
 }

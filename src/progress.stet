@@ -1,0 +1,54 @@
+// How far the plant has got with a lesson. This is worked out afresh each time and never saved, so
+// it can't fall behind a rewording, a new unit or a change of equipment.
+import time
+import server/backend { Now, User }
+import ../share/plant_time
+import ../share/standing { Stage, Standing }
+import ./access
+import ./lessons
+import ./records { Lesson }
+import ./responses { Responses }
+import ./state { State }
+import ./units
+
+pub data UnitStatus { key unit_id: Text, code: Text, name: Text, standing: Standing }
+
+// `statuses` has each unit that's in service. `days_left` is negative once the due date has passed.
+pub data Progress { stage: Stage, statuses: List<UnitStatus>, due: time.Date, days_left: Int }
+
+export query of_lesson(user: User, db: State, now: Now, number: Int) -> Progress {
+  _ = access.viewer(db, user)
+  work_out(db, lessons.find(db, number), db.responses_to(number), plant_time.date_at(now))
+}
+
+pub fn work_out(db: State, lesson: Lesson, record: Responses, today: time.Date) -> Progress {
+  claim (result.stage is :complete) == is_complete(db, lesson, record)
+
+  statuses = units.in_service(db).map(((unit_id, unit)) => UnitStatus {
+    unit_id,
+    code: unit.code,
+    name: unit.name,
+    standing: record.standing(unit_id, unit.has_any(lesson.tags)),
+  })
+
+  all_settled = not statuses.is_empty() and statuses.all(status => status.standing.is_settled)
+  days_left = lesson.due.day_number() - today.day_number()
+  stage = stage_of(lesson.withdrawal is not none, all_settled, is_late: days_left < 0)
+  Progress { stage, statuses, due: lesson.due, days_left }
+}
+
+table stage_of(is_withdrawn: Bool, all_settled: Bool, is_late: Bool) -> Stage {
+  true  | _     | _     => :withdrawn
+  false | true  | _     => :complete
+  false | false | true  => :overdue
+  false | false | false => :open
+}
+
+// This is the brief's rule. A plant with no units has answered nothing.
+spec fn is_complete(db: State, lesson: Lesson, record: Responses) -> Bool {
+  lesson.withdrawal is none
+    and not units.in_service(db).is_empty()
+    and every (id, unit) in units.in_service(db) {
+      responses.is_answered(record, id, any tag in lesson.tags { unit.equipment.has(tag) })
+    }
+}
