@@ -70,3 +70,40 @@ fieldset[name=code] { display: contents }
 .bulletin h1 { overflow-wrap: anywhere }
 .advice { padding: .85rem 1rem; border-radius: var(--radius); background: color-mix(in srgb, var(--hazard) 14%, var(--card)) }
 .tools { --gap: .25rem }
+
+/* A main column with a narrower one beside it */
+.with-aside { display: grid; grid-template-columns: minmax(0, 1fr) 23rem; gap: 1.5rem; align-items: start }
+.with-aside > .sticky { position: sticky; top: 5rem }
+.with-aside > aside h2 { font-size: 1rem }
+.section-title { margin-top: 1rem }
+.plain-list { display: grid; gap: .6rem; margin: 0; padding: 0; list-style: none }
+
+@media (max-width: 60rem) {
+  .with-aside { grid-template-columns: minmax(0, 1fr) }
+}
+
+/* Standings and stages each set a tone, which pills and bars are drawn in. */
+.standing-changed, .standing-endorsed, .standing-not_equipped, .stage-complete { --tone: light-dark(#17683a, #6fd49a) }
+.standing-awaiting { --tone: light-dark(#835200, #f6c453); --fill: var(--hazard) }
+.standing-challenged, .stage-overdue { --tone: light-dark(#b3261e, #ff9a91) }
+.standing-unanswered { --tone: var(--muted-foreground); --fill: var(--border) }
+.stage-open { --tone: var(--primary-text) }
+.pill {
+  display: inline-flex; align-items: center; gap: .3rem; padding: .15rem .55rem; border-radius: 1rem;
+  color: var(--tone, var(--muted-foreground));
+  background: color-mix(in srgb, var(--fill, currentColor) 15%, var(--card));
+  font-size: .75rem; font-weight: 600; white-space: nowrap;
+}
+.pill svg { width: .85rem; height: .85rem }
+.bar { display: flex; gap: 3px }
+.bar span { flex: 1; height: .5rem; border-radius: 2px; background: var(--fill, var(--tone)) }
+.progress li { display: flex; align-items: center; gap: .5rem; font-size: .88rem }
+
+/* A unit's reply */
+.reply.own { border-color: var(--primary-text) }
+.reply > .row > .grow { min-width: 11rem }
+.reply h3 .muted { font-weight: 400 }
+.wording .byline { margin-top: .35rem }
+.choices { display: grid; grid-template-columns: repeat(auto-fit, minmax(min(100%, 15rem), 1fr)); gap: .5rem }
+.choices label { padding: .75rem; border: 1px solid var(--input); border-radius: var(--radius); cursor: pointer }
+.choices label:has(:checked) { border-color: var(--primary-text); background: var(--accent) }

@@ -30,6 +30,10 @@ pub fn Viewer.is_officer(self) -> Bool { @role is :officer }
 
 // ## Replies
 
+pub fn Viewer.may_read_reply(self, unit_id: Str) -> Bool {
+  @role is not :crew or @unit_id == unit_id
+}
+
 pub fn may_reply(db: State, user_id: Str, unit_id: Str) -> Bool {
   db.supervised_unit(user_id) == unit_id
 }

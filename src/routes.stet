@@ -10,6 +10,7 @@ import ./progress
 import ./replies
 import ./reset
 import ./state { database }
+import ./unit_replies
 import ./units
 
 // To keep one user from filling the server, add `calls_per_tenant` (`stet doc OVERLOAD`).
@@ -28,6 +29,7 @@ pub fn add(edit router: backend.Router) {
   progress.add_routes(edit router)
   replies.add_routes(edit router)
   reset.add_routes(edit router)
+  unit_replies.add_routes(edit router)
   units.add_routes(edit router)
   backend.add_sign_out(edit router, database)
   router.background(() => account_mail.send_codes(database))

@@ -1,7 +1,10 @@
 // How lessons, dates and standings are written, wherever they appear.
+import icons { Icon }
 import locale
 import ../../share/plant_time
 import ../../share/severity { Severity }
+import ../../share/standing { Stage, Standing }
+import ../../src/progress { Progress }
 
 pub fn lesson_code(number: Int) -> Text { "L-{number.zero_pad(3)}" }
 
@@ -11,4 +14,38 @@ pub view When(moment: Moment) {
 
 pub view SeverityBadge(severity: Severity) {
   <span class="severity severity-{severity.name}">{severity.label}</span>
+}
+
+pub view StageBadge(stage: Stage) { <span class="pill stage-{stage.name}">{stage.label}</span> }
+
+// Each standing has a shape as well as a color, for those who can't tell the colors apart.
+pub view StandingIcon(standing: Standing) {
+  match standing {
+    :unanswered => <Icon name={icons.circle_dashed}/>
+    :awaiting => <Icon name={icons.hourglass}/>
+    :challenged => <Icon name={icons.flag}/>
+    :changed => <Icon name={icons.wrench}/>
+    :endorsed => <Icon name={icons.check_check}/>
+    :not_equipped => <Icon name={icons.check}/>
+  }
+}
+
+pub view StandingBadge(standing: Standing) {
+  <span class="pill standing-{standing.name}">
+    <StandingIcon standing={standing}/>{standing.label}
+  </span>
+}
+
+pub fn settled_text(progress: Progress) -> Text {
+  settled = progress.statuses.count(status => status.standing.is_settled)
+  "{settled} of {progress.statuses.size.with_noun("unit", "units")} settled"
+}
+
+pub fn due_text(progress: Progress) -> Text {
+  match progress.days_left {
+    0 => "Due today"
+    1 => "Due tomorrow"
+    days if days < 0 => "{days.abs().with_noun("day", "days")} overdue"
+    else => "Due {locale.date(progress.due)}"
+  }
 }

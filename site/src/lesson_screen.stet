@@ -1,14 +1,47 @@
 // One lesson, and what the units have said about it.
 import ../../src/lessons
+import ../../src/progress { Progress }
+import ../../src/unit_replies
 import ./bulletin { BulletinCard }
-import ./labels { lesson_code }
+import ./labels { StageBadge, StandingBadge, due_text, lesson_code, settled_text }
 import ./layout { Shell }
+import ./reply_card { ReplyCard }
 
 view LessonScreen(number: Int) at "/lessons/{number}" in Shell {
   live lesson = await Server.lessons.bulletin(number)
+  live so_far = await Server.progress.of_lesson(number)
+  live replies = await Server.unit_replies.to_lesson(number)
 
   <title>"{lesson_code(number)} {@lesson.details.title}"</title>
   <main class="flow">
-    <BulletinCard bulletin={@lesson}/>
+    <div class="with-aside">
+      <div class="stack">
+        <BulletinCard bulletin={@lesson}/>
+        <h2 class="section-title">"Could it happen here?"</h2>
+        for reply in @replies { <ReplyCard lesson={@lesson} reply={reply}/> }
+      </div>
+      <aside class="sticky"><ProgressCard so_far={@so_far}/></aside>
+    </div>
   </main>
+}
+
+view ProgressCard(so_far: Progress) {
+  <div class="card stack progress">
+    <div>
+      <div class="row">
+        <h2 class="grow">{settled_text(so_far)}</h2><StageBadge stage={so_far.stage}/>
+      </div>
+      if so_far.stage.is_open { <p class="byline">{due_text(so_far)}</p> }
+    </div>
+    <div class="bar" aria-hidden="true">
+      for status in so_far.statuses.sorted_by(it => -Int(it.standing)) {
+        <span class="standing-{status.standing.name}"></span>
+      }
+    </div>
+    <ul class="plain-list">
+      for status in so_far.statuses {
+        <li><bdi class="grow">{status.name}</bdi><StandingBadge standing={status.standing}/></li>
+      }
+    </ul>
+  </div>
 }

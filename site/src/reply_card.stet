@@ -1,0 +1,47 @@
+// One unit's reply to a lesson.
+import icons { Icon }
+import locale
+import ../../src/lessons { Bulletin }
+import ../../src/unit_replies { UnitReply }
+import ./labels { StandingBadge }
+import ./reply_form { ReplyForm }
+import ./wordings { CurrentWording }
+
+pub view ReplyCard(lesson: Bulletin, reply: UnitReply) {
+  var is_writing = false
+
+  <article class="card stack reply" class.own={reply.is_own} aria-label={reply.name} tabindex="-1">
+    <div class="row">
+      <span class="unit-code">{reply.code}</span>
+      <div class="grow">
+        <h3>
+          <bdi>{reply.name}</bdi> if reply.is_own { <span class="muted">" · your unit"</span> }
+        </h3>
+        <p class="byline equipped">{equipment_text(reply)}</p>
+      </div>
+      if reply.is_retired {
+        <span class="pill">"Retired unit"</span>
+      } else {
+        <StandingBadge standing={reply.standing}/>
+      }
+    </div>
+    if @is_writing and reply.may_write {
+      <ReplyForm lesson={lesson} reply={reply} on.close={@is_writing = false}/>
+    } else {
+      if reply.wordings.last() is some(current) { <CurrentWording wording={current}/> }
+      if reply.may_write {
+        <div class="row tools">
+          <button class.primary={reply.wordings.is_empty()} on.click={@is_writing = true}>
+            <Icon name={icons.pencil}/>
+            if reply.wordings.is_empty() { "Write your unit's reply" } else { "Reword" }
+          </button>
+        </div>
+      }
+    }
+  </article>
+}
+
+fn equipment_text(reply: UnitReply) -> Text {
+  if reply.tagged_equipment.is_empty() { return "Has none of the tagged equipment" }
+  "Has {locale.list(reply.tagged_equipment)}"
+}

@@ -1,0 +1,65 @@
+// Where a supervisor writes their unit's reply, or rewords it.
+import calls
+import drafts
+import editing { Draft }
+import ../../src/lessons { Bulletin }
+import ../../src/replies
+import ../../src/responses { Answer }
+import ../../src/unit_replies { UnitReply }
+import ./layout { TextArea }
+import ./wordings { stance_heading }
+
+pub view ReplyForm(lesson: Bulletin, reply: UnitReply, on.close) {
+  live saved: Answer? = reply.wordings.last()?.answer
+  live lesson_read = calls.deciding_on(lesson.details)
+  var draft = Draft.of(@saved)
+  live stance = @draft.stance.value()
+
+  <form
+    edits={edit @draft}
+    key={reply.unit_id}
+    on.submit={
+      await Server.replies.save(lesson.number, reply.unit_id, @lesson_read.seen, form)
+      on.close()
+    }
+  >
+    <fieldset class="choices">
+      <legend>"Could it happen here?"</legend>
+      <label>
+        <input type="radio" value="changed" checked={edit @draft.stance}/>
+        "Yes, so we changed something"
+      </label>
+      <label>
+        <input type="radio" value="dismissed" checked={edit @draft.stance}/>
+        "No, it can't happen here"
+      </label>
+    </fieldset>
+    <TextArea
+      label={if @stance is some(chosen) { stance_heading(chosen) } else { "Your reply" }}
+      value={edit @draft.text}
+      required
+    />
+    if @stance == :dismissed and reply.standing is :endorsed {
+      <p class="alert warning">
+        "The endorsement is for these exact words. Any change needs a new one."
+      </p>
+    } else if @stance == :dismissed and not reply.tagged_equipment.is_empty() {
+      <p class="alert warning">
+        "Your unit has this equipment, so a supervisor of another unit has to agree."
+      </p>
+    }
+    <drafts.Autosave name="reply {reply.unit_id}"/>
+    <footer>
+      <button class="primary">"Send reply"</button>
+      <button
+        type="button"
+        on.click={
+          form.reset()
+          on.close()
+        }
+      >
+        "Cancel"
+      </button>
+    </footer>
+  </form>
+}

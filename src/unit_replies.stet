@@ -1,0 +1,77 @@
+// The units' replies to a lesson, as one person may see them.
+import server/backend { User }
+import ../share/standing { Standing }
+import ./access { Viewer }
+import ./account
+import ./equipment
+import ./lessons
+import ./records { Lesson, Unit }
+import ./responses { Answer, Responses }
+import ./state { State }
+import ./units
+
+// `position` is the wording's place in the lesson's record, by which the page names it.
+pub data ShownWording { key position: Int, answer: Answer, author: Text, written_at: Moment }
+
+pub data UnitReply {
+  key unit_id: Text,
+  code: Text,
+  name: Text,
+  is_own: Bool,
+  is_retired: Bool,
+  standing: Standing,
+  tagged_equipment: List<Text>,
+  wordings: List<ShownWording>,  // The last of these is the current one.
+  may_write: Bool,
+}
+
+// The viewer's own unit comes first. A retired unit is only listed if it had replied.
+export query to_lesson(user: User, db: State, number: Int) -> List<UnitReply> {
+  viewer = access.viewer(db, user)
+  (lesson, record) = (lessons.find(db, number), db.responses_to(number))
+  var listed = List<UnitReply>()
+  for (id, unit) in units.all_units(db) {
+    if viewer.may_read_reply(id) and (not unit.is_retired or record.current(id) is not none) {
+      listed.push(describe(db, viewer, lesson, record, id, unit))
+    }
+  }
+
+  listed.sorted_by(reply => not reply.is_own)
+}
+
+fn describe(
+  db: State,
+  viewer: Viewer,
+  lesson: Lesson,
+  record: Responses,
+  unit_id: Str,
+  unit: Unit,
+) -> UnitReply {
+  is_active = lesson.withdrawal is none
+  UnitReply {
+    unit_id,
+    code: unit.code,
+    name: unit.name,
+    is_own: viewer.unit_id == unit_id,
+    is_retired: unit.is_retired,
+    standing: record.standing(unit_id, unit.has_any(lesson.tags)),
+    tagged_equipment: equipment.names(db, lesson.tags.filter(tag => unit.equipment.has(tag))),
+    wordings: wordings_of(db, record, unit_id),
+    may_write: is_active and access.may_reply(db, viewer.id, unit_id),
+  }
+}
+
+fn wordings_of(db: State, record: Responses, unit_id: Str) -> List<ShownWording> {
+  var shown = List<ShownWording>()
+  for position, wording in record.wordings {
+    if wording.unit_id != unit_id { continue }
+    shown.push(ShownWording {
+      position,
+      answer: wording.answer,
+      author: account.name_of(db, wording.author_id),
+      written_at: wording.written_at,
+    })
+  }
+
+  shown
+}
