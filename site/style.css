@@ -83,9 +83,9 @@ fieldset[name=code] { display: contents }
 }
 
 /* Standings and stages each set a tone, which pills and bars are drawn in. */
-.standing-changed, .standing-endorsed, .standing-not_equipped, .stage-complete { --tone: light-dark(#17683a, #6fd49a) }
+.standing-changed, .standing-endorsed, .standing-not_equipped, .stage-complete, .review-endorsed { --tone: light-dark(#17683a, #6fd49a) }
 .standing-awaiting { --tone: light-dark(#835200, #f6c453); --fill: var(--hazard) }
-.standing-challenged, .stage-overdue { --tone: light-dark(#b3261e, #ff9a91) }
+.standing-challenged, .stage-overdue, .review-challenged { --tone: light-dark(#b3261e, #ff9a91) }
 .standing-unanswered { --tone: var(--muted-foreground); --fill: var(--border) }
 .stage-open { --tone: var(--primary-text) }
 .pill {
@@ -103,7 +103,11 @@ fieldset[name=code] { display: contents }
 .reply.own { border-color: var(--primary-text) }
 .reply > .row > .grow { min-width: 11rem }
 .reply h3 .muted { font-weight: 400 }
-.wording .byline { margin-top: .35rem }
+.words + .byline { margin-top: .35rem }
 .choices { display: grid; grid-template-columns: repeat(auto-fit, minmax(min(100%, 15rem), 1fr)); gap: .5rem }
 .choices label { padding: .75rem; border: 1px solid var(--input); border-radius: var(--radius); cursor: pointer }
 .choices label:has(:checked) { border-color: var(--primary-text); background: var(--accent) }
+.review { padding: .6rem .85rem; border-radius: var(--radius); background: color-mix(in srgb, var(--tone) 9%, var(--card)); font-size: .92rem }
+.review strong { margin-inline-end: .6rem; color: var(--tone) }
+.review.lapsed { --tone: var(--muted-foreground) }
+.history summary { color: var(--muted-foreground); font-size: .88rem }

@@ -5,13 +5,29 @@ import ./access { Viewer }
 import ./account
 import ./equipment
 import ./lessons
+import ./peers { ReviewOptions }
 import ./records { Lesson, Unit }
-import ./responses { Answer, Responses }
+import ./responses { Answer, Responses, Verdict }
 import ./state { State }
 import ./units
 
+// A review no longer `stands` once its reviewer has given another verdict on the same wording.
+pub data ShownReview {
+  reviewer: Text,
+  verdict: Verdict,
+  note: Text,
+  reviewed_at: Moment,
+  stands: Bool,
+}
+
 // `position` is the wording's place in the lesson's record, by which the page names it.
-pub data ShownWording { key position: Int, answer: Answer, author: Text, written_at: Moment }
+pub data ShownWording {
+  key position: Int,
+  answer: Answer,
+  author: Text,
+  written_at: Moment,
+  reviews: List<ShownReview>,
+}
 
 pub data UnitReply {
   key unit_id: Text,
@@ -23,6 +39,8 @@ pub data UnitReply {
   tagged_equipment: List<Text>,
   wordings: List<ShownWording>,  // The last of these is the current one.
   may_write: Bool,
+  review: ReviewOptions,
+  possible_endorsers: List<Text>?,  // This is none unless it's waiting for an endorsement.
 }
 
 // The viewer's own unit comes first. A retired unit is only listed if it had replied.
@@ -47,17 +65,25 @@ fn describe(
   unit_id: Str,
   unit: Unit,
 ) -> UnitReply {
-  is_active = lesson.withdrawal is none
+  is_active = lesson.withdrawal is none and not unit.is_retired
+  standing = record.standing(unit_id, unit.has_any(lesson.tags))
+  is_waiting = is_active and standing is :awaiting | :challenged
   UnitReply {
     unit_id,
     code: unit.code,
     name: unit.name,
     is_own: viewer.unit_id == unit_id,
     is_retired: unit.is_retired,
-    standing: record.standing(unit_id, unit.has_any(lesson.tags)),
+    standing,
     tagged_equipment: equipment.names(db, lesson.tags.filter(tag => unit.equipment.has(tag))),
     wordings: wordings_of(db, record, unit_id),
     may_write: is_active and access.may_reply(db, viewer.id, unit_id),
+    review: peers.options(db, viewer.id, lesson, record, unit_id),
+    possible_endorsers: if is_waiting {
+      peers.possible_endorsers(db, lesson, record, unit_id)
+    } else {
+      none
+    },
   }
 }
 
@@ -70,6 +96,23 @@ fn wordings_of(db: State, record: Responses, unit_id: Str) -> List<ShownWording>
       answer: wording.answer,
       author: account.name_of(db, wording.author_id),
       written_at: wording.written_at,
+      reviews: reviews_of(db, record, position),
+    })
+  }
+
+  shown
+}
+
+fn reviews_of(db: State, record: Responses, position: Int) -> List<ShownReview> {
+  var shown = List<ShownReview>()
+  for index, review in record.reviews {
+    if review.position != position { continue }
+    shown.push(ShownReview {
+      reviewer: account.name_of(db, review.reviewer_id),
+      verdict: review.verdict,
+      note: review.note,
+      reviewed_at: review.reviewed_at,
+      stands: record.stands(index),
     })
   }
 

@@ -5,7 +5,8 @@ import ../../src/lessons { Bulletin }
 import ../../src/unit_replies { UnitReply }
 import ./labels { StandingBadge }
 import ./reply_form { ReplyForm }
-import ./wordings { CurrentWording }
+import ./review_panel { PossibleEndorsers, ReviewButtons }
+import ./wordings { CurrentWording, History }
 
 pub view ReplyCard(lesson: Bulletin, reply: UnitReply) {
   var is_writing = false
@@ -25,19 +26,22 @@ pub view ReplyCard(lesson: Bulletin, reply: UnitReply) {
         <StandingBadge standing={reply.standing}/>
       }
     </div>
+    if reply.wordings.last() is some(current) {
+      <CurrentWording wording={current}/>
+      if reply.possible_endorsers is some(names) { <PossibleEndorsers names={names}/> }
+      <ReviewButtons number={lesson.number} reply={reply} current={current}/>
+    }
     if @is_writing and reply.may_write {
       <ReplyForm lesson={lesson} reply={reply} on.close={@is_writing = false}/>
-    } else {
-      if reply.wordings.last() is some(current) { <CurrentWording wording={current}/> }
-      if reply.may_write {
-        <div class="row tools">
-          <button class.primary={reply.wordings.is_empty()} on.click={@is_writing = true}>
-            <Icon name={icons.pencil}/>
-            if reply.wordings.is_empty() { "Write your unit's reply" } else { "Reword" }
-          </button>
-        </div>
-      }
+    } else if reply.may_write {
+      <div class="row tools">
+        <button class.primary={reply.wordings.is_empty()} on.click={@is_writing = true}>
+          <Icon name={icons.pencil}/>
+          if reply.wordings.is_empty() { "Write your unit's reply" } else { "Reword" }
+        </button>
+      </div>
     }
+    <History wordings={reply.wordings}/>
   </article>
 }
 

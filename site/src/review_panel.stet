@@ -1,0 +1,74 @@
+// Where a supervisor endorses another unit's dismissal, or challenges it.
+import calls
+import icons { Icon }
+import locale
+import widgets/dialog { Dialog }
+import ../../src/replies
+import ../../src/responses { Verdict }
+import ../../src/unit_replies { ShownWording, UnitReply }
+import ./layout { FormButtons, TextArea }
+
+// `current` is the wording that's on the screen. If it's reworded while the supervisor is reading,
+// their first press is stopped.
+pub view ReviewButtons(number: Int, reply: UnitReply, current: ShownWording) {
+  live decision = calls.deciding_on(current.position)
+  var chosen: Verdict? = none
+
+  if reply.review.why_not is some(reason) { <p class="alert barred">{reason}</p> }
+  if reply.review.may_endorse or reply.review.may_challenge {
+    <div class="row tools">
+      if reply.review.may_endorse {
+        <button aria-label="Endorse {reply.name}'s dismissal" on.click={@chosen = :endorsed}>
+          <Icon name={icons.check_check}/>"Endorse"
+        </button>
+      }
+      if reply.review.may_challenge {
+        <button aria-label="Challenge {reply.name}'s dismissal" on.click={@chosen = :challenged}>
+          <Icon name={icons.flag}/>"Challenge"
+        </button>
+      }
+    </div>
+  }
+  if @chosen is some(verdict) {
+    <Dialog aria-label="Review a dismissal" on.close={@chosen = none}>
+      <form
+        on.submit={
+          await Server.replies.review(number, reply.unit_id, @decision.seen, verdict, form)
+          @chosen = none
+        }
+      >
+        <h2>"{reply.name} says it can't happen there"</h2>
+        <blockquote class="words" dir="auto">{current.answer.text}</blockquote>
+        <VerdictFields
+          verdict={verdict}
+          has_endorsed={reply.review.has_endorsed}
+          on.cancel={@chosen = none}
+        />
+      </form>
+    </Dialog>
+  }
+}
+
+view VerdictFields(verdict: Verdict, has_endorsed: Bool, on.cancel) {
+  if verdict is :endorsed {
+    <TextArea label="What you checked (optional)" name="note"/>
+    <p class="muted">
+      "Your name goes beside these words, and whoever wrote them can then never endorse your own dismissal of this lesson."
+    </p>
+    <FormButtons save="Endorse these words" on.cancel={on.cancel()}/>
+  } else {
+    <TextArea label="Why you disagree" name="note" required/>
+    if has_endorsed { <p class="muted">"This takes back your endorsement."</p> }
+    <FormButtons save="Send challenge" on.cancel={on.cancel()}/>
+  }
+}
+
+pub view PossibleEndorsers(names: [Text]) {
+  if names.is_empty() {
+    <p class="alert danger endorsers">
+      "No supervisor is free to endorse this. The unit has to make a change, or the safety officer has to appoint another supervisor."
+    </p>
+  } else {
+    <p class="byline endorsers">"Can be endorsed by {locale.list(names, :disjunction)}."</p>
+  }
+}

@@ -1,0 +1,115 @@
+import calls { Seen }
+import tasks
+import test_tabs { css }
+import server/scenarios { kill, start, wait }
+import ./people { reassign }
+import ./plant { Plant, in_plant }
+import ./progress { standings }
+import ./replies { dismissal, endorse, reply, rewording }
+import ./unit_replies
+
+with scenarios
+
+fn both_dismiss(plant: Plant) {
+  reply(plant.faisal, plant.inlet, dismissal)
+  reply(plant.noura, plant.ngl, dismissal)
+}
+
+test "of two supervisors who endorse each other at once, exactly one succeeds" {
+  in_plant(plant => {
+    both_dismiss(plant)
+    presses = [(plant.noura, plant.inlet), (plant.faisal, plant.ngl)]
+    answers = simulate(only: [], () => tasks.map_index(2, i => {
+      (peer, unit_id) = presses[i]
+      peer.post_call(Server.replies.review(1, unit_id, Seen.of(Int(i)), :endorsed, ""))
+    }))
+
+    expect answers.count(it => it.status() == 200) == 1
+    expect answers.count(it => it.contains("has endorsed yours")) == 1
+    expect standings(plant).count(it => it is :endorsed) == 1
+  })
+}
+
+test "an endorsement is saved once and still bars its return, though the server crashes" {
+  in_plant(plant => {
+    both_dismiss(plant)
+    same_call = plant.noura.with_header("idempotency-key", "one-press")
+    endorsing = Server.replies.review(1, plant.inlet, Seen.of(0), :endorsed, "")
+    _ = simulate(() => same_call.post_call(endorsing))
+    same_call.send(endorsing)
+    kill()
+    start([])
+    expect plant.faisal.send(Server.unit_replies.to_lesson(1))[0].wordings[0].reviews.size == 1
+    expect endorse(plant.faisal, plant.ngl, 1) fails e and e.message.contains("has endorsed yours")
+  })
+}
+
+test "the supervisor whose press arrives second is told why, and who else can endorse"
+    with test_tabs {
+  in_plant(plant => {
+    both_dismiss(plant)
+    (faisal, noura) = (plant.faisal.open_tab("/lessons/1"), plant.noura.open_tab("/lessons/1"))
+    expect faisal.texts(css(".endorsers"))
+      == ["Can be endorsed by Noura or Khalid.", "Can be endorsed by Faisal or Khalid."]
+    faisal.click("Endorse NGL Recovery's dismissal")
+    noura.click("Endorse Inlet's dismissal")
+    faisal.set_network(:late_request(2s))
+    faisal.click("Endorse these words")
+    noura.click("Endorse these words")
+    wait(20s)
+    expect faisal.has_text(css("dialog"), "has endorsed yours for the same lesson")
+    faisal.click("Cancel")
+    expect faisal.has_text(css(".barred"), "so you can't endorse theirs")
+    expect not faisal.is_visible("Endorse NGL Recovery's dismissal")
+    expect noura.texts(css(".endorsers")) == ["Can be endorsed by Khalid."]
+
+    reassign(plant.officer, "Khalid", :crew, plant.sulfur)
+    wait(10s)
+    expect noura.has_text(css(".endorsers"), "No supervisor is free to endorse this.")
+  })
+}
+
+test "a dismissal that's reworded while a peer is reading isn't endorsed unread" with test_tabs {
+  in_plant(plant => {
+    both_dismiss(plant)
+    tab = plant.khalid.open_tab("/lessons/1")
+    tab.click("Endorse Inlet's dismissal")
+    reply(plant.faisal, plant.inlet, rewording, was: dismissal)
+    wait(10s)
+    tab.click("Endorse these words")
+    expect standings(plant)[0] is :awaiting
+    expect tab.has_text(css("dialog"), "changed since")
+      and tab.has_text(css("dialog"), rewording.text)
+    tab.click("Endorse these words")
+    expect standings(plant)[0] is :endorsed
+  })
+}
+
+test "the page keeps each verdict beside the words that it was for" with test_tabs {
+  in_plant(plant => {
+    reply(plant.faisal, plant.inlet, dismissal)
+    endorse(plant.khalid, plant.inlet, 0)
+    tab = plant.khalid.open_tab("/lessons/1")
+    tab.click("Challenge Inlet's dismissal")
+    expect tab.is_visible("This takes back your endorsement.")
+    tab.type("Why you disagree", "The key is left in it.")
+    tab.click("Send challenge")
+    expect tab.texts(css(".review strong"))
+      == ["Endorsed by Khalid (taken back)", "Challenged by Khalid"]
+    expect tab.texts(css(".review .words")) == ["The key is left in it."]
+    expect tab.texts(css(".progress li .pill"))[0] == "Challenged"
+
+    endorse(plant.noura, plant.inlet, 0)
+    reply(plant.faisal, plant.inlet, rewording, was: dismissal)
+    wait(10s)
+    tab.click("1 earlier wording")
+    expect tab.texts(css(".wording .words")) == [rewording.text]
+    expect tab.texts(css(".earlier .words")) == [dismissal.text]
+    expect tab.texts(css(".history del")) == ["interlocked"]
+    expect tab.texts(css(".history .review strong")) == [
+      "Endorsed by Khalid (taken back)",
+      "Challenged by Khalid (lapsed)",
+      "Endorsed by Noura (lapsed)",
+    ]
+  })
+}
