@@ -111,3 +111,13 @@ fieldset[name=code] { display: contents }
 .review strong { margin-inline-end: .6rem; color: var(--tone) }
 .review.lapsed { --tone: var(--muted-foreground) }
 .history summary { color: var(--muted-foreground); font-size: .88rem }
+
+/* A crew's comments */
+.crew { --gap: .75rem; padding-top: 1rem; border-top: 1px solid var(--border) }
+.crew .eyebrow { margin: 0 }
+.comment { display: flex; align-items: start; gap: .7rem }
+.comment .byline { display: flex; flex-wrap: wrap; align-items: baseline; gap: 0 .5rem }
+.comment strong { color: var(--foreground) }
+.comment-form { --gap: .5rem; align-items: start }
+.comment-form .grow { min-width: 14rem }
+.comment-form textarea { width: 100%; min-height: 0 }

@@ -1,8 +1,9 @@
 // Who may see and do what. Queries and mutations ask here, and don't test the user themselves.
 import calls
 import server/backend { User }
+import server/private_rows { Private }
 import ../share/roles { Role }
-import ./records { Lesson }
+import ./records { Comment, Lesson }
 import ./responses { Responses }
 import ./state { State, officer_rank }
 
@@ -17,6 +18,8 @@ pub fn role_of(db: State, user: User) -> Role {
 
 pub fn viewer(db: State, user: User) -> Viewer {
   claim succeeds == (user.role >= officer_rank or db.active_post(user.id) is not none)
+  claim if succeeds { (result.role is :officer) == (user.role >= officer_rank) }
+  claim if succeeds and result.unit_id is some(id) { db.posts.row(user.id)?.unit_id == id }
 
   role = role_of(db, user)
   if role is :waiting {
@@ -61,4 +64,17 @@ pub fn wording_to_review(
   }
 
   position
+}
+
+// ## Comments
+// A crew speaks more freely if what it says stays between its unit and the safety officer.
+
+pub fn Viewer.may_hear_crew(self, unit_id: Str) -> Bool { @role is :officer or @unit_id == unit_id }
+
+// This is the only way to look inside a saved comment, whose owner is its unit.
+pub fn read_comment(viewer: Viewer, stored: Private<Comment>) -> Comment? {
+  claim if result is not none { viewer.role is :officer or viewer.unit_id == stored.owner }
+
+  if not viewer.may_hear_crew(stored.owner) { return none }
+  stored.read(private_rows.read_as(stored.owner))
 }

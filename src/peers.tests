@@ -21,7 +21,7 @@ test "of two supervisors who endorse each other at once, exactly one succeeds" {
     presses = [(plant.noura, plant.inlet), (plant.faisal, plant.ngl)]
     answers = simulate(only: [], () => tasks.map_index(2, i => {
       (peer, unit_id) = presses[i]
-      peer.post_call(Server.replies.review(1, unit_id, Seen.of(Int(i)), :endorsed, ""))
+      peer.post_call(Server.replies.review(1, unit_id, Seen.of(Size(i)), :endorsed, ""))
     }))
 
     expect answers.count(it => it.status() == 200) == 1

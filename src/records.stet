@@ -47,3 +47,6 @@ pub data Lesson {
   posted_at: Moment,
   withdrawal: Remark? = none,
 }
+
+// A comment on the wording that is at `position` in its lesson's record.
+pub data Comment { position: Size, author_id: Text, text: Remark, written_at: Moment }

@@ -47,7 +47,7 @@ export mutation review(
   edit tx: Tx,
   number: Int,
   unit_id: Text,
-  seen: Seen<Int>,
+  seen: Seen<Size>,
   verdict: Verdict,
   note: Note,
 ) {

@@ -20,11 +20,16 @@ pub fn reply(
 }
 
 // A lesson's wordings are at positions 0, 1, 2 and so on, in the order that they were saved.
-pub fn endorse(peer: TestClient, unit_id: Str, position: Int, number: Int = 1) {
+pub fn endorse(peer: TestClient, unit_id: Str, position: Size, number: Int = 1) {
   peer.send(Server.replies.review(number, unit_id, Seen.of(position), :endorsed, ""))
 }
 
-pub fn challenge(peer: TestClient, unit_id: Str, position: Int, note: Str = "It can be bypassed.") {
+pub fn challenge(
+  peer: TestClient,
+  unit_id: Str,
+  position: Size,
+  note: Str = "It can be bypassed.",
+) {
   peer.send(Server.replies.review(1, unit_id, Seen.of(position), :challenged, note))
 }
 

@@ -1,4 +1,5 @@
 // The tests behind `State.rules`. Each compares the saved data before a change and after it.
+import server/private_rows
 import ./responses { Responses, Review }
 import ./state { State }
 
@@ -58,5 +59,12 @@ pub fn makes_no_swap(before: State, after: State) -> Bool {
   after.responses.all_changes(before.responses, (_, old_row, new_row) => {
     now = new_row else return true
     now.has_no_swap() or (old_row is some(was) and not was.has_no_swap())
+  })
+}
+
+pub fn new_comments_are_by(before: State, after: State, user_id: Str) -> Bool {
+  after.comments.all_changes(before.comments, (_, _, new_row) => {
+    stored = new_row else return true
+    stored.read(private_rows.read_as(stored.owner))?.author_id == user_id
   })
 }

@@ -1,8 +1,9 @@
 // What the server saves, and the rules that every change has to follow.
 import server/members
+import server/private_rows { Private }
 import server/saved_state
 import server/store
-import ./records { Lesson, Name, Post, Unit, UserName }
+import ./records { Comment, Lesson, Name, Post, Unit, UserName }
 import ./responses { Responses }
 import ./rules
 
@@ -23,6 +24,9 @@ pub type State {
   pub posts: store.Table<Text, Post, store.InMemory, PostIndexes> = store.Table(),  // by user id
   pub lessons: store.Table<Int, Lesson> = store.Table(),  // by number
   pub responses: store.Table<Int, Responses> = store.Table(),  // by lesson, once it has a reply
+
+  // By lesson, unit and id.
+  pub comments: store.Table<(Int, Text, Text), Private<Comment>> = store.Table(),
 }
 
 pub State is store.Tables
@@ -64,7 +68,7 @@ pub State is saved_state.Stored {
   // This runs after every change, and a change that breaks a rule saves nothing. `stet prove` also
   // shows that no mutation can break one.
   fn rules(before: State, after: State, edit tx: saved_state.Tx) {
-    State { names, lessons, equipment: _, units: _, posts: _, responses: _ } = after
+    State { names, lessons, comments, equipment: _, units: _, posts: _, responses: _ } = after
     is_officer = tx.role >= officer_rank
 
     only_own_name = names.all_changes(before.names, (user_id, _, _) => user_id == tx.user_id)
@@ -86,6 +90,7 @@ pub State is saved_state.Stored {
     proved require kept_lessons
 
     in_own_name = lessons.all_new_values(before.lessons, it => it.author_id, id => id == tx.user_id)
+      and rules.new_comments_are_by(before, after, tx.user_id)
     kept_authors = tx.keeps_rule("nobody writes in someone else's name", in_own_name)
     proved require kept_authors
 
@@ -104,6 +109,15 @@ pub State is saved_state.Stored {
     by_peer = rules.new_reviews_are_by_peer(before, after, tx.user_id)
     kept_reviews = tx.keeps_rule("a review comes from a second supervisor", by_peer)
     proved require kept_reviews
+
+    own_unit = before.active_post(tx.user_id)?.unit_id
+    in_own_unit = comments.all_new_values(before.comments, it => it.owner, id => own_unit == id)
+    kept_threads = tx.keeps_rule("people comment in their own unit", is_officer or in_own_unit)
+    proved require kept_threads
+
+    comments_stay = comments.all_old_rows(before.comments, _ => false)
+    kept_comments = tx.keeps_rule("no comment is altered or erased", comments_stay)
+    proved require kept_comments
   }
 
   fn invariants(before: State, after: State, edit checks: saved_state.Checks) {

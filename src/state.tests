@@ -30,6 +30,7 @@ fn sample_state() -> State {
   force_wording(edit db, "faisal", "inlet")
   force_wording(edit db, "noura", "ngl")
   force_endorsement(edit db, "noura", 0)
+  force_comment(edit db, "first", "ali")
   db
 }
 
@@ -140,4 +141,20 @@ test "a review comes from a second supervisor, in their own name" {
 test "two supervisors never endorse each other" {
   expect broken_by("faisal", db => force_endorsement(edit db, "faisal", 1))
     == "two supervisors never endorse each other"
+}
+
+fn force_comment(edit db: State, id: Str, author_id: Str) {
+  comment = Comment { position: 0, author_id, text: "Really?", written_at: Moment.epoch() }
+  db.comments.put((1, "inlet", id), Private("inlet", comment))
+}
+
+test "people comment in their own unit and their own name, and no comment is altered or erased" {
+  insider = each("ali", "faisal", "huda")
+  expect broken_by(insider, db => force_comment(edit db, "new", insider)) is none
+  expect broken_by("noura", db => force_comment(edit db, "new", "noura"))
+    == "people comment in their own unit"
+  expect broken_by("faisal", db => force_comment(edit db, "new", "ali"))
+    == "nobody writes in someone else's name"
+  expect broken_by(insider, db => db.comments.remove((1, "inlet", "first")))
+    == "no comment is altered or erased"
 }

@@ -3,6 +3,7 @@ import server/backend { User }
 import ../share/standing { Standing }
 import ./access { Viewer }
 import ./account
+import ./comments { ShownComment }
 import ./equipment
 import ./lessons
 import ./peers { ReviewOptions }
@@ -22,7 +23,7 @@ pub data ShownReview {
 
 // `position` is the wording's place in the lesson's record, by which the page names it.
 pub data ShownWording {
-  key position: Int,
+  key position: Size,
   answer: Answer,
   author: Text,
   written_at: Moment,
@@ -41,6 +42,8 @@ pub data UnitReply {
   may_write: Bool,
   review: ReviewOptions,
   possible_endorsers: List<Text>?,  // This is none unless it's waiting for an endorsement.
+  comments: List<ShownComment>,
+  may_comment: Bool,
 }
 
 // The viewer's own unit comes first. A retired unit is only listed if it had replied.
@@ -50,7 +53,7 @@ export query to_lesson(user: User, db: State, number: Int) -> List<UnitReply> {
   var listed = List<UnitReply>()
   for (id, unit) in units.all_units(db) {
     if viewer.may_read_reply(id) and (not unit.is_retired or record.current(id) is not none) {
-      listed.push(describe(db, viewer, lesson, record, id, unit))
+      listed.push(describe(db, viewer, number, lesson, record, id, unit))
     }
   }
 
@@ -60,6 +63,7 @@ export query to_lesson(user: User, db: State, number: Int) -> List<UnitReply> {
 fn describe(
   db: State,
   viewer: Viewer,
+  number: Int,
   lesson: Lesson,
   record: Responses,
   unit_id: Str,
@@ -84,6 +88,8 @@ fn describe(
     } else {
       none
     },
+    comments: comments.thread(db, viewer, number, unit_id),
+    may_comment: is_active and viewer.may_hear_crew(unit_id),
   }
 }
 

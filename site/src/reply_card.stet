@@ -3,6 +3,7 @@ import icons { Icon }
 import locale
 import ../../src/lessons { Bulletin }
 import ../../src/unit_replies { UnitReply }
+import ./crew_panel { CrewPanel }
 import ./labels { StandingBadge }
 import ./reply_form { ReplyForm }
 import ./review_panel { PossibleEndorsers, ReviewButtons }
@@ -42,6 +43,10 @@ pub view ReplyCard(lesson: Bulletin, reply: UnitReply) {
       </div>
     }
     <History wordings={reply.wordings}/>
+    if reply.wordings.last() is some(current)
+        and (reply.may_comment or not reply.comments.is_empty()) {
+      <CrewPanel number={lesson.number} reply={reply} position={current.position}/>
+    }
   </article>
 }
 

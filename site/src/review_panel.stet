@@ -34,7 +34,7 @@ pub view ReviewButtons(number: Int, reply: UnitReply, current: ShownWording) {
       <form
         on.submit={
           await Server.replies.review(number, reply.unit_id, @decision.seen, verdict, form)
-          @chosen = none
+          if @chosen == verdict { @chosen = none }
         }
       >
         <h2>"{reply.name} says it can't happen there"</h2>

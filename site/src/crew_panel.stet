@@ -1,0 +1,54 @@
+// What a unit's crew has made of its reply.
+import avatar { Avatar }
+import ../../src/comments { ShownComment }
+import ../../src/unit_replies { UnitReply }
+import ./labels { When }
+
+// `position` is that of the reply's current wording.
+pub view CrewPanel(number: Int, reply: UnitReply, position: Size) {
+  <div class="stack crew">
+    <h4 class="eyebrow">"Crew comments"</h4>
+    for comment in reply.comments {
+      <CommentRow comment={comment} is_current={comment.position == position}/>
+    }
+    if reply.may_comment {
+      <CommentForm number={number} reply={reply} position={position}/>
+    }
+  </div>
+}
+
+view CommentRow(comment: ShownComment, is_current: Bool) {
+  <div class="comment">
+    <Avatar name={comment.author}/>
+    <div class="grow">
+      <p class="byline">
+        <strong><bdi>{comment.author}</bdi></strong>
+        <When moment={comment.written_at}/>
+        if not is_current { <span class="pill">"On an earlier wording"</span> }
+      </p>
+      <p class="words" dir="auto">{comment.text}</p>
+    </div>
+  </div>
+}
+
+view CommentForm(number: Int, reply: UnitReply, position: Size) {
+  <form
+    class="row tools comment-form"
+    key={reply.unit_id}
+    on.submit={
+      await Server.comments.add(number, reply.unit_id, position, form)
+      form.reset()
+    }
+  >
+    <div class="grow">
+      <textarea
+        name="text"
+        dir="auto"
+        aria-label="Comment on {reply.name}'s reply"
+        placeholder="Only this unit and the safety officer will see it"
+        required
+      ></textarea>
+    </div>
+    <button aria-label="Send comment to {reply.name}">"Send comment"</button>
+  </form>
+}

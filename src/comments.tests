@@ -1,0 +1,60 @@
+import test_tabs { css }
+import server/scenarios { wait }
+import ./people { reassign }
+import ./plant { in_plant }
+import ./progress { complete_lesson }
+import ./replies { dismissal, reply, rewording }
+import ./unit_replies
+
+with scenarios
+
+test "a crew's comments reach their unit and the officer, and say which wording they were on"
+    with test_tabs {
+  in_plant(plant => {
+    complete_lesson(plant)
+    plant.yusuf.send(Server.comments.add(1, plant.ngl, 1, "The new gauge works."))
+    tab = plant.ali.open_tab("/lessons/1")
+    tab.type("Comment on Inlet's reply", "المفتاح يبقى في القفل")
+    tab.set_network(:lost_reply(1))
+    tab.click("Send comment to Inlet")
+    wait(45s)
+    expect tab.value("Comment on Inlet's reply") == ""
+      and not tab.is_visible("On an earlier wording")
+
+    reply(plant.faisal, plant.inlet, rewording, was: dismissal)
+    plant.faisal.send(Server.comments.add(1, plant.inlet, 3, "Thanks, reworded."))
+    wait(10s)
+    expect tab.texts(css(".comment strong")) == ["Ali", "Faisal"]
+    expect tab.texts(css(".comment:has(.pill) .words")) == ["المفتاح يبقى في القفل"]
+    expect plant.officer.open_tab("/lessons/1").texts(css(".comment strong"))
+      == ["Ali", "Faisal", "Yusuf"]
+    expect plant.noura.open_tab("/lessons/1").texts(css(".comment strong")) == ["Yusuf"]
+  })
+}
+
+test "a comment has to be on a reply of one's own unit, to a lesson that stands" {
+  in_plant(plant => {
+    commenting = Server.comments.add(1, plant.inlet, 0, "Really?")
+    expect plant.ali.send(commenting) fails e and e.kind is :not_found
+    complete_lesson(plant)
+    for outsider in [plant.yusuf, plant.noura] {
+      expect outsider.send(commenting) fails e
+        and e.message == "You can only comment on your own unit's reply."
+    }
+
+    expect plant.yusuf.send(Server.comments.add(1, plant.ngl, 0, "Inlet's wording")) fails e
+      and e.kind is :not_found
+    plant.officer.send(commenting)
+    plant.withdraw()
+    expect plant.ali.send(commenting) fails e and e.message == "That lesson has been withdrawn."
+  })
+}
+
+test "someone who moves to another unit leaves the old one's comments behind" {
+  in_plant(plant => {
+    complete_lesson(plant)
+    plant.ali.send(Server.comments.add(1, plant.inlet, 0, "Really?"))
+    reassign(plant.officer, "Faisal", :supervisor, plant.ngl)
+    expect plant.faisal.send(Server.unit_replies.to_lesson(1)).all(it => it.comments.is_empty())
+  })
+}
