@@ -8,6 +8,7 @@ import ./equipment
 import ./lessons
 import ./people
 import ./progress
+import ./readings
 import ./replies
 import ./reset
 import ./state { database }
@@ -29,6 +30,7 @@ pub fn add(edit router: backend.Router) {
   lessons.add_routes(edit router)
   people.add_routes(edit router)
   progress.add_routes(edit router)
+  readings.add_routes(edit router)
   replies.add_routes(edit router)
   reset.add_routes(edit router)
   unit_replies.add_routes(edit router)

@@ -27,6 +27,9 @@ pub type State {
 
   // By lesson, unit and id.
   pub comments: store.Table<(Int, Text, Text), Private<Comment>> = store.Table(),
+
+  // The position of the wording that someone last marked as read, by lesson and user id.
+  pub readings: store.Table<(Int, Text), Size> = store.Table(),
 }
 
 pub State is store.Tables
@@ -68,7 +71,8 @@ pub State is saved_state.Stored {
   // This runs after every change, and a change that breaks a rule saves nothing. `stet prove` also
   // shows that no mutation can break one.
   fn rules(before: State, after: State, edit tx: saved_state.Tx) {
-    State { names, lessons, comments, equipment: _, units: _, posts: _, responses: _ } = after
+    State { names, lessons, comments, readings, equipment: _, units: _, posts: _, responses: _ } =
+      after
     is_officer = tx.role >= officer_rank
 
     only_own_name = names.all_changes(before.names, (user_id, _, _) => user_id == tx.user_id)
@@ -91,6 +95,7 @@ pub State is saved_state.Stored {
 
     in_own_name = lessons.all_new_values(before.lessons, it => it.author_id, id => id == tx.user_id)
       and rules.new_comments_are_by(before, after, tx.user_id)
+      and readings.all_changes(before.readings, (key, _, _) => key.1 == tx.user_id)
     kept_authors = tx.keeps_rule("nobody writes in someone else's name", in_own_name)
     proved require kept_authors
 

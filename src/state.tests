@@ -158,3 +158,9 @@ test "people comment in their own unit and their own name, and no comment is alt
   expect broken_by(insider, db => db.comments.remove((1, "inlet", "first")))
     == "no comment is altered or erased"
 }
+
+test "nobody marks a reply as read for someone else" {
+  expect broken_by("ali", db => db.readings.put((1, "ali"), 0)) is none
+  expect broken_by(each("faisal", "huda"), db => db.readings.put((1, "ali"), 0))
+    == "nobody writes in someone else's name"
+}

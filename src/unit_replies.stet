@@ -7,6 +7,7 @@ import ./comments { ShownComment }
 import ./equipment
 import ./lessons
 import ./peers { ReviewOptions }
+import ./readings { Readers }
 import ./records { Lesson, Unit }
 import ./responses { Answer, Responses, Verdict }
 import ./state { State }
@@ -44,6 +45,7 @@ pub data UnitReply {
   possible_endorsers: List<Text>?,  // This is none unless it's waiting for an endorsement.
   comments: List<ShownComment>,
   may_comment: Bool,
+  readers: Readers?,
 }
 
 // The viewer's own unit comes first. A retired unit is only listed if it had replied.
@@ -90,6 +92,7 @@ fn describe(
     },
     comments: comments.thread(db, viewer, number, unit_id),
     may_comment: is_active and viewer.may_hear_crew(unit_id),
+    readers: if is_active { readings.readers(db, viewer, number, record, unit_id) } else { none },
   }
 }
 

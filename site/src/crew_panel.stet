@@ -1,6 +1,10 @@
 // What a unit's crew has made of its reply.
 import avatar { Avatar }
+import calls
+import icons { Icon }
+import locale
 import ../../src/comments { ShownComment }
+import ../../src/readings { Readers }
 import ../../src/unit_replies { UnitReply }
 import ./labels { When }
 
@@ -51,4 +55,23 @@ view CommentForm(number: Int, reply: UnitReply, position: Size) {
     </div>
     <button aria-label="Send comment to {reply.name}">"Send comment"</button>
   </form>
+}
+
+pub view ReadBy(number: Int, readers: Readers, position: Size) {
+  live decision = calls.deciding_on(position)
+  live crew_size = readers.have_read.size + readers.have_not.size
+
+  if @crew_size > 0 {
+    <div class="row">
+      if readers.may_mark {
+        <button class="primary tools" on.click={await Server.readings.mark(number, @decision.seen)}>
+          <Icon name={icons.eye}/>"I've read this"
+        </button>
+      }
+      <p class="byline readers">
+        "Read by {readers.have_read.size} of {@crew_size} in the crew."
+        if not readers.have_not.is_empty() { " Still to read it: {locale.list(readers.have_not)}." }
+      </p>
+    </div>
+  }
 }

@@ -3,7 +3,7 @@ import icons { Icon }
 import locale
 import ../../src/lessons { Bulletin }
 import ../../src/unit_replies { UnitReply }
-import ./crew_panel { CrewPanel }
+import ./crew_panel { CrewPanel, ReadBy }
 import ./labels { StandingBadge }
 import ./reply_form { ReplyForm }
 import ./review_panel { PossibleEndorsers, ReviewButtons }
@@ -31,6 +31,9 @@ pub view ReplyCard(lesson: Bulletin, reply: UnitReply) {
       <CurrentWording wording={current}/>
       if reply.possible_endorsers is some(names) { <PossibleEndorsers names={names}/> }
       <ReviewButtons number={lesson.number} reply={reply} current={current}/>
+      if reply.readers is some(readers) {
+        <ReadBy number={lesson.number} readers={readers} position={current.position}/>
+      }
     }
     if @is_writing and reply.may_write {
       <ReplyForm lesson={lesson} reply={reply} on.close={@is_writing = false}/>
