@@ -8,10 +8,26 @@ pub table Standing | label: Str           | is_settled: Bool {
   not_equipped     | "No such equipment"  | true
 }
 
+pub fn Standing.needs_endorsement(self) -> Bool { self is :awaiting | :challenged }
+
 // How the whole plant stands on one lesson.
 pub table Stage | label: Str  | is_open: Bool {
   open          | "Open"      | true
   overdue       | "Overdue"   | true
   complete      | "Complete"  | false
   withdrawn     | "Withdrawn" | false
+}
+
+// The board's tabs.
+pub table Shelf | label: Str {
+  open          | "Open"
+  complete      | "Complete"
+  everything    | "All"
+}
+
+pub table Shelf.holds(self, stage: Stage) -> Bool {
+  :open       | :open or :overdue => true
+  :complete   | :complete         => true
+  :everything | _                 => true
+  _           | _                 => false
 }

@@ -121,3 +121,22 @@ fieldset[name=code] { display: contents }
 .comment-form { --gap: .5rem; align-items: start }
 .comment-form .grow { min-width: 14rem }
 .comment-form textarea { width: 100%; min-height: 0 }
+
+/* The board */
+.board-bar [role=tablist] { flex: 1 0 auto }
+.board-bar input { flex: 0 1 15rem }
+.lesson-row { --gap: .6rem; position: relative }
+.lesson-row:hover { border-color: var(--primary-text) }
+.lesson-row > :first-child { align-items: baseline }
+.lesson-row h2 { min-width: 12rem; font-size: 1.05rem; overflow-wrap: anywhere }
+.lesson-row h2 a { color: inherit; text-decoration: none }
+.lesson-row h2 a::after { content: ""; position: absolute; inset: 0 }
+.lamps { position: relative; display: flex; flex-wrap: wrap; gap: 4px; margin-top: .25rem }
+.lamp {
+  display: inline-flex; align-items: center; justify-content: center; gap: .3rem; min-width: 4.1rem; padding: .35rem .5rem;
+  border: 1px solid color-mix(in srgb, var(--fill, var(--tone)) 45%, transparent); border-radius: 4px;
+  color: var(--tone); background: color-mix(in srgb, var(--fill, var(--tone)) 14%, var(--card));
+  font-size: .72rem; font-weight: 700; cursor: default;
+}
+.lamp svg { width: .85rem; height: .85rem }
+.lamp.standing-unanswered { border: 1px dashed var(--input) }

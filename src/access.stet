@@ -31,7 +31,9 @@ pub fn viewer(db: State, user: User) -> Viewer {
 
 pub fn Viewer.is_officer(self) -> Bool { @role is :officer }
 
-pub fn Viewer.crew_unit(self) -> Text? { if @role is :crew { @unit_id } else { none } }
+pub fn Viewer.crew_unit(self) -> Text? {
+  if @role is :crew { @unit_id } else { none }
+}
 
 // ## Replies
 

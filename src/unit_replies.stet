@@ -73,7 +73,7 @@ fn describe(
 ) -> UnitReply {
   is_active = lesson.withdrawal is none and not unit.is_retired
   standing = record.standing(unit_id, unit.has_any(lesson.tags))
-  is_waiting = is_active and standing is :awaiting | :challenged
+  is_waiting = is_active and standing.needs_endorsement()
   UnitReply {
     unit_id,
     code: unit.code,

@@ -3,9 +3,10 @@ import calls
 import icons { Icon }
 import locale
 import widgets/dialog { Dialog }
+import ../../share/numbering { lesson_code }
 import ../../src/lessons { Bulletin }
 import ./equipment_picker { Tags }
-import ./labels { SeverityBadge, When, lesson_code }
+import ./labels { SeverityBadge, When }
 import ./layout { FormButtons, TextArea }
 
 pub view BulletinCard(bulletin: Bulletin) {

@@ -6,8 +6,6 @@ import ../../share/severity { Severity }
 import ../../share/standing { Stage, Standing }
 import ../../src/progress { Progress }
 
-pub fn lesson_code(number: Int) -> Text { "L-{number.zero_pad(3)}" }
-
 pub view When(moment: Moment) {
   <time>{locale.date_time(moment, zone: plant_time.zone)}</time>
 }

@@ -2,11 +2,11 @@
 import drafts
 import editing { Draft }
 import router
+import ../../share/numbering { lesson_code }
 import ../../share/plant_time
 import ../../share/severity { Severity }
 import ../../src/lessons { LessonDetails }
 import ./equipment_picker { EquipmentPicker }
-import ./labels { lesson_code }
 import ./layout { Field, FormButtons, Shell, TextArea }
 import ../../src/equipment
 

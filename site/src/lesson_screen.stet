@@ -1,9 +1,10 @@
 // One lesson, and what the units have said about it.
+import ../../share/numbering { lesson_code }
 import ../../src/lessons
 import ../../src/progress { Progress }
 import ../../src/unit_replies
 import ./bulletin { BulletinCard }
-import ./labels { StageBadge, StandingBadge, due_text, lesson_code, settled_text }
+import ./labels { StageBadge, StandingBadge, due_text, settled_text }
 import ./layout { Shell }
 import ./reply_card { ReplyCard }
 
