@@ -140,3 +140,15 @@ fieldset[name=code] { display: contents }
 }
 .lamp svg { width: .85rem; height: .85rem }
 .lamp.standing-unanswered { border: 1px dashed var(--input) }
+.lamp-key { --gap: .35rem }
+
+/* The cards beside the board. On a phone, what's waiting for the reader comes before the lessons. */
+.links { display: grid; margin: -.5rem; padding: 0; list-style: none }
+.links a { display: flex; flex-wrap: wrap; align-items: center; justify-content: space-between; gap: .1rem .5rem; padding: .5rem; border-radius: var(--radius); text-decoration: none; overflow-wrap: anywhere }
+.links a:hover { background: var(--accent) }
+.links small { flex-basis: 100%; color: var(--muted-foreground) }
+
+@media (max-width: 60rem) {
+  .beside-board { display: contents }
+  .to-do { order: -1 }
+}

@@ -13,6 +13,7 @@ import ./readings
 import ./replies
 import ./reset
 import ./state { database }
+import ./to_do
 import ./unit_replies
 import ./units
 
@@ -35,6 +36,7 @@ pub fn add(edit router: backend.Router) {
   readings.add_routes(edit router)
   replies.add_routes(edit router)
   reset.add_routes(edit router)
+  to_do.add_routes(edit router)
   unit_replies.add_routes(edit router)
   units.add_routes(edit router)
   backend.add_sign_out(edit router, database)

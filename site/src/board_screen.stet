@@ -5,8 +5,10 @@ import widgets/tabs
 import ../../share/standing { Shelf }
 import ../../src/account
 import ../../src/board { Totals }
+import ../../src/to_do
 import ./layout { Shell }
-import ./lesson_row { LessonRow }
+import ./lesson_row { LampKey, LessonRow }
+import ./to_do_card { ToDoCard }
 
 view BoardScreen(
   edit shelf: Shelf = :open,
@@ -15,6 +17,7 @@ view BoardScreen(
 ) at "/" in Shell {
   live me = await Server.account.me()
   live found = await Server.board.list(@shelf, @search, @page)
+  live waiting = await Server.to_do.mine()
 
   <title>"Lessons"</title>
   <main class="flow">
@@ -25,7 +28,12 @@ view BoardScreen(
       }
     </header>
     <TotalsRow totals={@found.totals}/>
-    <LessonList found={@found} shelf={edit @shelf} search={edit @search} page={edit @page}/>
+    <div class="with-aside">
+      <LessonList found={@found} shelf={edit @shelf} search={edit @search} page={edit @page}/>
+      <aside class="stack beside-board">
+        if @me.role.has_unit { <ToDoCard waiting={@waiting}/> }
+      </aside>
+    </div>
   </main>
 }
 
@@ -58,6 +66,7 @@ view LessonList(found: board.BoardPage, edit shelf: Shelf, edit search: Text, ed
         <Pagination page={found.page} page_count={found.page_count} on.change={@page = value}/>
       }
     </tabs.Panel>
+    if not found.cards.is_empty() { <LampKey/> }
   </div>
 }
 

@@ -1,9 +1,10 @@
 // One lesson on the board, with a lamp for each unit, as on a control room's panel.
 import ../../share/numbering { lesson_code }
+import ../../share/standing { Standing }
 import ../../src/board { LessonCard }
 import ../../src/progress { UnitStatus }
 import ./equipment_picker { Tags }
-import ./labels { SeverityBadge, StageBadge, StandingIcon, due_text, settled_text }
+import ./labels { SeverityBadge, StageBadge, StandingBadge, StandingIcon, due_text, settled_text }
 
 pub view LessonRow(card: LessonCard) {
   live stage = card.progress.stage
@@ -45,4 +46,8 @@ view Lamp(status: UnitStatus) {
     <StandingIcon standing={status.standing}/>
     {status.code}
   </span>
+}
+
+pub view LampKey() {
+  <div class="row lamp-key">for standing in Standing.all { <StandingBadge standing={standing}/> }</div>
 }

@@ -1,0 +1,37 @@
+// What's waiting for a supervisor or a crew member.
+import icons { Icon }
+import ../../share/numbering { lesson_code }
+import ../../src/to_do { Task, ToDo }
+
+pub view ToDoCard(waiting: ToDo) {
+  <div class="card stack to-do">
+    <h2>"Waiting for you"</h2>
+    if waiting.count == 0 {
+      <p class="success row"><Icon name={icons.circle_check}/>"You're up to date."</p>
+    } else {
+      <ul class="links">
+        for item in waiting.tasks key (item.number, item.unit_id) {
+          <li>
+            <a href="/lessons/{item.number}">
+              <strong>{instruction(item)}</strong>
+              if item.is_overdue { <span class="pill stage-overdue">"Overdue"</span> }
+              <small>"{lesson_code(item.number)} " <bdi>{item.title}</bdi></small>
+            </a>
+          </li>
+        }
+      </ul>
+    }
+    if waiting.count > waiting.tasks.size {
+      <p class="byline">"And {waiting.count - waiting.tasks.size} more after these."</p>
+    }
+  </div>
+}
+
+fn instruction(item: Task) -> Text {
+  match item.errand {
+    :reply => "Reply for your unit"
+    :answer_challenge => "Your dismissal was challenged"
+    :review => "Review {item.unit_name}'s dismissal"
+    :read_reply => "Read your unit's reply"
+  }
+}
