@@ -77,6 +77,8 @@ fieldset[name=code] { display: contents }
 .with-aside > aside h2 { font-size: 1rem }
 .section-title { margin-top: 1rem }
 .plain-list { display: grid; gap: .6rem; margin: 0; padding: 0; list-style: none }
+.plain-list:empty { display: none }
+.plain-list li { display: flex; align-items: center; gap: .5rem }
 
 @media (max-width: 60rem) {
   .with-aside { grid-template-columns: minmax(0, 1fr) }
@@ -97,7 +99,6 @@ fieldset[name=code] { display: contents }
 .pill svg { width: .85rem; height: .85rem }
 .bar { display: flex; gap: 3px }
 .bar span { flex: 1; height: .5rem; border-radius: 2px; background: var(--fill, var(--tone)) }
-.progress li { display: flex; align-items: center; gap: .5rem; font-size: .88rem }
 
 /* A unit's reply */
 .reply.own { border-color: var(--primary-text) }
@@ -152,3 +153,5 @@ fieldset[name=code] { display: contents }
   .beside-board { display: contents }
   .to-do { order: -1 }
 }
+
+.excerpt { display: -webkit-box; flex: 1; overflow: hidden; color: var(--foreground); -webkit-box-orient: vertical; -webkit-line-clamp: 3 }

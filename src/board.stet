@@ -86,3 +86,21 @@ fn totals_of(cards: [LessonCard]) -> Totals {
     complete: cards.count(card => card.progress.stage is :complete),
   }
 }
+
+// What one unit has left to settle, among the open lessons.
+pub data Backlog { key name: Text, unsettled: Int = 0, overdue: Int = 0 }
+
+// Returns the units that are behind, with the worst first.
+export query backlogs(user: User, db: State, now: Now) -> List<Backlog> {
+  _ = access.viewer(db, user)
+  var by_unit = Map<Text, Backlog>()
+  for card in all_cards(db, now).filter(it => it.progress.stage.is_open) {
+    for status in card.progress.statuses.filter(it => not it.standing.is_settled) {
+      edit backlog = by_unit.get_or_insert(status.unit_id, Backlog { name: status.name })
+      backlog.unsettled += 1
+      if card.progress.stage is :overdue { backlog.overdue += 1 }
+    }
+  }
+
+  by_unit.values().sorted_by(it => (-it.overdue, -it.unsettled, it.name[..]))
+}

@@ -3,7 +3,7 @@ import server/scenarios { wait }
 import ./lessons { LessonDetails }
 import ./plant { Plant, day, in_plant }
 import ./progress { complete_lesson }
-import ./replies { challenge, dismissal, reply }
+import ./replies { challenge, dismissal, improvement, reply }
 
 with scenarios, test_tabs
 
@@ -83,5 +83,16 @@ test "the second page starts where the first one ends" {
     expect codes(tab).size == 12 and codes(tab)[11] == "L-003"
     tab.visit("/?shelf=everything&page={each(2, 99)}")
     expect codes(tab) == ["L-002", "L-001"]
+  })
+}
+
+test "the officer sees which units are behind, with the worst first" {
+  in_plant(plant => {
+    busy_week(plant)
+    reply(plant.noura, plant.ngl, improvement, number: 3)
+    tab = plant.officer.open_tab("/")
+    expect tab.texts(css(".behind bdi")) == ["Inlet", "Sulfur Recovery", "NGL Recovery"]
+    expect tab.texts(css(".behind span"))
+      == ["1 overdue", "4 to settle", "1 overdue", "3 to settle", "3 to settle"]
   })
 }

@@ -46,3 +46,23 @@ export mutation add(
   comment = Comment { position, author_id: tx.user_id, text, written_at: tx.now }
   db.comments.insert((number, unit_id, tx.new_id()), Private(unit_id, comment))
 }
+
+pub data LatestComment { number: Int, unit_name: Text, comment: ShownComment }
+
+const most_recent = 4
+
+// Returns the newest comments that the viewer may read, on any lesson. Without this, nobody would
+// notice one on a lesson that's already complete.
+export query latest(user: User, db: State) -> List<LatestComment> {
+  viewer = access.viewer(db, user)
+  var found = List<LatestComment>()
+  for row in db.comments.all_by(it => it.id).reversed() {
+    if found.size == most_recent { break }
+    comment = access.read_comment(viewer, row.value()) else continue
+    (number, unit_id, id) = row.key()
+    unit = db.units.get(unit_id) else panic("no unit is ever removed")
+    found.push(LatestComment { number, unit_name: unit.name, comment: shown(db, id, comment) })
+  }
+
+  found
+}

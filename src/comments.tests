@@ -58,3 +58,21 @@ test "someone who moves to another unit leaves the old one's comments behind" {
     expect plant.faisal.send(Server.unit_replies.to_lesson(1)).all(it => it.comments.is_empty())
   })
 }
+
+test "the board shows each person the four newest comments that they may read" with test_tabs {
+  in_plant(plant => {
+    complete_lesson(plant)
+    plant.yusuf.send(Server.comments.add(1, plant.ngl, 1, "Ours"))
+    for n in 1..=5 {
+      plant.ali.send(Server.comments.add(1, plant.inlet, 0, "{n}"))
+    }
+
+    for reader in [plant.faisal, plant.officer] {
+      expect reader.open_tab("/").texts(css(".excerpt")) == ["5", "4", "3", "2"]
+    }
+
+    tab = plant.noura.open_tab("/")
+    expect tab.texts(css(".excerpt")) == ["Ours"]
+    expect tab.has_text(css(".latest small"), "Yusuf, NGL Recovery, on L-001")
+  })
+}

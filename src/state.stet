@@ -16,6 +16,14 @@ pub PostIndexes is store.Indexes<Text, Post> {
   fn add_keys(edit self, _user_id: Text, post: Post) { @unit.add(post.unit_id) }
 }
 
+pub type CommentKey = (Int, Text, Text)  // the lesson, the unit, and the comment's own id
+pub data CommentIndexes { id: store.Index<Text> }
+
+// Ids sort by age, so this finds the newest comments.
+pub CommentIndexes is store.Indexes<CommentKey, Private<Comment>> {
+  fn add_keys(edit self, key: CommentKey, _comment: Private<Comment>) { @id.add(key.2) }
+}
+
 pub type State {
   // By user id. Others are shown these, and not email addresses.
   pub names: store.Table<Text, UserName> = store.Table(),
@@ -24,9 +32,7 @@ pub type State {
   pub posts: store.Table<Text, Post, store.InMemory, PostIndexes> = store.Table(),  // by user id
   pub lessons: store.Table<Int, Lesson> = store.Table(),  // by number
   pub responses: store.Table<Int, Responses> = store.Table(),  // by lesson, once it has a reply
-
-  // By lesson, unit and id.
-  pub comments: store.Table<(Int, Text, Text), Private<Comment>> = store.Table(),
+  pub comments: store.Table<CommentKey, Private<Comment>, store.InMemory, CommentIndexes> = store.Table(),
 
   // The position of the wording that someone last marked as read, by lesson and user id.
   pub readings: store.Table<(Int, Text), Size> = store.Table(),

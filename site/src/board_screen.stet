@@ -5,7 +5,9 @@ import widgets/tabs
 import ../../share/standing { Shelf }
 import ../../src/account
 import ../../src/board { Totals }
+import ../../src/comments
 import ../../src/to_do
+import ./board_cards { LatestComments, UnitsBehind }
 import ./layout { Shell }
 import ./lesson_row { LampKey, LessonRow }
 import ./to_do_card { ToDoCard }
@@ -18,6 +20,7 @@ view BoardScreen(
   live me = await Server.account.me()
   live found = await Server.board.list(@shelf, @search, @page)
   live waiting = await Server.to_do.mine()
+  live latest = await Server.comments.latest()
 
   <title>"Lessons"</title>
   <main class="flow">
@@ -31,7 +34,8 @@ view BoardScreen(
     <div class="with-aside">
       <LessonList found={@found} shelf={edit @shelf} search={edit @search} page={edit @page}/>
       <aside class="stack beside-board">
-        if @me.role.has_unit { <ToDoCard waiting={@waiting}/> }
+        if @me.role.has_unit { <ToDoCard waiting={@waiting}/> } else { <UnitsBehind/> }
+        <LatestComments latest={@latest}/>
       </aside>
     </div>
   </main>
