@@ -2,6 +2,7 @@ import test_tabs { css, role }
 import server/scenarios
 import ./account { signed_in }
 import ./main { play }
+import ./plant { add_unit, set_up_plant }
 
 with scenarios
 
@@ -43,5 +44,19 @@ test "a unit needs a name and a code of its own, and equipment that's on the lis
       ),
     )
     expect officer.send(Server.units.add(unit)) fails e and e.message == refusal
+  })
+}
+
+test "an officer is led through setting up, until every unit has a supervisor" with test_tabs {
+  play(() => {
+    officer = signed_in("admin")
+    steps_left = css(".setup li:not(.success) a")
+    expect officer.open_tab("/").count(steps_left) == 3
+    _ = set_up_plant()
+    tab = officer.open_tab("/")
+    expect not tab.is_visible("Set up the plant")
+      and tab.is_visible("No lesson is waiting for an answer.")
+    _ = add_unit(officer, "UTL", "Utilities", [])
+    expect officer.open_tab("/").texts(steps_left) == ["Give every unit a supervisor"]
   })
 }

@@ -10,6 +10,7 @@ import ../../src/to_do
 import ./board_cards { LatestComments, UnitsBehind }
 import ./layout { Shell }
 import ./lesson_row { LampKey, LessonRow }
+import ./setup_card { SetupCard }
 import ./to_do_card { ToDoCard }
 
 view BoardScreen(
@@ -30,6 +31,7 @@ view BoardScreen(
         <a class="button primary" href="/new-lesson"><Icon name={icons.plus}/>"Post a lesson"</a>
       }
     </header>
+    if @me.role is :officer { <SetupCard/> }
     <TotalsRow totals={@found.totals}/>
     <div class="with-aside">
       <LessonList found={@found} shelf={edit @shelf} search={edit @search} page={edit @page}/>
