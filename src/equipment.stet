@@ -8,7 +8,7 @@ import ./state { State }
 
 pub data Kind { key id: Text, name: Name }
 
-pub fn all_kinds(db: State) -> List<Kind> {
+fn all_kinds(db: State) -> List<Kind> {
   kinds = db.equipment.all().map(row => Kind { id: row.key(), name: row.value() })
   kinds.sorted_by(kind => unicode.name_key(kind.name))
 }
@@ -52,6 +52,28 @@ export mutation rename(_: Staff, edit db: State, id: Text, change: Edit<Name>) -
   check_name_is_free(db, id, name)
   db.equipment.put(id, name)
   name
+}
+
+pub data Usage { kind: Kind, unit_names: List<Text>, lesson_count: Int, may_remove: Bool }
+
+export query usage(_: Staff, db: State) -> List<Usage> {
+  all_kinds(db).map(kind => usage_of(db, kind))
+}
+
+fn usage_of(db: State, kind: Kind) -> Usage {
+  owners = db.units.all().values().filter(unit => unit.equipment.has(kind.id))
+  lesson_count = db.lessons.all().values().count(lesson => lesson.tags.has(kind.id))
+  may_remove = owners.is_empty() and lesson_count == 0
+  Usage { kind, unit_names: owners.map(unit => unit.name), lesson_count, may_remove }
+}
+
+export mutation remove(_: Staff, edit db: State, id: Text) {
+  name = db.equipment.get(id) else return
+  if not usage_of(db, Kind { id, name }).may_remove {
+    fail calls.invalid("“{name}” is in use by a unit or a lesson, so it has to stay.")
+  }
+
+  db.equipment.remove(id)
 }
 
 const was_removed = "That kind of equipment is no longer on the plant's list."

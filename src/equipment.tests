@@ -2,6 +2,7 @@ import test_tabs { css }
 import server/scenarios
 import ./account { joined, signed_in }
 import ./main { play }
+import ./plant { in_plant }
 
 with scenarios
 
@@ -39,5 +40,26 @@ test "no kind is listed twice, however it's typed" {
 test "only an officer adds a kind" {
   play(() => {
     expect joined("ali").send(Server.equipment.add("Pump")) fails e and e.kind is :forbidden
+  })
+}
+
+test "a kind can be removed, unless a unit has it or a lesson is tagged with it" with test_tabs {
+  in_plant(plant => {
+    tagged = plant.officer.send(Server.equipment.add("Pump"))
+    _ = plant.officer.send(Server.equipment.add("Winch"))
+    plant.edit_lesson(it => it.tags.push(tagged))
+    tab = plant.officer.open_tab("/equipment")
+    expect tab.texts(css(".kinds small")) == [
+      "In Inlet and Sulfur Recovery · 0 lessons",
+      "In Inlet and NGL Recovery · 1 lesson",
+      "In no unit · 1 lesson",
+      "In no unit · 0 lessons",
+    ]
+    tab.click("Remove Winch")
+    expect tab.count(css(".kinds li")) == 3 and not tab.has_text(css(".kinds"), "Remove")
+    for id in [tagged, plant.heater] {
+      expect plant.officer.send(Server.equipment.remove(id)) fails e
+        and e.message.contains("in use")
+    }
   })
 }

@@ -1,10 +1,11 @@
 // The officer's list of the kinds of equipment.
 import editing { Draft }
-import ../../src/equipment { Kind }
+import locale
+import ../../src/equipment { Kind, Usage }
 import ./layout { Shell }
 
 view EquipmentScreen() at "/equipment" in Shell {
-  live kinds = await Server.equipment.list()
+  live kinds = await Server.equipment.usage()
 
   <title>"Equipment"</title>
   <main class="flow narrow">
@@ -22,7 +23,7 @@ view EquipmentScreen() at "/equipment" in Shell {
       </div>
     }
     <ul class="list kinds">
-      for kind in @kinds { <KindRow kind={kind}/> }
+      for usage in @kinds key usage.kind.id { <KindRow usage={usage}/> }
     </ul>
   </main>
 }
@@ -48,17 +49,23 @@ view NewKindForm() {
   </form>
 }
 
-view KindRow(kind: Kind) {
+view KindRow(usage: Usage) {
+  live kind = usage.kind
+  live owners = if usage.unit_names.is_empty() { "no unit" } else { locale.list(usage.unit_names) }
   var is_renaming = false
 
   <li tabindex="-1">
     if @is_renaming {
-      <RenameForm kind={kind} on.close={@is_renaming = false}/>
+      <RenameForm kind={@kind} on.close={@is_renaming = false}/>
     } else {
-      <div><strong>{kind.name}</strong></div>
-      <button class="ghost small" aria-label="Rename {kind.name}" on.click={@is_renaming = true}>
-        "Rename"
-      </button>
+      <div>
+        <strong>{@kind.name}</strong>
+        <small>"In {@owners} · {usage.lesson_count.with_noun("lesson", "lessons")}"</small>
+      </div>
+      if usage.may_remove {
+        <button class="ghost small" aria-label="Remove {@kind.name}" on.click={await Server.equipment.remove(@kind.id)}>"Remove"</button>
+      }
+      <button class="ghost small" aria-label="Rename {@kind.name}" on.click={@is_renaming = true}>"Rename"</button>
     }
   </li>
 }
