@@ -1,44 +1,108 @@
+import calls { Edit, Seen }
 import server/access_test { Customer }
 import server/scenarios { anonymous }
 import server/two_worlds
 import ./account { joined, signed_in }
+import ./comments
+import ./lessons
 import ./main { play }
 import ./people { Placement, invited }
+import ./plant { add_unit, details_seen, lesson_about, set_up_plant }
+import ./replies { dismissal, reply, rewording }
+import ./equipment
+import ./board
+
+with scenarios
 
 // The whole plant shares one board, so this is about roles. It finds each export by itself, and
-// fails if someone can use one that isn't listed for them.
-test "each role is refused whatever isn't listed for it" with scenarios {
-  set_time_limit(5m)
+// fails if someone can use one that isn't listed for them below.
+test "each role is refused whatever isn't listed for it" {
+  set_time_limit(10m)
   access_test.run(play, set_up_users, [:shared("/*")])
 }
 
-// This plays a scene twice, changing only a secret, and fails if any route then sends an outsider
-// something different.
-test "only an officer can tell what someone's email address is" with scenarios {
+const for_anyone = "/_calls/account/* /_calls/reset/* /_calls/session /_calls/sign_out"
+
+const for_the_plant = """
+  {for_anyone} /_calls/board/list /_calls/board/backlogs /_calls/to_do/mine /_calls/units/list
+  /_calls/lessons/bulletin /_calls/progress/of_lesson /_calls/unit_replies/to_lesson
+  /_calls/comments/add /_calls/comments/latest
+  """
+
+// This is called twice on one server, with different names.
+fn set_up_users(name: Str) -> Customer {
+  (officer, stranger, signed_out) = (signed_in("admin"), joined(name), joined("old-{name}"))
+  expect signed_out.post("/_calls/sign_out", "").status() == 204
+  tags = ["pump", "fan"].map(kind => officer.send(Server.equipment.add("{name} {kind}")))
+  ours = add_unit(officer, "{name.first_bytes(3)}1", "{name} north", tags)
+  theirs = add_unit(officer, "{name.first_bytes(3)}2", "{name} south", tags)
+  (supervisor, _) = invited("boss-{name}", :supervisor, ours)
+  (peer, _) = invited("peer-{name}", :supervisor, theirs)
+  (crew, _) = invited("crew-{name}", :crew, ours)
+
+  number = officer.send(Server.lessons.post(lesson_about(name, tags)))
+  reply(supervisor, ours, dismissal, number: number)
+  crew.send(Server.comments.add(number, ours, 0, "{name} asks why."))
+  Customer {
+    people: [copy supervisor, peer, copy crew],
+    staff: [copy officer],
+    staff_only: ["/_calls/people/*", "/_calls/equipment/*"],
+    refused: [
+      (signed_out, "/_calls/account/me"),
+      (stranger, "/_calls/* except {for_anyone}"),
+      (crew, "/_calls/* except {for_the_plant} /_calls/readings/mark"),
+      (supervisor, "/_calls/* except {for_the_plant} /_calls/replies/*"),
+      (officer, "/_calls/replies/* /_calls/readings/mark"),
+    ],
+  }
+}
+
+// Each of these plays a scene twice, changing only a secret, and fails if any route then sends an
+// outsider something different.
+
+test "only an officer can tell what someone's email address is" {
   set_time_limit(5m)
   two_worlds.run(play, worlds => {
-    (admin, (bo, _)) = (signed_in("admin"), invited("bo"))
-    ann = Placement { name: "Ann", role: :waiting }
+    plant = set_up_plant()
+    omar = Placement { name: "Omar", role: :crew, unit_id: plant.inlet }
     _ = worlds.secretly_either(
-      owner: admin,
-      outsiders: [bo, anonymous()],
-      () => admin.post_call(Server.people.invite(ann, "ann@example.com")),
-      () => admin.post_call(Server.people.invite(ann, "amy@example.com")),
+      owner: plant.officer,
+      outsiders: [plant.faisal, joined("Ziad"), anonymous()],
+      () => plant.officer.post_call(Server.people.invite(omar, "omar@example.com")),
+      () => plant.officer.post_call(Server.people.invite(omar, "umar@example.com")),
     )
   })
 }
 
-const not_for_members =
-  "/_calls/* except /_calls/account/* /_calls/reset/* /_calls/session /_calls/sign_out"
+test "nobody in another unit can tell that a crew has commented" {
+  set_time_limit(5m)
+  two_worlds.run(play, worlds => {
+    plant = set_up_plant()
+    _ = plant.post(plant.lesson())
+    reply(plant.faisal, plant.inlet, dismissal)
+    _ = worlds.secretly(
+      owner: plant.ali,
+      outsiders: [plant.noura, plant.yusuf, joined("Ziad")],
+      () => plant.ali.post_call(Server.comments.add(1, plant.inlet, 0, "The key is left in it.")),
+    )
+    expect plant.noura.send(Server.board.list(:everything, "key", 1)).cards.is_empty()
+  })
+}
 
-// This is called twice on one server, with different names.
-fn set_up_users(name: Str) -> Customer {
-  (user, signed_out, officer) = (joined(name), joined("old-{name}"), signed_in("admin"))
-  expect signed_out.post("/_calls/sign_out", "").status() == 204
-  Customer {
-    people: [copy user],
-    staff: [officer],
-    staff_only: ["/_calls/people/*", "/_calls/equipment/*"],
-    refused: [(signed_out, "/_calls/account/me"), (user, not_for_members)],
-  }
+test "another unit's crew can't tell what a reply says" {
+  set_time_limit(5m)
+  two_worlds.run(play, worlds => {
+    plant = set_up_plant()
+    seen = Seen.of(details_seen(plant.faisal, plant.post(plant.lesson())))
+    saves = [dismissal, rewording].map(
+      it => Server.replies.save(1, plant.inlet, seen, Edit.of(none, some(it)))
+    )
+    _ = worlds.secretly_either(
+      owner: plant.faisal,
+      outsiders: [plant.yusuf, joined("Ziad")],
+      () => plant.faisal.post_call(saves[0]),
+      () => plant.faisal.post_call(saves[1]),
+    )
+    expect plant.yusuf.send(Server.board.list(:everything, "interlocked", 1)).cards.is_empty()
+  })
 }

@@ -68,12 +68,16 @@ pub fn add_unit(officer: TestClient, code: Str, name: Str, kinds: List<Text>) ->
 pub fn day(text: Str) -> time.Date { time.Date.parse(text) else panic("not a date") }
 
 pub fn Plant.lesson(self, title: Str = "Door opened under pressure") -> LessonDetails {
+  lesson_about(title, [@receiver])
+}
+
+pub fn lesson_about(title: Str, tags: List<Text>) -> LessonDetails {
   LessonDetails {
     title,
     story: "A blocked gauge read zero.",
     advice: "Prove that the barrel is vented.",
     happened_on: day("2027-02-26"),
-    tags: [@receiver],
+    tags,
     due: day("2027-03-08"),
   }
 }
