@@ -1,14 +1,16 @@
 @import "stet/look";
 
-/* The app is a quiet steel blue, so that amber, red and green only ever mean how a reply stands. */
+/* The app is a quiet steel blue, so that amber, red and green stand out. */
 @palette { color: #17507a; gray: cool }
 
 :root { --radius: 6px; --hazard: #f6b81c; --night: #10263a }
 
 .grow { flex: 1; min-width: 0 }
+.grow > input, .grow > textarea { width: 100% }
+main form, .alert { max-width: none }
 
 /* The frame */
-.brand svg { color: var(--night); background: var(--hazard); border-radius: 5px; padding: 4px; width: 1.75rem; height: 1.75rem }
+.brand svg { color: var(--night); background: var(--hazard); border-radius: 5px; padding: 4px; width: 1.25rem; height: 1.25rem }
 .me { display: flex; align-items: center; gap: .5rem; color: inherit; text-decoration: none; line-height: 1.2 }
 .me small { display: block }
 
@@ -22,7 +24,7 @@
     var(--night);
 }
 .entrance > aside svg { width: 3rem; height: 3rem; color: var(--hazard) }
-.entrance .question { color: #fff; font-size: clamp(1.75rem, 4.5vw, 3.5rem); font-weight: 700; line-height: 1.1 }
+.entrance .question { margin: 0; color: #fff; font-size: clamp(1.75rem, 4.5vw, 3.5rem); font-weight: 700; line-height: 1.1 }
 .entrance > main { place-self: center; width: min(100%, 27rem); padding: 1.5rem }
 .sign-in { width: 100%; max-width: 24rem; margin-inline: auto }
 .signed-out { visibility: hidden }
@@ -46,11 +48,12 @@ fieldset[name=code] { display: contents }
 .unit-cards { display: grid; grid-template-columns: repeat(auto-fill, minmax(min(100%, 21rem), 1fr)); gap: 1rem }
 .unit-card { align-content: start }
 .unit-card h2 { font-size: 1.05rem }
-.facts { display: grid; grid-template-columns: auto 1fr; gap: .35rem 1rem; margin: 0; font-size: .9rem }
+.facts { display: grid; grid-template-columns: auto 1fr; gap: .35rem 1rem; align-items: baseline; margin: 0 }
 .facts dt { color: var(--muted-foreground); font-weight: 400 }
 .facts dd { margin: 0 }
 
 /* Text that people wrote, and the small print around it */
+.card p { max-width: none; margin-block: 0 }
 .words { white-space: pre-wrap; overflow-wrap: anywhere }
 .byline { color: var(--muted-foreground); font-size: .82rem }
 .eyebrow { margin-bottom: .35rem; color: var(--muted-foreground); font-size: .72rem; font-weight: 700; letter-spacing: .06em; text-transform: uppercase }
@@ -68,6 +71,7 @@ fieldset[name=code] { display: contents }
     var(--card);
 }
 .bulletin h1 { overflow-wrap: anywhere }
+.bulletin .words, .wording .words { font-size: 1rem; line-height: 1.55 }
 .advice { padding: .85rem 1rem; border-radius: var(--radius); background: color-mix(in srgb, var(--hazard) 14%, var(--card)) }
 .tools { --gap: .25rem }
 
@@ -103,29 +107,36 @@ fieldset[name=code] { display: contents }
 /* A unit's reply */
 .reply.own { border-color: var(--primary-text) }
 .reply > .row > .grow { min-width: 11rem }
+.reply h3 { margin: 0; font-size: 1rem }
 .reply h3 .muted { font-weight: 400 }
-.words + .byline { margin-top: .35rem }
+.card .words + .byline { margin-top: .35rem }
+.reply blockquote { margin: 0; padding: .75rem 1rem; border-radius: var(--radius); background: var(--muted); color: inherit; font-size: 1rem }
 .choices { display: grid; grid-template-columns: repeat(auto-fit, minmax(min(100%, 15rem), 1fr)); gap: .5rem }
 .choices label { padding: .75rem; border: 1px solid var(--input); border-radius: var(--radius); cursor: pointer }
 .choices label:has(:checked) { border-color: var(--primary-text); background: var(--accent) }
-.review { padding: .6rem .85rem; border-radius: var(--radius); background: color-mix(in srgb, var(--tone) 9%, var(--card)); font-size: .92rem }
+.review { padding: .6rem .85rem; border-radius: var(--radius); background: color-mix(in srgb, var(--tone) 9%, var(--card)) }
 .review strong { margin-inline-end: .6rem; color: var(--tone) }
+time { white-space: nowrap }
 .review.lapsed { --tone: var(--muted-foreground) }
-.history summary { color: var(--muted-foreground); font-size: .88rem }
+.history { padding-block: 0; border: 0 }
+.history summary { width: fit-content; padding-block: 0; color: var(--muted-foreground); font-size: .88rem }
+.history > .stack { margin-top: .75rem; padding-inline-start: 1rem; border-inline-start: 2px solid var(--border) }
 
 /* A crew's comments */
 .crew { --gap: .75rem; padding-top: 1rem; border-top: 1px solid var(--border) }
 .crew .eyebrow { margin: 0 }
 .comment { display: flex; align-items: start; gap: .7rem }
 .comment .byline { display: flex; flex-wrap: wrap; align-items: baseline; gap: 0 .5rem }
+.comment .words { width: fit-content }
 .comment strong { color: var(--foreground) }
 .comment-form { --gap: .5rem; align-items: start }
 .comment-form .grow { min-width: 14rem }
-.comment-form textarea { width: 100%; min-height: 0 }
+.comment-form textarea { min-height: 0 }
 
 /* The board */
-.board-bar [role=tablist] { flex: 1 0 auto }
-.board-bar input { flex: 0 1 15rem }
+.stats { margin-bottom: 1.75rem }
+.board-bar [role=tablist] { flex: 9 0 auto }
+.board-bar input { flex: 1 1 13rem }
 .lesson-row { --gap: .6rem; position: relative }
 .lesson-row:hover { border-color: var(--primary-text) }
 .lesson-row > :first-child { align-items: baseline }
@@ -141,7 +152,8 @@ fieldset[name=code] { display: contents }
 }
 .lamp svg { width: .85rem; height: .85rem }
 .lamp.standing-unanswered { border: 1px dashed var(--input) }
-.lamp-key { --gap: .35rem }
+.lamp-key { gap: .35rem .9rem }
+.lamp-key .pill { padding: 0; background: none; font-weight: 400 }
 
 /* The cards beside the board. On a phone, what's waiting for the reader comes before the lessons. */
 .links { display: grid; margin: -.5rem; padding: 0; list-style: none }
@@ -152,6 +164,15 @@ fieldset[name=code] { display: contents }
 @media (max-width: 60rem) {
   .beside-board { display: contents }
   .to-do { order: -1 }
+  .stats { grid-template-columns: repeat(4, 1fr); gap: .75rem }
+  .stats dt { min-height: 2lh; font-size: .8rem }
 }
 
 .excerpt { display: -webkit-box; flex: 1; overflow: hidden; color: var(--foreground); -webkit-box-orient: vertical; -webkit-line-clamp: 3 }
+
+/* On paper, a lesson is a sheet for a toolbox talk. */
+@media print {
+  .shell > header > .row, .tools, .crew, .history, .barred { display: none }
+  .reply, .progress { break-inside: avoid }
+  .bulletin, .severity, .unit-code, .bar { print-color-adjust: exact }
+}

@@ -70,8 +70,7 @@ test "a newcomer sees the plant once an officer gives them a unit" with test_tab
     office = officer.open_tab("/people")
     expect office.has_text(css(".alert"), "1 person is waiting for a unit.")
     expect first_row(office)[..3] == ["Ziad", "ziad@example.com", "No unit yet"]
-    office.click("Actions for ziad@example.com")
-    office.click("Edit name, role or unit")
+    office.click("Give ziad@example.com a unit")
     office.type("Their role", "crew")
     office.type("Their unit", utilities)
     office.click("Save")

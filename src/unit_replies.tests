@@ -10,8 +10,11 @@ test "a supervisor dismisses a lesson, is told that a peer has to agree, and mak
   in_plant(plant => {
     tab = plant.noura.open_tab("/lessons/1")
     expect tab.texts(css(".reply h3")) == ["NGL Recovery · your unit", "Inlet", "Sulfur Recovery"]
-    expect tab.texts(css(".equipped"))
-      == ["Has Pig receiver", "Has Pig receiver", "Has none of the tagged equipment"]
+    expect tab.texts(css(".equipped")) == [
+      "Has the tagged equipment: Pig receiver",
+      "Has the tagged equipment: Pig receiver",
+      "Has none of the tagged equipment",
+    ]
     tab.click("Write your unit's reply")
     tab.click("No, it can't happen here")
     expect tab.has_text(css(".alert"), "a supervisor of another unit has to agree")

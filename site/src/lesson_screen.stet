@@ -18,7 +18,7 @@ view LessonScreen(number: Int) at "/lessons/{number}" in Shell {
     <div class="with-aside">
       <div class="stack">
         <BulletinCard bulletin={@lesson}/>
-        <h2 class="section-title">"Could it happen here?"</h2>
+        <h2 class="section-title">"Replies"</h2>
         for reply in @replies { <ReplyCard lesson={@lesson} reply={reply}/> }
       </div>
       <aside class="sticky"><ProgressCard so_far={@so_far}/></aside>

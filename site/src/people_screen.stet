@@ -10,7 +10,7 @@ import ./layout { Shell }
 import ./people_forms { InviteDialog, PlaceDialog }
 
 // A person, with the texts that the table sorts, searches and filters by.
-pub data PersonRow { id: Text, name: Text, email: Text, role: Text, unit: Text, account: Text }
+pub data PersonRow { id: Text, name: Text, email: Text, role: Text, unit: Text, account: Text, is_newcomer: Bool }
 
 pub PersonRow is fields.Fields
 
@@ -23,8 +23,11 @@ fn row_for(person: Person, all_units: [ListedUnit]) -> PersonRow {
     role: person.placement.role.label,
     unit: if unit is some(listed) { people_forms.unit_label(listed) } else { "" },
     account: account_status(person.is_disabled, person.is_invited),
+    is_newcomer: is_newcomer(person),
   }
 }
+
+fn is_newcomer(person: Person) -> Bool { person.placement.role is :waiting and not person.is_disabled }
 
 table account_status(is_disabled: Bool, is_invited: Bool) -> Str {
   true  | _     => "Disabled"
@@ -35,7 +38,7 @@ table account_status(is_disabled: Bool, is_invited: Bool) -> Str {
 view PeopleScreen() at "/people" in Shell {
   live everyone = await Server.people.list()
   live all_units = await Server.units.list()
-  live newcomers = @everyone.filter(it => it.placement.role is :waiting and not it.is_disabled)
+  live newcomers = @everyone.filter(is_newcomer)
   var is_inviting = false
   var editing_id: Text? = none
 
@@ -79,7 +82,9 @@ view PeopleTable(everyone: [Person], all_units: [ListedUnit], on.choose: Text) {
 
   <DataTable table={@table} label="People">
     view cell(row, field) {
-      if field != "actions" {
+      if field == "unit" and row.is_newcomer {
+        <button class="small" aria-label="Give {row.email} a unit" on.click={on.choose(row.id)}>"Give a unit"</button>
+      } else if field != "actions" {
         "{@table.cell_text(row, field)}"
       } else if everyone.first_where(it => it.id == row.id) is some(person) {
         <PersonMenu person={person} on.choose={on.choose(person.id)}/>

@@ -1,6 +1,5 @@
 // One unit's reply to a lesson.
 import icons { Icon }
-import locale
 import ../../src/lessons { Bulletin }
 import ../../src/unit_replies { UnitReply }
 import ./crew_panel { CrewPanel, ReadBy }
@@ -55,5 +54,5 @@ pub view ReplyCard(lesson: Bulletin, reply: UnitReply) {
 
 fn equipment_text(reply: UnitReply) -> Text {
   if reply.tagged_equipment.is_empty() { return "Has none of the tagged equipment" }
-  "Has {locale.list(reply.tagged_equipment)}"
+  "Has the tagged equipment: {reply.tagged_equipment.join(", ")}"
 }
