@@ -105,6 +105,7 @@ fieldset[name=code] { display: contents }
 .bar span { flex: 1; height: .5rem; border-radius: 2px; background: var(--fill, var(--tone)) }
 
 /* A unit's reply */
+.reply { scroll-margin-top: 4.5rem }
 .reply.own { border-color: var(--primary-text) }
 .reply > .row > .grow { min-width: 11rem }
 .reply h3 { margin: 0; font-size: 1rem }

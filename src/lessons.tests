@@ -76,6 +76,8 @@ test "an officer posts a lesson, corrects it and withdraws it, while a crew memb
     expect crew.has_text(css(".bulletin .byline"), "Posted by Safety Officer, Mar 1, 2027, 12:00")
     expect not crew.is_visible("Edit") and not crew.is_visible("Withdraw")
 
+    expect not plant.ali.open_tab("/lessons/2/edit").is_visible("Save")
+
     office.click("Edit")
     office.type("Title", "Flashback at light-off")
     office.click("Save")

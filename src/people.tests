@@ -71,7 +71,7 @@ test "a newcomer sees the plant once an officer gives them a unit" with test_tab
     expect office.has_text(css(".alert"), "1 person is waiting for a unit.")
     expect first_row(office)[..3] == ["Ziad", "ziad@example.com", "No unit yet"]
     office.click("Give ziad@example.com a unit")
-    office.type("Their role", "crew")
+    expect office.value("Their role") == "crew"
     office.type("Their unit", utilities)
     office.click("Save")
     expect becomes_true(15s, () => newcomer.is_visible("1 person"))

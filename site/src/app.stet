@@ -19,23 +19,18 @@ const config = site.Config {}
 // This takes a screen's place if there's no such address, or if a query that the screen awaits is
 // refused.
 view ErrorPage(error: CallError) at else in Layout {
-  <Entrance>
-    // If a session has just ended, the layout is already offering a sign-in.
-    if error.kind is :signed_out and not Server.session_ended {
-      <SignInForm/>
-    } else if error.code == "waiting" {
-      <Waiting message={error.message}/>
-    } else {
-      <h1>{error.message}</h1>
-      <a href="/">"Go to the lessons"</a>
-    }
-  </Entrance>
-}
-
-view Waiting(message: Str) {
-  task live { await Server.follow_changes() }
-
-  <h1>"You're not in a unit yet"</h1>
-  <p>{message}</p>
-  <button on.click={Server.sign_out("/")}>"Sign out"</button>
+  // If a session has just ended, the layout is already offering a sign-in.
+  if error.kind is :signed_out and not Server.session_ended {
+    <Entrance><SignInForm/></Entrance>
+  } else {
+    <main class="flow narrow">
+      if error.code == "waiting" {
+        <h1>"You're not in a unit yet"</h1>
+        <p>{error.message}</p>
+      } else {
+        <h1>{error.message}</h1>
+        <p><a href="/">"Go to the lessons"</a></p>
+      }
+    </main>
+  }
 }

@@ -50,6 +50,13 @@ view EditLesson(number: Int) at "/lessons/{number}/edit" in Shell {
   var draft = Draft.of(@bulletin.details)
 
   <title>"Edit {lesson_code(number)}"</title>
+  if not @bulletin.may_edit {
+    <main class="flow narrow">
+      <p class="empty">"Only a safety officer can edit a lesson, and not once it's withdrawn."</p>
+    </main>
+    return
+  }
+
   <main class="flow narrow">
     <h1>"Edit {lesson_code(number)}"</h1>
     <form

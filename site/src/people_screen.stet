@@ -7,7 +7,7 @@ import widgets/menus { Menu, MenuItem }
 import ../../src/people { Person }
 import ../../src/units { ListedUnit }
 import ./layout { Shell }
-import ./people_forms { InviteDialog, PlaceDialog }
+import ./people_forms { InviteDialog, PlaceDialog, is_newcomer, unit_label }
 
 // A person, with the texts that the table sorts, searches and filters by.
 pub data PersonRow { id: Text, name: Text, email: Text, role: Text, unit: Text, account: Text, is_newcomer: Bool }
@@ -21,13 +21,11 @@ fn row_for(person: Person, all_units: [ListedUnit]) -> PersonRow {
     name: person.placement.name,
     email: person.email,
     role: person.placement.role.label,
-    unit: if unit is some(listed) { people_forms.unit_label(listed) } else { "" },
+    unit: if unit is some(listed) { unit_label(listed) } else { "" },
     account: account_status(person.is_disabled, person.is_invited),
     is_newcomer: is_newcomer(person),
   }
 }
-
-fn is_newcomer(person: Person) -> Bool { person.placement.role is :waiting and not person.is_disabled }
 
 table account_status(is_disabled: Bool, is_invited: Bool) -> Str {
   true  | _     => "Disabled"

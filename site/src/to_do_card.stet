@@ -12,7 +12,7 @@ pub view ToDoCard(waiting: ToDo) {
       <ul class="links">
         for item in waiting.tasks key (item.number, item.unit_id) {
           <li>
-            <a href="/lessons/{item.number}">
+            <a href={link_to(item)}>
               <strong>{instruction(item)}</strong>
               if item.is_overdue { <span class="pill stage-overdue">"Overdue"</span> }
               <small>"{lesson_code(item.number)} " <bdi>{item.title}</bdi></small>
@@ -33,5 +33,13 @@ fn instruction(item: Task) -> Text {
     :answer_challenge => "Your dismissal was challenged"
     :review => "Review {item.unit_name}'s dismissal"
     :read_reply => "Read your unit's reply"
+  }
+}
+
+// Someone who hasn't met the lesson yet starts at its top.
+fn link_to(item: Task) -> Href {
+  match item.errand {
+    :reply | :read_reply => "/lessons/{item.number}"
+    :answer_challenge | :review => "/lessons/{item.number}#unit-{item.unit_id}"
   }
 }
