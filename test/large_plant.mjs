@@ -1,0 +1,105 @@
+#!/usr/bin/env node
+// Gives the built server years of lessons, with every text as long as it may be. On each lesson,
+// pairs of supervisors endorse each other at the same moment, over real connections. The server is
+// then killed, and has to come back with the same board.
+import assert from "node:assert/strict";
+import { spawn } from "node:child_process";
+import { once } from "node:events";
+import { setTimeout as sleep } from "node:timers/promises";
+
+const UNITS = 8;
+const LESSONS = 200;
+const password = "a-long-password";
+let server;
+let log = "";
+
+async function until(find) {
+  for (let tries = 0; tries < 1200; tries++) {
+    const found = await find();
+    if (found) return found;
+    await sleep(50);
+  }
+  throw new Error(`Gave up waiting. The log ends with:\n${log.slice(-2000)}`);
+}
+
+async function start() {
+  const env = { ...process.env, ADMIN_EMAIL: "officer@example.com", ADMIN_PASSWORD: password, SMTP: "log" };
+  server = spawn(process.env.PROGRAM, [], { env });
+  for (const output of [server.stdout, server.stderr]) output.on("data", (text) => (log += text));
+  await until(() => fetch(`${process.env.URL}/healthz`).then((reply) => reply.ok, () => false));
+}
+
+function post(route, body, cookie = "") {
+  const headers = { "content-type": "application/json", origin: process.env.URL, cookie };
+  return fetch(`${process.env.URL}/_calls/${route}`, { method: "POST", headers, body: JSON.stringify(body) });
+}
+
+// Returns a function that calls the server as this person, and throws if it's refused.
+async function signIn(email) {
+  const { headers } = await post("account/sign_in", { email, password });
+  const cookie = headers.getSetCookie().map((line) => line.split(";")[0]).join("; ");
+  return async (route, body = {}) => {
+    const reply = await post(route, body, cookie);
+    if (!reply.ok) throw new Error(`${route}: ${await reply.text()}`);
+    return reply.json();
+  };
+}
+
+async function addUnit(officer, n, equipment) {
+  const id = await officer("units/add", { unit: { code: `U${n}`, name: `Unit ${n}`, equipment } });
+  const email = `supervisor${n}@example.com`;
+  log = "";
+  await officer("people/invite", { placement: { name: `Supervisor ${n}`, role: "supervisor", unit_id: id }, email });
+  const [, code] = await until(() => log.match(/reset#([\w-]+)[^\w-]/));
+  await post("reset/set_password", { code, password });
+  return { id, supervisor: await signIn(email) };
+}
+
+async function postAndDismiss(officer, units, tags) {
+  const [title, story, text] = [120, 5000, 3000].map((length) => "غ".repeat(length));
+  const details = { title, story, advice: story, severity: "fatal", happened_on: "2020-01-01", tags, due: "2999-01-01" };
+  const number = await officer("lessons/post", { details });
+  const change = { was: null, now: { stance: "dismissed", text } };
+  for (const { id, supervisor } of units) {
+    await supervisor("replies/save", { number, unit_id: id, seen_lesson: details, change });
+  }
+  return number;
+}
+
+// In each pair exactly one press wins. A supervisor of the next pair then endorses the other.
+async function raceToEndorse(units, number) {
+  const endorse = (by, of) =>
+    units[by].supervisor("replies/review", { number, unit_id: units[of].id, seen: of, verdict: "endorsed", note: "" });
+
+  for (let first = 0; first < UNITS; first += 2) {
+    const presses = await Promise.allSettled([endorse(first + 1, first), endorse(first, first + 1)]);
+    assert.deepEqual(presses.map((press) => press.status).sort(), ["fulfilled", "rejected"]);
+    const loser = presses.findIndex((press) => press.status === "rejected");
+    assert.match(presses[loser].reason.message, /has endorsed yours/);
+    await endorse((first + 2) % UNITS, first + loser);
+  }
+}
+
+async function checkBoard(reader, search) {
+  const began = performance.now();
+  const board = await reader("board/list", { shelf: "everything", search, page: 1 });
+  console.log(`The board took ${Math.round(performance.now() - began)} ms, searching for "${search}".`);
+  assert.deepEqual(board.totals, { open: 0, overdue: 0, waiting_dismissals: 0, complete: LESSONS });
+}
+
+try {
+  await start();
+  const officer = await signIn("officer@example.com");
+  const tags = [await officer("equipment/add", { name: "Pig receiver" })];
+  const units = [];
+  for (let n = 0; n < UNITS; n++) units.push(await addUnit(officer, n, tags));
+  for (let n = 0; n < LESSONS; n++) await raceToEndorse(units, await postAndDismiss(officer, units, tags));
+  await checkBoard(officer, "");
+
+  server.kill("SIGKILL");
+  await once(server, "exit");
+  await start();
+  await checkBoard(officer, "receiver");
+} finally {
+  server.kill("SIGKILL");
+}
