@@ -41,6 +41,9 @@ test "the board counts the lessons, and lists the open ones by when they're due"
       "NGL Recovery: Needs endorsement",
       "Sulfur Recovery: No such equipment",
     ]
+    expect tab.texts(css(".lamp.standing-awaiting")) == ["IN", "NGL"]
+    expect tab.texts(css(".lesson-row:last-child :is(.severity, .tag)"))
+      == ["Serious potential", "Pig receiver"]
     expect not tab.is_visible("Post a lesson")
 
     tab.click(role(:tab, "Complete"))

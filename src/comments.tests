@@ -76,3 +76,16 @@ test "the board shows each person the four newest comments that they may read" w
     expect tab.has_text(css(".latest small"), "Yusuf, NGL Recovery, on L-001")
   })
 }
+
+test "a comment stays with its own lesson" {
+  in_plant(plant => {
+    for number in [1, plant.post(plant.lesson())] {
+      complete_lesson(plant, number)
+      plant.ali.send(Server.comments.add(number, plant.inlet, 0, "On {number}"))
+    }
+
+    number = each(1, 2)
+    shown = plant.ali.send(Server.unit_replies.to_lesson(number))
+    expect shown[0].comments.map(it => it.text) == ["On {number}"]
+  })
+}

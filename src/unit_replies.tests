@@ -1,5 +1,5 @@
 import test_tabs { css }
-import server/scenarios { wait }
+import server/scenarios { TestClient, wait }
 import ./plant { in_plant }
 import ./progress { complete_lesson }
 import ./replies { dismissal, improvement, reply }
@@ -70,4 +70,35 @@ test "a reply is saved once, whatever the network does" {
     expect plant.faisal.send(Server.unit_replies.to_lesson(1))[0].wordings.size == 1
     expect tab.is_visible("Reword")
   })
+}
+
+test "the progress bar has a segment for each unit, with the settled ones first" {
+  in_plant(plant => {
+    reply(plant.faisal, plant.inlet, dismissal)
+    reply(plant.khalid, plant.sulfur, improvement)
+    tab = plant.ali.open_tab("/lessons/1")
+    segments = [1, 2, 3].map(n => tab.attribute(css(".bar span:nth-child({n})"), "class") else "")
+    expect segments == ["standing-changed", "standing-awaiting", "standing-unanswered"]
+  })
+}
+
+test "each person is offered just what they may do, and nothing once the lesson is withdrawn" {
+  in_plant(plant => {
+    reply(plant.faisal, plant.inlet, dismissal)
+    reply(plant.khalid, plant.sulfur, dismissal)
+    expect buttons_for(plant.faisal) == ["Reword", "Send comment"]
+    expect buttons_for(plant.noura) == ["Write your unit's reply", "Endorse", "Challenge"]
+    expect buttons_for(plant.ali) == ["I've read this", "Send comment"]
+    expect buttons_for(plant.yusuf).is_empty()
+    expect buttons_for(plant.officer) == ["Send comment", "Send comment"]
+
+    plant.withdraw()
+    for person in [plant.faisal, plant.noura, plant.ali, plant.officer] {
+      expect buttons_for(person).is_empty()
+    }
+  })
+}
+
+fn buttons_for(person: TestClient) -> List<Text> {
+  person.open_tab("/lessons/1").texts(css(".reply button"))
 }

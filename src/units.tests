@@ -60,3 +60,11 @@ test "an officer is led through setting up, until every unit has a supervisor" w
     expect officer.open_tab("/").texts(steps_left) == ["Give every unit a supervisor"]
   })
 }
+
+test "each unit's card has its supervisors and the size of its crew" with test_tabs {
+  play(() => {
+    tab = set_up_plant().ali.open_tab("/units")
+    expect tab.texts(css(".facts dd"))
+      == ["Faisal", "2 people", "Noura", "1 person", "Khalid", "0 people"]
+  })
+}
