@@ -35,6 +35,12 @@ pub data Responses { wordings: List<Wording> = [], reviews: List<Review> = [] }
 
 // A wording belongs to its author, and to whoever wrote an earlier one for the same unit.
 pub fn Responses.had_hand_in(self, person_id: Str, position: Size) -> Bool {
+  // The rules and the code both call this, so only this claim would notice a mistake in it.
+  claim result
+    == (position < @wordings.size and any i in 0..=position {
+      @wordings[i].author_id == person_id and @wordings[i].unit_id == @wordings[position].unit_id
+    })
+
   wording = @wordings.get(position) else return false
   @wordings[..position + 1].any(it => it.unit_id == wording.unit_id and it.author_id == person_id)
 }

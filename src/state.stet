@@ -32,7 +32,8 @@ pub type State {
   pub posts: store.Table<Text, Post, store.InMemory, PostIndexes> = store.Table(),  // by user id
   pub lessons: store.Table<Int, Lesson> = store.Table(),  // by number
   pub responses: store.Table<Int, Responses> = store.Table(),  // by lesson, once it has a reply
-  pub comments: store.Table<CommentKey, Private<Comment>, store.InMemory, CommentIndexes> = store.Table(),
+  pub comments: store.Table<CommentKey, Private<Comment>, store.InMemory, CommentIndexes> =
+    store.Table(),
 
   // The position of the wording that someone last marked as read, by lesson and user id.
   pub readings: store.Table<(Int, Text), Size> = store.Table(),

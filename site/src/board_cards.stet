@@ -38,7 +38,9 @@ pub view UnitsBehind() {
       for backlog in @backlogs else [] {
         <li>
           <bdi class="grow">{backlog.name}</bdi>
-          if backlog.overdue > 0 { <span class="pill stage-overdue">"{backlog.overdue} overdue"</span> }
+          if backlog.overdue > 0 {
+            <span class="pill stage-overdue">"{backlog.overdue} overdue"</span>
+          }
           <span class="muted">"{backlog.unsettled} to settle"</span>
         </li>
       }

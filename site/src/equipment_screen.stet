@@ -63,9 +63,17 @@ view KindRow(usage: Usage) {
         <small>"In {@owners} · {usage.lesson_count.with_noun("lesson", "lessons")}"</small>
       </div>
       if usage.may_remove {
-        <button class="ghost small" aria-label="Remove {@kind.name}" on.click={await Server.equipment.remove(@kind.id)}>"Remove"</button>
+        <button
+          class="ghost small"
+          aria-label="Remove {@kind.name}"
+          on.click={await Server.equipment.remove(@kind.id)}
+        >
+          "Remove"
+        </button>
       }
-      <button class="ghost small" aria-label="Rename {@kind.name}" on.click={@is_renaming = true}>"Rename"</button>
+      <button class="ghost small" aria-label="Rename {@kind.name}" on.click={@is_renaming = true}>
+        "Rename"
+      </button>
     }
   </li>
 }

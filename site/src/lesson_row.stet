@@ -49,5 +49,7 @@ view Lamp(status: UnitStatus) {
 }
 
 pub view LampKey() {
-  <div class="row lamp-key">for standing in Standing.all { <StandingBadge standing={standing}/> }</div>
+  <div class="row lamp-key">
+    for standing in Standing.all { <StandingBadge standing={standing}/> }
+  </div>
 }

@@ -29,7 +29,8 @@ pub view InviteDialog(all_units: [ListedUnit], on.close) {
 }
 
 pub view PlaceDialog(person: Person, all_units: [ListedUnit], on.close) {
-  var draft = Draft.of(person.placement).preset((edit new) => if is_newcomer(person) { new.role.set(:crew) })
+  var draft =
+    Draft.of(person.placement).preset((edit new) => if is_newcomer(person) { new.role.set(:crew) })
 
   <Dialog aria-label="Edit person" on.close={on.close()}>
     <form
@@ -80,4 +81,6 @@ pub fn unit_label(listed: ListedUnit) -> Text {
   if listed.unit.is_retired { "{listed.unit.name} (retired)" } else { listed.unit.name }
 }
 
-pub fn is_newcomer(person: Person) -> Bool { person.placement.role is :waiting and not person.is_disabled }
+pub fn is_newcomer(person: Person) -> Bool {
+  person.placement.role is :waiting and not person.is_disabled
+}

@@ -10,7 +10,15 @@ import ./layout { Shell }
 import ./people_forms { InviteDialog, PlaceDialog, is_newcomer, unit_label }
 
 // A person, with the texts that the table sorts, searches and filters by.
-pub data PersonRow { id: Text, name: Text, email: Text, role: Text, unit: Text, account: Text, is_newcomer: Bool }
+pub data PersonRow {
+  id: Text,
+  name: Text,
+  email: Text,
+  role: Text,
+  unit: Text,
+  account: Text,
+  is_newcomer: Bool,
+}
 
 pub PersonRow is fields.Fields
 
@@ -81,7 +89,9 @@ view PeopleTable(everyone: [Person], all_units: [ListedUnit], on.choose: Text) {
   <DataTable table={@table} label="People">
     view cell(row, field) {
       if field == "unit" and row.is_newcomer {
-        <button class="small" aria-label="Give {row.email} a unit" on.click={on.choose(row.id)}>"Give a unit"</button>
+        <button class="small" aria-label="Give {row.email} a unit" on.click={on.choose(row.id)}>
+          "Give a unit"
+        </button>
       } else if field != "actions" {
         "{@table.cell_text(row, field)}"
       } else if everyone.first_where(it => it.id == row.id) is some(person) {

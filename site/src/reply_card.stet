@@ -11,7 +11,13 @@ import ./wordings { CurrentWording, History }
 pub view ReplyCard(lesson: Bulletin, reply: UnitReply) {
   var is_writing = false
 
-  <article id="unit-{reply.unit_id}" class="card stack reply" class.own={reply.is_own} aria-label={reply.name} tabindex="-1">
+  <article
+    id="unit-{reply.unit_id}"
+    class="card stack reply"
+    class.own={reply.is_own}
+    aria-label={reply.name}
+    tabindex="-1"
+  >
     <div class="row">
       <span class="unit-code">{reply.code}</span>
       <div class="grow">
