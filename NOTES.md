@@ -8,8 +8,8 @@ Each has the answer that the app gives today.
 - **May three supervisors endorse in a ring?** Yes. The brief only forbids pairs.
 - **May the second supervisor be from the same unit?** No. A unit can have several supervisors, as for shifts, and they share its one reply.
 - **Whose dismissal is it, if two supervisors have worded it?** Both of theirs. Otherwise a colleague could move a comma to get round the rule about pairs.
-- **Does "every unit" mean today's units and today's equipment?** Yes. A new unit has to answer the old lessons too, and a unit that gains tagged equipment needs an endorsement for an old dismissal. Either reopens a complete lesson.
-- **Can a supervisor who disagrees block a dismissal?** No. They can challenge it with a reason, which stays on show, but one endorsement is enough.
+- **Does "every unit" mean today's units and today's equipment?** Yes. A new unit has to answer the old lessons too, and a unit that gains tagged equipment needs an endorsement for an old dismissal. Either reopens a complete lesson. Likewise, an officer who retires a unit or takes equipment off its list may complete one.
+- **Can a supervisor who disagrees block a dismissal?** No. They can challenge it with a reason, which stays on record, but one endorsement is enough.
 - **Who reads a crew's comments?** Their own unit and the safety officers. A supervisor who is asked to endorse the reply doesn't.
 
 ## Rules that always hold
@@ -43,3 +43,14 @@ Who may see and do what:
 ## Other rules
 
 - Dates and times are the plant's, in Saudi time, wherever the reader is.
+- A lesson is overdue from the day after its due date, and can still be answered.
+- A lesson needs at least one tag. Its near miss can't be in the future, and a new due date can't be in the past.
+- A lesson that was posted in error is withdrawn for good, with a reason. It keeps its number and its replies, and takes nothing more.
+- Any change to a dismissal makes its endorsements and challenges lapse, even if the old words are later put back. Saving it unchanged doesn't.
+- A supervisor takes back their endorsement by challenging the dismissal.
+- A reply that needs no endorsement can't be endorsed or challenged.
+- An endorsement still counts after its author moves to another unit or leaves.
+- A comment stays through a rewording, and is marked as being on an earlier wording. The crew has to mark the new wording as read again. Neither comments nor reading affect whether a lesson is complete.
+- Each person works in one unit. Disabling their account takes away their post, and those in a retired unit see nothing until they're given another.
+- No two units have the same name or code, and no two kinds of equipment have the same name. A kind can be removed only if no unit has it and no lesson is tagged with it.
+- The app only sends mail about accounts. People find new lessons and requests under "Waiting for you".
