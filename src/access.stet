@@ -17,9 +17,13 @@ pub fn role_of(db: State, user: User) -> Role {
 }
 
 pub fn viewer(db: State, user: User) -> Viewer {
-  claim succeeds == (user.role >= officer_rank or db.active_post(user.id) is not none)
+  claim succeeds == belongs(db, user)
+  claim if succeeds { result.id == user.id and result.role is not :waiting }
   claim if succeeds { (result.role is :officer) == (user.role >= officer_rank) }
-  claim if succeeds and result.unit_id is some(id) { db.posts.row(user.id)?.unit_id == id }
+  claim if succeeds { (result.role is :crew) == is_crew(db, user) }
+  claim if succeeds {
+    every id: Text { (result.unit_id == id) == db.works_in(user.id, id) }
+  }
 
   role = role_of(db, user)
   if role is :waiting {
@@ -27,6 +31,14 @@ pub fn viewer(db: State, user: User) -> Viewer {
   }
 
   Viewer { id: user.id, role, unit_id: db.active_post(user.id)?.unit_id }
+}
+
+pub spec fn belongs(db: State, user: User) -> Bool {
+  user.role >= officer_rank or db.is_at_work(user.id)
+}
+
+pub spec fn is_crew(db: State, user: User) -> Bool {
+  user.role < officer_rank and db.posts.row(user.id)?.is_supervisor == false
 }
 
 pub fn Viewer.is_officer(self) -> Bool { @role is :officer }
@@ -77,7 +89,7 @@ pub fn Viewer.may_hear_crew(self, unit_id: Str) -> Bool { @role is :officer or @
 
 // This is the only way to look inside a saved comment, whose owner is its unit.
 pub fn read_comment(viewer: Viewer, stored: Private<Comment>) -> Comment? {
-  claim if result is not none { viewer.role is :officer or viewer.unit_id == stored.owner }
+  claim (result is not none) == (viewer.role is :officer or viewer.unit_id == stored.owner)
 
   if not viewer.may_hear_crew(stored.owner) { return none }
   stored.read(private_rows.read_as(stored.owner))

@@ -43,21 +43,47 @@ pub State is store.Tables
 
 // A post in a retired unit gives its holder nothing.
 pub fn State.active_post(self, user_id: Str) -> Post? {
+  // The rules and the mutations both rest on these three, so only their claims would notice a
+  // mistake in them.
+  claim result == if @is_at_work(user_id) { @posts.row(user_id) } else { none }
+
   post = try @posts.get(user_id)
   if (try @units.get(post.unit_id)).is_retired { none } else { post }
 }
 
 pub fn State.supervised_unit(self, user_id: Str) -> Text? {
-  // The rules and the mutations both call this, so only this claim would notice a mistake in it.
-  claim if result is some(unit_id) { @posts.row(user_id) == Post { unit_id, is_supervisor: true } }
+  claim every unit_id: Text { (result == unit_id) == @supervises(user_id, unit_id) }
 
   post = try @active_post(user_id)
   if post.is_supervisor { post.unit_id } else { none }
 }
 
 pub fn State.responses_to(self, number: Int) -> Responses {
+  claim result == (@responses.row(number) else Responses {})
+
   @responses.get(number) else Responses {}
 }
+
+// ## What claims say about who works where
+// These read the rows themselves, and share no helper with the code.
+
+pub spec fn State.is_in_service(self, unit_id: Str) -> Bool {
+  @units.row(unit_id) is some(unit) and not unit.is_retired
+}
+
+pub spec fn State.is_at_work(self, user_id: Str) -> Bool {
+  @posts.row(user_id) is some(post) and @is_in_service(post.unit_id)
+}
+
+pub spec fn State.works_in(self, user_id: Str, unit_id: Str) -> Bool {
+  @posts.row(user_id)?.unit_id == unit_id and @is_in_service(unit_id)
+}
+
+pub spec fn State.supervises(self, user_id: Str, unit_id: Str) -> Bool {
+  @works_in(user_id, unit_id) and @posts.row(user_id)?.is_supervisor == true
+}
+
+// ## Saving
 
 pub const database = saved_state.Database<State>.new()
 

@@ -14,21 +14,25 @@ fn broken_by(user_id: Str, make_edit: fn(edit State)) -> Text? {
   tx.broken_rule.map(rule => "{rule.text()}")
 }
 
-// Faisal and Noura have each dismissed lesson 1, and Noura has endorsed Faisal's dismissal.
+// Faisal and Noura have each dismissed lesson 1, and Noura has endorsed Faisal's dismissal. Tariq
+// dismissed it too, before his unit was retired.
 fn sample_state() -> State {
   var db = State {}
   db.equipment.insert("pump", "Pump")
   db.lessons.insert(1, lesson_by("huda"))
   for (name, unit_id) in [
     ("faisal", "inlet"), ("majed", "inlet"), ("noura", "ngl"), ("khalid", "sulfur"),
+    ("tariq", "flare"),
   ] {
-    db.units.put(unit_id, Unit { code: "U", name: "Unit", equipment: ["pump"] })
+    is_retired = unit_id == "flare"
+    db.units.put(unit_id, Unit { code: "U", name: "Unit", equipment: ["pump"], is_retired })
     db.posts.insert(name, Post { unit_id, is_supervisor: true })
   }
 
   db.posts.insert("ali", Post { unit_id: "inlet", is_supervisor: false })
   force_wording(edit db, "faisal", "inlet")
   force_wording(edit db, "noura", "ngl")
+  force_wording(edit db, "tariq", "flare")
   force_endorsement(edit db, "noura", 0)
   force_comment(edit db, "first", "ali")
   db
@@ -136,6 +140,13 @@ test "a review comes from a second supervisor, in their own name" {
   expect broken_by("noura", db => force_endorsement(edit db, "khalid", 1)) == rule
   (outsider, position) = each(("majed", 0), ("ali", 1), ("huda", 1))
   expect broken_by(outsider, db => force_endorsement(edit db, outsider, position)) == rule
+}
+
+test "the supervisor of a retired unit neither replies nor reviews" {
+  expect broken_by("tariq", db => force_wording(edit db, "tariq", "flare"))
+    == "only a unit's supervisor replies for it"
+  expect broken_by("tariq", db => force_endorsement(edit db, "tariq", 1))
+    == "a review comes from a second supervisor"
 }
 
 test "two supervisors never endorse each other" {
