@@ -34,3 +34,12 @@ test "only crew mark a reply as read, and only their own unit's current wording"
     expect plant.ali.send(marking) fails e and e.message.contains("has been reworded")
   })
 }
+
+test "a withdrawn lesson's reply can't be marked as read" {
+  in_plant(plant => {
+    reply(plant.faisal, plant.inlet, dismissal)
+    plant.withdraw()
+    expect plant.ali.send(Server.readings.mark(1, Seen.of(0))) fails e
+      and e.message == "That lesson has been withdrawn."
+  })
+}

@@ -9,6 +9,21 @@ pub fn is_plant_unchanged(before: State, after: State) -> Bool {
     and after.posts.all_changes(before.posts, (_, _, _) => false)
 }
 
+pub fn withdrawn_lessons_stay_fixed(before: State, after: State) -> Bool {
+  after.lessons.all_old_rows(before.lessons, lesson => lesson.withdrawal is none)
+}
+
+// Whatever was saved under an unused number would later pass for an answer to the lesson that got it.
+pub fn only_active_lessons_take_more(before: State, after: State) -> Bool {
+  after.responses.all_changes(before.responses, (number, _, _) => is_active(before, number))
+    and after.comments.all_changes(before.comments, (key, _, _) => is_active(before, key.0))
+    and after.readings.all_changes(before.readings, (key, _, _) => is_active(before, key.0))
+}
+
+fn is_active(db: State, number: Int) -> Bool {
+  db.lessons.get(number) is some(lesson) and lesson.withdrawal is none
+}
+
 pub fn answered_lessons_stay_fixed(before: State, after: State) -> Bool {
   after.lessons.all_changes(before.lessons, (number, old_lesson, new_lesson) => {
     (some(was), some(now)) = (old_lesson, new_lesson) else return true

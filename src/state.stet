@@ -126,6 +126,14 @@ pub State is saved_state.Stored {
     kept_lessons = tx.keeps_rule("no lesson is erased", lessons_stay)
     proved require kept_lessons
 
+    are_final = rules.withdrawn_lessons_stay_fixed(before, after)
+    kept_withdrawals = tx.keeps_rule("a withdrawn lesson stays as it is", are_final)
+    proved require kept_withdrawals
+
+    only_active = rules.only_active_lessons_take_more(before, after)
+    kept_active = tx.keeps_rule("nothing is added to a withdrawn or missing lesson", only_active)
+    proved require kept_active
+
     in_own_name = lessons.all_new_values(before.lessons, it => it.author_id, id => id == tx.user_id)
       and rules.new_comments_are_by(before, after, tx.user_id)
       and readings.all_changes(before.readings, (key, _, _) => key.1 == tx.user_id)

@@ -6,7 +6,10 @@ import ./responses { Answer, Review, Wording }
 
 // Returns the rule that `user_id` would break by this edit, if any. Huda is the safety officer.
 fn broken_by(user_id: Str, make_edit: fn(edit State)) -> Text? {
-  before = sample_state()
+  broken_in(sample_state(), user_id, make_edit)
+}
+
+fn broken_in(before: State, user_id: Str, make_edit: fn(edit State)) -> Text? {
   rank = if user_id == "huda" { officer_rank } else { 0 }
   var after = copy before, tx = saved_state.fake_tx(user_id, Moment.epoch(), rank)
   make_edit(edit after)
@@ -174,4 +177,28 @@ test "nobody marks a reply as read for someone else" {
   expect broken_by("ali", db => db.readings.put((1, "ali"), 0)) is none
   expect broken_by(each("faisal", "huda"), db => db.readings.put((1, "ali"), 0))
     == "nobody writes in someone else's name"
+}
+
+fn after_withdrawal() -> State {
+  var db = sample_state()
+  db.lessons.put(1, Lesson { ..lesson_by("huda"), withdrawal: "Posted twice." })
+  db
+}
+
+test "a withdrawn lesson can't be put back, or given another reason" {
+  withdrawal = each(none, some("A mistake."))
+  edited = Lesson { ..lesson_by("huda"), withdrawal }
+  expect broken_by("huda", db => db.lessons.put(1, edited)) is none
+  expect broken_in(after_withdrawal(), "huda", db => db.lessons.put(1, edited))
+    == "a withdrawn lesson stays as it is"
+}
+
+test "a withdrawn or missing lesson takes no reply, review, comment or reading" {
+  rule = "nothing is added to a withdrawn or missing lesson"
+  var before = after_withdrawal()
+  if each(true, false) { before.lessons.remove(1) }
+  expect broken_in(before, "khalid", db => force_wording(edit db, "khalid", "sulfur")) == rule
+  expect broken_in(before, "khalid", db => force_endorsement(edit db, "khalid", 1)) == rule
+  expect broken_in(before, "ali", db => force_comment(edit db, "new", "ali")) == rule
+  expect broken_in(before, "ali", db => db.readings.put((1, "ali"), 0)) == rule
 }
