@@ -62,7 +62,16 @@ fn Responses.is_swap(self, first: Review, second: Review) -> Bool {
 
 // Returns the position of the unit's current wording.
 pub fn Responses.current(self, unit_id: Str) -> Size? {
+  // The rules and the code both call this.
+  claim every position: Int { (result == position) == @is_current(unit_id, position) }
+
   @wordings.find_last_where(wording => wording.unit_id == unit_id)
+}
+
+pub spec fn Responses.is_current(self, unit_id: Str, position: Int) -> Bool {
+  0 <= position < @wordings.size
+    and @wordings[position].unit_id == unit_id
+    and every later in position + 1..@wordings.size { @wordings[later].unit_id != unit_id }
 }
 
 pub fn Responses.answer_of(self, unit_id: Str) -> Answer? {

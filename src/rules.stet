@@ -83,3 +83,19 @@ pub fn new_comments_are_by(before: State, after: State, user_id: Str) -> Bool {
     stored.read(private_rows.read_as(stored.owner))?.author_id == user_id
   })
 }
+
+pub fn new_comments_are_on_own_wording(before: State, after: State) -> Bool {
+  after.comments.all_changes(before.comments, (key, _, new_row) => {
+    stored = new_row else return true
+    comment = stored.read(private_rows.read_as(stored.owner)) else return false
+    before.responses_to(key.0).wordings.get(comment.position)?.unit_id == stored.owner
+  })
+}
+
+pub fn new_readings_are_by_crew(before: State, after: State) -> Bool {
+  after.readings.all_changes(before.readings, ((number, user_id), _, new_row) => {
+    position = new_row else return true
+    post = before.active_post(user_id) else return false
+    not post.is_supervisor and before.responses_to(number).current(post.unit_id) == position
+  })
+}

@@ -161,14 +161,30 @@ pub State is saved_state.Stored {
     kept_threads = tx.keeps_rule("people comment in their own unit", is_officer or in_own_unit)
     proved require kept_threads
 
+    on_own_wording = rules.new_comments_are_on_own_wording(before, after)
+    kept_subjects = tx.keeps_rule("a comment is on a wording of its own unit", on_own_wording)
+    proved require kept_subjects
+
     comments_stay = comments.all_old_rows(before.comments, _ => false)
     kept_comments = tx.keeps_rule("no comment is altered or erased", comments_stay)
     proved require kept_comments
+
+    by_crew = rules.new_readings_are_by_crew(before, after)
+    kept_readings = tx.keeps_rule("crew mark only their own current wording as read", by_crew)
+    proved require kept_readings
   }
 
   fn invariants(before: State, after: State, edit checks: saved_state.Checks) {
     no_swap = rules.makes_no_swap(before, after)
     kept_no_swap = checks.keeps_rule("two supervisors never endorse each other", no_swap)
     proved require kept_no_swap
+
+    // The owner decides who may write and read a comment, and the key decides where it's shown.
+    is_filed = after.comments.all_changes(before.comments, (key, _, row) => {
+      row is none or row?.owner == key.1
+    })
+
+    kept_filing = checks.keeps_rule("a comment is filed under the unit that owns it", is_filed)
+    proved require kept_filing
   }
 }

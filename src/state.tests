@@ -157,9 +157,15 @@ test "two supervisors never endorse each other" {
     == "two supervisors never endorse each other"
 }
 
-fn force_comment(edit db: State, id: Str, author_id: Str) {
-  comment = Comment { position: 0, author_id, text: "Really?", written_at: Moment.epoch() }
-  db.comments.put((1, "inlet", id), Private("inlet", comment))
+fn force_comment(
+  edit db: State,
+  id: Str,
+  author_id: Str,
+  filed_under: Str = "inlet",
+  position: Size = 0,
+) {
+  comment = Comment { position, author_id, text: "Really?", written_at: Moment.epoch() }
+  db.comments.put((1, filed_under, id), Private("inlet", comment))
 }
 
 test "people comment in their own unit and their own name, and no comment is altered or erased" {
@@ -171,6 +177,28 @@ test "people comment in their own unit and their own name, and no comment is alt
     == "nobody writes in someone else's name"
   expect broken_by(insider, db => db.comments.remove((1, "inlet", "first")))
     == "no comment is altered or erased"
+}
+
+test "a comment's owner, its key and its wording all name the same unit" {
+  author = each("ali", "huda")
+  expect broken_by(author, db => force_comment(edit db, "new", author, filed_under: "ngl"))
+    == "a comment is filed under the unit that owns it"
+  expect broken_by(author, db => force_comment(edit db, "new", author, position: each(1, 99)))
+    == "a comment is on a wording of its own unit"
+}
+
+test "only a unit's crew mark its reply as read, and only its current wording" {
+  rule = "crew mark only their own current wording as read"
+  expect broken_by("faisal", db => db.readings.put((1, "faisal"), 0)) == rule
+  expect broken_by("ali", db => db.readings.put((1, "ali"), each(1, 99))) == rule
+  expect broken_in(after_rewording(), "ali", db => db.readings.put((1, "ali"), 0)) == rule
+}
+
+// Inlet's reply is then at position 3.
+fn after_rewording() -> State {
+  var db = sample_state()
+  force_wording(edit db, "faisal", "inlet")
+  db
 }
 
 test "nobody marks a reply as read for someone else" {
