@@ -14,7 +14,12 @@ pub type UnitCode = Text
 // A unit is never removed, since its replies stay on record. A retired one isn't asked to answer.
 pub data Unit { code: UnitCode, name: Name, equipment: List<Text> = [], is_retired: Bool = false }
 
-pub fn Unit.has_any(self, kinds: [Text]) -> Bool { kinds.any(kind => @equipment.has(kind)) }
+pub fn Unit.has_any(self, kinds: [Text]) -> Bool {
+  // The rules and the code both call this.
+  claim result == any kind in @equipment { kinds.has(kind) }
+
+  kinds.any(kind => @equipment.has(kind))
+}
 
 // Where someone works. Anyone who doesn't supervise their unit is in its crew.
 pub data Post { unit_id: Text, is_supervisor: Bool }

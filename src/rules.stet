@@ -69,6 +69,27 @@ fn is_by_peer(db: State, record: Responses, review: Review) -> Bool {
   own_unit != wording.unit_id and not record.had_hand_in(review.reviewer_id, review.position)
 }
 
+pub fn new_reviews_are_called_for(before: State, after: State) -> Bool {
+  after.responses.all_changes(before.responses, (number, was, new_row) => {
+    now = new_row else return true
+    every i in (was?.reviews.size else 0)..now.reviews.size {
+      calls_for_review(before, number, now.reviews[i].position)
+    }
+  })
+}
+
+// This asks about the data as it was before the change, so no wording is saved already endorsed.
+fn calls_for_review(before: State, number: Int, position: Size) -> Bool {
+  lesson = before.lessons.get(number) else return false
+  record = before.responses.get(number) else return false
+  wording = record.wordings.get(position) else return false
+  unit = before.units.get(wording.unit_id) else return false
+  record.current(wording.unit_id) == position
+    and wording.answer.stance is :dismissed
+    and not unit.is_retired
+    and unit.has_any(lesson.tags)
+}
+
 // A new release starts with an empty `before`, so this then tests every lesson.
 pub fn makes_no_swap(before: State, after: State) -> Bool {
   after.responses.all_changes(before.responses, (_, old_row, new_row) => {

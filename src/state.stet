@@ -156,6 +156,10 @@ pub State is saved_state.Stored {
     kept_reviews = tx.keeps_rule("a review comes from a second supervisor", by_peer)
     proved require kept_reviews
 
+    are_called_for = rules.new_reviews_are_called_for(before, after)
+    kept_need = tx.keeps_rule("a review is of a current dismissal that needs one", are_called_for)
+    proved require kept_need
+
     own_unit = before.active_post(tx.user_id)?.unit_id
     in_own_unit = comments.all_new_values(before.comments, it => it.owner, id => own_unit == id)
     kept_threads = tx.keeps_rule("people comment in their own unit", is_officer or in_own_unit)

@@ -145,6 +145,26 @@ test "a review comes from a second supervisor, in their own name" {
   expect broken_by(outsider, db => force_endorsement(edit db, outsider, position)) == rule
 }
 
+fn is_review_refused(before: State, position: Size) -> Bool {
+  broken_in(before, "khalid", db => force_endorsement(edit db, "khalid", position))
+    == "a review is of a current dismissal that needs one"
+}
+
+test "a review is of the current wording" {
+  expect broken_in(after_rewording(), "khalid", db => force_endorsement(edit db, "khalid", 3))
+    is none
+  expect is_review_refused(after_rewording(), 0)
+}
+
+test "a review is of a dismissal, from a unit in service that has the tagged equipment" {
+  var with_change = sample_state(), without_pump = sample_state()
+  tamper(edit with_change, it => it.wordings[1].answer.stance = :changed)
+  without_pump.units.put("ngl", Unit { code: "U", name: "Unit", equipment: ["fan"] })
+  expect is_review_refused(with_change, 1)
+  expect is_review_refused(without_pump, 1)
+  expect is_review_refused(sample_state(), 2)
+}
+
 test "the supervisor of a retired unit neither replies nor reviews" {
   expect broken_by("tariq", db => force_wording(edit db, "tariq", "flare"))
     == "only a unit's supervisor replies for it"
