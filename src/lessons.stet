@@ -26,6 +26,16 @@ pub fn details_of(lesson: Lesson) -> LessonDetails {
   LessonDetails { title, story, advice, severity, happened_on, tags: lesson.tags, due: lesson.due }
 }
 
+// The lesson hasn't been withdrawn, and has just these details.
+pub spec fn is_active_as(db: State, number: Int, details: LessonDetails) -> Bool {
+  LessonDetails { title, story, advice, severity, happened_on, tags, due } = details
+  db.lessons.row(number) is some(lesson)
+    and lesson.withdrawal is none
+    and lesson.report == Report { title, story, advice, severity, happened_on }
+    and lesson.tags == tags
+    and lesson.due == due
+}
+
 fn LessonDetails.report(self) -> Report {
   LessonDetails { title, story, advice, severity, happened_on, .. } = self
   Report { title, story, advice, severity, happened_on }

@@ -17,6 +17,29 @@ export mutation save(
   seen_lesson: Seen<LessonDetails>,
   change: Edit<Answer?>,
 ) -> Answer? {
+  spec was = (old db).responses_to(number)
+  spec author_id = (old tx).user_id
+  spec is_as_read = lessons.is_active_as(old db, number, seen_lesson.value)
+
+  // It adds one wording to the lesson that was read, or none if the reply is as it was.
+  claim if succeeds { is_as_read and result is not none }
+  claim db.responses.differs_only_at(old db.responses, number)
+  claim db.responses_to(number).reviews == was.reviews
+  claim if succeeds and result is some(it) {
+    added = Wording { unit_id, author_id, answer: it, written_at: tx.now }
+    db.responses_to(number).wordings
+      == if was.answer_of(unit_id) == it { was.wordings } else { was.wordings + [added] }
+  }
+
+  // A supervisor whose screen is up to date has their words saved as they typed them.
+  claim if is_as_read and user.id == author_id and db.supervises(author_id, unit_id) {
+    every typed: Answer {
+      if identical(change, Edit.of(was.answer_of(unit_id), some(typed))) {
+        succeeds and result == typed
+      }
+    }
+  }
+
   _ = access.viewer(db, user)
   if not access.may_reply(db, tx.user_id, unit_id) {
     fail calls.forbidden("Only a unit's own supervisor can reply for it.")
@@ -51,6 +74,25 @@ export mutation review(
   verdict: Verdict,
   note: Note,
 ) {
+  // It adds just the verdict that was given, on the wording that was read, in the lesson and the
+  // unit that were named.
+  spec was = (old db).responses_to(number)
+  claim db.responses.differs_only_at(old db.responses, number)
+  claim db.responses_to(number).wordings == was.wordings
+  claim if succeeds { was.is_current(unit_id, seen.value) }
+  claim if succeeds {
+    (reviewer_id, reviewed_at) = (tx.user_id, tx.now)
+    added = Review { position: seen.value, reviewer_id, verdict, note, reviewed_at }
+    db.responses_to(number).reviews == was.reviews + [added]
+  }
+
+  // The rules aren't kept by refusing everything.
+  claim if verdict is :endorsed
+      and user.id == tx.user_id
+      and is_free_to_endorse(old db, user.id, number, unit_id, seen.value) {
+    succeeds
+  }
+
   _ = access.viewer(db, user)
   lesson = lessons.find_active(db, number)
   var record = db.responses_to(number)
@@ -63,4 +105,33 @@ export mutation review(
   given = Review { position, reviewer_id: tx.user_id, verdict, note, reviewed_at: tx.now }
   record.add_review(given) catch objection { fail calls.invalid(objection.message) }
   db.responses.put(number, record)
+}
+
+// This is a peer's first verdict on a dismissal that needs one, and nobody who had a hand in that
+// dismissal has endorsed one of theirs.
+spec fn is_free_to_endorse(
+  db: State,
+  peer_id: Str,
+  number: Int,
+  unit_id: Str,
+  position: Size,
+) -> Bool {
+  db.lessons.row(number) is some(lesson)
+    and db.responses.row(number) is some(record)
+    and db.units.row(unit_id) is some(unit)
+    and db.posts.row(peer_id) is some(post)
+    and lesson.withdrawal is none
+    and not unit.is_retired
+    and unit.has_any(lesson.tags)
+    and db.supervises(peer_id, post.unit_id)
+    and post.unit_id != unit_id
+    and record.is_current(unit_id, position)
+    and record.wordings[position].answer.stance is :dismissed
+    and not record.had_hand_in(peer_id, position)
+    and every earlier in record.reviews {
+      (earlier.position != position or earlier.reviewer_id != peer_id)
+        and if earlier.verdict is :endorsed and record.had_hand_in(earlier.reviewer_id, position) {
+          not record.had_hand_in(peer_id, earlier.position)
+        }
+    }
 }

@@ -75,6 +75,9 @@ pub spec fn Responses.is_current(self, unit_id: Str, position: Int) -> Bool {
 }
 
 pub fn Responses.answer_of(self, unit_id: Str) -> Answer? {
+  claim result
+    == if @current(unit_id) is some(position) { some(@wordings[position].answer) } else { none }
+
   @wordings[try @current(unit_id)].answer
 }
 

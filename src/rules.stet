@@ -13,7 +13,8 @@ pub fn withdrawn_lessons_stay_fixed(before: State, after: State) -> Bool {
   after.lessons.all_old_rows(before.lessons, lesson => lesson.withdrawal is none)
 }
 
-// Whatever was saved under an unused number would later pass for an answer to the lesson that got it.
+// Whatever was saved under an unused number would later pass for an answer to the lesson that got
+// it.
 pub fn only_active_lessons_take_more(before: State, after: State) -> Bool {
   after.responses.all_changes(before.responses, (number, _, _) => is_active(before, number))
     and after.comments.all_changes(before.comments, (key, _, _) => is_active(before, key.0))
