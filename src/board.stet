@@ -8,8 +8,7 @@ import ../share/standing { Shelf }
 import ./access
 import ./equipment
 import ./lessons
-import ./progress { Progress }
-import ./records { Lesson }
+import ./progress { Progress, is_complete, is_open }
 import ./state { State }
 
 pub data LessonCard {
@@ -35,11 +34,35 @@ export query list(
   search: Text,
   page: Int,
 ) -> BoardPage {
+  claim succeeds == access.belongs(db, user)
+  claim if succeeds {
+    result.totals.complete == newest_first(db).count(it => is_complete(db, it))
+  }
+
+  claim if succeeds {
+    result.totals.open == newest_first(db).count(it => is_open(db, it))
+  }
+
+  claim if succeeds {
+    every card in result.cards {
+      has_true_stage(db, card)
+        and if shelf is :complete { is_complete(db, card.number) }
+        and if shelf is :open { is_open(db, card.number) }
+    }
+  }
+
+  // The Complete tab's pages leave out no complete lesson.
+  claim if succeeds and shelf is :complete and search.is_blank() {
+    numbers = newest_first(db).filter(it => is_complete(db, it))
+    result.page_count * page_size >= numbers.size
+      and result.page == page.clamp(1, result.page_count)
+      and result.cards.map(card => card.number)
+        == numbers[(result.page - 1) * page_size..min(result.page * page_size, numbers.size)]
+  }
+
   _ = access.viewer(db, user)
   cards = all_cards(db, now)
-  var found = cards.filter(card => shelf.holds(card.progress.stage) and matches(db, card, search))
-  if shelf is :open { found.sort_by(card => card.progress.days_left) }
-
+  found = on_shelf(db, cards, shelf, search)
   page_count = max(1, found.size.ceil_div(page_size))
   shown_page = page.clamp(1, page_count)
   start = (shown_page - 1) * page_size
@@ -51,12 +74,40 @@ export query list(
   }
 }
 
-// Returns every lesson, newest first.
-pub fn all_cards(db: State, now: Moment) -> List<LessonCard> {
-  db.lessons.all().reversed().map(row => card_for(db, row.key(), row.value(), now))
+fn on_shelf(db: State, cards: [LessonCard], shelf: Shelf, search: Str) -> List<LessonCard> {
+  proved require every card in cards { has_true_stage(db, card) }
+  claim succeeds and every card in result {
+    has_true_stage(db, card) and shelf.holds(card.progress.stage)
+  }
+
+  claim if succeeds and shelf is :complete and search.is_blank() {
+    result.map(card => card.number)
+      == cards.map(card => card.number).filter(it => is_complete(db, it))
+  }
+
+  var found = cards.filter(card => shelf.holds(card.progress.stage) and matches(db, card, search))
+  if shelf is :open { found.sort_by(card => card.progress.days_left) }
+  found
 }
 
-fn card_for(db: State, number: Int, lesson: Lesson, now: Moment) -> LessonCard {
+// Returns every lesson, newest first.
+pub fn all_cards(db: State, now: Moment) -> List<LessonCard> {
+  claim result.map(card => card.number) == newest_first(db)
+  claim every card in result { has_true_stage(db, card) }
+
+  db.lessons.all().keys().reversed().map(number => card_for(db, number, now))
+}
+
+spec fn newest_first(db: State) -> [Int] { db.lessons.entries().map(it => it.0).reversed() }
+
+spec fn has_true_stage(db: State, card: LessonCard) -> Bool {
+  db.lessons.row(card.number) is not none
+    and (card.progress.stage is :complete) == is_complete(db, card.number)
+    and card.progress.stage.is_open == is_open(db, card.number)
+}
+
+fn card_for(db: State, number: Int, now: Moment) -> LessonCard {
+  lesson = db.lessons.get(number) else panic("the number is one of the table's keys")
   LessonCard {
     number,
     title: lesson.report.title,

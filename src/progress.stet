@@ -17,12 +17,15 @@ pub data UnitStatus { key unit_id: Text, code: Text, name: Text, standing: Stand
 pub data Progress { stage: Stage, statuses: List<UnitStatus>, due: time.Date, days_left: Int }
 
 export query of_lesson(user: User, db: State, now: Now, number: Int) -> Progress {
+  claim succeeds == (access.belongs(db, user) and db.lessons.row(number) is not none)
+  claim if succeeds { (result.stage is :complete) == is_complete(db, number) }
+
   _ = access.viewer(db, user)
   work_out(db, lessons.find(db, number), db.responses_to(number), plant_time.date_at(now))
 }
 
 pub fn work_out(db: State, lesson: Lesson, record: Responses, today: time.Date) -> Progress {
-  claim (result.stage is :complete) == is_complete(db, lesson, record)
+  claim (result.stage is :complete) == completes(db, lesson, record)
 
   statuses = units.in_service(db).map(((unit_id, unit)) => UnitStatus {
     unit_id,
@@ -44,11 +47,22 @@ table stage_of(is_withdrawn: Bool, all_settled: Bool, is_late: Bool) -> Stage {
   false | false | false => :open
 }
 
+pub spec fn is_complete(db: State, number: Int) -> Bool {
+  db.lessons.row(number) is some(lesson) and completes(db, lesson, db.responses_to(number))
+}
+
+pub spec fn is_open(db: State, number: Int) -> Bool {
+  db.lessons.row(number) is some(lesson)
+    and lesson.withdrawal is none
+    and not is_complete(db, number)
+}
+
 // This is the brief's rule. A plant with no units has answered nothing.
-spec fn is_complete(db: State, lesson: Lesson, record: Responses) -> Bool {
-  lesson.withdrawal is none
-    and not units.in_service(db).is_empty()
-    and every (id, unit) in units.in_service(db) {
+spec fn completes(db: State, lesson: Lesson, record: Responses) -> Bool {
+  opaque
+  lesson.withdrawal is none and any id: Text { db.is_in_service(id) } and every id: Text {
+    if db.units.row(id) is some(unit) and not unit.is_retired {
       responses.is_answered(record, id, any tag in lesson.tags { unit.equipment.has(tag) })
     }
+  }
 }
