@@ -143,6 +143,8 @@ pub data Backlog { key name: Text, unsettled: Int = 0, overdue: Int = 0 }
 
 // Returns the units that are behind, with the worst first.
 export query backlogs(user: User, db: State, now: Now) -> List<Backlog> {
+  claim if succeeds { access.belongs(db, user) }
+
   _ = access.viewer(db, user)
   var by_unit = Map<Text, Backlog>()
   for card in all_cards(db, now).filter(it => it.progress.stage.is_open) {

@@ -54,6 +54,8 @@ const most_recent = 4
 // Returns the newest comments that the viewer may read, on any lesson. Without this, nobody would
 // notice one on a lesson that's already complete.
 export query latest(user: User, db: State) -> List<LatestComment> {
+  claim if succeeds { access.belongs(db, user) }
+
   viewer = access.viewer(db, user)
   var found = List<LatestComment>()
   for row in db.comments.all_by(it => it.id).reversed() {

@@ -64,6 +64,8 @@ pub fn find_active(db: State, number: Int) -> Lesson {
 }
 
 export query bulletin(user: User, db: State, number: Int) -> Bulletin {
+  claim if succeeds { access.belongs(db, user) }
+
   viewer = access.viewer(db, user)
   lesson = find(db, number)
   Bulletin {

@@ -25,6 +25,8 @@ pub data ToDo { tasks: List<Task>, count: Int }
 const most_listed = 6
 
 export query mine(user: User, db: State, now: Now) -> ToDo {
+  claim if succeeds { access.belongs(db, user) }
+
   viewer = access.viewer(db, user)
   var tasks = List<Task>()
   for card in most_pressing_first(board.all_cards(db, now)) {

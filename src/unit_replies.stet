@@ -50,10 +50,28 @@ pub data UnitReply {
 
 // The viewer's own unit comes first. A retired unit is only listed if it had replied.
 export query to_lesson(user: User, db: State, number: Int) -> List<UnitReply> {
+  claim succeeds == (access.belongs(db, user) and db.lessons.row(number) is not none)
+
+  // Crew are sent their own unit's reply and no other.
+  claim if succeeds and access.is_crew(db, user) {
+    not result.is_empty() and every reply in result { db.works_in(user.id, reply.unit_id) }
+  }
+
+  claim if succeeds {
+    every reply in result {
+      are_own_words(db.responses_to(number), reply.unit_id, reply.wordings)
+    }
+  }
+
   viewer = access.viewer(db, user)
   (lesson, record) = (lessons.find(db, number), db.responses_to(number))
   var listed = List<UnitReply>()
-  for (id, unit) in units.all_units(db) {
+  all_units = units.all_units(db)
+  for done, (id, unit) in all_units {
+    invariant if listed.is_empty() {
+      every (past_id, past) in all_units[..done] { past.is_retired or viewer.unit_id != past_id }
+    }
+
     if viewer.may_read_reply(id) and (not unit.is_retired or record.current(id) is not none) {
       listed.push(describe(db, viewer, number, lesson, record, id, unit))
     }
@@ -96,7 +114,19 @@ fn describe(
   }
 }
 
+// Each wording is the unit's own, and has the position by which a reviewer will say what they read.
+// The last is the current one.
+spec fn are_own_words(record: Responses, unit_id: Str, shown: [ShownWording]) -> Bool {
+  shown.last()?.position == record.current(unit_id) and every it in shown {
+    record.wordings.get(it.position) is some(saved)
+      and saved.unit_id == unit_id
+      and saved.answer == it.answer
+  }
+}
+
 fn wordings_of(db: State, record: Responses, unit_id: Str) -> List<ShownWording> {
+  claim are_own_words(record, unit_id, result)
+
   var shown = List<ShownWording>()
   for position, wording in record.wordings {
     if wording.unit_id != unit_id { continue }

@@ -62,6 +62,8 @@ fn posted_ids(db: State, unit_id: Str, is_supervisor: Bool) -> List<Text> {
 }
 
 export query list(user: User, db: State) -> List<ListedUnit> {
+  claim if succeeds { access.belongs(db, user) }
+
   _ = access.viewer(db, user)
   all_units(db).map(((id, unit)) => ListedUnit {
     id,
