@@ -1,13 +1,15 @@
 import calls { Edit, Seen }
 import server/access_test { Customer }
-import server/scenarios { anonymous }
+import server/scenarios { TestClient, anonymous }
 import server/two_worlds
+import ../share/standing { Shelf }
 import ./account { joined, signed_in }
 import ./comments
 import ./lessons
 import ./main { play }
 import ./people { Placement, invited }
 import ./plant { add_unit, details_seen, lesson_about, set_up_plant }
+import ./progress { standings }
 import ./replies { dismissal, reply, rewording }
 import ./equipment
 import ./board
@@ -60,49 +62,76 @@ fn set_up_users(name: Str) -> Customer {
 // Each of these plays a scene twice, changing only a secret, and fails if any route then sends an
 // outsider something different.
 
+// board/list has too many inputs for two_worlds to combine, so the outsiders search each tab here.
+fn search_every_tab(outsiders: [TestClient], guesses: [Str]) {
+  for outsider in outsiders {
+    for shelf in Shelf.all {
+      for guess in guesses { _ = outsider.post_call(Server.board.list(shelf, guess, 1)) }
+    }
+  }
+}
+
 test "only an officer can tell what someone's email address is" {
-  set_time_limit(5m)
+  set_time_limit(10m)
   two_worlds.run(play, worlds => {
     plant = set_up_plant()
-    omar = Placement { name: "Omar", role: :crew, unit_id: plant.inlet }
+    seen = Seen.of(details_seen(plant.faisal, plant.post(plant.lesson())))
+    outsiders = [plant.faisal, plant.noura, joined("Ziad"), anonymous()]
+    omar = Placement { name: "Omar", role: :supervisor, unit_id: plant.ngl }
     _ = worlds.secretly_either(
       owner: plant.officer,
-      outsiders: [plant.faisal, joined("Ziad"), anonymous()],
+      outsiders: outsiders,
       () => plant.officer.post_call(Server.people.invite(omar, "omar@example.com")),
       () => plant.officer.post_call(Server.people.invite(omar, "umar@example.com")),
     )
+
+    // Everyone tries to reply for Omar's unit and for another, and to review each reply. Omar is
+    // then among those who can endorse Inlet's.
+    for (unit_id, position) in [(plant.inlet, Size(0)), (plant.ngl, 1)] {
+      saving = Server.replies.save(1, unit_id, seen, Edit.of(none, some(dismissal)))
+      for outsider in outsiders { _ = outsider.post_call(saving) }
+      reviewing = Server.replies.review(1, unit_id, Seen.of(position), :challenged, "Ask Omar.")
+      for outsider in outsiders { _ = outsider.post_call(reviewing) }
+    }
+
+    expect standings(plant) == [:challenged, :challenged, :unanswered]
+    search_every_tab(outsiders, ["", "omar", "omar@example.com"])
   })
 }
 
 test "nobody in another unit can tell that a crew has commented" {
-  set_time_limit(5m)
+  set_time_limit(10m)
   two_worlds.run(play, worlds => {
     plant = set_up_plant()
     _ = plant.post(plant.lesson())
     reply(plant.faisal, plant.inlet, dismissal)
+    outsiders = [plant.noura, plant.yusuf, joined("Ziad")]
     _ = worlds.secretly(
       owner: plant.ali,
-      outsiders: [plant.noura, plant.yusuf, joined("Ziad")],
+      outsiders: outsiders,
       () => plant.ali.post_call(Server.comments.add(1, plant.inlet, 0, "The key is left in it.")),
     )
     expect plant.noura.send(Server.board.list(:everything, "key", 1)).cards.is_empty()
+    search_every_tab(outsiders, ["", "key", "Ali"])
   })
 }
 
 test "another unit's crew can't tell what a reply says" {
-  set_time_limit(5m)
+  set_time_limit(10m)
   two_worlds.run(play, worlds => {
     plant = set_up_plant()
     seen = Seen.of(details_seen(plant.faisal, plant.post(plant.lesson())))
     saves = [dismissal, rewording].map(
       it => Server.replies.save(1, plant.inlet, seen, Edit.of(none, some(it)))
     )
+    outsiders = [plant.yusuf, joined("Ziad")]
     _ = worlds.secretly_either(
       owner: plant.faisal,
-      outsiders: [plant.yusuf, joined("Ziad")],
+      outsiders: outsiders,
       () => plant.faisal.post_call(saves[0]),
       () => plant.faisal.post_call(saves[1]),
     )
     expect plant.yusuf.send(Server.board.list(:everything, "interlocked", 1)).cards.is_empty()
+    search_every_tab(outsiders, ["", "interlocked", "welded"])
   })
 }
