@@ -104,7 +104,7 @@ pub State is saved_state.Stored {
   // This runs after every change, and a change that breaks a rule saves nothing. `stet prove` also
   // shows that no mutation can break one.
   fn rules(before: State, after: State, edit tx: saved_state.Tx) {
-    State { names, lessons, comments, readings, equipment: _, units: _, posts: _, responses: _ } =
+    State { names, units, lessons, comments, readings, equipment: _, posts: _, responses: _ } =
       after
     is_officer = tx.role >= officer_rank
 
@@ -118,6 +118,10 @@ pub State is saved_state.Stored {
       tx.keeps_rule("only an officer changes the plant", is_officer or is_plant_unchanged)
     proved require kept_plant
 
+    units_stay = units.all_changes(before.units, (_, _, unit) => unit is not none)
+    kept_units = tx.keeps_rule("no unit is erased", units_stay)
+    proved require kept_units
+
     only_officers_post = is_officer or lessons.all_changes(before.lessons, (_, _, _) => false)
     kept_posting = tx.keeps_rule("only an officer posts or edits a lesson", only_officers_post)
     proved require kept_posting
@@ -125,6 +129,11 @@ pub State is saved_state.Stored {
     lessons_stay = lessons.all_changes(before.lessons, (_, _, lesson) => lesson is not none)
     kept_lessons = tx.keeps_rule("no lesson is erased", lessons_stay)
     proved require kept_lessons
+
+    // With no tags, no dismissal would need an endorsement.
+    are_tagged = lessons.all_new_values(before.lessons, it => it.tags.size, count => count > 0)
+    kept_tags = tx.keeps_rule("a lesson has a tag", are_tagged)
+    proved require kept_tags
 
     are_final = rules.withdrawn_lessons_stay_fixed(before, after)
     kept_withdrawals = tx.keeps_rule("a withdrawn lesson stays as it is", are_final)

@@ -112,6 +112,12 @@ test "only an officer posts or edits a lesson, in their own name, and none is er
   expect broken_by("huda", db => db.lessons.remove(1)) == "no lesson is erased"
 }
 
+test "not even an officer erases a unit, or posts a lesson with no tags" {
+  expect broken_by("huda", db => db.units.remove(each("sulfur", "flare"))) == "no unit is erased"
+  expect broken_by("huda", db => db.lessons.put(2, Lesson { ..lesson_by("huda"), tags: [] }))
+    == "a lesson has a tag"
+}
+
 test "an answered lesson keeps its account and its tags" {
   var edited = lesson_by("huda")
   edited.tags.push("fan")
