@@ -50,6 +50,17 @@ test "a comment has to be on a reply of one's own unit, to a lesson that stands"
   })
 }
 
+test "an officer can comment on any reply, even a retired unit's" with test_tabs {
+  in_plant(plant => {
+    reply(plant.faisal, plant.inlet, dismissal)
+    plant.edit_unit(plant.inlet, it => it.is_retired = true)
+    tab = plant.officer.open_tab("/lessons/1")
+    tab.type("Comment on Inlet's reply", "Check this before a restart.")
+    tab.click("Send comment to Inlet")
+    expect tab.texts(css(".comment .words")) == ["Check this before a restart."]
+  })
+}
+
 test "someone who moves to another unit leaves the old one's comments behind" {
   in_plant(plant => {
     complete_lesson(plant)

@@ -109,7 +109,7 @@ fn describe(
       none
     },
     comments: comments.thread(db, viewer, number, unit_id),
-    may_comment: is_active and viewer.may_hear_crew(unit_id),
+    may_comment: lesson.withdrawal is none and viewer.may_hear_crew(unit_id),
     readers: if is_active { readings.readers(db, viewer, number, record, unit_id) } else { none },
   }
 }
