@@ -1,0 +1,291 @@
+// Plays long random histories of one lesson on the server and on a plain model of NOTES.md, which
+// shares no code with it. People move and units change along the way. Both have to accept the same
+// steps, and show each person the same things.
+import calls { Edit, Seen }
+import random
+import server/scenarios { Reply, TestClient, kill, start }
+import ../share/roles { Role }
+import ../share/standing { Standing }
+import ./comments
+import ./people { reassign }
+import ./plant { Plant, details_seen, in_plant }
+import ./readings
+import ./replies { dismissal, improvement, rewording }
+import ./responses { Answer, Verdict }
+import ./to_do
+import ./unit_replies { UnitReply }
+
+with scenarios
+
+// ## The model
+// People and units go by their places in these lists.
+
+const names: List<Text> = ["Faisal", "Noura", "Khalid", "Ali", "Rami", "Yusuf"]
+const codes: List<Text> = ["IN", "NGL", "SRU"]
+
+data Person { role: Role, unit: Int, last_read: Size? = none }
+data Version { position: Size, author: Int, answer: Answer, verdicts: List<(Int, Verdict)> = [] }
+
+data Unit {
+  has_equipment: Bool,
+  is_retired: Bool = false,
+  versions: List<Version> = [],
+  commenters: List<Int> = [],
+}
+
+data Model { people: List<Person>, units: List<Unit>, is_withdrawn: Bool = false }
+
+fn Model.new() -> Model {
+  Model {
+    people: [0, 1, 2].map(unit => Person { role: :supervisor, unit })
+      + [0, 0, 1].map(unit => Person { role: :crew, unit }),
+    units: [true, true, false].map(has_equipment => Unit { has_equipment }),
+  }
+}
+
+fn Model.role(self, who: Int) -> Role {
+  person = @people[who]
+  is_posted = person.role is :crew | :supervisor
+  if is_posted and @units[person.unit].is_retired { :waiting } else { person.role }
+}
+
+fn Model.works_in(self, who: Int, unit: Int) -> Bool {
+  @role(who) is :crew | :supervisor and @people[who].unit == unit
+}
+
+fn Model.hears_crew(self, who: Int, unit: Int) -> Bool {
+  @role(who) is :officer or @works_in(who, unit)
+}
+
+fn Version.verdict_of(self, who: Int) -> Verdict? { @verdicts.last_where(it => it.0 == who)?.1 }
+
+fn Unit.standing(self) -> Standing {
+  current = @versions.last() else return :unanswered
+  if current.answer.stance is :changed { return :changed }
+  if not @has_equipment { return :not_equipped }
+  if current.verdicts.any(it => current.verdict_of(it.0) == :endorsed) { return :endorsed }
+  if current.verdicts.is_empty() { :awaiting } else { :challenged }
+}
+
+fn Model.has_ever_endorsed(self, endorser: Int, author: Int) -> Bool {
+  @units.any(unit => {
+    unit.versions.find_where(it => it.author == author) is some(first)
+      and unit.versions[first..].any(it => it.verdicts.has((endorser, :endorsed)))
+  })
+}
+
+fn Model.may_reply(self, who: Int, unit: Int) -> Bool {
+  not @is_withdrawn and @role(who) is :supervisor and @works_in(who, unit)
+}
+
+fn Model.may_review(self, who: Int, unit: Int, verdict: Verdict) -> Bool {
+  Unit { versions, has_equipment, is_retired, .. } = @units[unit]
+  current = versions.last() else return false
+  needs_one = current.answer.stance is :dismissed and has_equipment and not is_retired
+  is_peer =
+    @role(who) is :supervisor and not @works_in(who, unit) and versions.all(it => it.author != who)
+  is_swap = verdict is :endorsed and versions.any(it => @has_ever_endorsed(it.author, who))
+  not @is_withdrawn and needs_one and is_peer and not is_swap and current.verdict_of(who) != verdict
+}
+
+fn Model.may_comment(self, who: Int, unit: Int) -> Bool {
+  not @is_withdrawn and @hears_crew(who, unit)
+}
+
+fn Model.may_mark(self, who: Int) -> Bool {
+  not @is_withdrawn and @role(who) is :crew and not @units[@people[who].unit].versions.is_empty()
+}
+
+fn Model.has_task(self, who: Int, unit: Int) -> Bool {
+  standing = @units[unit].standing()
+  if @may_reply(who, unit) { return standing is :unanswered | :challenged }
+  if @works_in(who, unit) and @may_mark(who) {
+    return @people[who].last_read != @units[unit].versions.last()?.position
+  }
+
+  standing is :awaiting | :challenged and Verdict.all.all(it => @may_review(who, unit, it))
+}
+
+// ## What one person sees of one unit's reply
+
+data Sight {
+  code: Text,
+  standing: Standing,
+  history: List<(Size, Text, Answer, List<(Text, Verdict)>)>,
+  commenters: List<Text>,
+  may_write: Bool,
+  may_comment: Bool,
+  may_endorse: Bool,
+  may_challenge: Bool,
+}
+
+fn Model.sight(self, who: Int, unit: Int) -> Sight? {
+  Unit { versions, commenters, is_retired, .. } = @units[unit]
+  if @role(who) is :crew and not @works_in(who, unit) { return none }
+  if is_retired and versions.is_empty() { return none }
+  Sight {
+    code: codes[unit],
+    standing: @units[unit].standing(),
+    history: versions.map(it => {
+      (
+        it.position,
+        names[it.author],
+        it.answer,
+        it.verdicts.map(((peer, verdict)) => (names[peer], verdict)),
+      )
+    }),
+    commenters: if @hears_crew(who, unit) { commenters.map(it => names[it]) } else { [] },
+    may_write: @may_reply(who, unit),
+    may_comment: @may_comment(who, unit),
+    may_endorse: @may_review(who, unit, :endorsed),
+    may_challenge: @may_review(who, unit, :challenged),
+  }
+}
+
+fn sight_of(reply: UnitReply) -> Sight {
+  Sight {
+    code: reply.code,
+    standing: reply.standing,
+    history: reply.wordings.map(it => {
+      (
+        it.position,
+        it.author,
+        it.answer,
+        it.reviews.map(review => (review.reviewer, review.verdict)),
+      )
+    }),
+    commenters: reply.comments.map(it => it.author),
+    may_write: reply.may_write,
+    may_comment: reply.may_comment,
+    may_endorse: reply.review.may_endorse,
+    may_challenge: reply.review.may_challenge,
+  }
+}
+
+fn compare(plant: Plant, model: Model, who: Int) {
+  (person, reading) = (client(plant, who), Server.unit_replies.to_lesson(1))
+  if model.role(who) is :waiting {
+    expect person.send(reading) fails e and e.code == "waiting"
+    return
+  }
+
+  expect person.send(reading).map(sight_of).sorted_by(it => it.code)
+    == [0, 1, 2].filter_map(unit => model.sight(who, unit))
+  expect person.send(Server.to_do.mine()).count
+    == [0, 1, 2].count(unit => model.has_task(who, unit))
+}
+
+// ## Steps
+
+fn client(plant: Plant, who: Int) -> TestClient {
+  [plant.faisal, plant.noura, plant.khalid, plant.ali, plant.rami, plant.yusuf][who]
+}
+
+fn id_of(plant: Plant, unit: Int) -> Text { [plant.inlet, plant.ngl, plant.sulfur][unit] }
+
+// A 500 would mean that only `State.rules` had stopped the change.
+fn is_accepted(reply: Reply) -> Bool {
+  expect reply.status() < 500
+  reply.status() == 200
+}
+
+fn try_reply(plant: Plant, edit model: Model, who: Int, unit: Int, answer: Answer) {
+  was = copy model.units[unit].versions.last()?.answer
+  seen = Seen.of(details_seen(plant.officer))
+  call = Server.replies.save(1, id_of(plant, unit), seen, Edit.of(was, some(answer)))
+  expect is_accepted(client(plant, who).post_call(call)) == model.may_reply(who, unit)
+  if model.may_reply(who, unit) and was != answer {
+    position = model.units.sum(it => it.versions.size)
+    model.units[unit].versions.push(Version { position, author: who, answer })
+  }
+}
+
+fn try_review(plant: Plant, edit model: Model, who: Int, unit: Int, verdict: Verdict) {
+  seen = Seen.of(model.units[unit].versions.last()?.position else 0)
+  call = Server.replies.review(1, id_of(plant, unit), seen, verdict, "I had a look.")
+  expect is_accepted(client(plant, who).post_call(call)) == model.may_review(who, unit, verdict)
+  if model.may_review(who, unit, verdict) {
+    edit versions = model.units[unit].versions
+    versions[versions.size - 1].verdicts.push((who, verdict))
+  }
+}
+
+fn try_comment(plant: Plant, edit model: Model, who: Int, unit: Int, position: Size) {
+  is_allowed =
+    model.may_comment(who, unit) and model.units[unit].versions.any(it => it.position == position)
+  call = Server.comments.add(1, id_of(plant, unit), position, "Really?")
+  expect is_accepted(client(plant, who).post_call(call)) == is_allowed
+  if is_allowed { model.units[unit].commenters.push(who) }
+}
+
+fn try_mark(plant: Plant, edit model: Model, who: Int) {
+  position = model.units[model.people[who].unit].versions.last()?.position else 0
+  call = Server.readings.mark(1, Seen.of(position))
+  expect is_accepted(client(plant, who).post_call(call)) == model.may_mark(who)
+  if model.may_mark(who) { model.people[who].last_read = position }
+}
+
+// The weights keep most people at work, so that replies and reviews pile up.
+table Step           | weight: Int {
+  reply_for_own_unit | 5
+  reply_for_any_unit | 1
+  endorse            | 10
+  challenge          | 4
+  comment            | 4
+  mark               | 2
+  make_supervisor    | 2
+  give_any_role      | 2
+  change_unit        | 2
+}
+
+fn take_step(plant: Plant, edit model: Model, edit rng: random.Rng) {
+  steps = Step.all.flat_map(step => List.filled(step.weight, step))
+  (who, unit) = (rng.below(names.size), rng.below(codes.size))
+  answer = [dismissal, dismissal, rewording, rewording, improvement][rng.below(5)]
+  step = steps[rng.below(steps.size)]
+  match step {
+    :reply_for_own_unit => try_reply(plant, edit model, who, model.people[who].unit, answer)
+    :reply_for_any_unit => try_reply(plant, edit model, who, unit, answer)
+    :endorse => try_review(plant, edit model, who, unit, :endorsed)
+    :challenge => try_review(plant, edit model, who, unit, :challenged)
+    :comment => {
+      position = model.units[unit].versions.get(rng.below(2))?.position else 0
+      try_comment(plant, edit model, who, unit, position)
+    }
+    :mark => try_mark(plant, edit model, who)
+    :make_supervisor | :give_any_role => {
+      role: Role = if step is :make_supervisor { :supervisor } else { Role.all[rng.below(4)] }
+      reassign(plant.officer, names[who], role, id_of(plant, unit))
+      model.people[who] = Person { ..model.people[who], role, unit }
+    }
+    :change_unit => {
+      (has_equipment, is_retired) = (rng.below(4) > 0, rng.below(4) == 0)
+      plant.edit_unit(id_of(plant, unit), it => {
+        it.equipment = [if has_equipment { plant.receiver } else { plant.heater }]
+        it.is_retired = is_retired
+      })
+
+      model.units[unit] = Unit { ..model.units[unit], has_equipment, is_retired }
+    }
+  }
+}
+
+test "the server agrees with a plain model, before a withdrawal and after it" (seed: u32) {
+  set_time_limit(5m)
+  in_plant(plant => {
+    var model = Model(), rng = random.new(seed)
+    for count in 0..160 {
+      if count == 140 {
+        plant.withdraw()
+        model.is_withdrawn = true
+      }
+
+      take_step(plant, edit model, edit rng)
+      compare(plant, model, count % names.size)
+    }
+
+    kill()
+    start([])
+    for who in 0..names.size { compare(plant, model, who) }
+  })
+}
