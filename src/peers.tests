@@ -1,11 +1,11 @@
-import calls { Seen }
+import calls { Edit, Seen }
 import tasks
 import test_tabs { css }
-import server/scenarios { kill, start, wait }
-import ./people { reassign }
+import server/scenarios { Reply, TestClient, kill, start, wait }
+import ./people { invited, reassign }
 import ./plant { Plant, in_plant }
 import ./progress { standings }
-import ./replies { dismissal, endorse, reply, rewording }
+import ./replies { dismissal, endorse, improvement, reply, rewording }
 import ./unit_replies
 
 with scenarios
@@ -27,6 +27,55 @@ test "of two supervisors who endorse each other at once, exactly one succeeds" {
     expect answers.count(it => it.status() == 200) == 1
     expect answers.count(it => it.contains("has endorsed yours")) == 1
     expect standings(plant).count(it => it is :endorsed) == 1
+  })
+}
+
+// Sends the calls at once, in each of several orders.
+fn race(first: concurrent fn() -> Reply, second: concurrent fn() -> Reply) -> List<Reply> {
+  simulate(only: [], () => tasks.map_index(2, i => if i == 0 { first() } else { second() }))
+}
+
+fn reword_inlet(plant: Plant, supervisor: TestClient, answer: responses.Answer) -> Reply {
+  supervisor.post_call(
+    Server.replies.save(
+      1,
+      plant.inlet,
+      Seen.of(plant.lesson()),
+      Edit.of(some(dismissal), some(answer)),
+    )
+  )
+}
+
+test "an endorsement that races a rewording never lands on the new words" {
+  in_plant(plant => {
+    reply(plant.faisal, plant.inlet, dismissal)
+    answers = race(
+      () => reword_inlet(plant, plant.faisal, rewording),
+      () => plant.noura.post_call(Server.replies.review(1, plant.inlet, Seen.of(0), :endorsed, "")),
+    )
+
+    was_in_time = answers[1].status() == 200
+    expect answers[0].status() == 200 and (was_in_time or answers[1].contains("has been reworded"))
+    shown = plant.faisal.send(Server.unit_replies.to_lesson(1))
+    expect shown[0].wordings.map(it => it.reviews.size) == [if was_in_time { 1 } else { 0 }, 0]
+    expect standings(plant)[0] is :awaiting
+  })
+}
+
+test "of two shifts that reword a reply at once, one is saved and the other is told" {
+  in_plant(plant => {
+    (night_shift, _) = invited("Majed", :supervisor, plant.inlet)
+    reply(plant.faisal, plant.inlet, dismissal)
+    answers = race(
+      () => reword_inlet(plant, plant.faisal, rewording),
+      () => reword_inlet(plant, night_shift, improvement),
+    )
+
+    expect answers.count(it => it.status() == 200) == 1
+    expect answers.count(it => it.contains("changed_elsewhere")) == 1
+    winner = if answers[0].status() == 200 { rewording } else { improvement }
+    shown = plant.faisal.send(Server.unit_replies.to_lesson(1))
+    expect shown[0].wordings.map(it => it.answer) == [dismissal, winner]
   })
 }
 
