@@ -11,6 +11,8 @@ Each has the answer that the app gives today.
 - **Does "every unit" mean today's units and today's equipment?** Yes. A new unit has to answer the old lessons too, and a unit that gains tagged equipment needs an endorsement for an old dismissal. Either reopens a complete lesson. Likewise, an officer who retires a unit or takes equipment off its list may complete one.
 - **Can a supervisor who disagrees block a dismissal?** No. They can challenge it with a reason, which stays on record, but one endorsement is enough.
 - **Who reads a crew's comments?** Their own unit and the safety officers. A supervisor who is asked to endorse the reply doesn't.
+- **Whose lesson is it, once another officer has corrected it?** Still the one who posted it. The app doesn't record who corrected or withdrew a lesson.
+- **Does an endorsement outlast a new tag, or new equipment?** Yes. It's for the wording, even though its author never considered that equipment.
 
 ## Rules that always hold
 
@@ -26,9 +28,13 @@ Ours:
 
 6. Only a unit's own supervisors reply for it.
 7. Nobody writes in someone else's name.
-8. No wording, endorsement, challenge or comment is ever altered or erased, and no lesson is erased.
+8. No wording, endorsement, challenge or comment is ever altered or erased, and no lesson or unit is erased.
 9. Once a unit has replied, the lesson's account is fixed, and it never loses a tag.
 10. Only a safety officer posts lessons, lists the units and their equipment, and says who works where.
+11. An endorsement or a challenge is of the wording that its author read, which has to be a current dismissal that needs an endorsement, from a unit in service.
+12. A withdrawn lesson stays as it is, and takes no reply, review, comment or reading.
+13. A comment or a reading belongs to the unit whose wording it's on.
+14. A lesson has at least one tag.
 
 Who may see and do what:
 
@@ -44,11 +50,10 @@ Who may see and do what:
 
 - Dates and times are the plant's, in Saudi time, wherever the reader is.
 - A lesson is overdue from the day after its due date, and can still be answered.
-- A lesson needs at least one tag. Its near miss can't be in the future, and a new due date can't be in the past.
-- A lesson that was posted in error is withdrawn for good, with a reason. It keeps its number and its replies, and takes nothing more.
+- A lesson's near miss can't be in the future, and a new due date can't be in the past.
+- A lesson that was posted in error is withdrawn, with a reason. It keeps its number and its replies.
 - Any change to a dismissal makes its endorsements and challenges lapse, even if the old words are later put back. Saving it unchanged doesn't.
 - A supervisor takes back their endorsement by challenging the dismissal.
-- A reply that needs no endorsement can't be endorsed or challenged.
 - An endorsement still counts after its author moves to another unit or leaves.
 - A comment stays through a rewording, and is marked as being on an earlier wording. The crew has to mark the new wording as read again. Neither comments nor reading affect whether a lesson is complete.
 - Each person works in one unit. Disabling their account takes away their post, and those in a retired unit see nothing until they're given another.

@@ -12,28 +12,50 @@ To check a change, run `stet prove --thorough` and then `stet test --thorough --
 
 ## What's proved
 
-These are proved for every mutation, and also checked as each change is saved (src/state.stet). The proofs take Stet's word that changes are saved one at a time, and for who is signed in.
+The proofs are about the server, and stop at what it saves and sends. They take Stet's word for how its store works, that changes are saved one at a time, and who is signed in. They say nothing of a call that panics.
+
+**Of every mutation** (src/state.stet). These are also checked as each change is saved. Only the first two are checked of data that an earlier release saved, when a new one starts.
 
 - Two supervisors never endorse each other's dismissals of the same lesson.
-- An endorsement or a challenge comes from someone who then supervises another unit, and who wrote neither that wording nor an earlier one of the same reply.
-- Only a unit's supervisor replies for it, and only its own people and the safety officers comment on its reply.
+- A comment is filed under the unit whose people may read it.
+- An endorsement or a challenge comes from someone who then supervises another unit in service, and who wrote neither that wording nor an earlier one of the same reply.
+- It's given to the unit's current wording, which is a dismissal, from a unit in service that has tagged equipment.
+- Only the supervisor of a unit in service replies for it. Only its own people and the safety officers comment on its wordings, and only its crew mark its current wording as read.
 - Nobody posts, replies, reviews, comments or marks a reply as read in someone else's name.
-- No wording, review or comment is altered or erased, and no lesson is erased. An answered lesson keeps its account and its tags.
+- No wording, review or comment is altered or erased, and no lesson or unit is erased. A lesson has a tag, and an answered one keeps its account and its tags.
+- A withdrawn lesson never changes again, and takes no reply, review, comment or reading.
 - Only a safety officer changes the lessons, the units, the equipment or who works where.
 
-These are proved of the function that decides:
+**Of replying and reviewing** (src/replies.stet, src/responses.stet).
 
-- A lesson is complete exactly when it isn't withdrawn, the plant has a unit in service, every such unit has replied, and each dismissal from a unit with tagged equipment has an endorsement of its current wording that hasn't been taken back (src/progress.stet). That each screen asks about the right lesson, and draws the answer, is only tested.
-- A new wording of a dismissal never inherits an endorsement (src/responses.stet).
-- A saved comment can be read out by only one function, which gives it just to its unit's people and to safety officers (src/access.stet).
+- A verdict is saved as it was given, on the wording that the page says was read. It's refused if that's no longer the unit's current wording.
+- A reply is refused if the lesson isn't as the page says it was read. Saving a reply unchanged adds no wording, and a new wording of a dismissal never inherits an endorsement.
+- A supervisor's reply to a lesson that stands is saved as it was sent, if their screen is up to date. A peer's endorsement is accepted if the rules above allow it, and it's their first verdict on that wording.
+
+**Of completion** (src/progress.stet, src/board.stet).
+
+- A lesson's page and the board are told that it's complete exactly when it isn't withdrawn, the plant has a unit in service, every such unit has replied, and each dismissal from a unit with tagged equipment has an endorsement of its current wording that hasn't been taken back.
+- The board's counts of complete and open lessons follow that rule, and neither of those tabs has a lesson that doesn't belong there. With no search, the Complete tab's pages have every complete lesson.
+
+**Of who sees what.** These cover today's queries, and not how long they take.
+
+- Someone who has no unit in service, and isn't an officer, is refused the board, the lessons, the units, the replies and the comments.
+- On a lesson's page, crew are sent their own unit's wordings and no other's. Each wording is sent with its true position, and the current one comes last (src/unit_replies.stet).
+- Apart from the rules, only one function can look inside a saved comment, and it gives it just to its unit's people and to safety officers (src/access.stet). This one covers later queries too.
+- A comment makes no difference to the board's lessons and figures, the units that are behind, a lesson's account or progress, anyone's tasks or the list of units. The words of a reply or a review make none to the board's lessons and figures. That includes any search or refusal (src/privacy.stet).
 
 ## What's only tested
 
-- That the server accepts what it should, and gives the right reason when it refuses.
-- That an endorsement goes to the wording that was on the supervisor's screen.
-- That crew can't read another unit's reply, that someone with no unit sees nothing, and that only officers see email addresses.
-- Races, lost replies, crashes and restarts. test/large_plant.mjs also races endorsements through the built server, with 200 lessons.
-- Due dates, accounts, and the pages' figures, lists and buttons.
+src/model.tests compares the server with a plain model of NOTES.md, over long random histories in which people move and units change. That and the other tests are all that cover these:
+
+- That the pages ask about the right lesson, draw what they're sent, and name the wording that was on the screen.
+- That the server accepts the other calls that it should, and gives the right reason when it refuses.
+- That an officer can't reply or endorse, which rests on their losing their post when they become one.
+- Which label a unit's standing has, which reviews and comments are shown beside a wording, and which buttons and tasks each person gets.
+- That the Open and All tabs and a search leave nothing out, and the board's other figures.
+- That no other route gives away a reply's words to another crew, or a comment to another unit, and that only officers can learn an email address (src/access.tests).
+- Races, lost replies, crashes and restarts. The simulated races get only a few orders each, unless you run `stet test src/peers.tests --for 1m`. test/large_plant.mjs also races endorsements through the built server, with 200 lessons.
+- Due dates, accounts, that names are unique, and that equipment in use isn't removed.
 
 ## Reading the code
 

@@ -14,8 +14,8 @@ import ./state { CommentKey, State }
 import ./to_do { ToDo }
 import ./units { ListedUnit }
 
-// Every query about the plant, but for the two that show replies and comments. Add a case for each
-// new one.
+// The queries about the plant that everyone in it may call, but for the two that show comments. Add
+// a case for each new one.
 pub type Query =
   | board_page(shelf: Shelf, search: Text, page: Int)
   | backlogs
