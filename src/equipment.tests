@@ -1,4 +1,4 @@
-import test_tabs { css }
+import test_tabs { css, role }
 import server/scenarios
 import ./account { joined, signed_in }
 import ./main { play }
@@ -34,6 +34,19 @@ test "no kind is listed twice, however it's typed" {
 
     for _ in 0..2 { officer.send(Server.equipment.add_usual()) }
     expect officer.send(Server.equipment.list()).size == 13
+  })
+}
+
+test "an officer who types H2S finds the H₂S detector, and can't list it a second time"
+    with test_tabs {
+  play(() => {
+    officer = signed_in("admin")
+    officer.send(Server.equipment.add_usual())
+    tab = officer.open_tab("/new-lesson")
+    tab.type("Equipment involved", "H2S")
+    expect tab.is_visible(role(:option, "H₂S detector"))
+    expect officer.send(Server.equipment.add("H2S detector")) fails e
+      and e.message == "“H₂S detector” is already on the list."
   })
 }
 
