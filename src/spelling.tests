@@ -1,0 +1,83 @@
+// A reader takes these spellings for one name, so the app has to as well. If a kind of equipment
+// could be listed twice, a lesson might be tagged with one twin while the units had the other, and
+// no dismissal would need an endorsement.
+import calls { Edit }
+import random
+import test_tabs { css }
+import server/scenarios
+import ./account { signed_in }
+import ./board
+import ./equipment
+import ./lessons
+import ./main { play }
+import ./plant { add_unit, lesson_about }
+
+with scenarios
+
+// Each word of a name, as keyboards write it and as it's pasted from a document.
+const word_forms: List<List<Text>> = [
+  ["H2S", "H₂S", "h2s", "Ｈ２Ｓ"],
+  ["flare", "FLARE", "ﬂare", "fla\u{ad}re"],
+  ["صمام", "صمّام", "صمـام", "ﺻﻤﺎﻡ"],
+  ["أمان", "امان", "ا\u{654}مان"],
+  ["K-5", "k–5", "K-٥"],
+]
+
+const gaps: List<Text> = [" ", "  ", "\u{a0}", "\t", " \u{2003}"]
+const unseen: List<Text> = ["", "", "\u{200f}", "\u{61c}", "\u{200b}", "\u{202b}", "\u{feff}"]
+
+fn one_of(edit rng: random.Rng, choices: [Text]) -> Text { choices[rng.below(choices.size)] }
+
+fn spell(edit rng: random.Rng, words: [List<Text>]) -> Text {
+  var name = ""
+  for i, forms in words {
+    if i > 0 { name.add(one_of(edit rng, gaps)) }
+    name.add(one_of(edit rng, unseen) + one_of(edit rng, forms) + one_of(edit rng, unseen))
+  }
+
+  name
+}
+
+test "a kind, a unit's name and its code are each taken, however they're spelled" (seed: u32) {
+  play(() => {
+    var rng = random.new(seed)
+    (officer, code_forms) = (signed_in("admin"), word_forms[..1])
+    _ = officer.send(Server.equipment.add(spell(edit rng, word_forms)))
+    _ = add_unit(officer, spell(edit rng, code_forms), spell(edit rng, word_forms), [])
+
+    // A name that really differs is free.
+    other = spell(edit rng, word_forms[..4]) + " K-6"
+    other_id = officer.send(Server.equipment.add(other))
+    _ = add_unit(officer, "SO₂", other, [])
+
+    for _ in 0..5 {
+      (name, code) = (spell(edit rng, word_forms), spell(edit rng, code_forms))
+      expect officer.send(Server.equipment.add(name)) fails e and e.message.contains("already on")
+      expect officer.send(Server.equipment.rename(other_id, Edit.of(other, name))) fails e
+        and e.message.contains("already on")
+      expect add_unit(officer, "NEW", name, []) fails e and e.message.contains("has that name")
+      expect add_unit(officer, code, "New", []) fails e and e.message.contains("has that code")
+    }
+  })
+}
+
+test "each search finds a name, however either is spelled" (seed: u32) with test_tabs {
+  play(() => {
+    var rng = random.new(seed)
+    officer = signed_in("admin")
+    kind = officer.send(Server.equipment.add(spell(edit rng, word_forms)))
+    pump = officer.send(Server.equipment.add("Pump"))
+    for (title, tag) in [("Leak", kind), (spell(edit rng, word_forms), pump), ("Fire", pump)] {
+      _ = officer.send(Server.lessons.post(lesson_about(title, [tag])))
+    }
+
+    tab = officer.open_tab("/new-lesson")
+    for first in 0..word_forms.size - 1 {
+      typed = spell(edit rng, word_forms[first..first + 2])
+      found = officer.send(Server.board.list(:everything, typed, 1))
+      expect found.cards.map(card => card.number) == [2, 1]
+      tab.type("Equipment involved", typed)
+      expect tab.count(css("[role=option]")) == 1
+    }
+  })
+}
