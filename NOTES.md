@@ -58,4 +58,5 @@ Who may see and do what:
 - A comment stays through a rewording, and is marked as being on an earlier wording. The crew has to mark the new wording as read again. Neither comments nor reading affect whether a lesson is complete.
 - Each person works in one unit. Disabling their account takes away their post, and those in a retired unit see nothing until they're given another.
 - No two units have the same name or code, and no two kinds of equipment have the same name. A kind can be removed only if no unit has it and no lesson is tagged with it.
+- Comparing those names, and searching for a lesson or a kind, both ignore case, accents, Arabic vowel marks, spacing, invisible characters and subscripts. So "H2S" is "H₂S".
 - The app only sends mail about accounts. People find new lessons and requests under "Waiting for you".

@@ -1,9 +1,9 @@
 // The list of lessons, and the figures above it.
-import text_search
 import server/backend { Now, User }
 import ../share/numbering { lesson_code }
 import ../share/plant_time
 import ../share/severity { Severity }
+import ../share/spelling
 import ../share/standing { Shelf }
 import ./access
 import ./equipment
@@ -121,10 +121,9 @@ fn matches(db: State, card: LessonCard, search: Str) -> Bool {
   if search.is_blank() { return true }
   report = lessons.find(db, card.number).report
   tags = card.tag_names.join(" ")
-  text = text_search.fold(
-    "{lesson_code(card.number)} {card.title} {tags} {report.story} {report.advice}"
-  )
-  text_search.fold(search).split(' ').list().all(word => text.contains(word))
+  text =
+    spelling.plain("{lesson_code(card.number)} {card.title} {tags} {report.story} {report.advice}")
+  spelling.plain(search).split(' ').list().all(word => text.contains(word))
 }
 
 fn totals_of(cards: [LessonCard]) -> Totals {

@@ -1,8 +1,8 @@
 // The kinds of equipment. Units list them and lessons are tagged with them, both by id, so a
 // difference in spelling can't excuse a dismissal from its endorsement.
 import calls { Edit }
-import unicode
 import server/backend { Staff, Tx }
+import ../share/spelling
 import ./records { Name }
 import ./state { State }
 
@@ -10,12 +10,12 @@ pub data Kind { key id: Text, name: Name }
 
 fn all_kinds(db: State) -> List<Kind> {
   kinds = db.equipment.all().map(row => Kind { id: row.key(), name: row.value() })
-  kinds.sorted_by(kind => unicode.name_key(kind.name))
+  kinds.sorted_by(kind => spelling.plain(kind.name))
 }
 
 pub fn names(db: State, ids: [Text]) -> List<Text> {
   found: List<Text> = ids.filter_map(id => db.equipment.get(id))
-  found.sorted_by(name => unicode.name_key(name))
+  found.sorted_by(name => spelling.plain(name))
 }
 
 pub fn check_listed(db: State, ids: [Text]) {
@@ -79,7 +79,7 @@ export mutation remove(_: Staff, edit db: State, id: Text) {
 const was_removed = "That kind of equipment is no longer on the plant's list."
 
 fn named(db: State, name: Str) -> Kind? {
-  all_kinds(db).first_where(kind => unicode.name_key(kind.name) == unicode.name_key(name))
+  all_kinds(db).first_where(kind => spelling.is_same(kind.name, name))
 }
 
 fn check_name_is_free(db: State, id: Str, name: Str) {

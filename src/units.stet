@@ -1,7 +1,7 @@
 // The plant's units, and the equipment that each has.
 import calls { Edit }
-import unicode
 import server/backend { Staff, Tx, User }
+import ../share/spelling
 import ./access
 import ./account
 import ./equipment
@@ -97,11 +97,11 @@ export mutation update(
 fn check_unit(db: State, id: Str, unit: UnitDetails) {
   equipment.check_listed(db, unit.equipment)
   for (other_id, other) in all_units(db) {
-    if other_id != id and unicode.name_key(other.code) == unicode.name_key(unit.code) {
+    if other_id != id and spelling.is_same(other.code, unit.code) {
       fail calls.invalid("{other.name} already has that code.", field: "code")
     }
 
-    if other_id != id and unicode.name_key(other.name) == unicode.name_key(unit.name) {
+    if other_id != id and spelling.is_same(other.name, unit.name) {
       fail calls.invalid("Another unit already has that name.", field: "name")
     }
   }

@@ -1,7 +1,7 @@
 // Choosing kinds of equipment, and showing the ones that were chosen.
 import editing { Draft }
-import text_search
 import widgets/combobox { MultiSelect, Option }
+import ../../share/spelling
 import ../../src/equipment
 
 // `ids` is the part of a form's draft that holds the choice.
@@ -22,7 +22,7 @@ pub view EquipmentPicker(label: Str, hint: Str, edit ids: Draft<List<Text>>) {
         placeholder="Type to search"
         no_options="Nothing matches. New kinds are added on the Equipment screen."
         chosen={(@ids.value() else []).map(id => option_for(id))}
-        options={@options.filter(it => text_search.contains(it.label, @typed))}
+        options={@options.filter(it => spelling.plain(it.label).contains(spelling.plain(@typed)))}
         on.search={@typed = value}
         on.change={@ids.set(value.map(it => it.value))}
       />
