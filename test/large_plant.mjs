@@ -87,6 +87,26 @@ async function checkBoard(reader, search) {
   assert.deepEqual(board.totals, { open: 0, overdue: 0, waiting_dismissals: 0, complete: LESSONS });
 }
 
+// A search as long as a request may be is read once, and not once for each lesson. So it takes
+// about as long as a search for one word, and the limit leaves room for a busy machine.
+async function checkLongSearches(reader) {
+  const timed = async (search) => {
+    const began = performance.now();
+    const { cards } = await reader("board/list", { shelf: "everything", search, page: 1 });
+    return [performance.now() - began, cards.length];
+  };
+
+  const [usual] = await timed("receiver");
+  for (const [shape, search, shown] of [
+    ["one word, repeated", "r ".repeat(900_000), 12],
+  ]) {
+    const [time, count] = await timed(search);
+    console.log(`A search of ${shape} took ${Math.round(time)} ms.`);
+    assert.equal(count, shown);
+    assert.ok(time < 1000 + 10 * usual, `A search of ${shape} took too long.`);
+  }
+}
+
 try {
   await start();
   const officer = await signIn("officer@example.com");
@@ -95,6 +115,7 @@ try {
   for (let n = 0; n < UNITS; n++) units.push(await addUnit(officer, n, tags));
   for (let n = 0; n < LESSONS; n++) await raceToEndorse(units, await postAndDismiss(officer, units, tags));
   await checkBoard(officer, "");
+  await checkLongSearches(officer);
 
   server.kill("SIGKILL");
   await once(server, "exit");
