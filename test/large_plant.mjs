@@ -99,6 +99,10 @@ async function checkLongSearches(reader) {
   const [usual] = await timed("receiver");
   for (const [shape, search, shown] of [
     ["one word, repeated", "r ".repeat(900_000), 12],
+    ["one long word", "r".repeat(1_800_000), 0],
+    ["words that match nothing", Array.from({ length: 200_000 }, (_, n) => `w${n}`).join(" "), 0],
+    ["words that all match", Array.from({ length: 1300 }, (_, n) => "غ".repeat(n + 1)).join(" "), 12],
+    ["invisible marks", "\u200f".repeat(600_000), 12],
   ]) {
     const [time, count] = await timed(search);
     console.log(`A search of ${shape} took ${Math.round(time)} ms.`);
