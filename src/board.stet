@@ -85,7 +85,8 @@ fn on_shelf(db: State, cards: [LessonCard], shelf: Shelf, search: Str) -> List<L
       == cards.map(card => card.number).filter(it => is_complete(db, it))
   }
 
-  var found = cards.filter(card => shelf.holds(card.progress.stage) and matches(db, card, search))
+  words = words_of(search)
+  var found = cards.filter(card => shelf.holds(card.progress.stage) and matches(db, card, words))
   if shelf is :open { found.sort_by(card => card.progress.days_left) }
   found
 }
@@ -117,13 +118,24 @@ fn card_for(db: State, number: Int, now: Moment) -> LessonCard {
   }
 }
 
-fn matches(db: State, card: LessonCard, search: Str) -> Bool {
-  if search.is_blank() { return true }
+// Each word is looked for in every lesson, so a repeated one is only listed once.
+fn words_of(search: Str) -> List<Text> {
+  if search.is_blank() { return [] }
+  var words = List<Text>(), listed = Set<Text>()
+  for word in spelling.plain(search).split(' ') {
+    if listed.add(word) { words.push(word) }
+  }
+
+  words
+}
+
+fn matches(db: State, card: LessonCard, words: [Text]) -> Bool {
+  if words.is_empty() { return true }
   report = lessons.find(db, card.number).report
   tags = card.tag_names.join(" ")
   text =
     spelling.plain("{lesson_code(card.number)} {card.title} {tags} {report.story} {report.advice}")
-  spelling.plain(search).split(' ').list().all(word => text.contains(word))
+  words.all(word => text.contains(word))
 }
 
 fn totals_of(cards: [LessonCard]) -> Totals {

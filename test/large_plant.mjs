@@ -87,8 +87,8 @@ async function checkBoard(reader, search) {
   assert.deepEqual(board.totals, { open: 0, overdue: 0, waiting_dismissals: 0, complete: LESSONS });
 }
 
-// A search as long as a request may be is read once, and not once for each lesson. So it takes
-// about as long as a search for one word, and the limit leaves room for a busy machine.
+// The longest search that fits in a request costs only a few times what one word does. The limit
+// leaves room for a busy machine.
 async function checkLongSearches(reader) {
   const timed = async (search) => {
     const began = performance.now();
