@@ -118,6 +118,16 @@ test "once a unit has replied, a lesson can only gain tags or a new due date" {
   })
 }
 
+test "a right-to-left mark alone is neither a reply nor a reason to challenge one" {
+  in_plant(plant => {
+    expect reply(plant.faisal, plant.inlet, Answer { stance: :changed, text: "\u{200f}" }) fails e
+      and e.kind is :invalid
+    reply(plant.faisal, plant.inlet, dismissal)
+    expect challenge(plant.noura, plant.inlet, 0, "\u{200f}") fails e
+      and e.message == "Say why you disagree."
+  })
+}
+
 test "a withdrawn lesson takes no replies or reviews" {
   in_plant(plant => {
     reply(plant.faisal, plant.inlet, dismissal)
