@@ -1,5 +1,7 @@
 // The tests behind `State.rules`. Each compares the saved data before a change and after it.
 import server/private_rows
+import ../share/spelling { says_something }
+import ./records { Report }
 import ./responses { Responses, Review }
 import ./state { State }
 
@@ -120,4 +122,34 @@ pub fn new_readings_are_by_crew(before: State, after: State) -> Bool {
     post = before.active_post(user_id) else return false
     not post.is_supervisor and before.responses_to(number).current(post.unit_id) == position
   })
+}
+
+// This isn't a `where` on the saved types, since what was saved before it has to stay on record.
+pub fn new_texts_say_something(before: State, after: State) -> Bool {
+  State { names, equipment, units, lessons, responses, comments, posts: _, readings: _ } = after
+  names.all_new_values(before.names, it => it, name => says_something(name))
+    and equipment.all_new_values(before.equipment, it => it, name => says_something(name))
+    and units.all_new_values(before.units, it => it.name, name => says_something(name))
+    and units.all_new_values(before.units, it => it.code, code => says_something(code))
+    and lessons.all_new_values(before.lessons, it => it.report, report => is_filled_in(report))
+    and lessons.all_new_values(before.lessons, it => it.withdrawal, withdrawal => {
+      reason = withdrawal else return true
+      says_something(reason)
+    })
+    and responses.all_changes(before.responses, (_, was, new_row) => {
+      now = new_row else return true
+      every i in (was?.wordings.size else 0)..now.wordings.size {
+        says_something(now.wordings[i].answer.text)
+      } and every i in (was?.reviews.size else 0)..now.reviews.size {
+        now.reviews[i].verdict is :endorsed or says_something(now.reviews[i].note)
+      }
+    })
+    and comments.all_changes(before.comments, (_, _, new_row) => {
+      stored = new_row else return true
+      stored.read(private_rows.read_as(stored.owner)) is some(it) and says_something(it.text)
+    })
+}
+
+fn is_filled_in(report: Report) -> Bool {
+  says_something(report.title) and says_something(report.story) and says_something(report.advice)
 }

@@ -185,6 +185,10 @@ pub State is saved_state.Stored {
     by_crew = rules.new_readings_are_by_crew(before, after)
     kept_readings = tx.keeps_rule("crew mark only their own current wording as read", by_crew)
     proved require kept_readings
+
+    are_visible = rules.new_texts_say_something(before, after)
+    kept_texts = tx.keeps_rule("nothing that has to be filled in looks empty", are_visible)
+    proved require kept_texts
   }
 
   fn invariants(before: State, after: State, edit checks: saved_state.Checks) {

@@ -189,8 +189,9 @@ fn force_comment(
   author_id: Str,
   filed_under: Str = "inlet",
   position: Size = 0,
+  text: Str = "Really?",
 ) {
-  comment = Comment { position, author_id, text: "Really?", written_at: Moment.epoch() }
+  comment = Comment { position, author_id, text, written_at: Moment.epoch() }
   db.comments.put((1, filed_under, id), Private("inlet", comment))
 }
 
@@ -255,4 +256,35 @@ test "a withdrawn or missing lesson takes no reply, review, comment or reading" 
   expect broken_in(before, "khalid", db => force_endorsement(edit db, "khalid", 1)) == rule
   expect broken_in(before, "ali", db => force_comment(edit db, "new", "ali")) == rule
   expect broken_in(before, "ali", db => db.readings.put((1, "ali"), 0)) == rule
+}
+
+test "nothing that has to be filled in looks empty" {
+  (text, broken) =
+    each(("\u{200f}لا", none), ("\u{200f}", some("nothing that has to be filled in looks empty")))
+
+  expect broken_by("huda", db => db.names.put("ali", text)) == broken
+  expect broken_by("huda", db => db.equipment.put("fan", text)) == broken
+  expect broken_by("huda", db => db.units.put("new", Unit { code: text, name: "New" })) == broken
+  expect broken_by("huda", db => db.units.put("new", Unit { code: "NEW", name: text })) == broken
+  expect broken_by("ali", db => force_comment(edit db, "new", "ali", text: text)) == broken
+
+  var lessons = List.filled(4, lesson_by("huda"))
+  lessons[0].report.title = text
+  lessons[1].report.story = text
+  lessons[2].report.advice = text
+  lessons[3].withdrawal = text
+  for lesson in lessons {
+    expect broken_by("huda", db => db.lessons.put(2, lesson)) == broken
+  }
+
+  expect broken == broken_by("khalid", db => {
+    force_wording(edit db, "khalid", "sulfur")
+    tamper(edit db, it => it.wordings[3].answer.text = text)
+  })
+
+  expect broken == broken_by("khalid", db => {
+    force_endorsement(edit db, "khalid", 1)
+    tamper(edit db, it => it.reviews[1].verdict = :challenged)
+    tamper(edit db, it => it.reviews[1].note = text)
+  })
 }
