@@ -35,6 +35,7 @@ Ours:
 12. A withdrawn lesson stays as it is, and takes no reply, review, comment or reading.
 13. A comment or a reading belongs to the unit whose wording it's on.
 14. A lesson has at least one tag.
+15. Whatever has to be filled in, such as a reply, a challenge's reason or a name, has something that can be seen.
 
 Who may see and do what:
 

@@ -7,6 +7,7 @@ import ./account
 import ./lessons
 import ./records { Comment, Remark }
 import ./state { State }
+import ./texts { check_filled_in }
 
 pub data ShownComment { key id: Text, position: Int, author: Text, text: Text, written_at: Moment }
 
@@ -43,6 +44,7 @@ export mutation add(
     fail calls.not_found("That unit has no such reply to comment on.")
   }
 
+  check_filled_in(text, "text")
   comment = Comment { position, author_id: tx.user_id, text, written_at: tx.now }
   db.comments.insert((number, unit_id, tx.new_id()), Private(unit_id, comment))
 }

@@ -5,6 +5,7 @@ import server/backend { Staff, Tx }
 import ../share/spelling
 import ./records { Name }
 import ./state { State }
+import ./texts { check_filled_in }
 
 pub data Kind { key id: Text, name: Name }
 
@@ -28,8 +29,12 @@ pub fn check_listed(db: State, ids: [Text]) {
 export query list(_: Staff, db: State) -> List<Kind> { all_kinds(db) }
 
 export mutation add(_: Staff, edit db: State, edit tx: Tx, name: Name) -> Text {
+  add_kind(edit db, edit tx, name)
+}
+
+fn add_kind(edit db: State, edit tx: Tx, name: Name) -> Text {
   id = tx.new_id()
-  check_name_is_free(db, id, name)
+  check_name(db, id, name)
   db.equipment.insert(id, name)
   id
 }
@@ -43,13 +48,19 @@ const usual_kinds: List<Name> = [
 // Saves a new plant some typing.
 export mutation add_usual(_: Staff, edit db: State, edit tx: Tx) {
   for name in usual_kinds {
-    if named(db, name) is none { db.equipment.insert(tx.new_id(), name) }
+    invariant every id: Text {
+      if db.equipment.row(id) is some(saved) and (old db).equipment.row(id) != saved {
+        spelling.says_something(saved)
+      }
+    }
+
+    if named(db, name) is none { _ = add_kind(edit db, edit tx, name) }
   }
 }
 
 export mutation rename(_: Staff, edit db: State, id: Text, change: Edit<Name>) -> Name {
   name = change.over(db.equipment.get(id) else fail calls.not_found(was_removed))
-  check_name_is_free(db, id, name)
+  check_name(db, id, name)
   db.equipment.put(id, name)
   name
 }
@@ -82,7 +93,8 @@ fn named(db: State, name: Str) -> Kind? {
   all_kinds(db).first_where(kind => spelling.is_same(kind.name, name))
 }
 
-fn check_name_is_free(db: State, id: Str, name: Str) {
+fn check_name(db: State, id: Str, name: Str) {
+  check_filled_in(name, "name")
   if named(db, name) is some(other) and other.id != id {
     fail calls.invalid("“{other.name}” is already on the list.")
   }

@@ -9,6 +9,7 @@ import ./account
 import ./equipment
 import ./records { Lesson, Passage, Remark, Report, Title }
 import ./state { State }
+import ./texts { check_filled_in }
 
 // What an officer types about a lesson.
 pub data LessonDetails {
@@ -82,6 +83,7 @@ export query bulletin(user: User, db: State, number: Int) -> Bulletin {
 
 // Returns the lesson's number. None is ever removed, so they're numbered from 1 with no gaps.
 export mutation post(_: Staff, edit db: State, edit tx: Tx, details: LessonDetails) -> Int {
+  check_account(details)
   check_details(db, details, plant_time.date_at(tx.now), was_due: none)
   number = db.lessons.size() + 1
   db.lessons.insert(number, Lesson {
@@ -105,7 +107,12 @@ export mutation update(
   lesson = find_active(db, number)
   details = change.over(details_of(lesson))
   check_details(db, details, plant_time.date_at(tx.now), was_due: lesson.due)
-  if db.responses.has(number) { check_keeps_meaning(lesson, details) }
+  if db.responses.has(number) {
+    check_keeps_meaning(lesson, details)
+  } else {
+    check_account(details)
+  }
+
   db.lessons.put(number, Lesson {
     ..lesson,
     report: details.report(),
@@ -125,7 +132,14 @@ export mutation withdraw(
 ) {
   lesson = find_active(db, number)
   seen.check_unchanged(details_of(lesson))
+  check_filled_in(reason, "reason")
   db.lessons.put(number, Lesson { ..lesson, withdrawal: reason })
+}
+
+fn check_account(details: LessonDetails) {
+  check_filled_in(details.title, "title")
+  check_filled_in(details.story, "story")
+  check_filled_in(details.advice, "advice")
 }
 
 fn check_details(db: State, details: LessonDetails, today: time.Date, was_due: time.Date?) {

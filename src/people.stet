@@ -11,6 +11,7 @@ import ../share/roles { Role }
 import ./account_mail
 import ./records { Post, UserName }
 import ./state { database, State, officer_rank }
+import ./texts { check_filled_in }
 
 // If the role went to whoever joined first, a stranger could take over a new server. If no officer
 // can sign in, a new ADMIN_EMAIL adds another, who can then disable the old ones.
@@ -20,7 +21,9 @@ pub fn add_first_officer() {
     "ADMIN_PASSWORD",
     database,
     officer_rank,
-    (draft, officer) => { draft.state.names.insert(officer.id, "Safety Officer") },
+    (draft, officer) => {
+      save_name(edit draft.state, officer.id, "Safety Officer") catch _ { panic("that's a name") }
+    },
   )
 }
 
@@ -99,7 +102,7 @@ fn save_placement(staff: Staff, edit db: State, edit tx: Tx, member: Member, pla
     members.set_role(edit tx, member.id, rank, members.as_staff(staff), database)
   }
 
-  db.names.put(member.id, placement.name)
+  save_name(edit db, member.id, placement.name)
   if not placement.role.has_unit { return db.posts.remove(member.id) }
   if member.disabled {
     fail calls.invalid("Enable their account before you give them a unit.")
@@ -108,6 +111,11 @@ fn save_placement(staff: Staff, edit db: State, edit tx: Tx, member: Member, pla
   unit_id = placement.unit_id else ""
   if not db.units.has(unit_id) { fail calls.invalid("Choose their unit.", field: "unit_id") }
   db.posts.put(member.id, Post { unit_id, is_supervisor: placement.role is :supervisor })
+}
+
+fn save_name(edit db: State, id: Str, name: UserName) {
+  check_filled_in(name, "name")
+  db.names.put(id, name)
 }
 
 // Removes someone who hasn't accepted, which ends their link and frees their address.

@@ -1,10 +1,12 @@
 // A supervisor's reply for their unit, and a peer's verdict on it.
 import calls { Edit, Seen }
 import server/backend { Tx, User }
+import ../share/spelling { says_something }
 import ./access
 import ./lessons { LessonDetails }
 import ./responses { Answer, Note, Review, Verdict, Wording }
 import ./state { State }
+import ./texts { check_filled_in }
 
 // The page says which unit and which text of the lesson it showed, since an officer may have
 // changed either while the supervisor was typing.
@@ -34,7 +36,8 @@ export mutation save(
   // A supervisor whose screen is up to date has their words saved as they typed them.
   claim if is_as_read and user.id == author_id and db.supervises(author_id, unit_id) {
     every typed: Answer {
-      if identical(change, Edit.of(was.answer_of(unit_id), some(typed))) {
+      if identical(change, Edit.of(was.answer_of(unit_id), some(typed)))
+          and says_something(typed.text) {
         succeeds and result == typed
       }
     }
@@ -53,6 +56,7 @@ export mutation save(
   var record = db.responses_to(number)
   saved = record.answer_of(unit_id)
   answer = change.over(saved) else fail calls.invalid("A reply can be reworded, but not removed.")
+  check_filled_in(answer.text, "text")
 
   // Saving a reply as it was mustn't cost it its endorsement.
   if saved != answer {
@@ -98,7 +102,7 @@ export mutation review(
   var record = db.responses_to(number)
   position = access.wording_to_review(db, tx.user_id, lesson, record, unit_id)
   seen.check_unchanged(position, responses.Objection.reworded.message)
-  if verdict is :challenged and note.is_blank() {
+  if verdict is :challenged and not says_something(note) {
     fail calls.invalid("Say why you disagree.", field: "note")
   }
 

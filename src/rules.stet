@@ -132,17 +132,22 @@ pub fn new_texts_say_something(before: State, after: State) -> Bool {
     and units.all_new_values(before.units, it => it.name, name => says_something(name))
     and units.all_new_values(before.units, it => it.code, code => says_something(code))
     and lessons.all_new_values(before.lessons, it => it.report, report => is_filled_in(report))
-    and lessons.all_new_values(before.lessons, it => it.withdrawal, withdrawal => {
-      reason = withdrawal else return true
-      says_something(reason)
-    })
+    and lessons.all_new_values(
+      before.lessons,
+      it => it.withdrawal,
+      withdrawal => {
+        reason = withdrawal else return true
+        says_something(reason)
+      },
+    )
     and responses.all_changes(before.responses, (_, was, new_row) => {
       now = new_row else return true
       every i in (was?.wordings.size else 0)..now.wordings.size {
         says_something(now.wordings[i].answer.text)
-      } and every i in (was?.reviews.size else 0)..now.reviews.size {
-        now.reviews[i].verdict is :endorsed or says_something(now.reviews[i].note)
       }
+        and every i in (was?.reviews.size else 0)..now.reviews.size {
+          now.reviews[i].verdict is :endorsed or says_something(now.reviews[i].note)
+        }
     })
     and comments.all_changes(before.comments, (_, _, new_row) => {
       stored = new_row else return true

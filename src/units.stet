@@ -7,6 +7,7 @@ import ./account
 import ./equipment
 import ./records { Name, Unit, UnitCode }
 import ./state { State }
+import ./texts { check_filled_in }
 
 // What an officer types about a unit.
 pub data UnitDetails {
@@ -95,6 +96,8 @@ export mutation update(
 }
 
 fn check_unit(db: State, id: Str, unit: UnitDetails) {
+  check_filled_in(unit.name, "name")
+  check_filled_in(unit.code, "code")
   equipment.check_listed(db, unit.equipment)
   for (other_id, other) in all_units(db) {
     if other_id != id and spelling.is_same(other.code, unit.code) {
