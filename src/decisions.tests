@@ -1,0 +1,77 @@
+// The page follows other people's changes, so words can be replaced under someone who has already
+// read them. Whatever they then do about those words has to be stopped once, with nothing lost.
+import test_tabs { BrowserTab }
+import server/scenarios { TestClient, wait }
+import ./lessons { Bulletin }
+import ./plant { Plant, in_plant }
+import ./replies { dismissal, reply, rewording }
+import ./unit_replies { UnitReply }
+
+with scenarios, test_tabs
+
+table Decision | opener: Str?                  | field: Str?                   | button: Str {
+  answer       | "Write your unit's reply"     | "What we changed"             | "Send reply"
+  withdraw     | "Withdraw"                    | "Reason"                      | "Withdraw lesson"
+  endorse      | "Endorse Inlet's dismissal"   | "What you checked (optional)" | "Endorse these words"
+  challenge    | "Challenge Inlet's dismissal" | "Why you disagree"            | "Send challenge"
+  comment      | none                          | "Comment on Inlet's reply"    | "Send comment to Inlet"
+  mark_as_read | none                          | none                          | "I've read this"
+}
+
+fn Decision.is_about_lesson(self) -> Bool { self is :answer | :withdraw }
+
+fn Decision.maker(self, plant: Plant) -> TestClient {
+  match self {
+    :answer | :endorse | :challenge => plant.noura
+    :withdraw => plant.officer
+    :comment | :mark_as_read => plant.ali
+  }
+}
+
+fn Decision.prepare(self, tab: BrowserTab) {
+  if @opener is some(opener) { tab.click(opener) }
+  if self is :answer { tab.click("Yes, so we changed something") }
+  if @field is some(field) { tab.type(field, "My own words.") }
+}
+
+fn Decision.replace_words(self, plant: Plant) {
+  if @is_about_lesson() {
+    plant.edit_lesson(it => it.advice = "Check the hinges too.")
+  } else {
+    reply(plant.faisal, plant.inlet, rewording, was: dismissal)
+  }
+
+  wait(10s)
+}
+
+fn on_record(plant: Plant) -> (Bulletin, List<UnitReply>) {
+  (
+    plant.officer.send(Server.lessons.bulletin(1)),
+    plant.officer.send(Server.unit_replies.to_lesson(1)),
+  )
+}
+
+type Replaced = before_opening | while_typing | not_at_all
+
+test "a press is stopped once if the words that it's about have changed, and only then" {
+  set_time_limit(2m)
+  in_plant(plant => {
+    decision = each(Decision.all)
+    if not decision.is_about_lesson() { reply(plant.faisal, plant.inlet, dismissal) }
+    tab = decision.maker(plant).open_tab("/lessons/1")
+    replaced = each(Replaced.all)
+    if replaced is :before_opening { decision.replace_words(plant) }
+    decision.prepare(tab)
+    if replaced is :while_typing { decision.replace_words(plant) }
+
+    before = on_record(plant)
+    if replaced is not :not_at_all {
+      tab.click(decision.button)
+      expect on_record(plant) == before and tab.screen().contains("changed since")
+      if decision.field is some(field) { expect tab.value(field) == "My own words." }
+    }
+
+    tab.click(decision.button)
+    expect on_record(plant) != before
+  })
+}
