@@ -56,6 +56,7 @@ Who may see and do what:
 - Any change to a dismissal makes its endorsements and challenges lapse, even if the old words are later put back. Saving it unchanged doesn't.
 - A supervisor takes back their endorsement by challenging the dismissal.
 - An endorsement still counts after its author moves to another unit or leaves.
+- If the lesson or the reply changes while it's on someone's screen, their next reply, verdict, comment, withdrawal or "I've read this" about it is stopped once. What they typed stays, and they can press again.
 - A comment stays through a rewording, and is marked as being on an earlier wording. The crew has to mark the new wording as read again. Neither comments nor reading affect whether a lesson is complete.
 - Each person works in one unit. Disabling their account takes away their post, and those in a retired unit see nothing until they're given another.
 - No two units have the same name or code, and no two kinds of equipment have the same name. A kind can be removed only if no unit has it and no lesson is tagged with it.

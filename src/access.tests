@@ -44,7 +44,7 @@ fn set_up_users(name: Str) -> Customer {
 
   number = officer.send(Server.lessons.post(lesson_about(name, tags)))
   reply(supervisor, ours, dismissal, number: number)
-  crew.send(Server.comments.add(number, ours, 0, "{name} asks why."))
+  crew.send(Server.comments.add(number, ours, Seen.of(0), "{name} asks why."))
   Customer {
     people: [copy supervisor, peer, copy crew],
     staff: [copy officer],
@@ -109,7 +109,9 @@ test "nobody in another unit can tell that a crew has commented" {
     _ = worlds.secretly(
       owner: plant.ali,
       outsiders: outsiders,
-      () => plant.ali.post_call(Server.comments.add(1, plant.inlet, 0, "The key is left in it.")),
+      () => plant.ali.post_call(
+        Server.comments.add(1, plant.inlet, Seen.of(0), "The key is left in it.")
+      ),
     )
     expect plant.noura.send(Server.board.list(:everything, "key", 1)).cards.is_empty()
     search_every_tab(outsiders, ["", "key", "Ali"])

@@ -1,5 +1,5 @@
 // What a unit's people say about its reply.
-import calls
+import calls { Seen }
 import server/backend { Tx, User }
 import server/private_rows { Private }
 import ./access { Viewer }
@@ -24,15 +24,15 @@ pub fn thread(db: State, viewer: Viewer, number: Int, unit_id: Text) -> List<Sho
     .filter_map(((key, stored)) => { shown(db, key.2, try access.read_comment(viewer, stored)) })
 }
 
-// `position` is the wording that they were reading. If it has been replaced meanwhile, the comment
-// is still saved, and is shown as being about an earlier wording.
+// `seen` is the position of the wording that they were reading. If it was replaced before their
+// page heard, the comment is still saved, and is shown as being about an earlier wording.
 export mutation add(
   user: User,
   edit db: State,
   edit tx: Tx,
   number: Int,
   unit_id: Text,
-  position: Size,
+  seen: Seen<Size>,
   text: Remark,
 ) {
   if not access.viewer(db, user).may_hear_crew(unit_id) {
@@ -40,6 +40,7 @@ export mutation add(
   }
 
   _ = lessons.find_active(db, number)
+  position = seen.value
   if db.responses_to(number).wordings.get(position)?.unit_id != unit_id {
     fail calls.not_found("That unit has no such reply to comment on.")
   }

@@ -12,7 +12,7 @@ test "a crew's comments reach their unit and the officer, and say which wording 
     with test_tabs {
   in_plant(plant => {
     complete_lesson(plant)
-    plant.yusuf.send(Server.comments.add(1, plant.ngl, 1, "The new gauge works."))
+    plant.yusuf.send(Server.comments.add(1, plant.ngl, Seen.of(1), "The new gauge works."))
     tab = plant.ali.open_tab("/lessons/1")
     tab.type("Comment on Inlet's reply", "المفتاح يبقى في القفل")
     tab.set_network(:lost_reply(1))
@@ -22,7 +22,7 @@ test "a crew's comments reach their unit and the officer, and say which wording 
       and not tab.is_visible("On an earlier wording")
 
     reply(plant.faisal, plant.inlet, rewording, was: dismissal)
-    plant.faisal.send(Server.comments.add(1, plant.inlet, 3, "Thanks, reworded."))
+    plant.faisal.send(Server.comments.add(1, plant.inlet, Seen.of(3), "Thanks, reworded."))
     wait(10s)
     expect tab.texts(css(".comment strong")) == ["Ali", "Faisal"]
     expect tab.texts(css(".comment:has(.pill) .words")) == ["المفتاح يبقى في القفل"]
@@ -48,7 +48,7 @@ test "a comment that was typed before a rewording isn't put on the new words una
 
 test "a comment has to be on a reply of one's own unit, to a lesson that stands" {
   in_plant(plant => {
-    commenting = Server.comments.add(1, plant.inlet, 0, "Really?")
+    commenting = Server.comments.add(1, plant.inlet, Seen.of(0), "Really?")
     expect plant.ali.send(commenting) fails e and e.kind is :not_found
     complete_lesson(plant)
     for outsider in [plant.yusuf, plant.noura] {
@@ -56,8 +56,9 @@ test "a comment has to be on a reply of one's own unit, to a lesson that stands"
         and e.message == "You can only comment on your own unit's reply."
     }
 
-    expect plant.yusuf.send(Server.comments.add(1, plant.ngl, 0, "Inlet's wording")) fails e
-      and e.kind is :not_found
+    expect plant.yusuf.send(
+      Server.comments.add(1, plant.ngl, Seen.of(0), "Inlet's wording")
+    ) fails e and e.kind is :not_found
     plant.officer.send(commenting)
     plant.withdraw()
     expect plant.ali.send(commenting) fails e and e.message == "That lesson has been withdrawn."
@@ -78,7 +79,7 @@ test "an officer can comment on any reply, even a retired unit's" with test_tabs
 test "someone who moves to another unit leaves the old one's comments behind" {
   in_plant(plant => {
     complete_lesson(plant)
-    plant.ali.send(Server.comments.add(1, plant.inlet, 0, "Really?"))
+    plant.ali.send(Server.comments.add(1, plant.inlet, Seen.of(0), "Really?"))
     reassign(plant.officer, "Faisal", :supervisor, plant.ngl)
     expect plant.faisal.send(Server.unit_replies.to_lesson(1)).all(it => it.comments.is_empty())
   })
@@ -87,9 +88,9 @@ test "someone who moves to another unit leaves the old one's comments behind" {
 test "the board shows each person the four newest comments that they may read" with test_tabs {
   in_plant(plant => {
     complete_lesson(plant)
-    plant.yusuf.send(Server.comments.add(1, plant.ngl, 1, "Ours"))
+    plant.yusuf.send(Server.comments.add(1, plant.ngl, Seen.of(1), "Ours"))
     for n in 1..=5 {
-      plant.ali.send(Server.comments.add(1, plant.inlet, 0, "{n}"))
+      plant.ali.send(Server.comments.add(1, plant.inlet, Seen.of(0), "{n}"))
     }
 
     for reader in [plant.faisal, plant.officer] {
@@ -106,7 +107,7 @@ test "a comment stays with its own lesson" {
   in_plant(plant => {
     for number in [1, plant.post(plant.lesson())] {
       complete_lesson(plant, number)
-      plant.ali.send(Server.comments.add(number, plant.inlet, 0, "On {number}"))
+      plant.ali.send(Server.comments.add(number, plant.inlet, Seen.of(0), "On {number}"))
     }
 
     number = each(1, 2)

@@ -75,3 +75,17 @@ test "a press is stopped once if the words that it's about have changed, and onl
     expect on_record(plant) != before
   })
 }
+
+test "a supervisor's own rewording doesn't stop their comment on it" {
+  in_plant(plant => {
+    reply(plant.faisal, plant.inlet, dismissal)
+    tab = plant.faisal.open_tab("/lessons/1")
+    tab.click("Reword")
+    tab.type("Why it can't happen here", rewording.text)
+    tab.click("Send reply")
+    wait(10s)
+    Decision.comment.prepare(tab)
+    tab.click(Decision.comment.button)
+    expect on_record(plant).1[0].comments.map(it => it.position) == [1]
+  })
+}

@@ -213,7 +213,7 @@ fn try_review(plant: Plant, edit model: Model, who: Int, unit: Int, verdict: Ver
 fn try_comment(plant: Plant, edit model: Model, who: Int, unit: Int, position: Size) {
   is_allowed =
     model.may_comment(who, unit) and model.units[unit].versions.any(it => it.position == position)
-  call = Server.comments.add(1, id_of(plant, unit), position, "Really?")
+  call = Server.comments.add(1, id_of(plant, unit), Seen.of(position), "Really?")
   expect is_accepted(client(plant, who).post_call(call)) == is_allowed
   if is_allowed { model.units[unit].commenters.push(who) }
 }

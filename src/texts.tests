@@ -33,7 +33,7 @@ test "wherever text is needed, an invisible one is refused with a reason" {
     ]
 
     reply(plant.faisal, plant.inlet, dismissal)
-    answers.push(plant.ali.post_call(Server.comments.add(1, plant.inlet, 0, mark)))
+    answers.push(plant.ali.post_call(Server.comments.add(1, plant.inlet, Seen.of(0), mark)))
     for answer in answers { expect answer.contains("Fill this in.") }
   })
 }

@@ -36,11 +36,13 @@ view CommentRow(comment: ShownComment, is_current: Bool) {
 }
 
 view CommentForm(number: Int, reply: UnitReply, position: Size) {
+  live decision = calls.deciding_on(position)
+
   <form
     class="row tools comment-form"
     key={reply.unit_id}
     on.submit={
-      await Server.comments.add(number, reply.unit_id, position, form)
+      await Server.comments.add(number, reply.unit_id, @decision.seen, form)
       form.reset()
     }
   >

@@ -1,4 +1,5 @@
 // One unit's reply to a lesson.
+import calls
 import icons { Icon }
 import ../../src/lessons { Bulletin }
 import ../../src/unit_replies { UnitReply }
@@ -9,6 +10,8 @@ import ./review_panel { PossibleEndorsers, ReviewButtons }
 import ./wordings { CurrentWording, History }
 
 pub view ReplyCard(lesson: Bulletin, reply: UnitReply) {
+  // This is here, and not in the form, so that it notices an edit from before the form was opened.
+  live lesson_read = calls.deciding_on(lesson.details)
   var is_writing = false
 
   <article
@@ -41,7 +44,12 @@ pub view ReplyCard(lesson: Bulletin, reply: UnitReply) {
       }
     }
     if @is_writing and reply.may_write {
-      <ReplyForm lesson={lesson} reply={reply} on.close={@is_writing = false}/>
+      <ReplyForm
+        number={lesson.number}
+        seen_lesson={@lesson_read.seen}
+        reply={reply}
+        on.close={@is_writing = false}
+      />
     } else if reply.may_write {
       <div class="row tools">
         <button class.primary={reply.wordings.is_empty()} on.click={@is_writing = true}>

@@ -1,17 +1,16 @@
 // Where a supervisor writes their unit's reply, or rewords it.
-import calls
+import calls { Seen }
 import drafts
 import editing { Draft }
-import ../../src/lessons { Bulletin }
+import ../../src/lessons { LessonDetails }
 import ../../src/replies
 import ../../src/responses { Answer }
 import ../../src/unit_replies { UnitReply }
 import ./layout { TextArea }
 import ./wordings { stance_heading }
 
-pub view ReplyForm(lesson: Bulletin, reply: UnitReply, on.close) {
+pub view ReplyForm(number: Int, seen_lesson: Seen<LessonDetails>, reply: UnitReply, on.close) {
   live saved: Answer? = reply.wordings.last()?.answer
-  live lesson_read = calls.deciding_on(lesson.details)
   var draft = Draft.of(@saved)
   live stance = @draft.stance.value()
 
@@ -19,7 +18,7 @@ pub view ReplyForm(lesson: Bulletin, reply: UnitReply, on.close) {
     edits={edit @draft}
     key={reply.unit_id}
     on.submit={
-      await Server.replies.save(lesson.number, reply.unit_id, @lesson_read.seen, form)
+      await Server.replies.save(number, reply.unit_id, seen_lesson, form)
       on.close()
     }
   >
