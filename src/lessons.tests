@@ -1,6 +1,7 @@
 import test_tabs { css, role }
 import server/scenarios { wait }
 import ./plant { day, details_seen, in_plant }
+import ./replies { dismissal, reply }
 
 with scenarios
 
@@ -89,5 +90,16 @@ test "an officer posts a lesson, corrects it and withdraws it, while a crew memb
     expect crew.is_visible("This lesson has been withdrawn: Posted twice.")
     crew.visit("/lessons/3")
     expect crew.is_visible("There's no lesson with that number.")
+  })
+}
+
+test "an officer's correction stays on the screen when a first reply comes" with test_tabs {
+  in_plant(plant => {
+    office = plant.officer.open_tab("/lessons/1/edit")
+    office.type("What happened", "The gauge was isolated, and read zero.")
+    reply(plant.faisal, plant.inlet, dismissal)
+    wait(10s)
+    expect office.is_visible("What happened")
+    expect office.value("What happened") == "The gauge was isolated, and read zero."
   })
 }
