@@ -103,3 +103,33 @@ test "an officer's correction stays on the screen when a first reply comes" with
     expect office.value("What happened") == "The gauge was isolated, and read zero."
   })
 }
+
+test "whatever an officer had changed when a first reply came, they can still move the due date"
+    with test_tabs {
+  in_plant(plant => {
+    (field, typed) = each(
+      ("Title", "Door blown open"),
+      ("Title", ""),
+      ("What happened", "The gauge was isolated."),
+      ("What every unit should check", "Check the hinges too."),
+      ("Day it happened", "2027-02-25"),
+      ("Day it happened", ""),
+      ("How bad it could have been", "fatal"),
+    )
+    office = plant.officer.open_tab("/lessons/1/edit")
+    office.type(field, typed)
+    office.type("Replies due by", "2027-04-01")
+    reply(plant.faisal, plant.inlet, dismissal)
+    wait(10s)
+
+    // Nothing is dropped until they say so.
+    office.click("Save")
+    expect details_seen(plant.ali) == plant.lesson()
+    expect office.is_visible(field) and office.value(field) == typed
+
+    office.click("Undo my changes to the account")
+    expect not office.is_visible(field)
+    office.click("Save")
+    expect details_seen(plant.ali) == LessonDetails { ..plant.lesson(), due: day("2027-04-01") }
+  })
+}
