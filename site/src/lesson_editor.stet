@@ -48,6 +48,20 @@ view NewLesson() at "/new-lesson" in Shell {
 view EditLesson(number: Int) at "/lessons/{number}/edit" in Shell {
   live bulletin = await Server.lessons.bulletin(number)
   var draft = Draft.of(@bulletin.details)
+  live saved = @bulletin.details
+  live is_account_edited = @draft.title.value() != @saved.title
+    or @draft.story.value() != @saved.story
+    or @draft.advice.value() != @saved.advice
+    or @draft.happened_on.value() != @saved.happened_on
+    or @draft.severity.value() != @saved.severity
+
+  fn undo_account_edits() {
+    @draft.title.set(@saved.title)
+    @draft.story.set(@saved.story)
+    @draft.advice.set(@saved.advice)
+    @draft.happened_on.set(@saved.happened_on)
+    @draft.severity.set(@saved.severity)
+  }
 
   <title>"Edit {lesson_code(number)}"</title>
   if not @bulletin.may_edit {
@@ -69,8 +83,16 @@ view EditLesson(number: Int) at "/lessons/{number}/edit" in Shell {
     >
       if @bulletin.has_replies {
         <p class="alert">"A unit has replied, so you can only add tags or move the due date."</p>
-      } else {
-        <ReportFields lesson={edit @draft}/>
+      }
+
+      // If the first reply comes during a correction, its words stay where they can be copied.
+      if not @bulletin.has_replies or @is_account_edited { <ReportFields lesson={edit @draft}/> }
+      if @bulletin.has_replies and @is_account_edited {
+        <div>
+          <button type="button" on.click={undo_account_edits()}>
+            "Undo my changes to the account"
+          </button>
+        </div>
       }
       <ScopeFields lesson={edit @draft}/>
       <FormButtons save="Save" on.cancel={router.push("/lessons/{number}")}/>
