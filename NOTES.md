@@ -4,15 +4,20 @@
 
 Each has the answer that the app gives today.
 
+- **May two units endorse each other, if another shift wrote one of the replies?** Yes, since the rule about pairs goes by who wrote the words. If Majed writes Inlet's dismissal and Noura endorses it, Faisal, who also supervises Inlet, may endorse hers. The alternative is to bar pairs of units too, which leaves a small plant fewer endorsers.
+- **Does anyone check a reply that reports a change?** No. A supervisor can send a challenged dismissal again, word for word, as "Yes, so we changed something", and the unit is settled. The alternative is to let an officer reopen a reply.
 - **How long is "never"?** Once Faisal has endorsed Noura's dismissal of a lesson, Noura can't endorse his dismissal of that lesson, even if his endorsement has since lapsed or been taken back. In a small plant that can leave a dismissal that nobody may endorse, and the app then says so.
 - **May three supervisors endorse in a ring?** Yes. The brief only forbids pairs.
 - **May the second supervisor be from the same unit?** No. A unit can have several supervisors, as for shifts, and they share its one reply.
 - **Whose dismissal is it, if two supervisors have worded it?** Both of theirs. Otherwise a colleague could move a comma to get round the rule about pairs.
-- **Does "every unit" mean today's units and today's equipment?** Yes. A new unit has to answer the old lessons too, and a unit that gains tagged equipment needs an endorsement for an old dismissal. Either reopens a complete lesson. Likewise, an officer who retires a unit or takes equipment off its list may complete one.
+- **Does "every unit" mean today's units and today's equipment?** Yes. A new unit has to answer the old lessons too, and a unit that gains tagged equipment needs an endorsement for an old dismissal. Either reopens a complete lesson. Likewise, an officer who retires a unit or takes equipment off its list may complete one, even over a challenge, and the app shows no record of who did.
 - **Can a supervisor who disagrees block a dismissal?** No. They can challenge it with a reason, which stays on record, but one endorsement is enough.
 - **Who reads a crew's comments?** Their own unit and the safety officers. A supervisor who is asked to endorse the reply doesn't.
-- **Whose lesson is it, once another officer has corrected it?** Still the one who posted it. The app doesn't record who corrected or withdrew a lesson.
-- **Does an endorsement outlast a new tag, or new equipment?** Yes. It's for the wording, even though its author never considered that equipment.
+- **Whose lesson is it, once another officer has corrected it?** Still the one who posted it, even if every word was replaced. The app doesn't show who corrected or withdrew a lesson. The alternative is a line that says "Corrected by".
+- **Does an endorsement outlast a new tag, or new equipment?** Yes. It's for the wording, even though its author never considered that equipment, and a complete lesson stays complete. The alternative is to have it lapse when the unit's tagged equipment grows.
+- **Does the record keep the names of the time?** No. If an officer renames a person or a kind of equipment, old endorsements and answered lessons show the new name. Two people may have the same name.
+- **Does a supervisor count before they accept their invitation?** Yes, even once it has expired. They're named as their unit's supervisor and as someone who can endorse, so the app doesn't warn that nobody can.
+- **Is there a limit on rewordings, verdicts or comments?** No. Each reply or verdict saves the lesson's whole record again, so a supervisor with a script could fill the disk: 800 long rewordings in a row took 3.6 GB, until the server had a pause to free it. The alternative is a quota.
 
 ## Rules that always hold
 
@@ -27,7 +32,7 @@ From the brief:
 Ours:
 
 6. Only a unit's own supervisors reply for it.
-7. Nobody writes in someone else's name.
+7. Nobody writes in someone else's name, except that an officer may correct another's lesson.
 8. No wording, endorsement, challenge or comment is ever altered or erased, and no lesson or unit is erased.
 9. Once a unit has replied, the lesson's account is fixed, and it never loses a tag.
 10. Only a safety officer posts lessons, lists the units and their equipment, and says who works where.

@@ -16,13 +16,14 @@ The proofs are about the server, and stop at what it saves and sends. They take 
 
 **Of every mutation** (src/state.stet). These are also checked as each change is saved. Only the first two are checked of data that an earlier release saved, when a new one starts.
 
-- Two supervisors never endorse each other's dismissals of the same lesson.
+- Two supervisors never endorse each other's dismissals of the same lesson. A dismissal belongs to whoever has worded that unit's reply, and not to a colleague on another shift.
 - A comment is filed under the unit whose people may read it.
 - An endorsement or a challenge comes from someone who then supervises another unit in service, and who wrote neither that wording nor an earlier one of the same reply.
 - It's given to the unit's current wording, which is a dismissal, from a unit in service that has tagged equipment.
 - Only the supervisor of a unit in service replies for it. Only its own people and the safety officers comment on its wordings, and only its crew mark its current wording as read.
-- Nobody posts, replies, reviews, comments or marks a reply as read in someone else's name.
+- Nobody posts, replies, reviews, comments or marks a reply as read in someone else's name. An officer can still correct another's lesson, and rename anyone.
 - No wording, review or comment is altered or erased, and no lesson or unit is erased. A lesson has a tag, and an answered one keeps its account and its tags.
+- Nothing that has to be filled in is saved with only spaces or invisible characters. Which characters those are is only tested.
 - A withdrawn lesson never changes again, and takes no reply, review, comment or reading.
 - Only a safety officer changes the lessons, the units, the equipment or who works where.
 
@@ -30,7 +31,7 @@ The proofs are about the server, and stop at what it saves and sends. They take 
 
 - A verdict is saved as it was given, on the wording that the page says was read. It's refused if that's no longer the unit's current wording.
 - A reply is refused if the lesson isn't as the page says it was read. Saving a reply unchanged adds no wording, and a new wording of a dismissal never inherits an endorsement.
-- A supervisor's reply to a lesson that stands is saved as it was sent, if their screen is up to date. A peer's endorsement is accepted if the rules above allow it, and it's their first verdict on that wording.
+- A supervisor's reply to a lesson that stands is saved as it was sent, if it doesn't look empty and their screen is up to date. A peer's endorsement is accepted if the rules above allow it, and it's their first verdict on that wording.
 
 **Of completion** (src/progress.stet, src/board.stet).
 
@@ -48,14 +49,14 @@ The proofs are about the server, and stop at what it saves and sends. They take 
 
 src/model.tests compares the server with a plain model of NOTES.md, over long random histories in which people move and units change. That and the other tests are all that cover these:
 
-- That the pages ask about the right lesson, draw what they're sent, and name the wording that was on the screen.
+- That the pages ask about the right lesson, draw what they're sent, name the wording that was on the screen, and stop a press if that has changed (src/decisions.tests).
 - That the server accepts the other calls that it should, and gives the right reason when it refuses.
 - That an officer can't reply or endorse, which rests on their losing their post when they become one.
 - Which label a unit's standing has, which reviews and comments are shown beside a wording, and which buttons and tasks each person gets.
 - That the Open and All tabs and a search leave nothing out, and the board's other figures.
 - That no other route gives away a reply's words to another crew, or a comment to another unit, and that only officers can learn an email address (src/access.tests).
 - Races, lost replies, crashes and restarts. The simulated races get only a few orders each, unless you run `stet test src/peers.tests --for 1m`. test/large_plant.mjs also races endorsements through the built server, with 200 lessons.
-- Due dates, accounts, that names are unique, and that equipment in use isn't removed.
+- Due dates, accounts, that names are unique however they're spelled, and that equipment in use isn't removed.
 
 ## Reading the code
 
