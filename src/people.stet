@@ -22,7 +22,7 @@ pub fn add_first_officer() {
     database,
     officer_rank,
     (draft, officer) => {
-      save_name(edit draft.state, officer.id, "Safety Officer") catch _ { panic("that's a name") }
+      save_name(edit draft.state, officer.id, "Safety Officer") catch _ { panic("it's filled in") }
     },
   )
 }

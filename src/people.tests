@@ -1,3 +1,4 @@
+import tasks
 import test_tabs { BrowserTab, css }
 import server/scenarios { TestClient, anonymous, becomes_true, checkpoint }
 import ./account { email_of, joined, mailed_code, signed_in }
@@ -113,5 +114,24 @@ test "an officer can demote or disable another, even the first, but not themselv
     expect first.send(Server.people.list()) fails e and e.kind is :signed_out
     expect huda.send(Server.people.set_disabled(huda_id, true)) fails e and e.kind is :forbidden
     expect reassign(huda, "Huda", :waiting) fails e and e.kind is :forbidden
+  })
+}
+
+test "of two officers who remove each other at once, one is left" {
+  play(() => {
+    ((huda, huda_id), first) = (invited("Huda", :officer), signed_in("admin"))
+    first_id = person_named(huda, "Safety Officer").id
+    was = Placement { name: "Huda", role: :officer }
+    demotion = Edit.of(was, Placement { ..was, role: :waiting })
+    answers = simulate(only: [], () => tasks.map_index(2, i => {
+      if i == 0 {
+        return huda.post_call(Server.people.set_disabled(first_id, true))
+      }
+
+      first.post_call(Server.people.place(huda_id, demotion))
+    }))
+
+    expect answers.count(it => it.status() == 200) == 1
+    expect [huda, first].count(it => it.post_call(Server.people.list()).status() == 200) == 1
   })
 }
