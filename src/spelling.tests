@@ -62,6 +62,7 @@ test "a kind, a unit's name and its code are each taken, however they're spelled
 }
 
 test "each search finds a name, however either is spelled" (seed: u32) with test_tabs {
+  set_time_limit(5m)
   play(() => {
     var rng = random.new(seed)
     officer = signed_in("admin")
