@@ -1,11 +1,14 @@
 import calls { Edit, Seen }
 import tasks
 import test_tabs { css }
-import server/scenarios { Reply, TestClient, kill, start, wait }
-import ./people { invited, reassign }
+import server/scenarios { Reply, TestClient, anonymous, checkpoint, kill, start, wait }
+import ./account { email_of, mailed_code }
+import ./people { Placement, invited, person_named, reassign }
 import ./plant { Plant, in_plant }
 import ./progress { standings }
 import ./replies { dismissal, endorse, improvement, reply, rewording }
+import ./reset
+import ./shifts { in_shift_plant }
 import ./unit_replies
 
 with scenarios
@@ -160,5 +163,24 @@ test "the page keeps each verdict beside the words that it was for" with test_ta
       "Challenged by Khalid (lapsed)",
       "Endorsed by Noura (lapsed)",
     ]
+  })
+}
+
+test "a supervisor isn't offered as an endorser until they accept their invitation" with test_tabs {
+  in_shift_plant(plant => {
+    reply(plant.faisal, plant.inlet, rewording, was: dismissal)
+    endorse(plant.noura, plant.inlet, 3)
+    plant.huda.send(Server.people.set_disabled(person_named(plant.huda, "Khalid").id, true))
+    (omar, since) =
+      (Placement { name: "Omar", role: :supervisor, unit_id: plant.sulfur }, checkpoint())
+    plant.huda.send(Server.people.invite(omar, email_of("Omar")))
+    (lesson, units) = (plant.noura.open_tab("/lessons/1"), plant.noura.open_tab("/units"))
+    expect lesson.has_text(css(".endorsers"), "No supervisor is free to endorse this.")
+    expect units.is_visible("Omar (invited)")
+
+    anonymous().send(Server.reset.set_password(mailed_code("Omar", since), "a-password"))
+    wait(10s)
+    expect lesson.texts(css(".endorsers")) == ["Can be endorsed by Omar."]
+    expect units.is_visible("Omar") and not units.screen().contains("invited")
   })
 }

@@ -1,0 +1,80 @@
+// A plant with shifts and a second officer, Huda. Lesson 1 is about pig receivers, and when a scene
+// begins each unit has dismissed it. No unit has a flare.
+//
+// Unit        Equipment                   Supervisors    Dismissed by  At position
+// Inlet       pig receiver, H₂S detector  Faisal, Majed  Majed         0
+// Sweetening  pig receiver                Noura, Sara    Noura         1
+// Sulfur      none                        Khalid         Khalid        2
+import server/scenarios { TestClient }
+import ../share/standing { Stage, Standing }
+import ./account { signed_in }
+import ./equipment
+import ./lessons
+import ./main { play }
+import ./people { invited }
+import ./plant { add_unit, lesson_about }
+import ./progress
+import ./replies { dismissal, reply }
+import ./unit_replies { UnitReply }
+
+pub data ShiftPlant {
+  officer: TestClient,
+  huda: TestClient,
+  faisal: TestClient,
+  majed: TestClient,
+  noura: TestClient,
+  sara: TestClient,
+  khalid: TestClient,
+  inlet: Text,
+  sweetening: Text,
+  sulfur: Text,
+  receiver: Text,
+  detector: Text,
+  flare: Text,
+}
+
+pub fn in_shift_plant(scene: fn(ShiftPlant)) {
+  play(() => {
+    plant = set_up()
+    _ = plant.officer.send(Server.lessons.post(lesson_about("Door opened", [plant.receiver])))
+    reply(plant.majed, plant.inlet, dismissal)
+    reply(plant.noura, plant.sweetening, dismissal)
+    reply(plant.khalid, plant.sulfur, dismissal)
+    scene(plant)
+  })
+}
+
+fn set_up() -> ShiftPlant {
+  officer = signed_in("admin")
+  receiver = officer.send(Server.equipment.add("Pig receiver"))
+  detector = officer.send(Server.equipment.add("H₂S detector"))
+  inlet = add_unit(officer, "IN", "Inlet", [receiver, detector])
+  sweetening = add_unit(officer, "SW", "Sweetening", [receiver])
+  sulfur = add_unit(officer, "SRU", "Sulfur", [])
+  ShiftPlant {
+    officer,
+    huda: invited("Huda", :officer).0,
+    faisal: invited("Faisal", :supervisor, inlet).0,
+    majed: invited("Majed", :supervisor, inlet).0,
+    noura: invited("Noura", :supervisor, sweetening).0,
+    sara: invited("Sara", :supervisor, sweetening).0,
+    khalid: invited("Khalid", :supervisor, sulfur).0,
+    inlet,
+    sweetening,
+    sulfur,
+    receiver,
+    detector,
+    flare: officer.send(Server.equipment.add("Flare")),
+  }
+}
+
+pub fn ShiftPlant.stage(self) -> Stage { @officer.send(Server.progress.of_lesson(1)).stage }
+
+pub fn ShiftPlant.standings(self) -> List<Standing> {
+  @officer.send(Server.progress.of_lesson(1)).statuses.map(it => it.standing)
+}
+
+pub fn ShiftPlant.reply_of(self, unit_id: Str, number: Int = 1) -> UnitReply {
+  shown = @officer.send(Server.unit_replies.to_lesson(number))
+  shown.first_where(it => it.unit_id == unit_id) else panic("not listed")
+}
