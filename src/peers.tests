@@ -2,7 +2,7 @@ import calls { Edit, Seen }
 import tasks
 import test_tabs { css }
 import server/scenarios { Reply, TestClient, anonymous, checkpoint, kill, start, wait }
-import ./account { email_of, mailed_code }
+import ./account { email_of, mailed_code, signed_in }
 import ./people { Placement, invited, person_named, reassign }
 import ./plant { Plant, in_plant }
 import ./progress { standings }
@@ -182,5 +182,46 @@ test "a supervisor isn't offered as an endorser until they accept their invitati
     wait(10s)
     expect lesson.texts(css(".endorsers")) == ["Can be endorsed by Omar."]
     expect units.is_visible("Omar") and not units.screen().contains("invited")
+  })
+}
+
+// What can happen to someone's account once they've been invited.
+type AccountEvent = nothing | accepts | link_expires | invited_again | moved | disabled | restart
+
+test "whatever has happened to an account, it's named as an endorser just if it can endorse" {
+  set_time_limit(5m)
+  in_plant(plant => {
+    reply(plant.faisal, plant.inlet, dismissal)
+    omar = Placement { name: "Omar", role: :supervisor, unit_id: plant.sulfur }
+    (inviting, since) = (Server.people.invite(omar, email_of("Omar")), checkpoint())
+    plant.officer.send(inviting)
+    for event in [each(AccountEvent.all), each(AccountEvent.nothing, AccountEvent.accepts)] {
+      match event {
+        :nothing => {}
+        :accepts => {
+          wait(1m)
+          _ = anonymous()
+            .post_call(Server.reset.set_password(mailed_code("Omar", since), "a-password"))
+        }
+        :link_expires => wait(24h * 8)
+        :invited_again => plant.officer.send(inviting)
+        :moved => reassign(plant.officer, "Omar", :supervisor, plant.ngl)
+        :disabled => {
+          wait(1m)
+          plant.officer.send(
+            Server.people.set_disabled(person_named(plant.officer, "Omar").id, true)
+          )
+        }
+        :restart => {
+          kill()
+          start([])
+        }
+      }
+    }
+
+    named = signed_in("admin").send(Server.unit_replies.to_lesson(1))[0].possible_endorsers else []
+    signing_in = anonymous().post_call(Server.account.sign_in(email_of("Omar"), "a-password"))
+    expect named.has("Omar") == (signing_in.status() == 200)
+    if named.has("Omar") { endorse(signed_in("Omar"), plant.inlet, 0) }
   })
 }
