@@ -59,6 +59,7 @@ Who may see and do what:
 - A lesson shows "Corrected by", with the officer's name and the time, for each saved change to its account, tags or due date, and likewise "Withdrawn by". Saving it unchanged adds nothing, and nor does putting the same tags in another order.
 - If an officer takes tagged equipment off a unit that has replied, or retires it, its reply says who did what, and when, to everyone who may read that reply. The line stays if the change is undone, and doesn't affect completion.
 - A comment stays through a rewording, and is marked as being on an earlier wording. The crew has to mark the new wording as read again. Neither comments nor reading affect whether a lesson is complete.
+- A supervisor who hasn't accepted their invitation isn't named as an endorser, and is marked "(invited)" on the Units page. They still count for the setup step "Give every unit a supervisor", and invited crew count as crew.
 - Each person works in one unit. Disabling their account takes away their post, and those in a retired unit see nothing until they're given another.
 - No two units have the same name or code, and no two kinds of equipment have the same name. A kind can be removed only if no unit has it and no lesson is tagged with it.
 - Comparing those names, and searching for a lesson or a kind, both ignore case, accents, Arabic vowel marks, spacing, invisible characters and subscripts. So "H2S" is "H₂S".

@@ -1,6 +1,7 @@
 // Joining, signing in, and a user's own account.
 import calls
 import server/backend { Password, Session, User }
+import server/members { Members }
 import ../share/joining { anyone_may_join }
 import ../share/roles { Role }
 import ./access
@@ -10,6 +11,11 @@ import ./state { database, State }
 import ./texts { check_filled_in }
 
 pub fn name_of(db: State, user_id: Str) -> Text { db.names.get(user_id) else "" }
+
+// An invitation gives someone their post at once, but they can't sign in until they've accepted it.
+pub fn has_accepted(accounts: Members, user_id: Str) -> Bool {
+  accounts.get(user_id)?.invited == false
+}
 
 pub data Me { name: Text, role: Role, unit_name: Text? }
 

@@ -1,5 +1,6 @@
 // Who can still review a dismissal. This asks the same questions as `replies.review`, so the page
 // offers only what the server would allow.
+import server/members { Members }
 import ./access
 import ./account
 import ./records { Lesson }
@@ -40,12 +41,14 @@ pub fn options(
 // Returns the names of the supervisors who may endorse the unit's current wording.
 pub fn possible_endorsers(
   db: State,
+  accounts: Members,
   lesson: Lesson,
   record: Responses,
   unit_id: Str,
 ) -> List<Text> {
   units.in_service(db)
     .flat_map(((id, _)) => units.supervisor_ids(db, id))
+    .filter(peer_id => account.has_accepted(accounts, peer_id))
     .filter(peer_id => options(db, peer_id, lesson, record, unit_id).may_endorse)
     .map(peer_id => account.name_of(db, peer_id))
 }

@@ -2,6 +2,7 @@
 // search or a refusal. Each proof asks, changes the secret, and asks again. Nothing calls this
 // code.
 import server/backend { Now, User }
+import server/members { Members }
 import server/private_rows { Private }
 import ../share/plant_time
 import ../share/standing { Shelf }
@@ -32,14 +33,14 @@ type Reply =
   | tasks(ToDo)
   | unit_list(List<ListedUnit>)
 
-fn reply_to(user: User, db: State, now: Now, query: Query) -> Reply {
+fn reply_to(user: User, db: State, accounts: Members, now: Now, query: Query) -> Reply {
   match query {
     :board_page(shelf, search, page) => :board_page(board.list(user, db, now, shelf, search, page))
     :backlogs => :backlogs(board.backlogs(user, db, now))
     :bulletin(number) => :bulletin(lessons.bulletin(user, db, number))
     :lesson_progress(number) => :lesson_progress(progress.of_lesson(user, db, now, number))
     :tasks => :tasks(to_do.mine(user, db, now))
-    :unit_list => :unit_list(units.list(user, db))
+    :unit_list => :unit_list(units.shown_to(user, db, accounts))
   }
 }
 
@@ -52,6 +53,7 @@ fn outcome<E>(ask: fn() -> Reply fails E) -> Outcome<E> {
 pub fn comment_leaves_no_trace(
   user: User,
   edit db: State,
+  accounts: Members,
   now: Now,
   query: Query,
   key: CommentKey,
@@ -59,9 +61,9 @@ pub fn comment_leaves_no_trace(
 ) -> ProofOnly<Bool> fails nothing {
   claim result
 
-  before = outcome(() => reply_to(user, db, now, query))
+  before = outcome(() => reply_to(user, db, accounts, now, query))
   db.comments.put(key, comment)
-  after = outcome(() => reply_to(user, db, now, query))
+  after = outcome(() => reply_to(user, db, accounts, now, query))
   proof_only(identical(before, after))
 }
 

@@ -1,5 +1,6 @@
 // The units' replies to a lesson, as one person may see them.
-import server/backend { User }
+import server/backend { Request, User }
+import server/members { Members }
 import ../share/standing { Standing }
 import ./access { Viewer }
 import ./account
@@ -10,7 +11,7 @@ import ./peers { ReviewOptions }
 import ./readings { Readers }
 import ./records { Lesson, Unit }
 import ./responses { Answer, Responses, Verdict }
-import ./state { State }
+import ./state { database, State }
 import ./units
 
 // A review no longer `stands` once its reviewer has given another verdict on the same wording.
@@ -48,8 +49,13 @@ pub data UnitReply {
   readers: Readers?,
 }
 
+export query to_lesson(request: Request, user: User, number: Int) -> List<UnitReply> {
+  accounts = database.members()
+  database.read(request, db => shown_to(user, db, accounts, number))
+}
+
 // The viewer's own unit comes first. A retired unit is only listed if it had replied.
-export query to_lesson(user: User, db: State, number: Int) -> List<UnitReply> {
+fn shown_to(user: User, db: State, accounts: Members, number: Int) -> List<UnitReply> {
   claim succeeds == (access.belongs(db, user) and db.lessons.row(number) is not none)
 
   // Crew are sent their own unit's reply and no other.
@@ -73,7 +79,7 @@ export query to_lesson(user: User, db: State, number: Int) -> List<UnitReply> {
     }
 
     if viewer.may_read_reply(id) and (not unit.is_retired or record.current(id) is not none) {
-      listed.push(describe(db, viewer, number, lesson, record, id, unit))
+      listed.push(describe(db, accounts, viewer, number, lesson, record, id, unit))
     }
   }
 
@@ -82,6 +88,7 @@ export query to_lesson(user: User, db: State, number: Int) -> List<UnitReply> {
 
 fn describe(
   db: State,
+  accounts: Members,
   viewer: Viewer,
   number: Int,
   lesson: Lesson,
@@ -104,7 +111,7 @@ fn describe(
     may_write: is_active and access.may_reply(db, viewer.id, unit_id),
     review: peers.options(db, viewer.id, lesson, record, unit_id),
     possible_endorsers: if is_waiting {
-      peers.possible_endorsers(db, lesson, record, unit_id)
+      peers.possible_endorsers(db, accounts, lesson, record, unit_id)
     } else {
       none
     },

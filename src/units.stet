@@ -1,12 +1,13 @@
 // The plant's units, and the equipment that each has.
 import calls { Edit }
-import server/backend { Staff, Tx, User }
+import server/backend { Request, Staff, Tx, User }
+import server/members { Members }
 import ../share/spelling
 import ./access
 import ./account
 import ./equipment
 import ./records { Name, Unit, UnitCode }
-import ./state { State }
+import ./state { database, State }
 import ./texts { check_filled_in }
 
 // What an officer types about a unit.
@@ -62,7 +63,12 @@ fn posted_ids(db: State, unit_id: Str, is_supervisor: Bool) -> List<Text> {
   posted.filter(((_, post)) => post.is_supervisor == is_supervisor).map(((id, _)) => id)
 }
 
-export query list(user: User, db: State) -> List<ListedUnit> {
+export query list(request: Request, user: User) -> List<ListedUnit> {
+  accounts = database.members()
+  database.read(request, db => shown_to(user, db, accounts))
+}
+
+pub fn shown_to(user: User, db: State, accounts: Members) -> List<ListedUnit> {
   claim if succeeds { access.belongs(db, user) }
 
   _ = access.viewer(db, user)
@@ -70,9 +76,14 @@ export query list(user: User, db: State) -> List<ListedUnit> {
     id,
     unit: details_of(unit),
     equipment_names: equipment.names(db, unit.equipment),
-    supervisors: supervisor_ids(db, id).map(it => account.name_of(db, it)).sorted(),
+    supervisors: supervisor_ids(db, id).map(it => supervisor_label(db, accounts, it)).sorted(),
     crew_count: crew_ids(db, id).size,
   })
+}
+
+fn supervisor_label(db: State, accounts: Members, user_id: Str) -> Text {
+  name = account.name_of(db, user_id)
+  if account.has_accepted(accounts, user_id) { name } else { "{name} (invited)" }
 }
 
 export mutation add(_: Staff, edit db: State, edit tx: Tx, unit: UnitDetails) -> Text {
