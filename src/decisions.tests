@@ -1,10 +1,10 @@
 // The page follows other people's changes, so words can be replaced under someone who has already
 // read them. Whatever they then do about those words has to be stopped once, with nothing lost.
-import test_tabs { BrowserTab }
+import test_tabs { BrowserTab, css }
 import server/scenarios { TestClient, wait }
 import ./lessons { Bulletin }
 import ./plant { Plant, in_plant }
-import ./replies { dismissal, reply, rewording }
+import ./replies { dismissal, improvement, reply, rewording }
 import ./unit_replies { UnitReply }
 
 with scenarios, test_tabs
@@ -87,5 +87,36 @@ test "a supervisor's own rewording doesn't stop their comment on it" {
     Decision.comment.prepare(tab)
     tab.click(Decision.comment.button)
     expect on_record(plant).1[0].comments.map(it => it.position) == [1]
+  })
+}
+
+test "an open review follows each rewording, and offers a verdict only on a dismissal" {
+  set_time_limit(2m)
+  in_plant(plant => {
+    reply(plant.faisal, plant.inlet, dismissal)
+    decision = each(Decision.endorse, Decision.challenge)
+    field = decision.field else panic("a verdict has a note")
+    tab = plant.noura.open_tab("/lessons/1")
+    decision.prepare(tab)
+    var current = copy dismissal
+    for answer in [each(rewording, improvement), each(dismissal, rewording, improvement)] {
+      reply(plant.faisal, plant.inlet, answer, was: current)
+      current = answer
+      wait(10s)
+      is_dismissal = answer.stance is :dismissed
+      expect tab.texts(css("dialog blockquote")) == [answer.text]
+      expect tab.has_text(css("dialog"), "says it can't happen there") == is_dismissal
+      expect tab.has_text(css("dialog"), "needs no review") != is_dismissal
+      expect tab.texts(css("dialog button"))
+        == if is_dismissal { [decision.button, "Cancel"] } else { ["Close"] }
+      expect tab.value(field) == "My own words."
+    }
+
+    if current.stance is :dismissed {
+      for _ in 0..2 { tab.click(decision.button) }
+    }
+
+    notes = on_record(plant).1[0].wordings.flat_map(it => it.reviews.map(review => review.note))
+    expect notes == if current.stance is :dismissed { ["My own words."] } else { [] }
   })
 }
