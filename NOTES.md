@@ -56,6 +56,7 @@ Who may see and do what:
 - A supervisor who is barred from endorsing a dismissal is told why, isn't listed or asked as an endorser, and may still challenge it.
 - An endorsement still counts after its author moves to another unit or leaves.
 - If the lesson or the reply changes while it's on someone's screen, their next reply, verdict, comment, withdrawal or "I've read this" about it is stopped once. So is a verdict, if the unit's tagged equipment changes. What they typed stays, and they can press again.
+- If a dismissal becomes a reported change while a peer's review dialog is open, the dialog says that it needs no review, and offers no verdict. Their note stays until they close it.
 - A lesson shows "Corrected by", with the officer's name and the time, for each saved change to its account, tags or due date, and likewise "Withdrawn by". Saving it unchanged adds nothing, and nor does putting the same tags in another order.
 - If an officer takes tagged equipment off a unit that has replied, or retires it, its reply says who did what, and when, to everyone who may read that reply. The line stays if the change is undone, and doesn't affect completion.
 - A comment stays through a rewording, and is marked as being on an earlier wording. The crew has to mark the new wording as read again. Neither comments nor reading affect whether a lesson is complete.

@@ -12,6 +12,7 @@ import ./layout { FormButtons, TextArea }
 // their first press is stopped.
 pub view ReviewButtons(number: Int, reply: UnitReply, current: ShownWording) {
   live decision = calls.deciding_on(current.position)
+  live is_dismissal = current.answer.stance is :dismissed
   var chosen: Verdict? = none
 
   if reply.review.why_not is some(reason) { <p class="alert barred">{reason}</p> }
@@ -37,27 +38,35 @@ pub view ReviewButtons(number: Int, reply: UnitReply, current: ShownWording) {
           if @chosen == verdict { @chosen = none }
         }
       >
-        <h2>"{reply.name} says it can't happen there"</h2>
+        if @is_dismissal {
+          <h2>"{reply.name} says it can't happen there"</h2>
+        } else {
+          <h2>"{reply.name}'s reply now reports a change"</h2>
+        }
         <blockquote class="words" dir="auto">{current.answer.text}</blockquote>
-        <VerdictFields
-          verdict={verdict}
-          has_endorsed={reply.review.has_endorsed}
-          on.cancel={@chosen = none}
-        />
+        if verdict is :endorsed {
+          <TextArea label="What you checked (optional)" name="note"/>
+        } else {
+          <TextArea label="Why you disagree" name="note" required/>
+        }
+        if @is_dismissal {
+          <VerdictButtons verdict={verdict} has_endorsed={reply.review.has_endorsed} on.cancel={@chosen = none}/>
+        } else {
+          <p class="alert" role="status">"It needs no review."</p>
+          <footer><button type="button" on.click={@chosen = none}>"Close"</button></footer>
+        }
       </form>
     </Dialog>
   }
 }
 
-view VerdictFields(verdict: Verdict, has_endorsed: Bool, on.cancel) {
+view VerdictButtons(verdict: Verdict, has_endorsed: Bool, on.cancel) {
   if verdict is :endorsed {
-    <TextArea label="What you checked (optional)" name="note"/>
     <p class="muted">
       "Your name goes beside these words, and whoever wrote them can then never endorse your own dismissal of this lesson."
     </p>
     <FormButtons save="Endorse these words" on.cancel={on.cancel()}/>
   } else {
-    <TextArea label="Why you disagree" name="note" required/>
     if has_endorsed { <p class="muted">"This takes back your endorsement."</p> }
     <FormButtons save="Send challenge" on.cancel={on.cancel()}/>
   }
