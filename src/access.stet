@@ -4,7 +4,7 @@ import server/backend { User }
 import server/private_rows { Private }
 import ../share/roles { Role }
 import ./records { Comment, Lesson }
-import ./responses { Responses }
+import ./responses { Occasion, Responses }
 import ./state { State, officer_rank }
 
 // Someone who belongs to the plant. Only `viewer` makes one, so no export can skip that test.
@@ -57,15 +57,15 @@ pub fn may_reply(db: State, user_id: Str, unit_id: Str) -> Bool {
   db.supervised_unit(user_id) == unit_id
 }
 
-// Returns the position of the unit's current wording, if it's this user's place to review it.
+// Fails unless it's this user's place to review the unit's current wording.
 // `Responses.objection` then says whether the lesson's own record allows their verdict.
-pub fn wording_to_review(
+pub fn occasion_to_review(
   db: State,
   user_id: Str,
   lesson: Lesson,
   record: Responses,
   unit_id: Str,
-) -> Size {
+) -> Occasion {
   own_unit = db.supervised_unit(user_id)
     else fail calls.forbidden("Only a supervisor can review a dismissal.")
   if own_unit == unit_id {
@@ -79,7 +79,7 @@ pub fn wording_to_review(
     fail calls.invalid("That unit has none of the tagged equipment, so it needs no endorsement.")
   }
 
-  position
+  Occasion { reviewer_id: user_id, from_unit: own_unit, position }
 }
 
 // ## Comments

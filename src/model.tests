@@ -31,6 +31,7 @@ data Unit {
   is_retired: Bool = false,
   versions: List<Version> = [],
   commenters: List<Int> = [],
+  ever_endorsed_by: List<Int> = [],  // the units that its endorsers were in
 }
 
 data Model { people: List<Person>, units: List<Unit>, is_withdrawn: Bool = false }
@@ -84,7 +85,9 @@ fn Model.may_review(self, who: Int, unit: Int, verdict: Verdict) -> Bool {
   needs_one = current.answer.stance is :dismissed and has_equipment and not is_retired
   is_peer =
     @role(who) is :supervisor and not @works_in(who, unit) and versions.all(it => it.author != who)
-  is_swap = verdict is :endorsed and versions.any(it => @has_ever_endorsed(it.author, who))
+  is_return = versions.any(it => @has_ever_endorsed(it.author, who))
+    or @units[@people[who].unit].ever_endorsed_by.has(unit)
+  is_swap = verdict is :endorsed and is_return
   not @is_withdrawn and needs_one and is_peer and not is_swap and current.verdict_of(who) != verdict
 }
 
@@ -207,6 +210,9 @@ fn try_review(plant: Plant, edit model: Model, who: Int, unit: Int, verdict: Ver
   if model.may_review(who, unit, verdict) {
     edit versions = model.units[unit].versions
     versions[versions.size - 1].verdicts.push((who, verdict))
+    if verdict is :endorsed {
+      model.units[unit].ever_endorsed_by.push(model.people[who].unit)
+    }
   }
 }
 

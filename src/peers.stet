@@ -25,16 +25,20 @@ pub fn options(
   unit_id: Str,
 ) -> ReviewOptions {
   if lesson.withdrawal is not none { return ReviewOptions {} }
-  position = access.wording_to_review(db, user_id, lesson, record, unit_id) catch _ {
+  occasion = access.occasion_to_review(db, user_id, lesson, record, unit_id) catch _ {
     return ReviewOptions {}
   }
 
-  objection = record.objection(user_id, position, :endorsed)
+  objection = record.objection(occasion, :endorsed)
   ReviewOptions {
     may_endorse: objection is none,
-    may_challenge: record.objection(user_id, position, :challenged) is none,
+    may_challenge: record.objection(occasion, :challenged) is none,
     has_endorsed: objection == :repeated,
-    why_not: if objection is some(:swap | :own_wording) { objection?.message } else { none },
+    why_not: if objection is some(:swap | :unit_swap | :own_wording) {
+      objection?.message
+    } else {
+      none
+    },
   }
 }
 

@@ -6,9 +6,10 @@ import ./account { email_of, mailed_code, signed_in }
 import ./people { Placement, invited, person_named, reassign }
 import ./plant { Plant, in_plant }
 import ./progress { standings }
-import ./replies { dismissal, endorse, improvement, reply, rewording }
+import ./replies { challenge, dismissal, endorse, improvement, reply, rewording }
 import ./reset
 import ./shifts { in_shift_plant }
+import ./to_do
 import ./unit_replies
 
 with scenarios
@@ -79,6 +80,48 @@ test "of two shifts that reword a reply at once, one is saved and the other is t
     winner = if answers[0].status() == 200 { rewording } else { improvement }
     shown = plant.faisal.send(Server.unit_replies.to_lesson(1))
     expect shown[0].wordings.map(it => it.answer) == [dismissal, winner]
+  })
+}
+
+test "once a unit has endorsed another, no shift of that one can return it" with test_tabs {
+  in_shift_plant(plant => {
+    endorse(plant.sara, plant.inlet, 0)
+    why = responses.Objection.unit_swap.message
+    for barred in [plant.faisal, plant.majed] {
+      expect endorse(barred, plant.sweetening, 1) fails e and e.message == why
+      expect barred.send(Server.to_do.mine()).count == 0
+    }
+
+    tab = plant.faisal.open_tab("/lessons/1")
+    expect tab.texts(css(".endorsers")) == ["Can be endorsed by Khalid."]
+    expect tab.texts(css(".barred")) == [why]
+      and not tab.is_visible("Endorse Sweetening's dismissal")
+
+    reply(plant.majed, plant.inlet, rewording, was: dismissal)
+    expect endorse(plant.faisal, plant.sweetening, 1) fails e and e.message == why
+    reassign(plant.huda, "Sara", :supervisor, plant.sulfur)
+    expect endorse(plant.faisal, plant.sweetening, 1) fails e and e.message == why
+    challenge(plant.faisal, plant.sweetening, 1)
+    expect plant.standings() == [:awaiting, :challenged, :not_equipped]
+
+    // Sara's new unit didn't endorse Inlet, so Inlet may endorse it.
+    plant.give(plant.sulfur, plant.receiver)
+    endorse(plant.faisal, plant.sulfur, 2)
+  })
+}
+
+test "of two units that endorse each other at once, exactly one succeeds" {
+  in_shift_plant(plant => {
+    answers = race(
+      () => plant.sara.post_call(Server.replies.review(1, plant.inlet, Seen.of(0), :endorsed, "")),
+      () => plant.faisal.post_call(
+        Server.replies.review(1, plant.sweetening, Seen.of(1), :endorsed, "")
+      ),
+    )
+
+    expect answers.count(it => it.status() == 200) == 1
+    expect answers.count(it => it.contains("nobody in your unit can endorse theirs")) == 1
+    expect plant.standings().count(it => it is :endorsed) == 1 and plant.stage() is :open
   })
 }
 
@@ -168,8 +211,7 @@ test "the page keeps each verdict beside the words that it was for" with test_ta
 
 test "a supervisor isn't offered as an endorser until they accept their invitation" with test_tabs {
   in_shift_plant(plant => {
-    reply(plant.faisal, plant.inlet, rewording, was: dismissal)
-    endorse(plant.noura, plant.inlet, 3)
+    endorse(plant.sara, plant.inlet, 0)
     plant.huda.send(Server.people.set_disabled(person_named(plant.huda, "Khalid").id, true))
     (omar, since) =
       (Placement { name: "Omar", role: :supervisor, unit_id: plant.sulfur }, checkpoint())

@@ -102,10 +102,12 @@ pub fn Plant.withdraw(self, number: Int = 1) {
   @officer.send(Server.lessons.withdraw(number, seen, "Posted twice."))
 }
 
-pub fn Plant.edit_unit(self, id: Str, change: fn(edit UnitDetails)) {
-  listed = @officer.send(Server.units.list())
+pub fn Plant.edit_unit(self, id: Str, change: fn(edit UnitDetails)) { edit_unit_as(@officer, id, change) }
+
+pub fn edit_unit_as(officer: TestClient, id: Str, change: fn(edit UnitDetails)) {
+  listed = officer.send(Server.units.list())
   seen = copy (listed.first_where(it => it.id == id) else panic("not listed")).unit
   var edited = copy seen
   change(edit edited)
-  _ = @officer.send(Server.units.update(id, Edit.of(seen, edited)))
+  _ = officer.send(Server.units.update(id, Edit.of(seen, edited)))
 }

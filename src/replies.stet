@@ -85,8 +85,8 @@ export mutation review(
   claim db.responses_to(number).wordings == was.wordings
   claim if succeeds { was.is_current(unit_id, seen.value) }
   claim if succeeds {
-    (reviewer_id, reviewed_at) = (tx.user_id, tx.now)
-    added = Review { position: seen.value, reviewer_id, verdict, note, reviewed_at }
+    (reviewer_id, from_unit, reviewed_at) = (tx.user_id, db.supervised_unit(tx.user_id), tx.now)
+    added = Review { position: seen.value, reviewer_id, verdict, note, reviewed_at, from_unit }
     db.responses_to(number).reviews == was.reviews + [added]
   }
 
@@ -100,19 +100,21 @@ export mutation review(
   _ = access.viewer(db, user)
   lesson = lessons.find_active(db, number)
   var record = db.responses_to(number)
-  position = access.wording_to_review(db, tx.user_id, lesson, record, unit_id)
-  seen.check_unchanged(position, responses.Objection.reworded.message)
+  occasion = access.occasion_to_review(db, tx.user_id, lesson, record, unit_id)
+  seen.check_unchanged(occasion.position, responses.Objection.reworded.message)
   if verdict is :challenged and not says_something(note) {
     fail calls.invalid("Say why you disagree.", field: "note")
   }
 
-  given = Review { position, reviewer_id: tx.user_id, verdict, note, reviewed_at: tx.now }
-  record.add_review(given) catch objection { fail calls.invalid(objection.message) }
+  record.add_review(occasion, verdict, note, tx.now) catch objection {
+    fail calls.invalid(objection.message)
+  }
+
   db.responses.put(number, record)
 }
 
-// This is a peer's first verdict on a dismissal that needs one, and nobody who had a hand in that
-// dismissal has endorsed one of theirs.
+// This is a peer's first verdict on a dismissal that needs one. Nobody who had a hand in that
+// dismissal has endorsed one of theirs, and its unit hasn't endorsed their unit.
 spec fn is_free_to_endorse(
   db: State,
   peer_id: Str,
@@ -136,6 +138,9 @@ spec fn is_free_to_endorse(
       (earlier.position != position or earlier.reviewer_id != peer_id)
         and if earlier.verdict is :endorsed and record.had_hand_in(earlier.reviewer_id, position) {
           not record.had_hand_in(peer_id, earlier.position)
+        }
+        and if earlier.verdict is :endorsed and earlier.from_unit == unit_id {
+          record.wordings[earlier.position].unit_id != post.unit_id
         }
     }
 }

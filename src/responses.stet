@@ -25,6 +25,9 @@ pub data Review {
   verdict: Verdict,
   note: Note,
   reviewed_at: Moment,
+
+  // The unit that they supervised when they pressed. Earlier releases didn't save it.
+  from_unit: Text? = none,
 }
 
 // Both lists are oldest first.
@@ -56,6 +59,20 @@ fn Responses.is_swap(self, first: Review, second: Review) -> Bool {
     and second.verdict is :endorsed
     and @had_hand_in(first.reviewer_id, second.position)
     and @had_hand_in(second.reviewer_id, first.position)
+}
+
+// No two units have ever endorsed each other, whoever pressed for them and wherever they work now.
+pub fn Responses.has_no_unit_swap(self) -> Bool {
+  @reviews.all(first => not @reviews.any(second => @is_unit_swap(first, second)))
+}
+
+fn Responses.is_unit_swap(self, first: Review, second: Review) -> Bool {
+  (some(one), some(other)) = (first.from_unit, second.from_unit) else return false
+  one != other and @endorses(first, other) and @endorses(second, one)
+}
+
+fn Responses.endorses(self, review: Review, unit_id: Str) -> Bool {
+  review.verdict is :endorsed and @wordings.get(review.position)?.unit_id == unit_id
 }
 
 // ## How a unit stands
@@ -128,6 +145,7 @@ pub spec fn is_answered(responses: Responses, unit_id: Str, has_equipment: Bool)
 pub fn Responses.add_wording(edit self, wording: Wording) {
   claim @wordings == old @wordings + [wording] and @reviews == old @reviews
   claim if (old self).has_no_swap() { @has_no_swap() }
+  claim if (old self).has_no_unit_swap() { @has_no_unit_swap() }
 
   // No new wording can ride on an endorsement of an earlier one, even if it's the same text.
   claim if wording.answer.stance is :dismissed { not is_answered(self, wording.unit_id, true) }
@@ -140,18 +158,25 @@ pub table Objection | message: Str {
   not_a_dismissal   | "That reply reports a change, so it needs no endorsement."
   own_wording       | "You helped to write that reply, so another supervisor has to review it."
   swap              | "A supervisor who wrote this dismissal has endorsed yours for the same lesson, so you can't endorse theirs."
+  unit_swap         | "That unit has endorsed your unit's dismissal of the same lesson, so nobody in your unit can endorse theirs."
   repeated          | "You've already given that verdict on this wording."
 }
 
+// A supervisor, the unit that they're from, and the wording that they would give a verdict on.
+pub data Occasion { reviewer_id: Text, from_unit: Text, position: Size }
+
 // Returns why this supervisor may not give that verdict, or none if they may.
-pub fn Responses.objection(self, reviewer_id: Str, position: Size, verdict: Verdict) -> Objection? {
+pub fn Responses.objection(self, occasion: Occasion, verdict: Verdict) -> Objection? {
+  Occasion { reviewer_id, from_unit, position } = occasion
   wording = @wordings.get(position) else return :reworded
   if @current(wording.unit_id) != position { return :reworded }
   if wording.answer.stance is :changed { return :not_a_dismissal }
   if @had_hand_in(reviewer_id, position) { return :own_wording }
   if verdict is :endorsed and @would_swap(reviewer_id, position) { return :swap }
   latest = @reviews.last_where(it => it.position == position and it.reviewer_id == reviewer_id)
-  if latest?.verdict == verdict { :repeated } else { none }
+  if latest?.verdict == verdict { return :repeated }
+  is_return = @reviews.any(it => it.from_unit == wording.unit_id and @endorses(it, from_unit))
+  if verdict is :endorsed and is_return { :unit_swap } else { none }
 }
 
 fn Responses.would_swap(self, endorser_id: Str, position: Size) -> Bool {
@@ -162,31 +187,44 @@ fn Responses.would_swap(self, endorser_id: Str, position: Size) -> Bool {
   })
 }
 
-pub fn Responses.add_review(edit self, review: Review) {
+fn Occasion.review(self, verdict: Verdict, note: Note, reviewed_at: Moment) -> Review {
+  Occasion { reviewer_id, from_unit, position } = self
+  Review { position, reviewer_id, verdict, note, reviewed_at, from_unit }
+}
+
+pub fn Responses.add_review(
+  edit self,
+  occasion: Occasion,
+  verdict: Verdict,
+  note: Note,
+  now: Moment,
+) {
+  spec review = occasion.review(verdict, note, now)
   claim if succeeds {
     @reviews == old @reviews + [review] and @wordings == old @wordings
   }
 
   claim if (old self).has_no_swap() { @has_no_swap() }
+  claim if (old self).has_no_unit_swap() { @has_no_unit_swap() }
 
-  // The rule isn't kept by refusing everything. A peer's first endorsement of a current dismissal
-  // is only refused if it would make a swap.
+  // The rules aren't kept by refusing everything. A peer's first endorsement of another unit's
+  // current dismissal is only refused if it would make a swap, of people or of units.
   claim if fails and review.verdict is :endorsed and (old self).is_open_to(review) {
-    (old self).had_hand_in(review.reviewer_id, review.position)
-      or any earlier in old @reviews { (old self).is_swap(earlier, review) }
+    (old self).had_hand_in(review.reviewer_id, review.position) or any earlier in old @reviews {
+      (old self).is_swap(earlier, review) or (old self).is_unit_swap(earlier, review)
+    }
   }
 
-  if @objection(review.reviewer_id, review.position, review.verdict) is some(objection) {
-    fail objection
-  }
+  if @objection(occasion, verdict) is some(objection) { fail objection }
 
   // allow(slow-guard): A lesson has a few dozen reviews at most.
-  @reviews.push(review)
+  @reviews.push(occasion.review(verdict, note, now))
 }
 
 spec fn Responses.is_open_to(self, review: Review) -> Bool {
   @wordings.get(review.position) is some(wording)
     and wording.answer.stance is :dismissed
+    and review.from_unit != wording.unit_id
     and @current(wording.unit_id) == review.position
     and not @reviews.any(
       it => it.position == review.position and it.reviewer_id == review.reviewer_id
@@ -201,4 +239,15 @@ pub proof fn authors_never_swap(responses: Responses, first: Review, second: Rev
   require responses.reviews.has(second) and second.verdict is :endorsed
   claim responses.wordings[first.position].author_id != second.reviewer_id
     or responses.wordings[second.position].author_id != first.reviewer_id
+}
+
+// The same harm between units, without the helpers: someone in Inlet endorses Sweetening's words,
+// and someone in Sweetening endorses Inlet's.
+pub proof fn units_never_swap(responses: Responses, first: Review, second: Review) {
+  require responses.has_no_unit_swap()
+  require responses.reviews.has(first) and first.verdict is :endorsed
+  require responses.reviews.has(second) and second.verdict is :endorsed
+  require responses.wordings[first.position].unit_id != responses.wordings[second.position].unit_id
+  claim second.from_unit != responses.wordings[first.position].unit_id
+    or first.from_unit != responses.wordings[second.position].unit_id
 }

@@ -3,19 +3,20 @@ fn write(edit responses: Responses, unit_id: Str, author_id: Str, stance: Stance
   responses.add_wording(Wording { unit_id, author_id, answer, written_at: Moment.epoch() })
 }
 
+table home_of(supervisor_id: Str) -> Str {
+  "faisal"           => "inlet"
+  "noura" or "majed" => "ngl"
+  else               => "sulfur"
+}
+
 fn judge(
   edit responses: Responses,
   reviewer_id: Str,
   position: Size,
   verdict: Verdict = :endorsed,
 ) {
-  responses.add_review(Review {
-    position,
-    reviewer_id,
-    verdict,
-    note: "",
-    reviewed_at: Moment.epoch(),
-  })
+  occasion = Occasion { reviewer_id, from_unit: home_of(reviewer_id), position }
+  responses.add_review(occasion, verdict, "", Moment.epoch())
 }
 
 // Faisal's dismissal is at position 0, Noura's is at 1, and Khalid's is at 2.
@@ -88,4 +89,35 @@ test "three supervisors may endorse in a ring, and a challenge is no favor" {
   judge(edit responses, "noura", 2)
   judge(edit responses, "khalid", 0)
   expect responses.standing(each("inlet", "ngl", "sulfur"), true) is :endorsed
+}
+
+test "a unit's endorsement can't be returned, even once it's been taken back or has lapsed" {
+  var responses = three_dismissals()
+  judge(edit responses, "majed", 0)
+  expect judge(edit responses, "faisal", 1) fails Objection.unit_swap
+  judge(edit responses, "majed", 0, :challenged)
+  expect judge(edit responses, "faisal", 1) fails Objection.unit_swap
+  write(edit responses, "inlet", "faisal", each(:changed, :dismissed))
+  write(edit responses, "ngl", "noura")
+  expect judge(edit responses, "faisal", 4) fails Objection.unit_swap
+  judge(edit responses, "faisal", 4, :challenged)
+}
+
+// This is how earlier releases saved an endorsement.
+fn endorse_as_before(edit responses: Responses, reviewer_id: Str, position: Size) {
+  responses.reviews.push(Review {
+    position,
+    reviewer_id,
+    verdict: :endorsed,
+    note: "",
+    reviewed_at: Moment.epoch(),
+  })
+}
+
+test "an endorsement from an earlier release bars a person, but not a unit" {
+  var by_author = three_dismissals(), by_colleague = three_dismissals()
+  endorse_as_before(edit by_author, "noura", 0)
+  expect judge(edit by_author, "faisal", 1) fails Objection.swap
+  endorse_as_before(edit by_colleague, "majed", 0)
+  judge(edit by_colleague, "faisal", 1)
 }

@@ -69,7 +69,7 @@ pub fn new_reviews_are_by_peer(before: State, after: State, user_id: Str) -> Boo
 fn is_by_peer(db: State, record: Responses, review: Review) -> Bool {
   wording = record.wordings.get(review.position) else return false
   own_unit = db.supervised_unit(review.reviewer_id) else return false
-  own_unit != wording.unit_id and not record.had_hand_in(review.reviewer_id, review.position)
+  review.from_unit == own_unit and own_unit != wording.unit_id and not record.had_hand_in(review.reviewer_id, review.position)
 }
 
 pub fn new_reviews_are_called_for(before: State, after: State) -> Bool {
@@ -93,11 +93,18 @@ fn calls_for_review(before: State, number: Int, position: Size) -> Bool {
     and unit.has_any(lesson.tags)
 }
 
-// A new release starts with an empty `before`, so this then tests every lesson.
+// A new release starts with an empty `before`, so these two then test every lesson.
 pub fn makes_no_swap(before: State, after: State) -> Bool {
   after.responses.all_changes(before.responses, (_, old_row, new_row) => {
     now = new_row else return true
     now.has_no_swap() or (old_row is some(was) and not was.has_no_swap())
+  })
+}
+
+pub fn makes_no_unit_swap(before: State, after: State) -> Bool {
+  after.responses.all_changes(before.responses, (_, old_row, new_row) => {
+    now = new_row else return true
+    now.has_no_unit_swap() or (old_row is some(was) and not was.has_no_unit_swap())
   })
 }
 

@@ -12,7 +12,7 @@ import ./equipment
 import ./lessons
 import ./main { play }
 import ./people { invited }
-import ./plant { add_unit, lesson_about }
+import ./plant { add_unit, edit_unit_as, lesson_about }
 import ./progress
 import ./replies { dismissal, reply }
 import ./unit_replies { UnitReply }
@@ -66,6 +66,11 @@ fn set_up() -> ShiftPlant {
     detector,
     flare: officer.send(Server.equipment.add("Flare")),
   }
+}
+
+// Huda makes these changes.
+pub fn ShiftPlant.give(self, unit_id: Str, kind: Str) {
+  edit_unit_as(@huda, unit_id, it => it.equipment.push(kind))
 }
 
 pub fn ShiftPlant.stage(self) -> Stage { @officer.send(Server.progress.of_lesson(1)).stage }

@@ -196,6 +196,10 @@ pub State is saved_state.Stored {
     kept_no_swap = checks.keeps_rule("two supervisors never endorse each other", no_swap)
     proved require kept_no_swap
 
+    no_unit_swap = rules.makes_no_unit_swap(before, after)
+    kept_no_unit_swap = checks.keeps_rule("two units never endorse each other", no_unit_swap)
+    proved require kept_no_unit_swap
+
     // The owner decides who may write and read a comment, and the key decides where it's shown.
     is_filed = after.comments.all_changes(before.comments, (key, _, row) => {
       row is none or row?.owner == key.1

@@ -59,6 +59,7 @@ fn force_endorsement(edit db: State, reviewer_id: Str, position: Size) {
     verdict: :endorsed,
     note: "",
     reviewed_at: Moment.epoch(),
+    from_unit: db.posts.get(reviewer_id)?.unit_id,
   }
 
   tamper(edit db, it => it.reviews.push(review))
@@ -181,6 +182,15 @@ test "the supervisor of a retired unit neither replies nor reviews" {
 test "two supervisors never endorse each other" {
   expect broken_by("faisal", db => force_endorsement(edit db, "faisal", 1))
     == "two supervisors never endorse each other"
+}
+
+test "two units never endorse each other, and a review can't hide which unit it's from" {
+  expect broken_by("majed", db => force_endorsement(edit db, "majed", 1))
+    == "two units never endorse each other"
+  expect "a review comes from a second supervisor" == broken_by("majed", db => {
+    force_endorsement(edit db, "majed", 1)
+    tamper(edit db, it => it.reviews[1].from_unit = each(none, some("sulfur")))
+  })
 }
 
 fn force_comment(

@@ -63,7 +63,7 @@ pub view ReviewButtons(number: Int, reply: UnitReply, current: ShownWording) {
 view VerdictButtons(verdict: Verdict, has_endorsed: Bool, on.cancel) {
   if verdict is :endorsed {
     <p class="muted">
-      "Your name goes beside these words, and whoever wrote them can then never endorse your own dismissal of this lesson."
+      "Your name goes beside these words, and whoever wrote them can then never endorse your own dismissal of this lesson. Nor can anyone in their unit endorse your unit's."
     </p>
     <FormButtons save="Endorse these words" on.cancel={on.cancel()}/>
   } else {
