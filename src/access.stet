@@ -75,11 +75,12 @@ pub fn occasion_to_review(
   position = record.current(unit_id) else fail calls.not_found("That unit hasn't replied yet.")
   unit = db.units.get(unit_id) else fail calls.not_found("There's no such unit.")
   if unit.is_retired { fail calls.invalid("That unit has been retired.") }
-  if not unit.has_any(lesson.tags) {
+  kinds = unit.tagged_kinds(lesson.tags)
+  if kinds.is_empty() {
     fail calls.invalid("That unit has none of the tagged equipment, so it needs no endorsement.")
   }
 
-  Occasion { reviewer_id: user_id, from_unit: own_unit, position }
+  Occasion { reviewer_id: user_id, from_unit: own_unit, position, kinds }
 }
 
 // ## Comments

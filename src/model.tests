@@ -24,23 +24,33 @@ const names: List<Text> = ["Faisal", "Noura", "Khalid", "Ali", "Rami", "Yusuf"]
 const codes: List<Text> = ["IN", "NGL", "SRU"]
 
 data Person { role: Role, unit: Int, last_read: Size? = none }
-data Version { position: Size, author: Int, answer: Answer, verdicts: List<(Int, Verdict)> = [] }
+data Kinds { receiver: Bool, heater: Bool }
+data Say { peer: Int, verdict: Verdict, saw: Kinds }
+data Version { position: Size, author: Int, answer: Answer, verdicts: List<Say> = [] }
 
 data Unit {
-  has_equipment: Bool,
+  equipment: Kinds,
   is_retired: Bool = false,
   versions: List<Version> = [],
   commenters: List<Int> = [],
   ever_endorsed_by: List<Int> = [],  // the units that its endorsers were in
 }
 
-data Model { people: List<Person>, units: List<Unit>, is_withdrawn: Bool = false }
+// The pig receiver is tagged from the start.
+data Model {
+  people: List<Person>,
+  units: List<Unit>,
+  is_heater_tagged: Bool = false,
+  is_withdrawn: Bool = false,
+}
 
 fn Model.new() -> Model {
   Model {
     people: [0, 1, 2].map(unit => Person { role: :supervisor, unit })
       + [0, 0, 1].map(unit => Person { role: :crew, unit }),
-    units: [true, true, false].map(has_equipment => Unit { has_equipment }),
+    units: [(true, true), (true, false), (false, true)].map(((receiver, heater)) => Unit {
+      equipment: Kinds { receiver, heater },
+    }),
   }
 }
 
@@ -58,20 +68,47 @@ fn Model.hears_crew(self, who: Int, unit: Int) -> Bool {
   @role(who) is :officer or @works_in(who, unit)
 }
 
-fn Version.verdict_of(self, who: Int) -> Verdict? { @verdicts.last_where(it => it.0 == who)?.1 }
+fn Model.tagged(self, unit: Int) -> Kinds {
+  Kinds { receiver, heater } = @units[unit].equipment
+  Kinds { receiver, heater: heater and @is_heater_tagged }
+}
 
-fn Unit.standing(self) -> Standing {
-  current = @versions.last() else return :unanswered
+fn Kinds.listed(self) -> List<Text> {
+  var listed = List<Text>()
+  if @heater { listed.push("Fired heater") }
+  if @receiver { listed.push("Pig receiver") }
+  listed
+}
+
+fn Say.uncovered(self, tagged: Kinds) -> List<Text> {
+  if @verdict is :challenged { return [] }
+  Kinds {
+    receiver: tagged.receiver and not @saw.receiver,
+    heater: tagged.heater and not @saw.heater,
+  }.listed()
+}
+
+// Returns their latest verdict on the unit's current wording, if it counts.
+fn Model.verdict_of(self, who: Int, unit: Int) -> Verdict? {
+  latest = try (try @units[unit].versions.last()).verdicts.last_where(it => it.peer == who)
+  if latest.uncovered(@tagged(unit)).is_empty() { latest.verdict } else { none }
+}
+
+fn Model.standing(self, unit: Int) -> Standing {
+  current = @units[unit].versions.last() else return :unanswered
   if current.answer.stance is :changed { return :changed }
-  if not @has_equipment { return :not_equipped }
-  if current.verdicts.any(it => current.verdict_of(it.0) == :endorsed) { return :endorsed }
-  if current.verdicts.is_empty() { :awaiting } else { :challenged }
+  if @tagged(unit).listed().is_empty() { return :not_equipped }
+  counted = current.verdicts.filter_map(it => @verdict_of(it.peer, unit))
+  if counted.has(:endorsed) { return :endorsed }
+  if counted.is_empty() { :awaiting } else { :challenged }
 }
 
 fn Model.has_ever_endorsed(self, endorser: Int, author: Int) -> Bool {
   @units.any(unit => {
     unit.versions.find_where(it => it.author == author) is some(first)
-      and unit.versions[first..].any(it => it.verdicts.has((endorser, :endorsed)))
+      and unit.versions[first..].any(
+        it => it.verdicts.any(say => say.peer == endorser and say.verdict is :endorsed)
+      )
   })
 }
 
@@ -80,7 +117,8 @@ fn Model.may_reply(self, who: Int, unit: Int) -> Bool {
 }
 
 fn Model.may_review(self, who: Int, unit: Int, verdict: Verdict) -> Bool {
-  Unit { versions, has_equipment, is_retired, .. } = @units[unit]
+  Unit { versions, is_retired, .. } = @units[unit]
+  has_equipment = not @tagged(unit).listed().is_empty()
   current = versions.last() else return false
   needs_one = current.answer.stance is :dismissed and has_equipment and not is_retired
   is_peer =
@@ -88,7 +126,7 @@ fn Model.may_review(self, who: Int, unit: Int, verdict: Verdict) -> Bool {
   is_return = versions.any(it => @has_ever_endorsed(it.author, who))
     or @units[@people[who].unit].ever_endorsed_by.has(unit)
   is_swap = verdict is :endorsed and is_return
-  not @is_withdrawn and needs_one and is_peer and not is_swap and current.verdict_of(who) != verdict
+  not @is_withdrawn and needs_one and is_peer and not is_swap and @verdict_of(who, unit) != verdict
 }
 
 fn Model.may_comment(self, who: Int, unit: Int) -> Bool {
@@ -100,7 +138,7 @@ fn Model.may_mark(self, who: Int) -> Bool {
 }
 
 fn Model.has_task(self, who: Int, unit: Int) -> Bool {
-  standing = @units[unit].standing()
+  standing = @standing(unit)
   if @may_reply(who, unit) { return standing is :unanswered | :challenged }
   if @works_in(who, unit) and @may_mark(who) {
     return @people[who].last_read != @units[unit].versions.last()?.position
@@ -114,7 +152,7 @@ fn Model.has_task(self, who: Int, unit: Int) -> Bool {
 data Sight {
   code: Text,
   standing: Standing,
-  history: List<(Size, Text, Answer, List<(Text, Verdict)>)>,
+  history: List<(Size, Text, Answer, List<(Text, Verdict, List<Text>)>)>,
   commenters: List<Text>,
   may_write: Bool,
   may_comment: Bool,
@@ -128,13 +166,13 @@ fn Model.sight(self, who: Int, unit: Int) -> Sight? {
   if is_retired and versions.is_empty() { return none }
   Sight {
     code: codes[unit],
-    standing: @units[unit].standing(),
+    standing: @standing(unit),
     history: versions.map(it => {
       (
         it.position,
         names[it.author],
         it.answer,
-        it.verdicts.map(((peer, verdict)) => (names[peer], verdict)),
+        it.verdicts.map(say => (names[say.peer], say.verdict, say.uncovered(@tagged(unit)))),
       )
     }),
     commenters: if @hears_crew(who, unit) { commenters.map(it => names[it]) } else { [] },
@@ -154,7 +192,7 @@ fn sight_of(reply: UnitReply) -> Sight {
         it.position,
         it.author,
         it.answer,
-        it.reviews.map(review => (review.reviewer, review.verdict)),
+        it.reviews.map(review => (review.reviewer, review.verdict, review.uncovered)),
       )
     }),
     commenters: reply.comments.map(it => it.author),
@@ -186,6 +224,10 @@ fn client(plant: Plant, who: Int) -> TestClient {
 
 fn id_of(plant: Plant, unit: Int) -> Text { [plant.inlet, plant.ngl, plant.sulfur][unit] }
 
+fn kind_ids(plant: Plant, kinds: Kinds) -> List<Text> {
+  kinds.listed().map(name => if name == "Fired heater" { plant.heater } else { plant.receiver })
+}
+
 // A 500 would mean that only `State.rules` had stopped the change.
 fn is_accepted(reply: Reply) -> Bool {
   expect reply.status() < 500
@@ -208,8 +250,9 @@ fn try_review(plant: Plant, edit model: Model, who: Int, unit: Int, verdict: Ver
   call = Server.replies.review(1, id_of(plant, unit), seen, verdict, "I had a look.")
   expect is_accepted(client(plant, who).post_call(call)) == model.may_review(who, unit, verdict)
   if model.may_review(who, unit, verdict) {
+    say = Say { peer: who, verdict, saw: model.tagged(unit) }
     edit versions = model.units[unit].versions
-    versions[versions.size - 1].verdicts.push((who, verdict))
+    versions[versions.size - 1].verdicts.push(say)
     if verdict is :endorsed {
       model.units[unit].ever_endorsed_by.push(model.people[who].unit)
     }
@@ -265,13 +308,14 @@ fn take_step(plant: Plant, edit model: Model, edit rng: random.Rng) {
       model.people[who] = Person { ..model.people[who], role, unit }
     }
     :change_unit => {
-      (has_equipment, is_retired) = (rng.below(4) > 0, rng.below(4) == 0)
+      equipment = Kinds { receiver: rng.below(4) > 0, heater: rng.below(2) > 0 }
+      is_retired = rng.below(4) == 0
       plant.edit_unit(id_of(plant, unit), it => {
-        it.equipment = [if has_equipment { plant.receiver } else { plant.heater }]
+        it.equipment = kind_ids(plant, equipment)
         it.is_retired = is_retired
       })
 
-      model.units[unit] = Unit { ..model.units[unit], has_equipment, is_retired }
+      model.units[unit] = Unit { ..model.units[unit], equipment, is_retired }
     }
   }
 }
@@ -281,6 +325,11 @@ test "the server agrees with a plain model, before a withdrawal and after it" (s
   in_plant(plant => {
     var model = Model(), rng = random.new(seed)
     for count in 0..160 {
+      if count == 50 {
+        plant.edit_lesson(it => it.tags.push(plant.heater))
+        model.is_heater_tagged = true
+      }
+
       if count == 140 {
         plant.withdraw()
         model.is_withdrawn = true

@@ -33,7 +33,7 @@ pub fn options(
   ReviewOptions {
     may_endorse: objection is none,
     may_challenge: record.objection(occasion, :challenged) is none,
-    has_endorsed: objection == :repeated,
+    has_endorsed: record.latest_review(user_id, occasion.position)?.verdict == :endorsed,
     why_not: if objection is some(:swap | :unit_swap | :own_wording) {
       objection?.message
     } else {

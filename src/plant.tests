@@ -90,11 +90,13 @@ pub fn details_seen(reader: TestClient, number: Int = 1) -> LessonDetails {
   reader.send(Server.lessons.bulletin(number)).details
 }
 
-pub fn Plant.edit_lesson(self, change: fn(edit LessonDetails)) {
-  seen = details_seen(@officer)
+pub fn Plant.edit_lesson(self, change: fn(edit LessonDetails)) { edit_lesson_as(@officer, change) }
+
+pub fn edit_lesson_as(officer: TestClient, change: fn(edit LessonDetails), number: Int = 1) {
+  seen = details_seen(officer, number)
   var edited = copy seen
   change(edit edited)
-  _ = @officer.send(Server.lessons.update(1, Edit.of(seen, edited)))
+  _ = officer.send(Server.lessons.update(number, Edit.of(seen, edited)))
 }
 
 pub fn Plant.withdraw(self, number: Int = 1) {

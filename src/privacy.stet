@@ -104,7 +104,7 @@ fn with_words(record: Responses, words: Words) -> Responses {
 
 spec fn stand_alike(first: Responses, second: Responses) -> Bool {
   every id: Text {
-    every has: Bool { first.standing(id, has) == second.standing(id, has) }
+    every kinds: List<Text> { first.standing(id, kinds) == second.standing(id, kinds) }
   }
 }
 

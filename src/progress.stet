@@ -31,7 +31,7 @@ pub fn work_out(db: State, lesson: Lesson, record: Responses, today: time.Date) 
     unit_id,
     code: unit.code,
     name: unit.name,
-    standing: record.standing(unit_id, unit.has_any(lesson.tags)),
+    standing: record.standing(unit_id, unit.tagged_kinds(lesson.tags)),
   })
 
   all_settled = not statuses.is_empty() and statuses.all(status => status.standing.is_settled)
@@ -57,12 +57,12 @@ pub spec fn is_open(db: State, number: Int) -> Bool {
     and not is_complete(db, number)
 }
 
-// This is the brief's rule. A plant with no units has answered nothing.
+// This is the owner's rule. A plant with no units has answered nothing.
 spec fn completes(db: State, lesson: Lesson, record: Responses) -> Bool {
   opaque
   lesson.withdrawal is none and any id: Text { db.is_in_service(id) } and every id: Text {
     if db.units.row(id) is some(unit) and not unit.is_retired {
-      responses.is_answered(record, id, any tag in lesson.tags { unit.equipment.has(tag) })
+      responses.is_answered(record, id, lesson.tags.filter(tag => unit.equipment.has(tag)))
     }
   }
 }

@@ -21,6 +21,13 @@ pub fn Unit.has_any(self, kinds: [Text]) -> Bool {
   kinds.any(kind => @equipment.has(kind))
 }
 
+// Returns the tagged kinds that the unit has, which are what an endorsement has to cover.
+pub fn Unit.tagged_kinds(self, tags: [Text]) -> List<Text> {
+  claim every kind: Text { result.has(kind) == (tags.has(kind) and @equipment.has(kind)) }
+
+  tags.filter(tag => @equipment.has(tag))
+}
+
 // Where someone works. Anyone who doesn't supervise their unit is in its crew.
 pub data Post { unit_id: Text, is_supervisor: Bool }
 

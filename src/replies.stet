@@ -86,7 +86,8 @@ export mutation review(
   claim if succeeds { was.is_current(unit_id, seen.value) }
   claim if succeeds {
     (reviewer_id, from_unit, reviewed_at) = (tx.user_id, db.supervised_unit(tx.user_id), tx.now)
-    added = Review { position: seen.value, reviewer_id, verdict, note, reviewed_at, from_unit }
+    (position, kinds) = (seen.value, tagged_kinds(db, number, unit_id))
+    added = Review { position, reviewer_id, verdict, note, reviewed_at, from_unit, kinds }
     db.responses_to(number).reviews == was.reviews + [added]
   }
 
@@ -113,8 +114,13 @@ export mutation review(
   db.responses.put(number, record)
 }
 
-// This is a peer's first verdict on a dismissal that needs one. Nobody who had a hand in that
-// dismissal has endorsed one of theirs, and its unit hasn't endorsed their unit.
+spec fn tagged_kinds(db: State, number: Int, unit_id: Str) -> List<Text>? {
+  (try db.units.row(unit_id)).tagged_kinds((try db.lessons.row(number)).tags)
+}
+
+// The dismissal needs an endorsement, and this peer has yet to review it with all of the unit's
+// tagged equipment. Nobody who had a hand in it has endorsed one of theirs, and its unit hasn't
+// endorsed their unit.
 spec fn is_free_to_endorse(
   db: State,
   peer_id: Str,
@@ -134,11 +140,11 @@ spec fn is_free_to_endorse(
     and record.is_current(unit_id, position)
     and record.wordings[position].answer.stance is :dismissed
     and not record.had_hand_in(peer_id, position)
+    and record.has_yet_to_review(peer_id, position, unit.tagged_kinds(lesson.tags))
     and every earlier in record.reviews {
-      (earlier.position != position or earlier.reviewer_id != peer_id)
-        and if earlier.verdict is :endorsed and record.had_hand_in(earlier.reviewer_id, position) {
-          not record.had_hand_in(peer_id, earlier.position)
-        }
+      if earlier.verdict is :endorsed and record.had_hand_in(earlier.reviewer_id, position) {
+        not record.had_hand_in(peer_id, earlier.position)
+      }
         and if earlier.verdict is :endorsed and earlier.from_unit == unit_id {
           record.wordings[earlier.position].unit_id != post.unit_id
         }

@@ -26,8 +26,21 @@ pub data Review {
   note: Note,
   reviewed_at: Moment,
 
-  // The unit that they supervised when they pressed. Earlier releases didn't save it.
+  // When they pressed, they supervised `from_unit`, and the unit under review had these tagged
+  // `kinds` of equipment. Earlier releases saved neither.
   from_unit: Text? = none,
+  kinds: List<Text>? = none,
+}
+
+// Returns those of the kinds that its author didn't see. One from an earlier release covers all.
+pub fn Review.leaves_out(self, kinds: [Text]) -> List<Text> {
+  seen = @kinds else return []
+  kinds.filter(kind => not seen.has(kind))
+}
+
+// An endorsement counts only while it covers all of the unit's tagged kinds.
+fn Review.counts_as(self, verdict: Verdict, kinds: [Text]) -> Bool {
+  @verdict == verdict and (verdict is :challenged or @leaves_out(kinds).is_empty())
 }
 
 // Both lists are oldest first.
@@ -99,39 +112,53 @@ pub fn Responses.answer_of(self, unit_id: Str) -> Answer? {
 }
 
 // A review stands until its reviewer gives another verdict on the same wording.
-pub fn Responses.stands(self, index: Size) -> Bool {
-  review = @reviews.get(index) else return false
-  not @reviews[index + 1..].any(later => {
-    later.position == review.position and later.reviewer_id == review.reviewer_id
-  })
+pub fn Responses.next_verdict(self, index: Size) -> Verdict? {
+  review = try @reviews.get(index)
+  @reviews[index + 1..].first_where(
+    later => later.is_by(review.reviewer_id, review.position)
+  )?.verdict
 }
 
-fn Responses.has_verdict(self, position: Size, verdict: Verdict) -> Bool {
+pub fn Responses.latest_review(self, reviewer_id: Str, position: Size) -> Review? {
+  @reviews.last_where(review => review.is_by(reviewer_id, position))
+}
+
+fn Review.is_by(self, reviewer_id: Str, position: Size) -> Bool {
+  @position == position and @reviewer_id == reviewer_id
+}
+
+fn Responses.has_verdict(self, position: Size, verdict: Verdict, kinds: [Text]) -> Bool {
   any i in 0..@reviews.size {
-    @reviews[i].position == position and @reviews[i].verdict == verdict and @stands(i)
+    @reviews[i].position == position
+      and @reviews[i].counts_as(verdict, kinds)
+      and @next_verdict(i) is none
   }
 }
 
-pub fn Responses.standing(self, unit_id: Str, has_equipment: Bool) -> Standing {
-  claim result.is_settled == is_answered(self, unit_id, has_equipment)
+// `kinds` is the tagged equipment that the unit has now.
+pub fn Responses.standing(self, unit_id: Str, kinds: [Text]) -> Standing {
+  claim result.is_settled == is_answered(self, unit_id, kinds)
 
   position = @current(unit_id) else return :unanswered
   if @wordings[position].answer.stance is :changed { return :changed }
-  if not has_equipment { return :not_equipped }
-  if @has_verdict(position, :endorsed) { return :endorsed }
-  if @has_verdict(position, :challenged) { :challenged } else { :awaiting }
+  if kinds.is_empty() { return :not_equipped }
+  if @has_verdict(position, :endorsed, kinds) { return :endorsed }
+  if @has_verdict(position, :challenged, kinds) { :challenged } else { :awaiting }
 }
 
-// The brief's rule for one unit, which shares no helper with the code above.
-pub spec fn is_answered(responses: Responses, unit_id: Str, has_equipment: Bool) -> Bool {
+// The owner's rule for one unit, which shares no helper with the code above.
+pub spec fn is_answered(responses: Responses, unit_id: Str, kinds: [Text]) -> Bool {
   Responses { wordings, reviews } = responses
   any w in 0..wordings.size {
     wordings[w].unit_id == unit_id
       and every later in w + 1..wordings.size { wordings[later].unit_id != unit_id }
-      and if wordings[w].answer.stance is :dismissed and has_equipment {
+      and if wordings[w].answer.stance is :dismissed and not kinds.is_empty() {
         any r in 0..reviews.size {
           reviews[r].position == w
             and reviews[r].verdict is :endorsed
+            and if reviews[r].kinds is some(seen) {
+              every kind in kinds { seen.has(kind) }
+            }
             and every later in r + 1..reviews.size {
               reviews[later].position != w or reviews[later].reviewer_id != reviews[r].reviewer_id
             }
@@ -148,7 +175,11 @@ pub fn Responses.add_wording(edit self, wording: Wording) {
   claim if (old self).has_no_unit_swap() { @has_no_unit_swap() }
 
   // No new wording can ride on an endorsement of an earlier one, even if it's the same text.
-  claim if wording.answer.stance is :dismissed { not is_answered(self, wording.unit_id, true) }
+  claim if wording.answer.stance is :dismissed {
+    every kinds: List<Text> {
+      kinds.is_empty() or not is_answered(self, wording.unit_id, kinds)
+    }
+  }
 
   @wordings.push(wording)
 }
@@ -162,19 +193,22 @@ pub table Objection | message: Str {
   repeated          | "You've already given that verdict on this wording."
 }
 
-// A supervisor, the unit that they're from, and the wording that they would give a verdict on.
-pub data Occasion { reviewer_id: Text, from_unit: Text, position: Size }
+// A supervisor, the unit that they're from, and the wording and the tagged equipment that they
+// would give a verdict on.
+pub data Occasion { reviewer_id: Text, from_unit: Text, position: Size, kinds: List<Text> }
 
 // Returns why this supervisor may not give that verdict, or none if they may.
 pub fn Responses.objection(self, occasion: Occasion, verdict: Verdict) -> Objection? {
-  Occasion { reviewer_id, from_unit, position } = occasion
+  Occasion { reviewer_id, from_unit, position, kinds } = occasion
   wording = @wordings.get(position) else return :reworded
   if @current(wording.unit_id) != position { return :reworded }
   if wording.answer.stance is :changed { return :not_a_dismissal }
   if @had_hand_in(reviewer_id, position) { return :own_wording }
   if verdict is :endorsed and @would_swap(reviewer_id, position) { return :swap }
-  latest = @reviews.last_where(it => it.position == position and it.reviewer_id == reviewer_id)
-  if latest?.verdict == verdict { return :repeated }
+  if @latest_review(reviewer_id, position) is some(latest) and latest.counts_as(verdict, kinds) {
+    return :repeated
+  }
+
   is_return = @reviews.any(it => it.from_unit == wording.unit_id and @endorses(it, from_unit))
   if verdict is :endorsed and is_return { :unit_swap } else { none }
 }
@@ -188,8 +222,8 @@ fn Responses.would_swap(self, endorser_id: Str, position: Size) -> Bool {
 }
 
 fn Occasion.review(self, verdict: Verdict, note: Note, reviewed_at: Moment) -> Review {
-  Occasion { reviewer_id, from_unit, position } = self
-  Review { position, reviewer_id, verdict, note, reviewed_at, from_unit }
+  Occasion { reviewer_id, from_unit, position, kinds } = self
+  Review { position, reviewer_id, verdict, note, reviewed_at, from_unit, kinds }
 }
 
 pub fn Responses.add_review(
@@ -207,9 +241,9 @@ pub fn Responses.add_review(
   claim if (old self).has_no_swap() { @has_no_swap() }
   claim if (old self).has_no_unit_swap() { @has_no_unit_swap() }
 
-  // The rules aren't kept by refusing everything. A peer's first endorsement of another unit's
-  // current dismissal is only refused if it would make a swap, of people or of units.
-  claim if fails and review.verdict is :endorsed and (old self).is_open_to(review) {
+  // The rules aren't kept by refusing everything. An endorsement of another unit's current
+  // dismissal is only refused if it says nothing new, or would make a swap of people or of units.
+  claim if fails and review.verdict is :endorsed and (old self).is_open_to(occasion) {
     (old self).had_hand_in(review.reviewer_id, review.position) or any earlier in old @reviews {
       (old self).is_swap(earlier, review) or (old self).is_unit_swap(earlier, review)
     }
@@ -221,14 +255,27 @@ pub fn Responses.add_review(
   @reviews.push(occasion.review(verdict, note, now))
 }
 
-spec fn Responses.is_open_to(self, review: Review) -> Bool {
-  @wordings.get(review.position) is some(wording)
+spec fn Responses.is_open_to(self, occasion: Occasion) -> Bool {
+  Occasion { reviewer_id, from_unit, position, kinds } = occasion
+  @wordings.get(position) is some(wording)
     and wording.answer.stance is :dismissed
-    and review.from_unit != wording.unit_id
-    and @current(wording.unit_id) == review.position
-    and not @reviews.any(
-      it => it.position == review.position and it.reviewer_id == review.reviewer_id
-    )
+    and from_unit != wording.unit_id
+    and @current(wording.unit_id) == position
+    and @has_yet_to_review(reviewer_id, position, kinds)
+}
+
+// Any verdict that they've given on this wording left out one of these kinds.
+pub spec fn Responses.has_yet_to_review(
+  self,
+  reviewer_id: Str,
+  position: Size,
+  kinds: [Text],
+) -> Bool {
+  every review in @reviews {
+    if review.position == position and review.reviewer_id == reviewer_id {
+      review.kinds is some(seen) and any kind in kinds { not seen.has(kind) }
+    }
+  }
 }
 
 // The harm that the brief names, without `had_hand_in`: Faisal endorses words that Noura wrote, and
@@ -250,4 +297,22 @@ pub proof fn units_never_swap(responses: Responses, first: Review, second: Revie
   require responses.wordings[first.position].unit_id != responses.wordings[second.position].unit_id
   claim second.from_unit != responses.wordings[first.position].unit_id
     or first.from_unit != responses.wordings[second.position].unit_id
+}
+
+// The harm that the owner names: a unit passes for settled, though it has dismissed a kind of
+// equipment that no endorser of those words ever saw.
+pub proof fn no_kind_goes_unseen(
+  responses: Responses,
+  unit_id: Text,
+  kinds: List<Text>,
+  kind: Text,
+) {
+  require responses.answer_of(unit_id)?.stance == :dismissed and kinds.has(kind)
+  require every review in responses.reviews {
+    if review.verdict is :endorsed and responses.current(unit_id) == review.position {
+      review.kinds is some(seen) and not seen.has(kind)
+    }
+  }
+
+  claim not responses.standing(unit_id, kinds).is_settled
 }

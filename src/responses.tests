@@ -1,3 +1,6 @@
+const no_kinds: List<Text> = []
+const receiver: List<Text> = ["receiver"]
+
 fn write(edit responses: Responses, unit_id: Str, author_id: Str, stance: Stance = :dismissed) {
   answer = Answer { stance, text: "Ours are interlocked." }
   responses.add_wording(Wording { unit_id, author_id, answer, written_at: Moment.epoch() })
@@ -14,8 +17,9 @@ fn judge(
   reviewer_id: Str,
   position: Size,
   verdict: Verdict = :endorsed,
+  kinds: List<Text> = receiver,
 ) {
-  occasion = Occasion { reviewer_id, from_unit: home_of(reviewer_id), position }
+  occasion = Occasion { reviewer_id, from_unit: home_of(reviewer_id), position, kinds }
   responses.add_review(occasion, verdict, "", Moment.epoch())
 }
 
@@ -30,24 +34,24 @@ fn three_dismissals() -> Responses {
 
 test "only a dismissal from a unit with the equipment waits for an endorsement" {
   var responses = three_dismissals()
-  expect responses.standing("utilities", each(true, false)) is :unanswered
-  expect responses.standing("inlet", true) is :awaiting
-  expect responses.standing("inlet", false) is :not_equipped
+  expect responses.standing("utilities", each(receiver, no_kinds)) is :unanswered
+  expect responses.standing("inlet", receiver) is :awaiting
+  expect responses.standing("inlet", no_kinds) is :not_equipped
   write(edit responses, "inlet", "faisal", :changed)
-  expect responses.standing("inlet", true) is :changed
+  expect responses.standing("inlet", receiver) is :changed
   expect judge(edit responses, "noura", 3) fails Objection.not_a_dismissal
 }
 
 test "an endorsement lapses when the reply is reworded" {
   var responses = three_dismissals()
   judge(edit responses, "noura", 0)
-  expect responses.standing("inlet", true) is :endorsed
-  expect responses.standing("sulfur", true) is :awaiting
+  expect responses.standing("inlet", receiver) is :endorsed
+  expect responses.standing("sulfur", receiver) is :awaiting
   write(edit responses, "inlet", "faisal")
-  expect responses.standing("inlet", true) is :awaiting
+  expect responses.standing("inlet", receiver) is :awaiting
   expect judge(edit responses, "khalid", each(0, 99)) fails Objection.reworded
   judge(edit responses, "noura", 3)
-  expect responses.standing("inlet", true) is :endorsed
+  expect responses.standing("inlet", receiver) is :endorsed
 }
 
 test "a challenge takes back its author's endorsement, and nobody else's" {
@@ -55,11 +59,11 @@ test "a challenge takes back its author's endorsement, and nobody else's" {
   judge(edit responses, "noura", 0)
   expect judge(edit responses, "noura", 0) fails Objection.repeated
   judge(edit responses, "khalid", 0, :challenged)
-  expect responses.standing("inlet", true) is :endorsed
+  expect responses.standing("inlet", receiver) is :endorsed
   judge(edit responses, "noura", 0, :challenged)
-  expect responses.standing("inlet", true) is :challenged
+  expect responses.standing("inlet", receiver) is :challenged
   judge(edit responses, "khalid", 0)
-  expect responses.standing("inlet", true) is :endorsed
+  expect responses.standing("inlet", receiver) is :endorsed
 }
 
 test "an endorsement can't be returned, even once it's been taken back or has lapsed" {
@@ -88,7 +92,7 @@ test "three supervisors may endorse in a ring, and a challenge is no favor" {
   judge(edit responses, "faisal", 1)
   judge(edit responses, "noura", 2)
   judge(edit responses, "khalid", 0)
-  expect responses.standing(each("inlet", "ngl", "sulfur"), true) is :endorsed
+  expect responses.standing(each("inlet", "ngl", "sulfur"), receiver) is :endorsed
 }
 
 test "a unit's endorsement can't be returned, even once it's been taken back or has lapsed" {
@@ -120,4 +124,33 @@ test "an endorsement from an earlier release bars a person, but not a unit" {
   expect judge(edit by_author, "faisal", 1) fails Objection.swap
   endorse_as_before(edit by_colleague, "majed", 0)
   judge(edit by_colleague, "faisal", 1)
+}
+
+test "an endorsement from an earlier release covers whatever the unit has" {
+  var responses = three_dismissals()
+  endorse_as_before(edit responses, "khalid", 0)
+  expect responses.standing("inlet", ["receiver", "flare"]) is :endorsed
+  expect judge(edit responses, "khalid", 0, kinds: ["receiver", "flare"]) fails Objection.repeated
+}
+
+test "two partial endorsements don't add up, and only a peer's latest one counts" {
+  var responses = three_dismissals()
+  judge(edit responses, "khalid", 0, kinds: ["receiver", "flare"])
+  expect responses.standing("inlet", ["flare"]) is :endorsed
+  expect judge(edit responses, "khalid", 0, kinds: ["flare"]) fails Objection.repeated
+  second = each("khalid", "noura")
+  judge(edit responses, second, 0, kinds: ["receiver", "heater"])
+  expect responses.standing("inlet", ["receiver", "flare", "heater"]) is :awaiting
+  expect responses.standing("inlet", ["heater", "receiver"]) is :endorsed
+  expect responses.standing("inlet", ["receiver", "flare"])
+    == if second == "khalid" { :awaiting } else { :endorsed }
+}
+
+test "a challenge outlasts new equipment, unless its author has since endorsed" {
+  var responses = three_dismissals()
+  judge(edit responses, "noura", 0, :challenged)
+  judge(edit responses, "khalid", 0)
+  expect responses.standing("inlet", ["receiver", "flare"]) is :challenged
+  judge(edit responses, "noura", 0)
+  expect responses.standing("inlet", ["receiver", "flare"]) is :awaiting
 }

@@ -93,6 +93,24 @@ fn calls_for_review(before: State, number: Int, position: Size) -> Bool {
     and unit.has_any(lesson.tags)
 }
 
+// Otherwise an endorsement could cover kinds that the unit only gets later, or pass for one from an
+// earlier release, which covers everything.
+pub fn new_reviews_name_their_equipment(before: State, after: State) -> Bool {
+  after.responses.all_changes(before.responses, (number, was, new_row) => {
+    now = new_row else return true
+    every i in (was?.reviews.size else 0)..now.reviews.size {
+      names_its_equipment(before, number, now, now.reviews[i])
+    }
+  })
+}
+
+fn names_its_equipment(db: State, number: Int, record: Responses, review: Review) -> Bool {
+  lesson = db.lessons.get(number) else return false
+  wording = record.wordings.get(review.position) else return false
+  unit = db.units.get(wording.unit_id) else return false
+  review.kinds == unit.tagged_kinds(lesson.tags)
+}
+
 // A new release starts with an empty `before`, so these two then test every lesson.
 pub fn makes_no_swap(before: State, after: State) -> Bool {
   after.responses.all_changes(before.responses, (_, old_row, new_row) => {

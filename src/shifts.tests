@@ -12,7 +12,7 @@ import ./equipment
 import ./lessons
 import ./main { play }
 import ./people { invited }
-import ./plant { add_unit, edit_unit_as, lesson_about }
+import ./plant { add_unit, edit_lesson_as, edit_unit_as, lesson_about }
 import ./progress
 import ./replies { dismissal, reply }
 import ./unit_replies { UnitReply }
@@ -72,6 +72,12 @@ fn set_up() -> ShiftPlant {
 pub fn ShiftPlant.give(self, unit_id: Str, kind: Str) {
   edit_unit_as(@huda, unit_id, it => it.equipment.push(kind))
 }
+
+pub fn ShiftPlant.take_off(self, unit_id: Str, kind: Str) {
+  edit_unit_as(@huda, unit_id, it => it.equipment.retain(other => other != kind))
+}
+
+pub fn ShiftPlant.tag(self, kind: Str) { edit_lesson_as(@huda, it => it.tags.push(kind)) }
 
 pub fn ShiftPlant.stage(self) -> Stage { @officer.send(Server.progress.of_lesson(1)).stage }
 

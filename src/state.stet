@@ -169,6 +169,10 @@ pub State is saved_state.Stored {
     kept_need = tx.keeps_rule("a review is of a current dismissal that needs one", are_called_for)
     proved require kept_need
 
+    are_exact = rules.new_reviews_name_their_equipment(before, after)
+    kept_kinds = tx.keeps_rule("a review is of the tagged equipment that the unit has", are_exact)
+    proved require kept_kinds
+
     own_unit = before.active_post(tx.user_id)?.unit_id
     in_own_unit = comments.all_new_values(before.comments, it => it.owner, id => own_unit == id)
     kept_threads = tx.keeps_rule("people comment in their own unit", is_officer or in_own_unit)

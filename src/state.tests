@@ -60,6 +60,7 @@ fn force_endorsement(edit db: State, reviewer_id: Str, position: Size) {
     note: "",
     reviewed_at: Moment.epoch(),
     from_unit: db.posts.get(reviewer_id)?.unit_id,
+    kinds: ["pump"],
   }
 
   tamper(edit db, it => it.reviews.push(review))
@@ -170,6 +171,21 @@ test "a review is of a dismissal, from a unit in service that has the tagged equ
   expect is_review_refused(with_change, 1)
   expect is_review_refused(without_pump, 1)
   expect is_review_refused(sample_state(), 2)
+}
+
+test "a review is of just the tagged equipment that the unit has" {
+  var before = sample_state()
+  before.lessons.put(1, Lesson { ..lesson_by("huda"), tags: ["pump", "fan"] })
+  expect broken_in(before, "khalid", db => force_endorsement(edit db, "khalid", 1)) is none
+  expect "a review is of the tagged equipment that the unit has"
+    == broken_in(before, "khalid", db => {
+      force_endorsement(edit db, "khalid", 1)
+      tamper(edit db, it => it.reviews[1].kinds = match each(0..3) {
+        0 => none
+        1 => []
+        else => ["pump", "fan"]
+      })
+    })
 }
 
 test "the supervisor of a retired unit neither replies nor reviews" {

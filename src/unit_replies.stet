@@ -14,13 +14,15 @@ import ./responses { Answer, Responses, Verdict }
 import ./state { database, State }
 import ./units
 
-// A review no longer `stands` once its reviewer has given another verdict on the same wording.
+// A review no longer stands once its reviewer has given a `next_verdict` on the same wording.
+// `uncovered` names the unit's tagged equipment that an endorsement leaves out.
 pub data ShownReview {
   reviewer: Text,
   verdict: Verdict,
   note: Text,
   reviewed_at: Moment,
-  stands: Bool,
+  next_verdict: Verdict?,
+  uncovered: List<Text>,
 }
 
 // `position` is the wording's place in the lesson's record, by which the page names it.
@@ -97,7 +99,8 @@ fn describe(
   unit: Unit,
 ) -> UnitReply {
   is_active = lesson.withdrawal is none and not unit.is_retired
-  standing = record.standing(unit_id, unit.has_any(lesson.tags))
+  kinds = unit.tagged_kinds(lesson.tags)
+  standing = record.standing(unit_id, kinds)
   is_waiting = is_active and standing.needs_endorsement()
   UnitReply {
     unit_id,
@@ -106,8 +109,8 @@ fn describe(
     is_own: viewer.unit_id == unit_id,
     is_retired: unit.is_retired,
     standing,
-    tagged_equipment: equipment.names(db, lesson.tags.filter(tag => unit.equipment.has(tag))),
-    wordings: wordings_of(db, record, unit_id),
+    tagged_equipment: equipment.names(db, kinds),
+    wordings: wordings_of(db, record, unit_id, kinds),
     may_write: is_active and access.may_reply(db, viewer.id, unit_id),
     review: peers.options(db, viewer.id, lesson, record, unit_id),
     possible_endorsers: if is_waiting {
@@ -131,7 +134,7 @@ spec fn are_own_words(record: Responses, unit_id: Str, shown: [ShownWording]) ->
   }
 }
 
-fn wordings_of(db: State, record: Responses, unit_id: Str) -> List<ShownWording> {
+fn wordings_of(db: State, record: Responses, unit_id: Str, kinds: [Text]) -> List<ShownWording> {
   claim are_own_words(record, unit_id, result)
 
   var shown = List<ShownWording>()
@@ -142,23 +145,25 @@ fn wordings_of(db: State, record: Responses, unit_id: Str) -> List<ShownWording>
       answer: wording.answer,
       author: account.name_of(db, wording.author_id),
       written_at: wording.written_at,
-      reviews: reviews_of(db, record, position),
+      reviews: reviews_of(db, record, position, kinds),
     })
   }
 
   shown
 }
 
-fn reviews_of(db: State, record: Responses, position: Int) -> List<ShownReview> {
+fn reviews_of(db: State, record: Responses, position: Int, kinds: [Text]) -> List<ShownReview> {
   var shown = List<ShownReview>()
   for index, review in record.reviews {
     if review.position != position { continue }
+    left_out = if review.verdict is :endorsed { review.leaves_out(kinds) } else { [] }
     shown.push(ShownReview {
       reviewer: account.name_of(db, review.reviewer_id),
       verdict: review.verdict,
       note: review.note,
       reviewed_at: review.reviewed_at,
-      stands: record.stands(index),
+      next_verdict: record.next_verdict(index),
+      uncovered: equipment.names(db, left_out),
     })
   }
 

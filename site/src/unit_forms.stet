@@ -53,7 +53,7 @@ view UnitFields(edit unit: Draft<UnitDetails>) {
   <Field label="Short code" value={edit @unit.code} placeholder="SRU" required/>
   <EquipmentPicker
     label="Equipment in this unit"
-    hint="Adding a kind reopens any lesson about it that this unit dismissed without an endorsement."
+    hint="Adding a kind reopens any lesson about it that this unit dismissed, unless an endorsement covers that kind."
     ids={edit @unit.equipment}
   />
 }

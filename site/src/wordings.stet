@@ -1,6 +1,7 @@
 // The words of a reply, past and present, and the verdicts on them.
 import extra/diff_view
 import extra/prose_diff
+import locale
 import ../../src/responses { Stance }
 import ../../src/unit_replies { ShownReview, ShownWording }
 import ./labels { When }
@@ -24,16 +25,23 @@ view Words(wording: ShownWording) {
 view ReviewNote(review: ShownReview, is_current: Bool) {
   <div
     class="review review-{review.verdict.name}"
-    class.lapsed={not (is_current and review.stands)}
+    class.lapsed={not is_current or review.next_verdict is not none or not review.uncovered.is_empty()}
   >
     <p>
       <strong>
         if review.verdict is :endorsed { "Endorsed by " } else { "Challenged by " }
         <bdi>{review.reviewer}</bdi>
-        if not review.stands { " (taken back)" } else if not is_current { " (lapsed)" }
+        if review.next_verdict is some(next) {
+          if next == review.verdict { " (replaced)" } else { " (taken back)" }
+        } else if not is_current {
+          " (lapsed)"
+        }
       </strong>
       <span class="byline"><When moment={review.reviewed_at}/></span>
     </p>
+    if not review.uncovered.is_empty() {
+      <p class="warning uncovered">"Doesn't cover {locale.list(review.uncovered, :disjunction)}."</p>
+    }
     if not review.note.is_blank() { <p class="words" dir="auto">{review.note}</p> }
   </div>
 }
