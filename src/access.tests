@@ -10,7 +10,7 @@ import ./main { play }
 import ./people { Placement, invited }
 import ./plant { add_unit, details_seen, lesson_about, set_up_plant }
 import ./progress { standings }
-import ./replies { dismissal, reply, rewording }
+import ./replies { Subject, dismissal, reply, rewording }
 import ./equipment
 import ./board
 
@@ -90,7 +90,8 @@ test "only an officer can tell what someone's email address is" {
     for (unit_id, position) in [(plant.inlet, Size(0)), (plant.ngl, 1)] {
       saving = Server.replies.save(1, unit_id, seen, Edit.of(none, some(dismissal)))
       for outsider in outsiders { _ = outsider.post_call(saving) }
-      reviewing = Server.replies.review(1, unit_id, Seen.of(position), :challenged, "Ask Omar.")
+      subject = Seen.of(Subject { position, kinds: [plant.receiver] })
+      reviewing = Server.replies.review(1, unit_id, subject, :challenged, "Ask Omar.")
       for outsider in outsiders { _ = outsider.post_call(reviewing) }
     }
 

@@ -10,7 +10,7 @@ import ./comments
 import ./people { reassign }
 import ./plant { Plant, details_seen, in_plant }
 import ./readings
-import ./replies { dismissal, improvement, rewording }
+import ./replies { Subject, dismissal, improvement, rewording }
 import ./responses { Answer, Verdict }
 import ./to_do
 import ./unit_replies { UnitReply }
@@ -246,7 +246,8 @@ fn try_reply(plant: Plant, edit model: Model, who: Int, unit: Int, answer: Answe
 }
 
 fn try_review(plant: Plant, edit model: Model, who: Int, unit: Int, verdict: Verdict) {
-  seen = Seen.of(model.units[unit].versions.last()?.position else 0)
+  position = model.units[unit].versions.last()?.position else 0
+  seen = Seen.of(Subject { position, kinds: kind_ids(plant, model.tagged(unit)).sorted() })
   call = Server.replies.review(1, id_of(plant, unit), seen, verdict, "I had a look.")
   expect is_accepted(client(plant, who).post_call(call)) == model.may_review(who, unit, verdict)
   if model.may_review(who, unit, verdict) {

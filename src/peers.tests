@@ -3,16 +3,21 @@ import tasks
 import test_tabs { css }
 import server/scenarios { Reply, TestClient, anonymous, checkpoint, kill, start, wait }
 import ./account { email_of, mailed_code, signed_in }
+import ./lessons { LessonDetails }
 import ./people { Placement, invited, person_named, reassign }
 import ./plant { Plant, in_plant }
 import ./progress { standings }
-import ./replies { challenge, dismissal, endorse, improvement, reply, rewording }
+import ./replies { Subject, challenge, dismissal, endorse, improvement, reply, rewording }
 import ./reset
 import ./shifts { in_shift_plant }
 import ./to_do
 import ./unit_replies
 
 with scenarios
+
+fn about(position: Size, kind: Text) -> Seen<Subject> {
+  Seen.of(Subject { position, kinds: [kind] })
+}
 
 fn both_dismiss(plant: Plant) {
   reply(plant.faisal, plant.inlet, dismissal)
@@ -25,7 +30,9 @@ test "of two supervisors who endorse each other at once, exactly one succeeds" {
     presses = [(plant.noura, plant.inlet), (plant.faisal, plant.ngl)]
     answers = simulate(only: [], () => tasks.map_index(2, i => {
       (peer, unit_id) = presses[i]
-      peer.post_call(Server.replies.review(1, unit_id, Seen.of(Size(i)), :endorsed, ""))
+      peer.post_call(
+        Server.replies.review(1, unit_id, about(Size(i), plant.receiver), :endorsed, "")
+      )
     }))
 
     expect answers.count(it => it.status() == 200) == 1
@@ -55,13 +62,39 @@ test "an endorsement that races a rewording never lands on the new words" {
     reply(plant.faisal, plant.inlet, dismissal)
     answers = race(
       () => reword_inlet(plant, plant.faisal, rewording),
-      () => plant.noura.post_call(Server.replies.review(1, plant.inlet, Seen.of(0), :endorsed, "")),
+      () => plant.noura.post_call(
+        Server.replies.review(1, plant.inlet, about(0, plant.receiver), :endorsed, "")
+      ),
     )
 
     was_in_time = answers[1].status() == 200
     expect answers[0].status() == 200 and (was_in_time or answers[1].contains("has been reworded"))
     shown = plant.faisal.send(Server.unit_replies.to_lesson(1))
     expect shown[0].wordings.map(it => it.reviews.size) == [if was_in_time { 1 } else { 0 }, 0]
+    expect standings(plant)[0] is :awaiting
+  })
+}
+
+test "an endorsement that races a new tag never covers it" {
+  in_plant(plant => {
+    reply(plant.faisal, plant.inlet, dismissal)
+    tagging = Edit.of(plant.lesson(), LessonDetails {
+      ..plant.lesson(),
+      tags: [plant.receiver, plant.heater],
+    })
+
+    answers = race(
+      () => plant.officer.post_call(Server.lessons.update(1, tagging)),
+      () => plant.noura.post_call(
+        Server.replies.review(1, plant.inlet, about(0, plant.receiver), :endorsed, "")
+      ),
+    )
+
+    was_in_time = answers[1].status() == 200
+    expect answers[0].status() == 200
+      and (was_in_time or answers[1].contains("equipment has changed"))
+    reviews = copy plant.faisal.send(Server.unit_replies.to_lesson(1))[0].wordings[0].reviews
+    expect reviews.flat_map(it => it.uncovered) == if was_in_time { ["Fired heater"] } else { [] }
     expect standings(plant)[0] is :awaiting
   })
 }
@@ -113,9 +146,11 @@ test "once a unit has endorsed another, no shift of that one can return it" with
 test "of two units that endorse each other at once, exactly one succeeds" {
   in_shift_plant(plant => {
     answers = race(
-      () => plant.sara.post_call(Server.replies.review(1, plant.inlet, Seen.of(0), :endorsed, "")),
+      () => plant.sara.post_call(
+        Server.replies.review(1, plant.inlet, about(0, plant.receiver), :endorsed, "")
+      ),
       () => plant.faisal.post_call(
-        Server.replies.review(1, plant.sweetening, Seen.of(1), :endorsed, "")
+        Server.replies.review(1, plant.sweetening, about(1, plant.receiver), :endorsed, "")
       ),
     )
 
@@ -129,7 +164,7 @@ test "an endorsement is saved once and still bars its return, though the server 
   in_plant(plant => {
     both_dismiss(plant)
     same_call = plant.noura.with_header("idempotency-key", "one-press")
-    endorsing = Server.replies.review(1, plant.inlet, Seen.of(0), :endorsed, "")
+    endorsing = Server.replies.review(1, plant.inlet, about(0, plant.receiver), :endorsed, "")
     _ = simulate(() => same_call.post_call(endorsing))
     same_call.send(endorsing)
     kill()

@@ -67,26 +67,31 @@ export mutation save(
   answer
 }
 
-// `seen` is the position of the wording that the reviewer read.
+// What a verdict is about: the position of a wording, and the ids of the unit's tagged kinds of
+// equipment, which are sorted so that their order in a form makes no difference.
+pub data Subject { position: Size, kinds: List<Text> }
+
 export mutation review(
   user: User,
   edit db: State,
   edit tx: Tx,
   number: Int,
   unit_id: Text,
-  seen: Seen<Size>,
+  seen: Seen<Subject>,
   verdict: Verdict,
   note: Note,
 ) {
-  // It adds just the verdict that was given, on the wording that was read, in the lesson and the
-  // unit that were named.
+  // It adds just the verdict that was given, on the wording and the equipment that were seen, in
+  // the lesson and the unit that were named.
   spec was = (old db).responses_to(number)
+  spec position = seen.value.position
+  spec kinds = tagged_kinds(old db, number, unit_id)
+  spec is_as_seen = kinds is some(it) and it.sorted() == seen.value.kinds
   claim db.responses.differs_only_at(old db.responses, number)
   claim db.responses_to(number).wordings == was.wordings
-  claim if succeeds { was.is_current(unit_id, seen.value) }
+  claim if succeeds { was.is_current(unit_id, position) and is_as_seen }
   claim if succeeds {
     (reviewer_id, from_unit, reviewed_at) = (tx.user_id, db.supervised_unit(tx.user_id), tx.now)
-    (position, kinds) = (seen.value, tagged_kinds(db, number, unit_id))
     added = Review { position, reviewer_id, verdict, note, reviewed_at, from_unit, kinds }
     db.responses_to(number).reviews == was.reviews + [added]
   }
@@ -94,7 +99,8 @@ export mutation review(
   // The rules aren't kept by refusing everything.
   claim if verdict is :endorsed
       and user.id == tx.user_id
-      and is_free_to_endorse(old db, user.id, number, unit_id, seen.value) {
+      and is_as_seen
+      and is_free_to_endorse(old db, user.id, number, unit_id, position) {
     succeeds
   }
 
@@ -102,7 +108,14 @@ export mutation review(
   lesson = lessons.find_active(db, number)
   var record = db.responses_to(number)
   occasion = access.occasion_to_review(db, tx.user_id, lesson, record, unit_id)
-  seen.check_unchanged(occasion.position, responses.Objection.reworded.message)
+  seen.check_unchanged(
+    Subject { position: occasion.position, kinds: occasion.kinds.sorted() },
+    if seen.value.position == occasion.position {
+      "That unit's tagged equipment has changed since you looked. Check it again first."
+    } else {
+      responses.Objection.reworded.message
+    },
+  )
   if verdict is :challenged and not says_something(note) {
     fail calls.invalid("Say why you disagree.", field: "note")
   }

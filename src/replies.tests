@@ -1,6 +1,7 @@
 import server/scenarios { TestClient }
 import ./people { invited, reassign }
 import ./plant { day, details_seen, in_plant }
+import ./units
 
 with scenarios
 
@@ -19,9 +20,23 @@ pub fn reply(
   _ = supervisor.send(Server.replies.save(number, unit_id, seen, Edit.of(was, some(answer))))
 }
 
-// A lesson's wordings are at positions 0, 1, 2 and so on, in the order that they were saved.
+// A lesson's wordings are at positions 0, 1, 2 and so on, in the order that they were saved. The
+// equipment is what the unit has now.
+pub fn subject_seen(
+  reader: TestClient,
+  unit_id: Str,
+  position: Size,
+  number: Int = 1,
+) -> Seen<Subject> {
+  listed = reader.send(Server.units.list())
+  unit = (listed.first_where(it => it.id == unit_id) else panic("not listed")).unit
+  kinds = details_seen(reader, number).tags.filter(tag => unit.equipment.has(tag))
+  Seen.of(Subject { position, kinds: kinds.sorted() })
+}
+
 pub fn endorse(peer: TestClient, unit_id: Str, position: Size, number: Int = 1) {
-  peer.send(Server.replies.review(number, unit_id, Seen.of(position), :endorsed, ""))
+  seen = subject_seen(peer, unit_id, position, number)
+  peer.send(Server.replies.review(number, unit_id, seen, :endorsed, ""))
 }
 
 pub fn challenge(
@@ -30,7 +45,8 @@ pub fn challenge(
   position: Size,
   note: Str = "It can be bypassed.",
 ) {
-  peer.send(Server.replies.review(1, unit_id, Seen.of(position), :challenged, note))
+  seen = subject_seen(peer, unit_id, position)
+  peer.send(Server.replies.review(1, unit_id, seen, :challenged, note))
 }
 
 test "only a unit's own supervisor replies for it" {

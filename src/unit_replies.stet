@@ -42,6 +42,7 @@ pub data UnitReply {
   is_retired: Bool,
   standing: Standing,
   tagged_equipment: List<Text>,
+  tagged_ids: List<Text>,  // These are sorted, as a `replies.Subject` needs.
   wordings: List<ShownWording>,  // The last of these is the current one.
   may_write: Bool,
   review: ReviewOptions,
@@ -110,6 +111,7 @@ fn describe(
     is_retired: unit.is_retired,
     standing,
     tagged_equipment: equipment.names(db, kinds),
+    tagged_ids: kinds.sorted(),
     wordings: wordings_of(db, record, unit_id, kinds),
     may_write: is_active and access.may_reply(db, viewer.id, unit_id),
     review: peers.options(db, viewer.id, lesson, record, unit_id),

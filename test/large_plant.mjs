@@ -67,9 +67,15 @@ async function postAndDismiss(officer, units, tags) {
 }
 
 // In each pair exactly one press wins. A supervisor of the next pair then endorses the other.
-async function raceToEndorse(units, number) {
+async function raceToEndorse(units, kinds, number) {
   const endorse = (by, of) =>
-    units[by].supervisor("replies/review", { number, unit_id: units[of].id, seen: of, verdict: "endorsed", note: "" });
+    units[by].supervisor("replies/review", {
+      number,
+      unit_id: units[of].id,
+      seen: { position: of, kinds },
+      verdict: "endorsed",
+      note: "",
+    });
 
   for (let first = 0; first < UNITS; first += 2) {
     const presses = await Promise.allSettled([endorse(first + 1, first), endorse(first, first + 1)]);
@@ -117,7 +123,7 @@ try {
   const tags = [await officer("equipment/add", { name: "Pig receiver" })];
   const units = [];
   for (let n = 0; n < UNITS; n++) units.push(await addUnit(officer, n, tags));
-  for (let n = 0; n < LESSONS; n++) await raceToEndorse(units, await postAndDismiss(officer, units, tags));
+  for (let n = 0; n < LESSONS; n++) await raceToEndorse(units, tags, await postAndDismiss(officer, units, tags));
   await checkBoard(officer, "");
   await checkLongSearches(officer);
 

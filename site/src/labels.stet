@@ -34,6 +34,11 @@ pub view StandingBadge(standing: Standing) {
   </span>
 }
 
+pub fn equipment_text(tagged_names: [Text]) -> Text {
+  if tagged_names.is_empty() { return "Has none of the tagged equipment" }
+  "Has the tagged equipment: {tagged_names.join(", ")}"
+}
+
 pub fn settled_text(progress: Progress) -> Text {
   settled = progress.statuses.count(status => status.standing.is_settled)
   "{settled} of {progress.statuses.size.with_noun("unit", "units")} settled"

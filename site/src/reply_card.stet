@@ -4,7 +4,7 @@ import icons { Icon }
 import ../../src/lessons { Bulletin }
 import ../../src/unit_replies { UnitReply }
 import ./crew_panel { CrewPanel, ReadBy }
-import ./labels { StandingBadge }
+import ./labels { StandingBadge, equipment_text }
 import ./reply_form { ReplyForm }
 import ./review_panel { PossibleEndorsers, ReviewButtons }
 import ./wordings { CurrentWording, History }
@@ -27,7 +27,7 @@ pub view ReplyCard(lesson: Bulletin, reply: UnitReply) {
         <h3>
           <bdi>{reply.name}</bdi> if reply.is_own { <span class="muted">" · your unit"</span> }
         </h3>
-        <p class="byline equipped">{equipment_text(reply)}</p>
+        <p class="byline equipped">{equipment_text(reply.tagged_equipment)}</p>
       </div>
       if reply.is_retired {
         <span class="pill">"Retired unit"</span>
@@ -64,9 +64,4 @@ pub view ReplyCard(lesson: Bulletin, reply: UnitReply) {
       <CrewPanel number={lesson.number} reply={reply} position={current.position}/>
     }
   </article>
-}
-
-fn equipment_text(reply: UnitReply) -> Text {
-  if reply.tagged_equipment.is_empty() { return "Has none of the tagged equipment" }
-  "Has the tagged equipment: {reply.tagged_equipment.join(", ")}"
 }

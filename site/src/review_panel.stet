@@ -3,15 +3,16 @@ import calls
 import icons { Icon }
 import locale
 import widgets/dialog { Dialog }
-import ../../src/replies
+import ../../src/replies { Subject }
 import ../../src/responses { Verdict }
 import ../../src/unit_replies { ShownWording, UnitReply }
+import ./labels { equipment_text }
 import ./layout { FormButtons, TextArea }
 
 // `current` is the wording that's on the screen. If it's reworded while the supervisor is reading,
-// their first press is stopped.
+// or the unit's tagged equipment changes, their first press is stopped.
 pub view ReviewButtons(number: Int, reply: UnitReply, current: ShownWording) {
-  live decision = calls.deciding_on(current.position)
+  live decision = calls.deciding_on(Subject { position: current.position, kinds: reply.tagged_ids })
   live is_dismissal = current.answer.stance is :dismissed
   var chosen: Verdict? = none
 
@@ -44,6 +45,7 @@ pub view ReviewButtons(number: Int, reply: UnitReply, current: ShownWording) {
           <h2>"{reply.name}'s reply now reports a change"</h2>
         }
         <blockquote class="words" dir="auto">{current.answer.text}</blockquote>
+        <p class="byline">{equipment_text(reply.tagged_equipment)}</p>
         if verdict is :endorsed {
           <TextArea label="What you checked (optional)" name="note"/>
         } else {
