@@ -6,11 +6,17 @@ import ../share/joining { anyone_may_join }
 import ../share/roles { Role }
 import ./access
 import ./account_mail
-import ./records { UserName }
+import ./records { Signature, UserName }
 import ./state { database, State }
 import ./texts { check_filled_in }
 
 pub fn name_of(db: State, user_id: Str) -> Text { db.names.get(user_id) else "" }
+
+pub data ShownSignature { officer: Text, signed_at: Moment }
+
+pub fn shown_signature(db: State, signature: Signature) -> ShownSignature {
+  ShownSignature { officer: name_of(db, signature.officer_id), signed_at: signature.signed_at }
+}
 
 // An invitation gives someone their post at once, but they can't sign in until they've accepted it.
 pub fn has_accepted(accounts: Members, user_id: Str) -> Bool {

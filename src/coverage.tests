@@ -22,6 +22,7 @@ test "a new tag reopens a lesson, until the same peer endorses again" {
     tab = plant.khalid.open_tab("/")
     expect tab.texts(css(".to-do strong")) == ["Review Inlet's dismissal"]
     tab.visit("/lessons/1")
+    expect tab.has_text(css(".signed"), "Corrected by Huda")
     expect tab.texts(css("[aria-label=Inlet] .review.lapsed strong")) == ["Endorsed by Khalid"]
     expect tab.texts(css(".uncovered")) == ["Doesn't cover H₂S detector."]
     expect tab.texts(css(".endorsers")) == ["Can be endorsed by Noura, Sara, or Khalid."]

@@ -5,10 +5,10 @@ import server/backend { Staff, Tx, User }
 import ../share/plant_time
 import ../share/severity { Severity }
 import ./access
-import ./account
+import ./account { ShownSignature, shown_signature }
 import ./equipment
 import ./records { Lesson, Passage, Remark, Report, Title }
-import ./state { State }
+import ./state { State, signature_of }
 import ./texts { check_filled_in }
 
 // What an officer types about a lesson.
@@ -49,7 +49,9 @@ pub data Bulletin {
   tag_names: List<Text>,
   author: Text,
   posted_at: Moment,
+  corrections: List<ShownSignature>,  // oldest first
   withdrawal: Text?,
+  withdrawn_by: ShownSignature?,
   has_replies: Bool,
   may_edit: Bool,
 }
@@ -75,7 +77,9 @@ export query bulletin(user: User, db: State, number: Int) -> Bulletin {
     tag_names: equipment.names(db, lesson.tags),
     author: account.name_of(db, lesson.author_id),
     posted_at: lesson.posted_at,
+    corrections: lesson.corrections.map(it => shown_signature(db, it)),
     withdrawal: lesson.withdrawal,
+    withdrawn_by: lesson.withdrawn_by.map(it => shown_signature(db, it)),
     has_replies: db.responses.has(number),
     may_edit: viewer.is_officer() and lesson.withdrawal is none,
   }
@@ -113,19 +117,24 @@ export mutation update(
     check_account(details)
   }
 
-  db.lessons.put(number, Lesson {
-    ..lesson,
-    report: details.report(),
-    tags: details.tags,
-    due: details.due,
-  })
-
+  var edited = Lesson { ..lesson, report: details.report(), tags: details.tags, due: details.due }
+  if is_correction(lesson, details) { edited.corrections.push(signature_of(tx)) }
+  db.lessons.put(number, edited)
   details
+}
+
+// Tags are shown by name, so nobody could see a change to their order.
+fn is_correction(lesson: Lesson, details: LessonDetails) -> Bool {
+  details.report() != lesson.report
+    or details.due != lesson.due
+    or details.tags.any(tag => not lesson.tags.has(tag))
+    or lesson.tags.any(tag => not details.tags.has(tag))
 }
 
 export mutation withdraw(
   _: Staff,
   edit db: State,
+  edit tx: Tx,
   number: Int,
   seen: Seen<LessonDetails>,
   reason: Remark,
@@ -133,7 +142,7 @@ export mutation withdraw(
   lesson = find_active(db, number)
   seen.check_unchanged(details_of(lesson))
   check_filled_in(reason, "reason")
-  db.lessons.put(number, Lesson { ..lesson, withdrawal: reason })
+  db.lessons.put(number, Lesson { ..lesson, withdrawal: reason, withdrawn_by: signature_of(tx) })
 }
 
 fn check_account(details: LessonDetails) {

@@ -1,7 +1,10 @@
+import tasks
 import test_tabs { css, role }
-import server/scenarios { wait }
-import ./plant { day, details_seen, in_plant }
+import server/scenarios { kill, start, wait }
+import ./people { invited, person_named }
+import ./plant { day, details_seen, edit_lesson_as, in_plant, lesson_about }
 import ./replies { dismissal, reply }
+import ./shifts { in_shift_plant }
 
 with scenarios
 
@@ -131,5 +134,66 @@ test "whatever an officer had changed when a first reply came, they can still mo
     expect not office.is_visible(field)
     office.click("Save")
     expect details_seen(plant.ali) == LessonDetails { ..plant.lesson(), due: day("2027-04-01") }
+  })
+}
+
+test "a lesson names the officer who corrected it and who withdrew it, for good" with test_tabs {
+  in_shift_plant(plant => {
+    number = plant.officer.send(Server.lessons.post(lesson_about("Flashback", [plant.flare])))
+    office = plant.huda.open_tab("/lessons/{number}/edit")
+    office.click("Save")
+    expect office.address() == "/lessons/{number}"
+    office.close()
+    wait(1h)
+    edit_lesson_as(plant.huda, it => it.title = "Flashback at light-off", number: number)
+    wait(1h)
+    seen = Seen.of(details_seen(plant.huda, number))
+    plant.huda.send(Server.lessons.withdraw(number, seen, "Posted twice."))
+    if each(false, true) {
+      huda_id = person_named(plant.officer, "Huda").id
+      plant.officer.send(Server.people.set_disabled(huda_id, true))
+      expect plant.officer.send(Server.people.withdraw(huda_id)) fails _
+      kill()
+      start([])
+    }
+
+    lines = plant.khalid.open_tab("/lessons/{number}").texts(css(".bulletin .byline"))
+    expect lines == [
+      "Posted by Safety Officer, Mar 1, 2027, 12:00 PM",
+      "Corrected by Huda, Mar 1, 2027, 1:00 PM",
+      "Withdrawn by Huda, Mar 1, 2027, 2:00 PM",
+    ]
+  })
+}
+
+test "a change to any part of a lesson adds a line, and a save that changes nothing adds none" {
+  in_plant(plant => {
+    plant.edit_lesson(it => it.title = "Door blown open")
+    plant.edit_lesson(it => it.story = "The gauge was isolated.")
+    plant.edit_lesson(it => it.advice = "Check the hinges too.")
+    plant.edit_lesson(it => it.severity = :fatal)
+    plant.edit_lesson(it => it.happened_on = day("2027-02-25"))
+    plant.edit_lesson(it => it.due = day("2027-04-01"))
+    plant.edit_lesson(it => it.tags.push(plant.heater))
+    plant.edit_lesson(_ => {})
+    plant.edit_lesson(it => it.tags.reverse())
+    plant.edit_lesson(it => it.tags = [plant.heater])
+    expect plant.edit_lesson(it => it.tags = []) fails _
+    expect plant.ali.send(Server.lessons.bulletin(1)).corrections.size == 8
+  })
+}
+
+test "of two officers who correct a lesson at once, the line names the one whose words were saved" {
+  in_plant(plant => {
+    (names, officers) = (["Safety Officer", "Huda"], [plant.officer, invited("Huda", :officer).0])
+    answers = simulate(only: [], () => tasks.map_index(2, i => {
+      officers[i].post_call(
+        Server.lessons.update(1, Edit.of(plant.lesson(), plant.lesson(names[i])))
+      )
+    }))
+
+    expect answers.count(it => it.status() == 200) == 1
+    shown = plant.ali.send(Server.lessons.bulletin(1))
+    expect shown.corrections.map(it => it.officer) == [shown.details.title]
   })
 }

@@ -49,6 +49,9 @@ pub data Report {
   happened_on: time.Date,
 }
 
+// Which officer did something, and when.
+pub data Signature { officer_id: Text, signed_at: Moment }
+
 // `tags` has the ids of the kinds of equipment that were involved. A lesson that was posted in
 // error is withdrawn, with a reason, and keeps its number.
 pub data Lesson {
@@ -58,6 +61,10 @@ pub data Lesson {
   author_id: Text,
   posted_at: Moment,
   withdrawal: Remark? = none,
+
+  // Earlier releases signed neither of these.
+  corrections: List<Signature> = [],
+  withdrawn_by: Signature? = none,
 }
 
 // A comment on the wording that is at `position` in its lesson's record.

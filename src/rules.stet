@@ -1,7 +1,7 @@
 // The tests behind `State.rules`. Each compares the saved data before a change and after it.
 import server/private_rows
 import ../share/spelling { says_something }
-import ./records { Report }
+import ./records { Lesson, Report, Signature }
 import ./responses { Responses, Review }
 import ./state { State }
 
@@ -33,6 +33,25 @@ pub fn answered_lessons_stay_fixed(before: State, after: State) -> Bool {
     not before.responses.has(number)
       or (now.report == was.report and was.tags.all(tag => now.tags.has(tag)))
   })
+}
+
+// Each correction or withdrawal adds the signature of whoever made it, and nothing else adds, alters
+// or erases one.
+pub fn lesson_changes_are_signed(before: State, after: State, signature: Signature) -> Bool {
+  after.lessons.all_changes(before.lessons, (_, old_lesson, new_lesson) => {
+    now = new_lesson else return true
+    was = old_lesson else return now.corrections.is_empty() and now.withdrawn_by is none
+    corrections = if says_the_same(was, now) { was.corrections } else { was.corrections + [signature] }
+    withdrawn_by = if now.withdrawal == was.withdrawal { was.withdrawn_by } else { some(signature) }
+    now.corrections == corrections and now.withdrawn_by == withdrawn_by
+  })
+}
+
+fn says_the_same(was: Lesson, now: Lesson) -> Bool {
+  now.report == was.report
+    and now.due == was.due
+    and was.tags.all(tag => now.tags.has(tag))
+    and now.tags.all(tag => was.tags.has(tag))
 }
 
 pub fn responses_only_grow(before: State, after: State) -> Bool {

@@ -3,7 +3,7 @@ import server/members
 import server/private_rows { Private }
 import server/saved_state
 import server/store
-import ./records { Comment, Lesson, Name, Post, Unit, UserName }
+import ./records { Comment, Lesson, Name, Post, Signature, Unit, UserName }
 import ./responses { Responses }
 import ./rules
 
@@ -84,6 +84,12 @@ pub spec fn State.supervises(self, user_id: Str, unit_id: Str) -> Bool {
 }
 
 // ## Saving
+
+pub fn signature_of(tx: saved_state.Tx) -> Signature {
+  claim result.officer_id == tx.user_id and result.signed_at == tx.now
+
+  Signature { officer_id: tx.user_id, signed_at: tx.now }
+}
 
 pub const database = saved_state.Database<State>.new()
 
@@ -193,6 +199,10 @@ pub State is saved_state.Stored {
     are_visible = rules.new_texts_say_something(before, after)
     kept_texts = tx.keeps_rule("nothing that has to be filled in looks empty", are_visible)
     proved require kept_texts
+
+    are_signed = rules.lesson_changes_are_signed(before, after, signature_of(tx))
+    kept_signatures = tx.keeps_rule("a lesson says who corrected or withdrew it", are_signed)
+    proved require kept_signatures
   }
 
   fn invariants(before: State, after: State, edit checks: saved_state.Checks) {

@@ -85,6 +85,8 @@ fn lesson_by(author_id: Str) -> Lesson {
   Lesson { report, tags: ["pump"], due: day, author_id, posted_at: Moment.epoch() }
 }
 
+fn signed_by(officer_id: Str) -> Signature { Signature { officer_id, signed_at: Moment.epoch() } }
+
 test "only an officer sets someone else's name" {
   expect broken_by(each("ali", "huda"), db => db.names.put("ali", "Ali")) is none
   expect broken_by("omar", db => db.names.put("ali", "Ali"))
@@ -121,12 +123,41 @@ test "not even an officer erases a unit, or posts a lesson with no tags" {
 }
 
 test "an answered lesson keeps its account and its tags" {
-  var edited = lesson_by("huda")
+  var edited = Lesson { ..lesson_by("huda"), corrections: [signed_by("huda")] }
   edited.tags.push("fan")
   expect broken_by("huda", db => db.lessons.put(1, edited)) is none
   if each(true, false) { edited.tags = ["fan"] } else { edited.report.story = "Nothing happened." }
   expect broken_by("huda", db => db.lessons.put(1, edited))
     == "an answered lesson keeps its account and its tags"
+}
+
+test "a correction or a withdrawal is signed by its officer, and no signature is altered or erased" {
+  (huda, salem) = (signed_by("huda"), signed_by("salem"))
+  (saved, later) =
+    (Lesson { ..lesson_by("huda"), corrections: [salem] }, time.date(Moment.epoch() + 24h))
+  var before = sample_state()
+  before.lessons.put(1, saved)
+  for fair in [
+    Lesson { ..saved, due: later, corrections: [salem, huda] },
+    Lesson { ..saved, withdrawal: "Posted twice.", withdrawn_by: huda },
+  ] {
+    expect broken_in(before, "huda", db => db.lessons.put(1, fair)) is none
+  }
+
+  (number, forged) = each(
+    (1, Lesson { ..saved, due: later }),
+    (1, Lesson { ..saved, tags: ["pump", "fan"] }),
+    (1, Lesson { ..saved, due: later, corrections: [salem, salem] }),
+    (1, Lesson { ..saved, due: later, corrections: [huda] }),
+    (1, Lesson { ..saved, corrections: [salem, huda] }),
+    (1, Lesson { ..saved, corrections: [] }),
+    (1, Lesson { ..saved, withdrawal: "Posted twice." }),
+    (1, Lesson { ..saved, withdrawal: "Posted twice.", withdrawn_by: salem }),
+    (1, Lesson { ..saved, withdrawn_by: huda }),
+    (2, saved),
+  )
+  expect broken_in(before, "huda", db => db.lessons.put(number, forged))
+    == "a lesson says who corrected or withdrew it"
 }
 
 test "no wording or review is altered or erased" {
@@ -268,7 +299,12 @@ fn after_withdrawal() -> State {
 
 test "a withdrawn lesson can't be put back, or given another reason" {
   withdrawal = each(none, some("A mistake."))
-  edited = Lesson { ..lesson_by("huda"), withdrawal }
+  edited = Lesson {
+    ..lesson_by("huda"),
+    withdrawal,
+    withdrawn_by: withdrawal.map(_ => signed_by("huda")),
+  }
+
   expect broken_by("huda", db => db.lessons.put(1, edited)) is none
   expect broken_in(after_withdrawal(), "huda", db => db.lessons.put(1, edited))
     == "a withdrawn lesson stays as it is"

@@ -4,6 +4,7 @@ import icons { Icon }
 import locale
 import widgets/dialog { Dialog }
 import ../../share/numbering { lesson_code }
+import ../../src/account { ShownSignature }
 import ../../src/lessons { Bulletin }
 import ./equipment_picker { Tags }
 import ./labels { SeverityBadge, When }
@@ -44,8 +45,16 @@ pub view BulletinCard(bulletin: Bulletin) {
       <h2 class="eyebrow">"Equipment involved"</h2>
       <Tags names={bulletin.tag_names}/>
     </div>
-    <p class="byline">"Posted by {bulletin.author}, " <When moment={bulletin.posted_at}/></p>
+    <div>
+      <p class="byline">"Posted by {bulletin.author}, " <When moment={bulletin.posted_at}/></p>
+      for i, signature in bulletin.corrections key i { <Signed deed="Corrected" signature={signature}/> }
+      if bulletin.withdrawn_by is some(signature) { <Signed deed="Withdrawn" signature={signature}/> }
+    </div>
   </article>
+}
+
+view Signed(deed: Str, signature: ShownSignature) {
+  <p class="byline signed">"{deed} by " <bdi>{signature.officer}</bdi> ", " <When moment={signature.signed_at}/></p>
 }
 
 view Withdraw(bulletin: Bulletin) {
