@@ -119,6 +119,7 @@ fieldset[name=code] { display: contents }
 .review strong { margin-inline-end: .6rem; color: var(--tone) }
 time { white-space: nowrap }
 .review.lapsed { --tone: var(--muted-foreground) }
+.unit-edit { padding-inline-start: .85rem; border-inline-start: 3px solid var(--hazard); font-size: .88rem }
 .history { padding-block: 0; border: 0 }
 .history summary { width: fit-content; padding-block: 0; color: var(--muted-foreground); font-size: .88rem }
 .history > .stack { margin-top: .75rem; padding-inline-start: 1rem; border-inline-start: 2px solid var(--border) }

@@ -52,6 +52,8 @@ test "new equipment reopens a lesson only if it's tagged, and only while the uni
     expect plant.reply_of(plant.sweetening).wordings[0].reviews[0].uncovered == ["Flare"]
     plant.take_off(plant.sweetening, plant.flare)
     expect plant.stage() is :complete
+    expect plant.noura.open_tab("/lessons/1").texts(css("[aria-label=Sweetening] .unit-edit"))
+      == ["Huda took Flare off the unit, Mar 1, 2027, 12:00 PM"]
   })
 }
 

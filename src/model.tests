@@ -33,7 +33,8 @@ data Unit {
   is_retired: Bool = false,
   versions: List<Version> = [],
   commenters: List<Int> = [],
-  ever_endorsed_by: List<Int> = [],  // the units that its endorsers were in
+  lines: List<(List<Text>, Bool)> = [],  // what was taken off it, and whether it was retired
+  ever_endorsed_by: List<Int> = [],      // the units that its endorsers were in
 }
 
 // The pig receiver is tagged from the start.
@@ -147,6 +148,16 @@ fn Model.has_task(self, who: Int, unit: Int) -> Bool {
   standing is :awaiting | :challenged and Verdict.all.all(it => @may_review(who, unit, it))
 }
 
+fn Model.change_unit(edit self, unit: Int, equipment: Kinds, is_retired: Bool) {
+  (had, is_retirement) = (@tagged(unit).listed(), is_retired and not @units[unit].is_retired)
+  @units[unit] = Unit { ..@units[unit], equipment, is_retired }
+  taken_off = had.filter(kind => not equipment.listed().has(kind))
+  if @is_withdrawn or @units[unit].versions.is_empty() { return }
+  if is_retirement or not taken_off.is_empty() {
+    @units[unit].lines.push((taken_off, is_retirement))
+  }
+}
+
 // ## What one person sees of one unit's reply
 
 data Sight {
@@ -154,6 +165,7 @@ data Sight {
   standing: Standing,
   history: List<(Size, Text, Answer, List<(Text, Verdict, List<Text>)>)>,
   commenters: List<Text>,
+  lines: List<(List<Text>, Bool)>,
   may_write: Bool,
   may_comment: Bool,
   may_endorse: Bool,
@@ -176,6 +188,7 @@ fn Model.sight(self, who: Int, unit: Int) -> Sight? {
       )
     }),
     commenters: if @hears_crew(who, unit) { commenters.map(it => names[it]) } else { [] },
+    lines: @units[unit].lines,
     may_write: @may_reply(who, unit),
     may_comment: @may_comment(who, unit),
     may_endorse: @may_review(who, unit, :endorsed),
@@ -196,6 +209,7 @@ fn sight_of(reply: UnitReply) -> Sight {
       )
     }),
     commenters: reply.comments.map(it => it.author),
+    lines: reply.unit_edits.map(it => (it.taken_off, it.is_retirement)),
     may_write: reply.may_write,
     may_comment: reply.may_comment,
     may_endorse: reply.review.may_endorse,
@@ -316,7 +330,7 @@ fn take_step(plant: Plant, edit model: Model, edit rng: random.Rng) {
         it.is_retired = is_retired
       })
 
-      model.units[unit] = Unit { ..model.units[unit], equipment, is_retired }
+      model.change_unit(unit, equipment, is_retired)
     }
   }
 }

@@ -52,6 +52,26 @@ pub data Report {
 // Which officer did something, and when.
 pub data Signature { officer_id: Text, signed_at: Moment }
 
+// What an officer did to a unit that had replied to a lesson. `taken_off` has only tagged kinds.
+pub data UnitEdit { signature: Signature, taken_off: List<Text>, is_retirement: Bool }
+
+// Returns none if the change can't excuse the unit from anything that a lesson with these tags asks.
+pub fn unit_edit(was: Unit, now: Unit, tags: [Text], signature: Signature) -> UnitEdit? {
+  // The rules and the code both call this.
+  spec is_retired = now.is_retired and not was.is_retired
+  claim (result is not none) == (is_retired or any kind in tags { was.equipment.has(kind) and not now.equipment.has(kind) })
+  claim if result is some(it) {
+    it.signature == signature and it.is_retirement == is_retired and every kind: Text {
+      it.taken_off.has(kind) == (tags.has(kind) and was.equipment.has(kind) and not now.equipment.has(kind))
+    }
+  }
+
+  taken_off = was.tagged_kinds(tags).filter(kind => not now.equipment.has(kind))
+  is_retirement = now.is_retired and not was.is_retired
+  if taken_off.is_empty() and not is_retirement { return none }
+  UnitEdit { signature, taken_off, is_retirement }
+}
+
 // `tags` has the ids of the kinds of equipment that were involved. A lesson that was posted in
 // error is withdrawn, with a reason, and keeps its number.
 pub data Lesson {

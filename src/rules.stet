@@ -1,7 +1,7 @@
 // The tests behind `State.rules`. Each compares the saved data before a change and after it.
 import server/private_rows
 import ../share/spelling { says_something }
-import ./records { Lesson, Report, Signature }
+import ./records { Lesson, Report, Signature, UnitEdit }
 import ./responses { Responses, Review }
 import ./state { State }
 
@@ -52,6 +52,32 @@ fn says_the_same(was: Lesson, now: Lesson) -> Bool {
     and now.due == was.due
     and was.tags.all(tag => now.tags.has(tag))
     and now.tags.all(tag => was.tags.has(tag))
+}
+
+// A reply's list of edits only ever gains the one that this change made to its unit.
+pub fn unit_edits_are_true(before: State, after: State, signature: Signature) -> Bool {
+  after.unit_edits.all_changes(before.unit_edits, ((number, unit_id), _, _) => {
+    has_what_is_due(before, after, number, unit_id, signature)
+  })
+}
+
+// And no reply is left without it.
+pub fn unit_edits_are_recorded(before: State, after: State, signature: Signature) -> Bool {
+  after.units.all_changes(before.units, (unit_id, _, _) => {
+    before.lessons.all().keys().all(number => has_what_is_due(before, after, number, unit_id, signature))
+  })
+}
+
+fn has_what_is_due(before: State, after: State, number: Int, unit_id: Text, signature: Signature) -> Bool {
+  (was, now) = (before.edits_of(number, unit_id), after.edits_of(number, unit_id))
+  due = edit_due(before, after, number, unit_id, signature) else return now == was
+  now == was + [due]
+}
+
+fn edit_due(before: State, after: State, number: Int, unit_id: Text, signature: Signature) -> UnitEdit? {
+  lesson = try before.lessons.get(number)
+  if lesson.withdrawal is not none or before.responses_to(number).current(unit_id) is none { return none }
+  records.unit_edit(try before.units.get(unit_id), try after.units.get(unit_id), lesson.tags, signature)
 }
 
 pub fn responses_only_grow(before: State, after: State) -> Bool {
@@ -170,7 +196,7 @@ pub fn new_readings_are_by_crew(before: State, after: State) -> Bool {
 
 // This isn't a `where` on the saved types, since what was saved before it has to stay on record.
 pub fn new_texts_say_something(before: State, after: State) -> Bool {
-  State { names, equipment, units, lessons, responses, comments, posts: _, readings: _ } = after
+  State { names, equipment, units, lessons, responses, comments, posts: _, readings: _, unit_edits: _ } = after
   names.all_new_values(before.names, it => it, name => says_something(name))
     and equipment.all_new_values(before.equipment, it => it, name => says_something(name))
     and units.all_new_values(before.units, it => it.name, name => says_something(name))

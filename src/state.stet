@@ -3,7 +3,7 @@ import server/members
 import server/private_rows { Private }
 import server/saved_state
 import server/store
-import ./records { Comment, Lesson, Name, Post, Signature, Unit, UserName }
+import ./records { Comment, Lesson, Name, Post, Signature, Unit, UnitEdit, UserName }
 import ./responses { Responses }
 import ./rules
 
@@ -37,13 +37,17 @@ pub type State {
 
   // The position of the wording that someone last marked as read, by lesson and user id.
   pub readings: store.Table<(Int, Text), Size> = store.Table(),
+
+  // By lesson and unit id, oldest first. These aren't in `responses`, where one edit of a unit
+  // would save every lesson's whole record again.
+  pub unit_edits: store.Table<(Int, Text), List<UnitEdit>> = store.Table(),
 }
 
 pub State is store.Tables
 
 // A post in a retired unit gives its holder nothing.
 pub fn State.active_post(self, user_id: Str) -> Post? {
-  // The rules and the mutations both rest on these three, so only their claims would notice a
+  // The rules and the mutations both rest on these four, so only their claims would notice a
   // mistake in them.
   claim result == if @is_at_work(user_id) { @posts.row(user_id) } else { none }
 
@@ -62,6 +66,12 @@ pub fn State.responses_to(self, number: Int) -> Responses {
   claim result == (@responses.row(number) else Responses {})
 
   @responses.get(number) else Responses {}
+}
+
+pub fn State.edits_of(self, number: Int, unit_id: Text) -> List<UnitEdit> {
+  claim result == (@unit_edits.row((number, unit_id)) else [])
+
+  @unit_edits.get((number, unit_id)) else []
 }
 
 // ## What claims say about who works where
@@ -110,8 +120,18 @@ pub State is saved_state.Stored {
   // This runs after every change, and a change that breaks a rule saves nothing. `stet prove` also
   // shows that no mutation can break one.
   fn rules(before: State, after: State, edit tx: saved_state.Tx) {
-    State { names, units, lessons, comments, readings, equipment: _, posts: _, responses: _ } =
-      after
+    State {
+      names,
+      units,
+      lessons,
+      comments,
+      readings,
+      equipment: _,
+      posts: _,
+      responses: _,
+      unit_edits: _,
+    } = after
+
     is_officer = tx.role >= officer_rank
 
     only_own_name = names.all_changes(before.names, (user_id, _, _) => user_id == tx.user_id)
@@ -203,6 +223,16 @@ pub State is saved_state.Stored {
     are_signed = rules.lesson_changes_are_signed(before, after, signature_of(tx))
     kept_signatures = tx.keeps_rule("a lesson says who corrected or withdrew it", are_signed)
     proved require kept_signatures
+
+    are_true = rules.unit_edits_are_true(before, after, signature_of(tx))
+    kept_true =
+      tx.keeps_rule("a reply says only what an officer did to its unit, and keeps it", are_true)
+    proved require kept_true
+
+    are_recorded = rules.unit_edits_are_recorded(before, after, signature_of(tx))
+    kept_recorded =
+      tx.keeps_rule("a reply says who retired its unit or took equipment off it", are_recorded)
+    proved require kept_recorded
   }
 
   fn invariants(before: State, after: State, edit checks: saved_state.Checks) {

@@ -160,6 +160,34 @@ test "a correction or a withdrawal is signed by its officer, and no signature is
     == "a lesson says who corrected or withdrew it"
 }
 
+fn retire_inlet(edit db: State, lines: [UnitEdit]) {
+  db.units.put("inlet", Unit { code: "U", name: "Unit", equipment: ["pump"], is_retired: true })
+  if not lines.is_empty() { db.unit_edits.put((1, "inlet"), lines) }
+}
+
+test "a reply gets a true line for an edit of its unit, and no line is altered or erased" {
+  earlier = UnitEdit { signature: signed_by("salem"), taken_off: ["pump"], is_retirement: false }
+  line = UnitEdit { signature: signed_by("huda"), taken_off: [], is_retirement: true }
+  var before = sample_state()
+  before.unit_edits.put((1, "inlet"), [earlier])
+  expect broken_in(before, "huda", db => retire_inlet(edit db, [earlier, line])) is none
+  expect broken_in(before, "huda", db => retire_inlet(edit db, []))
+    == "a reply says who retired its unit or took equipment off it"
+
+  rule = "a reply says only what an officer did to its unit, and keeps it"
+  for forged in [
+    UnitEdit { ..line, signature: signed_by("salem") },
+    UnitEdit { ..line, taken_off: ["pump"] },
+  ] {
+    expect broken_in(before, "huda", db => retire_inlet(edit db, [earlier, forged])) == rule
+  }
+
+  expect broken_in(before, "huda", db => retire_inlet(edit db, [line])) == rule
+  expect broken_in(before, "huda", db => db.unit_edits.remove((1, "inlet"))) == rule
+  expect broken_in(before, "huda", db => db.unit_edits.put((1, "ngl"), [line])) == rule
+  expect broken_in(after_withdrawal(), "huda", db => retire_inlet(edit db, [line])) == rule
+}
+
 test "no wording or review is altered or erased" {
   rule = "no wording or review is altered or erased"
   expect broken_by("huda", db => db.responses.remove(1)) == rule

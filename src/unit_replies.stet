@@ -3,7 +3,7 @@ import server/backend { Request, User }
 import server/members { Members }
 import ../share/standing { Standing }
 import ./access { Viewer }
-import ./account
+import ./account { ShownSignature, shown_signature }
 import ./comments { ShownComment }
 import ./equipment
 import ./lessons
@@ -34,6 +34,8 @@ pub data ShownWording {
   reviews: List<ShownReview>,
 }
 
+pub data ShownUnitEdit { signature: ShownSignature, taken_off: List<Text>, is_retirement: Bool }
+
 pub data UnitReply {
   key unit_id: Text,
   code: Text,
@@ -44,6 +46,7 @@ pub data UnitReply {
   tagged_equipment: List<Text>,
   tagged_ids: List<Text>,  // These are sorted, as a `replies.Subject` needs.
   wordings: List<ShownWording>,  // The last of these is the current one.
+  unit_edits: List<ShownUnitEdit>,  // oldest first
   may_write: Bool,
   review: ReviewOptions,
   possible_endorsers: List<Text>?,  // This is none unless it's waiting for an endorsement.
@@ -113,6 +116,11 @@ fn describe(
     tagged_equipment: equipment.names(db, kinds),
     tagged_ids: kinds.sorted(),
     wordings: wordings_of(db, record, unit_id, kinds),
+    unit_edits: db.edits_of(number, unit_id).map(it => ShownUnitEdit {
+      signature: shown_signature(db, it.signature),
+      taken_off: equipment.names(db, it.taken_off),
+      is_retirement: it.is_retirement,
+    }),
     may_write: is_active and access.may_reply(db, viewer.id, unit_id),
     review: peers.options(db, viewer.id, lesson, record, unit_id),
     possible_endorsers: if is_waiting {

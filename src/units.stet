@@ -6,8 +6,8 @@ import ../share/spelling
 import ./access
 import ./account
 import ./equipment
-import ./records { Name, Unit, UnitCode }
-import ./state { database, State }
+import ./records { Name, Signature, Unit, UnitCode }
+import ./state { database, State, signature_of }
 import ./texts { check_filled_in }
 
 // What an officer types about a unit.
@@ -96,14 +96,28 @@ export mutation add(_: Staff, edit db: State, edit tx: Tx, unit: UnitDetails) ->
 export mutation update(
   _: Staff,
   edit db: State,
+  edit tx: Tx,
   id: Text,
   change: Edit<UnitDetails>,
 ) -> UnitDetails {
   saved = db.units.get(id) else fail calls.not_found("There's no such unit.")
   unit = change.over(details_of(saved))
   check_unit(db, id, unit)
+  record_on_replies(edit db, id, saved, unit.to_row(), signature_of(tx))
   db.units.put(id, unit.to_row())
   unit
+}
+
+// Retiring a unit or taking equipment off it can complete a lesson, so its replies say who did that.
+// A withdrawn lesson stays as it is.
+fn record_on_replies(edit db: State, id: Text, was: Unit, now: Unit, signature: Signature) {
+  for number in db.lessons.all().keys() {
+    lesson = db.lessons.get(number) else panic("the number is one of the table's keys")
+    made = records.unit_edit(was, now, lesson.tags, signature) else continue
+    if lesson.withdrawal is none and db.responses_to(number).current(id) is not none {
+      db.unit_edits.put((number, id), db.edits_of(number, id) + [made])
+    }
+  }
 }
 
 fn check_unit(db: State, id: Str, unit: UnitDetails) {

@@ -1,10 +1,11 @@
 // One unit's reply to a lesson.
 import calls
 import icons { Icon }
+import locale
 import ../../src/lessons { Bulletin }
-import ../../src/unit_replies { UnitReply }
+import ../../src/unit_replies { ShownUnitEdit, UnitReply }
 import ./crew_panel { CrewPanel, ReadBy }
-import ./labels { StandingBadge, equipment_text }
+import ./labels { StandingBadge, When, equipment_text }
 import ./reply_form { ReplyForm }
 import ./review_panel { PossibleEndorsers, ReviewButtons }
 import ./wordings { CurrentWording, History }
@@ -37,6 +38,7 @@ pub view ReplyCard(lesson: Bulletin, reply: UnitReply) {
     </div>
     if reply.wordings.last() is some(current) {
       <CurrentWording wording={current}/>
+      for i, made in reply.unit_edits key i { <UnitEditLine made={made}/> }
       if reply.possible_endorsers is some(names) { <PossibleEndorsers names={names}/> }
       <ReviewButtons number={lesson.number} reply={reply} current={current}/>
       if reply.readers is some(readers) {
@@ -64,4 +66,17 @@ pub view ReplyCard(lesson: Bulletin, reply: UnitReply) {
       <CrewPanel number={lesson.number} reply={reply} position={current.position}/>
     }
   </article>
+}
+
+view UnitEditLine(made: ShownUnitEdit) {
+  <p class="unit-edit">
+    <bdi>{made.signature.officer}</bdi>
+    if made.taken_off.is_empty() {
+      " retired the unit, "
+    } else {
+      " took " <bdi>{locale.list(made.taken_off)}</bdi> " off the unit"
+      if made.is_retirement { " and retired it, " } else { ", " }
+    }
+    <When moment={made.signature.signed_at}/>
+  </p>
 }
