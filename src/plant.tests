@@ -104,7 +104,9 @@ pub fn Plant.withdraw(self, number: Int = 1) {
   @officer.send(Server.lessons.withdraw(number, seen, "Posted twice."))
 }
 
-pub fn Plant.edit_unit(self, id: Str, change: fn(edit UnitDetails)) { edit_unit_as(@officer, id, change) }
+pub fn Plant.edit_unit(self, id: Str, change: fn(edit UnitDetails)) {
+  edit_unit_as(@officer, id, change)
+}
 
 pub fn edit_unit_as(officer: TestClient, id: Str, change: fn(edit UnitDetails)) {
   listed = officer.send(Server.units.list())

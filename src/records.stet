@@ -23,7 +23,9 @@ pub fn Unit.has_any(self, kinds: [Text]) -> Bool {
 
 // Returns the tagged kinds that the unit has, which are what an endorsement has to cover.
 pub fn Unit.tagged_kinds(self, tags: [Text]) -> List<Text> {
-  claim every kind: Text { result.has(kind) == (tags.has(kind) and @equipment.has(kind)) }
+  claim every kind: Text {
+    result.has(kind) == (tags.has(kind) and @equipment.has(kind))
+  }
 
   tags.filter(tag => @equipment.has(tag))
 }
@@ -55,14 +57,17 @@ pub data Signature { officer_id: Text, signed_at: Moment }
 // What an officer did to a unit that had replied to a lesson. `taken_off` has only tagged kinds.
 pub data UnitEdit { signature: Signature, taken_off: List<Text>, is_retirement: Bool }
 
-// Returns none if the change can't excuse the unit from anything that a lesson with these tags asks.
+// Returns none if the change can't excuse the unit from anything that a lesson with these tags
+// asks.
 pub fn unit_edit(was: Unit, now: Unit, tags: [Text], signature: Signature) -> UnitEdit? {
   // The rules and the code both call this.
   spec is_retired = now.is_retired and not was.is_retired
-  claim (result is not none) == (is_retired or any kind in tags { was.equipment.has(kind) and not now.equipment.has(kind) })
+  claim (result is not none)
+    == (is_retired or any kind in tags { was.equipment.has(kind) and not now.equipment.has(kind) })
   claim if result is some(it) {
     it.signature == signature and it.is_retirement == is_retired and every kind: Text {
-      it.taken_off.has(kind) == (tags.has(kind) and was.equipment.has(kind) and not now.equipment.has(kind))
+      it.taken_off.has(kind)
+        == (tags.has(kind) and was.equipment.has(kind) and not now.equipment.has(kind))
     }
   }
 

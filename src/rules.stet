@@ -35,13 +35,18 @@ pub fn answered_lessons_stay_fixed(before: State, after: State) -> Bool {
   })
 }
 
-// Each correction or withdrawal adds the signature of whoever made it, and nothing else adds, alters
-// or erases one.
+// Each correction or withdrawal adds the signature of whoever made it, and nothing else adds,
+// alters or erases one.
 pub fn lesson_changes_are_signed(before: State, after: State, signature: Signature) -> Bool {
   after.lessons.all_changes(before.lessons, (_, old_lesson, new_lesson) => {
     now = new_lesson else return true
     was = old_lesson else return now.corrections.is_empty() and now.withdrawn_by is none
-    corrections = if says_the_same(was, now) { was.corrections } else { was.corrections + [signature] }
+    corrections = if says_the_same(was, now) {
+      was.corrections
+    } else {
+      was.corrections + [signature]
+    }
+
     withdrawn_by = if now.withdrawal == was.withdrawal { was.withdrawn_by } else { some(signature) }
     now.corrections == corrections and now.withdrawn_by == withdrawn_by
   })
@@ -64,20 +69,42 @@ pub fn unit_edits_are_true(before: State, after: State, signature: Signature) ->
 // And no reply is left without it.
 pub fn unit_edits_are_recorded(before: State, after: State, signature: Signature) -> Bool {
   after.units.all_changes(before.units, (unit_id, _, _) => {
-    before.lessons.all().keys().all(number => has_what_is_due(before, after, number, unit_id, signature))
+    before.lessons.all()
+      .keys()
+      .all(number => has_what_is_due(before, after, number, unit_id, signature))
   })
 }
 
-fn has_what_is_due(before: State, after: State, number: Int, unit_id: Text, signature: Signature) -> Bool {
+fn has_what_is_due(
+  before: State,
+  after: State,
+  number: Int,
+  unit_id: Text,
+  signature: Signature,
+) -> Bool {
   (was, now) = (before.edits_of(number, unit_id), after.edits_of(number, unit_id))
   due = edit_due(before, after, number, unit_id, signature) else return now == was
   now == was + [due]
 }
 
-fn edit_due(before: State, after: State, number: Int, unit_id: Text, signature: Signature) -> UnitEdit? {
+fn edit_due(
+  before: State,
+  after: State,
+  number: Int,
+  unit_id: Text,
+  signature: Signature,
+) -> UnitEdit? {
   lesson = try before.lessons.get(number)
-  if lesson.withdrawal is not none or before.responses_to(number).current(unit_id) is none { return none }
-  records.unit_edit(try before.units.get(unit_id), try after.units.get(unit_id), lesson.tags, signature)
+  if lesson.withdrawal is not none or before.responses_to(number).current(unit_id) is none {
+    return none
+  }
+
+  records.unit_edit(
+    try before.units.get(unit_id),
+    try after.units.get(unit_id),
+    lesson.tags,
+    signature,
+  )
 }
 
 pub fn responses_only_grow(before: State, after: State) -> Bool {
@@ -114,7 +141,9 @@ pub fn new_reviews_are_by_peer(before: State, after: State, user_id: Str) -> Boo
 fn is_by_peer(db: State, record: Responses, review: Review) -> Bool {
   wording = record.wordings.get(review.position) else return false
   own_unit = db.supervised_unit(review.reviewer_id) else return false
-  review.from_unit == own_unit and own_unit != wording.unit_id and not record.had_hand_in(review.reviewer_id, review.position)
+  review.from_unit == own_unit
+    and own_unit != wording.unit_id
+    and not record.had_hand_in(review.reviewer_id, review.position)
 }
 
 pub fn new_reviews_are_called_for(before: State, after: State) -> Bool {
@@ -196,7 +225,18 @@ pub fn new_readings_are_by_crew(before: State, after: State) -> Bool {
 
 // This isn't a `where` on the saved types, since what was saved before it has to stay on record.
 pub fn new_texts_say_something(before: State, after: State) -> Bool {
-  State { names, equipment, units, lessons, responses, comments, posts: _, readings: _, unit_edits: _ } = after
+  State {
+    names,
+    equipment,
+    units,
+    lessons,
+    responses,
+    comments,
+    posts: _,
+    readings: _,
+    unit_edits: _,
+  } = after
+
   names.all_new_values(before.names, it => it, name => says_something(name))
     and equipment.all_new_values(before.equipment, it => it, name => says_something(name))
     and units.all_new_values(before.units, it => it.name, name => says_something(name))

@@ -77,7 +77,9 @@ pub fn ShiftPlant.take_off(self, unit_id: Str, kind: Str) {
   edit_unit_as(@huda, unit_id, it => it.equipment.retain(other => other != kind))
 }
 
-pub fn ShiftPlant.retire(self, unit_id: Str) { edit_unit_as(@huda, unit_id, it => it.is_retired = true) }
+pub fn ShiftPlant.retire(self, unit_id: Str) {
+  edit_unit_as(@huda, unit_id, it => it.is_retired = true)
+}
 
 pub fn ShiftPlant.tag(self, kind: Str) { edit_lesson_as(@huda, it => it.tags.push(kind)) }
 

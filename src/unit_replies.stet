@@ -44,8 +44,8 @@ pub data UnitReply {
   is_retired: Bool,
   standing: Standing,
   tagged_equipment: List<Text>,
-  tagged_ids: List<Text>,  // These are sorted, as a `replies.Subject` needs.
-  wordings: List<ShownWording>,  // The last of these is the current one.
+  tagged_ids: List<Text>,           // These are sorted, as a `replies.Subject` needs.
+  wordings: List<ShownWording>,     // The last of these is the current one.
   unit_edits: List<ShownUnitEdit>,  // oldest first
   may_write: Bool,
   review: ReviewOptions,

@@ -47,14 +47,20 @@ pub view BulletinCard(bulletin: Bulletin) {
     </div>
     <div>
       <p class="byline">"Posted by {bulletin.author}, " <When moment={bulletin.posted_at}/></p>
-      for i, signature in bulletin.corrections key i { <Signed deed="Corrected" signature={signature}/> }
-      if bulletin.withdrawn_by is some(signature) { <Signed deed="Withdrawn" signature={signature}/> }
+      for i, signature in bulletin.corrections key i {
+        <Signed deed="Corrected" signature={signature}/>
+      }
+      if bulletin.withdrawn_by is some(signature) {
+        <Signed deed="Withdrawn" signature={signature}/>
+      }
     </div>
   </article>
 }
 
 view Signed(deed: Str, signature: ShownSignature) {
-  <p class="byline signed">"{deed} by " <bdi>{signature.officer}</bdi> ", " <When moment={signature.signed_at}/></p>
+  <p class="byline signed">
+    "{deed} by " <bdi>{signature.officer}</bdi> ", " <When moment={signature.signed_at}/>
+  </p>
 }
 
 view Withdraw(bulletin: Bulletin) {

@@ -52,7 +52,11 @@ pub view ReviewButtons(number: Int, reply: UnitReply, current: ShownWording) {
           <TextArea label="Why you disagree" name="note" required/>
         }
         if @is_dismissal {
-          <VerdictButtons verdict={verdict} has_endorsed={reply.review.has_endorsed} on.cancel={@chosen = none}/>
+          <VerdictButtons
+            verdict={verdict}
+            has_endorsed={reply.review.has_endorsed}
+            on.cancel={@chosen = none}
+          />
         } else {
           <p class="alert" role="status">"It needs no review."</p>
           <footer><button type="button" on.click={@chosen = none}>"Close"</button></footer>

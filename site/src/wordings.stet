@@ -1,7 +1,7 @@
 // The words of a reply, past and present, and the verdicts on them.
+import locale
 import extra/diff_view
 import extra/prose_diff
-import locale
 import ../../src/responses { Stance }
 import ../../src/unit_replies { ShownReview, ShownWording }
 import ./labels { When }
@@ -25,7 +25,9 @@ view Words(wording: ShownWording) {
 view ReviewNote(review: ShownReview, is_current: Bool) {
   <div
     class="review review-{review.verdict.name}"
-    class.lapsed={not is_current or review.next_verdict is not none or not review.uncovered.is_empty()}
+    class.lapsed={
+      not is_current or review.next_verdict is not none or not review.uncovered.is_empty()
+    }
   >
     <p>
       <strong>
@@ -40,7 +42,9 @@ view ReviewNote(review: ShownReview, is_current: Bool) {
       <span class="byline"><When moment={review.reviewed_at}/></span>
     </p>
     if not review.uncovered.is_empty() {
-      <p class="warning uncovered">"Doesn't cover {locale.list(review.uncovered, :disjunction)}."</p>
+      <p class="warning uncovered">
+        "Doesn't cover {locale.list(review.uncovered, :disjunction)}."
+      </p>
     }
     if not review.note.is_blank() { <p class="words" dir="auto">{review.note}</p> }
   </div>
