@@ -62,7 +62,7 @@ spec fn completes(db: State, lesson: Lesson, record: Responses) -> Bool {
   opaque
   lesson.withdrawal is none and any id: Text { db.is_in_service(id) } and every id: Text {
     if db.units.row(id) is some(unit) and not unit.is_retired {
-      responses.is_answered(record, id, lesson.tags.filter(tag => unit.equipment.has(tag)))
+      responses.is_answered(record, id, unit.tagged_kinds(lesson.tags))
     }
   }
 }

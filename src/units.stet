@@ -6,7 +6,7 @@ import ../share/spelling
 import ./access
 import ./account
 import ./equipment
-import ./records { Name, Signature, Unit, UnitCode }
+import ./records { Name, Signature, Unit, UnitCode, UnitEdit }
 import ./state { database, State, signature_of }
 import ./texts { check_filled_in }
 
@@ -108,15 +108,40 @@ export mutation update(
   unit
 }
 
-// Retiring a unit or taking equipment off it can complete a lesson, so its replies say who did that.
-// A withdrawn lesson stays as it is.
+// Retiring a unit or taking equipment off it can complete a lesson, so its replies say who did
+// that. A withdrawn lesson stays as it is.
 fn record_on_replies(edit db: State, id: Text, was: Unit, now: Unit, signature: Signature) {
-  for number in db.lessons.all().keys() {
-    lesson = db.lessons.get(number) else panic("the number is one of the table's keys")
-    made = records.unit_edit(was, now, lesson.tags, signature) else continue
-    if lesson.withdrawal is none and db.responses_to(number).current(id) is not none {
-      db.unit_edits.put((number, id), db.edits_of(number, id) + [made])
+  numbers = db.lessons.all().keys()
+  for done, number in numbers {
+    invariant every key: (Int, Text) {
+      if key.1 == id
+          and numbers[..done].has(key.0)
+          and edit_on_reply(old db, key.0, id, was, now, signature) is some(it) {
+        db.unit_edits.row(key) == (old db).edits_of(key.0, id) + [it]
+      } else {
+        db.unit_edits.row(key) == (old db).unit_edits.row(key)
+      }
     }
+
+    made = edit_on_reply(db, number, id, was, now, signature) else continue
+    db.unit_edits.put((number, id), db.edits_of(number, id) + [made])
+  }
+}
+
+fn edit_on_reply(
+  db: State,
+  number: Int,
+  id: Str,
+  was: Unit,
+  now: Unit,
+  signature: Signature,
+) -> UnitEdit? {
+  lesson = try db.lessons.get(number)
+  made = try records.unit_edit(was, now, lesson.tags, signature)
+  if lesson.withdrawal is none and db.responses_to(number).current(id) is not none {
+    made
+  } else {
+    none
   }
 }
 
