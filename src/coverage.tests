@@ -114,17 +114,20 @@ test "a verdict is stopped once if the unit's tagged equipment has changed, and 
   })
 }
 
-test "a peer whose endorsement stops counting on their screen is stopped once too" {
+test "a verdict is stopped once even if it was the new equipment that brought its button" {
   in_shift_plant(plant => {
-    endorse(plant.khalid, plant.inlet, 0)
-    tab = plant.khalid.open_tab("/lessons/1")
-    plant.tag(plant.detector)
+    endorse(plant.sara, plant.inlet, 0)
+    plant.tag(plant.flare)
+    tab = plant.sara.open_tab("/lessons/1")
+    (name, unit_id) = each(("Inlet", plant.inlet), ("Sulfur", plant.sulfur))
+    expect not tab.is_visible("Endorse {name}'s dismissal")
+    plant.give(unit_id, plant.flare)
     wait(10s)
-    tab.click("Endorse Inlet's dismissal")
+    tab.click("Endorse {name}'s dismissal")
     tab.click("Endorse these words")
-    expect plant.standings()[0] is :awaiting
+    expect plant.reply_of(unit_id).standing is :awaiting
     tab.click("Endorse these words")
-    expect plant.standings()[0] is :endorsed
+    expect plant.reply_of(unit_id).standing is :endorsed
   })
 }
 

@@ -251,7 +251,6 @@ pub fn Responses.add_review(
 
   if @objection(occasion, verdict) is some(objection) { fail objection }
 
-  // allow(slow-guard): A lesson has a few dozen reviews at most.
   @reviews.push(occasion.review(verdict, note, now))
 }
 

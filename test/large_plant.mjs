@@ -1,7 +1,7 @@
 #!/usr/bin/env node
 // Gives the built server years of lessons, with every text as long as it may be. On each lesson,
 // pairs of supervisors endorse each other at the same moment, over real connections. The server is
-// then killed, and has to come back with the same board.
+// then killed, and has to come back with the same board, and with what an officer did to a unit.
 import assert from "node:assert/strict";
 import { spawn } from "node:child_process";
 import { once } from "node:events";
@@ -117,6 +117,25 @@ async function checkLongSearches(reader) {
   }
 }
 
+// One save puts a line on each of the unit's replies, and putting the equipment back leaves it there.
+async function takeOffAndPutBack(officer, id) {
+  const { unit } = (await officer("units/list")).find((listed) => listed.id === id);
+  const bare = { ...unit, equipment: [] };
+  const began = performance.now();
+  await officer("units/update", { id, change: { was: unit, now: bare } });
+  console.log(`Taking equipment off a unit took ${Math.round(performance.now() - began)} ms.`);
+  await officer("units/update", { id, change: { was: bare, now: unit } });
+}
+
+async function checkLines(reader, id) {
+  for (let number = 1; number <= LESSONS; number++) {
+    for (const reply of await reader("unit_replies/to_lesson", { number })) {
+      const lines = reply.unit_edits.map((line) => [line.signature.officer, line.taken_off]);
+      assert.deepEqual(lines, reply.unit_id === id ? [["Safety Officer", ["Pig receiver"]]] : []);
+    }
+  }
+}
+
 try {
   await start();
   const officer = await signIn("officer@example.com");
@@ -126,11 +145,13 @@ try {
   for (let n = 0; n < LESSONS; n++) await raceToEndorse(units, tags, await postAndDismiss(officer, units, tags));
   await checkBoard(officer, "");
   await checkLongSearches(officer);
+  await takeOffAndPutBack(officer, units[0].id);
 
   server.kill("SIGKILL");
   await once(server, "exit");
   await start();
   await checkBoard(officer, "receiver");
+  await checkLines(officer, units[0].id);
 } finally {
   server.kill("SIGKILL");
 }
