@@ -4,9 +4,9 @@
 
 Each has the answer that the app gives today.
 
-- **Should a withdrawn lesson's replies say what an officer later did to a unit?** They don't, since a withdrawn lesson stays as it is (rule 13). Lines from before the withdrawal stay.
-- **Should an officer leave a line if the unit hasn't replied yet?** They don't. So retiring the last unit that owes a reply, or taking its equipment off just before it dismisses the lesson, can still complete a lesson with no name on it.
-- **Does a peer's challenge come back if their later endorsement stops counting?** No, since only their latest verdict counts. The unit needs an endorsement, and isn't shown as challenged.
+- **Should an officer see a sent-back reply again if it comes back as a dismissal?** They aren't asked to. It's treated like any dismissal, so a unit with none of the tagged equipment settles as soon as it rewords it, however slightly. An officer can send it back again.
+- **Can an officer take back a deadline once its plan has been reworded?** Only by accepting another plan. Just the current wording can be sent back, and sending that back leaves the earlier plan's target as the deadline. Moving the lesson's due date doesn't affect such a unit.
+- **May an officer accept a plan whose target has passed?** Yes. The unit is then overdue at once.
 
 ## Rules that always hold
 
@@ -18,21 +18,25 @@ From the brief and the owner:
 4. An endorsement counts only for the wording that was endorsed. It covers the tagged kinds that the unit had when it was given, and counts only while the unit has no other.
 5. A lesson is complete only when every unit has replied, and every dismissal that needs an endorsement has one for its current wording that covers all of that unit's tagged equipment.
 6. A line that says what an officer did names the officer who did it, and is never altered or erased.
+7. A change settles its unit only while an officer who had no hand in the reply has accepted its current wording, covering all of the unit's tagged equipment.
+8. A lesson is never complete while any unit in service has a plan or a sent-back wording as its reply.
+9. Only an officer can move a deadline.
 
-In rules 1, 4 and 5, an endorsement that was saved with no unit or equipment bars no unit and covers everything (README.md, "Records from earlier releases").
+In rules 1, 4 and 5, an endorsement that was saved with no unit or equipment bars no unit and covers everything. Rule 7 leaves out a change that was reported before there were checks (README.md, "Records from earlier releases").
 
 Ours:
 
-7. Only a unit's own supervisors reply for it.
-8. Nobody writes in someone else's name, except that an officer may correct another's lesson.
-9. No wording, endorsement, challenge or comment is ever altered or erased, and no lesson or unit is erased.
-10. Once a unit has replied, the lesson's account is fixed, and it never loses a tag.
-11. Only a safety officer posts lessons, lists the units and their equipment, and says who works where.
-12. An endorsement or a challenge is of the wording that its author read, which has to be a current dismissal that needs an endorsement, from a unit in service.
-13. A withdrawn lesson stays as it is, and takes no reply, review, comment or reading.
-14. A comment or a reading belongs to the unit whose wording it's on.
-15. A lesson has at least one tag.
-16. Whatever has to be filled in, such as a reply, a challenge's reason or a name, has something that can be seen.
+10. Only a unit's own supervisors reply for it.
+11. Nobody writes in someone else's name, except that an officer may correct another's lesson.
+12. No wording, endorsement, challenge, check or comment is ever altered or erased, and no lesson or unit is erased.
+13. Once a unit has replied, the lesson's account is fixed, and it never loses a tag.
+14. Only a safety officer posts lessons, checks replies, lists the units and their equipment, and says who works where.
+15. An endorsement or a challenge is of the wording that its author read, which has to be a current dismissal that needs an endorsement, from a unit in service.
+16. A check is of the wording that its officer read, which has to be a current one, from a unit in service. No dismissal is accepted, and a sent-back wording takes no more checks or verdicts.
+17. A withdrawn lesson stays as it is, and takes no reply, review, check, comment or reading.
+18. A comment or a reading belongs to the unit whose wording it's on.
+19. A lesson has at least one tag.
+20. Whatever has to be filled in, such as a reply, a part of a plan, a reason or a name, has something that can be seen.
 
 Who may see and do what:
 
@@ -40,14 +44,24 @@ Who may see and do what:
 |-|-|-|
 | A visitor | The sign-in form | Signs in, or makes an account |
 | Someone with no unit yet | Nothing about the plant | Waits for a safety officer |
-| Crew | Every lesson, the units, how each unit stands, and their own unit's reply and comments | Comments on that reply, and marks it as read |
-| A supervisor | The same, and every unit's reply | Replies for their unit, comments on that reply, and endorses or challenges other units' dismissals |
-| A safety officer | Everything, with people's email addresses | Posts lessons, keeps the units, equipment and people, and comments on any reply. They can't reply or endorse |
+| Crew | Every lesson, the units, each unit's standing and deadline, and their own unit's reply, with its checks, its row on the Actions page and its comments | Comments on that reply, and marks it as read |
+| A supervisor | The same, and every unit's reply, checks and row | Replies for their unit, comments on that reply, and endorses or challenges other units' dismissals |
+| A safety officer | Everything, with people's email addresses | Posts lessons, keeps the units, equipment and people, accepts replies or sends them back, and comments on any reply. They can't reply or endorse |
 
 ## Other rules
 
 - Dates and times are the plant's, in Saudi time, wherever the reader is.
-- A lesson is overdue from the day after its due date, and can still be answered.
+- A reply is a change, a plan or a dismissal. A plan says what will change (up to 3,000 characters, like any reply), what keeps people safe meanwhile (1,000), who's responsible (100) and a target date. Changing any part is a rewording. Peers review only dismissals.
+- A new target can't be in the past, but a rewording may keep the current plan's target after it has passed.
+- A change or a plan is "To be checked" until an officer accepts it, with an optional note, or sends it back, with a reason. Each has up to 1,000 characters. An accepted change is "Change verified", and is settled. An accepted plan is "Plan agreed", and isn't.
+- An acceptance counts only for its wording, and only while it covers all of the unit's tagged equipment. Otherwise it stays on record, with the kinds that it leaves out named beside it, and the reply can be accepted again. Two partial acceptances don't add up to one. While one counts, no officer can add another. It still counts after its officer leaves.
+- An officer who ever worded a reply is told why they can't accept it, isn't asked to, and may still send it back.
+- Any current reply can be sent back, even a settled one. It's then "Sent back" until it's reworded, and saving it unchanged isn't a rewording.
+- A unit's deadline for a lesson is the target of its latest accepted plan that hasn't been sent back, or else the lesson's due date. Rewording and new equipment don't move it.
+- An unsettled unit is overdue from the day after its deadline, and can still answer. A lesson is overdue just when one of its units is, so never in a plant with no units.
+- The board dates and sorts an open lesson by the earliest deadline among its unsettled units. "Units to chase" and "Waiting for you" go by each unit's own.
+- "Waiting for you" gives an officer each reply to be checked that they may accept. It gives a supervisor their unit's sent-back replies too, and its agreed plans from seven days before the deadline.
+- The Actions page lists each current plan, whatever its standing, but none of a withdrawn lesson or a retired unit. The earliest target comes first, then the lower lesson number, then the older unit. A row is overdue by its unit's deadline, which may not be its target.
 - A lesson's near miss can't be in the future, and a new due date can't be in the past.
 - A lesson that was posted in error is withdrawn, with a reason. It keeps its number and its replies.
 - Any change to a dismissal makes its endorsements and challenges lapse, even if the old words are later put back. Saving it unchanged doesn't.
@@ -55,8 +69,8 @@ Who may see and do what:
 - An endorsement that doesn't cover all of the unit's tagged equipment stays on record, with the kinds that it leaves out named beside it. Its author may endorse again with no rewording, and two partial endorsements don't add up to one. It counts again if those kinds come off the unit.
 - A supervisor who is barred from endorsing a dismissal is told why, isn't listed or asked as an endorser, and may still challenge it.
 - An endorsement still counts after its author moves to another unit or leaves.
-- If the lesson or the reply changes while it's on someone's screen, their next reply, verdict, comment, withdrawal or "I've read this" about it is stopped once. So is a verdict, if the unit's tagged equipment changes. What they typed stays, and they can press again.
-- If a dismissal becomes a reported change while a peer's review dialog is open, the dialog says that it needs no review, and offers no verdict. Their note stays until they close it.
+- If the lesson or the reply changes while it's on someone's screen, their next reply, verdict, check, comment, withdrawal or "I've read this" about it is stopped once. So is a verdict or a check, if the unit's tagged equipment changes. What they typed stays, and they can press again.
+- If a dismissal becomes a change or a plan, or is sent back, while a peer's review dialog is open, the dialog says that it needs no review, and offers no verdict. An officer's dialog likewise says when their check can no longer be given. The note stays until they close it.
 - A lesson shows "Corrected by", with the officer's name and the time, for each saved change to its account, tags or due date, and likewise "Withdrawn by". Saving it unchanged adds nothing, and nor does putting the same tags in another order.
 - If an officer takes tagged equipment off a unit that has replied, or retires it, its reply says who did what, and when, to everyone who may read that reply. The line stays if the change is undone, and doesn't affect completion.
 - A comment stays through a rewording, and is marked as being on an earlier wording. The crew has to mark the new wording as read again. Neither comments nor reading affect whether a lesson is complete.
@@ -71,10 +85,12 @@ The owner has decided these:
 - "Never" has no end. An endorsement bars its return, between people and between units, even once it has lapsed or been taken back. In a small plant that can leave a dismissal that nobody may endorse, and the app then says so.
 - Three supervisors, or three units, may endorse in a ring.
 - A unit can have several supervisors, as for shifts. They share its one reply, and a dismissal belongs to each of them who has worded it.
-- A reported change settles a unit, and nobody checks it, even if it repeats a challenged dismissal word for word.
 - "Every unit" means today's units and today's equipment. A new unit has to answer the old lessons too, and a unit that gains tagged equipment needs an endorsement for an old dismissal. Retiring a unit or taking equipment off it may complete a lesson, even over a challenge.
 - A challenge stays on record, but doesn't block a dismissal. One endorsement is enough.
 - A crew's comments are read by their own unit and the safety officers, and not by a supervisor who is asked to endorse the reply.
 - A corrected lesson still belongs to the officer who posted it.
 - People and equipment are shown by their present names, in old records too. Two people may have the same name.
 - There's no quota on rewordings, verdicts or comments, so a supervisor with a script could fill the disk.
+- A withdrawn lesson's replies don't say what an officer later did to a unit. Lines from before the withdrawal stay.
+- An officer leaves no line if the unit hasn't replied yet. So retiring the last unit that owes a reply, or taking its equipment off just before it dismisses the lesson, can complete a lesson with no name on it.
+- A peer's challenge doesn't come back if their later endorsement stops counting. The unit needs an endorsement, and isn't shown as challenged.
