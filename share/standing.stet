@@ -1,6 +1,7 @@
 // How one unit stands on one lesson. A settled unit has nothing left to do.
 pub table Standing | label: Str           | is_settled: Bool {
   unanswered       | "No reply yet"       | false
+  sent_back        | "Sent back"          | false
   awaiting         | "Needs endorsement"  | false
   challenged       | "Challenged"         | false
   changed          | "Made a change"      | true

@@ -72,15 +72,21 @@ pub fn occasion_to_review(
     fail calls.forbidden("A supervisor of another unit has to review your unit's dismissal.")
   }
 
-  position = record.current(unit_id) else fail calls.not_found("That unit hasn't replied yet.")
-  unit = db.units.get(unit_id) else fail calls.not_found("There's no such unit.")
-  if unit.is_retired { fail calls.invalid("That unit has been retired.") }
-  kinds = unit.tagged_kinds(lesson.tags)
+  (position, kinds) = current_reply(db, lesson, record, unit_id)
   if kinds.is_empty() {
     fail calls.invalid("That unit has none of the tagged equipment, so it needs no endorsement.")
   }
 
   Occasion { reviewer_id: user_id, from_unit: own_unit, position, kinds }
+}
+
+// Returns the position of the unit's current wording, and the tagged equipment that it has. Nobody
+// may review or check a retired unit's reply.
+pub fn current_reply(db: State, lesson: Lesson, record: Responses, unit_id: Str) -> (Size, List<Text>) {
+  position = record.current(unit_id) else fail calls.not_found("That unit hasn't replied yet.")
+  unit = db.units.get(unit_id) else fail calls.not_found("There's no such unit.")
+  if unit.is_retired { fail calls.invalid("That unit has been retired.") }
+  (position, unit.tagged_kinds(lesson.tags))
 }
 
 // ## Comments

@@ -6,12 +6,13 @@ import random
 import server/scenarios { Reply, TestClient, kill, start }
 import ../share/roles { Role }
 import ../share/standing { Standing }
+import ./checks
 import ./comments
 import ./people { reassign }
 import ./plant { Plant, details_seen, in_plant }
 import ./readings
 import ./replies { Subject, dismissal, improvement, rewording }
-import ./responses { Answer, Verdict }
+import ./responses { Answer, Finding, Verdict }
 import ./to_do
 import ./unit_replies { UnitReply }
 
@@ -20,13 +21,23 @@ with scenarios
 // ## The model
 // People and units go by their places in these lists.
 
-const names: List<Text> = ["Faisal", "Noura", "Khalid", "Ali", "Rami", "Yusuf"]
+const names: List<Text> = ["Faisal", "Noura", "Khalid", "Ali", "Rami", "Yusuf", "Safety Officer"]
 const codes: List<Text> = ["IN", "NGL", "SRU"]
 
 data Person { role: Role, unit: Int, last_read: Size? = none }
 data Kinds { receiver: Bool, heater: Bool }
 data Say { peer: Int, verdict: Verdict, saw: Kinds }
-data Version { position: Size, author: Int, answer: Answer, verdicts: List<Say> = [] }
+data Look { officer: Int, finding: Finding, saw: Kinds }
+
+data Version {
+  position: Size,
+  author: Int,
+  answer: Answer,
+  verdicts: List<Say> = [],
+  looks: List<Look> = [],
+}
+
+fn Version.is_sent_back(self) -> Bool { @looks.any(it => it.finding is :sent_back) }
 
 data Unit {
   equipment: Kinds,
@@ -48,7 +59,8 @@ data Model {
 fn Model.new() -> Model {
   Model {
     people: [0, 1, 2].map(unit => Person { role: :supervisor, unit })
-      + [0, 0, 1].map(unit => Person { role: :crew, unit }),
+      + [0, 0, 1].map(unit => Person { role: :crew, unit })
+      + [Person { role: :officer, unit: 0 }],
     units: [(true, true), (true, false), (false, true)].map(((receiver, heater)) => Unit {
       equipment: Kinds { receiver, heater },
     }),
@@ -97,6 +109,7 @@ fn Model.verdict_of(self, who: Int, unit: Int) -> Verdict? {
 
 fn Model.standing(self, unit: Int) -> Standing {
   current = @units[unit].versions.last() else return :unanswered
+  if current.is_sent_back() { return :sent_back }
   if current.answer.stance is :changed { return :changed }
   if @tagged(unit).listed().is_empty() { return :not_equipped }
   counted = current.verdicts.filter_map(it => @verdict_of(it.peer, unit))
@@ -121,13 +134,22 @@ fn Model.may_review(self, who: Int, unit: Int, verdict: Verdict) -> Bool {
   Unit { versions, is_retired, .. } = @units[unit]
   has_equipment = not @tagged(unit).listed().is_empty()
   current = versions.last() else return false
-  needs_one = current.answer.stance is :dismissed and has_equipment and not is_retired
+  needs_one = current.answer.stance is :dismissed
+    and has_equipment
+    and not is_retired
+    and not current.is_sent_back()
   is_peer =
     @role(who) is :supervisor and not @works_in(who, unit) and versions.all(it => it.author != who)
   is_return = versions.any(it => @has_ever_endorsed(it.author, who))
     or @units[@people[who].unit].ever_endorsed_by.has(unit)
   is_swap = verdict is :endorsed and is_return
   not @is_withdrawn and needs_one and is_peer and not is_swap and @verdict_of(who, unit) != verdict
+}
+
+fn Model.may_check(self, who: Int, unit: Int) -> Bool {
+  Unit { versions, is_retired, .. } = @units[unit]
+  current = versions.last() else return false
+  @role(who) is :officer and not @is_withdrawn and not is_retired and not current.is_sent_back()
 }
 
 fn Model.may_comment(self, who: Int, unit: Int) -> Bool {
@@ -233,7 +255,7 @@ fn compare(plant: Plant, model: Model, who: Int) {
 // ## Steps
 
 fn client(plant: Plant, who: Int) -> TestClient {
-  [plant.faisal, plant.noura, plant.khalid, plant.ali, plant.rami, plant.yusuf][who]
+  [plant.faisal, plant.noura, plant.khalid, plant.ali, plant.rami, plant.yusuf, plant.officer][who]
 }
 
 fn id_of(plant: Plant, unit: Int) -> Text { [plant.inlet, plant.ngl, plant.sulfur][unit] }
@@ -274,6 +296,19 @@ fn try_review(plant: Plant, edit model: Model, who: Int, unit: Int, verdict: Ver
   }
 }
 
+fn try_check(plant: Plant, edit model: Model, who: Int, unit: Int, finding: Finding) {
+  position = model.units[unit].versions.last()?.position else 0
+  seen = Seen.of(Subject { position, kinds: kind_ids(plant, model.tagged(unit)).sorted() })
+  call = Server.checks.add(1, id_of(plant, unit), seen, finding, "I had a look.")
+  is_allowed = model.may_check(who, unit)
+  expect is_accepted(client(plant, who).post_call(call)) == is_allowed
+  if is_allowed {
+    look = Look { officer: who, finding, saw: model.tagged(unit) }
+    edit versions = model.units[unit].versions
+    versions[versions.size - 1].looks.push(look)
+  }
+}
+
 fn try_comment(plant: Plant, edit model: Model, who: Int, unit: Int, position: Size) {
   is_allowed =
     model.may_comment(who, unit) and model.units[unit].versions.any(it => it.position == position)
@@ -295,6 +330,7 @@ table Step           | weight: Int {
   reply_for_any_unit | 1
   endorse            | 10
   challenge          | 4
+  send_back          | 2
   comment            | 4
   mark               | 2
   make_supervisor    | 2
@@ -304,7 +340,10 @@ table Step           | weight: Int {
 
 fn take_step(plant: Plant, edit model: Model, edit rng: random.Rng) {
   steps = Step.all.flat_map(step => List.filled(step.weight, step))
-  (who, unit) = (rng.below(names.size), rng.below(codes.size))
+
+  // The first officer stays one, and gives half of the checks.
+  (who, unit) = (rng.below(names.size - 1), rng.below(codes.size))
+  checker = if rng.below(2) == 0 { who } else { names.size - 1 }
   answer = [dismissal, dismissal, rewording, rewording, improvement][rng.below(5)]
   step = steps[rng.below(steps.size)]
   match step {
@@ -312,6 +351,7 @@ fn take_step(plant: Plant, edit model: Model, edit rng: random.Rng) {
     :reply_for_any_unit => try_reply(plant, edit model, who, unit, answer)
     :endorse => try_review(plant, edit model, who, unit, :endorsed)
     :challenge => try_review(plant, edit model, who, unit, :challenged)
+    :send_back => try_check(plant, edit model, checker, unit, :sent_back)
     :comment => {
       position = model.units[unit].versions.get(rng.below(2))?.position else 0
       try_comment(plant, edit model, who, unit, position)

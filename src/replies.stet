@@ -27,6 +27,7 @@ export mutation save(
   claim if succeeds { is_as_read and result is not none }
   claim db.responses.differs_only_at(old db.responses, number)
   claim db.responses_to(number).reviews == was.reviews
+    and db.responses_to(number).checks == was.checks
   claim if succeeds and result is some(it) {
     added = Wording { unit_id, author_id, answer: it, written_at: tx.now }
     db.responses_to(number).wordings
@@ -67,9 +68,20 @@ export mutation save(
   answer
 }
 
-// What a verdict is about: the position of a wording, and the ids of the unit's tagged kinds of
-// equipment, which are sorted so that their order in a form makes no difference.
+// What a verdict or a check is about: the position of a wording, and the ids of the unit's tagged
+// kinds of equipment, which are sorted so that their order in a form makes no difference.
 pub data Subject { position: Size, kinds: List<Text> }
+
+pub fn check_as_seen(seen: Seen<Subject>, position: Size, kinds: [Text]) {
+  seen.check_unchanged(
+    Subject { position, kinds: kinds.sorted() },
+    if seen.value.position == position {
+      "That unit's tagged equipment has changed since you looked. Check it again first."
+    } else {
+      responses.Objection.reworded.message
+    },
+  )
+}
 
 export mutation review(
   user: User,
@@ -89,6 +101,7 @@ export mutation review(
   spec is_as_seen = kinds is some(it) and it.sorted() == seen.value.kinds
   claim db.responses.differs_only_at(old db.responses, number)
   claim db.responses_to(number).wordings == was.wordings
+    and db.responses_to(number).checks == was.checks
   claim if succeeds { was.is_current(unit_id, position) and is_as_seen }
   claim if succeeds {
     (reviewer_id, from_unit, reviewed_at) = (tx.user_id, db.supervised_unit(tx.user_id), tx.now)
@@ -108,14 +121,7 @@ export mutation review(
   lesson = lessons.find_active(db, number)
   var record = db.responses_to(number)
   occasion = access.occasion_to_review(db, tx.user_id, lesson, record, unit_id)
-  seen.check_unchanged(
-    Subject { position: occasion.position, kinds: occasion.kinds.sorted() },
-    if seen.value.position == occasion.position {
-      "That unit's tagged equipment has changed since you looked. Check it again first."
-    } else {
-      responses.Objection.reworded.message
-    },
-  )
+  check_as_seen(seen, occasion.position, occasion.kinds)
   if verdict is :challenged and not says_something(note) {
     fail calls.invalid("Say why you disagree.", field: "note")
   }
@@ -127,7 +133,7 @@ export mutation review(
   db.responses.put(number, record)
 }
 
-spec fn tagged_kinds(db: State, number: Int, unit_id: Str) -> List<Text>? {
+pub spec fn tagged_kinds(db: State, number: Int, unit_id: Str) -> List<Text>? {
   (try db.units.row(unit_id)).tagged_kinds((try db.lessons.row(number)).tags)
 }
 
@@ -152,6 +158,7 @@ spec fn is_free_to_endorse(
     and post.unit_id != unit_id
     and record.is_current(unit_id, position)
     and record.wordings[position].answer.stance is :dismissed
+    and not record.is_sent_back(position)
     and not record.had_hand_in(peer_id, position)
     and record.has_yet_to_review(peer_id, position, unit.tagged_kinds(lesson.tags))
     and every earlier in record.reviews {

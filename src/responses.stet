@@ -1,6 +1,8 @@
-// All that the units have said about one lesson, and the rules of endorsement. Nothing here is ever
-// edited or removed. Rewording a reply adds a wording, and changing one's mind adds a review.
+// All that has been said about the replies to one lesson, and the rules for endorsing and checking
+// them. Nothing here is ever edited or removed. Rewording a reply adds a wording, and changing
+// one's mind adds a review or a check.
 import ../share/standing { Standing }
+import ./records { Signature }
 
 must not panic
 
@@ -43,9 +45,26 @@ fn Review.counts_as(self, verdict: Verdict, kinds: [Text]) -> Bool {
   @verdict == verdict and (verdict is :challenged or @leaves_out(kinds).is_empty())
 }
 
-// Both lists are oldest first.
-pub data Responses { wordings: List<Wording> = [], reviews: List<Review> = [] }
+pub type Finding = sent_back
+
+// A safety officer's finding on the wording that is at `position`. The unit then had these tagged
+// `kinds` of equipment.
+pub data Check {
+  position: Size,
+  finding: Finding,
+  note: Note,
+  kinds: List<Text>,
+  signature: Signature,
+}
+
+// Each list is oldest first.
+pub data Responses {
+  wordings: List<Wording> = [],
+  reviews: List<Review> = [],
+  checks: List<Check> = [],
+}
   where reviews.all(review => review.position < wordings.size)
+    and checks.all(it => it.position < wordings.size)
 
 // ## Who has endorsed whom
 
@@ -135,11 +154,19 @@ fn Responses.has_verdict(self, position: Size, verdict: Verdict, kinds: [Text]) 
   }
 }
 
+pub fn Responses.is_sent_back(self, position: Size) -> Bool {
+  // The rules and the code both call this.
+  claim result == any it in @checks { it.position == position and it.finding is :sent_back }
+
+  @checks.any(it => it.position == position and it.finding is :sent_back)
+}
+
 // `kinds` is the tagged equipment that the unit has now.
 pub fn Responses.standing(self, unit_id: Str, kinds: [Text]) -> Standing {
   claim result.is_settled == is_answered(self, unit_id, kinds)
 
   position = @current(unit_id) else return :unanswered
+  if @is_sent_back(position) { return :sent_back }
   if @wordings[position].answer.stance is :changed { return :changed }
   if kinds.is_empty() { return :not_equipped }
   if @has_verdict(position, :endorsed, kinds) { return :endorsed }
@@ -148,10 +175,11 @@ pub fn Responses.standing(self, unit_id: Str, kinds: [Text]) -> Standing {
 
 // The owner's rule for one unit, which shares no helper with the code above.
 pub spec fn is_answered(responses: Responses, unit_id: Str, kinds: [Text]) -> Bool {
-  Responses { wordings, reviews } = responses
+  Responses { wordings, reviews, checks } = responses
   any w in 0..wordings.size {
     wordings[w].unit_id == unit_id
       and every later in w + 1..wordings.size { wordings[later].unit_id != unit_id }
+      and every it in checks { it.position != w or it.finding is not :sent_back }
       and if wordings[w].answer.stance is :dismissed and not kinds.is_empty() {
         any r in 0..reviews.size {
           reviews[r].position == w
@@ -170,7 +198,9 @@ pub spec fn is_answered(responses: Responses, unit_id: Str, kinds: [Text]) -> Bo
 // ## Adding to the record
 
 pub fn Responses.add_wording(edit self, wording: Wording) {
-  claim @wordings == old @wordings + [wording] and @reviews == old @reviews
+  claim @wordings == old @wordings + [wording]
+    and @reviews == old @reviews
+    and @checks == old @checks
   claim if (old self).has_no_swap() { @has_no_swap() }
   claim if (old self).has_no_unit_swap() { @has_no_unit_swap() }
 
@@ -186,6 +216,7 @@ pub fn Responses.add_wording(edit self, wording: Wording) {
 
 pub table Objection | message: Str {
   reworded          | "That reply has been reworded since you read it. Read it again first."
+  sent_back         | "That reply has been sent back, so its unit has to reword it first."
   not_a_dismissal   | "That reply reports a change, so it needs no endorsement."
   own_wording       | "You helped to write that reply, so another supervisor has to review it."
   swap              | "A supervisor who wrote this dismissal has endorsed yours for the same lesson, so you can't endorse theirs."
@@ -202,6 +233,7 @@ pub fn Responses.objection(self, occasion: Occasion, verdict: Verdict) -> Object
   Occasion { reviewer_id, from_unit, position, kinds } = occasion
   wording = @wordings.get(position) else return :reworded
   if @current(wording.unit_id) != position { return :reworded }
+  if @is_sent_back(position) { return :sent_back }
   if wording.answer.stance is :changed { return :not_a_dismissal }
   if @had_hand_in(reviewer_id, position) { return :own_wording }
   if verdict is :endorsed and @would_swap(reviewer_id, position) { return :swap }
@@ -235,14 +267,15 @@ pub fn Responses.add_review(
 ) {
   spec review = occasion.review(verdict, note, now)
   claim if succeeds {
-    @reviews == old @reviews + [review] and @wordings == old @wordings
+    @reviews == old @reviews + [review] and @wordings == old @wordings and @checks == old @checks
   }
 
   claim if (old self).has_no_swap() { @has_no_swap() }
   claim if (old self).has_no_unit_swap() { @has_no_unit_swap() }
 
   // The rules aren't kept by refusing everything. An endorsement of another unit's current
-  // dismissal is only refused if it says nothing new, or would make a swap of people or of units.
+  // dismissal is only refused if that was sent back, or if it says nothing new, or would make a
+  // swap of people or of units.
   claim if fails and review.verdict is :endorsed and (old self).is_open_to(occasion) {
     (old self).had_hand_in(review.reviewer_id, review.position) or any earlier in old @reviews {
       (old self).is_swap(earlier, review) or (old self).is_unit_swap(earlier, review)
@@ -260,6 +293,7 @@ spec fn Responses.is_open_to(self, occasion: Occasion) -> Bool {
     and wording.answer.stance is :dismissed
     and from_unit != wording.unit_id
     and @current(wording.unit_id) == position
+    and not @is_sent_back(position)
     and @has_yet_to_review(reviewer_id, position, kinds)
 }
 
@@ -276,6 +310,26 @@ pub spec fn Responses.has_yet_to_review(
     }
   }
 }
+
+// Returns why no such check can be added, or none if it can.
+pub fn Responses.objection_to_check(self, position: Size) -> Objection? {
+  wording = @wordings.get(position) else return :reworded
+  if @current(wording.unit_id) != position { return :reworded }
+  if @is_sent_back(position) { :sent_back } else { none }
+}
+
+pub fn Responses.add_check(edit self, added: Check) {
+  claim @wordings == old @wordings and @reviews == old @reviews
+  claim if succeeds { @checks == old @checks + [added] }
+  claim if (old self).has_no_swap() { @has_no_swap() }
+  claim if (old self).has_no_unit_swap() { @has_no_unit_swap() }
+
+  if @objection_to_check(added.position) is some(objection) { fail objection }
+
+  @checks.push(added)
+}
+
+// ## Harms
 
 // The harm that the brief names, without `had_hand_in`: Faisal endorses words that Noura wrote, and
 // Noura endorses words that Faisal wrote.

@@ -4,6 +4,7 @@ import server/http
 import ./account
 import ./account_mail
 import ./board
+import ./checks
 import ./comments
 import ./equipment
 import ./lessons
@@ -28,6 +29,7 @@ pub fn config() -> http.Config {
 pub fn add(edit router: backend.Router) {
   account.add_routes(edit router)
   board.add_routes(edit router)
+  checks.add_routes(edit router)
   comments.add_routes(edit router)
   equipment.add_routes(edit router)
   lessons.add_routes(edit router)

@@ -2,7 +2,7 @@
 import server/private_rows
 import ../share/spelling { says_something }
 import ./records { Lesson, Report, Signature, UnitEdit }
-import ./responses { Responses, Review }
+import ./responses { Check, Responses, Review }
 import ./state { State }
 
 pub fn is_plant_unchanged(before: State, after: State) -> Bool {
@@ -111,7 +111,7 @@ pub fn responses_only_grow(before: State, after: State) -> Bool {
   after.responses.all_changes(before.responses, (_, old_row, new_row) => {
     was = old_row else return true
     now = new_row else return false
-    begins_with(now.wordings, was.wordings) and begins_with(now.reviews, was.reviews)
+    begins_with(now.wordings, was.wordings) and begins_with(now.reviews, was.reviews) and begins_with(now.checks, was.checks)
   })
 }
 
@@ -163,6 +163,7 @@ fn calls_for_review(before: State, number: Int, position: Size) -> Bool {
   unit = before.units.get(wording.unit_id) else return false
   record.current(wording.unit_id) == position
     and wording.answer.stance is :dismissed
+    and not record.is_sent_back(position)
     and not unit.is_retired
     and unit.has_any(lesson.tags)
 }
@@ -183,6 +184,36 @@ fn names_its_equipment(db: State, number: Int, record: Responses, review: Review
   wording = record.wordings.get(review.position) else return false
   unit = db.units.get(wording.unit_id) else return false
   review.kinds == unit.tagged_kinds(lesson.tags)
+}
+
+pub fn new_checks_are_by_officer(before: State, after: State, is_officer: Bool, signature: Signature) -> Bool {
+  after.responses.all_changes(before.responses, (_, was, new_row) => {
+    now = new_row else return true
+    every i in (was?.checks.size else 0)..now.checks.size {
+      is_officer and now.checks[i].signature == signature
+    }
+  })
+}
+
+// This asks about the data as it was before the change, so no wording is saved already checked.
+pub fn new_checks_are_of_current_replies(before: State, after: State) -> Bool {
+  after.responses.all_changes(before.responses, (number, was, new_row) => {
+    now = new_row else return true
+    every i in (was?.checks.size else 0)..now.checks.size {
+      is_of_current_reply(before, number, now.checks[i])
+    }
+  })
+}
+
+fn is_of_current_reply(before: State, number: Int, added: Check) -> Bool {
+  lesson = before.lessons.get(number) else return false
+  record = before.responses.get(number) else return false
+  wording = record.wordings.get(added.position) else return false
+  unit = before.units.get(wording.unit_id) else return false
+  record.current(wording.unit_id) == added.position
+    and not record.is_sent_back(added.position)
+    and not unit.is_retired
+    and added.kinds == unit.tagged_kinds(lesson.tags)
 }
 
 // A new release starts with an empty `before`, so these two then test every lesson.
@@ -257,6 +288,9 @@ pub fn new_texts_say_something(before: State, after: State) -> Bool {
       }
         and every i in (was?.reviews.size else 0)..now.reviews.size {
           now.reviews[i].verdict is :endorsed or says_something(now.reviews[i].note)
+        }
+        and every i in (was?.checks.size else 0)..now.checks.size {
+          now.checks[i].finding is not :sent_back or says_something(now.checks[i].note)
         }
     })
     and comments.all_changes(before.comments, (_, _, new_row) => {

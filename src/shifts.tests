@@ -1,5 +1,5 @@
-// A plant with shifts and a second officer, Huda. Lesson 1 is about pig receivers, and when a scene
-// begins each unit has dismissed it. No unit has a flare.
+// A plant with shifts and a second officer, Huda. Lesson 1 is about pig receivers, and is due on
+// March 8. When a scene begins in `in_shift_plant`, each unit has dismissed it. No unit has a flare.
 //
 // Unit        Equipment                   Supervisors    Dismissed by  At position
 // Inlet       pig receiver, H₂S detector  Faisal, Majed  Majed         0
@@ -14,7 +14,7 @@ import ./main { play }
 import ./people { invited }
 import ./plant { add_unit, edit_lesson_as, edit_unit_as, lesson_about }
 import ./progress
-import ./replies { dismissal, reply }
+import ./replies { dismissal, endorse, reply }
 import ./unit_replies { UnitReply }
 
 pub data ShiftPlant {
@@ -40,6 +40,20 @@ pub fn in_shift_plant(scene: fn(ShiftPlant)) {
     reply(plant.majed, plant.inlet, dismissal)
     reply(plant.noura, plant.sweetening, dismissal)
     reply(plant.khalid, plant.sulfur, dismissal)
+    scene(plant)
+  })
+}
+
+// Here Inlet has yet to reply, so its first wording will be at position 2. Ali is in its crew.
+// Sweetening's dismissal, at 0, has Khalid's endorsement, and Sulfur's is at 1.
+pub fn awaiting_inlet(scene: fn(ShiftPlant)) {
+  play(() => {
+    plant = set_up()
+    _ = invited("Ali", :crew, plant.inlet)
+    _ = plant.officer.send(Server.lessons.post(lesson_about("Door opened", [plant.receiver])))
+    reply(plant.noura, plant.sweetening, dismissal)
+    reply(plant.khalid, plant.sulfur, dismissal)
+    endorse(plant.khalid, plant.sweetening, 0)
     scene(plant)
   })
 }

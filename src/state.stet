@@ -180,7 +180,7 @@ pub State is saved_state.Stored {
     proved require kept_fixed
 
     only_grow = rules.responses_only_grow(before, after)
-    kept_record = tx.keeps_rule("no wording or review is altered or erased", only_grow)
+    kept_record = tx.keeps_rule("no wording, review or check is altered or erased", only_grow)
     proved require kept_record
 
     by_supervisor = rules.new_wordings_are_by_supervisor(before, after, tx.user_id)
@@ -198,6 +198,14 @@ pub State is saved_state.Stored {
     are_exact = rules.new_reviews_name_their_equipment(before, after)
     kept_kinds = tx.keeps_rule("a review is of the tagged equipment that the unit has", are_exact)
     proved require kept_kinds
+
+    by_officer = rules.new_checks_are_by_officer(before, after, is_officer, signature_of(tx))
+    kept_checkers = tx.keeps_rule("a check is signed by the officer who gave it", by_officer)
+    proved require kept_checkers
+
+    are_current = rules.new_checks_are_of_current_replies(before, after)
+    kept_checks = tx.keeps_rule("a check is of a unit's current wording and equipment", are_current)
+    proved require kept_checks
 
     own_unit = before.active_post(tx.user_id)?.unit_id
     in_own_unit = comments.all_new_values(before.comments, it => it.owner, id => own_unit == id)

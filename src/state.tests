@@ -2,7 +2,7 @@
 // would notice if a rule were weakened or removed.
 
 import time
-import ./responses { Answer, Review, Wording }
+import ./responses { Answer, Check, Finding, Review, Wording }
 
 // Returns the rule that `user_id` would break by this edit, if any. Huda is the safety officer.
 fn broken_by(user_id: Str, make_edit: fn(edit State)) -> Text? {
@@ -64,6 +64,18 @@ fn force_endorsement(edit db: State, reviewer_id: Str, position: Size) {
   }
 
   tamper(edit db, it => it.reviews.push(review))
+}
+
+fn force_check(edit db: State, officer_id: Str, position: Size, finding: Finding = :sent_back) {
+  added = Check {
+    position,
+    finding,
+    note: "I looked.",
+    kinds: ["pump"],
+    signature: signed_by(officer_id),
+  }
+
+  tamper(edit db, it => it.checks.push(added))
 }
 
 fn tamper(edit db: State, change: fn(edit Responses)) {
@@ -188,8 +200,15 @@ test "a reply gets a true line for an edit of its unit, and no line is altered o
   expect broken_in(after_withdrawal(), "huda", db => retire_inlet(edit db, [line])) == rule
 }
 
-test "no wording or review is altered or erased" {
-  rule = "no wording or review is altered or erased"
+test "no wording, review or check is altered or erased" {
+  rule = "no wording, review or check is altered or erased"
+  expect broken_in(after_sending_back(), "huda", db => tamper(edit db, it => it.checks.clear()))
+    == rule
+  expect broken_in(
+    after_sending_back(),
+    "huda",
+    db => tamper(edit db, it => it.checks[0].note = "New."),
+  ) == rule
   expect broken_by("huda", db => db.responses.remove(1)) == rule
   expect broken_by("noura", db => tamper(edit db, it => it.reviews.clear())) == rule
   expect broken_by("faisal", db => tamper(edit db, it => it.wordings[0].answer.text = "New."))
@@ -245,6 +264,36 @@ test "a review is of just the tagged equipment that the unit has" {
         else => ["pump", "fan"]
       })
     })
+}
+
+// Noura's dismissal has been sent back.
+fn after_sending_back() -> State {
+  var db = sample_state()
+  force_check(edit db, "huda", 1)
+  db
+}
+
+test "a check comes from an officer, in their own name" {
+  expect broken_by("huda", db => force_check(edit db, "huda", 1)) is none
+  (user_id, signer) = each(("huda", "salem"), ("khalid", "khalid"), ("khalid", "huda"))
+  expect broken_by(user_id, db => force_check(edit db, signer, 1))
+    == "a check is signed by the officer who gave it"
+}
+
+test "a check is of the current wording and the tagged equipment of a unit in service" {
+  rule = "a check is of a unit's current wording and equipment"
+  expect broken_in(after_rewording(), "huda", db => force_check(edit db, "huda", each(0, 2)))
+    == rule
+  expect rule == broken_by("huda", db => {
+    force_check(edit db, "huda", 1)
+    tamper(edit db, it => it.checks[0].kinds.push("fan"))
+  })
+}
+
+test "a wording that was sent back takes no more checks or reviews" {
+  expect is_review_refused(after_sending_back(), 1)
+  expect broken_in(after_sending_back(), "huda", db => force_check(edit db, "huda", 1))
+    == "a check is of a unit's current wording and equipment"
 }
 
 test "the supervisor of a retired unit neither replies nor reviews" {
@@ -338,12 +387,13 @@ test "a withdrawn lesson can't be put back, or given another reason" {
     == "a withdrawn lesson stays as it is"
 }
 
-test "a withdrawn or missing lesson takes no reply, review, comment or reading" {
+test "a withdrawn or missing lesson takes no reply, review, check, comment or reading" {
   rule = "nothing is added to a withdrawn or missing lesson"
   var before = after_withdrawal()
   if each(true, false) { before.lessons.remove(1) }
   expect broken_in(before, "khalid", db => force_wording(edit db, "khalid", "sulfur")) == rule
   expect broken_in(before, "khalid", db => force_endorsement(edit db, "khalid", 1)) == rule
+  expect broken_in(before, "huda", db => force_check(edit db, "huda", 1)) == rule
   expect broken_in(before, "ali", db => force_comment(edit db, "new", "ali")) == rule
   expect broken_in(before, "ali", db => db.readings.put((1, "ali"), 0)) == rule
 }
@@ -376,5 +426,10 @@ test "nothing that has to be filled in looks empty" {
     force_endorsement(edit db, "khalid", 1)
     tamper(edit db, it => it.reviews[1].verdict = :challenged)
     tamper(edit db, it => it.reviews[1].note = text)
+  })
+
+  expect broken == broken_by("huda", db => {
+    force_check(edit db, "huda", 1)
+    tamper(edit db, it => it.checks[0].note = text)
   })
 }

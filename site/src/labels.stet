@@ -20,6 +20,7 @@ pub view StageBadge(stage: Stage) { <span class="pill stage-{stage.name}">{stage
 pub view StandingIcon(standing: Standing) {
   match standing {
     :unanswered => <Icon name={icons.circle_dashed}/>
+    :sent_back => <Icon name={icons.undo_2}/>
     :awaiting => <Icon name={icons.hourglass}/>
     :challenged => <Icon name={icons.flag}/>
     :changed => <Icon name={icons.wrench}/>

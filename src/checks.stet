@@ -1,0 +1,63 @@
+// A safety officer's check of a unit's reply.
+import calls { Seen }
+import server/backend { Staff, Tx }
+import ../share/spelling { says_something }
+import ./access
+import ./lessons
+import ./replies { Subject }
+import ./responses { Check, Finding, Note }
+import ./state { State, signature_of }
+
+export mutation add(
+  _: Staff,
+  edit db: State,
+  edit tx: Tx,
+  number: Int,
+  unit_id: Text,
+  seen: Seen<Subject>,
+  finding: Finding,
+  note: Note,
+) {
+  // It adds just the finding that was given, on the wording and the equipment that were seen, in
+  // the lesson and the unit that were named.
+  spec was = (old db).responses_to(number)
+  spec seen_kinds = replies.tagged_kinds(old db, number, unit_id)
+  spec is_as_seen = was.is_current(unit_id, seen.value.position)
+    and seen_kinds is some(it)
+    and it.sorted() == seen.value.kinds
+  claim db.responses.differs_only_at(old db.responses, number)
+  claim db.responses_to(number).wordings == was.wordings
+    and db.responses_to(number).reviews == was.reviews
+  claim if succeeds { is_as_seen }
+  claim if succeeds and seen_kinds is some(it) {
+    added = Check {
+      position: seen.value.position,
+      finding,
+      note,
+      kinds: it,
+      signature: signature_of(tx),
+    }
+
+    db.responses_to(number).checks == was.checks + [added]
+  }
+
+  lesson = lessons.find_active(db, number)
+  var record = db.responses_to(number)
+  (position, kinds) = access.current_reply(db, lesson, record, unit_id)
+  replies.check_as_seen(seen, position, kinds)
+  if finding is :sent_back and not says_something(note) {
+    fail calls.invalid("Say why you're sending it back.", field: "note")
+  }
+
+  record.add_check(Check {
+    position,
+    finding,
+    note,
+    kinds,
+    signature: signature_of(tx),
+  }) catch objection {
+    fail calls.invalid(objection.message)
+  }
+
+  db.responses.put(number, record)
+}
