@@ -1,10 +1,13 @@
-// How one unit stands on one lesson. A settled unit has nothing left to do.
+// How one unit stands on one lesson. A settled unit has nothing left to do. Only a change that
+// was reported before there were checks stands as `changed`.
 pub table Standing | label: Str           | is_settled: Bool {
   unanswered       | "No reply yet"       | false
   sent_back        | "Sent back"          | false
   awaiting         | "Needs endorsement"  | false
   challenged       | "Challenged"         | false
+  to_be_checked    | "To be checked"      | false
   changed          | "Made a change"      | true
+  verified         | "Change verified"    | true
   endorsed         | "Dismissal endorsed" | true
   not_equipped     | "No such equipment"  | true
 }

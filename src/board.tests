@@ -1,5 +1,6 @@
 import test_tabs { BrowserTab, css, role }
 import server/scenarios { wait }
+import ./checks { accept }
 import ./lessons { LessonDetails }
 import ./plant { Plant, day, in_plant }
 import ./progress { complete_lesson }
@@ -93,6 +94,7 @@ test "the officer sees which units are behind, with the worst first" {
   in_plant(plant => {
     busy_week(plant)
     reply(plant.noura, plant.ngl, improvement, number: 3)
+    accept(plant.officer, plant.ngl, 1, number: 3)
     tab = plant.officer.open_tab("/")
     expect tab.texts(css(".behind bdi")) == ["Inlet", "Sulfur Recovery", "NGL Recovery"]
     expect tab.texts(css(".behind span"))

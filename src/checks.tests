@@ -1,19 +1,114 @@
+import calls { Edit }
 import server/scenarios { TestClient }
+import ./account { signed_in }
+import ./peers { race }
+import ./people { reassign }
+import ./plant { details_seen }
 import ./replies { challenge, dismissal, endorse, improvement, reply, rewording, subject_seen }
 import ./responses { Objection }
-import ./shifts { awaiting_inlet }
+import ./shifts { ShiftPlant, awaiting_inlet }
 
 with scenarios
+
+pub fn accept(officer: TestClient, unit_id: Str, position: Size, note: Str = "", number: Int = 1) {
+  seen = subject_seen(officer, unit_id, position, number)
+  officer.send(Server.checks.add(number, unit_id, seen, :accepted, note))
+}
 
 pub fn send_back(officer: TestClient, unit_id: Str, position: Size, reason: Str = "Show me.") {
   seen = subject_seen(officer, unit_id, position)
   officer.send(Server.checks.add(1, unit_id, seen, :sent_back, reason))
 }
 
+test "a challenged dismissal that's resent as a change settles nothing until it's accepted" {
+  awaiting_inlet(plant => {
+    reply(plant.majed, plant.inlet, dismissal)
+    challenge(plant.khalid, plant.inlet, 2)
+    resent = responses.Answer { ..dismissal, stance: :changed }
+    reply(plant.majed, plant.inlet, resent, was: dismissal)
+    expect plant.standings()[0] is :to_be_checked and plant.stage() is :open
+
+    send_back(plant.huda, plant.inlet, 3)
+    reply(plant.majed, plant.inlet, resent, was: resent)
+    expect plant.standings()[0] is :sent_back
+    expect accept(plant.officer, plant.inlet, 3) fails e
+      and e.message == Objection.sent_back.message
+
+    reply(plant.faisal, plant.inlet, improvement, was: resent)
+    accept(plant.huda, plant.inlet, 4)
+    reply(plant.faisal, plant.inlet, improvement, was: improvement)
+    expect plant.standings()[0] is :verified and plant.stage() is :complete
+  })
+}
+
+// Majed reports a change, Faisal rewords it at position 3, and Majed is made an officer.
+pub fn promote_an_author(plant: ShiftPlant) {
+  reply(plant.majed, plant.inlet, first_change)
+  reply(plant.faisal, plant.inlet, improvement, was: first_change)
+  reassign(plant.huda, "Majed", :officer)
+}
+
+pub const first_change: responses.Answer = responses.Answer {
+  stance: :changed,
+  text: "We told the crew.",
+}
+
+test "only an officer checks a reply, and one who has worded it can only send it back" {
+  awaiting_inlet(plant => {
+    promote_an_author(plant)
+    expect accept(plant.majed, plant.inlet, 3) fails e and e.message == Objection.own_reply.message
+    for outsider in [plant.khalid, plant.faisal, signed_in("Ali")] {
+      expect accept(outsider, plant.inlet, 3) fails e and e.kind is :forbidden
+      expect send_back(outsider, plant.inlet, 3) fails e and e.kind is :forbidden
+    }
+
+    send_back(plant.majed, plant.inlet, 3)
+  })
+}
+
+test "a reply that's accepted just as it's sent back ends up sent back" {
+  awaiting_inlet(plant => {
+    promote_an_author(plant)
+    seen = subject_seen(plant.huda, plant.inlet, 3)
+    answers = race(
+      () => plant.huda.post_call(Server.checks.add(1, plant.inlet, seen, :accepted, "")),
+      () => plant.majed.post_call(Server.checks.add(1, plant.inlet, seen, :sent_back, "Not done.")),
+    )
+
+    expect answers[0].status() == 200 or answers[0].contains("has been sent back")
+    expect answers[1].status() == 200
+    expect plant.standings()[0] is :sent_back and plant.stage() is :open
+  })
+}
+
+test "an acceptance that races a rewording never lands on the new words" {
+  awaiting_inlet(plant => {
+    reply(plant.majed, plant.inlet, first_change)
+    seen = subject_seen(plant.huda, plant.inlet, 2)
+    saving = Server.replies.save(
+      1,
+      plant.inlet,
+      Seen.of(details_seen(plant.huda)),
+      Edit.of(some(first_change), some(improvement)),
+    )
+    answers = race(
+      () => plant.faisal.post_call(saving),
+      () => plant.huda.post_call(Server.checks.add(1, plant.inlet, seen, :accepted, "")),
+    )
+
+    expect answers[0].status() == 200
+    expect answers[1].status() == 200 or answers[1].contains("has been reworded")
+    expect plant.standings()[0] is :to_be_checked
+  })
+}
+
 test "a settled dismissal can be sent back, and then takes nothing more until it's reworded" {
   awaiting_inlet(plant => {
     reply(plant.majed, plant.inlet, improvement)
+    accept(plant.huda, plant.inlet, 2)
     expect plant.stage() is :complete
+    expect accept(plant.huda, plant.sweetening, 0) fails e
+      and e.message == Objection.is_a_dismissal.message
     send_back(plant.huda, plant.sweetening, 0)
     expect plant.stage() is :open and plant.standings()[1] is :sent_back
     expect plant.reply_of(plant.sweetening).wordings[0].reviews.map(it => it.reviewer) == ["Khalid"]

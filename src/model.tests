@@ -101,6 +101,14 @@ fn Say.uncovered(self, tagged: Kinds) -> List<Text> {
   }.listed()
 }
 
+fn Look.uncovered(self, tagged: Kinds) -> List<Text> {
+  if @finding is :sent_back {
+    []
+  } else {
+    tagged.listed().filter(kind => not @saw.listed().has(kind))
+  }
+}
+
 // Returns their latest verdict on the unit's current wording, if it counts.
 fn Model.verdict_of(self, who: Int, unit: Int) -> Verdict? {
   latest = try (try @units[unit].versions.last()).verdicts.last_where(it => it.peer == who)
@@ -110,7 +118,11 @@ fn Model.verdict_of(self, who: Int, unit: Int) -> Verdict? {
 fn Model.standing(self, unit: Int) -> Standing {
   current = @units[unit].versions.last() else return :unanswered
   if current.is_sent_back() { return :sent_back }
-  if current.answer.stance is :changed { return :changed }
+  if current.answer.stance is :changed {
+    is_covered = current.looks.any(it => it.uncovered(@tagged(unit)).is_empty())
+    return if is_covered { :verified } else { :to_be_checked }
+  }
+
   if @tagged(unit).listed().is_empty() { return :not_equipped }
   counted = current.verdicts.filter_map(it => @verdict_of(it.peer, unit))
   if counted.has(:endorsed) { return :endorsed }
@@ -146,10 +158,14 @@ fn Model.may_review(self, who: Int, unit: Int, verdict: Verdict) -> Bool {
   not @is_withdrawn and needs_one and is_peer and not is_swap and @verdict_of(who, unit) != verdict
 }
 
-fn Model.may_check(self, who: Int, unit: Int) -> Bool {
+fn Model.may_check(self, who: Int, unit: Int, finding: Finding) -> Bool {
   Unit { versions, is_retired, .. } = @units[unit]
   current = versions.last() else return false
-  @role(who) is :officer and not @is_withdrawn and not is_retired and not current.is_sent_back()
+  if @role(who) is not :officer or @is_withdrawn or is_retired { return false }
+  match finding {
+    :sent_back => not current.is_sent_back()
+    :accepted => @standing(unit) is :to_be_checked and versions.all(it => it.author != who)
+  }
 }
 
 fn Model.may_comment(self, who: Int, unit: Int) -> Bool {
@@ -300,7 +316,7 @@ fn try_check(plant: Plant, edit model: Model, who: Int, unit: Int, finding: Find
   position = model.units[unit].versions.last()?.position else 0
   seen = Seen.of(Subject { position, kinds: kind_ids(plant, model.tagged(unit)).sorted() })
   call = Server.checks.add(1, id_of(plant, unit), seen, finding, "I had a look.")
-  is_allowed = model.may_check(who, unit)
+  is_allowed = model.may_check(who, unit, finding)
   expect is_accepted(client(plant, who).post_call(call)) == is_allowed
   if is_allowed {
     look = Look { officer: who, finding, saw: model.tagged(unit) }
@@ -330,6 +346,7 @@ table Step           | weight: Int {
   reply_for_any_unit | 1
   endorse            | 10
   challenge          | 4
+  accept             | 6
   send_back          | 2
   comment            | 4
   mark               | 2
@@ -351,6 +368,7 @@ fn take_step(plant: Plant, edit model: Model, edit rng: random.Rng) {
     :reply_for_any_unit => try_reply(plant, edit model, who, unit, answer)
     :endorse => try_review(plant, edit model, who, unit, :endorsed)
     :challenge => try_review(plant, edit model, who, unit, :challenged)
+    :accept => try_check(plant, edit model, checker, unit, :accepted)
     :send_back => try_check(plant, edit model, checker, unit, :sent_back)
     :comment => {
       position = model.units[unit].versions.get(rng.below(2))?.position else 0

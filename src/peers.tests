@@ -42,7 +42,7 @@ test "of two supervisors who endorse each other at once, exactly one succeeds" {
 }
 
 // Sends the calls at once, in each of several orders.
-fn race(first: concurrent fn() -> Reply, second: concurrent fn() -> Reply) -> List<Reply> {
+pub fn race(first: concurrent fn() -> Reply, second: concurrent fn() -> Reply) -> List<Reply> {
   simulate(only: [], () => tasks.map_index(2, i => if i == 0 { first() } else { second() }))
 }
 

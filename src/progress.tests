@@ -1,4 +1,5 @@
 import server/scenarios { wait }
+import ./checks { accept }
 import ./plant { Plant, add_unit, in_plant }
 import ./replies { challenge, dismissal, endorse, improvement, reply, rewording }
 
@@ -10,11 +11,12 @@ pub fn standings(plant: Plant) -> List<Standing> {
   plant.officer.send(Server.progress.of_lesson(1)).statuses.map(it => it.standing)
 }
 
-// Inlet's dismissal is endorsed, NGL makes a change, and Sulfur has no pig receiver.
+// Inlet's dismissal is endorsed, NGL's change is accepted, and Sulfur has no pig receiver.
 pub fn complete_lesson(plant: Plant, number: Int = 1) {
   reply(plant.faisal, plant.inlet, dismissal, number: number)
   endorse(plant.noura, plant.inlet, 0, number: number)
   reply(plant.noura, plant.ngl, improvement, number: number)
+  accept(plant.officer, plant.ngl, 1, number: number)
   reply(plant.khalid, plant.sulfur, dismissal, number: number)
 }
 
@@ -22,11 +24,12 @@ test "a lesson waits for every unit's reply, and for each endorsement that's nee
   in_plant(plant => {
     reply(plant.faisal, plant.inlet, dismissal)
     reply(plant.noura, plant.ngl, improvement)
-    expect standings(plant) == [:awaiting, :changed, :unanswered] and stage(plant) is :open
+    accept(plant.officer, plant.ngl, 1)
+    expect standings(plant) == [:awaiting, :verified, :unanswered] and stage(plant) is :open
     reply(plant.khalid, plant.sulfur, dismissal)
-    expect standings(plant) == [:awaiting, :changed, :not_equipped] and stage(plant) is :open
+    expect standings(plant) == [:awaiting, :verified, :not_equipped] and stage(plant) is :open
     endorse(plant.khalid, plant.inlet, 0)
-    expect standings(plant) == [:endorsed, :changed, :not_equipped] and stage(plant) is :complete
+    expect standings(plant) == [:endorsed, :verified, :not_equipped] and stage(plant) is :complete
   })
 }
 
@@ -61,8 +64,9 @@ test "a complete lesson reopens when what it rested on changes" {
 test "no lesson waits for a retired unit, but retiring them all completes nothing" {
   in_plant(plant => {
     reply(plant.faisal, plant.inlet, improvement)
+    accept(plant.officer, plant.inlet, 0)
     for id in [plant.ngl, plant.sulfur] { plant.edit_unit(id, it => it.is_retired = true) }
-    expect standings(plant) == [:changed] and stage(plant) is :complete
+    expect standings(plant) == [:verified] and stage(plant) is :complete
     plant.edit_unit(plant.inlet, it => it.is_retired = true)
     expect stage(plant) is :open
   })

@@ -29,7 +29,7 @@ export mutation save(
   claim db.responses_to(number).reviews == was.reviews
     and db.responses_to(number).checks == was.checks
   claim if succeeds and result is some(it) {
-    added = Wording { unit_id, author_id, answer: it, written_at: tx.now }
+    added = Wording { unit_id, author_id, answer: it, written_at: tx.now, predates_checks: false }
     db.responses_to(number).wordings
       == if was.answer_of(unit_id) == it { was.wordings } else { was.wordings + [added] }
   }
@@ -59,9 +59,9 @@ export mutation save(
   answer = change.over(saved) else fail calls.invalid("A reply can be reworded, but not removed.")
   check_filled_in(answer.text, "text")
 
-  // Saving a reply as it was mustn't cost it its endorsement.
+  // Saving a reply as it was mustn't cost it its endorsement or acceptance, or undo its being sent back.
   if saved != answer {
-    record.add_wording(Wording { unit_id, author_id: tx.user_id, answer, written_at: tx.now })
+    record.add_wording(Wording { unit_id, author_id: tx.user_id, answer, written_at: tx.now, predates_checks: false })
     db.responses.put(number, record)
   }
 

@@ -15,7 +15,15 @@ pub type Explanation = Text
 pub data Answer { stance: Stance, text: Explanation }
 
 // One version of a unit's reply. The unit's last wording is its current one.
-pub data Wording { unit_id: Text, author_id: Text, answer: Answer, written_at: Moment }
+pub data Wording {
+  unit_id: Text,
+  author_id: Text,
+  answer: Answer,
+  written_at: Moment,
+
+  // Only an earlier release saved one that does. If it's a change, it needs no acceptance.
+  predates_checks: Bool = true,
+}
 
 pub type Verdict = endorsed | challenged
 pub type Note = Text where it.char_count() <= 1_000, "Keep it to 1,000 characters."
@@ -45,7 +53,7 @@ fn Review.counts_as(self, verdict: Verdict, kinds: [Text]) -> Bool {
   @verdict == verdict and (verdict is :challenged or @leaves_out(kinds).is_empty())
 }
 
-pub type Finding = sent_back
+pub type Finding = accepted | sent_back
 
 // A safety officer's finding on the wording that is at `position`. The unit then had these tagged
 // `kinds` of equipment.
@@ -55,6 +63,11 @@ pub data Check {
   note: Note,
   kinds: List<Text>,
   signature: Signature,
+}
+
+// Returns those of the kinds that its officer didn't see.
+pub fn Check.leaves_out(self, kinds: [Text]) -> List<Text> {
+  kinds.filter(kind => not @kinds.has(kind))
 }
 
 // Each list is oldest first.
@@ -161,13 +174,24 @@ pub fn Responses.is_sent_back(self, position: Size) -> Bool {
   @checks.any(it => it.position == position and it.finding is :sent_back)
 }
 
+// An acceptance counts only while it covers all of the unit's tagged kinds by itself.
+fn Responses.is_accepted(self, position: Size, kinds: [Text]) -> Bool {
+  @checks.any(
+    it => it.position == position and it.finding is :accepted and it.leaves_out(kinds).is_empty()
+  )
+}
+
 // `kinds` is the tagged equipment that the unit has now.
 pub fn Responses.standing(self, unit_id: Str, kinds: [Text]) -> Standing {
   claim result.is_settled == is_answered(self, unit_id, kinds)
 
   position = @current(unit_id) else return :unanswered
   if @is_sent_back(position) { return :sent_back }
-  if @wordings[position].answer.stance is :changed { return :changed }
+  if @wordings[position].answer.stance is :changed {
+    if @wordings[position].predates_checks { return :changed }
+    return if @is_accepted(position, kinds) { :verified } else { :to_be_checked }
+  }
+
   if kinds.is_empty() { return :not_equipped }
   if @has_verdict(position, :endorsed, kinds) { return :endorsed }
   if @has_verdict(position, :challenged, kinds) { :challenged } else { :awaiting }
@@ -180,6 +204,13 @@ pub spec fn is_answered(responses: Responses, unit_id: Str, kinds: [Text]) -> Bo
     wordings[w].unit_id == unit_id
       and every later in w + 1..wordings.size { wordings[later].unit_id != unit_id }
       and every it in checks { it.position != w or it.finding is not :sent_back }
+      and if wordings[w].answer.stance is :changed and not wordings[w].predates_checks {
+        any it in checks {
+          it.position == w
+            and it.finding is :accepted
+            and every kind in kinds { it.kinds.has(kind) }
+        }
+      }
       and if wordings[w].answer.stance is :dismissed and not kinds.is_empty() {
         any r in 0..reviews.size {
           reviews[r].position == w
@@ -211,6 +242,11 @@ pub fn Responses.add_wording(edit self, wording: Wording) {
     }
   }
 
+  // Nor on an acceptance.
+  claim if wording.answer.stance is not :dismissed and not wording.predates_checks {
+    every kinds: List<Text> { not is_answered(self, wording.unit_id, kinds) }
+  }
+
   @wordings.push(wording)
 }
 
@@ -222,6 +258,10 @@ pub table Objection | message: Str {
   swap              | "A supervisor who wrote this dismissal has endorsed yours for the same lesson, so you can't endorse theirs."
   unit_swap         | "That unit has endorsed your unit's dismissal of the same lesson, so nobody in your unit can endorse theirs."
   repeated          | "You've already given that verdict on this wording."
+  is_a_dismissal    | "A dismissal can't be accepted. It can only be sent back."
+  predates_checks   | "That change was reported before there were checks, so it needs no acceptance."
+  already_accepted  | "That wording has already been accepted."
+  own_reply         | "You helped to write that reply, so another safety officer has to accept it."
 }
 
 // A supervisor, the unit that they're from, and the wording and the tagged equipment that they
@@ -311,11 +351,22 @@ pub spec fn Responses.has_yet_to_review(
   }
 }
 
-// Returns why no such check can be added, or none if it can.
-pub fn Responses.objection_to_check(self, position: Size) -> Objection? {
+// Returns why this officer may not give that finding, or none if they may.
+pub fn Responses.objection_to_check(
+  self,
+  officer_id: Str,
+  position: Size,
+  kinds: [Text],
+  finding: Finding,
+) -> Objection? {
   wording = @wordings.get(position) else return :reworded
   if @current(wording.unit_id) != position { return :reworded }
-  if @is_sent_back(position) { :sent_back } else { none }
+  if @is_sent_back(position) { return :sent_back }
+  if finding is :sent_back { return none }
+  if wording.answer.stance is :dismissed { return :is_a_dismissal }
+  if wording.predates_checks { return :predates_checks }
+  if @is_accepted(position, kinds) { return :already_accepted }
+  if @had_hand_in(officer_id, position) { :own_reply } else { none }
 }
 
 pub fn Responses.add_check(edit self, added: Check) {
@@ -324,7 +375,10 @@ pub fn Responses.add_check(edit self, added: Check) {
   claim if (old self).has_no_swap() { @has_no_swap() }
   claim if (old self).has_no_unit_swap() { @has_no_unit_swap() }
 
-  if @objection_to_check(added.position) is some(objection) { fail objection }
+  Check { signature, position, kinds, finding, .. } = added
+  if @objection_to_check(signature.officer_id, position, kinds, finding) is some(objection) {
+    fail objection
+  }
 
   @checks.push(added)
 }

@@ -3,7 +3,13 @@ const receiver: List<Text> = ["receiver"]
 
 fn write(edit responses: Responses, unit_id: Str, author_id: Str, stance: Stance = :dismissed) {
   answer = Answer { stance, text: "Ours are interlocked." }
-  responses.add_wording(Wording { unit_id, author_id, answer, written_at: Moment.epoch() })
+  responses.add_wording(Wording {
+    unit_id,
+    author_id,
+    answer,
+    written_at: Moment.epoch(),
+    predates_checks: false,
+  })
 }
 
 table home_of(supervisor_id: Str) -> Str {
@@ -38,7 +44,7 @@ test "only a dismissal from a unit with the equipment waits for an endorsement" 
   expect responses.standing("inlet", receiver) is :awaiting
   expect responses.standing("inlet", no_kinds) is :not_equipped
   write(edit responses, "inlet", "faisal", :changed)
-  expect responses.standing("inlet", receiver) is :changed
+  expect responses.standing("inlet", receiver) is :to_be_checked
   expect judge(edit responses, "noura", 3) fails Objection.not_a_dismissal
 }
 
@@ -153,4 +159,46 @@ test "a challenge outlasts new equipment, unless its author has since endorsed" 
   expect responses.standing("inlet", ["receiver", "flare"]) is :challenged
   judge(edit responses, "noura", 0)
   expect responses.standing("inlet", ["receiver", "flare"]) is :awaiting
+}
+
+fn inspect(
+  edit responses: Responses,
+  position: Size,
+  finding: Finding,
+  kinds: List<Text> = receiver,
+) {
+  signature = Signature { officer_id: "huda", signed_at: Moment.epoch() }
+  responses.add_check(Check { position, finding, note: "I looked.", kinds, signature })
+}
+
+test "even a unit with none of the equipment has its change checked, and again once it has some" {
+  var responses = Responses {}
+  write(edit responses, "sulfur", "khalid", :changed)
+  expect responses.standing("sulfur", no_kinds) is :to_be_checked
+  inspect(edit responses, 0, :accepted, kinds: no_kinds)
+  expect responses.standing("sulfur", no_kinds) is :verified
+  expect responses.standing("sulfur", receiver) is :to_be_checked
+}
+
+test "two partial acceptances don't add up, and none outlasts its wording" {
+  var responses = Responses {}
+  write(edit responses, "inlet", "faisal", :changed)
+  inspect(edit responses, 0, :accepted, kinds: ["receiver", "flare"])
+  expect inspect(edit responses, 0, :accepted) fails Objection.already_accepted
+  inspect(edit responses, 0, :accepted, kinds: ["receiver", "heater"])
+  expect responses.standing("inlet", ["receiver", "flare", "heater"]) is :to_be_checked
+  expect responses.standing("inlet", [each("flare", "heater")]) is :verified
+  write(edit responses, "inlet", "faisal", :changed)
+  expect responses.standing("inlet", receiver) is :to_be_checked
+  expect inspect(edit responses, each(0, 99), each(Finding.all)) fails Objection.reworded
+}
+
+test "a change from before checks takes no acceptance, and stays settled until it's sent back" {
+  var responses = Responses {}
+  write(edit responses, "inlet", "faisal", :changed)
+  responses.wordings[0].predates_checks = true
+  expect responses.standing("inlet", ["receiver", "flare"]) is :changed
+  expect inspect(edit responses, 0, :accepted) fails Objection.predates_checks
+  inspect(edit responses, 0, :sent_back)
+  expect responses.standing("inlet", receiver) is :sent_back
 }

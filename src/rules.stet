@@ -216,6 +216,28 @@ fn is_of_current_reply(before: State, number: Int, added: Check) -> Bool {
     and added.kinds == unit.tagged_kinds(lesson.tags)
 }
 
+pub fn new_acceptances_are_independent(before: State, after: State) -> Bool {
+  after.responses.all_changes(before.responses, (_, was, new_row) => {
+    now = new_row else return true
+    every i in (was?.checks.size else 0)..now.checks.size {
+      now.checks[i].finding is :sent_back or is_independent(now, now.checks[i])
+    }
+  })
+}
+
+fn is_independent(record: Responses, acceptance: Check) -> Bool {
+  wording = record.wordings.get(acceptance.position) else return false
+  wording.answer.stance is not :dismissed
+    and not record.had_hand_in(acceptance.signature.officer_id, acceptance.position)
+}
+
+pub fn no_new_wording_passes_for_old(before: State, after: State) -> Bool {
+  after.responses.all_changes(before.responses, (_, was, new_row) => {
+    now = new_row else return true
+    every i in (was?.wordings.size else 0)..now.wordings.size { not now.wordings[i].predates_checks }
+  })
+}
+
 // A new release starts with an empty `before`, so these two then test every lesson.
 pub fn makes_no_swap(before: State, after: State) -> Bool {
   after.responses.all_changes(before.responses, (_, old_row, new_row) => {

@@ -207,6 +207,15 @@ pub State is saved_state.Stored {
     kept_checks = tx.keeps_rule("a check is of a unit's current wording and equipment", are_current)
     proved require kept_checks
 
+    are_fair = rules.new_acceptances_are_independent(before, after)
+    kept_acceptances =
+      tx.keeps_rule("no officer accepts a dismissal, or a reply that they've worded", are_fair)
+    proved require kept_acceptances
+
+    are_new = rules.no_new_wording_passes_for_old(before, after)
+    kept_new = tx.keeps_rule("no new wording passes for one from before checks", are_new)
+    proved require kept_new
+
     own_unit = before.active_post(tx.user_id)?.unit_id
     in_own_unit = comments.all_new_values(before.comments, it => it.owner, id => own_unit == id)
     kept_threads = tx.keeps_rule("people comment in their own unit", is_officer or in_own_unit)

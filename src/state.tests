@@ -49,6 +49,7 @@ fn force_wording(edit db: State, author_id: Str, unit_id: Str) {
     author_id,
     answer,
     written_at: Moment.epoch(),
+    predates_checks: false,
   }))
 }
 
@@ -287,6 +288,24 @@ test "a check is of the current wording and the tagged equipment of a unit in se
   expect rule == broken_by("huda", db => {
     force_check(edit db, "huda", 1)
     tamper(edit db, it => it.checks[0].kinds.push("fan"))
+  })
+}
+
+test "no officer accepts a dismissal, or a reply that they've ever worded" {
+  rule = "no officer accepts a dismissal, or a reply that they've worded"
+  var before = after_rewording()
+  expect broken_in(before, "huda", db => force_check(edit db, "huda", 3, :accepted)) == rule
+  tamper(edit before, it => it.wordings[3].answer.stance = :changed)
+  expect broken_in(before, "huda", db => force_check(edit db, "huda", 3, :accepted)) is none
+  tamper(edit before, it => it.wordings[each(0, 3)].author_id = "huda")
+  expect broken_in(before, "huda", db => force_check(edit db, "huda", 3, :accepted)) == rule
+  expect broken_in(before, "huda", db => force_check(edit db, "huda", 3, :sent_back)) is none
+}
+
+test "no new wording passes for one from before checks" {
+  expect "no new wording passes for one from before checks" == broken_by("majed", db => {
+    force_wording(edit db, "majed", "inlet")
+    tamper(edit db, it => it.wordings[3].predates_checks = true)
   })
 }
 

@@ -1,5 +1,6 @@
 import test_tabs { css }
 import server/scenarios { TestClient, wait }
+import ./checks { accept }
 import ./plant { in_plant }
 import ./progress { complete_lesson }
 import ./replies { dismissal, improvement, reply }
@@ -33,6 +34,9 @@ test "a supervisor dismisses a lesson, is told that a peer has to agree, and mak
     tab.click("Send reply")
     expect tab.texts(css(".wording .words")) == ["We fitted a second gauge."]
     expect tab.texts(css(".wording h4")) == ["What we changed"]
+    expect tab.texts(css(".progress li .pill"))[1] == "To be checked"
+    accept(plant.officer, plant.ngl, 1)
+    wait(10s)
     expect tab.is_visible("1 of 3 units settled")
   })
 }
@@ -59,7 +63,7 @@ test "crew read their own unit's reply, and only how the others stand" {
     expect tab.texts(css(".wording .words")) == [improvement.text]
     expect not tab.is_visible("Reword")
     expect tab.texts(css(".progress .pill"))
-      == ["Complete", "Dismissal endorsed", "Made a change", "No such equipment"]
+      == ["Complete", "Dismissal endorsed", "Change verified", "No such equipment"]
   })
 }
 
@@ -91,9 +95,10 @@ test "the progress bar has a segment for each unit, with the settled ones first"
   in_plant(plant => {
     reply(plant.faisal, plant.inlet, dismissal)
     reply(plant.khalid, plant.sulfur, improvement)
+    accept(plant.officer, plant.sulfur, 1)
     tab = plant.ali.open_tab("/lessons/1")
     segments = [1, 2, 3].map(n => tab.attribute(css(".bar span:nth-child({n})"), "class") else "")
-    expect segments == ["standing-changed", "standing-awaiting", "standing-unanswered"]
+    expect segments == ["standing-verified", "standing-awaiting", "standing-unanswered"]
   })
 }
 

@@ -23,7 +23,9 @@ pub view StandingIcon(standing: Standing) {
     :sent_back => <Icon name={icons.undo_2}/>
     :awaiting => <Icon name={icons.hourglass}/>
     :challenged => <Icon name={icons.flag}/>
+    :to_be_checked => <Icon name={icons.search}/>
     :changed => <Icon name={icons.wrench}/>
+    :verified => <Icon name={icons.shield_check}/>
     :endorsed => <Icon name={icons.check_check}/>
     :not_equipped => <Icon name={icons.check}/>
   }
