@@ -89,9 +89,9 @@ fieldset[name=code] { display: contents }
 }
 
 /* Standings and stages each set a tone, which pills and bars are drawn in. */
-.standing-changed, .standing-verified, .standing-endorsed, .standing-not_equipped, .stage-complete, .review-endorsed { --tone: light-dark(#17683a, #6fd49a) }
+.standing-changed, .standing-verified, .standing-endorsed, .standing-not_equipped, .stage-complete, .review-endorsed, .review-accepted { --tone: light-dark(#17683a, #6fd49a) }
 .standing-awaiting, .standing-to_be_checked { --tone: light-dark(#835200, #f6c453); --fill: var(--hazard) }
-.standing-challenged, .standing-sent_back, .stage-overdue, .review-challenged { --tone: light-dark(#b3261e, #ff9a91) }
+.standing-challenged, .standing-sent_back, .stage-overdue, .review-challenged, .review-sent_back { --tone: light-dark(#b3261e, #ff9a91) }
 .standing-unanswered { --tone: var(--muted-foreground); --fill: var(--border) }
 .stage-open { --tone: var(--primary-text) }
 .pill {

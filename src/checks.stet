@@ -2,10 +2,11 @@
 import calls { Seen }
 import server/backend { Staff, Tx }
 import ../share/spelling { says_something }
-import ./access
+import ./access { Viewer }
 import ./lessons
+import ./records { Lesson }
 import ./replies { Subject }
-import ./responses { Check, Finding, Note }
+import ./responses { Check, Finding, Note, Responses }
 import ./state { State, signature_of }
 
 export mutation add(
@@ -60,4 +61,33 @@ export mutation add(
   }
 
   db.responses.put(number, record)
+}
+
+// What one person can do about one unit's reply. `why_not` is for an officer who might expect to
+// accept it, but is barred.
+pub data CheckOptions {
+  may_accept: Bool = false,
+  may_send_back: Bool = false,
+  why_not: Text? = none,
+}
+
+// This asks the same questions as `add`, so the page offers only what the server would allow.
+pub fn options(
+  db: State,
+  viewer: Viewer,
+  lesson: Lesson,
+  record: Responses,
+  unit_id: Str,
+) -> CheckOptions {
+  if not viewer.is_officer() or lesson.withdrawal is not none { return CheckOptions {} }
+  (position, kinds) = access.current_reply(db, lesson, record, unit_id) catch _ {
+    return CheckOptions {}
+  }
+
+  objection = record.objection_to_check(viewer.id, position, kinds, :accepted)
+  CheckOptions {
+    may_accept: objection is none,
+    may_send_back: record.objection_to_check(viewer.id, position, kinds, :sent_back) is none,
+    why_not: if objection is some(:own_reply) { objection?.message } else { none },
+  }
 }

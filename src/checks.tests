@@ -1,5 +1,6 @@
 import calls { Edit }
-import server/scenarios { TestClient }
+import test_tabs { css }
+import server/scenarios { TestClient, kill, start, wait }
 import ./account { signed_in }
 import ./peers { race }
 import ./people { reassign }
@@ -147,5 +148,83 @@ test "a screen that's out of date can't check new words, or new equipment" {
     plant.tag(plant.detector)
     expect plant.huda.send(Server.checks.add(1, plant.inlet, seen, :sent_back, "Why?")) fails e
       and e.message.contains("equipment has changed")
+  })
+}
+
+test "an officer sends a change back and accepts its rewording, and both stay on record"
+    with test_tabs {
+  awaiting_inlet(plant => {
+    reply(plant.majed, plant.inlet, first_change)
+    tab = plant.huda.open_tab("/lessons/1")
+    tab.click("Send back Inlet's reply")
+    tab.type("Why you're sending it back", " ")
+    tab.click("Send it back")
+    expect tab.is_visible("Say why you're sending it back.")
+    tab.type("Why you're sending it back", "Telling them isn't a fix.")
+    tab.click("Send it back")
+    expect tab.texts(css("[aria-label=Inlet] .pill")) == ["Sent back"]
+    expect tab.texts(css("[aria-label=Inlet] button")) == ["Send comment"]
+
+    wait(1m)
+    reply(plant.faisal, plant.inlet, improvement, was: first_change)
+    tab.reload()
+    tab.click("Accept Inlet's reply")
+    tab.click("Accept these words")
+    expect tab.texts(css(".progress .pill"))[..2] == ["Complete", "Change verified"]
+
+    kill()
+    start([])
+    crew = signed_in("Ali").open_tab("/lessons/1")
+    crew.click("1 earlier wording")
+    expect crew.texts(css(".check strong")) == ["Accepted by Huda", "Sent back by Huda"]
+    expect crew.texts(css(".check time")) == ["Mar 1, 2027, 12:01 PM", "Mar 1, 2027, 12:00 PM"]
+    expect crew.texts(css(".check .words")) == ["Telling them isn't a fix."]
+  })
+}
+
+test "an officer who worded a reply is told why they can't accept it" with test_tabs {
+  awaiting_inlet(plant => {
+    promote_an_author(plant)
+    tab = plant.majed.open_tab("/lessons/1")
+    expect tab.texts(css(".barred")) == [Objection.own_reply.message]
+    expect tab.texts(css("[aria-label=Inlet] button")) == ["Send back", "Send comment"]
+  })
+}
+
+test "a new tag stops an open acceptance once, and leaves an earlier one short" with test_tabs {
+  awaiting_inlet(plant => {
+    reply(plant.majed, plant.inlet, improvement)
+    accept(plant.huda, plant.inlet, 2)
+    plant.tag(plant.detector)
+    expect plant.stage() is :open and plant.standings()[0] is :to_be_checked
+    tab = plant.huda.open_tab("/lessons/1")
+    expect tab.texts(css(".check.lapsed .uncovered")) == ["Doesn't cover H₂S detector."]
+
+    tab.click("Accept Inlet's reply")
+    tab.type("What you checked (optional)", "I tried the door.")
+    plant.tag(plant.flare)
+    plant.give(plant.inlet, plant.flare)
+    wait(each(0s, 10s))
+    tab.click("Accept these words")
+    expect plant.stage() is :open
+      and tab.value("What you checked (optional)") == "I tried the door."
+    tab.click("Accept these words")
+    expect plant.stage() is :complete
+    expect tab.texts(css(".check:not(.lapsed) .words")) == ["I tried the door."]
+  })
+}
+
+test "what was said in favor of a sent-back wording is shown as lapsed" with test_tabs {
+  awaiting_inlet(plant => {
+    reply(plant.majed, plant.inlet, improvement)
+    accept(plant.huda, plant.inlet, 2)
+    send_back(plant.officer, plant.inlet, 2)
+    send_back(plant.huda, plant.sweetening, 0)
+    expect plant.faisal.open_tab("/lessons/1").texts(css(".review strong")) == [
+      "Accepted by Huda (lapsed)",
+      "Sent back by Safety Officer",
+      "Endorsed by Khalid (lapsed)",
+      "Sent back by Huda",
+    ]
   })
 }

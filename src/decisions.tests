@@ -2,9 +2,11 @@
 // read them. Whatever they then do about those words has to be stopped once, with nothing lost.
 import test_tabs { BrowserTab, css }
 import server/scenarios { TestClient, wait }
+import ./checks { first_change, send_back }
 import ./lessons { Bulletin }
 import ./plant { Plant, in_plant }
 import ./replies { dismissal, improvement, reply, rewording }
+import ./responses { Answer }
 import ./unit_replies { UnitReply }
 
 with scenarios, test_tabs
@@ -14,16 +16,23 @@ table Decision | opener: Str?                  | field: Str?                   |
   withdraw     | "Withdraw"                    | "Reason"                      | "Withdraw lesson"
   endorse      | "Endorse Inlet's dismissal"   | "What you checked (optional)" | "Endorse these words"
   challenge    | "Challenge Inlet's dismissal" | "Why you disagree"            | "Send challenge"
+  accept       | "Accept Inlet's reply"        | "What you checked (optional)" | "Accept these words"
+  send_back    | "Send back Inlet's reply"     | "Why you're sending it back"  | "Send it back"
   comment      | none                          | "Comment on Inlet's reply"    | "Send comment to Inlet"
   mark_as_read | none                          | none                          | "I've read this"
 }
 
 fn Decision.is_about_lesson(self) -> Bool { self is :answer | :withdraw }
 
+// Inlet's reply, and what replaces it.
+fn Decision.wordings(self) -> (Answer, Answer) {
+  if self is :accept { (first_change, improvement) } else { (dismissal, rewording) }
+}
+
 fn Decision.maker(self, plant: Plant) -> TestClient {
   match self {
     :answer | :endorse | :challenge => plant.noura
-    :withdraw => plant.officer
+    :withdraw | :accept | :send_back => plant.officer
     :comment | :mark_as_read => plant.ali
   }
 }
@@ -38,7 +47,7 @@ fn Decision.replace_words(self, plant: Plant) {
   if @is_about_lesson() {
     plant.edit_lesson(it => it.advice = "Check the hinges too.")
   } else {
-    reply(plant.faisal, plant.inlet, rewording, was: dismissal)
+    reply(plant.faisal, plant.inlet, @wordings().1, was: @wordings().0)
   }
 
   wait(10s)
@@ -57,7 +66,7 @@ test "a press is stopped once if the words that it's about have changed, and onl
   set_time_limit(2m)
   in_plant(plant => {
     decision = each(Decision.all)
-    if not decision.is_about_lesson() { reply(plant.faisal, plant.inlet, dismissal) }
+    if not decision.is_about_lesson() { reply(plant.faisal, plant.inlet, decision.wordings().0) }
     tab = decision.maker(plant).open_tab("/lessons/1")
     replaced = each(Replaced.all)
     if replaced is :before_opening { decision.replace_words(plant) }
@@ -118,5 +127,25 @@ test "an open review follows each rewording, and offers a verdict only on a dism
 
     notes = on_record(plant).1[0].wordings.flat_map(it => it.reviews.map(review => review.note))
     expect notes == if current.stance is :dismissed { ["My own words."] } else { [] }
+  })
+}
+
+test "an open review or check offers nothing once the reply has been sent back" {
+  in_plant(plant => {
+    decision = each(Decision.endorse, Decision.challenge, Decision.accept, Decision.send_back)
+    reply(plant.faisal, plant.inlet, decision.wordings().0)
+    tab = decision.maker(plant).open_tab("/lessons/1")
+    decision.prepare(tab)
+    send_back(plant.officer, plant.inlet, 0)
+    wait(10s)
+    expect tab.texts(css("dialog button")) == ["Close"]
+    expect tab.texts(css("dialog [role=status]")) == [
+      match decision {
+        :accept => "It can no longer be accepted."
+        :send_back => "It can no longer be sent back."
+        else => "A safety officer has sent it back. It needs no review."
+      },
+    ]
+    expect tab.value(decision.field else panic("it has a note")) == "My own words."
   })
 }

@@ -202,12 +202,15 @@ data Sight {
   code: Text,
   standing: Standing,
   history: List<(Size, Text, Answer, List<(Text, Verdict, List<Text>)>)>,
+  checks: List<List<(Text, Finding, List<Text>)>>,  // on each wording
   commenters: List<Text>,
   lines: List<(List<Text>, Bool)>,
   may_write: Bool,
   may_comment: Bool,
   may_endorse: Bool,
   may_challenge: Bool,
+  may_accept: Bool,
+  may_send_back: Bool,
 }
 
 fn Model.sight(self, who: Int, unit: Int) -> Sight? {
@@ -225,12 +228,17 @@ fn Model.sight(self, who: Int, unit: Int) -> Sight? {
         it.verdicts.map(say => (names[say.peer], say.verdict, say.uncovered(@tagged(unit)))),
       )
     }),
+    checks: versions.map(
+      it => it.looks.map(look => (names[look.officer], look.finding, look.uncovered(@tagged(unit))))
+    ),
     commenters: if @hears_crew(who, unit) { commenters.map(it => names[it]) } else { [] },
     lines: @units[unit].lines,
     may_write: @may_reply(who, unit),
     may_comment: @may_comment(who, unit),
     may_endorse: @may_review(who, unit, :endorsed),
     may_challenge: @may_review(who, unit, :challenged),
+    may_accept: @may_check(who, unit, :accepted),
+    may_send_back: @may_check(who, unit, :sent_back),
   }
 }
 
@@ -246,12 +254,17 @@ fn sight_of(reply: UnitReply) -> Sight {
         it.reviews.map(review => (review.reviewer, review.verdict, review.uncovered)),
       )
     }),
+    checks: reply.wordings.map(
+      it => it.checks.map(given => (given.signature.officer, given.finding, given.uncovered))
+    ),
     commenters: reply.comments.map(it => it.author),
     lines: reply.unit_edits.map(it => (it.taken_off, it.is_retirement)),
     may_write: reply.may_write,
     may_comment: reply.may_comment,
     may_endorse: reply.review.may_endorse,
     may_challenge: reply.review.may_challenge,
+    may_accept: reply.checking.may_accept,
+    may_send_back: reply.checking.may_send_back,
   }
 }
 

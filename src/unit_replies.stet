@@ -4,13 +4,14 @@ import server/members { Members }
 import ../share/standing { Standing }
 import ./access { Viewer }
 import ./account { ShownSignature, shown_signature }
+import ./checks { CheckOptions }
 import ./comments { ShownComment }
 import ./equipment
 import ./lessons
 import ./peers { ReviewOptions }
 import ./readings { Readers }
 import ./records { Lesson, Unit }
-import ./responses { Answer, Responses, Verdict }
+import ./responses { Answer, Finding, Responses, Verdict }
 import ./state { database, State }
 import ./units
 
@@ -25,6 +26,14 @@ pub data ShownReview {
   uncovered: List<Text>,
 }
 
+// `uncovered` names the unit's tagged equipment that an acceptance leaves out.
+pub data ShownCheck {
+  signature: ShownSignature,
+  finding: Finding,
+  note: Text,
+  uncovered: List<Text>,
+}
+
 // `position` is the wording's place in the lesson's record, by which the page names it.
 pub data ShownWording {
   key position: Size,
@@ -32,6 +41,7 @@ pub data ShownWording {
   author: Text,
   written_at: Moment,
   reviews: List<ShownReview>,
+  checks: List<ShownCheck>,
 }
 
 pub data ShownUnitEdit { signature: ShownSignature, taken_off: List<Text>, is_retirement: Bool }
@@ -49,6 +59,7 @@ pub data UnitReply {
   unit_edits: List<ShownUnitEdit>,  // oldest first
   may_write: Bool,
   review: ReviewOptions,
+  checking: CheckOptions,
   possible_endorsers: List<Text>?,  // This is none unless it's waiting for an endorsement.
   comments: List<ShownComment>,
   may_comment: Bool,
@@ -123,6 +134,7 @@ fn describe(
     }),
     may_write: is_active and access.may_reply(db, viewer.id, unit_id),
     review: peers.options(db, viewer.id, lesson, record, unit_id),
+    checking: checks.options(db, viewer, lesson, record, unit_id),
     possible_endorsers: if is_waiting {
       peers.possible_endorsers(db, accounts, lesson, record, unit_id)
     } else {
@@ -156,6 +168,7 @@ fn wordings_of(db: State, record: Responses, unit_id: Str, kinds: [Text]) -> Lis
       author: account.name_of(db, wording.author_id),
       written_at: wording.written_at,
       reviews: reviews_of(db, record, position, kinds),
+      checks: checks_of(db, record, position, kinds),
     })
   }
 
@@ -178,4 +191,16 @@ fn reviews_of(db: State, record: Responses, position: Int, kinds: [Text]) -> Lis
   }
 
   shown
+}
+
+fn checks_of(db: State, record: Responses, position: Int, kinds: [Text]) -> List<ShownCheck> {
+  record.checks.filter(it => it.position == position).map(it => {
+    left_out = if it.finding is :accepted { it.leaves_out(kinds) } else { [] }
+    ShownCheck {
+      signature: shown_signature(db, it.signature),
+      finding: it.finding,
+      note: it.note,
+      uncovered: equipment.names(db, left_out),
+    }
+  })
 }

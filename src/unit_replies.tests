@@ -110,7 +110,7 @@ test "each person is offered just what they may do, and nothing once the lesson 
     expect buttons_for(plant.noura) == ["Write your unit's reply", "Endorse", "Challenge"]
     expect buttons_for(plant.ali) == ["I've read this", "Send comment"]
     expect buttons_for(plant.yusuf).is_empty()
-    expect buttons_for(plant.officer) == ["Send comment", "Send comment"]
+    expect buttons_for(plant.officer) == ["Send back", "Send comment", "Send back", "Send comment"]
 
     plant.withdraw()
     for person in [plant.faisal, plant.noura, plant.ali, plant.officer] {

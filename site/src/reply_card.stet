@@ -4,6 +4,7 @@ import icons { Icon }
 import locale
 import ../../src/lessons { Bulletin }
 import ../../src/unit_replies { ShownUnitEdit, UnitReply }
+import ./check_panel { CheckButtons }
 import ./crew_panel { CrewPanel, ReadBy }
 import ./labels { StandingBadge, When, equipment_text }
 import ./reply_form { ReplyForm }
@@ -41,6 +42,7 @@ pub view ReplyCard(lesson: Bulletin, reply: UnitReply) {
       for i, made in reply.unit_edits key i { <UnitEditLine made={made}/> }
       if reply.possible_endorsers is some(names) { <PossibleEndorsers names={names}/> }
       <ReviewButtons number={lesson.number} reply={reply} current={current}/>
+      <CheckButtons number={lesson.number} reply={reply} current={current}/>
       if reply.readers is some(readers) {
         <ReadBy number={lesson.number} readers={readers} position={current.position}/>
       }

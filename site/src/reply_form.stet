@@ -46,6 +46,8 @@ pub view ReplyForm(number: Int, seen_lesson: Seen<LessonDetails>, reply: UnitRep
       <p class="alert warning">
         "Your unit has this equipment, so a supervisor of another unit has to agree."
       </p>
+    } else if @stance == :changed {
+      <p class="alert">"A safety officer has to accept this, and again after any rewording."</p>
     }
     <drafts.Autosave name="reply {reply.unit_id}"/>
     <footer>

@@ -51,14 +51,17 @@ pub view ReviewButtons(number: Int, reply: UnitReply, current: ShownWording) {
         } else {
           <TextArea label="Why you disagree" name="note" required/>
         }
-        if @is_dismissal {
+        if @is_dismissal and reply.standing is not :sent_back {
           <VerdictButtons
             verdict={verdict}
             has_endorsed={reply.review.has_endorsed}
             on.cancel={@chosen = none}
           />
         } else {
-          <p class="alert" role="status">"It needs no review."</p>
+          <p class="alert" role="status">
+            if reply.standing is :sent_back { "A safety officer has sent it back. " }
+            "It needs no review."
+          </p>
           <footer><button type="button" on.click={@chosen = none}>"Close"</button></footer>
         }
       </form>

@@ -1,9 +1,9 @@
-// The words of a reply, past and present, and the verdicts on them.
+// The words of a reply, past and present, and the verdicts and checks on them.
 import locale
 import extra/diff_view
 import extra/prose_diff
 import ../../src/responses { Stance }
-import ../../src/unit_replies { ShownReview, ShownWording }
+import ../../src/unit_replies { ShownCheck, ShownReview, ShownWording }
 import ./labels { When }
 
 pub table stance_heading(stance: Stance) -> Str {
@@ -13,7 +13,17 @@ pub table stance_heading(stance: Stance) -> Str {
 
 pub view CurrentWording(wording: ShownWording) {
   <div class="wording"><Words wording={wording}/></div>
-  for i, review in wording.reviews key i { <ReviewNote review={review} is_current={true}/> }
+  <Notes wording={wording} is_current={true}/>
+}
+
+// Once a wording has been sent back, nothing that was said in its favor counts.
+view Notes(wording: ShownWording, is_current: Bool) {
+  live stands = is_current and wording.checks.all(it => it.finding is not :sent_back)
+
+  for i, review in wording.reviews key i { <ReviewNote review={review} stands={@stands}/> }
+  for i, given in wording.checks key i {
+    <CheckNote given={given} stands={if given.finding is :accepted { @stands } else { is_current }}/>
+  }
 }
 
 view Words(wording: ShownWording) {
@@ -22,11 +32,11 @@ view Words(wording: ShownWording) {
   <p class="byline"><bdi>{wording.author}</bdi> ", " <When moment={wording.written_at}/></p>
 }
 
-view ReviewNote(review: ShownReview, is_current: Bool) {
+view ReviewNote(review: ShownReview, stands: Bool) {
   <div
     class="review review-{review.verdict.name}"
     class.lapsed={
-      not is_current or review.next_verdict is not none or not review.uncovered.is_empty()
+      not stands or review.next_verdict is not none or not review.uncovered.is_empty()
     }
   >
     <p>
@@ -35,19 +45,35 @@ view ReviewNote(review: ShownReview, is_current: Bool) {
         <bdi>{review.reviewer}</bdi>
         if review.next_verdict is some(next) {
           if next == review.verdict { " (replaced)" } else { " (taken back)" }
-        } else if not is_current {
+        } else if not stands {
           " (lapsed)"
         }
       </strong>
       <span class="byline"><When moment={review.reviewed_at}/></span>
     </p>
-    if not review.uncovered.is_empty() {
-      <p class="warning uncovered">
-        "Doesn't cover {locale.list(review.uncovered, :disjunction)}."
-      </p>
-    }
-    if not review.note.is_blank() { <p class="words" dir="auto">{review.note}</p> }
+    <NoteBody uncovered={review.uncovered} note={review.note}/>
   </div>
+}
+
+view CheckNote(given: ShownCheck, stands: Bool) {
+  <div class="review check review-{given.finding.name}" class.lapsed={not stands or not given.uncovered.is_empty()}>
+    <p>
+      <strong>
+        if given.finding is :accepted { "Accepted by " } else { "Sent back by " }
+        <bdi>{given.signature.officer}</bdi>
+        if given.finding is :accepted and not stands { " (lapsed)" }
+      </strong>
+      <span class="byline"><When moment={given.signature.signed_at}/></span>
+    </p>
+    <NoteBody uncovered={given.uncovered} note={given.note}/>
+  </div>
+}
+
+view NoteBody(uncovered: [Text], note: Str) {
+  if not uncovered.is_empty() {
+    <p class="warning uncovered">"Doesn't cover {locale.list(uncovered, :disjunction)}."</p>
+  }
+  if not note.is_blank() { <p class="words" dir="auto">{note}</p> }
 }
 
 // What the last rewording changed, and then each earlier wording, newest first.
@@ -67,9 +93,7 @@ pub view History(wordings: [ShownWording]) {
         </div>
         for wording in earlier.reversed() {
           <div class="earlier"><Words wording={wording}/></div>
-          for i, review in wording.reviews key i {
-            <ReviewNote review={review} is_current={false}/>
-          }
+          <Notes wording={wording} is_current={false}/>
         }
       </div>
     </details>
