@@ -6,6 +6,7 @@ pub table Standing | label: Str           | is_settled: Bool {
   awaiting         | "Needs endorsement"  | false
   challenged       | "Challenged"         | false
   to_be_checked    | "To be checked"      | false
+  plan_agreed      | "Plan agreed"        | false
   changed          | "Made a change"      | true
   verified         | "Change verified"    | true
   endorsed         | "Dismissal endorsed" | true

@@ -93,7 +93,7 @@ fieldset[name=code] { display: contents }
 .standing-awaiting, .standing-to_be_checked { --tone: light-dark(#835200, #f6c453); --fill: var(--hazard) }
 .standing-challenged, .standing-sent_back, .stage-overdue, .review-challenged, .review-sent_back { --tone: light-dark(#b3261e, #ff9a91) }
 .standing-unanswered { --tone: var(--muted-foreground); --fill: var(--border) }
-.stage-open { --tone: var(--primary-text) }
+.standing-plan_agreed, .stage-open { --tone: var(--primary-text) }
 .pill {
   display: inline-flex; align-items: center; gap: .3rem; padding: .15rem .55rem; border-radius: 1rem;
   color: var(--tone, var(--muted-foreground));
@@ -110,9 +110,11 @@ fieldset[name=code] { display: contents }
 .reply > .row > .grow { min-width: 11rem }
 .reply h3 { margin: 0; font-size: 1rem }
 .reply h3 .muted { font-weight: 400 }
-.card .words + .byline { margin-top: .35rem }
+.card .words + .byline, .plan + .byline { margin-top: .35rem }
 .reply blockquote { margin: 0; padding: .75rem 1rem; border-radius: var(--radius); background: var(--muted); color: inherit; font-size: 1rem }
-.choices { display: grid; grid-template-columns: repeat(auto-fit, minmax(min(100%, 15rem), 1fr)); gap: .5rem }
+.plan { margin-top: .6rem }
+.plan dd { min-width: 0 }
+.choices { display: grid; grid-template-columns: repeat(auto-fit, minmax(min(100%, 13rem), 1fr)); gap: .5rem }
 .choices label { padding: .75rem; border: 1px solid var(--input); border-radius: var(--radius); cursor: pointer }
 .choices label:has(:checked) { border-color: var(--primary-text); background: var(--accent) }
 .review { padding: .6rem .85rem; border-radius: var(--radius); background: color-mix(in srgb, var(--tone) 9%, var(--card)) }

@@ -1,10 +1,12 @@
 // A supervisor's reply for their unit, and a peer's verdict on it.
 import calls { Edit, Seen }
+import time
 import server/backend { Tx, User }
+import ../share/plant_time
 import ../share/spelling { says_something }
 import ./access
 import ./lessons { LessonDetails }
-import ./responses { Answer, Note, Review, Verdict, Wording }
+import ./responses { Answer, Note, Plan, Review, Verdict, Wording }
 import ./state { State }
 import ./texts { check_filled_in }
 
@@ -34,11 +36,15 @@ export mutation save(
       == if was.answer_of(unit_id) == it { was.wordings } else { was.wordings + [added] }
   }
 
+  spec today = plant_time.date_at((old tx).now)
+  claim if succeeds and result is some(it) { has_sound_plan(it, was.answer_of(unit_id), today) }
+
   // A supervisor whose screen is up to date has their words saved as they typed them.
   claim if is_as_read and user.id == author_id and db.supervises(author_id, unit_id) {
     every typed: Answer {
       if identical(change, Edit.of(was.answer_of(unit_id), some(typed)))
-          and says_something(typed.text) {
+          and says_something(typed.text)
+          and has_sound_plan(typed, was.answer_of(unit_id), today) {
         succeeds and result == typed
       }
     }
@@ -58,14 +64,44 @@ export mutation save(
   saved = record.answer_of(unit_id)
   answer = change.over(saved) else fail calls.invalid("A reply can be reworded, but not removed.")
   check_filled_in(answer.text, "text")
+  if answer.plan() is some(plan) {
+    check_plan(plan, plant_time.date_at(tx.now), was_target: saved?.plan()?.target)
+  }
 
-  // Saving a reply as it was mustn't cost it its endorsement or acceptance, or undo its being sent back.
+  // Saving a reply as it was mustn't cost it its endorsement or acceptance, or undo its being sent
+  // back.
   if saved != answer {
-    record.add_wording(Wording { unit_id, author_id: tx.user_id, answer, written_at: tx.now, predates_checks: false })
+    record.add_wording(Wording {
+      unit_id,
+      author_id: tx.user_id,
+      answer,
+      written_at: tx.now,
+      predates_checks: false,
+    })
+
     db.responses.put(number, record)
   }
 
   answer
+}
+
+fn check_plan(plan: Plan, today: time.Date, was_target: time.Date?) {
+  check_filled_in(plan.meanwhile, "stance.planned.meanwhile")
+  check_filled_in(plan.responsible, "stance.planned.responsible")
+
+  // An overdue plan can be reworded without moving its target.
+  if plan.target < today and was_target != plan.target {
+    fail calls.invalid("That day has already passed.", field: "stance.planned.target")
+  }
+}
+
+// If it's a plan, each part is filled in, and its target either hasn't passed or isn't new.
+spec fn has_sound_plan(answer: Answer, saved: Answer?, today: time.Date) -> Bool {
+  :planned(plan) = answer.stance else return true
+  says_something(plan.meanwhile)
+    and says_something(plan.responsible)
+    and (plan.target >= today
+      or (saved?.stance is some(:planned(earlier)) and earlier.target == plan.target))
 }
 
 // What a verdict or a check is about: the position of a wording, and the ids of the unit's tagged

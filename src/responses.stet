@@ -1,18 +1,28 @@
 // All that has been said about the replies to one lesson, and the rules for endorsing and checking
 // them. Nothing here is ever edited or removed. Rewording a reply adds a wording, and changing
 // one's mind adds a review or a check.
+import time
 import ../share/standing { Standing }
-import ./records { Signature }
+import ./records { Remark, Signature, UserName }
 
 must not panic
 
-// A unit has either changed something, or dismissed the lesson as one that can't happen there.
-pub type Stance = changed | dismissed
+// `meanwhile` says what keeps people safe until the work is done. `responsible` is free text, since
+// that person needn't have an account.
+pub data Plan { meanwhile: Remark, responsible: UserName, target: time.Date }
+
+// A unit has changed something, dismissed the lesson as one that can't happen there, or planned a
+// change.
+pub type Stance = changed | dismissed | planned(Plan)
 
 pub type Explanation = Text
   where not it.is_blank() and it.char_count() <= 3_000, "Explain it, in up to 3,000 characters."
 
 pub data Answer { stance: Stance, text: Explanation }
+
+pub fn Answer.plan(self) -> Plan? {
+  if @stance is :planned(plan) { plan } else { none }
+}
 
 // One version of a unit's reply. The unit's last wording is its current one.
 pub data Wording {
@@ -192,6 +202,10 @@ pub fn Responses.standing(self, unit_id: Str, kinds: [Text]) -> Standing {
     return if @is_accepted(position, kinds) { :verified } else { :to_be_checked }
   }
 
+  if @wordings[position].answer.stance is :planned(_) {
+    return if @is_accepted(position, kinds) { :plan_agreed } else { :to_be_checked }
+  }
+
   if kinds.is_empty() { return :not_equipped }
   if @has_verdict(position, :endorsed, kinds) { return :endorsed }
   if @has_verdict(position, :challenged, kinds) { :challenged } else { :awaiting }
@@ -204,6 +218,7 @@ pub spec fn is_answered(responses: Responses, unit_id: Str, kinds: [Text]) -> Bo
     wordings[w].unit_id == unit_id
       and every later in w + 1..wordings.size { wordings[later].unit_id != unit_id }
       and every it in checks { it.position != w or it.finding is not :sent_back }
+      and wordings[w].answer.stance is not :planned(_)
       and if wordings[w].answer.stance is :changed and not wordings[w].predates_checks {
         any it in checks {
           it.position == w
@@ -254,6 +269,7 @@ pub table Objection | message: Str {
   reworded          | "That reply has been reworded since you read it. Read it again first."
   sent_back         | "That reply has been sent back, so its unit has to reword it first."
   not_a_dismissal   | "That reply reports a change, so it needs no endorsement."
+  is_a_plan         | "That reply is a plan, so it needs no endorsement."
   own_wording       | "You helped to write that reply, so another supervisor has to review it."
   swap              | "A supervisor who wrote this dismissal has endorsed yours for the same lesson, so you can't endorse theirs."
   unit_swap         | "That unit has endorsed your unit's dismissal of the same lesson, so nobody in your unit can endorse theirs."
@@ -275,6 +291,7 @@ pub fn Responses.objection(self, occasion: Occasion, verdict: Verdict) -> Object
   if @current(wording.unit_id) != position { return :reworded }
   if @is_sent_back(position) { return :sent_back }
   if wording.answer.stance is :changed { return :not_a_dismissal }
+  if wording.answer.stance is :planned(_) { return :is_a_plan }
   if @had_hand_in(reviewer_id, position) { return :own_wording }
   if verdict is :endorsed and @would_swap(reviewer_id, position) { return :swap }
   if @latest_review(reviewer_id, position) is some(latest) and latest.counts_as(verdict, kinds) {
@@ -364,7 +381,7 @@ pub fn Responses.objection_to_check(
   if @is_sent_back(position) { return :sent_back }
   if finding is :sent_back { return none }
   if wording.answer.stance is :dismissed { return :is_a_dismissal }
-  if wording.predates_checks { return :predates_checks }
+  if wording.answer.stance is :changed and wording.predates_checks { return :predates_checks }
   if @is_accepted(position, kinds) { return :already_accepted }
   if @had_hand_in(officer_id, position) { :own_reply } else { none }
 }

@@ -2,7 +2,7 @@
 import server/private_rows
 import ../share/spelling { says_something }
 import ./records { Lesson, Report, Signature, UnitEdit }
-import ./responses { Check, Responses, Review }
+import ./responses { Answer, Check, Responses, Review }
 import ./state { State }
 
 pub fn is_plant_unchanged(before: State, after: State) -> Bool {
@@ -306,7 +306,7 @@ pub fn new_texts_say_something(before: State, after: State) -> Bool {
     and responses.all_changes(before.responses, (_, was, new_row) => {
       now = new_row else return true
       every i in (was?.wordings.size else 0)..now.wordings.size {
-        says_something(now.wordings[i].answer.text)
+        is_answer_filled_in(now.wordings[i].answer)
       }
         and every i in (was?.reviews.size else 0)..now.reviews.size {
           now.reviews[i].verdict is :endorsed or says_something(now.reviews[i].note)
@@ -323,4 +323,9 @@ pub fn new_texts_say_something(before: State, after: State) -> Bool {
 
 fn is_filled_in(report: Report) -> Bool {
   says_something(report.title) and says_something(report.story) and says_something(report.advice)
+}
+
+fn is_answer_filled_in(answer: Answer) -> Bool {
+  :planned(plan) = answer.stance else return says_something(answer.text)
+  says_something(answer.text) and says_something(plan.meanwhile) and says_something(plan.responsible)
 }

@@ -2,7 +2,7 @@
 // would notice if a rule were weakened or removed.
 
 import time
-import ./responses { Answer, Check, Finding, Review, Wording }
+import ./responses { Answer, Check, Finding, Plan, Review, Wording }
 
 // Returns the rule that `user_id` would break by this edit, if any. Huda is the safety officer.
 fn broken_by(user_id: Str, make_edit: fn(edit State)) -> Text? {
@@ -446,6 +446,14 @@ test "nothing that has to be filled in looks empty" {
     tamper(edit db, it => it.reviews[1].verdict = :challenged)
     tamper(edit db, it => it.reviews[1].note = text)
   })
+
+  plan = Plan { meanwhile: "A lock.", responsible: "Omar", target: time.date(Moment.epoch()) }
+  for planned in [Plan { ..plan, meanwhile: text }, Plan { ..plan, responsible: text }] {
+    expect broken == broken_by("khalid", db => {
+      force_wording(edit db, "khalid", "sulfur")
+      tamper(edit db, it => it.wordings[3].answer.stance = :planned(planned))
+    })
+  }
 
   expect broken == broken_by("huda", db => {
     force_check(edit db, "huda", 1)

@@ -24,6 +24,7 @@ pub view StandingIcon(standing: Standing) {
     :awaiting => <Icon name={icons.hourglass}/>
     :challenged => <Icon name={icons.flag}/>
     :to_be_checked => <Icon name={icons.search}/>
+    :plan_agreed => <Icon name={icons.calendar_clock}/>
     :changed => <Icon name={icons.wrench}/>
     :verified => <Icon name={icons.shield_check}/>
     :endorsed => <Icon name={icons.check_check}/>

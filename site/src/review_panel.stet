@@ -41,6 +41,8 @@ pub view ReviewButtons(number: Int, reply: UnitReply, current: ShownWording) {
       >
         if @is_dismissal {
           <h2>"{reply.name} says it can't happen there"</h2>
+        } else if current.answer.stance is :planned(_) {
+          <h2>"{reply.name}'s reply is now a plan"</h2>
         } else {
           <h2>"{reply.name}'s reply now reports a change"</h2>
         }

@@ -2,13 +2,36 @@
 import locale
 import extra/diff_view
 import extra/prose_diff
-import ../../src/responses { Stance }
+import ../../src/responses { Answer, Stance }
 import ../../src/unit_replies { ShownCheck, ShownReview, ShownWording }
 import ./labels { When }
+
+pub const plan_heading = "What will change"
 
 pub table stance_heading(stance: Stance) -> Str {
   :changed   => "What we changed"
   :dismissed => "Why it can't happen here"
+  :planned(_) => plan_heading
+}
+
+// This draws nothing unless the answer is a plan.
+pub view PlanFacts(answer: Answer) {
+  if answer.stance is :planned(plan) {
+    <dl class="facts plan">
+      <dt>"Meanwhile"</dt>
+      <dd class="words" dir="auto">{plan.meanwhile}</dd>
+      <dt>"Responsible"</dt>
+      <dd class="words" dir="auto">{plan.responsible}</dd>
+      <dt>"Target"</dt>
+      <dd>{locale.date(plan.target)}</dd>
+    </dl>
+  }
+}
+
+// A rewording may change any part of a plan, so all of them are compared.
+fn whole_text(answer: Answer) -> Text {
+  :planned(plan) = answer.stance else return answer.text
+  [answer.text, "Meanwhile: {plan.meanwhile}", "Responsible: {plan.responsible}", "Target: {locale.date(plan.target)}"].join("\n\n")
 }
 
 pub view CurrentWording(wording: ShownWording) {
@@ -29,6 +52,7 @@ view Notes(wording: ShownWording, is_current: Bool) {
 view Words(wording: ShownWording) {
   <h4 class="eyebrow">{stance_heading(wording.answer.stance)}</h4>
   <p class="words" dir="auto">{wording.answer.text}</p>
+  <PlanFacts answer={wording.answer}/>
   <p class="byline"><bdi>{wording.author}</bdi> ", " <When moment={wording.written_at}/></p>
 }
 
@@ -86,8 +110,8 @@ pub view History(wordings: [ShownWording]) {
         <div>
           <h4 class="eyebrow">"What the last rewording changed"</h4>
           <diff_view.Prose
-            before={prose_diff.from_text(wordings[wordings.size - 2].answer.text)}
-            after={prose_diff.from_text(wordings[wordings.size - 1].answer.text)}
+            before={prose_diff.from_text(whole_text(wordings[wordings.size - 2].answer))}
+            after={prose_diff.from_text(whole_text(wordings[wordings.size - 1].answer))}
             whole_text={true}
           />
         </div>
