@@ -56,6 +56,7 @@ fieldset[name=code] { display: contents }
 .card p { max-width: none; margin-block: 0 }
 .words { white-space: pre-wrap; overflow-wrap: anywhere }
 .byline { color: var(--muted-foreground); font-size: .82rem }
+.byline.danger { color: light-dark(#b3261e, #ff9a91) }
 .eyebrow { margin-bottom: .35rem; color: var(--muted-foreground); font-size: .72rem; font-weight: 700; letter-spacing: .06em; text-transform: uppercase }
 .pair { display: grid; grid-template-columns: repeat(auto-fill, minmax(max(13rem, 40%), 1fr)); gap: 1rem; align-items: start }
 

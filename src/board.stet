@@ -162,7 +162,7 @@ export query backlogs(user: User, db: State, now: Now) -> List<Backlog> {
     for status in card.progress.statuses.filter(it => not it.standing.is_settled) {
       edit backlog = by_unit.get_or_insert(status.unit_id, Backlog { name: status.name })
       backlog.unsettled += 1
-      if card.progress.stage is :overdue { backlog.overdue += 1 }
+      if status.is_overdue { backlog.overdue += 1 }
     }
   }
 

@@ -6,14 +6,24 @@ import ../share/plant_time
 import ../share/standing { Stage, Standing }
 import ./access
 import ./lessons
-import ./records { Lesson }
+import ./records { Lesson, Unit }
 import ./responses { Responses }
 import ./state { State }
 import ./units
 
-pub data UnitStatus { key unit_id: Text, code: Text, name: Text, standing: Standing }
+// Everyone in the plant may see this. `days_left` is negative once the deadline has passed.
+pub data UnitStatus {
+  key unit_id: Text,
+  code: Text,
+  name: Text,
+  standing: Standing,
+  deadline: time.Date,
+  days_left: Int,
+  is_overdue: Bool,
+}
 
-// `statuses` has each unit that's in service. `days_left` is negative once the due date has passed.
+// `statuses` has each unit that's in service. `due` is the earliest deadline among the unsettled
+// ones, or the lesson's due date if there are none.
 pub data Progress { stage: Stage, statuses: List<UnitStatus>, due: time.Date, days_left: Int }
 
 export query of_lesson(user: User, db: State, now: Now, number: Int) -> Progress {
@@ -27,17 +37,33 @@ export query of_lesson(user: User, db: State, now: Now, number: Int) -> Progress
 pub fn work_out(db: State, lesson: Lesson, record: Responses, today: time.Date) -> Progress {
   claim (result.stage is :complete) == completes(db, lesson, record)
 
-  statuses = units.in_service(db).map(((unit_id, unit)) => UnitStatus {
+  statuses = units.in_service(db).map(((id, unit)) => status_of(lesson, record, id, unit, today))
+  all_settled = not statuses.is_empty() and statuses.all(status => status.standing.is_settled)
+  is_late = statuses.any(status => status.is_overdue)
+  stage = stage_of(lesson.withdrawal is not none, all_settled, is_late)
+  due = statuses.filter(it => not it.standing.is_settled).map(it => it.deadline).min()
+    else lesson.due
+  Progress { stage, statuses, due, days_left: due.day_number() - today.day_number() }
+}
+
+pub fn status_of(
+  lesson: Lesson,
+  record: Responses,
+  unit_id: Str,
+  unit: Unit,
+  today: time.Date,
+) -> UnitStatus {
+  standing = record.standing(unit_id, unit.tagged_kinds(lesson.tags))
+  deadline = record.agreed_target(unit_id) else lesson.due
+  UnitStatus {
     unit_id,
     code: unit.code,
     name: unit.name,
-    standing: record.standing(unit_id, unit.tagged_kinds(lesson.tags)),
-  })
-
-  all_settled = not statuses.is_empty() and statuses.all(status => status.standing.is_settled)
-  days_left = lesson.due.day_number() - today.day_number()
-  stage = stage_of(lesson.withdrawal is not none, all_settled, is_late: days_left < 0)
-  Progress { stage, statuses, due: lesson.due, days_left }
+    standing,
+    deadline,
+    days_left: deadline.day_number() - today.day_number(),
+    is_overdue: lesson.withdrawal is none and not standing.is_settled and today > deadline,
+  }
 }
 
 table stage_of(is_withdrawn: Bool, all_settled: Bool, is_late: Bool) -> Stage {

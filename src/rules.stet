@@ -238,6 +238,16 @@ pub fn no_new_wording_passes_for_old(before: State, after: State) -> Bool {
   })
 }
 
+// A deadline is an agreed target, or else the lesson's due date. Other rules already keep both from
+// anyone but an officer, but this one would notice if a rewording ever came to move a target.
+pub fn deadlines_stay(before: State, after: State) -> Bool {
+  after.lessons.all_changes(before.lessons, (_, was, now) => was?.due == now?.due)
+    and after.responses.all_changes(before.responses, (number, _, _) => {
+      (was, now) = (before.responses_to(number), after.responses_to(number))
+      before.units.all().keys().all(id => now.agreed_target(id) == was.agreed_target(id))
+    })
+}
+
 // A new release starts with an empty `before`, so these two then test every lesson.
 pub fn makes_no_swap(before: State, after: State) -> Bool {
   after.responses.all_changes(before.responses, (_, old_row, new_row) => {

@@ -5,15 +5,16 @@
 // Inlet       pig receiver, H₂S detector  Faisal, Majed  Majed         0
 // Sweetening  pig receiver                Noura, Sara    Noura         1
 // Sulfur      none                        Khalid         Khalid        2
-import server/scenarios { TestClient }
+import server/scenarios { TestClient, wait }
+import ../share/plant_time
 import ../share/standing { Stage, Standing }
 import ./account { signed_in }
 import ./equipment
 import ./lessons
 import ./main { play }
 import ./people { invited }
-import ./plant { add_unit, edit_lesson_as, edit_unit_as, lesson_about }
-import ./progress
+import ./plant { add_unit, day, edit_lesson_as, edit_unit_as, lesson_about }
+import ./progress { Progress }
 import ./replies { dismissal, endorse, reply }
 import ./unit_replies { UnitReply }
 
@@ -96,6 +97,24 @@ pub fn ShiftPlant.retire(self, unit_id: Str) {
 }
 
 pub fn ShiftPlant.tag(self, kind: Str) { edit_lesson_as(@huda, it => it.tags.push(kind)) }
+
+// Goes on to that day in the plant. Sessions last for a month, so everyone signs in again.
+pub fn ShiftPlant.on(self, date: Str) -> ShiftPlant {
+  today = plant_time.date_at(Clock.now())
+  wait(24h * (day(date).day_number() - today.day_number()), jumps: 1)
+  ShiftPlant {
+    ..self,
+    officer: signed_in("admin"),
+    huda: signed_in("Huda"),
+    faisal: signed_in("Faisal"),
+    majed: signed_in("Majed"),
+    noura: signed_in("Noura"),
+    sara: signed_in("Sara"),
+    khalid: signed_in("Khalid"),
+  }
+}
+
+pub fn ShiftPlant.progress(self) -> Progress { @officer.send(Server.progress.of_lesson(1)) }
 
 pub fn ShiftPlant.stage(self) -> Stage { @officer.send(Server.progress.of_lesson(1)).stage }
 

@@ -216,6 +216,10 @@ pub State is saved_state.Stored {
     kept_new = tx.keeps_rule("no new wording passes for one from before checks", are_new)
     proved require kept_new
 
+    deadlines_stay = is_officer or rules.deadlines_stay(before, after)
+    kept_deadlines = tx.keeps_rule("only an officer moves a deadline", deadlines_stay)
+    proved require kept_deadlines
+
     own_unit = before.active_post(tx.user_id)?.unit_id
     in_own_unit = comments.all_new_values(before.comments, it => it.owner, id => own_unit == id)
     kept_threads = tx.keeps_rule("people comment in their own unit", is_officer or in_own_unit)

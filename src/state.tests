@@ -302,6 +302,20 @@ test "no officer accepts a dismissal, or a reply that they've ever worded" {
   expect broken_in(before, "huda", db => force_check(edit db, "huda", 3, :sent_back)) is none
 }
 
+// Another rule would be the first to refuse each of these, so this asks the rule itself.
+test "a deadline stays through a rewording, and moves with a check or a due date" {
+  plan = Plan { meanwhile: "A lock.", responsible: "Omar", target: time.date(Moment.epoch() + 24h) }
+  var planned = sample_state()
+  tamper(edit planned, it => it.wordings[0].answer.stance = :planned(plan))
+  var agreed = copy planned
+  force_check(edit agreed, "huda", 0, :accepted)
+  var reworded = copy agreed, postponed = copy agreed
+  force_wording(edit reworded, "faisal", "inlet")
+  postponed.lessons.put(1, Lesson { ..lesson_by("huda"), due: plan.target })
+  expect rules.deadlines_stay(agreed, reworded)
+  expect not rules.deadlines_stay(planned, agreed) and not rules.deadlines_stay(agreed, postponed)
+}
+
 test "no new wording passes for one from before checks" {
   expect "no new wording passes for one from before checks" == broken_by("majed", db => {
     force_wording(edit db, "majed", "inlet")

@@ -1,6 +1,7 @@
 // How lessons, dates and standings are written, wherever they appear.
 import icons { Icon }
 import locale
+import time
 import ../../share/plant_time
 import ../../share/severity { Severity }
 import ../../share/standing { Stage, Standing }
@@ -49,10 +50,14 @@ pub fn settled_text(progress: Progress) -> Text {
 }
 
 pub fn due_text(progress: Progress) -> Text {
-  match progress.days_left {
+  deadline_text(progress.due, progress.days_left, progress.stage is :overdue)
+}
+
+pub fn deadline_text(deadline: time.Date, days_left: Int, is_overdue: Bool) -> Text {
+  match days_left {
     0 => "Due today"
     1 => "Due tomorrow"
-    days if days < 0 => "{days.abs().with_noun("day", "days")} overdue"
-    else => "Due {locale.date(progress.due)}"
+    days if is_overdue => "{days.abs().with_noun("day", "days")} overdue"
+    else => "Due {locale.date(deadline)}"
   }
 }

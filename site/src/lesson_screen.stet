@@ -4,7 +4,7 @@ import ../../src/lessons
 import ../../src/progress { Progress }
 import ../../src/unit_replies
 import ./bulletin { BulletinCard }
-import ./labels { StageBadge, StandingBadge, due_text, settled_text }
+import ./labels { StageBadge, StandingBadge, deadline_text, due_text, settled_text }
 import ./layout { Shell }
 import ./reply_card { ReplyCard }
 
@@ -41,7 +41,17 @@ view ProgressCard(so_far: Progress) {
     </div>
     <ul class="plain-list">
       for status in so_far.statuses {
-        <li><bdi class="grow">{status.name}</bdi><StandingBadge standing={status.standing}/></li>
+        <li>
+          <div class="grow">
+            <bdi>{status.name}</bdi>
+            if so_far.stage.is_open and not status.standing.is_settled {
+              <p class="byline deadline" class.danger={status.is_overdue}>
+                {deadline_text(status.deadline, status.days_left, status.is_overdue)}
+              </p>
+            }
+          </div>
+          <StandingBadge standing={status.standing}/>
+        </li>
       }
     </ul>
   </div>
