@@ -178,7 +178,8 @@ fn Model.may_mark(self, who: Int) -> Bool {
 
 fn Model.has_task(self, who: Int, unit: Int) -> Bool {
   standing = @standing(unit)
-  if @may_reply(who, unit) { return standing is :unanswered | :challenged }
+  if @may_reply(who, unit) { return standing is :unanswered | :challenged | :sent_back }
+  if @may_check(who, unit, :accepted) { return true }
   if @works_in(who, unit) and @may_mark(who) {
     return @people[who].last_read != @units[unit].versions.last()?.position
   }

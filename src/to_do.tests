@@ -2,8 +2,13 @@ import calls { Seen }
 import test_tabs { css }
 import server/scenarios { TestClient }
 import ./board { busy_week }
-import ./plant { in_plant }
-import ./replies { endorse }
+import ./checks { accept, first_change, promote_an_author, send_back }
+import ./deadlines { agree_on_plan }
+import ./lessons { LessonDetails }
+import ./plans { plan_for }
+import ./plant { day, in_plant, lesson_about }
+import ./replies { dismissal, endorse, improvement, reply }
+import ./shifts { awaiting_inlet }
 
 with scenarios, test_tabs
 
@@ -11,6 +16,7 @@ with scenarios, test_tabs
 fn tasks_of(person: TestClient) -> List<Text> {
   tab = person.open_tab("/")
   (titles, instructions) = (tab.texts(css(".to-do small")), tab.texts(css(".to-do strong")))
+  tab.close()
   List.filled_by(titles.size, i => "{titles[i].first_bytes(5)} {instructions[i]}")
 }
 
@@ -54,5 +60,61 @@ test "a long list says how many tasks it leaves out" {
     for _ in 0..7 { _ = plant.post(plant.lesson()) }
     tab = plant.faisal.open_tab("/")
     expect tab.count(css(".to-do li")) == 6 and tab.is_visible("And 2 more after these.")
+  })
+}
+
+test "a change waits for each officer, and once it's sent back, for each of its unit's shifts" {
+  awaiting_inlet(plant => {
+    people = [plant.officer, plant.huda, plant.faisal, plant.majed, plant.noura]
+    (checking, rewording) = ("L-001 Check Inlet's reply", "L-001 Your reply was sent back")
+    reply(plant.majed, plant.inlet, first_change)
+    expect people.map(it => tasks_of(it).join("; ")) == [checking, checking, "", "", ""]
+    send_back(plant.huda, plant.inlet, 2)
+    expect people.map(it => tasks_of(it).join("; ")) == ["", "", rewording, rewording, ""]
+    reply(plant.faisal, plant.inlet, improvement, was: first_change)
+    accept(plant.huda, plant.inlet, 3)
+    expect people.all(it => tasks_of(it).is_empty())
+  })
+}
+
+test "a reply doesn't wait for an officer who worded it" {
+  awaiting_inlet(plant => {
+    promote_an_author(plant)
+    expect tasks_of(plant.majed).is_empty() and tasks_of(plant.huda).size == 1
+  })
+}
+
+test "an agreed plan waits for its supervisors from seven days before the deadline" {
+  awaiting_inlet(plant => {
+    agree_on_plan(plant)
+    expect tasks_of(plant.on("2027-06-22").majed).is_empty()
+    for (date, overdue) in [("2027-06-23", 0), ("2027-06-30", 0), ("2027-07-01", 1)] {
+      majed = plant.on(date).majed
+      expect tasks_of(majed) == ["L-001 Finish your unit's plan"]
+      expect majed.send(Server.to_do.mine()).tasks.count(it => it.is_overdue) == overdue
+    }
+  })
+}
+
+test "tasks go by their own unit's deadline, and not by their lesson's" {
+  awaiting_inlet(plant => {
+    agree_on_plan(plant)
+    reply(plant.majed, plant.inlet, improvement, was: plan_for())
+    reply(plant.noura, plant.sweetening, improvement, was: dismissal)
+    other = LessonDetails { ..lesson_about("Hose", [plant.flare]), due: day("2027-05-01") }
+    reply(
+      plant.khalid,
+      plant.sulfur,
+      improvement,
+      number: plant.huda.send(Server.lessons.post(other)),
+    )
+    huda = plant.on("2027-03-09").huda
+    expect tasks_of(huda) == [
+      "L-001 Check Sweetening's reply",
+      "L-002 Check Sulfur's reply",
+      "L-001 Check Inlet's reply",
+    ]
+    expect huda.open_tab("/").texts(css(".to-do a:has(.pill) strong"))
+      == ["Check Sweetening's reply"]
   })
 }

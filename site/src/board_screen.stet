@@ -36,7 +36,8 @@ view BoardScreen(
     <div class="with-aside">
       <LessonList found={@found} shelf={edit @shelf} search={edit @search} page={edit @page}/>
       <aside class="stack beside-board">
-        if @me.role.has_unit { <ToDoCard waiting={@waiting}/> } else { <UnitsBehind/> }
+        <ToDoCard waiting={@waiting}/>
+        if @me.role is :officer { <UnitsBehind/> }
         <LatestComments latest={@latest}/>
       </aside>
     </div>

@@ -1,4 +1,4 @@
-// What's waiting for a supervisor or a crew member.
+// What's waiting for the person who's signed in.
 import icons { Icon }
 import ../../share/numbering { lesson_code }
 import ../../src/to_do { Task, ToDo }
@@ -31,6 +31,9 @@ fn instruction(item: Task) -> Text {
   match item.errand {
     :reply => "Reply for your unit"
     :answer_challenge => "Your dismissal was challenged"
+    :reword => "Your reply was sent back"
+    :finish_plan => "Finish your unit's plan"
+    :check_reply => "Check {item.unit_name}'s reply"
     :review => "Review {item.unit_name}'s dismissal"
     :read_reply => "Read your unit's reply"
   }
@@ -40,6 +43,6 @@ fn instruction(item: Task) -> Text {
 fn link_to(item: Task) -> Href {
   match item.errand {
     :reply | :read_reply => "/lessons/{item.number}"
-    :answer_challenge | :review => "/lessons/{item.number}#unit-{item.unit_id}"
+    else => "/lessons/{item.number}#unit-{item.unit_id}"
   }
 }
