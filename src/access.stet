@@ -82,7 +82,12 @@ pub fn occasion_to_review(
 
 // Returns the position of the unit's current wording, and the tagged equipment that it has. Nobody
 // may review or check a retired unit's reply.
-pub fn current_reply(db: State, lesson: Lesson, record: Responses, unit_id: Str) -> (Size, List<Text>) {
+pub fn current_reply(
+  db: State,
+  lesson: Lesson,
+  record: Responses,
+  unit_id: Str,
+) -> (Size, List<Text>) {
   position = record.current(unit_id) else fail calls.not_found("That unit hasn't replied yet.")
   unit = db.units.get(unit_id) else fail calls.not_found("There's no such unit.")
   if unit.is_retired { fail calls.invalid("That unit has been retired.") }

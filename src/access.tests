@@ -4,12 +4,15 @@ import server/scenarios { TestClient, anonymous }
 import server/two_worlds
 import ../share/standing { Shelf }
 import ./account { joined, signed_in }
+import ./checks
 import ./comments
 import ./lessons
 import ./main { play }
 import ./people { Placement, invited }
+import ./plans { plan_for }
 import ./plant { add_unit, details_seen, lesson_about, set_up_plant }
 import ./progress { standings }
+import ./readings
 import ./replies { Subject, dismissal, reply, rewording }
 import ./equipment
 import ./board
@@ -28,7 +31,7 @@ const for_anyone = "/_calls/account/* /_calls/reset/* /_calls/session /_calls/si
 const for_the_plant = """
   {for_anyone} /_calls/board/list /_calls/board/backlogs /_calls/to_do/mine /_calls/units/list
   /_calls/lessons/bulletin /_calls/progress/of_lesson /_calls/unit_replies/to_lesson
-  /_calls/comments/add /_calls/comments/latest
+  /_calls/comments/add /_calls/comments/latest /_calls/actions/list
   """
 
 // This is called twice on one server, with different names.
@@ -48,7 +51,7 @@ fn set_up_users(name: Str) -> Customer {
   Customer {
     people: [copy supervisor, peer, copy crew],
     staff: [copy officer],
-    staff_only: ["/_calls/people/*", "/_calls/equipment/*"],
+    staff_only: ["/_calls/checks/*", "/_calls/people/*", "/_calls/equipment/*"],
     refused: [
       (signed_out, "/_calls/account/me"),
       (stranger, "/_calls/* except {for_anyone}"),
@@ -136,5 +139,49 @@ test "another unit's crew can't tell what a reply says" {
     )
     expect plant.yusuf.send(Server.board.list(:everything, "interlocked", 1)).cards.is_empty()
     search_every_tab(outsiders, ["", "interlocked", "welded"])
+  })
+}
+
+test "another unit's crew can't tell what a plan says, or a target that hasn't been accepted" {
+  set_time_limit(10m)
+  two_worlds.run(play, worlds => {
+    plant = set_up_plant()
+    seen = Seen.of(details_seen(plant.faisal, plant.post(plant.lesson())))
+    other = plan_for("2027-04-15", text: "Weld it.", meanwhile: "A padlock.", responsible: "Omar")
+    saves = [plan_for(), other].map(
+      it => Server.replies.save(1, plant.inlet, seen, Edit.of(none, some(it)))
+    )
+    outsiders = [plant.yusuf, joined("Ziad")]
+    _ = worlds.secretly_either(
+      owner: plant.faisal,
+      outsiders: outsiders,
+      () => plant.faisal.post_call(saves[0]),
+      () => plant.faisal.post_call(saves[1]),
+    )
+    search_every_tab(outsiders, ["", "weld", "padlock", "omar"])
+  })
+}
+
+test "another unit's crew can't tell what an officer's note says" {
+  set_time_limit(10m)
+  two_worlds.run(play, worlds => {
+    plant = set_up_plant()
+    _ = plant.post(plant.lesson())
+    reply(plant.faisal, plant.inlet, plan_for())
+    seen = Seen.of(Subject { position: 0, kinds: [plant.receiver] })
+    outsiders = [plant.yusuf, joined("Ziad")]
+    _ = worlds.secretly_either(
+      owner: plant.officer,
+      outsiders: outsiders,
+      () => plant.officer.post_call(Server.checks.add(1, plant.inlet, seen, :accepted, "Hurry.")),
+      () => plant.officer.post_call(Server.checks.add(1, plant.inlet, seen, :accepted, "")),
+    )
+    for outsider in outsiders {
+      _ = outsider.post_call(Server.comments.add(1, plant.inlet, Seen.of(0), "Hurry."))
+      _ = outsider.post_call(Server.readings.mark(1, Seen.of(0)))
+      _ = outsider.post_call(Server.replies.review(1, plant.inlet, seen, :challenged, "Hurry."))
+    }
+
+    search_every_tab(outsiders, ["", "hurry"])
   })
 }

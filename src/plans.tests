@@ -1,5 +1,4 @@
 // A unit may answer with a plan, which never settles it.
-import calls { Edit, Seen }
 import test_tabs { BrowserTab, css }
 import server/scenarios { wait }
 import ./checks { accept }

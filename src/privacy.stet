@@ -6,6 +6,7 @@ import server/members { Members }
 import server/private_rows { Private }
 import ../share/plant_time
 import ../share/standing { Shelf }
+import ./actions { ListedPlan }
 import ./board { Backlog, BoardPage }
 import ./lessons { Bulletin }
 import ./progress { Progress }
@@ -20,6 +21,7 @@ import ./units { ListedUnit }
 pub type Query =
   | board_page(shelf: Shelf, search: Text, page: Int)
   | backlogs
+  | plans
   | bulletin(number: Int)
   | lesson_progress(number: Int)
   | tasks
@@ -28,6 +30,7 @@ pub type Query =
 type Reply =
   | board_page(BoardPage)
   | backlogs(List<Backlog>)
+  | plans(List<ListedPlan>)
   | bulletin(Bulletin)
   | lesson_progress(Progress)
   | tasks(ToDo)
@@ -37,6 +40,7 @@ fn reply_to(user: User, db: State, accounts: Members, now: Now, query: Query) ->
   match query {
     :board_page(shelf, search, page) => :board_page(board.list(user, db, now, shelf, search, page))
     :backlogs => :backlogs(board.backlogs(user, db, now))
+    :plans => :plans(actions.list(user, db, now))
     :bulletin(number) => :bulletin(lessons.bulletin(user, db, number))
     :lesson_progress(number) => :lesson_progress(progress.of_lesson(user, db, now, number))
     :tasks => :tasks(to_do.mine(user, db, now))

@@ -264,7 +264,10 @@ pub fn Responses.agreed_target(self, unit_id: Str) -> time.Date? {
 // The owner's rule, which shares no helper with the code above.
 pub spec fn is_agreed_target(responses: Responses, unit_id: Str, target: time.Date?) -> Bool {
   count = responses.wordings.size
-  if target is none { return every w in 0..count { not is_agreed_plan(responses, unit_id, w) } }
+  if target is none {
+    return every w in 0..count { not is_agreed_plan(responses, unit_id, w) }
+  }
+
   any w in 0..count {
     is_agreed_plan(responses, unit_id, w)
       and responses.wordings[w].answer.stance is :planned(plan)

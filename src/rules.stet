@@ -111,7 +111,9 @@ pub fn responses_only_grow(before: State, after: State) -> Bool {
   after.responses.all_changes(before.responses, (_, old_row, new_row) => {
     was = old_row else return true
     now = new_row else return false
-    begins_with(now.wordings, was.wordings) and begins_with(now.reviews, was.reviews) and begins_with(now.checks, was.checks)
+    begins_with(now.wordings, was.wordings)
+      and begins_with(now.reviews, was.reviews)
+      and begins_with(now.checks, was.checks)
   })
 }
 
@@ -186,7 +188,12 @@ fn names_its_equipment(db: State, number: Int, record: Responses, review: Review
   review.kinds == unit.tagged_kinds(lesson.tags)
 }
 
-pub fn new_checks_are_by_officer(before: State, after: State, is_officer: Bool, signature: Signature) -> Bool {
+pub fn new_checks_are_by_officer(
+  before: State,
+  after: State,
+  is_officer: Bool,
+  signature: Signature,
+) -> Bool {
   after.responses.all_changes(before.responses, (_, was, new_row) => {
     now = new_row else return true
     every i in (was?.checks.size else 0)..now.checks.size {
@@ -234,7 +241,9 @@ fn is_independent(record: Responses, acceptance: Check) -> Bool {
 pub fn no_new_wording_passes_for_old(before: State, after: State) -> Bool {
   after.responses.all_changes(before.responses, (_, was, new_row) => {
     now = new_row else return true
-    every i in (was?.wordings.size else 0)..now.wordings.size { not now.wordings[i].predates_checks }
+    every i in (was?.wordings.size else 0)..now.wordings.size {
+      not now.wordings[i].predates_checks
+    }
   })
 }
 
@@ -337,5 +346,7 @@ fn is_filled_in(report: Report) -> Bool {
 
 fn is_answer_filled_in(answer: Answer) -> Bool {
   :planned(plan) = answer.stance else return says_something(answer.text)
-  says_something(answer.text) and says_something(plan.meanwhile) and says_something(plan.responsible)
+  says_something(answer.text)
+    and says_something(plan.meanwhile)
+    and says_something(plan.responsible)
 }

@@ -1,5 +1,6 @@
 // A plant with shifts and a second officer, Huda. Lesson 1 is about pig receivers, and is due on
-// March 8. When a scene begins in `in_shift_plant`, each unit has dismissed it. No unit has a flare.
+// March 8. When a scene begins in `in_shift_plant`, each unit has dismissed it. No unit has a
+// flare.
 //
 // Unit        Equipment                   Supervisors    Dismissed by  At position
 // Inlet       pig receiver, H₂S detector  Faisal, Majed  Majed         0

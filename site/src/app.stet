@@ -4,6 +4,7 @@ import calls { CallError }
 import site
 import ./layout { Entrance, Layout }
 import ./account_screen
+import ./actions_screen
 import ./board_screen
 import ./equipment_screen
 import ./lesson_editor

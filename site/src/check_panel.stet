@@ -63,11 +63,17 @@ view FindingButtons(finding: Finding, reply: UnitReply, on.cancel) {
     <p class="muted">"Your name goes beside these words, for this equipment."</p>
     <FormButtons save="Accept these words" on.cancel={on.cancel()}/>
   } else if finding is :sent_back and reply.checking.may_send_back {
-    <p class="muted">"The unit is then unsettled until it rewords its reply. This can't be undone."</p>
+    <p class="muted">
+      "The unit is then unsettled until it rewords its reply. This can't be undone."
+    </p>
     <FormButtons save="Send it back" on.cancel={on.cancel()}/>
   } else {
     <p class="alert" role="status">
-      if finding is :accepted { "It can no longer be accepted." } else { "It can no longer be sent back." }
+      if finding is :accepted {
+        "It can no longer be accepted."
+      } else {
+        "It can no longer be sent back."
+      }
     </p>
     <footer><button type="button" on.click={on.cancel()}>"Close"</button></footer>
   }

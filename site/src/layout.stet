@@ -36,6 +36,9 @@ pub view Shell(children: view()) in Layout {
       <a class="brand" href="/"><Icon name={icons.triangle_alert}/>"Could It Happen Here"</a>
       <nav>
         <NavLink href="/" section="lessons"><Icon name={icons.clipboard_list}/>"Lessons"</NavLink>
+        <NavLink href="/actions" section="actions">
+          <Icon name={icons.calendar_clock}/>"Actions"
+        </NavLink>
         <NavLink href="/units" section="units"><Icon name={icons.factory}/>"Units"</NavLink>
         if @me.role is :officer {
           <NavLink href="/equipment" section="equipment">

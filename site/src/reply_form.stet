@@ -39,7 +39,15 @@ pub view ReplyForm(number: Int, seen_lesson: Seen<LessonDetails>, reply: UnitRep
       </label>
     </fieldset>
     <TextArea
-      label={if @is_plan { plan_heading } else if @stance is some(chosen) { stance_heading(chosen) } else { "Your reply" }}
+      label={
+        if @is_plan {
+          plan_heading
+        } else if @stance is some(chosen) {
+          stance_heading(chosen)
+        } else {
+          "Your reply"
+        }
+      }
       value={edit @draft.text}
       required
     />

@@ -9,8 +9,8 @@ import ./labels { When }
 pub const plan_heading = "What will change"
 
 pub table stance_heading(stance: Stance) -> Str {
-  :changed   => "What we changed"
-  :dismissed => "Why it can't happen here"
+  :changed    => "What we changed"
+  :dismissed  => "Why it can't happen here"
   :planned(_) => plan_heading
 }
 
@@ -31,7 +31,12 @@ pub view PlanFacts(answer: Answer) {
 // A rewording may change any part of a plan, so all of them are compared.
 fn whole_text(answer: Answer) -> Text {
   :planned(plan) = answer.stance else return answer.text
-  [answer.text, "Meanwhile: {plan.meanwhile}", "Responsible: {plan.responsible}", "Target: {locale.date(plan.target)}"].join("\n\n")
+  [
+    answer.text,
+    "Meanwhile: {plan.meanwhile}",
+    "Responsible: {plan.responsible}",
+    "Target: {locale.date(plan.target)}",
+  ].join("\n\n")
 }
 
 pub view CurrentWording(wording: ShownWording) {
@@ -45,7 +50,10 @@ view Notes(wording: ShownWording, is_current: Bool) {
 
   for i, review in wording.reviews key i { <ReviewNote review={review} stands={@stands}/> }
   for i, given in wording.checks key i {
-    <CheckNote given={given} stands={if given.finding is :accepted { @stands } else { is_current }}/>
+    <CheckNote
+      given={given}
+      stands={if given.finding is :accepted { @stands } else { is_current }}
+    />
   }
 }
 
@@ -59,9 +67,7 @@ view Words(wording: ShownWording) {
 view ReviewNote(review: ShownReview, stands: Bool) {
   <div
     class="review review-{review.verdict.name}"
-    class.lapsed={
-      not stands or review.next_verdict is not none or not review.uncovered.is_empty()
-    }
+    class.lapsed={not stands or review.next_verdict is not none or not review.uncovered.is_empty()}
   >
     <p>
       <strong>
@@ -80,7 +86,10 @@ view ReviewNote(review: ShownReview, stands: Bool) {
 }
 
 view CheckNote(given: ShownCheck, stands: Bool) {
-  <div class="review check review-{given.finding.name}" class.lapsed={not stands or not given.uncovered.is_empty()}>
+  <div
+    class="review check review-{given.finding.name}"
+    class.lapsed={not stands or not given.uncovered.is_empty()}
+  >
     <p>
       <strong>
         if given.finding is :accepted { "Accepted by " } else { "Sent back by " }

@@ -1,0 +1,86 @@
+// The plans that units have yet to carry out.
+import fields
+import locale
+import time
+import extra/data_table { DataTable, FilterOption, column }
+import ../../share/numbering { lesson_code }
+import ../../share/standing { Standing }
+import ../../src/actions { ListedPlan }
+import ./labels { StandingBadge }
+import ./layout { Shell }
+
+// A plan, with the values that the table sorts, searches and filters by.
+pub data PlanRow {
+  number: Int,
+  unit_id: Text,
+  lesson: Text,
+  unit: Text,
+  responsible: Text,
+  target: time.Date,
+  standing: Standing,
+  deadline: time.Date,
+  is_overdue: Bool,
+}
+
+pub PlanRow is fields.Fields
+
+fn row_for(plan: ListedPlan) -> PlanRow {
+  PlanRow {
+    number: plan.number,
+    unit_id: plan.unit.unit_id,
+    lesson: "{lesson_code(plan.number)} {plan.title}",
+    unit: plan.unit.name,
+    responsible: plan.responsible,
+    target: plan.target,
+    standing: plan.unit.standing,
+    deadline: plan.unit.deadline,
+    is_overdue: plan.unit.is_overdue,
+  }
+}
+
+view ActionsScreen() at "/actions" in Shell {
+  live plans = await Server.actions.list()
+  live columns = [
+    column("lesson", "Lesson"),
+    column("unit", "Unit", filter: true),
+    column("responsible", "Responsible"),
+    column("target", "Target"),
+    column(
+      "standing",
+      "Standing",
+      filter: true,
+      options: [Standing.to_be_checked, Standing.plan_agreed, Standing.sent_back].map(
+        it => FilterOption { value: it.name, label: it.label }
+      ),
+    ),
+    column("deadline", "Deadline"),
+  ]
+  live rows = @plans.map(row_for)
+  live table = data_table.table(@rows, row => "{row.number} {row.unit_id}", @columns)
+
+  <title>"Actions"</title>
+  <main class="flow">
+    <hgroup>
+      <h1>"Actions"</h1>
+      <p>
+        "The changes that units have planned. A target becomes the deadline once it's accepted."
+      </p>
+    </hgroup>
+    <DataTable table={@table} label="Plans" empty="There are no plans to follow.">
+      view cell(row, field) {
+        match field {
+          "lesson" => <a class="row-link" href="/lessons/{row.number}#unit-{row.unit_id}">
+            {row.lesson}
+          </a>
+          "standing" => <StandingBadge standing={row.standing}/>
+          "target" => <time>{locale.date(row.target)}</time>
+          "deadline" => <span>
+            <time>{locale.date(row.deadline)}</time>
+            if row.is_overdue { " " <span class="pill stage-overdue">"Overdue"</span> }
+          </span>
+          else => <bdi>{@table.cell_text(row, field)}</bdi>
+        }
+      }
+    </DataTable>
+  </main>
+}
