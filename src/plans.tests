@@ -72,6 +72,7 @@ test "a plan is shown whole, is agreed by an officer and not by peers, and settl
     office = plant.huda.open_tab("/lessons/1")
     office.click("Accept Inlet's reply")
     expect office.texts(css("dialog .plan dd")) == facts
+    expect office.has_text(css("dialog"), "The target becomes the unit's deadline.")
     office.click("Accept these words")
     expect office.texts(css(".progress .pill"))[..2] == ["Open", "Plan agreed"]
 

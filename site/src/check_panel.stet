@@ -41,7 +41,7 @@ pub view CheckButtons(number: Int, reply: UnitReply, current: ShownWording) {
           <h2 class="grow">"{reply.name}'s reply"</h2><StandingBadge standing={reply.standing}/>
         </div>
         <div>
-          <h3 class="eyebrow">{stance_heading(current.answer.stance)}</h3>
+          <h4 class="eyebrow">{stance_heading(current.answer.stance)}</h4>
           <blockquote class="words" dir="auto">{current.answer.text}</blockquote>
           <PlanFacts answer={current.answer}/>
         </div>
@@ -51,16 +51,24 @@ pub view CheckButtons(number: Int, reply: UnitReply, current: ShownWording) {
         } else {
           <TextArea label="Why you're sending it back" name="note" required/>
         }
-        <FindingButtons finding={finding} reply={reply} on.cancel={@chosen = none}/>
+        <FindingButtons
+          finding={finding}
+          reply={reply}
+          is_plan={current.answer.stance is :planned(_)}
+          on.cancel={@chosen = none}
+        />
       </form>
     </Dialog>
   }
 }
 
 // The reply may have been reworded, or checked by another officer, since the dialog opened.
-view FindingButtons(finding: Finding, reply: UnitReply, on.cancel) {
+view FindingButtons(finding: Finding, reply: UnitReply, is_plan: Bool, on.cancel) {
   if finding is :accepted and reply.checking.may_accept {
-    <p class="muted">"Your name goes beside these words, for this equipment."</p>
+    <p class="muted">
+      "Your name goes beside these words, for this equipment."
+      if is_plan { " The target becomes the unit's deadline." }
+    </p>
     <FormButtons save="Accept these words" on.cancel={on.cancel()}/>
   } else if finding is :sent_back and reply.checking.may_send_back {
     <p class="muted">

@@ -23,7 +23,7 @@ pub view PlanFacts(answer: Answer) {
       <dt>"Responsible"</dt>
       <dd class="words" dir="auto">{plan.responsible}</dd>
       <dt>"Target"</dt>
-      <dd>{locale.date(plan.target)}</dd>
+      <dd class="words">{locale.date(plan.target)}</dd>
     </dl>
   }
 }
