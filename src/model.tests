@@ -1,15 +1,18 @@
 // Plays long random histories of one lesson on the server and on a plain model of NOTES.md, which
-// shares no code with it. People move and units change along the way. Both have to accept the same
-// steps, and show each person the same things.
+// shares no code with it. People move, units change and days pass along the way. Both have to
+// accept the same steps, and show each person the same things.
 import calls { Edit, Seen }
 import random
-import server/scenarios { Reply, TestClient, kill, start }
+import server/scenarios { Reply, TestClient, kill, start, wait }
 import ../share/roles { Role }
-import ../share/standing { Standing }
+import ../share/standing { Stage, Standing }
+import ./actions
 import ./checks
 import ./comments
 import ./people { reassign }
+import ./plans { plan_for }
 import ./plant { Plant, details_seen, in_plant }
+import ./progress
 import ./readings
 import ./replies { Subject, dismissal, improvement, rewording }
 import ./responses { Answer, Finding, Verdict }
@@ -19,7 +22,7 @@ import ./unit_replies { UnitReply }
 with scenarios
 
 // ## The model
-// People and units go by their places in these lists.
+// People and units go by their places in these lists, and dates by their day in March.
 
 const names: List<Text> = ["Faisal", "Noura", "Khalid", "Ali", "Rami", "Yusuf", "Safety Officer"]
 const codes: List<Text> = ["IN", "NGL", "SRU"]
@@ -35,6 +38,10 @@ data Version {
   answer: Answer,
   verdicts: List<Say> = [],
   looks: List<Look> = [],
+}
+
+fn target_of(answer: Answer) -> Int? {
+  if answer.stance is :planned(plan) { Int(plan.target.day) } else { none }
 }
 
 fn Version.is_sent_back(self) -> Bool { @looks.any(it => it.finding is :sent_back) }
@@ -54,6 +61,7 @@ data Model {
   units: List<Unit>,
   is_heater_tagged: Bool = false,
   is_withdrawn: Bool = false,
+  today: Int = 1,
 }
 
 fn Model.new() -> Model {
@@ -118,15 +126,47 @@ fn Model.verdict_of(self, who: Int, unit: Int) -> Verdict? {
 fn Model.standing(self, unit: Int) -> Standing {
   current = @units[unit].versions.last() else return :unanswered
   if current.is_sent_back() { return :sent_back }
-  if current.answer.stance is :changed {
+  if current.answer.stance is not :dismissed {
     is_covered = current.looks.any(it => it.uncovered(@tagged(unit)).is_empty())
-    return if is_covered { :verified } else { :to_be_checked }
+    if not is_covered { return :to_be_checked }
+    return if current.answer.stance is :changed { :verified } else { :plan_agreed }
   }
 
   if @tagged(unit).listed().is_empty() { return :not_equipped }
   counted = current.verdicts.filter_map(it => @verdict_of(it.peer, unit))
   if counted.has(:endorsed) { return :endorsed }
   if counted.is_empty() { :awaiting } else { :challenged }
+}
+
+fn Model.deadline(self, unit: Int) -> Int {
+  agreed = @units[unit].versions.filter(it => not it.looks.is_empty() and not it.is_sent_back())
+  agreed.filter_map(it => target_of(it.answer)).last() else 8
+}
+
+fn Model.is_settled(self, unit: Int) -> Bool {
+  @standing(unit) is :verified | :endorsed | :not_equipped
+}
+
+fn Model.is_overdue(self, unit: Int) -> Bool {
+  not @is_withdrawn and not @is_settled(unit) and @today > @deadline(unit)
+}
+
+fn Model.in_service(self) -> List<Int> { [0, 1, 2].filter(unit => not @units[unit].is_retired) }
+
+fn Model.stage(self) -> Stage {
+  if @is_withdrawn { return :withdrawn }
+  if @in_service().any(unit => @is_overdue(unit)) { return :overdue }
+  is_complete = not @in_service().is_empty() and @in_service().all(unit => @is_settled(unit))
+  if is_complete { :complete } else { :open }
+}
+
+// Returns the target and the unit of each row that they see on the Actions page.
+fn Model.plans(self, who: Int) -> List<(Int, Int)> {
+  if @is_withdrawn { return [] }
+  readable = @in_service().filter(unit => @role(who) is not :crew or @works_in(who, unit))
+  readable
+    .filter_map(unit => (try target_of((try @units[unit].versions.last()).answer), unit))
+    .sorted()
 }
 
 fn Model.has_ever_endorsed(self, endorser: Int, author: Int) -> Bool {
@@ -178,7 +218,11 @@ fn Model.may_mark(self, who: Int) -> Bool {
 
 fn Model.has_task(self, who: Int, unit: Int) -> Bool {
   standing = @standing(unit)
-  if @may_reply(who, unit) { return standing is :unanswered | :challenged | :sent_back }
+  if @may_reply(who, unit) {
+    return standing is :unanswered | :challenged | :sent_back
+      or (standing is :plan_agreed and @today >= @deadline(unit) - 7)
+  }
+
   if @may_check(who, unit, :accepted) { return true }
   if @works_in(who, unit) and @may_mark(who) {
     return @people[who].last_read != @units[unit].versions.last()?.position
@@ -280,6 +324,17 @@ fn compare(plant: Plant, model: Model, who: Int) {
     == [0, 1, 2].filter_map(unit => model.sight(who, unit))
   expect person.send(Server.to_do.mine()).count
     == [0, 1, 2].count(unit => model.has_task(who, unit))
+
+  so_far = person.send(Server.progress.of_lesson(1))
+  unsettled = model.in_service().filter(unit => not model.is_settled(unit))
+  expect so_far.stage == model.stage()
+  expect so_far.due.day == (unsettled.map(unit => model.deadline(unit)).min() else 8)
+  expect so_far.statuses.map(it => (Int(it.deadline.day), it.is_overdue))
+    == model.in_service().map(unit => (model.deadline(unit), model.is_overdue(unit)))
+  expect person.send(Server.actions.list())
+      .map(it => (Int(it.target.day), it.unit.unit_id, it.unit.is_overdue))
+    == model.plans(who)
+      .map(((target, unit)) => (target, id_of(plant, unit), model.is_overdue(unit)))
 }
 
 // ## Steps
@@ -304,8 +359,12 @@ fn try_reply(plant: Plant, edit model: Model, who: Int, unit: Int, answer: Answe
   was = copy model.units[unit].versions.last()?.answer
   seen = Seen.of(details_seen(plant.officer))
   call = Server.replies.save(1, id_of(plant, unit), seen, Edit.of(was, some(answer)))
-  expect is_accepted(client(plant, who).post_call(call)) == model.may_reply(who, unit)
-  if model.may_reply(who, unit) and was != answer {
+  is_past = target_of(answer) is some(target)
+    and target < model.today
+    and was.map(it => target_of(it) == target) != true
+  is_allowed = model.may_reply(who, unit) and not is_past
+  expect is_accepted(client(plant, who).post_call(call)) == is_allowed
+  if is_allowed and was != answer {
     position = model.units.sum(it => it.versions.size)
     model.units[unit].versions.push(Version { position, author: who, answer })
   }
@@ -356,11 +415,11 @@ fn try_mark(plant: Plant, edit model: Model, who: Int) {
 
 // The weights keep most people at work, so that replies and reviews pile up.
 table Step           | weight: Int {
-  reply_for_own_unit | 5
+  reply_for_own_unit | 9
   reply_for_any_unit | 1
   endorse            | 10
   challenge          | 4
-  accept             | 6
+  accept             | 9
   send_back          | 2
   comment            | 4
   mark               | 2
@@ -375,7 +434,8 @@ fn take_step(plant: Plant, edit model: Model, edit rng: random.Rng) {
   // The first officer stays one, and gives half of the checks.
   (who, unit) = (rng.below(names.size - 1), rng.below(codes.size))
   checker = if rng.below(2) == 0 { who } else { names.size - 1 }
-  answer = [dismissal, dismissal, rewording, rewording, improvement][rng.below(5)]
+  plan = plan_for("2027-03-{["05", "12", "19"][rng.below(3)]}", responsible: names[rng.below(2)])
+  answer = [dismissal, dismissal, rewording, rewording, improvement, plan, plan][rng.below(7)]
   step = steps[rng.below(steps.size)]
   match step {
     :reply_for_own_unit => try_reply(plant, edit model, who, model.people[who].unit, answer)
@@ -411,13 +471,18 @@ test "the server agrees with a plain model, before a withdrawal and after it" (s
   set_time_limit(5m)
   in_plant(plant => {
     var model = Model(), rng = random.new(seed)
-    for count in 0..160 {
-      if count == 50 {
+    for count in 0..220 {
+      if count % 10 == 9 {
+        wait(24h, jumps: 1)
+        model.today += 1
+      }
+
+      if count == 70 {
         plant.edit_lesson(it => it.tags.push(plant.heater))
         model.is_heater_tagged = true
       }
 
-      if count == 140 {
+      if count == 200 {
         plant.withdraw()
         model.is_withdrawn = true
       }
