@@ -3,54 +3,16 @@
 // pairs of supervisors endorse each other at the same moment, over real connections. The server is
 // then killed, and has to come back with the same board, and with what an officer did to a unit.
 import assert from "node:assert/strict";
-import { spawn } from "node:child_process";
-import { once } from "node:events";
-import { setTimeout as sleep } from "node:timers/promises";
+import { kill, mailedCode, password, post, signIn, start } from "./support/server.mjs";
 
 const UNITS = 8;
 const LESSONS = 200;
-const password = "a-long-password";
-let server;
-let log = "";
-
-async function until(find) {
-  for (let tries = 0; tries < 1200; tries++) {
-    const found = await find();
-    if (found) return found;
-    await sleep(50);
-  }
-  throw new Error(`Gave up waiting. The log ends with:\n${log.slice(-2000)}`);
-}
-
-async function start() {
-  const env = { ...process.env, ADMIN_EMAIL: "officer@example.com", ADMIN_PASSWORD: password, SMTP: "log" };
-  server = spawn(process.env.PROGRAM, [], { env });
-  for (const output of [server.stdout, server.stderr]) output.on("data", (text) => (log += text));
-  await until(() => fetch(`${process.env.URL}/healthz`).then((reply) => reply.ok, () => false));
-}
-
-function post(route, body, cookie = "") {
-  const headers = { "content-type": "application/json", origin: process.env.URL, cookie };
-  return fetch(`${process.env.URL}/_calls/${route}`, { method: "POST", headers, body: JSON.stringify(body) });
-}
-
-// Returns a function that calls the server as this person, and throws if it's refused.
-async function signIn(email) {
-  const { headers } = await post("account/sign_in", { email, password });
-  const cookie = headers.getSetCookie().map((line) => line.split(";")[0]).join("; ");
-  return async (route, body = {}) => {
-    const reply = await post(route, body, cookie);
-    if (!reply.ok) throw new Error(`${route}: ${await reply.text()}`);
-    return reply.json();
-  };
-}
 
 async function addUnit(officer, n, equipment) {
   const id = await officer("units/add", { unit: { code: `U${n}`, name: `Unit ${n}`, equipment } });
   const email = `supervisor${n}@example.com`;
-  log = "";
-  await officer("people/invite", { placement: { name: `Supervisor ${n}`, role: "supervisor", unit_id: id }, email });
-  const [, code] = await until(() => log.match(/reset#([\w-]+)[^\w-]/));
+  const placement = { name: `Supervisor ${n}`, role: "supervisor", unit_id: id };
+  const code = await mailedCode(() => officer("people/invite", { placement, email }));
   await post("reset/set_password", { code, password });
   return { id, supervisor: await signIn(email) };
 }
@@ -137,7 +99,7 @@ async function checkLines(reader, id) {
 }
 
 try {
-  await start();
+  await start("officer@example.com");
   const officer = await signIn("officer@example.com");
   const tags = [await officer("equipment/add", { name: "Pig receiver" })];
   const units = [];
@@ -147,11 +109,10 @@ try {
   await checkLongSearches(officer);
   await takeOffAndPutBack(officer, units[0].id);
 
-  server.kill("SIGKILL");
-  await once(server, "exit");
-  await start();
+  await kill();
+  await start("officer@example.com");
   await checkBoard(officer, "receiver");
   await checkLines(officer, units[0].id);
 } finally {
-  server.kill("SIGKILL");
+  await kill();
 }

@@ -1,0 +1,43 @@
+#!/usr/bin/env node
+// Starts the built server on data that the last release without checks saved (commit 02f0376). There,
+// Majed has reported a change for Inlet, which has a pig receiver and an H₂S detector. Sweetening's
+// dismissal is endorsed, and Sulfur's needs no endorsement. The lesson is tagged "Pig receiver".
+import assert from "node:assert/strict";
+import { execFileSync } from "node:child_process";
+import { mkdirSync } from "node:fs";
+import { kill, signIn, start } from "./support/server.mjs";
+
+mkdirSync("data", { mode: 0o700 });
+execFileSync("tar", ["-xzf", `${import.meta.dirname}/support/before_checks.tar.gz`, "-C", "data"]);
+
+try {
+  await start("huda@example.com");
+  const [huda, majed] = [await signIn("huda@example.com"), await signIn("majed@example.com")];
+  const checkInlet = async (standing, stage, waitingForHuda) => {
+    const progress = await huda("progress/of_lesson", { number: 1 });
+    assert.deepEqual(progress.statuses.map((status) => status.standing), [standing, "endorsed", "not_equipped"]);
+    assert.equal(progress.stage, stage);
+    assert.equal((await huda("to_do/mine")).count, waitingForHuda);
+  };
+
+  await checkInlet("changed", "complete", 0);
+
+  const was = (await huda("lessons/bulletin", { number: 1 })).details;
+  const detector = (await huda("equipment/list")).find((kind) => kind.name === "H₂S detector");
+  const details = { ...was, tags: [...was.tags, detector.id] };
+  await huda("lessons/update", { number: 1, change: { was, now: details } });
+  await checkInlet("changed", "complete", 0);
+
+  const [{ unit_id, wordings: [{ answer }] }] = await majed("unit_replies/to_lesson", { number: 1 });
+  const save = (now) => majed("replies/save", { number: 1, unit_id, seen_lesson: details, change: { was: answer, now } });
+  await save(answer);
+  await checkInlet("changed", "complete", 0);
+  await save({ ...answer, text: "We fitted a door interlock." });
+  await checkInlet("to_be_checked", "open", 1);
+
+  await kill();
+  await start("huda@example.com");
+  await checkInlet("to_be_checked", "open", 1);
+} finally {
+  await kill();
+}
