@@ -20,11 +20,38 @@ pub data ListedPlan {
 export query list(user: User, db: State, now: Now) -> List<ListedPlan> {
   claim succeeds == access.belongs(db, user)
 
+  // Crew are sent their own unit's plans and no other's.
+  claim if succeeds {
+    every it in result {
+      is_current_plan(db, it)
+        and (not access.is_crew(db, user) or db.works_in(user.id, it.unit.unit_id))
+    }
+  }
+
   viewer = access.viewer(db, user)
   readable = units.in_service(db).filter(((id, _)) => viewer.may_read_reply(id))
   today = plant_time.date_at(now)
-  listed = db.lessons.all().keys().flat_map(number => plans_on(db, number, readable, today))
+  var listed = List<ListedPlan>()
+  for number in db.lessons.all().keys() {
+    invariant every it in listed {
+      is_current_plan(db, it) and viewer.may_read_reply(it.unit.unit_id)
+    }
+
+    listed.append(plans_on(db, number, readable, today))
+  }
+
   listed.sorted_by(it => (it.target, it.number, it.unit.unit_id[..]))
+}
+
+spec fn is_current_plan(db: State, listed: ListedPlan) -> Bool {
+  opaque
+  db.lessons.row(listed.number) is some(lesson)
+    and lesson.withdrawal is none
+    and db.is_in_service(listed.unit.unit_id)
+    and db.responses_to(listed.number).answer_of(listed.unit.unit_id)?.stance
+      is some(:planned(plan))
+    and plan.responsible == listed.responsible
+    and plan.target == listed.target
 }
 
 fn plans_on(
@@ -33,6 +60,12 @@ fn plans_on(
   readable: [(Text, Unit)],
   today: time.Date,
 ) -> List<ListedPlan> {
+  claim every it in result {
+    is_current_plan(db, it) and any (id, _) in readable { id == it.unit.unit_id }
+  }
+
+  proved require every (id, _) in readable { db.is_in_service(id) }
+
   lesson = db.lessons.get(number) else panic("the number is one of the table's keys")
   if lesson.withdrawal is not none { return [] }
   record = db.responses_to(number)

@@ -42,6 +42,20 @@ export mutation add(
     db.responses_to(number).checks == was.checks + [added]
   }
 
+  // The rules aren't kept by refusing everything.
+  claim if is_as_seen
+      and (finding is :accepted or says_something(note))
+      and is_free_to_check(
+        old db,
+        (old tx).user_id,
+        number,
+        unit_id,
+        seen.value.position,
+        finding,
+      ) {
+    succeeds
+  }
+
   lesson = lessons.find_active(db, number)
   var record = db.responses_to(number)
   (position, kinds) = access.current_reply(db, lesson, record, unit_id)
@@ -61,6 +75,34 @@ export mutation add(
   }
 
   db.responses.put(number, record)
+}
+
+// The reply stands, and hasn't been sent back. To be accepted it has to be a plan or a new change
+// that this officer never worded, and each earlier acceptance has to leave out a tagged kind.
+spec fn is_free_to_check(
+  db: State,
+  officer_id: Str,
+  number: Int,
+  unit_id: Str,
+  position: Size,
+  finding: Finding,
+) -> Bool {
+  db.lessons.row(number) is some(lesson)
+    and db.responses.row(number) is some(record)
+    and db.units.row(unit_id) is some(unit)
+    and record.wordings.get(position) is some(wording)
+    and lesson.withdrawal is none
+    and not unit.is_retired
+    and not record.is_sent_back(position)
+    and if finding is :accepted {
+      wording.answer.stance is not :dismissed
+        and not wording.predates_checks
+        and not record.had_hand_in(officer_id, position)
+        and every earlier in record.checks {
+          earlier.position != position
+            or any kind in unit.tagged_kinds(lesson.tags) { not earlier.kinds.has(kind) }
+        }
+    }
 }
 
 // What one person can do about one unit's reply. `why_not` is for an officer who might expect to

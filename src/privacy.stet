@@ -10,8 +10,8 @@ import ./actions { ListedPlan }
 import ./board { Backlog, BoardPage }
 import ./lessons { Bulletin }
 import ./progress { Progress }
-import ./records { Comment, Lesson }
-import ./responses { Explanation, Note, Responses }
+import ./records { Comment, Lesson, Remark, UserName }
+import ./responses { Explanation, Note, Plan, Responses }
 import ./state { CommentKey, State }
 import ./to_do { ToDo }
 import ./units { ListedUnit }
@@ -71,8 +71,13 @@ pub fn comment_leaves_no_trace(
   proof_only(identical(before, after))
 }
 
-// Other words for a wording or a review. Its stance or its verdict is no secret, and stays.
-pub type Words = wording(position: Size, text: Explanation) | review(index: Size, note: Note)
+// Other words for a wording, a plan, a review or a check. A stance, a verdict, a finding and a
+// target all stay, since they show in a unit's standing or its deadline.
+pub type Words =
+  | wording(position: Size, text: Explanation)
+  | plan(position: Size, meanwhile: Remark, responsible: UserName)
+  | review(index: Size, note: Note)
+  | check_note(index: Size, note: Note)
 
 pub fn words_leave_no_trace_on_board(
   user: User,
@@ -100,6 +105,11 @@ fn with_words(record: Responses, words: Words) -> Responses {
   match words {
     :wording(at, text) => if at < changed.wordings.size { changed.wordings[at].answer.text = text }
     :review(at, note) => if at < changed.reviews.size { changed.reviews[at].note = note }
+    :check_note(at, note) => if at < changed.checks.size { changed.checks[at].note = note }
+    :plan(at, meanwhile, responsible) => if record.wordings.get(at)?.answer.stance
+        is some(:planned(plan)) {
+      changed.wordings[at].answer.stance = :planned(Plan { ..plan, meanwhile, responsible })
+    }
   }
 
   prove every id: Text { changed.current(id) == record.current(id) }
@@ -108,7 +118,8 @@ fn with_words(record: Responses, words: Words) -> Responses {
 
 spec fn stand_alike(first: Responses, second: Responses) -> Bool {
   every id: Text {
-    every kinds: List<Text> { first.standing(id, kinds) == second.standing(id, kinds) }
+    first.agreed_target(id) == second.agreed_target(id)
+      and every kinds: List<Text> { first.standing(id, kinds) == second.standing(id, kinds) }
   }
 }
 

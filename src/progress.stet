@@ -29,6 +29,9 @@ pub data Progress { stage: Stage, statuses: List<UnitStatus>, due: time.Date, da
 export query of_lesson(user: User, db: State, now: Now, number: Int) -> Progress {
   claim succeeds == (access.belongs(db, user) and db.lessons.row(number) is not none)
   claim if succeeds { (result.stage is :complete) == is_complete(db, number) }
+  claim if succeeds and db.lessons.row(number) is some(lesson) {
+    has_true_dates(db, lesson, db.responses_to(number), plant_time.date_at(now), result)
+  }
 
   _ = access.viewer(db, user)
   work_out(db, lessons.find(db, number), db.responses_to(number), plant_time.date_at(now))
@@ -36,6 +39,7 @@ export query of_lesson(user: User, db: State, now: Now, number: Int) -> Progress
 
 pub fn work_out(db: State, lesson: Lesson, record: Responses, today: time.Date) -> Progress {
   claim (result.stage is :complete) == completes(db, lesson, record)
+  claim has_true_dates(db, lesson, record, today, result)
 
   statuses = units.in_service(db).map(((id, unit)) => status_of(lesson, record, id, unit, today))
   all_settled = not statuses.is_empty() and statuses.all(status => status.standing.is_settled)
@@ -53,6 +57,8 @@ pub fn status_of(
   unit: Unit,
   today: time.Date,
 ) -> UnitStatus {
+  claim result.unit_id == unit_id and is_true_status(lesson, record, unit, today, result)
+
   standing = record.standing(unit_id, unit.tagged_kinds(lesson.tags))
   deadline = record.agreed_target(unit_id) else lesson.due
   UnitStatus {
@@ -91,4 +97,58 @@ spec fn completes(db: State, lesson: Lesson, record: Responses) -> Bool {
       responses.is_answered(record, id, unit.tagged_kinds(lesson.tags))
     }
   }
+}
+
+// The owner's rules of deadlines, for a lesson and then for one of its units.
+spec fn has_true_dates(
+  db: State,
+  lesson: Lesson,
+  record: Responses,
+  today: time.Date,
+  shown: Progress,
+) -> Bool {
+  opaque
+  every id: Text {
+    if db.is_in_service(id) {
+      any status in shown.statuses { status.unit_id == id }
+    }
+  }
+    and every status in shown.statuses {
+      db.units.row(status.unit_id) is some(unit)
+        and not unit.is_retired
+        and is_true_status(lesson, record, unit, today, status)
+        and (status.standing.is_settled or shown.due <= status.deadline)
+    }
+    and (shown.stage is :overdue) == any status in shown.statuses { status.is_overdue }
+    and if any status in shown.statuses { not status.standing.is_settled } {
+      any status in shown.statuses {
+        not status.standing.is_settled and shown.due == status.deadline
+      }
+    }
+}
+
+spec fn is_true_status(
+  lesson: Lesson,
+  record: Responses,
+  unit: Unit,
+  today: time.Date,
+  status: UnitStatus,
+) -> Bool {
+  UnitStatus { unit_id, standing, deadline, is_overdue, .. } = status
+  is_settled = responses.is_answered(record, unit_id, unit.tagged_kinds(lesson.tags))
+  standing.is_settled == is_settled
+    and deadline == (record.agreed_target(unit_id) else lesson.due)
+    and is_overdue == (lesson.withdrawal is none and not is_settled and today > deadline)
+}
+
+// The harm that the ticket names: a lesson goes complete on a promise, or on words that an officer
+// turned down.
+pub proof fn no_promise_completes(db: State, number: Int, unit_id: Text, position: Size) {
+  record = db.responses_to(number)
+
+  require db.is_in_service(unit_id) and record.is_current(unit_id, position)
+  require record.wordings[position].answer.stance is :planned(_)
+    or any it in record.checks { it.position == position and it.finding is :sent_back }
+
+  claim not is_complete(db, number)
 }

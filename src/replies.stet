@@ -140,6 +140,17 @@ export mutation review(
     and db.responses_to(number).checks == was.checks
   claim if succeeds { was.is_current(unit_id, position) and is_as_seen }
   claim if succeeds {
+    was.wordings[position].answer.stance is :dismissed and not was.is_sent_back(position)
+  }
+
+  claim if succeeds {
+    db.lessons.row(number) is some(lesson)
+      and db.units.row(unit_id) is some(unit)
+      and not unit.is_retired
+      and unit.has_any(lesson.tags)
+  }
+
+  claim if succeeds {
     (reviewer_id, from_unit, reviewed_at) = (tx.user_id, db.supervised_unit(tx.user_id), tx.now)
     added = Review { position, reviewer_id, verdict, note, reviewed_at, from_unit, kinds }
     db.responses_to(number).reviews == was.reviews + [added]

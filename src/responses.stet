@@ -483,3 +483,23 @@ pub proof fn no_kind_goes_unseen(
 
   claim not responses.standing(unit_id, kinds).is_settled
 }
+
+// The harm that the ticket names: a unit passes for settled on its own word that it changed
+// something, though no officer accepted those words with that kind of equipment in view.
+pub proof fn no_change_goes_unchecked(
+  responses: Responses,
+  unit_id: Text,
+  kinds: List<Text>,
+  position: Size,
+) {
+  require responses.is_current(unit_id, position)
+  require responses.wordings[position].answer.stance is :changed
+  require not responses.wordings[position].predates_checks
+  require every it in responses.checks {
+    if it.position == position and it.finding is :accepted {
+      any kind in kinds { not it.kinds.has(kind) }
+    }
+  }
+
+  claim not responses.standing(unit_id, kinds).is_settled
+}
