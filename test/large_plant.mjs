@@ -2,11 +2,13 @@
 // Gives the built server years of lessons, with every text as long as it may be. On each lesson,
 // pairs of supervisors endorse each other at the same moment, over real connections. The server is
 // then killed, and has to come back with the same board, and with what an officer did to a unit.
+// On the first lessons, every reply is then sent back, replaced by a plan, and at last by a change.
 import assert from "node:assert/strict";
 import { kill, mailedCode, password, post, signIn, start } from "./support/server.mjs";
 
 const UNITS = 8;
 const LESSONS = 200;
+const FOLLOWED = 50; // With all of them, the script takes a minute.
 
 async function addUnit(officer, n, equipment) {
   const id = await officer("units/add", { unit: { code: `U${n}`, name: `Unit ${n}`, equipment } });
@@ -98,6 +100,51 @@ async function checkLines(reader, id) {
   }
 }
 
+async function clocked(what, call) {
+  const began = performance.now();
+  const result = await call();
+  console.log(`${what} took ${Math.round(performance.now() - began)} ms.`);
+  return result;
+}
+
+// Calls `step` for every unit's reply to every followed lesson. The units go at the same time.
+async function eachReply(units, step) {
+  for (let number = 1; number <= FOLLOWED; number++) {
+    await Promise.all(units.map((unit) => step(number, unit)));
+  }
+}
+
+async function followPlans(officer, units, kinds) {
+  const [responsible, note, text] = [100, 1000, 3000].map((length) => "غ".repeat(length));
+  const seen_lesson = (await officer("lessons/bulletin", { number: 1 })).details;
+  const reword = (was, now) =>
+    eachReply(units, (number, { id, supervisor }) =>
+      supervisor("replies/save", { number, unit_id: id, seen_lesson, change: { was, now } }),
+    );
+  const check = async (finding) => {
+    for (let number = 1; number <= FOLLOWED; number++) {
+      const replies = await officer("unit_replies/to_lesson", { number });
+      const presses = replies.map(({ unit_id, wordings }) => {
+        const seen = { position: wordings.at(-1).position, kinds };
+        return officer("checks/add", { number, unit_id, seen, finding, note });
+      });
+      await Promise.all(presses);
+    }
+  };
+
+  const plan = { stance: { planned: { meanwhile: note, responsible, target: "2999-06-30" } }, text };
+  await check("sent_back");
+  await reword({ stance: "dismissed", text }, plan);
+  const waiting = await clocked("The officer's tasks", () => officer("to_do/mine"));
+  assert.equal(waiting.count, FOLLOWED * UNITS);
+  await check("accepted");
+  const rows = await clocked("The list of plans", () => officer("actions/list"));
+  assert.deepEqual(rows.map((row) => row.unit.deadline), Array(FOLLOWED * UNITS).fill("2999-06-30"));
+  await reword(plan, { stance: "changed", text });
+  await clocked("Accepting every change", () => check("accepted"));
+  assert.deepEqual(await officer("actions/list"), []);
+}
+
 try {
   await start("officer@example.com");
   const officer = await signIn("officer@example.com");
@@ -113,6 +160,8 @@ try {
   await start("officer@example.com");
   await checkBoard(officer, "receiver");
   await checkLines(officer, units[0].id);
+  await followPlans(officer, units, tags);
+  await checkBoard(officer, "");
 } finally {
   await kill();
 }
