@@ -175,6 +175,9 @@ time { white-space: nowrap }
 
 .excerpt { display: -webkit-box; flex: 1; overflow: hidden; color: var(--foreground); -webkit-box-orient: vertical; -webkit-line-clamp: 3 }
 
+/* On the Actions page, a long title or name mustn't push the dates out of sight. */
+td.wraps { min-width: 10rem; white-space: normal; overflow-wrap: anywhere }
+
 /* On paper, a lesson is a sheet for a toolbox talk. */
 @media print {
   .shell > header > .row, .tools, .crew, .history, .barred { display: none }

@@ -41,9 +41,9 @@ fn row_for(plan: ListedPlan) -> PlanRow {
 view ActionsScreen() at "/actions" in Shell {
   live plans = await Server.actions.list()
   live columns = [
-    column("lesson", "Lesson"),
+    column("lesson", "Lesson", cell_class: "wraps"),
     column("unit", "Unit", filter: true),
-    column("responsible", "Responsible"),
+    column("responsible", "Responsible", cell_class: "wraps"),
     column("target", "Target"),
     column(
       "standing",
