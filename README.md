@@ -1,6 +1,6 @@
 # Could It Happen Here
 
-A safety bulletin board for a gas plant. The safety officer posts a lesson from a near miss, and tags the equipment involved. Each unit's supervisor replies with what they changed, or with why it can't happen there. If the unit has that equipment, such a dismissal needs another supervisor's endorsement, which covers only the equipment that they saw. Crews read and comment on their own unit's reply, and the board shows which lessons are complete. NOTES.md has the rules, and the questions that the brief leaves open.
+A safety bulletin board for a gas plant. The safety officer posts a lesson from a near miss, and tags the equipment involved. Each unit's supervisor replies with what they changed, what they plan to change, or why it can't happen there. If the unit has that equipment, such a dismissal needs another supervisor's endorsement, which covers only the equipment that they saw. A change or a plan waits for a safety officer to accept it, and an officer can send any reply back. An accepted plan moves its unit's deadline, and stays on the Actions page until it's reworded as a change. Crews read and comment on their own unit's reply, and the board shows which lessons are complete. NOTES.md has the rules, and the questions that the brief leaves open.
 
 ## Starting it
 
@@ -20,59 +20,73 @@ The proofs are about the server, and stop at what it saves and sends. They take 
 - Nor do two units, going by the unit that each endorser supervised when they pressed. Endorsements from earlier releases are left out of this (see below).
 - A comment is filed under the unit whose people may read it.
 - An endorsement or a challenge comes from someone who then supervises another unit in service, and who wrote neither that wording nor an earlier one of the same reply.
-- It's given to the unit's current wording, which is a dismissal, from a unit in service that has tagged equipment. It's saved with its author's unit, and with just the tagged kinds that the unit under review then has.
+- It's given to the unit's current wording, which is a dismissal that hasn't been sent back, from a unit in service that has tagged equipment. It's saved with its author's unit, and with just the tagged kinds that the unit under review then has.
+- A check comes from a safety officer, and is saved with their name, the time, and just the tagged kinds that the unit then has. It's given to the current wording of a unit in service, and never to one that has been sent back.
+- No officer accepts a dismissal, or a wording of a reply that they had ever worded. No new wording is saved as one from before checks.
+- Only an officer changes a lesson's due date, or the target that has been agreed for a unit. So nobody else moves a deadline.
 - Only the supervisor of a unit in service replies for it. Only its own people and the safety officers comment on its wordings, and only its crew mark its current wording as read.
 - Nobody posts, replies, reviews, comments or marks a reply as read in someone else's name. An officer can still correct another's lesson, and rename anyone.
-- No wording, review or comment is altered or erased, and no lesson or unit is erased. A lesson has a tag, and an answered one keeps its account and its tags.
+- No wording, review, check or comment is altered or erased, and no lesson or unit is erased. A lesson has a tag, and an answered one keeps its account and its tags.
 - Each change to a lesson's account, tags or due date, and each withdrawal, is saved with the officer who made it and the time. So is retiring a unit or taking tagged equipment off it, on each lesson that it has replied to and that isn't withdrawn. No such line is saved for anything else, and none is altered or erased.
 - Nothing that has to be filled in is saved with only spaces or invisible characters. Which characters those are is only tested.
-- A withdrawn lesson never changes again, and takes no reply, review, comment or reading.
+- A withdrawn lesson never changes again, and takes no reply, review, check, comment or reading.
 - Only a safety officer changes the lessons, the units, the equipment or who works where.
 
-**Of replying and reviewing** (src/replies.stet, src/responses.stet).
+**Of replying, reviewing and checking** (src/replies.stet, src/checks.stet, src/responses.stet).
 
-- A verdict is saved as it was given, on the wording and the tagged equipment that the page says were seen. It's refused if either has changed.
-- A reply is refused if the lesson isn't as the page says it was read. Saving a reply unchanged adds no wording, and a new wording of a dismissal never inherits an endorsement.
-- A supervisor's reply to a lesson that stands is saved as it was sent, if it doesn't look empty and their screen is up to date. A peer's endorsement is accepted if the rules above allow it, their screen is up to date, and it's their first verdict on that wording or the unit has a tagged kind that each of their earlier ones left out.
+- A verdict or a check is saved as it was given, on the wording and the tagged equipment that the page says were seen. It's refused if either has changed.
+- A reply is refused if the lesson isn't as the page says it was read. Saving a reply unchanged adds no wording, and a new wording never inherits an endorsement or an acceptance. A plan is refused if its target has passed, unless the current wording has the same one.
+- A supervisor's reply to a lesson that stands is saved as it was sent, if no part looks empty, any new target hasn't passed, and their screen is up to date. A peer's endorsement is accepted if the rules above allow it, their screen is up to date, and it's their first verdict on that wording or the unit has a tagged kind that each of their earlier ones left out.
+- An officer's check is saved if the rules above allow it and their screen is up to date. Sending back also needs a reason. Accepting needs a wording from this release on, whose earlier acceptances each left out a tagged kind that the unit has.
 
 **Of completion** (src/progress.stet, src/board.stet).
 
-- A lesson's page and the board are told that it's complete exactly when it isn't withdrawn, the plant has a unit in service, every such unit has replied, and each dismissal from a unit with tagged equipment has an endorsement of its current wording that is its author's latest verdict, and by itself covers all of that equipment.
+- A lesson's page and the board are told that it's complete exactly when it isn't withdrawn, the plant has a unit in service, and every such unit has a current wording that hasn't been sent back and is one of these. A plan is never among them.
+  - A change with an acceptance that by itself covers all of the unit's tagged equipment, or one from before checks.
+  - A dismissal from a unit with no tagged equipment, or with an endorsement that is its author's latest verdict, and by itself covers all of that equipment.
 - The board's counts of complete and open lessons follow that rule, and neither of those tabs has a lesson that doesn't belong there. With no search, the Complete tab's pages have every complete lesson.
+
+**Of deadlines** (src/progress.stet, src/responses.stet). A lesson's page is told these. The board gets them from the same function, but that, and the counts of days left, are only tested.
+
+- A unit's deadline is the target of its latest accepted plan that hasn't been sent back, or else the lesson's due date.
+- A unit is overdue just when it's unsettled, its deadline has passed and the lesson isn't withdrawn. A lesson is overdue just when one of its units in service is, and is dated by the earliest deadline among the unsettled ones.
 
 **Of who sees what.** These cover today's queries, and not how long they take. For the replies and the units they cover `shown_to`, and the two lines that call it are only tested.
 
-- Someone who has no unit in service, and isn't an officer, is refused the board, the lessons, the units, the replies and the comments.
+- Someone who has no unit in service, and isn't an officer, is refused the board, the lessons, the units, the replies, the plans and the comments.
 - On a lesson's page, crew are sent their own unit's wordings and no other's. Each wording is sent with its true position, and the current one comes last (src/unit_replies.stet).
+- Each row on the Actions page has the responsible person and the target of a current plan, from a unit in service and a lesson that isn't withdrawn. Crew are sent their own unit's rows and no other's (src/actions.stet).
 - Apart from the rules, only one function can look inside a saved comment, and it gives it just to its unit's people and to safety officers (src/access.stet). This one covers later queries too.
-- A comment makes no difference to the board's lessons and figures, the units that are behind, a lesson's account or progress, anyone's tasks or the list of units. The words of a reply or a review make none to the board's lessons and figures. That includes any search or refusal (src/privacy.stet).
+- A comment makes no difference to the board's lessons and figures, the units that are behind, a lesson's account or progress, anyone's tasks, the Actions page or the list of units. The words of a reply, a plan, a review or a check make none to the board's lessons and figures. That includes any search or refusal (src/privacy.stet).
 
 ## What's only tested
 
-src/model.tests compares the server with a plain model of NOTES.md, over long random histories in which people move and units change. That and the other tests are all that cover these:
+src/model.tests compares the server with a plain model of NOTES.md, over long random histories in which people move, units change and days pass. That and the other tests are all that cover these:
 
-- That the pages ask about the right lesson, draw what they're sent, name the wording and the equipment that were on the screen, and stop a press if those have changed (src/decisions.tests, src/coverage.tests).
+- That the pages ask about the right lesson, draw what they're sent, name the wording and the equipment that were on the screen, and stop a press if those have changed (src/decisions.tests, src/coverage.tests, src/checks.tests).
 - That the server accepts the other calls that it should, and gives the right reason when it refuses.
 - That an officer can't reply or endorse, which rests on their losing their post when they become one.
-- Which label a unit's standing has, which reviews and comments are shown beside a wording, and which buttons and tasks each person gets.
-- Who is named as a possible endorser or marked as invited, which kinds an endorsement is said not to cover, and that an officer's saved lines are shown, under the right name.
-- That the Open and All tabs and a search leave nothing out, and the board's other figures.
-- That no other route gives away a reply's words to another crew, or a comment to another unit, and that only officers can learn an email address (src/access.tests).
-- Races, lost replies, crashes and restarts. The simulated races get only a few orders each, unless you run `stet test src/peers.tests --for 1m`. test/large_plant.mjs also races endorsements through the built server, with 200 lessons.
-- Due dates, accounts, that names are unique however they're spelled, and that equipment in use isn't removed.
+- Which label a unit's standing has, which reviews, checks and comments are shown beside a wording, and which buttons and tasks each person gets, in what order.
+- Who is named as a possible endorser or marked as invited, which kinds an endorsement or an acceptance is said not to cover, and that an officer's saved lines are shown, under the right name.
+- That the Open and All tabs and a search leave nothing out, and the board's order and other figures.
+- That the Actions page leaves no plan out, its order, and each row's standing and deadline.
+- That no other route gives away a reply's words, a check's note or an unaccepted target to another crew, or a comment to another unit, and that only officers can learn an email address (src/access.tests).
+- Races, lost replies, crashes and restarts. The simulated races get only a few orders each, unless you run `stet test src/peers.tests --for 1m`. test/large_plant.mjs also races endorsements through the built server, with 200 lessons, and follows plans there. test/upgrade.mjs opens data from before checks.
+- Which day it is in the plant, accounts, that names are unique however they're spelled, and that equipment in use isn't removed.
 
 ## Records from earlier releases
 
 They still open, but those releases saved less, so:
 
+- A change that was reported before there were checks stays settled as "Made a change", though no officer has accepted it. It waits for nobody and can't be accepted, and new tags or equipment don't reopen it. That lasts until it's reworded or sent back, so an officer who doubts one has to find it and send it back.
 - An endorsement that has no unit or equipment on record keeps the old rules. It bars a pair of people but not a pair of units, so the unit that it endorsed can still return it through another shift. It covers any equipment, even a kind that's tagged or added later, until the reply is reworded or its author takes it back.
 - Earlier corrections and withdrawals have no name, and earlier edits of a unit have no line.
 
-Once this release has saved a verdict or one of those lines, an earlier release won't start on the data. Take a backup before you upgrade.
+Once this release has saved a reply, a verdict or a check, expect an earlier release to refuse the data. Take a backup before you upgrade.
 
 ## Reading the code
 
-Start with src/responses.stet, which has the rules of endorsement, and then read src/state.stet and src/access.stet. The other files in src/ export what the screens in site/src/ call, and share/ has what both sides need. src/plant.tests sets up the small plant that most tests play in, and src/shifts.tests one with shifts and a second officer.
+Start with src/responses.stet, which has the rules of endorsements, checks and agreed targets, and then read src/state.stet and src/access.stet. The other files in src/ export what the screens in site/src/ call, and share/ has what both sides need. src/plant.tests sets up the small plant that most tests play in, and src/shifts.tests one with shifts and a second officer.
 
 The page uses Stet's look, data table, pagination, MultiSelect, dialogs, menus, tabs, toasts, tooltips, icons and diff view. It leaves out `sortable`, since lessons go by date and units by when they were added, and `shortcuts`, since people come for a few presses a week. The interface is in English, and text that people write in Arabic runs from right to left.
 
