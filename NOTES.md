@@ -4,9 +4,8 @@
 
 Each has the answer that the app gives today.
 
-- **Should an officer see a sent-back reply again if it comes back as a dismissal?** They aren't asked to. It's treated like any dismissal, so a unit with none of the tagged equipment settles as soon as it rewords it, however slightly. An officer can send it back again.
-- **Can an officer take back a deadline once its plan has been reworded?** Only by accepting another plan. Just the current wording can be sent back, and sending that back leaves the earlier plan's target as the deadline. Moving the lesson's due date doesn't affect such a unit.
-- **May an officer accept a plan whose target has passed?** Yes. The unit is then overdue at once.
+- **May the writer of adopted words endorse or accept them for the adopting unit?** No, since rules 3 and 7 ask for someone who had no hand in the reply. That goes for anyone who had a hand in the first wording, and lasts through rewordings. It counts as their dismissal under rule 1 too, so they and its endorser can't endorse each other. In a small plant this can leave nobody free to endorse.
+- **May the writer's colleague on another shift endorse an adopted dismissal?** Yes, if they never worded it, though their own unit says the same. So may a supervisor who only adopted those words for another unit. The dismissal is the adopting unit's alone, when it comes to two units endorsing each other.
 
 ## Rules that always hold
 
@@ -21,22 +20,24 @@ From the brief and the owner:
 7. A change settles its unit only while an officer who had no hand in the reply has accepted its current wording, covering all of the unit's tagged equipment.
 8. A lesson is never complete while any unit in service has a plan or a sent-back wording as its reply.
 9. Only an officer can move a deadline.
+10. An adopted wording has exactly the words that its supervisor saw, and always names who wrote them and who adopted them.
+11. Adopting never changes another unit's reply, standing or deadline.
 
 In rules 1, 4 and 5, an endorsement that was saved with no unit or equipment bars no unit and covers everything. Rule 7 leaves out a change that was reported before there were checks (README.md, "Records from earlier releases").
 
 Ours:
 
-10. Only a unit's own supervisors reply for it.
-11. Nobody writes in someone else's name, except that an officer may correct another's lesson.
-12. No wording, endorsement, challenge, check or comment is ever altered or erased, and no lesson or unit is erased.
-13. Once a unit has replied, the lesson's account is fixed, and it never loses a tag.
-14. Only a safety officer posts lessons, checks replies, lists the units and their equipment, and says who works where.
-15. An endorsement or a challenge is of the wording that its author read, which has to be a current dismissal that needs an endorsement, from a unit in service.
-16. A check is of the wording that its officer read, which has to be a current one, from a unit in service. No dismissal is accepted, and a sent-back wording takes no more checks or verdicts.
-17. A withdrawn lesson stays as it is, and takes no reply, review, check, comment or reading.
-18. A comment or a reading belongs to the unit whose wording it's on.
-19. A lesson has at least one tag.
-20. Whatever has to be filled in, such as a reply, a part of a plan, a reason or a name, has something that can be seen.
+12. Only a unit's own supervisors reply for it.
+13. Nobody writes in someone else's name, except that an officer may correct another's lesson.
+14. No wording, endorsement, challenge, check or comment is ever altered or erased, and no lesson or unit is erased.
+15. Once a unit has replied, the lesson's account is fixed, and it never loses a tag.
+16. Only a safety officer posts lessons, checks replies, lists the units and their equipment, and says who works where.
+17. An endorsement or a challenge is of the wording that its author read, which has to be a current dismissal that needs an endorsement, from a unit in service.
+18. A check is of the wording that its officer read, which has to be a current one, from a unit in service. No dismissal is accepted, and a sent-back wording takes no more checks or verdicts.
+19. A withdrawn lesson stays as it is, and takes no reply, review, check, comment or reading.
+20. A comment or a reading belongs to the unit whose wording it's on.
+21. A lesson has at least one tag.
+22. Whatever has to be filled in, such as a reply, a part of a plan, a reason or a name, has something that can be seen.
 
 Who may see and do what:
 
@@ -45,14 +46,19 @@ Who may see and do what:
 | A visitor | The sign-in form | Signs in, or makes an account |
 | Someone with no unit yet | Nothing about the plant | Waits for a safety officer |
 | Crew | Every lesson, the units, each unit's standing and deadline, and their own unit's reply, with its checks, its row on the Actions page and its comments | Comments on that reply, and marks it as read |
-| A supervisor | The same, and every unit's reply, checks and row | Replies for their unit, comments on that reply, and endorses or challenges other units' dismissals |
-| A safety officer | Everything, with people's email addresses | Posts lessons, keeps the units, equipment and people, accepts replies or sends them back, and comments on any reply. They can't reply or endorse |
+| A supervisor | The same, and every unit's reply, checks and row | Replies for their unit or adopts another unit's reply, comments on their unit's reply, and endorses or challenges other units' dismissals |
+| A safety officer | Everything, with people's email addresses | Posts lessons, keeps the units, equipment and people, accepts replies or sends them back, and comments on any reply. They can't reply, adopt or endorse |
 
 ## Other rules
 
 - Dates and times are the plant's, in Saudi time, wherever the reader is.
 - A reply is a change, a plan or a dismissal. A plan says what will change (up to 3,000 characters, like any reply), what keeps people safe meanwhile (1,000), who's responsible (100) and a target date. Changing any part is a rewording. Peers review only dismissals.
 - A new target can't be in the past, but a rewording may keep the current plan's target after it has passed.
+- A supervisor may adopt another unit's current reply, after confirming its words. The whole answer becomes their unit's first reply or a rewording of it, and nothing is saved if their reply already says just that, even if it has been sent back.
+- An adopted wording says "Written by Majed for Inlet. Adopted by Noura", with the time of adoption, to everyone who may read the adopting unit's reply, and keeps that line among the earlier wordings. Adopting an adopted wording names the first writer and unit.
+- No verdict, check, comment or reading comes with an adopted wording, and it doesn't follow the original. A change from before there were checks is "To be checked" once it's adopted.
+- Nobody can adopt a sent-back wording, a retired unit's reply, anything on a withdrawn lesson, or an old wording that looks empty. Nor can they adopt a plan whose target has passed, even if their own plan has that target, and the page tells them so. A copy that another unit adopted earlier is judged by itself.
+- Whoever adopts a wording has worded their unit's reply, and so has everyone who had a hand in the first wording.
 - A change or a plan is "To be checked" until an officer accepts it, with an optional note, or sends it back, with a reason. Each has up to 1,000 characters. An accepted change is "Change verified", and is settled. An accepted plan is "Plan agreed", and isn't.
 - An acceptance counts only for its wording, and only while it covers all of the unit's tagged equipment. Otherwise it stays on record, with the kinds that it leaves out named beside it, and the reply can be accepted again. Two partial acceptances don't add up to one. While one counts, no officer can add another. It still counts after its officer leaves.
 - An officer who ever worded a reply is told why they can't accept it, isn't asked to, and may still send it back.
@@ -69,8 +75,8 @@ Who may see and do what:
 - An endorsement that doesn't cover all of the unit's tagged equipment stays on record, with the kinds that it leaves out named beside it. Its author may endorse again with no rewording, and two partial endorsements don't add up to one. It counts again if those kinds come off the unit.
 - A supervisor who is barred from endorsing a dismissal is told why, isn't listed or asked as an endorser, and may still challenge it.
 - An endorsement still counts after its author moves to another unit or leaves.
-- If the lesson or the reply changes while it's on someone's screen, their next reply, verdict, check, comment, withdrawal or "I've read this" about it is stopped once. So is a verdict or a check, if the unit's tagged equipment changes. What they typed stays, and they can press again.
-- If a dismissal becomes a change or a plan, or is sent back, while a peer's review dialog is open, the dialog says that it needs no review, and offers no verdict. An officer's dialog likewise says when their check can no longer be given. The note stays until they close it.
+- If the lesson or the reply changes while it's on someone's screen, their next reply, verdict, check, comment, withdrawal or "I've read this" about it is stopped once. So is a verdict or a check, if the unit's tagged equipment changes, and an adoption, if the lesson or either unit's wording does. What they typed stays, and they can press again.
+- If a dismissal becomes a change or a plan, or is sent back, while a peer's review dialog is open, the dialog says that it needs no review, and offers no verdict. An officer's dialog likewise says when their check can no longer be given. The note stays until they close it. The dialog for adopting also says when that's no longer possible.
 - A lesson shows "Corrected by", with the officer's name and the time, for each saved change to its account, tags or due date, and likewise "Withdrawn by". Saving it unchanged adds nothing, and nor does putting the same tags in another order.
 - If an officer takes tagged equipment off a unit that has replied, or retires it, its reply says who did what, and when, to everyone who may read that reply. The line stays if the change is undone, and doesn't affect completion.
 - A comment stays through a rewording, and is marked as being on an earlier wording. The crew has to mark the new wording as read again. Neither comments nor reading affect whether a lesson is complete.
@@ -94,3 +100,6 @@ The owner has decided these:
 - A withdrawn lesson's replies don't say what an officer later did to a unit. Lines from before the withdrawal stay.
 - An officer leaves no line if the unit hasn't replied yet. So retiring the last unit that owes a reply, or taking its equipment off just before it dismisses the lesson, can complete a lesson with no name on it.
 - A peer's challenge doesn't come back if their later endorsement stops counting. The unit needs an endorsement, and isn't shown as challenged.
+- A sent-back reply that comes back as a dismissal is treated like any other, and doesn't return to an officer. So a unit with none of the tagged equipment settles as soon as it rewords it, however slightly. An officer can send it back again.
+- Once an agreed plan has been reworded, only accepting another plan moves its unit's deadline. Sending back the current wording leaves the earlier plan's target in place, and moving the lesson's due date doesn't affect that unit.
+- An officer may accept a plan whose target has passed. The unit is then overdue at once.

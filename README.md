@@ -2,6 +2,11 @@
 
 A safety bulletin board for a gas plant. The safety officer posts a lesson from a near miss, and tags the equipment involved. Each unit's supervisor replies with what they changed, what they plan to change, or why it can't happen there. If the unit has that equipment, such a dismissal needs another supervisor's endorsement, which covers only the equipment that they saw. A change or a plan waits for a safety officer to accept it, and an officer can send any reply back. An accepted plan moves its unit's deadline, and stays on the Actions page until it's reworded as a change. Crews read and comment on their own unit's reply, and the board shows which lessons are complete. NOTES.md has the rules, and the questions that the brief leaves open.
 
+## Limits that an officer has to watch for
+
+- **A sent-back reply that comes back as a dismissal doesn't return to you.** It isn't listed under "Waiting for you", and a unit with none of the tagged equipment settles as soon as it rewords it, however slightly. Look at the lesson again, and send the reply back if it still won't do.
+- **You can't take back an agreed deadline once its plan has been reworded,** except by accepting another plan. Only the current wording can be sent back, which leaves the earlier target as the deadline, and moving the lesson's due date doesn't affect that unit. So check a target before you accept it.
+
 ## Starting it
 
     ADMIN_EMAIL=you@example.com ADMIN_PASSWORD=a-long-password stet run --watch
