@@ -80,8 +80,29 @@ pub fn occasion_to_review(
   Occasion { reviewer_id: user_id, from_unit: own_unit, position, kinds }
 }
 
+// Fails unless it's this user's place to adopt that other unit's reply for theirs, and returns the
+// position of its current wording. `Responses.objection_to_adopting` then judges the wording.
+pub fn wording_to_adopt(
+  db: State,
+  user_id: Str,
+  lesson: Lesson,
+  record: Responses,
+  unit_id: Str,
+  source_id: Str,
+) -> Size {
+  if not may_reply(db, user_id, unit_id) {
+    fail calls.forbidden("Only a unit's own supervisor can adopt a reply for it.")
+  }
+
+  if source_id == unit_id {
+    fail calls.forbidden("A unit can only adopt another unit's reply.")
+  }
+
+  current_reply(db, lesson, record, source_id).0
+}
+
 // Returns the position of the unit's current wording, and the tagged equipment that it has. Nobody
-// may review or check a retired unit's reply.
+// may review, check or adopt a retired unit's reply.
 pub fn current_reply(
   db: State,
   lesson: Lesson,

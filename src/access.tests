@@ -4,16 +4,17 @@ import server/scenarios { TestClient, anonymous }
 import server/two_worlds
 import ../share/standing { Shelf }
 import ./account { joined, signed_in }
+import ./adoptions { Choice }
 import ./checks
 import ./comments
 import ./lessons
 import ./main { play }
 import ./people { Placement, invited }
 import ./plans { plan_for }
-import ./plant { add_unit, details_seen, lesson_about, set_up_plant }
+import ./plant { Plant, add_unit, details_seen, lesson_about, set_up_plant }
 import ./progress { standings }
 import ./readings
-import ./replies { Subject, dismissal, reply, rewording }
+import ./replies { Subject, dismissal, reply, rewording, subject_seen }
 import ./equipment
 import ./board
 
@@ -48,6 +49,16 @@ fn set_up_users(name: Str) -> Customer {
   number = officer.send(Server.lessons.post(lesson_about(name, tags)))
   reply(supervisor, ours, dismissal, number: number)
   crew.send(Server.comments.add(number, ours, Seen.of(0), "{name} asks why."))
+
+  // The test can't make these calls up. It can repeat the second adoption, which saves nothing.
+  for replaced in [none, some(Size(1))] {
+    seen = Seen.of(Choice { position: 0, unit_id: theirs, replaced })
+    peer.send(Server.adoptions.add(number, ours, Seen.of(details_seen(peer, number)), seen))
+  }
+
+  peer.send(Server.replies.review(number, ours, subject_seen(peer, ours, 0, number), :endorsed, ""))
+  copied = subject_seen(officer, theirs, 1, number)
+  officer.send(Server.checks.add(number, theirs, copied, :sent_back, "{name} doubts it."))
   Customer {
     people: [copy supervisor, peer, copy crew],
     staff: [copy officer],
@@ -56,8 +67,8 @@ fn set_up_users(name: Str) -> Customer {
       (signed_out, "/_calls/account/me"),
       (stranger, "/_calls/* except {for_anyone}"),
       (crew, "/_calls/* except {for_the_plant} /_calls/readings/mark"),
-      (supervisor, "/_calls/* except {for_the_plant} /_calls/replies/*"),
-      (officer, "/_calls/replies/* /_calls/readings/mark"),
+      (supervisor, "/_calls/* except {for_the_plant} /_calls/replies/* /_calls/adoptions/add"),
+      (officer, "/_calls/replies/* /_calls/adoptions/add /_calls/readings/mark"),
     ],
   }
 }
@@ -72,6 +83,13 @@ fn search_every_tab(outsiders: [TestClient], guesses: [Str]) {
       for guess in guesses { _ = outsider.post_call(Server.board.list(shelf, guess, 1)) }
     }
   }
+}
+
+// Nor can it make up an adoption, so they each try to adopt Inlet's first wording for that unit.
+fn try_adopting(plant: Plant, outsiders: [TestClient], unit_id: Str, replaced: Size? = none) {
+  seen = Seen.of(Choice { position: 0, unit_id, replaced })
+  adopting = Server.adoptions.add(1, plant.inlet, Seen.of(details_seen(plant.officer)), seen)
+  for outsider in outsiders { _ = outsider.post_call(adopting) }
 }
 
 test "only an officer can tell what someone's email address is" {
@@ -99,6 +117,7 @@ test "only an officer can tell what someone's email address is" {
     }
 
     expect standings(plant) == [:challenged, :challenged, :unanswered]
+    try_adopting(plant, outsiders, plant.ngl, replaced: 1)
     search_every_tab(outsiders, ["", "omar", "omar@example.com"])
   })
 }
@@ -118,6 +137,7 @@ test "nobody in another unit can tell that a crew has commented" {
       ),
     )
     expect plant.noura.send(Server.board.list(:everything, "key", 1)).cards.is_empty()
+    try_adopting(plant, outsiders, plant.ngl)
     search_every_tab(outsiders, ["", "key", "Ali"])
   })
 }
@@ -138,6 +158,7 @@ test "another unit's crew can't tell what a reply says" {
       () => plant.faisal.post_call(saves[1]),
     )
     expect plant.yusuf.send(Server.board.list(:everything, "interlocked", 1)).cards.is_empty()
+    try_adopting(plant, outsiders, plant.ngl)
     search_every_tab(outsiders, ["", "interlocked", "welded"])
   })
 }
@@ -158,6 +179,7 @@ test "another unit's crew can't tell what a plan says, or a target that hasn't b
       () => plant.faisal.post_call(saves[0]),
       () => plant.faisal.post_call(saves[1]),
     )
+    try_adopting(plant, outsiders, plant.ngl)
     search_every_tab(outsiders, ["", "weld", "padlock", "omar"])
   })
 }
@@ -182,6 +204,7 @@ test "another unit's crew can't tell what an officer's note says" {
       _ = outsider.post_call(Server.replies.review(1, plant.inlet, seen, :challenged, "Hurry."))
     }
 
+    try_adopting(plant, outsiders, plant.ngl)
     search_every_tab(outsiders, ["", "hurry"])
   })
 }

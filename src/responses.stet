@@ -2,6 +2,7 @@
 // them. Nothing here is ever edited or removed. Rewording a reply adds a wording, and changing
 // one's mind adds a review or a check.
 import time
+import ../share/spelling { says_something }
 import ../share/standing { Standing }
 import ./records { Remark, Signature, UserName }
 
@@ -24,7 +25,16 @@ pub fn Answer.plan(self) -> Plan? {
   if @stance is :planned(plan) { plan } else { none }
 }
 
-// One version of a unit's reply. The unit's last wording is its current one.
+fn Answer.is_filled_in(self) -> Bool {
+  :planned(plan) = @stance else return says_something(@text)
+  says_something(@text) and says_something(plan.meanwhile) and says_something(plan.responsible)
+}
+
+// Who first wrote the words of an adopted wording, and for which unit.
+pub data Origin { writer_id: Text, unit_id: Text }
+
+// One version of a unit's reply. The unit's last wording is its current one. If it has an `origin`,
+// its author is the supervisor who adopted it.
 pub data Wording {
   unit_id: Text,
   author_id: Text,
@@ -33,6 +43,7 @@ pub data Wording {
 
   // Only an earlier release saved one that does. If it's a change, it needs no acceptance.
   predates_checks: Bool = true,
+  origin: Origin? = none,
 }
 
 pub type Verdict = endorsed | challenged
@@ -284,6 +295,16 @@ spec fn is_agreed_plan(responses: Responses, unit_id: Str, position: Int) -> Boo
     and every it in responses.checks { it.position != position or it.finding is not :sent_back }
 }
 
+// ## Adopting
+
+// Returns the credit that goes with the words at `position`, which stays with their first writer.
+pub fn Responses.origin_of(self, position: Size) -> Origin {
+  require position < @wordings.size
+
+  Wording { author_id, unit_id, origin, .. } = @wordings[position]
+  origin else Origin { writer_id: author_id, unit_id }
+}
+
 // ## Adding to the record
 
 pub fn Responses.add_wording(edit self, wording: Wording) {
@@ -321,6 +342,8 @@ pub table Objection | message: Str {
   predates_checks   | "That change was reported before there were checks, so it needs no acceptance."
   already_accepted  | "That wording has already been accepted."
   own_reply         | "You helped to write that reply, so another safety officer has to accept it."
+  target_passed     | "That plan's target has passed, so it can't be adopted."
+  looks_empty       | "That reply looks empty, so it can't be adopted."
 }
 
 // A supervisor, the unit that they're from, and the wording and the tagged equipment that they
@@ -441,6 +464,16 @@ pub fn Responses.add_check(edit self, added: Check) {
   }
 
   @checks.push(added)
+}
+
+// Returns why no unit may adopt the words at `position`, or none if one may.
+pub fn Responses.objection_to_adopting(self, position: Size, today: time.Date) -> Objection? {
+  wording = @wordings.get(position) else return :reworded
+  if @is_sent_back(position) { return :sent_back }
+  if wording.answer.plan() is some(plan) and plan.target < today { return :target_passed }
+
+  // An earlier release could save such a wording, but no new one may look empty.
+  if wording.answer.is_filled_in() { none } else { :looks_empty }
 }
 
 // ## Harms

@@ -202,3 +202,11 @@ test "a change from before checks takes no acceptance, and stays settled until i
   inspect(edit responses, 0, :sent_back)
   expect responses.standing("inlet", receiver) is :sent_back
 }
+
+test "an old wording that looks empty can't be adopted" {
+  var responses = three_dismissals()
+  responses.wordings[0].answer.text = "\u{200f}"
+  today = time.date(Moment.epoch())
+  expect responses.objection_to_adopting(0, today) == :looks_empty
+  expect responses.objection_to_adopting(1, today) is none
+}

@@ -4,6 +4,7 @@ import server/http
 import ./account
 import ./account_mail
 import ./actions
+import ./adoptions
 import ./board
 import ./checks
 import ./comments
@@ -30,6 +31,7 @@ pub fn config() -> http.Config {
 pub fn add(edit router: backend.Router) {
   account.add_routes(edit router)
   actions.add_routes(edit router)
+  adoptions.add_routes(edit router)
   board.add_routes(edit router)
   checks.add_routes(edit router)
   comments.add_routes(edit router)

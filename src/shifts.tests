@@ -60,6 +60,16 @@ pub fn awaiting_inlet(scene: fn(ShiftPlant)) {
   })
 }
 
+// Here no unit has replied, and Ali is in Sweetening's crew.
+pub fn before_any_reply(scene: fn(ShiftPlant)) {
+  play(() => {
+    plant = set_up()
+    _ = invited("Ali", :crew, plant.sweetening)
+    _ = plant.officer.send(Server.lessons.post(lesson_about("Door opened", [plant.receiver])))
+    scene(plant)
+  })
+}
+
 fn set_up() -> ShiftPlant {
   officer = signed_in("admin")
   receiver = officer.send(Server.equipment.add("Pig receiver"))

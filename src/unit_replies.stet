@@ -11,7 +11,7 @@ import ./lessons
 import ./peers { ReviewOptions }
 import ./readings { Readers }
 import ./records { Lesson, Unit }
-import ./responses { Answer, Finding, Responses, Verdict }
+import ./responses { Answer, Finding, Origin, Responses, Verdict }
 import ./state { database, State }
 import ./units
 
@@ -34,12 +34,16 @@ pub data ShownCheck {
   uncovered: List<Text>,
 }
 
-// `position` is the wording's place in the lesson's record, by which the page names it.
+pub data ShownOrigin { writer: Text, unit_name: Text }
+
+// `position` is the wording's place in the lesson's record, by which the page names it. If it has
+// an `origin`, its author adopted it.
 pub data ShownWording {
   key position: Size,
   answer: Answer,
   author: Text,
   written_at: Moment,
+  origin: ShownOrigin?,
   reviews: List<ShownReview>,
   checks: List<ShownCheck>,
 }
@@ -167,12 +171,18 @@ fn wordings_of(db: State, record: Responses, unit_id: Str, kinds: [Text]) -> Lis
       answer: wording.answer,
       author: account.name_of(db, wording.author_id),
       written_at: wording.written_at,
+      origin: wording.origin.map(it => shown_origin(db, it)),
       reviews: reviews_of(db, record, position, kinds),
       checks: checks_of(db, record, position, kinds),
     })
   }
 
   shown
+}
+
+fn shown_origin(db: State, origin: Origin) -> ShownOrigin {
+  unit = db.units.get(origin.unit_id) else panic("no unit is ever removed")
+  ShownOrigin { writer: account.name_of(db, origin.writer_id), unit_name: unit.name }
 }
 
 fn reviews_of(db: State, record: Responses, position: Int, kinds: [Text]) -> List<ShownReview> {

@@ -8,7 +8,7 @@ import ../../src/responses { Finding }
 import ../../src/unit_replies { ShownWording, UnitReply }
 import ./labels { StandingBadge, equipment_text }
 import ./layout { FormButtons, TextArea }
-import ./wordings { PlanFacts, stance_heading }
+import ./wordings { Byline, PlanFacts, stance_heading }
 
 // `current` is the wording that's on the screen. If it's reworded while the officer is reading, or
 // the unit's tagged equipment changes, their first press is stopped.
@@ -44,6 +44,7 @@ pub view CheckButtons(number: Int, reply: UnitReply, current: ShownWording) {
           <h4 class="eyebrow">{stance_heading(current.answer.stance)}</h4>
           <blockquote class="words" dir="auto">{current.answer.text}</blockquote>
           <PlanFacts answer={current.answer}/>
+          if current.origin is not none { <Byline wording={current}/> }
         </div>
         <p class="byline">{equipment_text(reply.tagged_equipment)}</p>
         if finding is :accepted {

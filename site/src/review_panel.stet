@@ -8,6 +8,7 @@ import ../../src/responses { Verdict }
 import ../../src/unit_replies { ShownWording, UnitReply }
 import ./labels { equipment_text }
 import ./layout { FormButtons, TextArea }
+import ./wordings { Byline }
 
 // `current` is the wording that's on the screen. If it's reworded while the supervisor is reading,
 // or the unit's tagged equipment changes, their first press is stopped.
@@ -47,6 +48,7 @@ pub view ReviewButtons(number: Int, reply: UnitReply, current: ShownWording) {
           <h2>"{reply.name}'s reply now reports a change"</h2>
         }
         <blockquote class="words" dir="auto">{current.answer.text}</blockquote>
+        if current.origin is not none { <Byline wording={current}/> }
         <p class="byline">{equipment_text(reply.tagged_equipment)}</p>
         if verdict is :endorsed {
           <TextArea label="What you checked (optional)" name="note"/>

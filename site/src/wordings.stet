@@ -61,7 +61,16 @@ view Words(wording: ShownWording) {
   <h4 class="eyebrow">{stance_heading(wording.answer.stance)}</h4>
   <p class="words" dir="auto">{wording.answer.text}</p>
   <PlanFacts answer={wording.answer}/>
-  <p class="byline"><bdi>{wording.author}</bdi> ", " <When moment={wording.written_at}/></p>
+  <Byline wording={wording}/>
+}
+
+pub view Byline(wording: ShownWording) {
+  <p class="byline">
+    if wording.origin is some(origin) {
+      "Written by " <bdi>{origin.writer}</bdi> " for " <bdi>{origin.unit_name}</bdi> ". Adopted by "
+    }
+    <bdi>{wording.author}</bdi> ", " <When moment={wording.written_at}/>
+  </p>
 }
 
 view ReviewNote(review: ShownReview, stands: Bool) {

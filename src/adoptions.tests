@@ -1,0 +1,189 @@
+import test_tabs { css }
+import server/scenarios { TestClient, kill, start, wait }
+import ./account { signed_in }
+import ./actions
+import ./checks { accept, first_change, send_back }
+import ./comments
+import ./plans { plan_for }
+import ./plant { day, details_seen }
+import ./readings
+import ./replies { dismissal, endorse, improvement, reply }
+import ./shifts { ShiftPlant, before_any_reply }
+import ./to_do
+
+with scenarios, test_tabs
+
+// Presses with a screen that's up to date.
+fn ShiftPlant.adopt(self, supervisor: TestClient, unit_id: Str, from: Str) {
+  choice = Choice {
+    position: @reply_of(from).wordings.last()?.position else 0,
+    unit_id,
+    replaced: @reply_of(unit_id).wordings.last()?.position,
+  }
+
+  supervisor.send(Server.adoptions.add(1, from, Seen.of(details_seen(@huda)), Seen.of(choice)))
+}
+
+const noon = "Mar 1, 2027, 12:00 PM"
+
+test "an adopted change is credited to its writer, and needs an acceptance of its own" {
+  before_any_reply(plant => {
+    reply(plant.majed, plant.inlet, improvement)
+    accept(plant.huda, plant.inlet, 0, "I saw the gauge.")
+    plant.faisal.send(Server.comments.add(1, plant.inlet, Seen.of(0), "It took a week."))
+    inlet = plant.reply_of(plant.inlet)
+    wait(5m)
+    plant.adopt(plant.noura, plant.sweetening, from: plant.inlet)
+    expect plant.standings() == [:verified, :to_be_checked, :unanswered]
+    expect plant.reply_of(plant.inlet) == inlet
+    expect plant.reply_of(plant.sweetening).wordings.map(it => it.checks.size) == [0]
+    expect plant.huda.send(Server.to_do.mine()).tasks.map(it => (it.errand, it.unit_name))
+      == [(:check_reply, "Sweetening")]
+
+    line: Text = "Written by Majed for Inlet. Adopted by Noura, Mar 1, 2027, 12:05 PM"
+    crew = signed_in("Ali").open_tab("/lessons/1")
+    expect crew.texts(css(".wording p")) == [improvement.text, line]
+    expect not crew.screen().contains("I saw the gauge.") and crew.count(css(".comment")) == 0
+
+    office = plant.huda.open_tab("/lessons/1")
+    office.click("Accept Sweetening's reply")
+    expect office.has_text(css("dialog"), line)
+    office.click("Accept these words")
+    expect plant.standings() == [:verified, :verified, :unanswered]
+
+    kill()
+    start([])
+    crew.reload()
+    expect crew.texts(css(".wording p")) == [improvement.text, line]
+  })
+}
+
+test "an adopted dismissal is endorsed by itself" {
+  before_any_reply(plant => {
+    reply(plant.majed, plant.inlet, dismissal)
+    plant.adopt(plant.noura, plant.sweetening, from: plant.inlet)
+    expect plant.standings() == [:awaiting, :awaiting, :unanswered]
+    tab = plant.khalid.open_tab("/lessons/1")
+    tab.click("Endorse Sweetening's dismissal")
+    expect tab.has_text(css("dialog"), "Written by Majed for Inlet. Adopted by Noura")
+    tab.click("Endorse these words")
+    expect plant.standings() == [:awaiting, :endorsed, :unanswered]
+  })
+}
+
+test "an adopted plan has every part but not the deadline, and can't be adopted past its target" {
+  before_any_reply(at_first => {
+    reply(at_first.majed, at_first.inlet, plan_for())
+    accept(at_first.huda, at_first.inlet, 0)
+    at_first.adopt(at_first.noura, at_first.sweetening, from: at_first.inlet)
+    expect at_first.reply_of(at_first.sweetening).wordings.map(it => it.answer) == [plan_for()]
+    rows = at_first.huda.send(Server.actions.list())
+    expect rows.map(it => (it.unit.name, it.unit.standing, it.unit.deadline)) == [
+      ("Inlet", :plan_agreed, day("2027-06-30")),
+      ("Sweetening", :to_be_checked, day("2027-03-08")),
+    ]
+
+    plant = at_first.on("2027-07-01")
+    for id in [plant.inlet, plant.sweetening] {
+      expect plant.adopt(plant.khalid, plant.sulfur, from: id) fails e
+        and e.message == "That plan's target has passed, so it can't be adopted."
+    }
+  })
+}
+
+test "a plan can be adopted until its target ends in the plant, whatever the adopter's own target" {
+  before_any_reply(plant => {
+    reply(plant.majed, plant.inlet, plan_for("2027-03-01"))
+    reply(plant.noura, plant.sweetening, plan_for("2027-03-01", responsible: "Omar"))
+    wait(11h + 58m)
+    plant.adopt(plant.khalid, plant.sulfur, from: plant.inlet)
+    wait(3m)
+    expect plant.adopt(plant.noura, plant.sweetening, from: plant.inlet) fails e
+      and e.message == Objection.target_passed.message
+  })
+}
+
+test "adopted words name their first writer, don't follow the original, and can be reworded" {
+  before_any_reply(plant => {
+    reply(plant.majed, plant.inlet, first_change)
+    plant.adopt(plant.noura, plant.sweetening, from: plant.inlet)
+    plant.adopt(plant.khalid, plant.sulfur, from: plant.sweetening)
+    reply(plant.faisal, plant.inlet, improvement, was: first_change)
+    send_back(plant.huda, plant.inlet, 3)
+    expect plant.standings() == [:sent_back, :to_be_checked, :to_be_checked]
+    tab = plant.huda.open_tab("/lessons/1")
+    line: Text = "Written by Majed for Inlet. Adopted by Noura, {noon}"
+    expect tab.texts(css("[aria-label=Sweetening] .wording p")) == [first_change.text, line]
+    expect tab.texts(css("[aria-label=Sulfur] .wording p"))
+      == [first_change.text, "Written by Majed for Inlet. Adopted by Khalid, {noon}"]
+
+    reply(plant.sara, plant.sweetening, first_change, was: first_change)
+    reply(plant.sara, plant.sweetening, dismissal, was: first_change)
+    crew = signed_in("Ali").open_tab("/lessons/1")
+    crew.click("1 earlier wording")
+    expect crew.texts(css(".wording p")) == [dismissal.text, "Sara, {noon}"]
+    expect crew.texts(css(".earlier p")) == [first_change.text, line]
+  })
+}
+
+test "adopting is a rewording that the crew has to read, unless the reply already says just that" {
+  before_any_reply(plant => {
+    reply(plant.noura, plant.sweetening, dismissal)
+    endorse(plant.khalid, plant.sweetening, 0)
+    signed_in("Ali").send(Server.readings.mark(1, Seen.of(0)))
+    reply(plant.majed, plant.inlet, improvement)
+    plant.adopt(plant.noura, plant.sweetening, from: plant.inlet)
+    expect plant.reply_of(plant.sweetening).readers?.have_not == ["Ali"]
+
+    if each(true, false) {
+      accept(plant.huda, plant.sweetening, 2)
+    } else {
+      send_back(plant.huda, plant.sweetening, 2)
+    }
+
+    before = plant.reply_of(plant.sweetening)
+    plant.adopt(plant.sara, plant.sweetening, from: plant.inlet)
+    expect plant.reply_of(plant.sweetening) == before
+  })
+}
+
+test "only another unit's supervisor adopts a reply, and only for their own unit" {
+  before_any_reply(plant => {
+    reply(plant.majed, plant.inlet, improvement)
+    for outsider in [signed_in("Ali"), plant.huda, plant.faisal] {
+      for id in [plant.inlet, plant.sweetening] {
+        expect plant.adopt(outsider, id, from: plant.inlet) fails e and e.kind is :forbidden
+      }
+    }
+
+    expect plant.adopt(plant.noura, plant.sweetening, from: plant.sulfur) fails e
+      and e.message == "That unit hasn't replied yet."
+  })
+}
+
+// What an officer may do to put Inlet's reply out of reach.
+table Bar   | message: Str {
+  send_back | "That reply has been sent back, so its unit has to reword it first."
+  retire    | "That unit has been retired."
+  withdraw  | "That lesson has been withdrawn."
+}
+
+fn Bar.impose(self, plant: ShiftPlant) {
+  match self {
+    :send_back => send_back(plant.huda, plant.inlet, 0)
+    :retire => plant.retire(plant.inlet)
+    :withdraw => {
+      plant.huda.send(Server.lessons.withdraw(1, Seen.of(details_seen(plant.huda)), "An error."))
+    }
+  }
+}
+
+test "nobody adopts a sent-back wording, a retired unit's reply or one to a withdrawn lesson" {
+  before_any_reply(plant => {
+    reply(plant.majed, plant.inlet, improvement)
+    bar = each(Bar.all)
+    bar.impose(plant)
+    expect plant.adopt(plant.noura, plant.sweetening, from: plant.inlet) fails e
+      and e.message == bar.message
+  })
+}
