@@ -4,10 +4,11 @@ import ./account { signed_in }
 import ./actions
 import ./checks { accept, first_change, send_back }
 import ./comments
+import ./people { reassign }
 import ./plans { plan_for }
 import ./plant { day, details_seen }
 import ./readings
-import ./replies { dismissal, endorse, improvement, reply }
+import ./replies { challenge, dismissal, endorse, improvement, reply, rewording }
 import ./shifts { ShiftPlant, before_any_reply }
 import ./to_do
 
@@ -185,5 +186,64 @@ test "nobody adopts a sent-back wording, a retired unit's reply or one to a with
     bar.impose(plant)
     expect plant.adopt(plant.noura, plant.sweetening, from: plant.inlet) fails e
       and e.message == bar.message
+  })
+}
+
+test "nobody reviews their own words in another unit's reply, even once those are reworded" {
+  before_any_reply(plant => {
+    reply(plant.majed, plant.inlet, dismissal)
+    plant.adopt(plant.noura, plant.sweetening, from: plant.inlet)
+    expect plant.reply_of(plant.sweetening).possible_endorsers == ["Faisal", "Khalid"]
+    why = Objection.own_wording.message
+    expect endorse(plant.majed, plant.sweetening, 1) fails e and e.message == why
+    expect challenge(plant.majed, plant.sweetening, 1) fails e and e.message == why
+    expect plant.majed.open_tab("/lessons/1").texts(css(".barred")) == [why]
+
+    // Sulfur's copy names only Sara, but Majed's words and Noura's adoption are behind it.
+    reply(plant.sara, plant.sweetening, rewording, was: dismissal)
+    expect endorse(plant.majed, plant.sweetening, 2) fails e and e.message == why
+    plant.give(plant.sulfur, plant.receiver)
+    plant.adopt(plant.khalid, plant.sulfur, from: plant.sweetening)
+    expect plant.reply_of(plant.sulfur).possible_endorsers == ["Faisal"]
+  })
+}
+
+test "whoever only passed the words on may endorse a later copy, and the original" {
+  before_any_reply(plant => {
+    plant.give(plant.sulfur, plant.receiver)
+    reply(plant.majed, plant.inlet, dismissal)
+    plant.adopt(plant.noura, plant.sweetening, from: plant.inlet)
+    plant.adopt(plant.khalid, plant.sulfur, from: plant.sweetening)
+    endorse(plant.noura, plant.inlet, 0)
+    endorse(plant.noura, plant.sulfur, 2)
+    expect plant.standings() == [:endorsed, :awaiting, :endorsed]
+  })
+}
+
+test "a writer and an endorser don't endorse each other by way of an adopted copy" {
+  before_any_reply(plant => {
+    plant.give(plant.sulfur, plant.receiver)
+    reply(plant.majed, plant.inlet, dismissal)
+    reply(plant.khalid, plant.sulfur, rewording)
+    plant.adopt(plant.noura, plant.sweetening, from: plant.inlet)
+    presses = [(plant.khalid, plant.sweetening, Size(2)), (plant.majed, plant.sulfur, 1)]
+    first = each(0, 1)
+    endorse(presses[first].0, presses[first].1, presses[first].2)
+    (peer, unit_id, position) = presses[1 - first]
+    expect endorse(peer, unit_id, position) fails e and e.message == Objection.swap.message
+  })
+}
+
+test "an officer can't accept a reply that they wrote, helped with or adopted" {
+  before_any_reply(plant => {
+    reply(plant.majed, plant.inlet, first_change)
+    reply(plant.faisal, plant.inlet, improvement, was: first_change)
+    plant.adopt(plant.noura, plant.sweetening, from: plant.inlet)
+    for name in ["Majed", "Faisal", "Noura"] {
+      reassign(plant.huda, name, :officer)
+      expect accept(signed_in(name), plant.sweetening, 2) fails e
+        and e.message == Objection.own_reply.message
+      expect signed_in(name).send(Server.to_do.mine()).tasks.all(it => it.unit_name != "Sweetening")
+    }
   })
 }

@@ -30,8 +30,9 @@ fn Answer.is_filled_in(self) -> Bool {
   says_something(@text) and says_something(plan.meanwhile) and says_something(plan.responsible)
 }
 
-// Who first wrote the words of an adopted wording, and for which unit.
-pub data Origin { writer_id: Text, unit_id: Text }
+// Who first wrote the words of an adopted wording, and for which unit. `hand_ids` has everyone who
+// had a hand in that first wording, including its writer.
+pub data Origin { writer_id: Text, unit_id: Text, hand_ids: List<Text> }
 
 // One version of a unit's reply. The unit's last wording is its current one. If it has an `origin`,
 // its author is the supervisor who adopted it.
@@ -102,16 +103,23 @@ pub data Responses {
 
 // ## Who has endorsed whom
 
-// A wording belongs to its author, and to whoever wrote an earlier one for the same unit.
+// A wording belongs to its author, and to whoever wrote an earlier one for the same unit. If any of
+// those was adopted, it also belongs to whoever had a hand in the original.
 pub fn Responses.had_hand_in(self, person_id: Str, position: Size) -> Bool {
   // The rules and the code both call this, so only this claim would notice a mistake in it.
   claim result
     == (position < @wordings.size and any i in 0..=position {
-      @wordings[i].author_id == person_id and @wordings[i].unit_id == @wordings[position].unit_id
+      @wordings[i].unit_id == @wordings[position].unit_id
+        and (@wordings[i].author_id == person_id
+          or (@wordings[i].origin is some(origin) and origin.hand_ids.has(person_id)))
     })
 
   wording = @wordings.get(position) else return false
-  @wordings[..position + 1].any(it => it.unit_id == wording.unit_id and it.author_id == person_id)
+  @wordings[..position + 1].any(it => it.unit_id == wording.unit_id and it.is_by(person_id))
+}
+
+fn Wording.is_by(self, person_id: Str) -> Bool {
+  @author_id == person_id or (@origin is some(origin) and origin.hand_ids.has(person_id))
 }
 
 // No two people have ever endorsed each other, counting endorsements that have lapsed or been taken
@@ -302,7 +310,23 @@ pub fn Responses.origin_of(self, position: Size) -> Origin {
   require position < @wordings.size
 
   Wording { author_id, unit_id, origin, .. } = @wordings[position]
-  origin else Origin { writer_id: author_id, unit_id }
+  origin else Origin { writer_id: author_id, unit_id, hand_ids: @hands_in(position) }
+}
+
+// Each is listed once, however often the words have gone back and forth between units.
+fn Responses.hands_in(self, position: Size) -> List<Text> {
+  require position < @wordings.size
+  claim every id: Text { result.has(id) == @had_hand_in(id, position) }
+
+  var hand_ids = List<Text>()
+  for wording in @wordings[..position + 1] {
+    if wording.unit_id != @wordings[position].unit_id { continue }
+    for id in (wording.origin?.hand_ids else []) + [wording.author_id] {
+      if not hand_ids.has(id) { hand_ids.push(id) }
+    }
+  }
+
+  hand_ids
 }
 
 // ## Adding to the record

@@ -210,3 +210,16 @@ test "an old wording that looks empty can't be adopted" {
   expect responses.objection_to_adopting(0, today) == :looks_empty
   expect responses.objection_to_adopting(1, today) is none
 }
+
+test "words that go back and forth between two units list each hand once" {
+  var responses = three_dismissals()
+  for round in 0..40 {
+    (unit_id, author_id) = if round % 2 == 0 { ("inlet", "faisal") } else { ("ngl", "noura") }
+    last = Size(responses.wordings.size - 1)
+    origin = responses.origin_of(last)
+    responses.add_wording(Wording { ..responses.wordings[last], unit_id, author_id, origin })
+    write(edit responses, unit_id, author_id)
+  }
+
+  expect responses.origin_of(82).hand_ids.sorted() == ["faisal", "khalid", "noura"]
+}
