@@ -113,6 +113,7 @@ fieldset[name=code] { display: contents }
 .reply h3 .muted { font-weight: 400 }
 .card .words + .byline, .plan + .byline { margin-top: .35rem }
 .reply blockquote { margin: 0; padding: .75rem 1rem; border-radius: var(--radius); background: var(--muted); color: inherit; font-size: 1rem }
+.replaced { color: var(--muted-foreground) }
 .plan { margin-top: .6rem }
 .plan dd { min-width: 0 }
 .choices { display: grid; grid-template-columns: repeat(auto-fit, minmax(min(100%, 13rem), 1fr)); gap: .5rem }

@@ -4,7 +4,7 @@ import server/scenarios { TestClient, anonymous }
 import server/two_worlds
 import ../share/standing { Shelf }
 import ./account { joined, signed_in }
-import ./adoptions { Choice }
+import ./adoptions { OwnReply }
 import ./checks
 import ./comments
 import ./lessons
@@ -51,9 +51,10 @@ fn set_up_users(name: Str) -> Customer {
   crew.send(Server.comments.add(number, ours, Seen.of(0), "{name} asks why."))
 
   // The test can't make these calls up. It can repeat the second adoption, which saves nothing.
-  for replaced in [none, some(Size(1))] {
-    seen = Seen.of(Choice { position: 0, unit_id: theirs, replaced })
-    peer.send(Server.adoptions.add(number, ours, Seen.of(details_seen(peer, number)), seen))
+  for position in [none, some(Size(1))] {
+    seen = Seen.of(details_seen(peer, number))
+    own = Seen.of(OwnReply { unit_id: theirs, position })
+    peer.send(Server.adoptions.add(number, ours, seen, Seen.of(0), own))
   }
 
   peer.send(Server.replies.review(number, ours, subject_seen(peer, ours, 0, number), :endorsed, ""))
@@ -87,8 +88,9 @@ fn search_every_tab(outsiders: [TestClient], guesses: [Str]) {
 
 // Nor can it make up an adoption, so they each try to adopt Inlet's first wording for that unit.
 fn try_adopting(plant: Plant, outsiders: [TestClient], unit_id: Str, replaced: Size? = none) {
-  seen = Seen.of(Choice { position: 0, unit_id, replaced })
-  adopting = Server.adoptions.add(1, plant.inlet, Seen.of(details_seen(plant.officer)), seen)
+  own = Seen.of(OwnReply { unit_id, position: replaced })
+  adopting =
+    Server.adoptions.add(1, plant.inlet, Seen.of(details_seen(plant.officer)), Seen.of(0), own)
   for outsider in outsiders { _ = outsider.post_call(adopting) }
 }
 

@@ -1,18 +1,19 @@
 // A supervisor's adoption of another unit's reply as their own unit's.
 import calls { Seen }
+import time
 import server/backend { Tx, User }
 import ../share/plant_time
-import ./access
+import ./access { Viewer }
 import ./lessons { LessonDetails }
-import ./responses { Objection, Wording }
+import ./records { Lesson }
+import ./responses { Objection, Responses, Wording }
 import ./state { State }
 
-// What an adoption is about: the position of the other unit's wording, and the supervisor's own
-// unit, with the position of any wording that it would replace.
-pub data Choice { position: Size, unit_id: Text, replaced: Size? }
+// The supervisor's own unit, and the position of its current wording if it has replied.
+pub data OwnReply { unit_id: Text, position: Size? }
 
-// The words come from the record and not from the page, so nobody can be credited with any that
-// they didn't write.
+// `seen` is the position of the other unit's wording that they read. The words come from the record
+// and not from the page, so nobody can be credited with any that they didn't write.
 export mutation add(
   user: User,
   edit db: State,
@@ -20,24 +21,22 @@ export mutation add(
   number: Int,
   source_id: Text,
   seen_lesson: Seen<LessonDetails>,
-  seen: Seen<Choice>,
+  seen: Seen<Size>,
+  seen_own: Seen<OwnReply>,
 ) {
   _ = access.viewer(db, user)
   lesson = lessons.find_active(db, number)
   var record = db.responses_to(number)
-  unit_id = seen.value.unit_id
+  unit_id = seen_own.value.unit_id
   position = access.wording_to_adopt(db, tx.user_id, lesson, record, unit_id, source_id)
   seen_lesson.check_unchanged(
     lessons.details_of(lesson),
     "The lesson has been edited. Read it again before you adopt a reply.",
   )
-  seen.check_unchanged(
-    Choice { position, unit_id, replaced: record.current(unit_id) },
-    if seen.value.position == position {
-      "Your unit's reply has changed since you looked. Read it again first."
-    } else {
-      Objection.reworded.message
-    },
+  seen.check_unchanged(position, Objection.reworded.message)
+  seen_own.check_unchanged(
+    OwnReply { unit_id, position: record.current(unit_id) },
+    "Your unit's reply has changed since you looked. Read it again first.",
   )
   if record.objection_to_adopting(position, plant_time.date_at(tx.now)) is some(objection) {
     fail calls.invalid(objection.message)
@@ -56,4 +55,30 @@ export mutation add(
   })
 
   db.responses.put(number, record)
+}
+
+// What one person can do about another unit's reply. `why_not` is for a supervisor who might expect
+// to adopt it, but is barred.
+pub data AdoptionOptions { may_adopt: Bool = false, why_not: Text? = none }
+
+// This asks the same questions as `add`, so the page offers only what the server would allow.
+pub fn options(
+  db: State,
+  viewer: Viewer,
+  lesson: Lesson,
+  record: Responses,
+  source_id: Str,
+  today: time.Date,
+) -> AdoptionOptions {
+  if lesson.withdrawal is not none { return AdoptionOptions {} }
+  unit_id = viewer.unit_id else return AdoptionOptions {}
+  position = access.wording_to_adopt(db, viewer.id, lesson, record, unit_id, source_id) catch _ {
+    return AdoptionOptions {}
+  }
+
+  objection = record.objection_to_adopting(position, today)
+  AdoptionOptions {
+    may_adopt: objection is none,
+    why_not: if objection is some(:target_passed) { objection?.message } else { none },
+  }
 }

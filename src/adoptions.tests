@@ -1,12 +1,14 @@
+import calls { Edit, ExportCall }
 import test_tabs { css }
 import server/scenarios { TestClient, kill, start, wait }
 import ./account { signed_in }
 import ./actions
 import ./checks { accept, first_change, send_back }
 import ./comments
+import ./peers { race }
 import ./people { reassign }
 import ./plans { plan_for }
-import ./plant { day, details_seen }
+import ./plant { day, details_seen, edit_lesson_as }
 import ./readings
 import ./replies { challenge, dismissal, endorse, improvement, reply, rewording }
 import ./shifts { ShiftPlant, before_any_reply }
@@ -14,17 +16,18 @@ import ./to_do
 
 with scenarios, test_tabs
 
-// Presses with a screen that's up to date.
-fn ShiftPlant.adopt(self, supervisor: TestClient, unit_id: Str, from: Str) {
-  choice = Choice {
-    position: @reply_of(from).wordings.last()?.position else 0,
-    unit_id,
-    replaced: @reply_of(unit_id).wordings.last()?.position,
-  }
-
-  supervisor.send(Server.adoptions.add(1, from, Seen.of(details_seen(@huda)), Seen.of(choice)))
+// This is the press of a screen that's up to date.
+fn ShiftPlant.adoption(self, unit_id: Str, from: Str) -> ExportCall<()> {
+  seen = Seen.of(@reply_of(from).wordings.last()?.position else 0)
+  own = OwnReply { unit_id, position: @reply_of(unit_id).wordings.last()?.position }
+  Server.adoptions.add(1, from, Seen.of(details_seen(@huda)), seen, Seen.of(own))
 }
 
+fn ShiftPlant.adopt(self, supervisor: TestClient, unit_id: Str, from: Str) {
+  supervisor.send(@adoption(unit_id, from))
+}
+
+const opener = "Adopt for our unit: Inlet's reply"
 const noon = "Mar 1, 2027, 12:00 PM"
 
 test "an adopted change is credited to its writer, and needs an acceptance of its own" {
@@ -33,8 +36,13 @@ test "an adopted change is credited to its writer, and needs an acceptance of it
     accept(plant.huda, plant.inlet, 0, "I saw the gauge.")
     plant.faisal.send(Server.comments.add(1, plant.inlet, Seen.of(0), "It took a week."))
     inlet = plant.reply_of(plant.inlet)
+    tab = plant.noura.open_tab("/lessons/1")
+    tab.click(opener)
+    expect tab.texts(css("dialog .adopted p")) == [improvement.text, "Majed, {noon}"]
+    expect plant.standings()[1] is :unanswered
     wait(5m)
-    plant.adopt(plant.noura, plant.sweetening, from: plant.inlet)
+    tab.click("Adopt these words")
+    expect tab.count(css("dialog")) == 0
     expect plant.standings() == [:verified, :to_be_checked, :unanswered]
     expect plant.reply_of(plant.inlet) == inlet
     expect plant.reply_of(plant.sweetening).wordings.map(it => it.checks.size) == [0]
@@ -85,10 +93,13 @@ test "an adopted plan has every part but not the deadline, and can't be adopted 
     ]
 
     plant = at_first.on("2027-07-01")
+    why = "That plan's target has passed, so it can't be adopted."
     for id in [plant.inlet, plant.sweetening] {
-      expect plant.adopt(plant.khalid, plant.sulfur, from: id) fails e
-        and e.message == "That plan's target has passed, so it can't be adopted."
+      expect plant.adopt(plant.khalid, plant.sulfur, from: id) fails e and e.message == why
     }
+
+    tab = plant.khalid.open_tab("/lessons/1")
+    expect tab.texts(css(".barred")) == [why, why] and not tab.is_visible("Adopt for our unit")
   })
 }
 
@@ -152,6 +163,7 @@ test "only another unit's supervisor adopts a reply, and only for their own unit
   before_any_reply(plant => {
     reply(plant.majed, plant.inlet, improvement)
     for outsider in [signed_in("Ali"), plant.huda, plant.faisal] {
+      expect not outsider.open_tab("/lessons/1").is_visible("Adopt for our unit")
       for id in [plant.inlet, plant.sweetening] {
         expect plant.adopt(outsider, id, from: plant.inlet) fails e and e.kind is :forbidden
       }
@@ -183,7 +195,13 @@ test "nobody adopts a sent-back wording, a retired unit's reply or one to a with
   before_any_reply(plant => {
     reply(plant.majed, plant.inlet, improvement)
     bar = each(Bar.all)
+    tab = plant.noura.open_tab("/lessons/1")
+    tab.click(opener)
     bar.impose(plant)
+    wait(10s)
+    expect tab.texts(css("dialog [role=status]")) == ["It can no longer be adopted."]
+    tab.click("Close")
+    expect not tab.is_visible("Adopt for our unit")
     expect plant.adopt(plant.noura, plant.sweetening, from: plant.inlet) fails e
       and e.message == bar.message
   })
@@ -245,5 +263,120 @@ test "an officer can't accept a reply that they wrote, helped with or adopted" {
         and e.message == Objection.own_reply.message
       expect signed_in(name).send(Server.to_do.mine()).tasks.all(it => it.unit_name != "Sweetening")
     }
+  })
+}
+
+test "a rewording stops the first press, and the second adopts the new words" {
+  before_any_reply(plant => {
+    reply(plant.noura, plant.sweetening, dismissal)
+    endorse(plant.khalid, plant.sweetening, 0)
+    reply(plant.majed, plant.inlet, first_change)
+    tab = plant.noura.open_tab("/lessons/1")
+    tab.click(opener)
+    expect tab.texts(css("dialog .replaced .words")) == [dismissal.text]
+    expect tab.texts(css("dialog .pill")) == ["Dismissal endorsed"]
+    reply(plant.faisal, plant.inlet, improvement, was: first_change)
+    wait(each(0s, 10s))
+    tab.click("Adopt these words")
+    expect plant.standings()[1] is :endorsed
+    expect tab.texts(css("dialog .adopted .words")) == [improvement.text]
+
+    tab.click("Adopt these words")
+    expect tab.texts(css(".own .wording p"))
+      == [improvement.text, "Written by Faisal for Inlet. Adopted by Noura, {noon}"]
+    tab.click(css(".own summary"))
+    expect tab.texts(css(".own .review strong")) == ["Endorsed by Khalid (lapsed)"]
+
+    accept(plant.huda, plant.sweetening, 3)
+    other_shift = plant.sara.open_tab("/lessons/1")
+    other_shift.click(opener)
+    expect other_shift.has_text(css("dialog"), "already says just this")
+    other_shift.click("Adopt these words")
+    expect plant.standings()[1] is :verified and plant.reply_of(plant.sweetening).wordings.size == 2
+  })
+}
+
+type Changed = lesson | ours | theirs | all_three
+type Timing = before_their_reply | before_opening | while_open | unheard
+
+fn Changed.make(self, plant: ShiftPlant) {
+  if self is :lesson | :all_three { edit_lesson_as(plant.huda, it => it.due = day("2027-03-09")) }
+  if self is :ours | :all_three { reply(plant.sara, plant.sweetening, dismissal) }
+  if self is :theirs | :all_three {
+    reply(plant.faisal, plant.inlet, improvement, was: first_change)
+  }
+}
+
+test "the press is stopped just once if the lesson or either reply changes, or all of them do" {
+  set_time_limit(2m)
+  before_any_reply(plant => {
+    (changed, timing) = (each(Changed.all), each(Timing.all))
+    if timing is :before_their_reply and changed is :theirs | :all_three { return }
+    if timing is not :before_their_reply { reply(plant.majed, plant.inlet, first_change) }
+    tab = plant.noura.open_tab("/lessons/1")
+    if timing is :before_their_reply | :before_opening { changed.make(plant) }
+    wait(10s)
+    if timing is :before_their_reply { reply(plant.majed, plant.inlet, first_change) }
+    wait(10s)
+    tab.click(opener)
+    if timing is :while_open | :unheard { changed.make(plant) }
+    if timing is :while_open { wait(10s) }
+
+    before = plant.reply_of(plant.sweetening)
+    tab.click("Adopt these words")
+    expect plant.reply_of(plant.sweetening) == before
+    tab.click("Adopt these words")
+    expect plant.reply_of(plant.sweetening).wordings.size == before.wordings.size + 1
+  })
+}
+
+test "a reply that arrives while the page is open is adopted at one press, and only once" {
+  before_any_reply(plant => {
+    tab = plant.noura.open_tab("/lessons/1")
+    reply(plant.majed, plant.inlet, plan_for())
+    wait(10s)
+    tab.click(opener)
+    expect tab.texts(css("dialog dd"))
+      == ["Two people prove that the barrel is vented.", "The maintenance planner", "Jun 30, 2027"]
+    tab.set_network(each(:ok, :lost_reply(1), :repeat(5s)))
+    tab.click("Adopt these words")
+    wait(45s)
+    expect plant.reply_of(plant.sweetening).wordings.size == 1 and tab.count(css("dialog")) == 0
+  })
+}
+
+test "an adoption that races a rewording never takes the new words, or overwrites them" {
+  before_any_reply(plant => {
+    reply(plant.majed, plant.inlet, first_change)
+    is_ours = each(true, false)
+    was = if is_ours { none } else { some(first_change) }
+    (writer, unit_id) = if is_ours {
+      (plant.sara, plant.sweetening)
+    } else {
+      (plant.faisal, plant.inlet)
+    }
+
+    seen = Seen.of(details_seen(plant.huda))
+    saving = Server.replies.save(1, unit_id, seen, Edit.of(was, some(improvement)))
+    adopting = plant.adoption(plant.sweetening, from: plant.inlet)
+    answers = race(() => writer.post_call(saving), () => plant.noura.post_call(adopting))
+
+    is_adopted = answers[1].status() == 200
+    expect is_adopted or answers[1].contains("changed_elsewhere")
+    expect (answers[0].status() == 200) == not (is_ours and is_adopted)
+    expect plant.reply_of(plant.sweetening).wordings.map(it => it.answer)
+      == if is_adopted { [first_change] } else if is_ours { [improvement] } else { [] }
+  })
+}
+
+test "of two units that adopt each other's replies at once, exactly one succeeds" {
+  before_any_reply(plant => {
+    reply(plant.majed, plant.inlet, first_change)
+    reply(plant.noura, plant.sweetening, improvement)
+    first = plant.adoption(plant.inlet, from: plant.sweetening)
+    second = plant.adoption(plant.sweetening, from: plant.inlet)
+    answers = race(() => plant.majed.post_call(first), () => plant.noura.post_call(second))
+    expect answers.count(it => it.status() == 200) == 1
+    expect answers.count(it => it.contains("has been reworded")) == 1
   })
 }

@@ -11,15 +11,16 @@ import ./unit_replies { UnitReply }
 
 with scenarios, test_tabs
 
-table Decision | opener: Str?                  | field: Str?                   | button: Str {
-  answer       | "Write your unit's reply"     | "What we changed"             | "Send reply"
-  withdraw     | "Withdraw"                    | "Reason"                      | "Withdraw lesson"
-  endorse      | "Endorse Inlet's dismissal"   | "What you checked (optional)" | "Endorse these words"
-  challenge    | "Challenge Inlet's dismissal" | "Why you disagree"            | "Send challenge"
-  accept       | "Accept Inlet's reply"        | "What you checked (optional)" | "Accept these words"
-  send_back    | "Send back Inlet's reply"     | "Why you're sending it back"  | "Send it back"
-  comment      | none                          | "Comment on Inlet's reply"    | "Send comment to Inlet"
-  mark_as_read | none                          | none                          | "I've read this"
+table Decision | opener: Str?                        | field: Str?                   | button: Str {
+  answer       | "Write your unit's reply"           | "What we changed"             | "Send reply"
+  withdraw     | "Withdraw"                          | "Reason"                      | "Withdraw lesson"
+  endorse      | "Endorse Inlet's dismissal"         | "What you checked (optional)" | "Endorse these words"
+  challenge    | "Challenge Inlet's dismissal"       | "Why you disagree"            | "Send challenge"
+  accept       | "Accept Inlet's reply"              | "What you checked (optional)" | "Accept these words"
+  send_back    | "Send back Inlet's reply"           | "Why you're sending it back"  | "Send it back"
+  adopt        | "Adopt for our unit: Inlet's reply" | none                          | "Adopt these words"
+  comment      | none                                | "Comment on Inlet's reply"    | "Send comment to Inlet"
+  mark_as_read | none                                | none                          | "I've read this"
 }
 
 fn Decision.is_about_lesson(self) -> Bool { self is :answer | :withdraw }
@@ -31,7 +32,7 @@ fn Decision.wordings(self) -> (Answer, Answer) {
 
 fn Decision.maker(self, plant: Plant) -> TestClient {
   match self {
-    :answer | :endorse | :challenge => plant.noura
+    :answer | :endorse | :challenge | :adopt => plant.noura
     :withdraw | :accept | :send_back => plant.officer
     :comment | :mark_as_read => plant.ali
   }

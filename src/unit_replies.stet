@@ -1,9 +1,12 @@
 // The units' replies to a lesson, as one person may see them.
-import server/backend { Request, User }
+import time
+import server/backend { Now, Request, User }
 import server/members { Members }
+import ../share/plant_time
 import ../share/standing { Standing }
 import ./access { Viewer }
 import ./account { ShownSignature, shown_signature }
+import ./adoptions { AdoptionOptions }
 import ./checks { CheckOptions }
 import ./comments { ShownComment }
 import ./equipment
@@ -64,19 +67,26 @@ pub data UnitReply {
   may_write: Bool,
   review: ReviewOptions,
   checking: CheckOptions,
+  adopting: AdoptionOptions,
   possible_endorsers: List<Text>?,  // This is none unless it's waiting for an endorsement.
   comments: List<ShownComment>,
   may_comment: Bool,
   readers: Readers?,
 }
 
-export query to_lesson(request: Request, user: User, number: Int) -> List<UnitReply> {
+export query to_lesson(request: Request, user: User, now: Now, number: Int) -> List<UnitReply> {
   accounts = database.members()
-  database.read(request, db => shown_to(user, db, accounts, number))
+  database.read(request, db => shown_to(user, db, accounts, plant_time.date_at(now), number))
 }
 
 // The viewer's own unit comes first. A retired unit is only listed if it had replied.
-fn shown_to(user: User, db: State, accounts: Members, number: Int) -> List<UnitReply> {
+fn shown_to(
+  user: User,
+  db: State,
+  accounts: Members,
+  today: time.Date,
+  number: Int,
+) -> List<UnitReply> {
   claim succeeds == (access.belongs(db, user) and db.lessons.row(number) is not none)
 
   // Crew are sent their own unit's reply and no other.
@@ -100,7 +110,7 @@ fn shown_to(user: User, db: State, accounts: Members, number: Int) -> List<UnitR
     }
 
     if viewer.may_read_reply(id) and (not unit.is_retired or record.current(id) is not none) {
-      listed.push(describe(db, accounts, viewer, number, lesson, record, id, unit))
+      listed.push(describe(db, accounts, viewer, today, number, lesson, record, id, unit))
     }
   }
 
@@ -111,6 +121,7 @@ fn describe(
   db: State,
   accounts: Members,
   viewer: Viewer,
+  today: time.Date,
   number: Int,
   lesson: Lesson,
   record: Responses,
@@ -139,6 +150,7 @@ fn describe(
     may_write: is_active and access.may_reply(db, viewer.id, unit_id),
     review: peers.options(db, viewer.id, lesson, record, unit_id),
     checking: checks.options(db, viewer, lesson, record, unit_id),
+    adopting: adoptions.options(db, viewer, lesson, record, unit_id, today),
     possible_endorsers: if is_waiting {
       peers.possible_endorsers(db, accounts, lesson, record, unit_id)
     } else {

@@ -106,8 +106,10 @@ test "each person is offered just what they may do, and nothing once the lesson 
   in_plant(plant => {
     reply(plant.faisal, plant.inlet, dismissal)
     reply(plant.khalid, plant.sulfur, dismissal)
-    expect buttons_for(plant.faisal) == ["Reword", "Send comment"]
-    expect buttons_for(plant.noura) == ["Write your unit's reply", "Endorse", "Challenge"]
+    adopt = "Adopt for our unit"
+    expect buttons_for(plant.faisal) == ["Reword", "Send comment", adopt]
+    expect buttons_for(plant.noura)
+      == ["Write your unit's reply", "Endorse", "Challenge", adopt, adopt]
     expect buttons_for(plant.ali) == ["I've read this", "Send comment"]
     expect buttons_for(plant.yusuf).is_empty()
     expect buttons_for(plant.officer) == ["Send back", "Send comment", "Send back", "Send comment"]

@@ -12,6 +12,7 @@ view LessonScreen(number: Int) at "/lessons/{number}" in Shell {
   live lesson = await Server.lessons.bulletin(number)
   live so_far = await Server.progress.of_lesson(number)
   live replies = await Server.unit_replies.to_lesson(number)
+  live own = @replies.first_where(it => it.is_own)
 
   <title>"{lesson_code(number)} {@lesson.details.title}"</title>
   <main class="flow">
@@ -19,7 +20,7 @@ view LessonScreen(number: Int) at "/lessons/{number}" in Shell {
       <div class="stack">
         <BulletinCard bulletin={@lesson}/>
         <h2 class="section-title">"Replies"</h2>
-        for reply in @replies { <ReplyCard lesson={@lesson} reply={reply}/> }
+        for reply in @replies { <ReplyCard lesson={@lesson} reply={reply} own={@own}/> }
       </div>
       <aside class="sticky"><ProgressCard so_far={@so_far}/></aside>
     </div>

@@ -4,6 +4,7 @@ import icons { Icon }
 import locale
 import ../../src/lessons { Bulletin }
 import ../../src/unit_replies { ShownUnitEdit, UnitReply }
+import ./adoption_panel { AdoptButton }
 import ./check_panel { CheckButtons }
 import ./crew_panel { CrewPanel, ReadBy }
 import ./labels { StandingBadge, When, equipment_text }
@@ -11,7 +12,8 @@ import ./reply_form { ReplyForm }
 import ./review_panel { PossibleEndorsers, ReviewButtons }
 import ./wordings { CurrentWording, History }
 
-pub view ReplyCard(lesson: Bulletin, reply: UnitReply) {
+// `own` is the reply of the reader's unit, if they have one.
+pub view ReplyCard(lesson: Bulletin, reply: UnitReply, own: UnitReply?) {
   // This is here, and not in the form, so that it notices an edit from before the form was opened.
   live lesson_read = calls.deciding_on(lesson.details)
   var is_writing = false
@@ -46,6 +48,9 @@ pub view ReplyCard(lesson: Bulletin, reply: UnitReply) {
       if reply.readers is some(readers) {
         <ReadBy number={lesson.number} readers={readers} position={current.position}/>
       }
+    }
+    if own is some(ours) and not reply.is_own {
+      <AdoptButton number={lesson.number} seen_lesson={@lesson_read.seen} reply={reply} own={ours}/>
     }
     if @is_writing and reply.may_write {
       <ReplyForm

@@ -57,7 +57,7 @@ view Notes(wording: ShownWording, is_current: Bool) {
   }
 }
 
-view Words(wording: ShownWording) {
+pub view Words(wording: ShownWording) {
   <h4 class="eyebrow">{stance_heading(wording.answer.stance)}</h4>
   <p class="words" dir="auto">{wording.answer.text}</p>
   <PlanFacts answer={wording.answer}/>

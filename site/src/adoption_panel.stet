@@ -1,0 +1,95 @@
+// Where a supervisor adopts another unit's reply as their own unit's.
+import calls { Seen }
+import icons { Icon }
+import widgets/dialog { Dialog }
+import ../../src/adoptions { OwnReply }
+import ../../src/lessons { LessonDetails }
+import ../../src/unit_replies { ShownWording, UnitReply }
+import ./labels { StandingBadge }
+import ./layout { FormButtons }
+import ./wordings { Words }
+
+// If the lesson or either unit's wording changes while the supervisor is reading, their first press
+// is stopped. This is drawn even before the other unit replies, to notice a change from then too.
+pub view AdoptButton(
+  number: Int,
+  seen_lesson: Seen<LessonDetails>,
+  reply: UnitReply,
+  own: UnitReply,
+) {
+  live own_read =
+    calls.deciding_on(OwnReply { unit_id: own.unit_id, position: own.wordings.last()?.position })
+
+  if reply.wordings.last() is some(current) {
+    <Offer
+      number={number}
+      seen_lesson={seen_lesson}
+      seen_own={@own_read.seen}
+      reply={reply}
+      current={current}
+      own={own}
+    />
+  }
+}
+
+// This begins with the other unit's first wording, so that one's arrival stops nothing.
+view Offer(
+  number: Int,
+  seen_lesson: Seen<LessonDetails>,
+  seen_own: Seen<OwnReply>,
+  reply: UnitReply,
+  current: ShownWording,
+  own: UnitReply,
+) {
+  live decision = calls.deciding_on(current.position)
+  var is_asking = false
+
+  if reply.adopting.why_not is some(reason) { <p class="alert barred">{reason}</p> }
+  if reply.adopting.may_adopt {
+    <div class="row tools">
+      <button aria-label="Adopt for our unit: {reply.name}'s reply" on.click={@is_asking = true}>
+        <Icon name={icons.copy_plus}/>"Adopt for our unit"
+      </button>
+    </div>
+  }
+  if @is_asking {
+    <Dialog aria-label="Adopt a reply" on.close={@is_asking = false}>
+      <form
+        on.submit={
+          await Server.adoptions.add(number, reply.unit_id, seen_lesson, @decision.seen, seen_own)
+          @is_asking = false
+        }
+      >
+        <h2>"Adopt {reply.name}'s reply for {own.name}?"</h2>
+        <blockquote class="adopted"><Words wording={current}/></blockquote>
+        if reply.adopting.may_adopt {
+          <Effect own={own} adopted={current}/>
+          <FormButtons save="Adopt these words" on.cancel={@is_asking = false}/>
+        } else {
+          <p class="alert" role="status">
+            {reply.adopting.why_not else "It can no longer be adopted."}
+          </p>
+          <footer><button type="button" on.click={@is_asking = false}>"Close"</button></footer>
+        }
+      </form>
+    </Dialog>
+  }
+}
+
+// The dialog hides their own unit's reply, so this shows what they would give up.
+view Effect(own: UnitReply, adopted: ShownWording) {
+  if own.wordings.last()?.answer == adopted.answer {
+    <p class="alert">"Your unit's reply already says just this, so nothing will be saved."</p>
+    return
+  }
+  <p class="muted">
+    "The words stay credited to their writer, and your name goes beside them. No endorsement or acceptance comes with them."
+  </p>
+  if own.wordings.last() is some(replaced) {
+    <div class="row">
+      <h3 class="grow">"They replace this"</h3>
+      <StandingBadge standing={own.standing}/>
+    </div>
+    <div class="replaced"><Words wording={replaced}/></div>
+  }
+}
