@@ -7,6 +7,7 @@ import server/scenarios { Reply, TestClient, kill, start, wait }
 import ../share/roles { Role }
 import ../share/standing { Stage, Standing }
 import ./actions
+import ./adoptions { OwnReply }
 import ./checks
 import ./comments
 import ./people { reassign }
@@ -26,6 +27,7 @@ with scenarios
 
 const names: List<Text> = ["Faisal", "Noura", "Khalid", "Ali", "Rami", "Yusuf", "Safety Officer"]
 const codes: List<Text> = ["IN", "NGL", "SRU"]
+const unit_names: List<Text> = ["Inlet", "NGL Recovery", "Sulfur Recovery"]
 
 data Person { role: Role, unit: Int, last_read: Size? = none }
 data Kinds { receiver: Bool, heater: Bool }
@@ -38,6 +40,7 @@ data Version {
   answer: Answer,
   verdicts: List<Say> = [],
   looks: List<Look> = [],
+  copy_of: (Int, Int)? = none,  // the unit and the index of the version that first had these words
 }
 
 fn target_of(answer: Answer) -> Int? {
@@ -169,9 +172,20 @@ fn Model.plans(self, who: Int) -> List<(Int, Int)> {
     .sorted()
 }
 
+// They sent this version, or they had a hand in the one that it copies.
+fn Model.is_behind(self, who: Int, version: Version) -> Bool {
+  if version.author == who { return true }
+  (unit, index) = version.copy_of else return false
+  @units[unit].versions[..index + 1].any(it => @is_behind(who, it))
+}
+
+fn Model.has_hand_in(self, who: Int, unit: Int) -> Bool {
+  @units[unit].versions.any(it => @is_behind(who, it))
+}
+
 fn Model.has_ever_endorsed(self, endorser: Int, author: Int) -> Bool {
   @units.any(unit => {
-    unit.versions.find_where(it => it.author == author) is some(first)
+    unit.versions.find_where(it => @is_behind(author, it)) is some(first)
       and unit.versions[first..].any(
         it => it.verdicts.any(say => say.peer == endorser and say.verdict is :endorsed)
       )
@@ -182,6 +196,17 @@ fn Model.may_reply(self, who: Int, unit: Int) -> Bool {
   not @is_withdrawn and @role(who) is :supervisor and @works_in(who, unit)
 }
 
+fn Model.may_adopt(self, who: Int, source: Int) -> Bool {
+  own = @people[who].unit
+  current = @units[source].versions.last() else return false
+  is_past = target_of(current.answer) is some(target) and target < @today
+  @may_reply(who, own)
+    and source != own
+    and not @units[source].is_retired
+    and not current.is_sent_back()
+    and not is_past
+}
+
 fn Model.may_review(self, who: Int, unit: Int, verdict: Verdict) -> Bool {
   Unit { versions, is_retired, .. } = @units[unit]
   has_equipment = not @tagged(unit).listed().is_empty()
@@ -190,10 +215,11 @@ fn Model.may_review(self, who: Int, unit: Int, verdict: Verdict) -> Bool {
     and has_equipment
     and not is_retired
     and not current.is_sent_back()
-  is_peer =
-    @role(who) is :supervisor and not @works_in(who, unit) and versions.all(it => it.author != who)
-  is_return = versions.any(it => @has_ever_endorsed(it.author, who))
-    or @units[@people[who].unit].ever_endorsed_by.has(unit)
+  is_peer = @role(who) is :supervisor and not @works_in(who, unit) and not @has_hand_in(who, unit)
+  is_return = any other in 0..names.size {
+    @has_hand_in(other, unit) and @has_ever_endorsed(other, who)
+  } or @units[@people[who].unit].ever_endorsed_by.has(unit)
+
   is_swap = verdict is :endorsed and is_return
   not @is_withdrawn and needs_one and is_peer and not is_swap and @verdict_of(who, unit) != verdict
 }
@@ -204,7 +230,7 @@ fn Model.may_check(self, who: Int, unit: Int, finding: Finding) -> Bool {
   if @role(who) is not :officer or @is_withdrawn or is_retired { return false }
   match finding {
     :sent_back => not current.is_sent_back()
-    :accepted => @standing(unit) is :to_be_checked and versions.all(it => it.author != who)
+    :accepted => @standing(unit) is :to_be_checked and not @has_hand_in(who, unit)
   }
 }
 
@@ -248,9 +274,11 @@ data Sight {
   standing: Standing,
   history: List<(Size, Text, Answer, List<(Text, Verdict, List<Text>)>)>,
   checks: List<List<(Text, Finding, List<Text>)>>,  // on each wording
+  credits: List<(Text, Text)?>,                     // on each wording
   commenters: List<Text>,
   lines: List<(List<Text>, Bool)>,
   may_write: Bool,
+  may_adopt: Bool,
   may_comment: Bool,
   may_endorse: Bool,
   may_challenge: Bool,
@@ -276,9 +304,13 @@ fn Model.sight(self, who: Int, unit: Int) -> Sight? {
     checks: versions.map(
       it => it.looks.map(look => (names[look.officer], look.finding, look.uncovered(@tagged(unit))))
     ),
+    credits: versions.map(it => it.copy_of.map(((first, index)) => {
+      (names[@units[first].versions[index].author], unit_names[first])
+    })),
     commenters: if @hears_crew(who, unit) { commenters.map(it => names[it]) } else { [] },
     lines: @units[unit].lines,
     may_write: @may_reply(who, unit),
+    may_adopt: @may_adopt(who, unit),
     may_comment: @may_comment(who, unit),
     may_endorse: @may_review(who, unit, :endorsed),
     may_challenge: @may_review(who, unit, :challenged),
@@ -302,9 +334,11 @@ fn sight_of(reply: UnitReply) -> Sight {
     checks: reply.wordings.map(
       it => it.checks.map(given => (given.signature.officer, given.finding, given.uncovered))
     ),
+    credits: reply.wordings.map(it => it.origin.map(origin => (origin.writer, origin.unit_name))),
     commenters: reply.comments.map(it => it.author),
     lines: reply.unit_edits.map(it => (it.taken_off, it.is_retirement)),
     may_write: reply.may_write,
+    may_adopt: reply.adopting.may_adopt,
     may_comment: reply.may_comment,
     may_endorse: reply.review.may_endorse,
     may_challenge: reply.review.may_challenge,
@@ -370,6 +404,29 @@ fn try_reply(plant: Plant, edit model: Model, who: Int, unit: Int, answer: Answe
   }
 }
 
+fn try_adopt(plant: Plant, edit model: Model, who: Int, unit: Int, source: Int) {
+  (ours, theirs) = (copy model.units[unit].versions, copy model.units[source].versions)
+  call = Server.adoptions.add(
+    1,
+    id_of(plant, source),
+    Seen.of(details_seen(plant.officer)),
+    Seen.of(theirs.last()?.position else 0),
+    Seen.of(OwnReply { unit_id: id_of(plant, unit), position: ours.last()?.position }),
+  )
+  is_allowed = model.works_in(who, unit) and model.may_adopt(who, source)
+  expect is_accepted(client(plant, who).post_call(call)) == is_allowed
+  if is_allowed and theirs.last() is some(original) and ours.last()?.answer != original.answer {
+    position = model.units.sum(it => it.versions.size)
+    copy_of = original.copy_of else (source, theirs.size - 1)
+    model.units[unit].versions.push(Version {
+      position,
+      author: who,
+      answer: original.answer,
+      copy_of,
+    })
+  }
+}
+
 fn try_review(plant: Plant, edit model: Model, who: Int, unit: Int, verdict: Verdict) {
   position = model.units[unit].versions.last()?.position else 0
   seen = Seen.of(Subject { position, kinds: kind_ids(plant, model.tagged(unit)).sorted() })
@@ -417,6 +474,8 @@ fn try_mark(plant: Plant, edit model: Model, who: Int) {
 table Step           | weight: Int {
   reply_for_own_unit | 9
   reply_for_any_unit | 1
+  adopt_for_own_unit | 6
+  adopt_for_any_unit | 1
   endorse            | 10
   challenge          | 4
   accept             | 9
@@ -440,6 +499,8 @@ fn take_step(plant: Plant, edit model: Model, edit rng: random.Rng) {
   match step {
     :reply_for_own_unit => try_reply(plant, edit model, who, model.people[who].unit, answer)
     :reply_for_any_unit => try_reply(plant, edit model, who, unit, answer)
+    :adopt_for_own_unit => try_adopt(plant, edit model, who, model.people[who].unit, unit)
+    :adopt_for_any_unit => try_adopt(plant, edit model, who, rng.below(codes.size), unit)
     :endorse => try_review(plant, edit model, who, unit, :endorsed)
     :challenge => try_review(plant, edit model, who, unit, :challenged)
     :accept => try_check(plant, edit model, checker, unit, :accepted)
@@ -471,18 +532,18 @@ test "the server agrees with a plain model, before a withdrawal and after it" (s
   set_time_limit(5m)
   in_plant(plant => {
     var model = Model(), rng = random.new(seed)
-    for count in 0..220 {
+    for count in 0..250 {
       if count % 10 == 9 {
         wait(24h, jumps: 1)
         model.today += 1
       }
 
-      if count == 70 {
+      if count == 80 {
         plant.edit_lesson(it => it.tags.push(plant.heater))
         model.is_heater_tagged = true
       }
 
-      if count == 200 {
+      if count == 230 {
         plant.withdraw()
         model.is_withdrawn = true
       }
