@@ -3,12 +3,14 @@
 // pairs of supervisors endorse each other at the same moment, over real connections. The server is
 // then killed, and has to come back with the same board, and with what an officer did to a unit.
 // On the first lessons, every reply is then sent back, replaced by a plan, and at last by a change.
+// On a few, one unit then sends another plan, which all the others adopt at the same moment.
 import assert from "node:assert/strict";
 import { kill, mailedCode, password, post, signIn, start } from "./support/server.mjs";
 
 const UNITS = 8;
 const LESSONS = 200;
 const FOLLOWED = 50; // With all of them, the script takes a minute.
+const ADOPTED = 10;
 
 async function addUnit(officer, n, equipment) {
   const id = await officer("units/add", { unit: { code: `U${n}`, name: `Unit ${n}`, equipment } });
@@ -145,6 +147,32 @@ async function followPlans(officer, units, kinds) {
   assert.deepEqual(await officer("actions/list"), []);
 }
 
+async function adoptPlan([first, ...others], number) {
+  const [responsible, meanwhile, text] = [100, 1000, 3000].map((length) => "ع".repeat(length));
+  const plan = { stance: { planned: { meanwhile, responsible, target: "2999-06-30" } }, text };
+  const seen_lesson = (await first.supervisor("lessons/bulletin", { number })).details;
+  const latest = async () => {
+    const replies = await first.supervisor("unit_replies/to_lesson", { number });
+    return new Map(replies.map(({ unit_id, wordings }) => [unit_id, wordings.at(-1)]));
+  };
+
+  const change = { was: (await latest()).get(first.id).answer, now: plan };
+  await first.supervisor("replies/save", { number, unit_id: first.id, seen_lesson, change });
+  const before = await latest();
+  const presses = others.map(({ id, supervisor }) => {
+    const [seen, seen_own] = [before.get(first.id).position, { unit_id: id, position: before.get(id).position }];
+    return supervisor("adoptions/add", { number, source_id: first.id, seen_lesson, seen, seen_own });
+  });
+  await Promise.all(presses);
+
+  const after = await latest();
+  assert.deepEqual(after.get(first.id), before.get(first.id));
+  for (const [n, { id }] of others.entries()) {
+    const { answer, author, origin } = after.get(id);
+    assert.deepEqual([answer, author, origin], [plan, `Supervisor ${n + 1}`, { writer: "Supervisor 0", unit_name: "Unit 0" }]);
+  }
+}
+
 try {
   await start("officer@example.com");
   const officer = await signIn("officer@example.com");
@@ -162,6 +190,10 @@ try {
   await checkLines(officer, units[0].id);
   await followPlans(officer, units, tags);
   await checkBoard(officer, "");
+  await clocked(`Adopting a plan on ${ADOPTED} lessons`, async () => {
+    for (let number = 1; number <= ADOPTED; number++) await adoptPlan(units, number);
+  });
+  await clocked("A lesson's replies", () => units[1].supervisor("unit_replies/to_lesson", { number: 1 }));
 } finally {
   await kill();
 }

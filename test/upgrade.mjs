@@ -4,14 +4,41 @@
 // dismissal is endorsed, and Sulfur's needs no endorsement. The lesson is tagged "Pig receiver".
 import assert from "node:assert/strict";
 import { execFileSync } from "node:child_process";
-import { mkdirSync } from "node:fs";
+import { mkdirSync, rmSync } from "node:fs";
 import { kill, signIn, start } from "./support/server.mjs";
 
-mkdirSync("data", { mode: 0o700 });
-execFileSync("tar", ["-xzf", `${import.meta.dirname}/support/before_checks.tar.gz`, "-C", "data"]);
+async function startOnOldData() {
+  await kill();
+  rmSync("data", { recursive: true, force: true });
+  mkdirSync("data", { mode: 0o700 });
+  execFileSync("tar", ["-xzf", `${import.meta.dirname}/support/before_checks.tar.gz`, "-C", "data"]);
+  await start("huda@example.com");
+}
+
+// The copy of a change from before checks has to be checked, and the original stays as it was.
+async function adoptOldChange() {
+  const noura = await signIn("noura@example.com");
+  const replies = () => noura("unit_replies/to_lesson", { number: 1 });
+  const [own, inlet] = await replies();
+  await noura("adoptions/add", {
+    number: 1,
+    source_id: inlet.unit_id,
+    seen_lesson: (await noura("lessons/bulletin", { number: 1 })).details,
+    seen: inlet.wordings.at(-1).position,
+    seen_own: { unit_id: own.unit_id, position: own.wordings.at(-1).position },
+  });
+
+  await kill();
+  await start("huda@example.com");
+  const after = await replies();
+  assert.deepEqual(after.map((reply) => reply.standing), ["to_be_checked", "changed", "not_equipped"]);
+  assert.deepEqual(after[1], inlet);
+  const { answer, author, origin } = after[0].wordings.at(-1);
+  assert.deepEqual([answer, author, origin], [inlet.wordings[0].answer, "Noura", { writer: "Majed", unit_name: "Inlet" }]);
+}
 
 try {
-  await start("huda@example.com");
+  await startOnOldData();
   const [huda, majed] = [await signIn("huda@example.com"), await signIn("majed@example.com")];
   const checkInlet = async (standing, stage, waitingForHuda) => {
     const progress = await huda("progress/of_lesson", { number: 1 });
@@ -38,6 +65,9 @@ try {
   await kill();
   await start("huda@example.com");
   await checkInlet("to_be_checked", "open", 1);
+
+  await startOnOldData();
+  await adoptOldChange();
 } finally {
   await kill();
 }
