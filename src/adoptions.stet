@@ -3,10 +3,12 @@ import calls { Seen }
 import time
 import server/backend { Tx, User }
 import ../share/plant_time
+import ../share/spelling { says_something }
 import ./access { Viewer }
 import ./lessons { LessonDetails }
 import ./records { Lesson }
 import ./responses { Objection, Responses, Wording }
+import ./rules
 import ./state { State }
 
 // The supervisor's own unit, and the position of its current wording if it has replied.
@@ -24,6 +26,48 @@ export mutation add(
   seen: Seen<Size>,
   seen_own: Seen<OwnReply>,
 ) {
+  spec was = (old db).responses_to(number)
+  spec own_id = seen_own.value.unit_id
+  spec today = plant_time.date_at((old tx).now)
+  spec is_as_seen = lessons.is_active_as(old db, number, seen_lesson.value)
+    and was.is_current(source_id, seen.value)
+    and was.current(own_id) == seen_own.value.position
+
+  // It's saved just when the screen is up to date and the ticket's rules allow it.
+  claim if succeeds {
+    is_as_seen and is_free_to_adopt(old db, (old tx).user_id, number, own_id, seen.value, today)
+  }
+
+  claim if user.id == (old tx).user_id
+      and is_as_seen
+      and is_free_to_adopt(old db, user.id, number, own_id, seen.value, today) {
+    succeeds
+  }
+
+  // It adds just the words that were seen, with their credit, or nothing if the reply has them.
+  claim identical(db, State { ..old db, responses: db.responses })
+  claim db.responses.differs_only_at(old db.responses, number)
+  claim db.responses_to(number).reviews == was.reviews
+    and db.responses_to(number).checks == was.checks
+  claim if succeeds {
+    added = Wording {
+      unit_id: own_id,
+      author_id: tx.user_id,
+      answer: was.wordings[seen.value].answer,
+      written_at: tx.now,
+      predates_checks: false,
+      origin: was.origin_of(seen.value),
+    }
+
+    db.responses_to(number).wordings
+      == if was.answer_of(own_id) == added.answer { was.wordings } else { was.wordings + [added] }
+  }
+
+  // The harm that the ticket names: another unit is affected, such as the one that wrote the words.
+  claim every id: Text {
+    id == own_id or stands_as_before(db.responses_to(number), was, id)
+  }
+
   _ = access.viewer(db, user)
   lesson = lessons.find_active(db, number)
   var record = db.responses_to(number)
@@ -45,16 +89,47 @@ export mutation add(
   // A reply that already says this keeps its author, and whatever has been said about it.
   answer = record.wordings[position].answer
   if record.answer_of(unit_id) == answer { return }
-  record.add_wording(Wording {
+  adopted = Wording {
     unit_id,
     author_id: tx.user_id,
     answer,
     written_at: tx.now,
     predates_checks: false,
     origin: record.origin_of(position),
-  })
+  }
 
+  prove rules.is_copy_of(db, record, position, adopted)
+  prove rules.is_true_copy(db, number, adopted)
+  record.add_wording(adopted)
   db.responses.put(number, record)
+}
+
+// They supervise one unit, and the wording is that of another in service. It hasn't been sent back,
+// no part of it looks empty, and any target hasn't passed.
+spec fn is_free_to_adopt(
+  db: State,
+  user_id: Str,
+  number: Int,
+  unit_id: Str,
+  position: Size,
+  today: time.Date,
+) -> Bool {
+  db.supervises(user_id, unit_id)
+    and db.responses_to(number).wordings.get(position) is some(wording)
+    and wording.unit_id != unit_id
+    and db.is_in_service(wording.unit_id)
+    and not db.responses_to(number).is_sent_back(position)
+    and says_something(wording.answer.text)
+    and if wording.answer.stance is :planned(plan) {
+      says_something(plan.meanwhile) and says_something(plan.responsible) and plan.target >= today
+    }
+}
+
+spec fn stands_as_before(now: Responses, was: Responses, unit_id: Str) -> Bool {
+  now.current(unit_id) == was.current(unit_id)
+    and now.answer_of(unit_id) == was.answer_of(unit_id)
+    and now.agreed_target(unit_id) == was.agreed_target(unit_id)
+    and every kinds: List<Text> { now.standing(unit_id, kinds) == was.standing(unit_id, kinds) }
 }
 
 // What one person can do about another unit's reply. `why_not` is for a supervisor who might expect

@@ -33,6 +33,7 @@ fn Answer.is_filled_in(self) -> Bool {
 // Who first wrote the words of an adopted wording, and for which unit. `hand_ids` has everyone who
 // had a hand in that first wording, including its writer.
 pub data Origin { writer_id: Text, unit_id: Text, hand_ids: List<Text> }
+  where hand_ids.has(writer_id)
 
 // One version of a unit's reply. The unit's last wording is its current one. If it has an `origin`,
 // its author is the supervisor who adopted it.
@@ -309,6 +310,14 @@ spec fn is_agreed_plan(responses: Responses, unit_id: Str, position: Int) -> Boo
 pub fn Responses.origin_of(self, position: Size) -> Origin {
   require position < @wordings.size
 
+  claim if @wordings[position].origin is some(first) {
+    result == first
+  } else {
+    result.writer_id == @wordings[position].author_id
+      and result.unit_id == @wordings[position].unit_id
+      and every id: Text { result.hand_ids.has(id) == @had_hand_in(id, position) }
+  }
+
   Wording { author_id, unit_id, origin, .. } = @wordings[position]
   origin else Origin { writer_id: author_id, unit_id, hand_ids: @hands_in(position) }
 }
@@ -337,6 +346,7 @@ pub fn Responses.add_wording(edit self, wording: Wording) {
     and @checks == old @checks
   claim if (old self).has_no_swap() { @has_no_swap() }
   claim if (old self).has_no_unit_swap() { @has_no_unit_swap() }
+  claim every id: Text { @agreed_target(id) == (old self).agreed_target(id) }
 
   // No new wording can ride on an endorsement of an earlier one, even if it's the same text.
   claim if wording.answer.stance is :dismissed {
@@ -559,4 +569,14 @@ pub proof fn no_change_goes_unchecked(
   }
 
   claim not responses.standing(unit_id, kinds).is_settled
+}
+
+// A harm that adoption makes possible: someone's words are adopted by another unit, and they then
+// pass for a peer or an officer who had no hand in its reply.
+pub proof fn no_writer_passes_for_a_stranger(responses: Responses, adopted: Size, later: Size) {
+  require adopted <= later < responses.wordings.size
+  require responses.wordings[adopted].unit_id == responses.wordings[later].unit_id
+  claim if responses.wordings[adopted].origin is some(origin) {
+    responses.had_hand_in(origin.writer_id, later)
+  }
 }

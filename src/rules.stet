@@ -2,7 +2,7 @@
 import server/private_rows
 import ../share/spelling { says_something }
 import ./records { Lesson, Report, Signature, UnitEdit }
-import ./responses { Answer, Check, Responses, Review }
+import ./responses { Answer, Check, Origin, Responses, Review, Wording }
 import ./state { State }
 
 pub fn is_plant_unchanged(before: State, after: State) -> Bool {
@@ -129,6 +129,52 @@ pub fn new_wordings_are_by_supervisor(before: State, after: State, user_id: Str)
         and before.supervised_unit(user_id) == now.wordings[i].unit_id
     }
   })
+}
+
+// Otherwise someone could be credited with words that they never wrote.
+pub fn new_adoptions_are_true(before: State, after: State) -> Bool {
+  after.responses.all_changes(before.responses, (number, was, new_row) => {
+    now = new_row else return true
+    every i in (was?.wordings.size else 0)..now.wordings.size {
+      now.wordings[i].origin is none or is_true_copy(before, number, now.wordings[i])
+    }
+  })
+}
+
+pub fn is_true_copy(before: State, number: Int, adopted: Wording) -> Bool {
+  record = before.responses_to(number)
+  any position in 0..record.wordings.size { is_copy_of(before, record, position, adopted) }
+}
+
+pub fn is_copy_of(before: State, record: Responses, position: Size, adopted: Wording) -> Bool {
+  original = record.wordings.get(position) else return false
+  original.answer == adopted.answer
+    and original.unit_id != adopted.unit_id
+    and record.current(original.unit_id) == position
+    and before.units.get(original.unit_id)?.is_retired == false
+    and not record.is_sent_back(position)
+    and adopted.origin is some(origin)
+    and if original.origin is some(first) {
+      origin == first
+    } else {
+      credits(record, position, origin)
+    }
+}
+
+// It names that wording's author and unit, and leaves out nobody who had a hand in it.
+fn credits(record: Responses, position: Size, origin: Origin) -> Bool {
+  original = record.wordings.get(position) else return false
+  origin.writer_id == original.author_id
+    and origin.unit_id == original.unit_id
+    and every i in 0..=position {
+      record.wordings[i].unit_id != original.unit_id or lists_hands(origin, record.wordings[i])
+    }
+}
+
+fn lists_hands(origin: Origin, wording: Wording) -> Bool {
+  if not origin.hand_ids.has(wording.author_id) { return false }
+  earlier = wording.origin else return true
+  earlier.hand_ids.all(id => origin.hand_ids.has(id))
 }
 
 pub fn new_reviews_are_by_peer(before: State, after: State, user_id: Str) -> Bool {

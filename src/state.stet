@@ -187,6 +187,11 @@ pub State is saved_state.Stored {
     kept_replies = tx.keeps_rule("only a unit's supervisor replies for it", by_supervisor)
     proved require kept_replies
 
+    are_copies = rules.new_adoptions_are_true(before, after)
+    kept_credit =
+      tx.keeps_rule("an adopted wording copies a current reply, and names its writer", are_copies)
+    proved require kept_credit
+
     by_peer = rules.new_reviews_are_by_peer(before, after, tx.user_id)
     kept_reviews = tx.keeps_rule("a review comes from a second supervisor", by_peer)
     proved require kept_reviews

@@ -2,7 +2,7 @@
 // would notice if a rule were weakened or removed.
 
 import time
-import ./responses { Answer, Check, Finding, Plan, Review, Wording }
+import ./responses { Answer, Check, Finding, Origin, Plan, Review, Wording }
 
 // Returns the rule that `user_id` would break by this edit, if any. Huda is the safety officer.
 fn broken_by(user_id: Str, make_edit: fn(edit State)) -> Text? {
@@ -222,6 +222,54 @@ test "only a unit's supervisor replies for it, in their own name" {
   expect broken_by("majed", db => force_wording(edit db, "faisal", "inlet")) == rule
   outsider = each("noura", "ali", "huda")
   expect broken_by(outsider, db => force_wording(edit db, outsider, "inlet")) == rule
+}
+
+// Every wording in the sample has the same words.
+fn force_adoption(edit db: State, writer_id: Str, unit_id: Str, helper_ids: List<Text> = []) {
+  force_wording(edit db, "khalid", "sulfur")
+  origin = Origin { writer_id, unit_id, hand_ids: helper_ids + [Text(writer_id)] }
+  tamper(edit db, it => it.wordings[it.wordings.size - 1].origin = origin)
+}
+
+test "an adopted wording has the words and the writer of another unit's current wording" {
+  rule = "an adopted wording copies a current reply, and names its writer"
+  expect broken_by("khalid", db => force_adoption(edit db, "noura", "ngl")) is none
+  for (writer_id, unit_id) in [("majed", "inlet"), ("noura", "inlet"), ("tariq", "flare")] {
+    expect broken_by("khalid", db => force_adoption(edit db, writer_id, unit_id)) == rule
+  }
+
+  expect rule == broken_by("khalid", db => {
+    force_adoption(edit db, "noura", "ngl")
+    tamper(edit db, it => it.wordings[3].answer.text = "Nor here.")
+  })
+
+  expect broken_in(after_sending_back(), "khalid", db => force_adoption(edit db, "noura", "ngl"))
+    == rule
+
+  // Faisal's wording is no longer current, but he had a hand in Majed's.
+  var before = sample_state()
+  force_wording(edit before, "majed", "inlet")
+  force_wording(edit before, "khalid", "sulfur")
+  expect broken_in(before, "khalid", db => force_adoption(edit db, "majed", "inlet", ["faisal"]))
+    is none
+  for (writer_id, unit_id) in [("faisal", "inlet"), ("majed", "inlet"), ("khalid", "sulfur")] {
+    expect broken_in(before, "khalid", db => force_adoption(edit db, writer_id, unit_id)) == rule
+  }
+}
+
+test "a copy of a copy names the first writer, and a rewording of one keeps their hand in it" {
+  rule = "an adopted wording copies a current reply, and names its writer"
+  var before = sample_state()
+  first = Origin { writer_id: "tariq", unit_id: "flare", hand_ids: ["tariq"] }
+  tamper(edit before, it => it.wordings[1].origin = first)
+  expect broken_in(before, "khalid", db => force_adoption(edit db, "tariq", "flare")) is none
+  expect broken_in(before, "khalid", db => force_adoption(edit db, "noura", "ngl", ["tariq"]))
+    == rule
+
+  force_wording(edit before, "noura", "ngl")
+  expect broken_in(before, "khalid", db => force_adoption(edit db, "noura", "ngl", ["tariq"]))
+    is none
+  expect broken_in(before, "khalid", db => force_adoption(edit db, "noura", "ngl")) == rule
 }
 
 test "a review comes from a second supervisor, in their own name" {

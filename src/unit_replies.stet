@@ -100,6 +100,10 @@ fn shown_to(
     }
   }
 
+  claim if succeeds {
+    every reply in result { are_credited(db, db.responses_to(number), reply.wordings) }
+  }
+
   viewer = access.viewer(db, user)
   (lesson, record) = (lessons.find(db, number), db.responses_to(number))
   var listed = List<UnitReply>()
@@ -172,8 +176,27 @@ spec fn are_own_words(record: Responses, unit_id: Str, shown: [ShownWording]) ->
   }
 }
 
+// Each wording names its author and time. If it was adopted, and only then, it also names its
+// writer and their unit.
+spec fn are_credited(db: State, record: Responses, shown: [ShownWording]) -> Bool {
+  opaque
+  every it in shown {
+    record.wordings.get(it.position) is some(saved)
+      and it.author == (db.names.row(saved.author_id) else "")
+      and it.written_at == saved.written_at
+      and if saved.origin is some(origin) {
+        it.origin is some(credit)
+          and credit.writer == (db.names.row(origin.writer_id) else "")
+          and db.units.row(origin.unit_id)?.name == credit.unit_name
+      } else {
+        it.origin is none
+      }
+  }
+}
+
 fn wordings_of(db: State, record: Responses, unit_id: Str, kinds: [Text]) -> List<ShownWording> {
   claim are_own_words(record, unit_id, result)
+  claim are_credited(db, record, result)
 
   var shown = List<ShownWording>()
   for position, wording in record.wordings {
