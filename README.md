@@ -1,6 +1,6 @@
 # Could It Happen Here
 
-A safety bulletin board for a gas plant. The safety officer posts a lesson from a near miss, and tags the equipment involved. Each unit's supervisor replies with what they changed, what they plan to change, or why it can't happen there. If the unit has that equipment, such a dismissal needs another supervisor's endorsement, which covers only the equipment that they saw. A change or a plan waits for a safety officer to accept it, and an officer can send any reply back. An accepted plan moves its unit's deadline, and stays on the Actions page until it's reworded as a change. Crews read and comment on their own unit's reply, and the board shows which lessons are complete. NOTES.md has the rules, and the questions that the brief leaves open.
+A safety bulletin board for a gas plant. The safety officer posts a lesson from a near miss, and tags the equipment involved. Each unit's supervisor replies with what they changed, what they plan to change, or why it can't happen there, or adopts another unit's reply, whose words stay credited to their writer. If the unit has that equipment, such a dismissal needs another supervisor's endorsement, which covers only the equipment that they saw. A change or a plan waits for a safety officer to accept it, and an officer can send any reply back. An accepted plan moves its unit's deadline, and stays on the Actions page until it's reworded as a change. Crews read and comment on their own unit's reply, and the board shows which lessons are complete. NOTES.md has the rules, and the questions that the brief leaves open.
 
 ## Limits that an officer has to watch for
 
@@ -21,13 +21,14 @@ The proofs are about the server, and stop at what it saves and sends. They take 
 
 **Of every mutation** (src/state.stet). These are also checked as each change is saved. Only the first three are checked of data that an earlier release saved, when a new one starts.
 
-- Two supervisors never endorse each other's dismissals of the same lesson. A dismissal belongs to whoever has worded that unit's reply, and not to a colleague on another shift.
+- Two supervisors never endorse each other's dismissals of the same lesson. A dismissal belongs to whoever has worded that unit's reply, and not to a colleague on another shift. Here and below, someone has also worded a reply if they adopted a wording for it, or had a hand in the original of one.
 - Nor do two units, going by the unit that each endorser supervised when they pressed. Endorsements from earlier releases are left out of this (see below).
 - A comment is filed under the unit whose people may read it.
 - An endorsement or a challenge comes from someone who then supervises another unit in service, and who wrote neither that wording nor an earlier one of the same reply.
 - It's given to the unit's current wording, which is a dismissal that hasn't been sent back, from a unit in service that has tagged equipment. It's saved with its author's unit, and with just the tagged kinds that the unit under review then has.
 - A check comes from a safety officer, and is saved with their name, the time, and just the tagged kinds that the unit then has. It's given to the current wording of a unit in service, and never to one that has been sent back.
 - No officer accepts a dismissal, or a wording of a reply that they had ever worded. No new wording is saved as one from before checks.
+- An adopted wording has the whole answer of another unit's current wording, from a unit in service, that hasn't been sent back. It's saved with the first writer and their unit, and with everyone who had a hand in that first wording.
 - Only an officer changes a lesson's due date, or the target that has been agreed for a unit. So nobody else moves a deadline.
 - Only the supervisor of a unit in service replies for it. Only its own people and the safety officers comment on its wordings, and only its crew mark its current wording as read.
 - Nobody posts, replies, reviews, comments or marks a reply as read in someone else's name. An officer can still correct another's lesson, and rename anyone.
@@ -44,6 +45,12 @@ The proofs are about the server, and stop at what it saves and sends. They take 
 - A supervisor's reply to a lesson that stands is saved as it was sent, if no part looks empty, any new target hasn't passed, and their screen is up to date. A peer's endorsement is accepted if the rules above allow it, their screen is up to date, and it's their first verdict on that wording or the unit has a tagged kind that each of their earlier ones left out.
 - An officer's check is saved if the rules above allow it and their screen is up to date. Sending back also needs a reason. Accepting needs a wording from this release on, whose earlier acceptances each left out a tagged kind that the unit has.
 
+**Of adopting** (src/adoptions.stet).
+
+- An adoption succeeds just when it's from the unit's own supervisor, the lesson stands, it and both units' wordings are as the page says they were seen, and the wording may be adopted. That rules out the unit's own, a retired unit's, a sent-back one, one that looks empty and a plan whose target has passed.
+- It adds one wording, with exactly the answer at the position that was seen, its first writer and unit, the adopter and the time. That wording never passes for one from before checks. If the unit's reply already has that answer, it adds none.
+- It saves no verdict, check, comment or reading. Every other unit keeps its reply, its standing and its deadline.
+
 **Of completion** (src/progress.stet, src/board.stet).
 
 - A lesson's page and the board are told that it's complete exactly when it isn't withdrawn, the plant has a unit in service, and every such unit has a current wording that hasn't been sent back and is one of these. A plan is never among them.
@@ -59,7 +66,7 @@ The proofs are about the server, and stop at what it saves and sends. They take 
 **Of who sees what.** These cover today's queries, and not how long they take. For the replies and the units they cover `shown_to`, and the two lines that call it are only tested.
 
 - Someone who has no unit in service, and isn't an officer, is refused the board, the lessons, the units, the replies, the plans and the comments.
-- On a lesson's page, crew are sent their own unit's wordings and no other's. Each wording is sent with its true position, and the current one comes last (src/unit_replies.stet).
+- On a lesson's page, crew are sent their own unit's wordings and no other's. Each wording is sent with its true position, and the current one comes last. It's sent with its author's name and its time, and, just if it was adopted, with the names of its writer and their unit (src/unit_replies.stet).
 - Each row on the Actions page has the responsible person and the target of a current plan, from a unit in service and a lesson that isn't withdrawn. Crew are sent their own unit's rows and no other's (src/actions.stet).
 - Apart from the rules, only one function can look inside a saved comment, and it gives it just to its unit's people and to safety officers (src/access.stet). This one covers later queries too.
 - A comment makes no difference to the board's lessons and figures, the units that are behind, a lesson's account or progress, anyone's tasks, the Actions page or the list of units. The words of a reply, a plan, a review or a check make none to the board's lessons and figures. That includes any search or refusal (src/privacy.stet).
@@ -68,30 +75,30 @@ The proofs are about the server, and stop at what it saves and sends. They take 
 
 src/model.tests compares the server with a plain model of NOTES.md, over long random histories in which people move, units change and days pass. That and the other tests are all that cover these:
 
-- That the pages ask about the right lesson, draw what they're sent, name the wording and the equipment that were on the screen, and stop a press if those have changed (src/decisions.tests, src/coverage.tests, src/checks.tests).
+- That the pages ask about the right lesson, draw what they're sent, name the wording and the equipment that were on the screen, and stop a press if those have changed (src/decisions.tests, src/coverage.tests, src/checks.tests, src/adoptions.tests).
 - That the server accepts the other calls that it should, and gives the right reason when it refuses.
-- That an officer can't reply or endorse, which rests on their losing their post when they become one.
+- That an officer can't reply, adopt or endorse, which rests on their losing their post when they become one.
 - Which label a unit's standing has, which reviews, checks and comments are shown beside a wording, and which buttons and tasks each person gets, in what order.
 - Who is named as a possible endorser or marked as invited, which kinds an endorsement or an acceptance is said not to cover, and that an officer's saved lines are shown, under the right name.
 - That the Open and All tabs and a search leave nothing out, and the board's order and other figures.
 - That the Actions page leaves no plan out, its order, and each row's standing and deadline.
-- That no other route gives away a reply's words, a check's note or an unaccepted target to another crew, or a comment to another unit, and that only officers can learn an email address (src/access.tests).
-- Races, lost replies, crashes and restarts. The simulated races get only a few orders each, unless you run `stet test src/peers.tests --for 1m`. test/large_plant.mjs also races endorsements through the built server, with 200 lessons, and follows plans there. test/upgrade.mjs opens data from before checks.
+- That no other route gives away a reply's words, a check's note or an unaccepted target to another crew, unless their own supervisor adopts those words, or a comment to another unit, and that only officers can learn an email address (src/access.tests).
+- Races, lost replies, crashes and restarts. The simulated races get only a few orders each, unless you run `stet test src/peers.tests --for 1m`. test/large_plant.mjs also races endorsements through the built server, with 200 lessons, and follows and adopts plans there. test/upgrade.mjs opens data from before checks, and adopts a change in it.
 - Which day it is in the plant, accounts, that names are unique however they're spelled, and that equipment in use isn't removed.
 
 ## Records from earlier releases
 
 They still open, but those releases saved less, so:
 
-- A change that was reported before there were checks stays settled as "Made a change", though no officer has accepted it. It waits for nobody and can't be accepted, and new tags or equipment don't reopen it. That lasts until it's reworded or sent back, so an officer who doubts one has to find it and send it back.
+- A change that was reported before there were checks stays settled as "Made a change", though no officer has accepted it. It waits for nobody and can't be accepted, and new tags or equipment don't reopen it. That lasts until it's reworded or sent back, so an officer who doubts one has to find it and send it back. Another unit's adopted copy of it has to be accepted like any new change.
 - An endorsement that has no unit or equipment on record keeps the old rules. It bars a pair of people but not a pair of units, so the unit that it endorsed can still return it through another shift. It covers any equipment, even a kind that's tagged or added later, until the reply is reworded or its author takes it back.
 - Earlier corrections and withdrawals have no name, and earlier edits of a unit have no line.
 
-Once this release has saved a reply, a verdict or a check, expect an earlier release to refuse the data. Take a backup before you upgrade.
+Once this release has saved a reply, an adoption, a verdict or a check, expect an earlier release to refuse the data. Take a backup before you upgrade.
 
 ## Reading the code
 
-Start with src/responses.stet, which has the rules of endorsements, checks and agreed targets, and then read src/state.stet and src/access.stet. The other files in src/ export what the screens in site/src/ call, and share/ has what both sides need. src/plant.tests sets up the small plant that most tests play in, and src/shifts.tests one with shifts and a second officer.
+Start with src/responses.stet, which has the rules of endorsements, checks, agreed targets and credit for adopted words, and then read src/state.stet and src/access.stet. The other files in src/ export what the screens in site/src/ call, and share/ has what both sides need. src/plant.tests sets up the small plant that most tests play in, and src/shifts.tests one with shifts and a second officer.
 
 The page uses Stet's look, data table, pagination, MultiSelect, dialogs, menus, tabs, toasts, tooltips, icons and diff view. It leaves out `sortable`, since lessons go by date and units by when they were added, and `shortcuts`, since people come for a few presses a week. The interface is in English, and text that people write in Arabic runs from right to left.
 
