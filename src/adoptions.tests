@@ -39,7 +39,7 @@ test "an adopted change is credited to its writer, and needs an acceptance of it
     tab = plant.noura.open_tab("/lessons/1")
     tab.click(opener)
     expect tab.texts(css("dialog .adopted p")) == [improvement.text, "Majed, {noon}"]
-    expect plant.standings()[1] is :unanswered
+    expect tab.is_focused(css("dialog h2")) and plant.standings()[1] is :unanswered
     wait(5m)
     tab.click("Adopt these words")
     expect tab.count(css("dialog")) == 0

@@ -60,7 +60,8 @@ view Offer(
           @is_asking = false
         }
       >
-        <h2>"Adopt {reply.name}'s reply for {own.name}?"</h2>
+        // With the focus on a button, long words would open scrolled to their end.
+        <h2 tabindex="-1" autofocus>"Adopt {reply.name}'s reply for {own.name}?"</h2>
         <blockquote class="adopted"><Words wording={current}/></blockquote>
         if reply.adopting.may_adopt {
           <Effect own={own} adopted={current}/>
