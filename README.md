@@ -17,38 +17,51 @@ To check a change, run `stet prove --thorough` and then `stet test --thorough --
 
 ## What's proved
 
-The proofs are about the server, and stop at what it saves and sends. They take Stet's word for how its store works, that changes are saved one at a time, and who is signed in. They say nothing of a call that panics.
+The proofs are about the server, and stop at what it saves and sends. They take Stet's word for how its store works, that changes are saved one at a time, and who is signed in. They say nothing of a call that panics. Three gaps apply throughout:
 
-**Of every mutation** (src/state.stet). These are also checked as each change is saved. Only the first three are checked of data that an earlier release saved, when a new one starts.
+- **What someone read.** The server only knows which words the page says were on the screen. The page is meant to stop a press once if those have just been replaced. That isn't proved, and REVIEWS.md has two cases where it fails.
+- **Who is a safety officer.** The rules go by each account's role. That only the right people get that role is only tested.
+- **Older records.** An endorsement from an earlier release may have no unit or equipment on record. It then bars no unit, and covers any equipment (see "Records from earlier releases").
 
-- Two supervisors never endorse each other's dismissals of the same lesson. A dismissal belongs to whoever has worded that unit's reply, and not to a colleague on another shift. Here and below, someone has also worded a reply if they adopted a wording for it, or had a hand in the original of one.
-- Nor do two units, going by the unit that each endorser supervised when they pressed. Endorsements from earlier releases are left out of this (see below).
+A *wording* is one version of a unit's reply. A *verdict* is a supervisor's endorsement or challenge, and a *check* is an officer's accepting or sending back. Someone *had a hand in* a wording if they wrote or adopted it, or an earlier wording of that reply. If any of those was adopted, so did everyone who had a hand in the original.
+
+**Of every change that's saved** (src/state.stet). The server also tests these as it saves. When a new release starts, it tests the data that's already there against the first three only.
+
+- Two supervisors never endorse each other's dismissals of the same lesson. A dismissal belongs to whoever had a hand in it, and not to a colleague on another shift.
+- Nor do two units, going by the unit that each endorser supervised when they pressed.
 - A comment is filed under the unit whose people may read it.
-- An endorsement or a challenge comes from someone who then supervises another unit in service, and who wrote neither that wording nor an earlier one of the same reply.
-- It's given to the unit's current wording, which is a dismissal that hasn't been sent back, from a unit in service that has tagged equipment. It's saved with its author's unit, and with just the tagged kinds that the unit under review then has.
-- A check comes from a safety officer, and is saved with their name, the time, and just the tagged kinds that the unit then has. It's given to the current wording of a unit in service, and never to one that has been sent back.
-- No officer accepts a dismissal, or a wording of a reply that they had ever worded. No new wording is saved as one from before checks.
+- A verdict or a check is given only to the current wording of a unit in service, and never to one that has been sent back. It's saved with the tagged kinds of equipment that the unit then has.
+- A verdict is on a dismissal from a unit that has tagged equipment. It comes from a supervisor of another unit in service, who had no hand in the wording, and is saved with their unit.
+- A check comes from a safety officer, and is saved with their name and the time. No officer accepts a dismissal, or a wording that they had a hand in.
+- No new wording passes for one from before there were checks, which would need no acceptance.
 - An adopted wording has the whole answer of another unit's current wording, from a unit in service, that hasn't been sent back. It's saved with the first writer and their unit, and with everyone who had a hand in that first wording.
 - Only an officer changes a lesson's due date, or the target that has been agreed for a unit. So nobody else moves a deadline.
 - Only the supervisor of a unit in service replies for it. Only its own people and the safety officers comment on its wordings, and only its crew mark its current wording as read.
 - Nobody posts, replies, reviews, comments or marks a reply as read in someone else's name. An officer can still correct another's lesson, and rename anyone.
-- No wording, review, check or comment is altered or erased, and no lesson or unit is erased. A lesson has a tag, and an answered one keeps its account and its tags.
+- No wording, verdict, check or comment is altered or erased, and no lesson or unit is erased. A lesson has a tag, and an answered one keeps its account and its tags.
 - Each change to a lesson's account, tags or due date, and each withdrawal, is saved with the officer who made it and the time. So is retiring a unit or taking tagged equipment off it, on each lesson that it has replied to and that isn't withdrawn. No such line is saved for anything else, and none is altered or erased.
 - Nothing that has to be filled in is saved with only spaces or invisible characters. Which characters those are is only tested.
-- A withdrawn lesson never changes again, and takes no reply, review, check, comment or reading.
+- A withdrawn lesson never changes again, and takes no reply, verdict, check, comment or reading.
 - Only a safety officer changes the lessons, the units, the equipment or who works where.
 
 **Of replying, reviewing and checking** (src/replies.stet, src/checks.stet, src/responses.stet).
 
 - A verdict or a check is saved as it was given, on the wording and the tagged equipment that the page says were seen. It's refused if either has changed.
-- A reply is refused if the lesson isn't as the page says it was read. Saving a reply unchanged adds no wording, and a new wording never inherits an endorsement or an acceptance. A plan is refused if its target has passed, unless the current wording has the same one.
-- A supervisor's reply to a lesson that stands is saved as it was sent, if no part looks empty, any new target hasn't passed, and their screen is up to date. A peer's endorsement is accepted if the rules above allow it, their screen is up to date, and it's their first verdict on that wording or the unit has a tagged kind that each of their earlier ones left out.
-- An officer's check is saved if the rules above allow it and their screen is up to date. Sending back also needs a reason. Accepting needs a wording from this release on, whose earlier acceptances each left out a tagged kind that the unit has.
+- A reply is refused if the lesson has changed since the page showed it. Refusing one that would overwrite a colleague's newer wording is only tested.
+- Saving a reply unchanged adds no wording. A new wording is never settled by an earlier one's endorsement or acceptance. That a reworded plan goes back to "To be checked" is only tested.
+- A plan is refused if its target has passed, unless the current wording has the same target.
+- The server doesn't keep its rules by refusing everything. If the rules above allow it and the screen is up to date, it saves each of these as it was sent:
+  - A supervisor's reply.
+  - A supervisor's first verdict on a wording, if that's an endorsement.
+  - A sending back that has a reason.
+  - The first acceptance of a plan, or of a change that needs one.
+  - A further endorsement or acceptance, if the unit has a tagged kind that each earlier one left out. For an endorsement, that means each of that supervisor's own verdicts.
 
 **Of adopting** (src/adoptions.stet).
 
-- An adoption succeeds just when it's from the unit's own supervisor, the lesson stands, it and both units' wordings are as the page says they were seen, and the wording may be adopted. That rules out the unit's own, a retired unit's, a sent-back one, one that looks empty and a plan whose target has passed.
-- It adds one wording, with exactly the answer at the position that was seen, its first writer and unit, the adopter and the time. That wording never passes for one from before checks. If the unit's reply already has that answer, it adds none.
+- Only a unit's own supervisor adopts for it, and only if the lesson and both units' wordings are still the ones that the page showed.
+- Nobody adopts their own unit's wording, a retired unit's, a sent-back one, one that looks empty, a plan whose target has passed, or anything on a withdrawn lesson. Every other adoption succeeds.
+- It adds one wording, with exactly the answer that the page showed, its first writer and unit, the adopter and the time. If the unit's reply already says just that, it adds none.
 - It saves no verdict, check, comment or reading. Every other unit keeps its reply, its standing and its deadline.
 
 **Of completion** (src/progress.stet, src/board.stet).
@@ -63,19 +76,20 @@ The proofs are about the server, and stop at what it saves and sends. They take 
 - A unit's deadline is the target of its latest accepted plan that hasn't been sent back, or else the lesson's due date.
 - A unit is overdue just when it's unsettled, its deadline has passed and the lesson isn't withdrawn. A lesson is overdue just when one of its units in service is, and is dated by the earliest deadline among the unsettled ones.
 
-**Of who sees what.** These cover today's queries, and not how long they take. For the replies and the units they cover `shown_to`, and the two lines that call it are only tested.
+**Of who sees what.** These limit what people are sent by today's queries, and say nothing of how long those take. That nothing is left out, such as a unit's reply, an earlier wording or a plan, is only tested. So are the two lines that call the proved code (`shown_to`) for the replies, and the two for the units.
 
 - Someone who has no unit in service, and isn't an officer, is refused the board, the lessons, the units, the replies, the plans and the comments.
-- On a lesson's page, crew are sent their own unit's wordings and no other's. Each wording is sent with its true position, and the current one comes last. It's sent with its author's name and its time, and, just if it was adopted, with the names of its writer and their unit (src/unit_replies.stet).
+- On a lesson's page, crew are sent their own unit's wordings and no other's (src/unit_replies.stet).
+- A reply that's sent ends with its current wording. Each wording that's sent has its saved words, its author's name and its time. An adopted one also names its first writer and their unit, and no other does.
 - Each row on the Actions page has the responsible person and the target of a current plan, from a unit in service and a lesson that isn't withdrawn. Crew are sent their own unit's rows and no other's (src/actions.stet).
 - Apart from the rules, only one function can look inside a saved comment, and it gives it just to its unit's people and to safety officers (src/access.stet). This one covers later queries too.
-- A comment makes no difference to the board's lessons and figures, the units that are behind, a lesson's account or progress, anyone's tasks, the Actions page or the list of units. The words of a reply, a plan, a review or a check make none to the board's lessons and figures. That includes any search or refusal (src/privacy.stet).
+- A comment makes no difference to the board's lessons and figures, the units that are behind, a lesson's account or progress, anyone's tasks, the Actions page or the list of units. The words of a reply, a plan, a verdict or a check make none to the board's lessons and figures. That includes any search or refusal (src/privacy.stet).
 
 ## What's only tested
 
 src/model.tests compares the server with a plain model of NOTES.md, over long random histories in which people move, units change and days pass. That and the other tests are all that cover these:
 
-- That the pages ask about the right lesson, draw what they're sent, name the wording and the equipment that were on the screen, and stop a press if those have changed (src/decisions.tests, src/coverage.tests, src/checks.tests, src/adoptions.tests).
+- That the pages ask about the right lesson, draw what they're sent, name the wording and the equipment that were on the screen, and stop a press if those have changed (src/decisions.tests, src/coverage.tests, src/checks.tests, src/adoptions.tests). These tests miss the cases in REVIEWS.md.
 - That the server accepts the other calls that it should, and gives the right reason when it refuses.
 - That an officer can't reply, adopt or endorse, which rests on their losing their post when they become one.
 - Which label a unit's standing has, which reviews, checks and comments are shown beside a wording, and which buttons and tasks each person gets, in what order.
@@ -84,7 +98,7 @@ src/model.tests compares the server with a plain model of NOTES.md, over long ra
 - That the Actions page leaves no plan out, its order, and each row's standing and deadline.
 - That no other route gives away a reply's words, a check's note or an unaccepted target to another crew, unless their own supervisor adopts those words, or a comment to another unit, and that only officers can learn an email address (src/access.tests).
 - Races, lost replies, crashes and restarts. The simulated races get only a few orders each, unless you run `stet test src/peers.tests --for 1m`. test/large_plant.mjs also races endorsements through the built server, with 200 lessons, and follows and adopts plans there. test/upgrade.mjs opens data from before checks, and adopts a change in it.
-- Which day it is in the plant, accounts, that names are unique however they're spelled, and that equipment in use isn't removed.
+- Which day it is in the plant, accounts, that two spellings of a name count as one (REVIEWS.md has an exception), and that equipment in use isn't removed.
 
 ## Records from earlier releases
 
