@@ -3,15 +3,11 @@
 // Majed has reported a change for Inlet, which has a pig receiver and an H₂S detector. Sweetening's
 // dismissal is endorsed, and Sulfur's needs no endorsement. The lesson is tagged "Pig receiver".
 import assert from "node:assert/strict";
-import { execFileSync } from "node:child_process";
-import { mkdirSync, rmSync } from "node:fs";
-import { kill, signIn, start } from "./support/server.mjs";
+import { kill, signIn, start, unpack } from "./support/server.mjs";
 
 async function startOnOldData() {
   await kill();
-  rmSync("data", { recursive: true, force: true });
-  mkdirSync("data", { mode: 0o700 });
-  execFileSync("tar", ["-xzf", `${import.meta.dirname}/support/before_checks.tar.gz`, "-C", "data"]);
+  unpack("before_checks");
   await start("huda@example.com");
 }
 

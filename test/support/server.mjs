@@ -1,6 +1,7 @@
 // Runs the built server for the scripts in test/, and calls it as the page would.
-import { spawn } from "node:child_process";
+import { execFileSync, spawn } from "node:child_process";
 import { once } from "node:events";
+import { mkdirSync, rmSync } from "node:fs";
 import { setTimeout as sleep } from "node:timers/promises";
 
 export const password = "a-long-password";
@@ -16,6 +17,13 @@ async function until(find) {
   throw new Error(`Gave up waiting. The log ends with:\n${log.slice(-2000)}`);
 }
 
+// Replaces the folder "data" with one that an earlier release saved.
+export function unpack(name) {
+  rmSync("data", { recursive: true, force: true });
+  mkdirSync("data", { mode: 0o700 });
+  execFileSync("tar", ["-xzf", `${import.meta.dirname}/${name}.tar.gz`, "-C", "data"]);
+}
+
 export async function start(officer) {
   const env = { ...process.env, ADMIN_EMAIL: officer, ADMIN_PASSWORD: password, SMTP: "log" };
   server = spawn(process.env.PROGRAM, [], { env });
@@ -25,6 +33,10 @@ export async function start(officer) {
 
 export async function kill() {
   if (server?.kill("SIGKILL")) await once(server, "exit");
+}
+
+export async function stop() {
+  if (server?.kill("SIGTERM")) await once(server, "exit");
 }
 
 // Returns the code in the link that `send` has the server mail.
