@@ -13,7 +13,7 @@ A safety bulletin board for a gas plant. The safety officer posts a lesson from 
 
 Open http://127.0.0.1:8081 and sign in with those, as the safety officer. The board leads you through adding the equipment, the units and the people. You can invite someone, or they can make an account and wait for you to give them a unit. `stet run` prints the mail that it would send. It needs Node 22.15 or later, as the tests do.
 
-To check a change, run `stet prove --thorough` and then `stet test --thorough --scripts`.
+To check a change, run `stet prove --thorough` and then `stet test --thorough --scripts`, which also builds a release. slow/online.mjs follows "Putting it online" in a fresh clone, as far as this machine's tools allow.
 
 ## What's proved
 
@@ -117,11 +117,11 @@ Start with src/responses.stet, which has the rules of endorsements, checks, agre
 The page uses Stet's look, data table, pagination, MultiSelect, dialogs, menus, tabs, toasts, tooltips, icons and diff view. It leaves out `sortable`, since lessons go by date and units by when they were added, and `shortcuts`, since people come for a few presses a week. The interface is in English, and text that people write in Arabic runs from right to left.
 
 ## Putting it online
-Stet's pages are experimental.
+Stet's pages are experimental. `--verify`, `stet deploy` and out/backup need Stet's extra tools, which are a separate download. Without them the release is built but not verified, and `stet deploy` stops, so run out/main yourself and back it up while it's stopped.
 
 For a hosting service, run `stet release --verify --target x86_64-linux-gnu` and then `stet deploy docker`, which adds a Dockerfile and out/backup. Ship everything in out/, and give it these settings. `stet doc DEPLOY BACKUPS` has the rest.
 - HOST=0.0.0.0 serves other machines, and PORT is 8080 by default. HOSTS lists the names that people call it by, separated by commas, such as notes.example.com or a router's nas.lan or nas.fritz.box. The server refuses any other, apart from an address or a local name such as localhost.
 - STET_BEHIND_PROXY=https says that a proxy in front of it handles TLS. With no proxy, as on a local network, set it to `none`. Passwords and cookies then travel unencrypted.
-- DATA is the folder that it saves in, which has to be on a disk that lasts. After the first start, set DATA_THERE=1, so that it won't start empty if that disk is missing. Back it up with `out/backup --from FOLDER --to NEW_FOLDER`, and never with cp.
+- DATA is the folder that it saves in, which has to be on a disk that lasts. After the first start, set DATA_THERE=1, so that it won't start empty if that disk is missing. Back it up with `out/backup --from FOLDER --to NEW_FOLDER`, and never with cp while the server runs. If you have no out/backup, stop the server, run `cp -a FOLDER NEW_FOLDER` and start it again. Such a copy keeps everyone's sessions, so guard it as you do DATA. To restore a backup, start the server with DATA set to it.
 - ADMIN_EMAIL and ADMIN_PASSWORD add a safety officer. Use an address that's yours, since its mail can reset the password. Officers can demote or disable each other. If none can sign in, a new address adds another.
 - SMTP is the mail relay's HOST:PORT, and SMTP_LOGIN is user:password@HOST if it needs a login. MAIL_FROM is the sender's address, and SITE_URL is where a mail's links lead.

@@ -33,6 +33,10 @@ async function reportChange() {
   await majed("replies/save", { number: 1, unit_id, seen_lesson, change });
 }
 
+function backUp(beginning, name) {
+  run(step(beginning).replace("NEW_FOLDER", name).replace("FOLDER", "data"));
+}
+
 async function checkBackup(name) {
   Object.assign(process.env, { DATA: name, DATA_THERE: "1" });
   await start("huda@example.com");
@@ -54,9 +58,9 @@ try {
   unpack("with_twins");
   await start("huda@example.com");
   await reportChange();
-  if (hasBackupTool) run(step("out/backup --from").replace("NEW_FOLDER", "backup").replace("FOLDER", "data"));
+  if (hasBackupTool) backUp("out/backup --from", "backup");
   await stop();
-  run("cp -a data copy");
+  backUp("cp -a", "copy");
 
   await checkBackup("copy");
   if (hasBackupTool) await checkBackup("backup");

@@ -157,6 +157,9 @@ pub fn Responses.current(self, unit_id: Str) -> Size? {
   // The rules and the code both call this.
   claim every position: Int { (result == position) == @is_current(unit_id, position) }
 
+  // The page imports this file, and a release of that proves its guards only from short claims.
+  claim if result is some(position) { position < @wordings.size }
+
   @wordings.find_last_where(wording => wording.unit_id == unit_id)
 }
 
@@ -326,8 +329,9 @@ pub fn Responses.origin_of(self, position: Size) -> Origin {
 fn Responses.hands_in(self, position: Size) -> List<Text> {
   require position < @wordings.size
   claim every id: Text { result.has(id) == @had_hand_in(id, position) }
+  claim result.has(@wordings[position].author_id)  // A release needs this short claim too.
 
-  var hand_ids = List<Text>()
+  var hand_ids: List<Text> = [@wordings[position].author_id]
   for wording in @wordings[..position + 1] {
     if wording.unit_id != @wordings[position].unit_id { continue }
     for id in (wording.origin?.hand_ids else []) + [wording.author_id] {
