@@ -2,9 +2,10 @@
 // officer has typed in the picker is never left out unless they clear it.
 import test_tabs { BrowserTab, css, role }
 import server/scenarios
-import ./board
+import ./board { BoardPage }
 import ./replies { dismissal, reply }
-import ./shifts { before_any_reply }
+import ./shifts { ShiftPlant, before_any_reply }
+import ./units { ListedUnit }
 
 with scenarios, test_tabs
 
@@ -52,5 +53,72 @@ test "a kind that's typed in full stops a unit's save until it's chosen or clear
     tab.click("Save")
     expect tab.count(css("dialog")) == 0
     expect plant.standings()[2] == if is_chosen { :awaiting } else { :not_equipped }
+  })
+}
+
+// Each form that has a picker, and one of its other fields.
+table Form    | address: Str      | opener: Str?  | picker: Str              | field: Str | button: Str {
+  new_lesson  | "/new-lesson"     | none          | "Equipment involved"     | "Title"    | "Post to every unit"
+  edit_lesson | "/lessons/1/edit" | none          | "Equipment involved"     | "Title"    | "Save"
+  new_unit    | "/units"          | "Add a unit"  | "Equipment in this unit" | "Name"     | "Add unit"
+  edit_unit   | "/units"          | "Edit Sulfur" | "Equipment in this unit" | "Name"     | "Save"
+}
+
+// Leaves the form ready to save, with Flare chosen.
+fn Form.fill_in(self, plant: ShiftPlant) -> BrowserTab {
+  tab = plant.huda.open_tab(@address)
+  if @opener is some(opener) { tab.click(opener) }
+  if self is :new_lesson { write_lesson(tab) }
+  if self is :new_unit { tab.type("Short code", "UTL") }
+  tab.type(@field, "My own words")
+  tab.type(@picker, "Flare")
+  tab.press("enter")
+  tab
+}
+
+fn on_record(plant: ShiftPlant) -> (BoardPage, List<ListedUnit>) {
+  (plant.huda.send(Server.board.list(:everything, "", 1)), plant.huda.send(Server.units.list()))
+}
+
+test "no form is saved while its picker has text, however it's sent, and each names that text" {
+  set_time_limit(5m)
+  before_any_reply(plant => {
+    form = each(Form.all)
+    before = on_record(plant)
+    tab = form.fill_in(plant)
+
+    // These match nothing, part of a kind, all of one, and one that's already chosen.
+    for typed in ["مضخة", "detect", "H₂S detector", "Flare"] {
+      for uses_enter in [true, false] {
+        tab.type(form.picker, typed)
+        tab.focus(form.field)  // This closes the list, which may be over the button.
+        if uses_enter { tab.press("enter") } else { tab.click(form.button) }
+        expect on_record(plant) == before and tab.has_text(css("form"), "“{typed}”")
+        expect tab.value(form.picker) == typed and tab.value(form.field) == "My own words"
+      }
+    }
+
+    // Spaces name nothing.
+    tab.type(form.picker, " ")
+    tab.focus(form.field)
+    tab.click(form.button)
+    expect on_record(plant) != before
+  })
+}
+
+test "Enter in a picker never sends its form" {
+  set_time_limit(5m)
+  before_any_reply(plant => {
+    form = each(Form.all)
+    before = on_record(plant)
+    tab = form.fill_in(plant)
+    for key in ["shift+enter", "ctrl+enter", "enter"] {
+      for typed in ["Pig reciever", ""] {
+        tab.type(form.picker, typed)
+        tab.focus(form.field)
+        tab.press_in(form.picker, key)
+        expect on_record(plant) == before
+      }
+    }
   })
 }
