@@ -19,7 +19,7 @@ function step(beginning) {
 
 // Returns false if this machine's Stet lacks the extra tools that write those files.
 function writeDeployFiles() {
-  const { status, stderr } = spawnSync("sh", ["-c", step("stet deploy")], { encoding: "utf8" });
+  const { status, stderr } = spawnSync("sh", ["-c", step("stet deploy docker")], { encoding: "utf8" });
   if (status === 3 && stderr.includes("isn't beside this stet")) return false;
   assert.equal(status, 0, stderr);
   return true;
