@@ -39,6 +39,10 @@ Ours:
 21. A lesson has at least one tag.
 22. Whatever has to be filled in, such as a reply, a part of a plan, a reason or a name, has something that can be seen.
 
+From the owner, about the page:
+
+23. Equipment that an officer typed is never left out of a lesson or a unit without their being told.
+
 Who may see and do what:
 
 | | Sees | Does |
@@ -82,6 +86,7 @@ Who may see and do what:
 - A comment stays through a rewording, and is marked as being on an earlier wording. The crew has to mark the new wording as read again. Neither comments nor reading affect whether a lesson is complete.
 - A supervisor who hasn't accepted their invitation isn't named as an endorser, and is marked "(invited)" on the Units page. They still count for the setup step "Give every unit a supervisor", and invited crew count as crew.
 - Each person works in one unit. Disabling their account takes away their post, and those in a retired unit see nothing until they're given another.
+- A lesson or a unit isn't saved while its equipment picker has text that hasn't been chosen or cleared, unless that's only spaces. The form stays as it was, and names the text. Enter in the picker never sends the form.
 - No two units have the same name or code, and no two kinds of equipment have the same name. A kind can be removed only if no unit has it and no lesson is tagged with it.
 - Comparing those names, and searching for a lesson or a kind, both ignore case, accents, Arabic vowel marks, spacing, invisible characters and subscripts. So "H2S" is "H₂S".
 - The app only sends mail about accounts. People find new lessons and requests under "Waiting for you".

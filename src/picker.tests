@@ -1,7 +1,8 @@
 // The tags and a unit's equipment decide which dismissals need an endorsement. So a name that an
 // officer has typed in the picker is never left out unless they clear it.
 import test_tabs { BrowserTab, css, role }
-import server/scenarios
+import server/scenarios { wait }
+import ./account { sign_in_by_form, signed_in }
 import ./board { BoardPage }
 import ./replies { dismissal, reply }
 import ./shifts { ShiftPlant, before_any_reply }
@@ -120,5 +121,24 @@ test "Enter in a picker never sends its form" {
         expect on_record(plant) == before
       }
     }
+  })
+}
+
+test "typed text still stops the form after a chip is removed, or after signing in again" {
+  before_any_reply(plant => {
+    tab = Form.edit_unit.fill_in(plant)
+    tab.type("Equipment in this unit", "Pig reciever")
+    tab.focus("Name")
+    if each(true, false) {
+      tab.click(css(".picker *", text: "×"))
+      expect not tab.is_visible("×")
+    } else {
+      signed_in("Huda").send(Server.account.change_password("a-password", "another-password"))
+      wait(10s)
+      sign_in_by_form(tab, "Huda", "another-password")
+    }
+
+    tab.click("Save")
+    expect tab.has_text(css("dialog"), "“Pig reciever”")
   })
 }

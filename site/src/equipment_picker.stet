@@ -10,11 +10,22 @@ pub view EquipmentPicker(label: Str, hint: Str, edit ids: Draft<List<Text>>) {
   live options = (@kinds else []).map(kind => Option { value: kind.id, label: kind.name })
   var typed = ""
 
+  // The draft has only what was chosen, so a save would drop whatever is still in the box.
+  live problem: Text? = if spelling.says_something(@typed) {
+    "“{@typed.trim()}” hasn't been chosen. Choose it from the list, or clear it."
+  } else {
+    none
+  }
+
   fn option_for(id: Str) -> Option {
     @options.first_where(it => it.value == id) else Option { value: id, label: "(removed)" }
   }
 
-  <div class="picker" form-part={edit @ids}>
+  <div
+    class="picker"
+    form-part={edit @ids}
+    on.keydown={if event.key == "Enter" and event.in_text_field { event.prevent_default() }}
+  >
     <label for="equipment">{label}</label>
     if @kinds is not none {
       <MultiSelect
@@ -27,6 +38,8 @@ pub view EquipmentPicker(label: Str, hint: Str, edit ids: Draft<List<Text>>) {
         on.change={@ids.set(value.map(it => it.value))}
       />
     }
+    // A form only heeds the problem of an input that stands for one of its parts.
+    <input type="hidden" form-part={edit @ids} form-problem={@problem}/>
     <small class="muted">{hint}</small>
   </div>
 }
