@@ -1,7 +1,7 @@
 // Scenes get their users from `joined`, `signed_in` and `join_by_form`, and from people.tests.
 import test_tabs { BrowserTab, open_tab }
 import server/scenarios {
-  Checkpoint, Reply, TestClient, anonymous, as_user, becomes_true, checkpoint, last_as_reply,
+  Checkpoint, Reply, TestClient, anonymous, as_user, becomes_true, checkpoint, last_as_reply, wait,
 }
 import ./main { play }
 import ./people { invited }
@@ -56,6 +56,16 @@ pub fn sign_in_by_form(tab: BrowserTab, name: Str, password: Str) {
   tab.type("Email", email_of(name))
   tab.type("Password", password)
   tab.click("Sign in")
+}
+
+// They change their password on another device, which ends the tab's session. After `meanwhile`,
+// they sign in where the page asks them to.
+pub fn sign_in_again(tab: BrowserTab, name: Str, meanwhile: fn()) {
+  signed_in(name).send(Server.account.change_password("a-password", "another-password"))
+  wait(10s)
+  meanwhile()
+  sign_in_by_form(tab, name, "another-password")
+  wait(10s)
 }
 
 test "signing in takes the right password, which its owner can change" with scenarios, test_tabs {

@@ -2,6 +2,7 @@
 // happened meanwhile.
 import test_tabs { BrowserTab, css }
 import server/scenarios { wait }
+import ./account { sign_in_again }
 import ./checks { accept, first_change, send_back }
 import ./plans { plan_for }
 import ./plant { day, edit_lesson_as }
@@ -64,5 +65,15 @@ test "a change that's accepted and then gains a tag under an open dialog isn't v
     expect_stop(plant, tab)
     tab.click("Accept these words")
     expect plant.standings()[0] is :verified
+  })
+}
+
+test "a plan that's put off while its officer is signed out isn't agreed unread" {
+  before_any_reply(plant => {
+    tab = open_plan_to_accept(plant)
+    is_put_off = each(false, true)
+    sign_in_again(tab, "Huda", () => if is_put_off { put_off_plan(plant) })
+    if is_put_off { expect_stop(plant, tab) }
+    expect_agreement(plant, tab, if is_put_off { "2028-03-31" } else { "2027-03-31" })
   })
 }

@@ -1,8 +1,8 @@
 // The tags and a unit's equipment decide which dismissals need an endorsement. So a name that an
 // officer has typed in the picker is never left out unless they clear it.
 import test_tabs { BrowserTab, css, role }
-import server/scenarios { wait }
-import ./account { sign_in_by_form, signed_in }
+import server/scenarios
+import ./account { sign_in_again }
 import ./board { BoardPage }
 import ./replies { dismissal, reply }
 import ./shifts { ShiftPlant, before_any_reply }
@@ -133,9 +133,7 @@ test "typed text still stops the form after a chip is removed, or after signing 
       tab.click(css(".picker *", text: "×"))
       expect not tab.is_visible("×")
     } else {
-      signed_in("Huda").send(Server.account.change_password("a-password", "another-password"))
-      wait(10s)
-      sign_in_by_form(tab, "Huda", "another-password")
+      sign_in_again(tab, "Huda", () => {})
     }
 
     tab.click("Save")
