@@ -6,7 +6,8 @@ import ./account { sign_in_again }
 import ./checks { accept, first_change, send_back }
 import ./plans { plan_for }
 import ./plant { day, edit_lesson_as }
-import ./replies { reply }
+import ./replies { dismissal, improvement, reply }
+import ./responses { Answer }
 import ./shifts { ShiftPlant, before_any_reply }
 
 with scenarios, test_tabs
@@ -75,5 +76,51 @@ test "a plan that's put off while its officer is signed out isn't agreed unread"
     sign_in_again(tab, "Huda", () => if is_put_off { put_off_plan(plant) })
     if is_put_off { expect_stop(plant, tab) }
     expect_agreement(plant, tab, if is_put_off { "2028-03-31" } else { "2027-03-31" })
+  })
+}
+
+type Reworded = before_opening | before_typing | while_typing | before_starting_over | signed_out
+
+// The colleague changes only the kind of answer, so the form has no clash to ask about.
+test "a reply is stopped just once if a colleague has reworded the unit's, whenever that was" {
+  set_time_limit(2m)
+  before_any_reply(plant => {
+    reply(plant.majed, plant.inlet, first_change)
+    tab = plant.faisal.open_tab("/lessons/1")
+    theirs = Answer { ..first_change, stance: :dismissed }
+    reworded = each(Reworded.all)
+    if reworded is not :before_opening { tab.click("Reword") }
+    if reworded is :while_typing | :before_starting_over { tab.type("What we changed", "My own") }
+    if reworded is :signed_out {
+      sign_in_again(tab, "Faisal", () => reply(plant.majed, plant.inlet, theirs, was: first_change))
+    } else {
+      reply(plant.majed, plant.inlet, theirs, was: first_change)
+      wait(10s)
+    }
+
+    if reworded is :before_starting_over { tab.click("Cancel") }
+    if reworded is :before_opening | :before_starting_over { tab.click("Reword") }
+    tab.type("Why it can't happen here", "My own words.")
+    tab.click("Send reply")
+    expect plant.reply_of(plant.inlet).wordings.last()?.answer == theirs
+    expect tab.has_text(css(".reply form"), "changed since")
+    tab.click("Send reply")
+    expect plant.reply_of(plant.inlet).wordings.last()?.answer.text == "My own words."
+  })
+}
+
+test "a first reply doesn't replace one that a colleague sent while the form was empty" {
+  before_any_reply(plant => {
+    tab = plant.noura.open_tab("/lessons/1")
+    tab.click("Write your unit's reply")
+    reply(plant.sara, plant.sweetening, improvement)
+    accept(plant.huda, plant.sweetening, 0)
+    wait(10s)
+    tab.click("No, it can't happen here")
+    tab.type("Why it can't happen here", dismissal.text)
+    tab.click("Send reply")
+    expect plant.standings()[1] is :verified
+    tab.click("Send reply")
+    expect plant.standings()[1] is :awaiting
   })
 }
