@@ -2,8 +2,10 @@
 // read them. Whatever they then do about those words has to be stopped once, with nothing lost.
 import test_tabs { BrowserTab, css }
 import server/scenarios { TestClient, wait }
+import ./account { sign_in_again }
 import ./checks { first_change, send_back }
 import ./lessons { Bulletin }
+import ./people { invited }
 import ./plant { Plant, in_plant }
 import ./replies { dismissal, improvement, reply, rewording }
 import ./responses { Answer }
@@ -35,6 +37,14 @@ fn Decision.maker(self, plant: Plant) -> TestClient {
     :answer | :endorse | :challenge | :adopt => plant.noura
     :withdraw | :accept | :send_back => plant.officer
     :comment | :mark_as_read => plant.ali
+  }
+}
+
+fn Decision.maker_name(self) -> Str {
+  match self {
+    :answer | :endorse | :challenge | :adopt => "Noura"
+    :withdraw | :accept | :send_back => "admin"
+    :comment | :mark_as_read => "Ali"
   }
 }
 
@@ -83,6 +93,100 @@ test "a press is stopped once if the words that it's about have changed, and onl
 
     tab.click(decision.button)
     expect on_record(plant) != before
+  })
+}
+
+// What else happens between opening a dialog or a form, and pressing its button.
+type Meanwhile =
+  | button_goes_and_returns
+  | changed_while_signed_out
+  | changed_and_then_signed_out
+  | changed_and_changed_back
+
+fn Meanwhile.happen(self, plant: Plant, decision: Decision, tab: BrowserTab) {
+  match self {
+    :button_goes_and_returns => {
+      if not decision.is_about_lesson() { send_back(plant.officer, plant.inlet, 0) }
+      wait(10s)
+      decision.replace_words(plant)
+    }
+
+    :changed_while_signed_out =>
+      sign_in_again(tab, decision.maker_name(), () => decision.replace_words(plant))
+    :changed_and_then_signed_out => {
+      decision.replace_words(plant)
+      sign_in_again(tab, decision.maker_name(), () => {})
+    }
+
+    :changed_and_changed_back => {
+      decision.replace_words(plant)
+      if decision.is_about_lesson() {
+        plant.edit_lesson(it => it.advice = plant.lesson().advice)
+      } else {
+        reply(plant.faisal, plant.inlet, decision.wordings().0, was: decision.wordings().1)
+      }
+
+      wait(10s)
+    }
+  }
+}
+
+// A second officer stands by, since the first one's sessions may end.
+fn with_open(decision: Decision, scene: fn(Plant, BrowserTab)) {
+  in_plant(plant => {
+    if not decision.is_about_lesson() { reply(plant.faisal, plant.inlet, decision.wordings().0) }
+    watched = Plant { ..plant, officer: invited("Huda", :officer).0 }
+    tab = decision.maker(plant).open_tab("/lessons/1")
+    decision.prepare(tab)
+    scene(watched, tab)
+  })
+}
+
+// The second half of a double click comes too soon for them to have read anything.
+fn Decision.expect_one_stop(self, plant: Plant, tab: BrowserTab) {
+  before = on_record(plant)
+  tab.double_click(@button)
+  expect on_record(plant) == before and tab.screen().contains("changed since")
+  if @field is some(field) { expect tab.value(field) == "My own words." }
+  tab.click(@button)
+  expect on_record(plant) != before
+}
+
+test "a press on replaced words is stopped just once, whatever else happened meanwhile" {
+  set_time_limit(5m)
+  (decision, meanwhile) = (each(Decision.all), each(Meanwhile.all))
+  with_open(decision, (plant, tab) => {
+    meanwhile.happen(plant, decision, tab)
+    decision.expect_one_stop(plant, tab)
+  })
+}
+
+test "signing in again stops no press if nothing has changed" {
+  set_time_limit(2m)
+  decision = each(Decision.all)
+  with_open(decision, (plant, tab) => {
+    sign_in_again(tab, decision.maker_name(), () => {})
+    before = on_record(plant)
+    tab.click(decision.button)
+    expect on_record(plant) != before
+  })
+}
+
+test "a change still stops a press if it came with the answer to another, or came long ago" {
+  in_plant(plant => {
+    for (supervisor, unit_id) in [(plant.faisal, plant.inlet), (plant.noura, plant.ngl)] {
+      reply(supervisor, unit_id, first_change)
+    }
+
+    tab = plant.officer.open_tab("/lessons/1")
+    is_long_ago = each(true, false)
+    if not is_long_ago { tab.set_network(:hold_streams) }
+    Decision.accept.replace_words(plant)
+    if is_long_ago { wait(1h) }
+    tab.type("Comment on NGL Recovery's reply", "Thank you.")
+    tab.click("Send comment to NGL Recovery")
+    Decision.accept.prepare(tab)
+    Decision.accept.expect_one_stop(plant, tab)
   })
 }
 
