@@ -137,6 +137,9 @@ fn with_open(decision: Decision, scene: fn(Plant, BrowserTab)) {
     if not decision.is_about_lesson() { reply(plant.faisal, plant.inlet, decision.wordings().0) }
     watched = Plant { ..plant, officer: invited("Huda", :officer).0 }
     tab = decision.maker(plant).open_tab("/lessons/1")
+
+    // In Chromium, a page that's untouched starts afresh when its session ends.
+    tab.click(css("h1"))
     decision.prepare(tab)
     scene(watched, tab)
   })
@@ -161,6 +164,18 @@ test "a press on replaced words is stopped just once, whatever else happened mea
   })
 }
 
+test "two quick taps or Enters are one press, so the second doesn't get past the stop" {
+  with_open(Decision.accept, (plant, tab) => {
+    Decision.accept.replace_words(plant)
+    (before, is_tap, button) = (on_record(plant), each(true, false), Decision.accept.button)
+    for press in 1..=3 {
+      if press == 3 { wait(1s) }
+      if is_tap { tab.tap(button) } else { tab.press_in(button, "enter") }
+      expect (on_record(plant) != before) == (press == 3)
+    }
+  })
+}
+
 test "signing in again stops no press if nothing has changed" {
   set_time_limit(2m)
   decision = each(Decision.all)
@@ -179,11 +194,9 @@ test "a change still stops a press if it came with the answer to another, or cam
     }
 
     tab = plant.officer.open_tab("/lessons/1")
-    is_long_ago = each(true, false)
-    if not is_long_ago { tab.set_network(:hold_streams) }
-    Decision.accept.replace_words(plant)
-    if is_long_ago { wait(1h) }
     tab.type("Comment on NGL Recovery's reply", "Thank you.")
+    reply(plant.faisal, plant.inlet, improvement, was: first_change)
+    wait(each(0s, 1h))
     tab.click("Send comment to NGL Recovery")
     Decision.accept.prepare(tab)
     Decision.accept.expect_one_stop(plant, tab)

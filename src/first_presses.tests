@@ -124,3 +124,41 @@ test "a first reply doesn't replace one that a colleague sent while the form was
     expect plant.standings()[1] is :awaiting
   })
 }
+
+test "a supervisor's own reply or adoption stops none of their next presses" {
+  before_any_reply(plant => {
+    reply(plant.majed, plant.inlet, first_change)
+    reply(plant.khalid, plant.sulfur, dismissal)
+    tab = plant.noura.open_tab("/lessons/1")
+    for name in ["Inlet", "Sulfur"] {
+      tab.click("Adopt for our unit: {name}'s reply")
+      tab.click("Adopt these words")
+      tab.click("Reword")
+      tab.type(css(".own form#reply textarea"), "Our own words.")
+      tab.click("Send reply")
+    }
+
+    tab.type("Comment on Sweetening's reply", "Please read this.")
+    tab.click("Send comment to Sweetening")
+    own = plant.reply_of(plant.sweetening)
+    expect own.wordings.size == 4 and own.comments.size == 1
+  })
+}
+
+test "a colleague's wording stops a press, even if it puts back what this supervisor sent" {
+  before_any_reply(plant => {
+    reply(plant.majed, plant.inlet, first_change)
+    tab = plant.noura.open_tab("/lessons/1")
+    tab.click("Adopt for our unit: Inlet's reply")
+    tab.click("Adopt these words")
+    for sent, (was, now) in [(first_change, improvement), (improvement, first_change)] {
+      tab.type("Comment on Sweetening's reply", "Please read this.")
+      reply(plant.sara, plant.sweetening, now, was: was)
+      wait(10s)
+      for expected in [sent, sent + 1] {
+        tab.click("Send comment to Sweetening")
+        expect plant.reply_of(plant.sweetening).comments.size == expected
+      }
+    }
+  })
+}

@@ -5,43 +5,41 @@ import widgets/dialog { Dialog }
 import ../../src/adoptions { OwnReply }
 import ../../src/lessons { LessonDetails }
 import ../../src/unit_replies { ShownWording, UnitReply }
+import ./deciding { deciding_on, was_sent_from_here }
 import ./labels { StandingBadge }
 import ./layout { FormButtons }
 import ./wordings { Words }
 
 // If the lesson or either unit's wording changes while the supervisor is reading, their first press
 // is stopped. This is drawn even before the other unit replies, to notice a change from then too.
-pub view AdoptButton(
-  number: Int,
-  seen_lesson: Seen<LessonDetails>,
-  reply: UnitReply,
-  own: UnitReply,
-) {
-  live own_read =
-    calls.deciding_on(OwnReply { unit_id: own.unit_id, position: own.wordings.last()?.position })
+pub view AdoptButton(number: Int, lesson: LessonDetails, reply: UnitReply, own: UnitReply) {
+  live ours = OwnReply { unit_id: own.unit_id, position: own.wordings.last()?.position }
+  live theirs = reply.wordings.last()?.position
+
+  // The arrival of the other unit's first wording replaces nothing.
+  live decision = deciding_on(
+    (lesson, @ours, @theirs),
+    (was, now) => was.0 != now.0
+      or (was.1 != now.1 and not was_sent_from_here(number, own))
+      or (was.2 != now.2 and was.2 is not none),
+  )
+
+  fn adopt(current: ShownWording) {
+    await @decision.press(_ => {
+      deciding.note_sending(number, own, current.answer)
+
+      // allow(unchecked-edit): the decision follows all three.
+      (seen_lesson, seen, seen_own) = (Seen.of(lesson), Seen.of(current.position), Seen.of(@ours))
+      await Server.adoptions.add(number, reply.unit_id, seen_lesson, seen, seen_own)
+    })
+  }
 
   if reply.wordings.last() is some(current) {
-    <Offer
-      number={number}
-      seen_lesson={seen_lesson}
-      seen_own={@own_read.seen}
-      reply={reply}
-      current={current}
-      own={own}
-    />
+    <Offer reply={reply} current={current} own={own} on.adopt={await adopt(current)}/>
   }
 }
 
-// This begins with the other unit's first wording, so that one's arrival stops nothing.
-view Offer(
-  number: Int,
-  seen_lesson: Seen<LessonDetails>,
-  seen_own: Seen<OwnReply>,
-  reply: UnitReply,
-  current: ShownWording,
-  own: UnitReply,
-) {
-  live decision = calls.deciding_on(current.position)
+view Offer(reply: UnitReply, current: ShownWording, own: UnitReply, on.adopt) {
   var is_asking = false
 
   if reply.adopting.why_not is some(reason) { <p class="alert barred">{reason}</p> }
@@ -56,7 +54,7 @@ view Offer(
     <Dialog aria-label="Adopt a reply" on.close={@is_asking = false}>
       <form
         on.submit={
-          await Server.adoptions.add(number, reply.unit_id, seen_lesson, @decision.seen, seen_own)
+          await on.adopt()
           @is_asking = false
         }
       >

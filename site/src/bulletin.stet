@@ -1,11 +1,12 @@
 // A lesson as it's pinned to the board.
-import calls
 import icons { Icon }
 import locale
 import widgets/dialog { Dialog }
 import ../../share/numbering { lesson_code }
 import ../../src/account { ShownSignature }
 import ../../src/lessons { Bulletin }
+import ../../src/records { Remark }
+import ./deciding { any_change, deciding_on }
 import ./equipment_picker { Tags }
 import ./labels { SeverityBadge, When }
 import ./layout { FormButtons, TextArea }
@@ -64,15 +65,19 @@ view Signed(deed: Str, signature: ShownSignature) {
 }
 
 view Withdraw(bulletin: Bulletin) {
-  live decision = calls.deciding_on(bulletin.details)
+  live decision = deciding_on(bulletin.details, any_change)
   var is_asking = false
+
+  fn send(reason: Remark) {
+    await @decision.press(seen => await Server.lessons.withdraw(bulletin.number, seen, reason))
+  }
 
   <button class="ghost small" on.click={@is_asking = true}>
     <Icon name={icons.archive}/>"Withdraw"
   </button>
   if @is_asking {
     <Dialog aria-label="Withdraw this lesson?" on.close={@is_asking = false}>
-      <form on.submit={await Server.lessons.withdraw(bulletin.number, @decision.seen, form)}>
+      <form on.submit={await send(form)}>
         <h2>"Withdraw this lesson?"</h2>
         <p class="muted">"It stays on record, but takes no more replies. This can't be undone."</p>
         <TextArea label="Reason" name="reason" required/>

@@ -1,11 +1,11 @@
 // Where a safety officer accepts a unit's reply, or sends it back.
-import calls
 import icons { Icon }
 import widgets/dialog { Dialog }
 import ../../src/checks
 import ../../src/replies { Subject }
-import ../../src/responses { Finding }
+import ../../src/responses { Finding, Note }
 import ../../src/unit_replies { ShownWording, UnitReply }
+import ./deciding { any_change, deciding_on }
 import ./labels { StandingBadge, equipment_text }
 import ./layout { FormButtons, TextArea }
 import ./wordings { Byline, PlanFacts, stance_heading }
@@ -13,8 +13,16 @@ import ./wordings { Byline, PlanFacts, stance_heading }
 // `current` is the wording that's on the screen. If it's reworded while the officer is reading, or
 // the unit's tagged equipment changes, their first press is stopped.
 pub view CheckButtons(number: Int, reply: UnitReply, current: ShownWording) {
-  live decision = calls.deciding_on(Subject { position: current.position, kinds: reply.tagged_ids })
+  live decision =
+    deciding_on(Subject { position: current.position, kinds: reply.tagged_ids }, any_change)
   var chosen: Finding? = none
+
+  fn send(finding: Finding, note: Note) {
+    await @decision.press(
+      seen => await Server.checks.add(number, reply.unit_id, seen, finding, note)
+    )
+    if @chosen == finding { @chosen = none }
+  }
 
   if reply.checking.why_not is some(reason) { <p class="alert barred">{reason}</p> }
   if reply.checking.may_send_back {
@@ -31,12 +39,8 @@ pub view CheckButtons(number: Int, reply: UnitReply, current: ShownWording) {
   }
   if @chosen is some(finding) {
     <Dialog aria-label="Check a reply" on.close={@chosen = none}>
-      <form
-        on.submit={
-          await Server.checks.add(number, reply.unit_id, @decision.seen, finding, form)
-          if @chosen == finding { @chosen = none }
-        }
-      >
+      // allow(unchecked-edit): the note starts blank, and replaces nothing.
+      <form on.submit={await send(finding, form)}>
         <div class="row">
           <h2 class="grow">"{reply.name}'s reply"</h2><StandingBadge standing={reply.standing}/>
         </div>

@@ -1,11 +1,12 @@
 // What a unit's crew has made of its reply.
 import avatar { Avatar }
-import calls
 import icons { Icon }
 import locale
 import ../../src/comments { ShownComment }
 import ../../src/readings { Readers }
+import ../../src/records { Remark }
 import ../../src/unit_replies { UnitReply }
+import ./deciding { SendButton, any_change, deciding_on, was_sent_from_here }
 import ./labels { When }
 
 // `position` is that of the reply's current wording.
@@ -36,13 +37,17 @@ view CommentRow(comment: ShownComment, is_current: Bool) {
 }
 
 view CommentForm(number: Int, reply: UnitReply, position: Size) {
-  live decision = calls.deciding_on(position)
+  live decision = deciding_on(position, (_, _) => not was_sent_from_here(number, reply))
+
+  fn send(text: Remark) {
+    await @decision.press(seen => await Server.comments.add(number, reply.unit_id, seen, text))
+  }
 
   <form
     class="row tools comment-form"
     key={reply.unit_id}
     on.submit={
-      await Server.comments.add(number, reply.unit_id, @decision.seen, form)
+      await send(form)
       form.reset()
     }
   >
@@ -55,20 +60,23 @@ view CommentForm(number: Int, reply: UnitReply, position: Size) {
         required
       ></textarea>
     </div>
-    <button aria-label="Send comment to {reply.name}">"Send comment"</button>
+    <SendButton aria-label="Send comment to {reply.name}">"Send comment"</SendButton>
   </form>
 }
 
 pub view ReadBy(number: Int, readers: Readers, position: Size) {
-  live decision = calls.deciding_on(position)
+  live decision = deciding_on(position, any_change)
   live crew_size = readers.have_read.size + readers.have_not.size
 
   if @crew_size > 0 {
     <div class="row">
       if readers.may_mark {
-        <button class="primary tools" on.click={await Server.readings.mark(number, @decision.seen)}>
-          <Icon name={icons.eye}/>"I've read this"
-        </button>
+        <form
+          class="tools"
+          on.submit={await @decision.press(seen => await Server.readings.mark(number, seen))}
+        >
+          <SendButton class="primary"><Icon name={icons.eye}/>"I've read this"</SendButton>
+        </form>
       }
       <p class="byline readers">
         "Read by {readers.have_read.size} of {@crew_size} in the crew."

@@ -7,6 +7,7 @@ import widgets/dialog
 import widgets/toasts
 import widgets/tooltips
 import ../../src/account
+import ./deciding { SendButton }
 import ./sign_in { SignInAgain }
 
 // Goes around every screen, including those for visitors.
@@ -98,7 +99,7 @@ pub view Field(label: Str, ...input) {<div><label>{label} <input .../></label></
 
 pub view FormButtons(save: Str, on.cancel) {
   <footer>
-    <button class="primary">{save}</button>
+    <SendButton class="primary">{save}</SendButton>
     <button type="button" on.click={on.cancel()}>"Cancel"</button>
   </footer>
 }

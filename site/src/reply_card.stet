@@ -1,6 +1,4 @@
 // One unit's reply to a lesson.
-import calls
-import icons { Icon }
 import locale
 import ../../src/lessons { Bulletin }
 import ../../src/unit_replies { ShownUnitEdit, UnitReply }
@@ -8,16 +6,12 @@ import ./adoption_panel { AdoptButton }
 import ./check_panel { CheckButtons }
 import ./crew_panel { CrewPanel, ReadBy }
 import ./labels { StandingBadge, When, equipment_text }
-import ./reply_form { ReplyForm }
+import ./reply_form { ReplyButton }
 import ./review_panel { PossibleEndorsers, ReviewButtons }
 import ./wordings { CurrentWording, History }
 
 // `own` is the reply of the reader's unit, if they have one.
 pub view ReplyCard(lesson: Bulletin, reply: UnitReply, own: UnitReply?) {
-  // This is here, and not in the form, so that it notices an edit from before the form was opened.
-  live lesson_read = calls.deciding_on(lesson.details)
-  var is_writing = false
-
   <article
     id="unit-{reply.unit_id}"
     class="card stack reply"
@@ -50,23 +44,9 @@ pub view ReplyCard(lesson: Bulletin, reply: UnitReply, own: UnitReply?) {
       }
     }
     if own is some(ours) and not reply.is_own {
-      <AdoptButton number={lesson.number} seen_lesson={@lesson_read.seen} reply={reply} own={ours}/>
+      <AdoptButton number={lesson.number} lesson={lesson.details} reply={reply} own={ours}/>
     }
-    if @is_writing and reply.may_write {
-      <ReplyForm
-        number={lesson.number}
-        seen_lesson={@lesson_read.seen}
-        reply={reply}
-        on.close={@is_writing = false}
-      />
-    } else if reply.may_write {
-      <div class="row tools">
-        <button class.primary={reply.wordings.is_empty()} on.click={@is_writing = true}>
-          <Icon name={icons.pencil}/>
-          if reply.wordings.is_empty() { "Write your unit's reply" } else { "Reword" }
-        </button>
-      </div>
-    }
+    <ReplyButton number={lesson.number} lesson={lesson.details} reply={reply}/>
     <History wordings={reply.wordings}/>
     if reply.wordings.last() is some(current)
         and (reply.may_comment or not reply.comments.is_empty()) {

@@ -1,25 +1,73 @@
 // Where a supervisor writes their unit's reply, or rewords it.
-import calls { Seen }
+import calls { Edit, Seen }
 import drafts
 import editing { Draft }
+import form_state
+import icons { Icon }
 import ../../src/lessons { LessonDetails }
 import ../../src/replies
 import ../../src/responses { Answer, Plan }
 import ../../src/unit_replies { UnitReply }
+import ./deciding { SendButton, deciding_on, was_sent_from_here }
 import ./layout { Field, TextArea }
 import ./wordings { plan_heading, stance_heading }
 
-pub view ReplyForm(number: Int, seen_lesson: Seen<LessonDetails>, reply: UnitReply, on.close) {
+// If the lesson or the unit's wording changes, their next reply is stopped once, even if the form
+// wasn't open yet.
+pub view ReplyButton(number: Int, lesson: LessonDetails, reply: UnitReply) {
+  live position = reply.wordings.last()?.position
+  var is_writing = false
+
+  // Once they've begun to type, the form itself stops them for a colleague's wording.
+  live decision = deciding_on(
+    (lesson, @position),
+    (was, now) => was.0 != now.0
+      or not (was_sent_from_here(number, reply) or form_state.is_dirty(form_id)),
+  )
+
+  fn save(change: Edit<Answer?>) {
+    await @decision.press(_ => {
+      deciding.note_sending(number, reply, form_state.typed(change))
+
+      // allow(unchecked-edit): the decision follows the lesson.
+      _ = await Server.replies.save(number, reply.unit_id, Seen.of(lesson), change)
+    })
+  }
+
+  if @is_writing and reply.may_write {
+    <ReplyForm
+      reply={reply}
+      on.save={await save(value)}
+      on.close={@is_writing = false}
+      on.give_up={@decision.mark_unread()}
+    />
+  } else if reply.may_write {
+    <div class="row tools">
+      <button class.primary={reply.wordings.is_empty()} on.click={@is_writing = true}>
+        <Icon name={icons.pencil}/>
+        if reply.wordings.is_empty() { "Write your unit's reply" } else { "Reword" }
+      </button>
+    </div>
+  }
+}
+
+// A person replies for only one unit, so a page has at most one of these forms.
+const form_id = "reply"
+
+// `on.give_up` hears of a Cancel after the wording has changed, which the form can't then warn of.
+view ReplyForm(reply: UnitReply, on.save: Edit<Answer?>, on.close, on.give_up) {
+  var wordings_at_first = reply.wordings.size
   live saved: Answer? = reply.wordings.last()?.answer
   var draft = Draft.of(@saved)
   live stance = @draft.stance.value()
   live is_plan = @draft.stance.planned.is_on()  // A plan has no `stance` until it's filled in.
 
   <form
+    id={form_id}
     edits={edit @draft}
     key={reply.unit_id}
     on.submit={
-      await Server.replies.save(number, reply.unit_id, seen_lesson, form)
+      await on.save(form)
       on.close()
     }
   >
@@ -69,10 +117,11 @@ pub view ReplyForm(number: Int, seen_lesson: Seen<LessonDetails>, reply: UnitRep
     }
     <drafts.Autosave name="reply {reply.unit_id}"/>
     <footer>
-      <button class="primary">"Send reply"</button>
+      <SendButton class="primary">"Send reply"</SendButton>
       <button
         type="button"
         on.click={
+          if reply.wordings.size != @wordings_at_first { on.give_up() }
           form.reset()
           on.close()
         }

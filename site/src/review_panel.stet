@@ -1,11 +1,11 @@
 // Where a supervisor endorses another unit's dismissal, or challenges it.
-import calls
 import icons { Icon }
 import locale
 import widgets/dialog { Dialog }
 import ../../src/replies { Subject }
-import ../../src/responses { Verdict }
+import ../../src/responses { Note, Verdict }
 import ../../src/unit_replies { ShownWording, UnitReply }
+import ./deciding { any_change, deciding_on }
 import ./labels { equipment_text }
 import ./layout { FormButtons, TextArea }
 import ./wordings { Byline }
@@ -13,9 +13,17 @@ import ./wordings { Byline }
 // `current` is the wording that's on the screen. If it's reworded while the supervisor is reading,
 // or the unit's tagged equipment changes, their first press is stopped.
 pub view ReviewButtons(number: Int, reply: UnitReply, current: ShownWording) {
-  live decision = calls.deciding_on(Subject { position: current.position, kinds: reply.tagged_ids })
+  live decision =
+    deciding_on(Subject { position: current.position, kinds: reply.tagged_ids }, any_change)
   live is_dismissal = current.answer.stance is :dismissed
   var chosen: Verdict? = none
+
+  fn send(verdict: Verdict, note: Note) {
+    await @decision.press(
+      seen => await Server.replies.review(number, reply.unit_id, seen, verdict, note)
+    )
+    if @chosen == verdict { @chosen = none }
+  }
 
   if reply.review.why_not is some(reason) { <p class="alert barred">{reason}</p> }
   if reply.review.may_endorse or reply.review.may_challenge {
@@ -34,12 +42,8 @@ pub view ReviewButtons(number: Int, reply: UnitReply, current: ShownWording) {
   }
   if @chosen is some(verdict) {
     <Dialog aria-label="Review a dismissal" on.close={@chosen = none}>
-      <form
-        on.submit={
-          await Server.replies.review(number, reply.unit_id, @decision.seen, verdict, form)
-          if @chosen == verdict { @chosen = none }
-        }
-      >
+      // allow(unchecked-edit): the note starts blank, and replaces nothing.
+      <form on.submit={await send(verdict, form)}>
         if @is_dismissal {
           <h2>"{reply.name} says it can't happen there"</h2>
         } else if current.answer.stance is :planned(_) {

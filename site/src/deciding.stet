@@ -1,0 +1,82 @@
+// Stopping a press once, if the words that it's about were replaced while they were on the screen.
+// The server refuses a press that names old words, but can't tell whether new ones were read.
+//
+// Stet's `calls.deciding_on` isn't enough. It lets a change through if that brought the button,
+// came with the answer to any save or sign-in, or is old.
+import calls { CallError, Seen }
+import ../../src/responses { Answer }
+import ../../src/unit_replies { UnitReply }
+
+const stopped = "changed_elsewhere"  // Stet's code for such a refusal
+
+// Declare this in a view that's there for as long as the words are, and not in a dialog's. When
+// `shown` changes, `is_news` is given its old and new values, and says whether to stop a press.
+pub helper deciding_on<T: Owned + Copy + Equal>(shown: T, is_news: fn(T, T) -> Bool) {
+  var latest = shown
+  var is_unread = false
+
+  task notice_changes {
+    restart on shown
+
+    if shown != @latest and is_news(@latest, shown) { @is_unread = true }
+    @latest = shown
+  }
+
+  pub fn mark_unread() { @is_unread = true }
+
+  pub fn press(save: fn(Seen<T>) fails CallError) {
+    if @is_unread {
+      @is_unread = false
+      @stopped_at = Clock.monotonic()
+      fail calls.invalid(
+        "That wasn't saved, because this has changed since you opened it. Please check it and try again."
+      ).with_code(stopped)
+    }
+
+    // allow(unchecked-edit): a change that a refresh brought has stopped the press above.
+    await save(Seen.of(shown)) catch error {
+      // The server has told them of a change that the page hadn't heard of, so that was their stop.
+      if error.code == stopped {
+        await next_draw()
+        (@latest, @is_unread) = (shown, false)
+      }
+
+      fail error
+    }
+  }
+}
+
+pub fn any_change<T: Equal>(was: T, now: T) -> Bool { was != now }
+
+var stopped_at: MonotonicTime? = none
+
+fn has_just_stopped() -> Bool {
+  @stopped_at is some(moment) and Clock.monotonic() - moment < 500ms
+}
+
+// Sends a form. A double click, tap or Enter is one press, so its second half can't get past a
+// stop. Stet only sees to that for a press that calls the server.
+pub view SendButton(children: view(), ...button) {
+  <button
+    on.click={
+      if has_just_stopped() and (event.click_count > 1 or event.touch) { event.prevent_default() }
+    }
+    on.keydown.enter={if has_just_stopped() { event.prevent_default() }}
+    ...
+  >
+    children()
+  </button>
+}
+
+// The lesson that this tab last replied to, how many wordings that would give its unit, and the
+// answer.
+var last_sent: (Int, Int, Answer?)? = none
+
+pub fn note_sending(number: Int, own: UnitReply, answer: Answer?) {
+  @last_sent = (number, own.wordings.size + 1, answer)
+}
+
+// Whether it's their own unit's reply, and they wrote or adopted its current wording in this tab.
+pub fn was_sent_from_here(number: Int, reply: UnitReply) -> Bool {
+  reply.is_own and @last_sent == (number, reply.wordings.size, reply.wordings.last()?.answer)
+}
