@@ -3,14 +3,15 @@
 // no dismissal would need an endorsement.
 import calls { Edit }
 import random
-import test_tabs { css }
-import server/scenarios
+import test_tabs { css, role }
+import server/scenarios { wait }
 import ./account { signed_in }
 import ./board
 import ./equipment
 import ./lessons
 import ./main { play }
 import ./plant { add_unit, lesson_about }
+import ./shifts { before_any_reply }
 
 with scenarios
 
@@ -80,5 +81,32 @@ test "each search finds a name, however either is spelled" (seed: u32) with test
       tab.type("Equipment involved", typed)
       expect tab.count(css("[role=option]")) == 1
     }
+  })
+}
+
+test "a knock out drum is listed once, and found, with or without its space" with test_tabs {
+  before_any_reply(plant => {
+    huda = plant.huda
+    drum = huda.send(Server.equipment.add("Knock out drum"))
+    refusal = "“Knock out drum” is already on the list."
+    for twin in ["Knockout drum", "Knock-out drum"] {
+      expect huda.send(Server.equipment.add(twin)) fails e and e.message == refusal
+      expect huda.send(Server.equipment.rename(plant.flare, Edit.of("Flare", twin))) fails e
+        and e.message == refusal
+    }
+
+    _ = huda.send(Server.equipment.add("KO drum"))
+    _ = huda.send(Server.lessons.post(lesson_about("Carry-over", [drum])))
+    tab = huda.open_tab("/new-lesson")
+    tab.type("Equipment involved", "knockout")
+    expect tab.texts(role(:option)) == ["Knock out drum"]
+    tab.visit("/")
+    tab.type("Search lessons", "knockout")
+    wait(1s)
+    expect tab.texts(css(".lesson-row h2")) == ["Carry-over"]
+
+    _ = add_unit(huda, "T1", "Train 1", [])
+    expect add_unit(huda, "T2", "Train-1", []) fails e and e.message.contains("has that name")
+    _ = add_unit(huda, "T11", "Train 11", [])
   })
 }
