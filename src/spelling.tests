@@ -10,21 +10,24 @@ import ./board
 import ./equipment
 import ./lessons
 import ./main { play }
-import ./plant { add_unit, lesson_about }
+import ./people { invited }
+import ./plans { plan_for }
+import ./plant { add_unit, in_plant, lesson_about }
+import ./replies { reply }
 import ./shifts { before_any_reply }
 
 with scenarios
 
 // Each word of a name, as keyboards write it and as it's pasted from a document.
 const word_forms: List<List<Text>> = [
-  ["H2S", "H₂S", "h2s", "Ｈ２Ｓ"],
+  ["H2S", "H₂S", "h2s", "Ｈ２Ｓ", "H 2S", "H-2S"],
   ["flare", "FLARE", "ﬂare", "fla\u{ad}re"],
   ["صمام", "صمّام", "صمـام", "ﺻﻤﺎﻡ"],
   ["أمان", "امان", "ا\u{654}مان"],
-  ["K-5", "k–5", "K-٥"],
+  ["K-5", "k–5", "K-٥", "K5", "K 5", "K\u{2212}5"],
 ]
 
-const gaps: List<Text> = [" ", "  ", "\u{a0}", "\t", " \u{2003}"]
+const gaps: List<Text> = [" ", "  ", "\u{a0}", "\t", " \u{2003}", "", "-", " - ", "\u{2011}"]
 const unseen: List<Text> = ["", "", "\u{200f}", "\u{61c}", "\u{200b}", "\u{202b}", "\u{feff}"]
 
 fn one_of(edit rng: random.Rng, choices: [Text]) -> Text { choices[rng.below(choices.size)] }
@@ -73,13 +76,19 @@ test "each search finds a name, however either is spelled" (seed: u32) with test
       _ = officer.send(Server.lessons.post(lesson_about(title, [tag])))
     }
 
-    tab = officer.open_tab("/new-lesson")
+    unit_id = add_unit(officer, "IN", "Inlet", [])
+    supervisor = invited("Majed", :supervisor, unit_id).0
+    for number in [2, 3] { reply(supervisor, unit_id, plan_for(), number: number) }
+
+    (tab, actions) = (officer.open_tab("/new-lesson"), officer.open_tab("/actions"))
     for first in 0..word_forms.size - 1 {
       typed = spell(edit rng, word_forms[first..first + 2])
       found = officer.send(Server.board.list(:everything, typed, 1))
       expect found.cards.map(card => card.number) == [2, 1]
       tab.type("Equipment involved", typed)
       expect tab.count(css("[role=option]")) == 1
+      actions.type(css("input[type=search]"), typed)
+      expect actions.texts(css(".row-link")).map(it => it.first_bytes(5)) == ["L-002"]
     }
   })
 }
@@ -108,5 +117,23 @@ test "a knock out drum is listed once, and found, with or without its space" wit
     _ = add_unit(huda, "T1", "Train 1", [])
     expect add_unit(huda, "T2", "Train-1", []) fails e and e.message.contains("has that name")
     _ = add_unit(huda, "T11", "Train 11", [])
+  })
+}
+
+test "a search joins the words of an account only from the start of one, and never two parts" {
+  in_plant(plant => {
+    _ = plant.post(lessons.LessonDetails {
+      ..plant.lesson("Flashback"),
+      story: "The knock out drum was leaking as we drained it.",
+      advice: "Check each blow-down valve and by pass, or stop it.",
+    })
+
+    for (search, is_found) in [
+      ("knockout", true), ("knock-out-drum", true), ("blowdown", true), ("by-pass", true),
+      ("l002", true), ("rained", true), ("gas", false), ("pit", false), ("flashbackpig", false),
+    ] {
+      found = plant.ali.send(Server.board.list(:everything, search, 1))
+      expect found.cards.any(card => card.number == 2) == is_found
+    }
   })
 }
