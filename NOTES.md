@@ -91,7 +91,10 @@ Who may see and do what:
 - Each person works in one unit. Disabling their account takes away their post, and those in a retired unit see nothing until they're given another.
 - A lesson or a unit isn't saved while its equipment picker has text that hasn't been chosen or cleared, unless that's only spaces. The form stays as it was, and names the text. Enter in the picker never sends the form.
 - No two units have the same name or code, and no two kinds of equipment have the same name. A kind can be removed only if no unit has it and no lesson is tagged with it.
-- Comparing those names, and searching for a lesson or a kind, both ignore case, accents, Arabic vowel marks, spacing, invisible characters and subscripts. So "H2S" is "H₂S".
+- Comparing those names, and searching for a lesson or a kind, both ignore case, accents, Arabic vowel marks, spaces, hyphens, dashes, invisible characters and subscripts. So "H2S" is "H₂S", and "Knockout drum" is "Knock-out drum". Names are shown as they were typed.
+- In a lesson's story and advice, a searched word only runs across a space if it begins a word there. So "knockout" finds "knock out", but "gas" doesn't find "leaking as". The Actions page finds a lesson by its number and title.
+- The picker lists first the kinds that are spaced as typed, and Enter chooses the first.
+- A twin that an earlier release saved can keep its name or code, or be respelled, so long as it still differs from the other in a space or a hyphen. Once it has been given a different one, it can't become a twin again.
 - The app only sends mail about accounts. People find new lessons and requests under "Waiting for you".
 
 The owner has decided these:

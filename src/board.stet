@@ -3,7 +3,7 @@ import server/backend { Now, User }
 import ../share/numbering { lesson_code }
 import ../share/plant_time
 import ../share/severity { Severity }
-import ../share/spelling
+import ../share/spelling { Prose }
 import ../share/standing { Shelf }
 import ./access
 import ./equipment
@@ -122,7 +122,7 @@ fn card_for(db: State, number: Int, now: Moment) -> LessonCard {
 fn words_of(search: Str) -> List<Text> {
   if search.is_blank() { return [] }
   var words = List<Text>(), listed = Set<Text>()
-  for word in spelling.plain(search).split(' ') {
+  for word in spelling.plain(search).replace("-", "").split(' ') {
     if listed.add(word) { words.push(word) }
   }
 
@@ -132,10 +132,9 @@ fn words_of(search: Str) -> List<Text> {
 fn matches(db: State, card: LessonCard, words: [Text]) -> Bool {
   if words.is_empty() { return true }
   report = lessons.find(db, card.number).report
-  tags = card.tag_names.join(" ")
-  text =
-    spelling.plain("{lesson_code(card.number)} {card.title} {tags} {report.story} {report.advice}")
-  words.all(word => text.contains(word))
+  names = ([lesson_code(card.number), card.title] + card.tag_names).map(it => spelling.joined(it))
+  (story, advice) = (Prose(report.story), Prose(report.advice))
+  words.all(word => names.any(it => it.contains(word)) or story.has(word) or advice.has(word))
 }
 
 fn totals_of(cards: [LessonCard]) -> Totals {

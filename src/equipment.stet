@@ -54,7 +54,7 @@ export mutation add_usual(_: Staff, edit db: State, edit tx: Tx) {
       }
     }
 
-    if named(db, name) is none { _ = add_kind(edit db, edit tx, name) }
+    if not is_listed(db, name) { _ = add_kind(edit db, edit tx, name) }
   }
 }
 
@@ -89,13 +89,13 @@ export mutation remove(_: Staff, edit db: State, id: Text) {
 
 const was_removed = "That kind of equipment is no longer on the plant's list."
 
-fn named(db: State, name: Str) -> Kind? {
-  all_kinds(db).first_where(kind => spelling.is_same(kind.name, name))
+fn is_listed(db: State, name: Str) -> Bool {
+  all_kinds(db).any(kind => spelling.is_same(kind.name, name))
 }
 
 fn check_name(db: State, id: Str, name: Str) {
   check_filled_in(name, "name")
-  if named(db, name) is some(other) and other.id != id {
-    fail calls.invalid("“{other.name}” is already on the list.")
-  }
+  was = db.equipment.get(id)
+  twin = all_kinds(db).first_where(it => it.id != id and spelling.clashes(name, it.name, was))
+  if twin is some(other) { fail calls.invalid("“{other.name}” is already on the list.") }
 }

@@ -7,6 +7,7 @@ import ./board { BoardPage }
 import ./replies { dismissal, reply }
 import ./shifts { ShiftPlant, before_any_reply }
 import ./units { ListedUnit }
+import ./equipment
 
 with scenarios, test_tabs
 
@@ -138,5 +139,21 @@ test "typed text still stops the form after a chip is removed, or after signing 
 
     tab.click("Save")
     expect tab.has_text(css("dialog"), "“Pig reciever”")
+  })
+}
+
+test "Enter chooses a kind that's spaced as it was typed, ahead of one that isn't" {
+  before_any_reply(plant => {
+    for name in ["Knock out drum", "Knockout drum vent"] {
+      _ = plant.huda.send(Server.equipment.add(name))
+    }
+
+    tab = Form.edit_unit.fill_in(plant)
+    tab.type("Equipment in this unit", "knockout drum")
+    expect tab.texts(role(:option)) == ["Knockout drum vent", "Knock out drum"]
+    tab.press("enter")
+    tab.click("Save")
+    expect plant.huda.send(Server.units.list())[2].equipment_names
+      == ["Flare", "Knockout drum vent"]
   })
 }

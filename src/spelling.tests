@@ -3,7 +3,7 @@
 // no dismissal would need an endorsement.
 import calls { Edit }
 import random
-import test_tabs { css, role }
+import test_tabs { css }
 import server/scenarios { wait }
 import ./account { signed_in }
 import ./board
@@ -108,7 +108,7 @@ test "a knock out drum is listed once, and found, with or without its space" wit
     _ = huda.send(Server.lessons.post(lesson_about("Carry-over", [drum])))
     tab = huda.open_tab("/new-lesson")
     tab.type("Equipment involved", "knockout")
-    expect tab.texts(role(:option)) == ["Knock out drum"]
+    expect tab.texts(css("[role=option]")) == ["Knock out drum"]
     tab.visit("/")
     tab.type("Search lessons", "knockout")
     wait(1s)

@@ -149,12 +149,13 @@ fn check_unit(db: State, id: Str, unit: UnitDetails) {
   check_filled_in(unit.name, "name")
   check_filled_in(unit.code, "code")
   equipment.check_listed(db, unit.equipment)
+  was = db.units.get(id)
   for (other_id, other) in all_units(db) {
-    if other_id != id and spelling.is_same(other.code, unit.code) {
+    if other_id != id and spelling.clashes(unit.code, other.code, was?.code) {
       fail calls.invalid("{other.name} already has that code.", field: "code")
     }
 
-    if other_id != id and spelling.is_same(other.name, unit.name) {
+    if other_id != id and spelling.clashes(unit.name, other.name, was?.name) {
       fail calls.invalid("Another unit already has that name.", field: "name")
     }
   }

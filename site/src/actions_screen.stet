@@ -2,8 +2,9 @@
 import fields
 import locale
 import time
-import extra/data_table { DataTable, FilterOption, column }
+import extra/data_table { DataTable, FilterOption, Query, column }
 import ../../share/numbering { lesson_code }
+import ../../share/spelling
 import ../../share/standing { Standing }
 import ../../src/actions { ListedPlan }
 import ./labels { StandingBadge }
@@ -14,6 +15,7 @@ pub data PlanRow {
   number: Int,
   unit_id: Text,
   lesson: Text,
+  found_words: Text,
   unit: Text,
   responsible: Text,
   target: time.Date,
@@ -24,11 +26,17 @@ pub data PlanRow {
 
 pub PlanRow is fields.Fields
 
-fn row_for(plan: ListedPlan) -> PlanRow {
+// The table's own search doesn't know our spellings. So the row carries those of the searched words
+// that are in its lesson's number or title, as the board would find them.
+fn row_for(plan: ListedPlan, searched: [Text]) -> PlanRow {
+  names = [lesson_code(plan.number), plan.title].map(it => spelling.joined(it))
   PlanRow {
     number: plan.number,
     unit_id: plan.unit.unit_id,
     lesson: "{lesson_code(plan.number)} {plan.title}",
+    found_words: searched
+      .filter(word => names.any(it => it.contains(spelling.joined(word))))
+      .join(" "),
     unit: plan.unit.name,
     responsible: plan.responsible,
     target: plan.target,
@@ -41,7 +49,7 @@ fn row_for(plan: ListedPlan) -> PlanRow {
 view ActionsScreen() at "/actions" in Shell {
   live plans = await Server.actions.list()
   live columns = [
-    column("lesson", "Lesson", cell_class: "wraps"),
+    column("lesson", "Lesson", cell_class: "wraps", also_shows: ["found_words"]),
     column("unit", "Unit", filter: true),
     column("responsible", "Responsible", cell_class: "wraps"),
     column("target", "Target"),
@@ -55,8 +63,16 @@ view ActionsScreen() at "/actions" in Shell {
     ),
     column("deadline", "Deadline"),
   ]
-  live rows = @plans.map(row_for)
-  live table = data_table.table(@rows, row => "{row.number} {row.unit_id}", @columns)
+  var query = Query {}
+  live searched = @query.search_words()
+  live rows = @plans.map(plan => row_for(plan, @searched))
+  live table = data_table.table(
+    @rows,
+    row => "{row.number} {row.unit_id}",
+    @columns,
+    @query,
+    on.query: @query = value,
+  )
 
   <title>"Actions"</title>
   <main class="flow">

@@ -10,6 +10,11 @@ pub view EquipmentPicker(label: Str, hint: Str, edit ids: Draft<List<Text>>) {
   live options = (@kinds else []).map(kind => Option { value: kind.id, label: kind.name })
   var typed = ""
 
+  // Enter chooses the first, so a kind that's spaced as it was typed comes before any twin.
+  live found = @options
+    .filter(it => spelling.joined(it.label).contains(spelling.joined(@typed)))
+    .sorted_by(it => not spelling.plain(it.label).contains(spelling.plain(@typed)))
+
   // The draft has only what was chosen, so a save would drop whatever is still in the box.
   live problem: Text? = if spelling.says_something(@typed) {
     "“{@typed.trim()}” hasn't been chosen. Choose it from the list, or clear it."
@@ -33,7 +38,7 @@ pub view EquipmentPicker(label: Str, hint: Str, edit ids: Draft<List<Text>>) {
         placeholder="Type to search"
         no_options="Nothing matches. New kinds are added on the Equipment screen."
         chosen={(@ids.value() else []).map(id => option_for(id))}
-        options={@options.filter(it => spelling.plain(it.label).contains(spelling.plain(@typed)))}
+        options={@found}
         on.search={@typed = value}
         on.change={@ids.set(value.map(it => it.value))}
       />
