@@ -2,10 +2,7 @@
 
 ## Open questions
 
-Each has the answer that the app gives today.
-
-- **May the writer of adopted words endorse or accept them for the adopting unit?** No, since rules 3 and 7 ask for someone who had no hand in the reply. That goes for anyone who had a hand in the first wording, and lasts through rewordings. It counts as their dismissal under rule 1 too, so they and its endorser can't endorse each other. In a small plant this can leave nobody free to endorse.
-- **May the writer's colleague on another shift endorse an adopted dismissal?** Yes, if they never worded it, though their own unit says the same. So may a supervisor who only adopted those words for another unit. The dismissal is the adopting unit's alone, when it comes to two units endorsing each other.
+There are none.
 
 ## Rules that always hold
 
@@ -114,3 +111,13 @@ The owner has decided these:
 - A sent-back reply that comes back as a dismissal is treated like any other, and doesn't return to an officer. So a unit with none of the tagged equipment settles as soon as it rewords it, however slightly. An officer can send it back again.
 - Once an agreed plan has been reworded, only accepting another plan moves its unit's deadline. Sending back the current wording leaves the earlier plan's target in place, and moving the lesson's due date doesn't affect that unit.
 - An officer may accept a plan whose target has passed. The unit is then overdue at once.
+- The writer of adopted words may not endorse or accept them for the adopting unit. That goes for anyone who had a hand in the first wording, and lasts through rewordings. It counts as their dismissal under rule 1 too, so they and its endorser can't endorse each other. In a small plant this can leave nobody free to endorse.
+- The writer's colleague on another shift may endorse an adopted dismissal if they never worded it, though their own unit says the same. So may a supervisor who only adopted those words for another unit. The dismissal is the adopting unit's alone, when it comes to two units endorsing each other.
+- Sending back a dismissal doesn't reach its adopted copies, and the officer isn't shown them. They keep their standing, and can be adopted in turn.
+- A unit with none of the tagged equipment can settle a sent-back dismissal by adopting another unit's, even a challenged one. The officer isn't told.
+- A sending back doesn't stop the next press of a supervisor who is already rewording that reply.
+- A target may be any distance ahead. If an agreed plan is reworded as something else, its unit has no row on the Actions page, and isn't overdue until that target has passed.
+- An endorsement that has no unit on record can be returned by another shift of the unit that it endorsed, and goes on counting after a new tag.
+- If two officers edit a unit's equipment or a lesson's tags at once, the later is told that it has changed, but not how. "Keep mine" saves their own list, which may take off what the other added.
+- A dismissal that nobody may endorse is under nobody's "Waiting for you". The lesson's page says so, and "Units to chase" counts it.
+- The People page doesn't count a retired unit's people as waiting for a unit. Their rows only say that it's retired.
