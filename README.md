@@ -1,11 +1,19 @@
 # Could It Happen Here
 
-A safety bulletin board for a gas plant. The safety officer posts a lesson from a near miss, and tags the equipment involved. Each unit's supervisor replies with what they changed, what they plan to change, or why it can't happen there, or adopts another unit's reply, whose words stay credited to their writer. If the unit has that equipment, such a dismissal needs another supervisor's endorsement, which covers only the equipment that they saw. A change or a plan waits for a safety officer to accept it, and an officer can send any reply back. An accepted plan moves its unit's deadline, and stays on the Actions page until it's reworded as a change. Crews read and comment on their own unit's reply, and the board shows which lessons are complete. NOTES.md has the rules, and the questions that the brief leaves open.
+A safety bulletin board for a gas plant. The safety officer posts a lesson from a near miss, and tags the equipment involved. Each unit's supervisor replies with what they changed, what they plan to change, or why it can't happen there, or adopts another unit's reply, whose words stay credited to their writer. If the unit has that equipment, such a dismissal needs another supervisor's endorsement, which covers only the equipment that they saw. A change or a plan waits for a safety officer to accept it, and an officer can send any reply back. An accepted plan moves its unit's deadline, and stays on the Actions page until it's reworded as a change. Crews read and comment on their own unit's reply, and the board shows which lessons are complete. NOTES.md has the rules, and what the owner has decided.
 
 ## Limits that an officer has to watch for
 
 - **A sent-back reply that comes back as a dismissal doesn't return to you.** It isn't listed under "Waiting for you", and a unit with none of the tagged equipment settles as soon as it rewords it, however slightly. Look at the lesson again, and send the reply back if it still won't do.
 - **You can't take back an agreed deadline once its plan has been reworded,** except by accepting another plan. Only the current wording can be sent back, which leaves the earlier target as the deadline, and moving the lesson's due date doesn't affect that unit. So check a target before you accept it.
+- **Other spellings count as different names.** Names that differ only in spaces or hyphens are one, but "KO drum" isn't "Knock out drum". If a unit has one and the lesson the other, its dismissal needs no endorsement. So look through the list before you add a kind.
+- **Twins that are already saved aren't merged.** An earlier release could list both "Knock out drum" and "Knockout drum", or "Train 1" and "Train-1". They can still be used and edited, and stay separate. So tag a lesson with both kinds.
+
+These known limits are bugs 5, 6, 10 and 11 of REVIEWS.md. Its others are mended.
+
+- A reply's history says "No changes" if a dismissal has become a change with the same text, or the other way round. Compare the two wordings' headings.
+- Arabic that has a Latin word in it is out of order in two places: a lesson's title on the Actions page, and the reason for a withdrawal.
+- A crew member who is moved to another unit, and marks its reply as read, loses their reading of their first unit's reply to that lesson.
 
 ## Starting it
 
@@ -19,7 +27,7 @@ To check a change, run `stet prove --thorough` and then `stet test --thorough --
 
 The proofs are about the server, and stop at what it saves and sends. They take Stet's word for how its store works, that changes are saved one at a time, and who is signed in. They say nothing of a call that panics. Three gaps apply throughout:
 
-- **What someone read.** The server only knows which words the page says were on the screen. The page is meant to stop a press once if those have just been replaced. That isn't proved, and REVIEWS.md has two cases where it fails.
+- **What someone read.** The server only knows which words the page says were on the screen. The page is meant to stop a press once if those have just been replaced. That's only tested.
 - **Who is a safety officer.** The rules go by each account's role. That only the right people get that role is only tested.
 - **Older records.** An endorsement from an earlier release may have no unit or equipment on record. It then bars no unit, and covers any equipment (see "Records from earlier releases").
 
@@ -89,7 +97,8 @@ A *wording* is one version of a unit's reply. A *verdict* is a supervisor's endo
 
 src/model.tests compares the server with a plain model of NOTES.md, over long random histories in which people move, units change and days pass. That and the other tests are all that cover these:
 
-- That the pages ask about the right lesson, draw what they're sent, name the wording and the equipment that were on the screen, and stop a press if those have changed (src/decisions.tests, src/coverage.tests, src/checks.tests, src/adoptions.tests). These tests miss the cases in REVIEWS.md.
+- That the pages ask about the right lesson, draw what they're sent, name the wording and the equipment that were on the screen, and stop a press if those have changed (src/decisions.tests, src/first_presses.tests, src/coverage.tests, src/checks.tests, src/adoptions.tests).
+- That no form is saved while its equipment picker has text that wasn't chosen (src/picker.tests).
 - That the server accepts the other calls that it should, and gives the right reason when it refuses.
 - That an officer can't reply, adopt or endorse, which rests on their losing their post when they become one.
 - Which label a unit's standing has, which reviews, checks and comments are shown beside a wording, and which buttons and tasks each person gets, in what order.
@@ -97,8 +106,8 @@ src/model.tests compares the server with a plain model of NOTES.md, over long ra
 - That the Open and All tabs and a search leave nothing out, and the board's order and other figures.
 - That the Actions page leaves no plan out, its order, and each row's standing and deadline.
 - That no other route gives away a reply's words, a check's note or an unaccepted target to another crew, unless their own supervisor adopts those words, or a comment to another unit, and that only officers can learn an email address (src/access.tests).
-- Races, lost replies, crashes and restarts. The simulated races get only a few orders each, unless you run `stet test src/peers.tests --for 1m`. test/large_plant.mjs also races endorsements through the built server, with 200 lessons, and follows and adopts plans there. test/upgrade.mjs opens data from before checks, and adopts a change in it.
-- Which day it is in the plant, accounts, that two spellings of a name count as one (REVIEWS.md has an exception), and that equipment in use isn't removed.
+- Races, lost replies, crashes and restarts. The simulated races get only a few orders each, unless you run `stet test src/peers.tests --for 1m`. test/large_plant.mjs also races endorsements through the built server, with 200 lessons, and follows and adopts plans there. test/upgrade.mjs opens data from before checks, and adopts a change in it. test/twins.mjs opens and edits twin names.
+- Which day it is in the plant, accounts, that two spellings of a name count as one, and that equipment in use isn't removed.
 
 ## Records from earlier releases
 
@@ -114,7 +123,7 @@ Once this release has saved a reply, an adoption, a verdict or a check, expect a
 
 Start with src/responses.stet, which has the rules of endorsements, checks, agreed targets and credit for adopted words, and then read src/state.stet and src/access.stet. The other files in src/ export what the screens in site/src/ call, and share/ has what both sides need. src/plant.tests sets up the small plant that most tests play in, and src/shifts.tests one with shifts and a second officer.
 
-The page uses Stet's look, data table, pagination, MultiSelect, dialogs, menus, tabs, toasts, tooltips, icons and diff view. It leaves out `sortable`, since lessons go by date and units by when they were added, and `shortcuts`, since people come for a few presses a week. The interface is in English, and text that people write in Arabic runs from right to left.
+The page uses Stet's look, data table, pagination, MultiSelect, dialogs, menus, tabs, toasts, tooltips, icons and diff view. It stops a press with site/src/deciding.stet, since Stet's `calls.deciding_on` lets some changes through. It leaves out `sortable`, since lessons go by date and units by when they were added, and `shortcuts`, since people come for a few presses a week. The interface is in English, and text that people write in Arabic runs from right to left.
 
 ## Putting it online
 Stet's pages are experimental. `--verify`, `stet deploy` and out/backup need Stet's extra tools, which are a separate download. Without them the release is built but not verified, and `stet deploy` stops, so run out/main yourself and back it up while it's stopped.
