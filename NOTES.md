@@ -78,7 +78,7 @@ Who may see and do what:
 - A supervisor who is barred from endorsing a dismissal is told why, isn't listed or asked as an endorser, and may still challenge it.
 - An endorsement still counts after its author moves to another unit or leaves.
 - If the lesson or the reply changes while it's on someone's screen, their next reply, verdict, check, comment, withdrawal or "I've read this" about it is stopped once. So is a verdict or a check, if the unit's tagged equipment changes, and an adoption, if the lesson or either unit's wording does. What they typed stays, and they can press again.
-- That stop comes however long ago the change was, even if it was undone, whatever a dialog offered in between, and after signing in again. A double click, tap or Enter is one press. A supervisor's own reply or adoption stops nothing in the tab that sent it.
+- That stop comes however long ago the change was, whatever a dialog offered in between, and after signing in again. It comes even if the change was undone, unless a colleague reworded a reply and put it back while the supervisor was typing theirs. A double click, tap or Enter is one press. A supervisor's own reply or adoption stops nothing in the tab that sent it.
 - A page that's reloaded starts afresh, and stops no press for an earlier change. One that nobody has clicked or typed in may reload by itself when its session ends.
 - If a dismissal becomes a change or a plan, or is sent back, while a peer's review dialog is open, the dialog says that it needs no review, and offers no verdict. An officer's dialog likewise says when their check can no longer be given. The note stays until they close it. The dialog for adopting also says when that's no longer possible.
 - A lesson shows "Corrected by", with the officer's name and the time, for each saved change to its account, tags or due date, and likewise "Withdrawn by". Saving it unchanged adds nothing, and nor does putting the same tags in another order.

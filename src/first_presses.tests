@@ -162,3 +162,18 @@ test "a colleague's wording stops a press, even if it puts back what this superv
     }
   })
 }
+
+test "two quick Enters in a plan's field are one press, so the second doesn't get past the stop" {
+  before_any_reply(plant => {
+    reply(plant.majed, plant.inlet, plan_for())
+    tab = plant.faisal.open_tab("/lessons/1")
+    tab.click("Reword")
+    tab.type("Who's responsible", "Faisal")
+    edit_lesson_as(plant.huda, it => it.due = day("2027-03-09"))
+    for (pause, wordings) in [(10s, 1), (0s, 1), (1s, 2)] {
+      wait(pause)
+      tab.press_in("Who's responsible", "enter")
+      expect plant.reply_of(plant.inlet).wordings.size == wordings
+    }
+  })
+}

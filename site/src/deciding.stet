@@ -54,6 +54,11 @@ fn has_just_stopped() -> Bool {
   @stopped_at is some(moment) and Clock.monotonic() - moment < 500ms
 }
 
+// For each control in which Enter sends such a form.
+pub fn drop_second_enter(event: KeyEvent) {
+  if has_just_stopped() { event.prevent_default() }
+}
+
 // Sends a form. A double click, tap or Enter is one press, so its second half can't get past a
 // stop. Stet only sees to that for a press that calls the server.
 pub view SendButton(children: view(), ...button) {
@@ -61,7 +66,7 @@ pub view SendButton(children: view(), ...button) {
     on.click={
       if has_just_stopped() and (event.click_count > 1 or event.touch) { event.prevent_default() }
     }
-    on.keydown.enter={if has_just_stopped() { event.prevent_default() }}
+    on.keydown.enter={drop_second_enter(event)}
     ...
   >
     children()

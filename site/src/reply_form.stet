@@ -134,7 +134,7 @@ view ReplyForm(reply: UnitReply, on.save: Edit<Answer?>, on.close, on.give_up) {
 
 view PlanFields(edit plan: Draft<Plan>) {
   <TextArea label="What keeps people safe meanwhile" value={edit @plan.meanwhile} required/>
-  <div class="pair">
+  <div class="pair" on.keydown.enter={deciding.drop_second_enter(event)}>
     <Field label="Who's responsible" value={edit @plan.responsible} dir="auto" required/>
     <Field label="Target date" type="date" value={edit @plan.target} required/>
   </div>
