@@ -4,15 +4,16 @@ A safety bulletin board for a gas plant. The safety officer posts a lesson from 
 
 ## Limits that an officer has to watch for
 
-- **A sent-back reply that comes back as a dismissal doesn't return to you.** It isn't listed under "Waiting for you", and a unit with none of the tagged equipment settles as soon as it rewords it, however slightly. Look at the lesson again, and send the reply back if it still won't do.
+- **A sent-back reply that comes back as a dismissal doesn't return to you.** It isn't listed under "Waiting for you", and a unit with none of the tagged equipment settles as soon as it rewords it, however slightly, or adopts another unit's dismissal, even a challenged one. Look at the lesson again, and send the reply back if it still won't do.
 - **You can't take back an agreed deadline once its plan has been reworded,** except by accepting another plan. Only the current wording can be sent back, which leaves the earlier target as the deadline, and moving the lesson's due date doesn't affect that unit. So check a target before you accept it.
 - **Other spellings count as different names.** Names that differ only in spaces or hyphens are one, but "KO drum" isn't "Knock out drum". If a unit has one and the lesson the other, its dismissal needs no endorsement. So look through the list before you add a kind.
 - **Twins that are already saved aren't merged.** An earlier release could list both "Knock out drum" and "Knockout drum", or "Train 1" and "Train-1". They can still be used and edited, and stay separate. So tag a lesson with both kinds.
 
-These known limits are bugs 5, 6, 10 and 11 of REVIEWS.md. Its others are mended.
+There are also four known bugs.
 
 - A reply's history says "No changes" if a dismissal has become a change with the same text, or the other way round. Compare the two wordings' headings.
-- Arabic that has a Latin word in it is out of order in two places: a lesson's title on the Actions page, and the reason for a withdrawal.
+- On the Actions page, an Arabic title is out of order if it has a Latin word in it.
+- On a lesson's page, an Arabic reason for a withdrawal is out of order if it has a Latin word in it.
 - A crew member who is moved to another unit, and marks its reply as read, loses their reading of their first unit's reply to that lesson.
 
 ## Starting it
@@ -95,7 +96,7 @@ A *wording* is one version of a unit's reply. A *verdict* is a supervisor's endo
 
 ## What's only tested
 
-src/model.tests compares the server with a plain model of NOTES.md, over long random histories in which people move, units change and days pass. That and the other tests are all that cover these:
+src/model.tests compares the server with a plain model of the rules here and in NOTES.md, over long random histories in which people move, units change and days pass. That and the other tests are all that cover these:
 
 - That the pages ask about the right lesson, draw what they're sent, name the wording and the equipment that were on the screen, and stop a press if those have changed (src/decisions.tests, src/first_presses.tests, src/coverage.tests, src/checks.tests, src/adoptions.tests).
 - That no form is saved while its equipment picker has text that wasn't chosen (src/picker.tests).
