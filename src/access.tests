@@ -10,13 +10,14 @@ import ./comments
 import ./lessons
 import ./main { play }
 import ./people { Placement, invited }
-import ./plans { plan_for }
-import ./plant { Plant, add_unit, details_seen, lesson_about, set_up_plant }
+import ./plant { Plant, add_unit, set_up_plant }
 import ./progress { standings }
 import ./readings
-import ./replies { Subject, dismissal, reply, rewording, subject_seen }
+import ./replies { Subject }
 import ./equipment
 import ./board
+import ./samples { dismissal, lesson_about, other_dismissal, plan_for }
+import ./steps { details_seen, reply, subject_seen }
 
 with scenarios
 
@@ -149,7 +150,7 @@ test "another unit's crew can't tell what a reply says" {
   two_worlds.run(play, worlds => {
     plant = set_up_plant()
     seen = Seen.of(details_seen(plant.faisal, plant.post(plant.lesson())))
-    saves = [dismissal, rewording].map(
+    saves = [dismissal, other_dismissal].map(
       it => Server.replies.save(1, plant.inlet, seen, Edit.of(none, some(it)))
     )
     outsiders = [plant.yusuf, joined("Ziad")]

@@ -2,14 +2,12 @@ import calls { Seen }
 import test_tabs { css }
 import server/scenarios { TestClient }
 import ./account { signed_in }
-import ./checks { accept, send_back }
 import ./deadlines { agree_on_plan }
-import ./plans { plan_for }
-import ./plant { details_seen, lesson_about }
-import ./replies { dismissal, improvement, reply }
+import ./samples { dismissal, lesson_about, plan_for, sound_change }
 import ./shifts { awaiting_inlet }
 import ./board
 import ./lessons
+import ./steps { accept, details_seen, reply, send_back }
 
 with scenarios, test_tabs
 
@@ -61,7 +59,7 @@ test "a row is overdue by its unit's deadline, and goes when the plan becomes a 
     expect rows_for(plant.huda) == ["{start} | Sep 30, 2027 | To be checked | Jun 30, 2027 Overdue"]
     send_back(plant.huda, plant.inlet, 3)
     expect rows_for(plant.huda) == ["{start} | Sep 30, 2027 | Sent back | Jun 30, 2027 Overdue"]
-    reply(plant.majed, plant.inlet, improvement, was: plan_for("2027-09-30"))
+    reply(plant.majed, plant.inlet, sound_change, was: plan_for("2027-09-30"))
     expect rows_for(plant.huda).is_empty()
   })
 }

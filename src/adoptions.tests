@@ -3,15 +3,14 @@ import test_tabs { css }
 import server/scenarios { TestClient, kill, start, wait }
 import ./account { signed_in }
 import ./actions
-import ./checks { accept, first_change, send_back }
 import ./comments
-import ./peers { race }
 import ./people { reassign }
-import ./plans { plan_for }
-import ./plant { day, details_seen, edit_lesson_as }
+import ./plant { edit_lesson_as }
 import ./readings
-import ./replies { challenge, dismissal, endorse, improvement, reply, rewording }
+import ./replies
+import ./samples { day, dismissal, other_dismissal, plan_for, sound_change, weak_change }
 import ./shifts { ShiftPlant, before_any_reply }
+import ./steps { accept, challenge, details_seen, endorse, race, reply, send_back }
 import ./to_do
 
 with scenarios, test_tabs
@@ -32,13 +31,13 @@ const noon = "Mar 1, 2027, 12:00 PM"
 
 test "an adopted change is credited to its writer, and needs an acceptance of its own" {
   before_any_reply(plant => {
-    reply(plant.majed, plant.inlet, improvement)
+    reply(plant.majed, plant.inlet, sound_change)
     accept(plant.huda, plant.inlet, 0, "I saw the gauge.")
     plant.faisal.send(Server.comments.add(1, plant.inlet, Seen.of(0), "It took a week."))
     inlet = plant.reply_of(plant.inlet)
     tab = plant.noura.open_tab("/lessons/1")
     tab.click(opener)
-    expect tab.texts(css("dialog .adopted p")) == [improvement.text, "Majed, {noon}"]
+    expect tab.texts(css("dialog .adopted p")) == [sound_change.text, "Majed, {noon}"]
     expect tab.is_focused(css("dialog h2")) and plant.standings()[1] is :unanswered
     wait(5m)
     tab.click("Adopt these words")
@@ -51,7 +50,7 @@ test "an adopted change is credited to its writer, and needs an acceptance of it
 
     line: Text = "Written by Majed for Inlet. Adopted by Noura, Mar 1, 2027, 12:05 PM"
     crew = signed_in("Ali").open_tab("/lessons/1")
-    expect crew.texts(css(".wording p")) == [improvement.text, line]
+    expect crew.texts(css(".wording p")) == [sound_change.text, line]
     expect not crew.screen().contains("I saw the gauge.") and crew.count(css(".comment")) == 0
 
     office = plant.huda.open_tab("/lessons/1")
@@ -63,7 +62,7 @@ test "an adopted change is credited to its writer, and needs an acceptance of it
     kill()
     start([])
     crew.reload()
-    expect crew.texts(css(".wording p")) == [improvement.text, line]
+    expect crew.texts(css(".wording p")) == [sound_change.text, line]
   })
 }
 
@@ -117,24 +116,24 @@ test "a plan can be adopted until its target ends in the plant, whatever the ado
 
 test "adopted words name their first writer, don't follow the original, and can be reworded" {
   before_any_reply(plant => {
-    reply(plant.majed, plant.inlet, first_change)
+    reply(plant.majed, plant.inlet, weak_change)
     plant.adopt(plant.noura, plant.sweetening, from: plant.inlet)
     plant.adopt(plant.khalid, plant.sulfur, from: plant.sweetening)
-    reply(plant.faisal, plant.inlet, improvement, was: first_change)
+    reply(plant.faisal, plant.inlet, sound_change, was: weak_change)
     send_back(plant.huda, plant.inlet, 3)
     expect plant.standings() == [:sent_back, :to_be_checked, :to_be_checked]
     tab = plant.huda.open_tab("/lessons/1")
     line: Text = "Written by Majed for Inlet. Adopted by Noura, {noon}"
-    expect tab.texts(css("[aria-label=Sweetening] .wording p")) == [first_change.text, line]
+    expect tab.texts(css("[aria-label=Sweetening] .wording p")) == [weak_change.text, line]
     expect tab.texts(css("[aria-label=Sulfur] .wording p"))
-      == [first_change.text, "Written by Majed for Inlet. Adopted by Khalid, {noon}"]
+      == [weak_change.text, "Written by Majed for Inlet. Adopted by Khalid, {noon}"]
 
-    reply(plant.sara, plant.sweetening, first_change, was: first_change)
-    reply(plant.sara, plant.sweetening, dismissal, was: first_change)
+    reply(plant.sara, plant.sweetening, weak_change, was: weak_change)
+    reply(plant.sara, plant.sweetening, dismissal, was: weak_change)
     crew = signed_in("Ali").open_tab("/lessons/1")
     crew.click("1 earlier wording")
     expect crew.texts(css(".wording p")) == [dismissal.text, "Sara, {noon}"]
-    expect crew.texts(css(".earlier p")) == [first_change.text, line]
+    expect crew.texts(css(".earlier p")) == [weak_change.text, line]
   })
 }
 
@@ -143,7 +142,7 @@ test "adopting is a rewording that the crew has to read, unless the reply alread
     reply(plant.noura, plant.sweetening, dismissal)
     endorse(plant.khalid, plant.sweetening, 0)
     signed_in("Ali").send(Server.readings.mark(1, Seen.of(0)))
-    reply(plant.majed, plant.inlet, improvement)
+    reply(plant.majed, plant.inlet, sound_change)
     plant.adopt(plant.noura, plant.sweetening, from: plant.inlet)
     expect plant.reply_of(plant.sweetening).readers?.have_not == ["Ali"]
 
@@ -161,7 +160,7 @@ test "adopting is a rewording that the crew has to read, unless the reply alread
 
 test "only another unit's supervisor adopts a reply, and only for their own unit" {
   before_any_reply(plant => {
-    reply(plant.majed, plant.inlet, improvement)
+    reply(plant.majed, plant.inlet, sound_change)
     for outsider in [signed_in("Ali"), plant.huda, plant.faisal] {
       expect not outsider.open_tab("/lessons/1").is_visible("Adopt for our unit")
       for id in [plant.inlet, plant.sweetening] {
@@ -193,7 +192,7 @@ fn Bar.impose(self, plant: ShiftPlant) {
 
 test "nobody adopts a sent-back wording, a retired unit's reply or one to a withdrawn lesson" {
   before_any_reply(plant => {
-    reply(plant.majed, plant.inlet, improvement)
+    reply(plant.majed, plant.inlet, sound_change)
     bar = each(Bar.all)
     tab = plant.noura.open_tab("/lessons/1")
     tab.click(opener)
@@ -218,7 +217,7 @@ test "nobody reviews their own words in another unit's reply, even once those ar
     expect plant.majed.open_tab("/lessons/1").texts(css(".barred")) == [why]
 
     // Sulfur's copy names only Sara, but Majed's words and Noura's adoption are behind it.
-    reply(plant.sara, plant.sweetening, rewording, was: dismissal)
+    reply(plant.sara, plant.sweetening, other_dismissal, was: dismissal)
     expect endorse(plant.majed, plant.sweetening, 2) fails e and e.message == why
     plant.give(plant.sulfur, plant.receiver)
     plant.adopt(plant.khalid, plant.sulfur, from: plant.sweetening)
@@ -242,7 +241,7 @@ test "a writer and an endorser don't endorse each other by way of an adopted cop
   before_any_reply(plant => {
     plant.give(plant.sulfur, plant.receiver)
     reply(plant.majed, plant.inlet, dismissal)
-    reply(plant.khalid, plant.sulfur, rewording)
+    reply(plant.khalid, plant.sulfur, other_dismissal)
     plant.adopt(plant.noura, plant.sweetening, from: plant.inlet)
     presses = [(plant.khalid, plant.sweetening, Size(2)), (plant.majed, plant.sulfur, 1)]
     first = each(0, 1)
@@ -254,8 +253,8 @@ test "a writer and an endorser don't endorse each other by way of an adopted cop
 
 test "an officer can't accept a reply that they wrote, helped with or adopted" {
   before_any_reply(plant => {
-    reply(plant.majed, plant.inlet, first_change)
-    reply(plant.faisal, plant.inlet, improvement, was: first_change)
+    reply(plant.majed, plant.inlet, weak_change)
+    reply(plant.faisal, plant.inlet, sound_change, was: weak_change)
     plant.adopt(plant.noura, plant.sweetening, from: plant.inlet)
     for name in ["Majed", "Faisal", "Noura"] {
       reassign(plant.huda, name, :officer)
@@ -270,20 +269,20 @@ test "a rewording stops the first press, and the second adopts the new words" {
   before_any_reply(plant => {
     reply(plant.noura, plant.sweetening, dismissal)
     endorse(plant.khalid, plant.sweetening, 0)
-    reply(plant.majed, plant.inlet, first_change)
+    reply(plant.majed, plant.inlet, weak_change)
     tab = plant.noura.open_tab("/lessons/1")
     tab.click(opener)
     expect tab.texts(css("dialog .replaced .words")) == [dismissal.text]
     expect tab.texts(css("dialog .pill")) == ["Dismissal endorsed"]
-    reply(plant.faisal, plant.inlet, improvement, was: first_change)
+    reply(plant.faisal, plant.inlet, sound_change, was: weak_change)
     wait(each(0s, 10s))
     tab.click("Adopt these words")
     expect plant.standings()[1] is :endorsed
-    expect tab.texts(css("dialog .adopted .words")) == [improvement.text]
+    expect tab.texts(css("dialog .adopted .words")) == [sound_change.text]
 
     tab.click("Adopt these words")
     expect tab.texts(css(".own .wording p"))
-      == [improvement.text, "Written by Faisal for Inlet. Adopted by Noura, {noon}"]
+      == [sound_change.text, "Written by Faisal for Inlet. Adopted by Noura, {noon}"]
     tab.click(css(".own summary"))
     expect tab.texts(css(".own .review strong")) == ["Endorsed by Khalid (lapsed)"]
 
@@ -303,7 +302,7 @@ fn Changed.make(self, plant: ShiftPlant) {
   if self is :lesson | :all_three { edit_lesson_as(plant.huda, it => it.due = day("2027-03-09")) }
   if self is :ours | :all_three { reply(plant.sara, plant.sweetening, dismissal) }
   if self is :theirs | :all_three {
-    reply(plant.faisal, plant.inlet, improvement, was: first_change)
+    reply(plant.faisal, plant.inlet, sound_change, was: weak_change)
   }
 }
 
@@ -312,11 +311,11 @@ test "the press is stopped just once if the lesson or either reply changes, or a
   before_any_reply(plant => {
     (changed, timing) = (each(Changed.all), each(Timing.all))
     if timing is :before_their_reply and changed is :theirs | :all_three { return }
-    if timing is not :before_their_reply { reply(plant.majed, plant.inlet, first_change) }
+    if timing is not :before_their_reply { reply(plant.majed, plant.inlet, weak_change) }
     tab = plant.noura.open_tab("/lessons/1")
     if timing is :before_their_reply | :before_opening { changed.make(plant) }
     wait(10s)
-    if timing is :before_their_reply { reply(plant.majed, plant.inlet, first_change) }
+    if timing is :before_their_reply { reply(plant.majed, plant.inlet, weak_change) }
     wait(10s)
     tab.click(opener)
     if timing is :while_open | :unheard { changed.make(plant) }
@@ -347,9 +346,9 @@ test "a reply that arrives while the page is open is adopted at one press, and o
 
 test "an adoption that races a rewording never takes the new words, or overwrites them" {
   before_any_reply(plant => {
-    reply(plant.majed, plant.inlet, first_change)
+    reply(plant.majed, plant.inlet, weak_change)
     is_ours = each(true, false)
-    was = if is_ours { none } else { some(first_change) }
+    was = if is_ours { none } else { some(weak_change) }
     (writer, unit_id) = if is_ours {
       (plant.sara, plant.sweetening)
     } else {
@@ -357,7 +356,7 @@ test "an adoption that races a rewording never takes the new words, or overwrite
     }
 
     seen = Seen.of(details_seen(plant.huda))
-    saving = Server.replies.save(1, unit_id, seen, Edit.of(was, some(improvement)))
+    saving = Server.replies.save(1, unit_id, seen, Edit.of(was, some(sound_change)))
     adopting = plant.adoption(plant.sweetening, from: plant.inlet)
     answers = race(() => writer.post_call(saving), () => plant.noura.post_call(adopting))
 
@@ -365,14 +364,14 @@ test "an adoption that races a rewording never takes the new words, or overwrite
     expect is_adopted or answers[1].contains("changed_elsewhere")
     expect (answers[0].status() == 200) == not (is_ours and is_adopted)
     expect plant.reply_of(plant.sweetening).wordings.map(it => it.answer)
-      == if is_adopted { [first_change] } else if is_ours { [improvement] } else { [] }
+      == if is_adopted { [weak_change] } else if is_ours { [sound_change] } else { [] }
   })
 }
 
 test "of two units that adopt each other's replies at once, exactly one succeeds" {
   before_any_reply(plant => {
-    reply(plant.majed, plant.inlet, first_change)
-    reply(plant.noura, plant.sweetening, improvement)
+    reply(plant.majed, plant.inlet, weak_change)
+    reply(plant.noura, plant.sweetening, sound_change)
     first = plant.adoption(plant.inlet, from: plant.sweetening)
     second = plant.adoption(plant.sweetening, from: plant.inlet)
     answers = race(() => plant.majed.post_call(first), () => plant.noura.post_call(second))

@@ -1,10 +1,10 @@
 import test_tabs { BrowserTab, css, role }
 import server/scenarios { wait }
-import ./checks { accept }
 import ./lessons { LessonDetails }
-import ./plant { Plant, day, in_plant }
+import ./plant { Plant, in_plant }
 import ./progress { complete_lesson }
-import ./replies { challenge, dismissal, improvement, reply }
+import ./samples { day, dismissal, sound_change }
+import ./steps { accept, challenge, reply }
 
 with scenarios, test_tabs
 
@@ -93,7 +93,7 @@ test "the second page starts where the first one ends" {
 test "the officer sees which units are behind, with the worst first" {
   in_plant(plant => {
     busy_week(plant)
-    reply(plant.noura, plant.ngl, improvement, number: 3)
+    reply(plant.noura, plant.ngl, sound_change, number: 3)
     accept(plant.officer, plant.ngl, 1, number: 3)
     tab = plant.officer.open_tab("/")
     expect tab.texts(css(".behind bdi")) == ["Inlet", "Sulfur Recovery", "NGL Recovery"]

@@ -2,24 +2,14 @@ import calls { Edit }
 import test_tabs { css }
 import server/scenarios { TestClient, kill, start, wait }
 import ./account { signed_in }
-import ./peers { race }
 import ./people { reassign }
-import ./plant { details_seen }
-import ./replies { challenge, dismissal, endorse, improvement, reply, rewording, subject_seen }
+import ./replies
 import ./responses { Objection }
+import ./samples { dismissal, other_dismissal, sound_change, weak_change }
 import ./shifts { ShiftPlant, awaiting_inlet }
+import ./steps { accept, challenge, details_seen, endorse, race, reply, send_back, subject_seen }
 
 with scenarios
-
-pub fn accept(officer: TestClient, unit_id: Str, position: Size, note: Str = "", number: Int = 1) {
-  seen = subject_seen(officer, unit_id, position, number)
-  officer.send(Server.checks.add(number, unit_id, seen, :accepted, note))
-}
-
-pub fn send_back(officer: TestClient, unit_id: Str, position: Size, reason: Str = "Show me.") {
-  seen = subject_seen(officer, unit_id, position)
-  officer.send(Server.checks.add(1, unit_id, seen, :sent_back, reason))
-}
 
 test "a challenged dismissal that's resent as a change settles nothing until it's accepted" {
   awaiting_inlet(plant => {
@@ -35,23 +25,18 @@ test "a challenged dismissal that's resent as a change settles nothing until it'
     expect accept(plant.officer, plant.inlet, 3) fails e
       and e.message == Objection.sent_back.message
 
-    reply(plant.faisal, plant.inlet, improvement, was: resent)
+    reply(plant.faisal, plant.inlet, sound_change, was: resent)
     accept(plant.huda, plant.inlet, 4)
-    reply(plant.faisal, plant.inlet, improvement, was: improvement)
+    reply(plant.faisal, plant.inlet, sound_change, was: sound_change)
     expect plant.standings()[0] is :verified and plant.stage() is :complete
   })
 }
 
 // Majed reports a change, Faisal rewords it at position 3, and Majed is made an officer.
 pub fn promote_an_author(plant: ShiftPlant) {
-  reply(plant.majed, plant.inlet, first_change)
-  reply(plant.faisal, plant.inlet, improvement, was: first_change)
+  reply(plant.majed, plant.inlet, weak_change)
+  reply(plant.faisal, plant.inlet, sound_change, was: weak_change)
   reassign(plant.huda, "Majed", :officer)
-}
-
-pub const first_change: responses.Answer = responses.Answer {
-  stance: :changed,
-  text: "We told the crew.",
 }
 
 test "only an officer checks a reply, and one who has worded it can only send it back" {
@@ -84,13 +69,13 @@ test "a reply that's accepted just as it's sent back ends up sent back" {
 
 test "an acceptance that races a rewording never lands on the new words" {
   awaiting_inlet(plant => {
-    reply(plant.majed, plant.inlet, first_change)
+    reply(plant.majed, plant.inlet, weak_change)
     seen = subject_seen(plant.huda, plant.inlet, 2)
     saving = Server.replies.save(
       1,
       plant.inlet,
       Seen.of(details_seen(plant.huda)),
-      Edit.of(some(first_change), some(improvement)),
+      Edit.of(some(weak_change), some(sound_change)),
     )
     answers = race(
       () => plant.faisal.post_call(saving),
@@ -105,7 +90,7 @@ test "an acceptance that races a rewording never lands on the new words" {
 
 test "a settled dismissal can be sent back, and then takes nothing more until it's reworded" {
   awaiting_inlet(plant => {
-    reply(plant.majed, plant.inlet, improvement)
+    reply(plant.majed, plant.inlet, sound_change)
     accept(plant.huda, plant.inlet, 2)
     expect plant.stage() is :complete
     expect accept(plant.huda, plant.sweetening, 0) fails e
@@ -118,7 +103,7 @@ test "a settled dismissal can be sent back, and then takes nothing more until it
     expect challenge(plant.faisal, plant.sweetening, 0) fails e and e.message == why
     expect send_back(plant.officer, plant.sweetening, 0) fails e and e.message == why
 
-    reply(plant.noura, plant.sweetening, rewording, was: dismissal)
+    reply(plant.noura, plant.sweetening, other_dismissal, was: dismissal)
     expect plant.standings()[1] is :awaiting
     endorse(plant.faisal, plant.sweetening, 3)
     expect plant.stage() is :complete
@@ -142,7 +127,7 @@ test "sending back takes a reason of up to 1,000 characters, and a reply to send
 test "a screen that's out of date can't check new words, or new equipment" {
   awaiting_inlet(plant => {
     reply(plant.majed, plant.inlet, dismissal)
-    reply(plant.faisal, plant.inlet, improvement, was: dismissal)
+    reply(plant.faisal, plant.inlet, sound_change, was: dismissal)
     expect send_back(plant.huda, plant.inlet, 2) fails e and e.message.contains("has been reworded")
     seen = subject_seen(plant.huda, plant.inlet, 3)
     plant.tag(plant.detector)
@@ -154,7 +139,7 @@ test "a screen that's out of date can't check new words, or new equipment" {
 test "an officer sends a change back and accepts its rewording, and both stay on record"
     with test_tabs {
   awaiting_inlet(plant => {
-    reply(plant.majed, plant.inlet, first_change)
+    reply(plant.majed, plant.inlet, weak_change)
     tab = plant.huda.open_tab("/lessons/1")
     tab.click("Send back Inlet's reply")
     tab.type("Why you're sending it back", " ")
@@ -166,7 +151,7 @@ test "an officer sends a change back and accepts its rewording, and both stay on
     expect tab.texts(css("[aria-label=Inlet] button")) == ["Send comment"]
 
     wait(1m)
-    reply(plant.faisal, plant.inlet, improvement, was: first_change)
+    reply(plant.faisal, plant.inlet, sound_change, was: weak_change)
     tab.reload()
     tab.click("Accept Inlet's reply")
     tab.click("Accept these words")
@@ -193,7 +178,7 @@ test "an officer who worded a reply is told why they can't accept it" with test_
 
 test "a new tag stops an open acceptance once, and leaves an earlier one short" with test_tabs {
   awaiting_inlet(plant => {
-    reply(plant.majed, plant.inlet, improvement)
+    reply(plant.majed, plant.inlet, sound_change)
     accept(plant.huda, plant.inlet, 2)
     plant.tag(plant.detector)
     expect plant.stage() is :open and plant.standings()[0] is :to_be_checked
@@ -216,7 +201,7 @@ test "a new tag stops an open acceptance once, and leaves an earlier one short" 
 
 test "what was said in favor of a sent-back wording is shown as lapsed" with test_tabs {
   awaiting_inlet(plant => {
-    reply(plant.majed, plant.inlet, improvement)
+    reply(plant.majed, plant.inlet, sound_change)
     accept(plant.huda, plant.inlet, 2)
     send_back(plant.officer, plant.inlet, 2)
     send_back(plant.huda, plant.sweetening, 0)

@@ -3,7 +3,8 @@ import server/scenarios { wait }
 import ./people { reassign }
 import ./plant { in_plant }
 import ./progress { complete_lesson }
-import ./replies { dismissal, reply, rewording }
+import ./samples { dismissal, other_dismissal }
+import ./steps { reply }
 import ./unit_replies
 
 with scenarios
@@ -21,7 +22,7 @@ test "a crew's comments reach their unit and the officer, and say which wording 
     expect tab.value("Comment on Inlet's reply") == ""
       and not tab.is_visible("On an earlier wording")
 
-    reply(plant.faisal, plant.inlet, rewording, was: dismissal)
+    reply(plant.faisal, plant.inlet, other_dismissal, was: dismissal)
     plant.faisal.send(Server.comments.add(1, plant.inlet, Seen.of(3), "Thanks, reworded."))
     wait(10s)
     expect tab.texts(css(".comment strong")) == ["Ali", "Faisal"]
@@ -38,7 +39,7 @@ test "a comment that was typed before a rewording isn't put on the new words una
     reply(plant.faisal, plant.inlet, dismissal)
     tab = plant.ali.open_tab("/lessons/1")
     tab.type("Comment on Inlet's reply", "That's true. I checked it.")
-    reply(plant.faisal, plant.inlet, rewording, was: dismissal)
+    reply(plant.faisal, plant.inlet, other_dismissal, was: dismissal)
     wait(10s)
     tab.click("Send comment to Inlet")
     expect tab.count(css(".comment")) == 0 and tab.has_text(css(".crew"), "changed since")

@@ -3,8 +3,9 @@ import calls { Seen }
 import test_tabs { css }
 import server/scenarios { kill, start, wait }
 import ./plant { edit_lesson_as }
-import ./replies { Subject, endorse }
+import ./replies { Subject }
 import ./shifts { ShiftPlant, in_shift_plant }
+import ./steps { endorse }
 
 with scenarios, test_tabs
 

@@ -3,12 +3,11 @@ import test_tabs { css }
 import server/scenarios { TestClient }
 import ./account { signed_in }
 import ./board { Backlog }
-import ./checks { accept, send_back }
 import ./lessons { LessonDetails }
-import ./plans { plan_for }
-import ./plant { day, edit_lesson_as, lesson_about }
-import ./replies { dismissal, improvement, reply }
+import ./plant { edit_lesson_as }
+import ./samples { day, dismissal, lesson_about, plan_for, sound_change }
 import ./shifts { ShiftPlant, awaiting_inlet }
+import ./steps { accept, reply, send_back }
 
 with scenarios, test_tabs
 
@@ -61,7 +60,7 @@ test "a plan's deadline stays while the finished work is checked, and checked ag
   awaiting_inlet(at_first => {
     agree_on_plan(at_first)
     plant = at_first.on("2027-06-20")
-    reply(plant.majed, plant.inlet, improvement, was: plan_for())
+    reply(plant.majed, plant.inlet, sound_change, was: plan_for())
     expect plant.standings()[0] is :to_be_checked and plant.stage() is :open
     accept(plant.huda, plant.inlet, 3)
     expect plant.stage() is :complete

@@ -3,12 +3,12 @@
 import test_tabs { BrowserTab, css }
 import server/scenarios { TestClient, wait }
 import ./account { sign_in_again }
-import ./checks { first_change, send_back }
 import ./lessons { Bulletin }
 import ./people { invited }
 import ./plant { Plant, in_plant }
-import ./replies { dismissal, improvement, reply, rewording }
 import ./responses { Answer }
+import ./samples { dismissal, other_dismissal, sound_change, weak_change }
+import ./steps { reply, send_back }
 import ./unit_replies { UnitReply }
 
 with scenarios, test_tabs
@@ -29,7 +29,7 @@ fn Decision.is_about_lesson(self) -> Bool { self is :answer | :withdraw }
 
 // Inlet's reply, and what replaces it.
 fn Decision.wordings(self) -> (Answer, Answer) {
-  if self is :accept { (first_change, improvement) } else { (dismissal, rewording) }
+  if self is :accept { (weak_change, sound_change) } else { (dismissal, other_dismissal) }
 }
 
 fn Decision.maker(self, plant: Plant) -> TestClient {
@@ -190,12 +190,12 @@ test "signing in again stops no press if nothing has changed" {
 test "a change still stops a press if it came with the answer to another, or came long ago" {
   in_plant(plant => {
     for (supervisor, unit_id) in [(plant.faisal, plant.inlet), (plant.noura, plant.ngl)] {
-      reply(supervisor, unit_id, first_change)
+      reply(supervisor, unit_id, weak_change)
     }
 
     tab = plant.officer.open_tab("/lessons/1")
     tab.type("Comment on NGL Recovery's reply", "Thank you.")
-    reply(plant.faisal, plant.inlet, improvement, was: first_change)
+    reply(plant.faisal, plant.inlet, sound_change, was: weak_change)
     wait(each(0s, 1h))
     tab.click("Send comment to NGL Recovery")
     Decision.accept.prepare(tab)
@@ -208,7 +208,7 @@ test "a supervisor's own rewording doesn't stop their comment on it" {
     reply(plant.faisal, plant.inlet, dismissal)
     tab = plant.faisal.open_tab("/lessons/1")
     tab.click("Reword")
-    tab.type("Why it can't happen here", rewording.text)
+    tab.type("Why it can't happen here", other_dismissal.text)
     tab.click("Send reply")
     wait(10s)
     Decision.comment.prepare(tab)
@@ -226,7 +226,10 @@ test "an open review follows each rewording, and offers a verdict only on a dism
     tab = plant.noura.open_tab("/lessons/1")
     decision.prepare(tab)
     var current = copy dismissal
-    for answer in [each(rewording, improvement), each(dismissal, rewording, improvement)] {
+    for answer in [
+      each(other_dismissal, sound_change),
+      each(dismissal, other_dismissal, sound_change),
+    ] {
       reply(plant.faisal, plant.inlet, answer, was: current)
       current = answer
       wait(10s)

@@ -3,12 +3,11 @@
 import test_tabs { BrowserTab, css }
 import server/scenarios { wait }
 import ./account { sign_in_again }
-import ./checks { accept, first_change, send_back }
-import ./plans { plan_for }
-import ./plant { day, edit_lesson_as }
-import ./replies { dismissal, improvement, reply }
+import ./plant { edit_lesson_as }
 import ./responses { Answer }
+import ./samples { day, dismissal, plan_for, sound_change, weak_change }
 import ./shifts { ShiftPlant, before_any_reply }
+import ./steps { accept, reply, send_back }
 
 with scenarios, test_tabs
 
@@ -55,7 +54,7 @@ test "a plan that's sent back and put off under an open dialog isn't agreed unre
 
 test "a change that's accepted and then gains a tag under an open dialog isn't verified unread" {
   before_any_reply(plant => {
-    reply(plant.majed, plant.inlet, first_change)
+    reply(plant.majed, plant.inlet, weak_change)
     tab = plant.huda.open_tab("/lessons/1")
     tab.click("Accept Inlet's reply")
     tab.type(note_field, note)
@@ -85,16 +84,16 @@ type Reworded = before_opening | before_typing | while_typing | before_starting_
 test "a reply is stopped just once if a colleague has reworded the unit's, whenever that was" {
   set_time_limit(2m)
   before_any_reply(plant => {
-    reply(plant.majed, plant.inlet, first_change)
+    reply(plant.majed, plant.inlet, weak_change)
     tab = plant.faisal.open_tab("/lessons/1")
-    theirs = Answer { ..first_change, stance: :dismissed }
+    theirs = Answer { ..weak_change, stance: :dismissed }
     reworded = each(Reworded.all)
     if reworded is not :before_opening { tab.click("Reword") }
     if reworded is :while_typing | :before_starting_over { tab.type("What we changed", "My own") }
     if reworded is :signed_out {
-      sign_in_again(tab, "Faisal", () => reply(plant.majed, plant.inlet, theirs, was: first_change))
+      sign_in_again(tab, "Faisal", () => reply(plant.majed, plant.inlet, theirs, was: weak_change))
     } else {
-      reply(plant.majed, plant.inlet, theirs, was: first_change)
+      reply(plant.majed, plant.inlet, theirs, was: weak_change)
       wait(10s)
     }
 
@@ -113,7 +112,7 @@ test "a first reply doesn't replace one that a colleague sent while the form was
   before_any_reply(plant => {
     tab = plant.noura.open_tab("/lessons/1")
     tab.click("Write your unit's reply")
-    reply(plant.sara, plant.sweetening, improvement)
+    reply(plant.sara, plant.sweetening, sound_change)
     accept(plant.huda, plant.sweetening, 0)
     wait(10s)
     tab.click("No, it can't happen here")
@@ -127,7 +126,7 @@ test "a first reply doesn't replace one that a colleague sent while the form was
 
 test "a supervisor's own reply or adoption stops none of their next presses" {
   before_any_reply(plant => {
-    reply(plant.majed, plant.inlet, first_change)
+    reply(plant.majed, plant.inlet, weak_change)
     reply(plant.khalid, plant.sulfur, dismissal)
     tab = plant.noura.open_tab("/lessons/1")
     for name in ["Inlet", "Sulfur"] {
@@ -147,11 +146,11 @@ test "a supervisor's own reply or adoption stops none of their next presses" {
 
 test "a colleague's wording stops a press, even if it puts back what this supervisor sent" {
   before_any_reply(plant => {
-    reply(plant.majed, plant.inlet, first_change)
+    reply(plant.majed, plant.inlet, weak_change)
     tab = plant.noura.open_tab("/lessons/1")
     tab.click("Adopt for our unit: Inlet's reply")
     tab.click("Adopt these words")
-    for sent, (was, now) in [(first_change, improvement), (improvement, first_change)] {
+    for sent, (was, now) in [(weak_change, sound_change), (sound_change, weak_change)] {
       tab.type("Comment on Sweetening's reply", "Please read this.")
       reply(plant.sara, plant.sweetening, now, was: was)
       wait(10s)

@@ -2,9 +2,10 @@ import tasks
 import test_tabs { css, role }
 import server/scenarios { kill, start, wait }
 import ./people { invited, person_named }
-import ./plant { day, details_seen, edit_lesson_as, in_plant, lesson_about }
-import ./replies { dismissal, reply }
+import ./plant { edit_lesson_as, in_plant }
+import ./samples { day, dismissal, lesson_about }
 import ./shifts { in_shift_plant }
+import ./steps { details_seen, reply }
 
 with scenarios
 

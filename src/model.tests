@@ -11,12 +11,13 @@ import ./adoptions { OwnReply }
 import ./checks
 import ./comments
 import ./people { reassign }
-import ./plans { plan_for }
-import ./plant { Plant, details_seen, in_plant }
+import ./plant { Plant, in_plant }
 import ./progress
 import ./readings
-import ./replies { Subject, dismissal, improvement, rewording }
+import ./replies { Subject }
 import ./responses { Answer, Finding, Verdict }
+import ./samples { dismissal, other_dismissal, plan_for, sound_change }
+import ./steps { details_seen }
 import ./to_do
 import ./unit_replies { UnitReply }
 
@@ -494,7 +495,8 @@ fn take_step(plant: Plant, edit model: Model, edit rng: random.Rng) {
   (who, unit) = (rng.below(names.size - 1), rng.below(codes.size))
   checker = if rng.below(2) == 0 { who } else { names.size - 1 }
   plan = plan_for("2027-03-{["05", "12", "19"][rng.below(3)]}", responsible: names[rng.below(2)])
-  answer = [dismissal, dismissal, rewording, rewording, improvement, plan, plan][rng.below(7)]
+  answer =
+    [dismissal, dismissal, other_dismissal, other_dismissal, sound_change, plan, plan][rng.below(7)]
   step = steps[rng.below(steps.size)]
   match step {
     :reply_for_own_unit => try_reply(plant, edit model, who, model.people[who].unit, answer)

@@ -7,9 +7,11 @@ import ./lessons { LessonDetails }
 import ./people { Placement, invited, person_named, reassign }
 import ./plant { Plant, in_plant }
 import ./progress { standings }
-import ./replies { Subject, challenge, dismissal, endorse, improvement, reply, rewording }
+import ./replies { Subject }
 import ./reset
+import ./samples { dismissal, other_dismissal, sound_change }
 import ./shifts { in_shift_plant }
+import ./steps { challenge, endorse, race, reply }
 import ./to_do
 import ./unit_replies
 
@@ -41,11 +43,6 @@ test "of two supervisors who endorse each other at once, exactly one succeeds" {
   })
 }
 
-// Sends the calls at once, in each of several orders.
-pub fn race(first: concurrent fn() -> Reply, second: concurrent fn() -> Reply) -> List<Reply> {
-  simulate(only: [], () => tasks.map_index(2, i => if i == 0 { first() } else { second() }))
-}
-
 fn reword_inlet(plant: Plant, supervisor: TestClient, answer: responses.Answer) -> Reply {
   supervisor.post_call(
     Server.replies.save(
@@ -61,7 +58,7 @@ test "an endorsement that races a rewording never lands on the new words" {
   in_plant(plant => {
     reply(plant.faisal, plant.inlet, dismissal)
     answers = race(
-      () => reword_inlet(plant, plant.faisal, rewording),
+      () => reword_inlet(plant, plant.faisal, other_dismissal),
       () => plant.noura.post_call(
         Server.replies.review(1, plant.inlet, about(0, plant.receiver), :endorsed, "")
       ),
@@ -104,13 +101,13 @@ test "of two shifts that reword a reply at once, one is saved and the other is t
     (night_shift, _) = invited("Majed", :supervisor, plant.inlet)
     reply(plant.faisal, plant.inlet, dismissal)
     answers = race(
-      () => reword_inlet(plant, plant.faisal, rewording),
-      () => reword_inlet(plant, night_shift, improvement),
+      () => reword_inlet(plant, plant.faisal, other_dismissal),
+      () => reword_inlet(plant, night_shift, sound_change),
     )
 
     expect answers.count(it => it.status() == 200) == 1
     expect answers.count(it => it.contains("changed_elsewhere")) == 1
-    winner = if answers[0].status() == 200 { rewording } else { improvement }
+    winner = if answers[0].status() == 200 { other_dismissal } else { sound_change }
     shown = plant.faisal.send(Server.unit_replies.to_lesson(1))
     expect shown[0].wordings.map(it => it.answer) == [dismissal, winner]
   })
@@ -130,7 +127,7 @@ test "once a unit has endorsed another, no shift of that one can return it" with
     expect tab.texts(css(".barred")) == [why]
       and not tab.is_visible("Endorse Sweetening's dismissal")
 
-    reply(plant.majed, plant.inlet, rewording, was: dismissal)
+    reply(plant.majed, plant.inlet, other_dismissal, was: dismissal)
     expect endorse(plant.faisal, plant.sweetening, 1) fails e and e.message == why
     reassign(plant.huda, "Sara", :supervisor, plant.sulfur)
     expect endorse(plant.faisal, plant.sweetening, 1) fails e and e.message == why
@@ -204,12 +201,12 @@ test "a dismissal that's reworded while a peer is reading isn't endorsed unread"
     both_dismiss(plant)
     tab = plant.khalid.open_tab("/lessons/1")
     tab.click("Endorse Inlet's dismissal")
-    reply(plant.faisal, plant.inlet, rewording, was: dismissal)
+    reply(plant.faisal, plant.inlet, other_dismissal, was: dismissal)
     wait(10s)
     tab.click("Endorse these words")
     expect standings(plant)[0] is :awaiting
     expect tab.has_text(css("dialog"), "changed since")
-      and tab.has_text(css("dialog"), rewording.text)
+      and tab.has_text(css("dialog"), other_dismissal.text)
     tab.click("Endorse these words")
     expect standings(plant)[0] is :endorsed
   })
@@ -230,10 +227,10 @@ test "the page keeps each verdict beside the words that it was for" with test_ta
     expect tab.texts(css(".progress li .pill"))[0] == "Challenged"
 
     endorse(plant.noura, plant.inlet, 0)
-    reply(plant.faisal, plant.inlet, rewording, was: dismissal)
+    reply(plant.faisal, plant.inlet, other_dismissal, was: dismissal)
     wait(10s)
     tab.click("1 earlier wording")
-    expect tab.texts(css(".wording .words")) == [rewording.text]
+    expect tab.texts(css(".wording .words")) == [other_dismissal.text]
     expect tab.texts(css(".earlier .words")) == [dismissal.text]
     expect tab.texts(css(".history del")) == ["interlocked"]
     expect tab.texts(css(".history .review strong")) == [
@@ -309,7 +306,7 @@ test "a dismissal that becomes a change while a peer is reviewing it needs no re
     tab = plant.khalid.open_tab("/lessons/1")
     tab.click("Endorse Inlet's dismissal")
     tab.type("What you checked (optional)", "I tried the door.")
-    reply(plant.majed, plant.inlet, improvement, was: dismissal)
+    reply(plant.majed, plant.inlet, sound_change, was: dismissal)
     wait(10s)
     expect tab.texts(css("dialog h2")) == ["Inlet's reply now reports a change"]
     expect tab.has_text(css("dialog"), "It needs no review.")

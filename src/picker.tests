@@ -4,8 +4,9 @@ import test_tabs { BrowserTab, css, role }
 import server/scenarios
 import ./account { sign_in_again }
 import ./board { BoardPage }
-import ./replies { dismissal, reply }
+import ./samples { dismissal }
 import ./shifts { ShiftPlant, before_any_reply }
+import ./steps { reply }
 import ./units { ListedUnit }
 import ./equipment
 

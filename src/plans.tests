@@ -1,22 +1,12 @@
 // A unit may answer with a plan, which never settles it.
 import test_tabs { BrowserTab, css }
 import server/scenarios { wait }
-import ./checks { accept }
-import ./plant { day, details_seen }
-import ./replies { challenge, dismissal, endorse, reply }
 import ./responses { Answer, Objection, Plan }
+import ./samples { dismissal, plan_for }
 import ./shifts { awaiting_inlet }
+import ./steps { accept, challenge, endorse, reply }
 
 with scenarios, test_tabs
-
-pub fn plan_for(
-  target: Str = "2027-06-30",
-  text: Str = "Fit a door interlock.",
-  meanwhile: Str = "Two people prove that the barrel is vented.",
-  responsible: Str = "The maintenance planner",
-) -> Answer {
-  Answer { stance: :planned(Plan { meanwhile, responsible, target: day(target) }), text }
-}
 
 fn type_plan(tab: BrowserTab) {
   tab.click("Write your unit's reply")

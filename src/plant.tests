@@ -5,13 +5,14 @@
 // NGL Recovery      pig receiver           Noura       Yusuf
 // Sulfur Recovery   heater                 Khalid
 import calls { Edit, Seen }
-import time
 import server/scenarios { TestClient }
 import ./account { signed_in }
 import ./equipment
 import ./lessons { LessonDetails }
 import ./main { play }
 import ./people { invited }
+import ./samples { lesson_about }
+import ./steps { details_seen }
 import ./units { UnitDetails }
 
 pub data Plant {
@@ -65,29 +66,12 @@ pub fn add_unit(officer: TestClient, code: Str, name: Str, kinds: List<Text>) ->
   officer.send(Server.units.add(UnitDetails { code, name, equipment: kinds }))
 }
 
-pub fn day(text: Str) -> time.Date { time.Date.parse(text) else panic("not a date") }
-
 pub fn Plant.lesson(self, title: Str = "Door opened under pressure") -> LessonDetails {
   lesson_about(title, [@receiver])
 }
 
-pub fn lesson_about(title: Str, tags: List<Text>) -> LessonDetails {
-  LessonDetails {
-    title,
-    story: "A blocked gauge read zero.",
-    advice: "Prove that the barrel is vented.",
-    happened_on: day("2027-02-26"),
-    tags,
-    due: day("2027-03-08"),
-  }
-}
-
 pub fn Plant.post(self, details: LessonDetails) -> Int {
   @officer.send(Server.lessons.post(details))
-}
-
-pub fn details_seen(reader: TestClient, number: Int = 1) -> LessonDetails {
-  reader.send(Server.lessons.bulletin(number)).details
 }
 
 pub fn Plant.edit_lesson(self, change: fn(edit LessonDetails)) { edit_lesson_as(@officer, change) }

@@ -1,7 +1,7 @@
 import server/scenarios { wait }
-import ./checks { accept }
 import ./plant { Plant, add_unit, in_plant }
-import ./replies { challenge, dismissal, endorse, improvement, reply, rewording }
+import ./samples { dismissal, other_dismissal, sound_change }
+import ./steps { accept, challenge, endorse, reply }
 
 with scenarios
 
@@ -15,7 +15,7 @@ pub fn standings(plant: Plant) -> List<Standing> {
 pub fn complete_lesson(plant: Plant, number: Int = 1) {
   reply(plant.faisal, plant.inlet, dismissal, number: number)
   endorse(plant.noura, plant.inlet, 0, number: number)
-  reply(plant.noura, plant.ngl, improvement, number: number)
+  reply(plant.noura, plant.ngl, sound_change, number: number)
   accept(plant.officer, plant.ngl, 1, number: number)
   reply(plant.khalid, plant.sulfur, dismissal, number: number)
 }
@@ -23,7 +23,7 @@ pub fn complete_lesson(plant: Plant, number: Int = 1) {
 test "a lesson waits for every unit's reply, and for each endorsement that's needed" {
   in_plant(plant => {
     reply(plant.faisal, plant.inlet, dismissal)
-    reply(plant.noura, plant.ngl, improvement)
+    reply(plant.noura, plant.ngl, sound_change)
     accept(plant.officer, plant.ngl, 1)
     expect standings(plant) == [:awaiting, :verified, :unanswered] and stage(plant) is :open
     reply(plant.khalid, plant.sulfur, dismissal)
@@ -38,9 +38,9 @@ test "rewording a dismissal reopens its lesson, even if the old words are put ba
     complete_lesson(plant)
     reply(plant.faisal, plant.inlet, dismissal, was: dismissal)
     expect stage(plant) is :complete
-    reply(plant.faisal, plant.inlet, rewording, was: dismissal)
+    reply(plant.faisal, plant.inlet, other_dismissal, was: dismissal)
     expect stage(plant) is :open
-    reply(plant.faisal, plant.inlet, dismissal, was: rewording)
+    reply(plant.faisal, plant.inlet, dismissal, was: other_dismissal)
     expect stage(plant) is :open
   })
 }
@@ -63,7 +63,7 @@ test "a complete lesson reopens when what it rested on changes" {
 
 test "no lesson waits for a retired unit, but retiring them all completes nothing" {
   in_plant(plant => {
-    reply(plant.faisal, plant.inlet, improvement)
+    reply(plant.faisal, plant.inlet, sound_change)
     accept(plant.officer, plant.inlet, 0)
     for id in [plant.ngl, plant.sulfur] { plant.edit_unit(id, it => it.is_retired = true) }
     expect standings(plant) == [:verified] and stage(plant) is :complete

@@ -1,7 +1,8 @@
 import test_tabs { css }
 import server/scenarios { wait }
 import ./plant { in_plant }
-import ./replies { dismissal, reply, rewording }
+import ./samples { dismissal, other_dismissal }
+import ./steps { reply }
 
 with scenarios
 
@@ -16,7 +17,7 @@ test "a supervisor sees who has read the reply, and a rewording has to be read a
     expect not ali.is_visible("I've read this") and not faisal.is_visible("I've read this")
     expect plant.noura.open_tab("/lessons/1").count(css(".readers")) == 0
 
-    reply(plant.faisal, plant.inlet, rewording, was: dismissal)
+    reply(plant.faisal, plant.inlet, other_dismissal, was: dismissal)
     wait(10s)
     expect faisal.texts(css(".readers"))
       == ["Read by 0 of 2 in the crew. Still to read it: Ali and Rami."]
@@ -30,7 +31,7 @@ test "only crew mark a reply as read, and only their own unit's current wording"
     marking = Server.readings.mark(1, Seen.of(0))
     expect plant.faisal.send(marking) fails e and e.kind is :forbidden
     expect plant.yusuf.send(marking) fails e and e.message == "Your unit hasn't replied yet."
-    reply(plant.faisal, plant.inlet, rewording, was: dismissal)
+    reply(plant.faisal, plant.inlet, other_dismissal, was: dismissal)
     expect plant.ali.send(marking) fails e and e.message.contains("has been reworded")
   })
 }

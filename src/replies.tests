@@ -1,53 +1,10 @@
 import server/scenarios { TestClient }
 import ./people { invited, reassign }
-import ./plant { day, details_seen, in_plant }
-import ./units
+import ./plant { in_plant }
+import ./samples { day, dismissal, other_dismissal, sound_change }
+import ./steps { challenge, details_seen, endorse, reply }
 
 with scenarios
-
-pub const dismissal: Answer = Answer { stance: :dismissed, text: "Ours is interlocked." }
-pub const rewording: Answer = Answer { stance: :dismissed, text: "Ours is welded shut." }
-pub const improvement: Answer = Answer { stance: :changed, text: "We fitted a second gauge." }
-
-pub fn reply(
-  supervisor: TestClient,
-  unit_id: Str,
-  answer: Answer,
-  was: Answer? = none,
-  number: Int = 1,
-) {
-  seen = Seen.of(details_seen(supervisor, number))
-  _ = supervisor.send(Server.replies.save(number, unit_id, seen, Edit.of(was, some(answer))))
-}
-
-// A lesson's wordings are at positions 0, 1, 2 and so on, in the order that they were saved. The
-// equipment is what the unit has now.
-pub fn subject_seen(
-  reader: TestClient,
-  unit_id: Str,
-  position: Size,
-  number: Int = 1,
-) -> Seen<Subject> {
-  listed = reader.send(Server.units.list())
-  unit = (listed.first_where(it => it.id == unit_id) else panic("not listed")).unit
-  kinds = details_seen(reader, number).tags.filter(tag => unit.equipment.has(tag))
-  Seen.of(Subject { position, kinds: kinds.sorted() })
-}
-
-pub fn endorse(peer: TestClient, unit_id: Str, position: Size, number: Int = 1) {
-  seen = subject_seen(peer, unit_id, position, number)
-  peer.send(Server.replies.review(number, unit_id, seen, :endorsed, ""))
-}
-
-pub fn challenge(
-  peer: TestClient,
-  unit_id: Str,
-  position: Size,
-  note: Str = "It can be bypassed.",
-) {
-  seen = subject_seen(peer, unit_id, position)
-  peer.send(Server.replies.review(1, unit_id, seen, :challenged, note))
-}
 
 test "only a unit's own supervisor replies for it" {
   in_plant(plant => {
@@ -81,7 +38,7 @@ test "only a supervisor of another unit, who had no hand in a dismissal, reviews
 test "a reply that needs no endorsement can't be given one" {
   in_plant(plant => {
     expect endorse(plant.noura, plant.inlet, 0) fails e and e.message.contains("hasn't replied")
-    reply(plant.faisal, plant.inlet, improvement)
+    reply(plant.faisal, plant.inlet, sound_change)
     expect endorse(plant.noura, plant.inlet, 0) fails e and e.message.contains("reports a change")
     reply(plant.khalid, plant.sulfur, dismissal)
     expect endorse(plant.noura, plant.sulfur, 1) fails e
@@ -106,9 +63,9 @@ test "two supervisors can endorse each other on different lessons, but not on th
 test "a screen that's out of date can't endorse new words, or overwrite them" {
   in_plant(plant => {
     reply(plant.faisal, plant.inlet, dismissal)
-    reply(plant.faisal, plant.inlet, rewording, was: dismissal)
+    reply(plant.faisal, plant.inlet, other_dismissal, was: dismissal)
     expect endorse(plant.noura, plant.inlet, 0) fails e and e.message.contains("has been reworded")
-    expect reply(plant.faisal, plant.inlet, improvement, was: dismissal) fails e
+    expect reply(plant.faisal, plant.inlet, sound_change, was: dismissal) fails e
       and e.code == "changed_elsewhere"
   })
 }

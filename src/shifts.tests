@@ -14,9 +14,10 @@ import ./equipment
 import ./lessons
 import ./main { play }
 import ./people { invited }
-import ./plant { add_unit, day, edit_lesson_as, edit_unit_as, lesson_about }
+import ./plant { add_unit, edit_lesson_as, edit_unit_as }
 import ./progress { Progress }
-import ./replies { dismissal, endorse, reply }
+import ./samples { day, dismissal, lesson_about }
+import ./steps { endorse, reply }
 import ./unit_replies { UnitReply }
 
 pub data ShiftPlant {

@@ -11,10 +11,10 @@ import ./equipment
 import ./lessons
 import ./main { play }
 import ./people { invited }
-import ./plans { plan_for }
-import ./plant { add_unit, in_plant, lesson_about }
-import ./replies { reply }
+import ./plant { add_unit, in_plant }
+import ./samples { lesson_about, plan_for }
 import ./shifts { before_any_reply }
+import ./steps { reply }
 
 with scenarios
 

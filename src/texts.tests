@@ -7,7 +7,8 @@ import ./equipment
 import ./lessons { LessonDetails }
 import ./people { Placement }
 import ./plant { in_plant }
-import ./replies { dismissal, reply }
+import ./samples { dismissal }
+import ./steps { reply }
 import ./units { UnitDetails }
 
 with scenarios

@@ -2,13 +2,13 @@ import calls { Seen }
 import test_tabs { css }
 import server/scenarios { TestClient }
 import ./board { busy_week }
-import ./checks { accept, first_change, promote_an_author, send_back }
+import ./checks { promote_an_author }
 import ./deadlines { agree_on_plan }
 import ./lessons { LessonDetails }
-import ./plans { plan_for }
-import ./plant { day, in_plant, lesson_about }
-import ./replies { dismissal, endorse, improvement, reply }
+import ./plant { in_plant }
+import ./samples { day, dismissal, lesson_about, plan_for, sound_change, weak_change }
 import ./shifts { awaiting_inlet }
+import ./steps { accept, endorse, reply, send_back }
 
 with scenarios, test_tabs
 
@@ -67,11 +67,11 @@ test "a change waits for each officer, and once it's sent back, for each of its 
   awaiting_inlet(plant => {
     people = [plant.officer, plant.huda, plant.faisal, plant.majed, plant.noura]
     (checking, rewording) = ("L-001 Check Inlet's reply", "L-001 Your reply was sent back")
-    reply(plant.majed, plant.inlet, first_change)
+    reply(plant.majed, plant.inlet, weak_change)
     expect people.map(it => tasks_of(it).join("; ")) == [checking, checking, "", "", ""]
     send_back(plant.huda, plant.inlet, 2)
     expect people.map(it => tasks_of(it).join("; ")) == ["", "", rewording, rewording, ""]
-    reply(plant.faisal, plant.inlet, improvement, was: first_change)
+    reply(plant.faisal, plant.inlet, sound_change, was: weak_change)
     accept(plant.huda, plant.inlet, 3)
     expect people.all(it => tasks_of(it).is_empty())
   })
@@ -99,13 +99,13 @@ test "an agreed plan waits for its supervisors from seven days before the deadli
 test "tasks go by their own unit's deadline, and not by their lesson's" {
   awaiting_inlet(plant => {
     agree_on_plan(plant)
-    reply(plant.majed, plant.inlet, improvement, was: plan_for())
-    reply(plant.noura, plant.sweetening, improvement, was: dismissal)
+    reply(plant.majed, plant.inlet, sound_change, was: plan_for())
+    reply(plant.noura, plant.sweetening, sound_change, was: dismissal)
     other = LessonDetails { ..lesson_about("Hose", [plant.flare]), due: day("2027-05-01") }
     reply(
       plant.khalid,
       plant.sulfur,
-      improvement,
+      sound_change,
       number: plant.huda.send(Server.lessons.post(other)),
     )
     huda = plant.on("2027-03-09").huda

@@ -2,9 +2,10 @@
 import test_tabs { css }
 import server/scenarios { TestClient, kill, start, wait }
 import ./people { invited }
-import ./plant { edit_unit_as, in_plant, lesson_about }
-import ./replies { challenge, dismissal, endorse, improvement, reply }
+import ./plant { edit_unit_as, in_plant }
+import ./samples { dismissal, lesson_about, sound_change }
 import ./shifts { in_shift_plant }
+import ./steps { challenge, endorse, reply }
 
 with scenarios, test_tabs
 
@@ -58,7 +59,7 @@ test "each lesson that the unit had answered names its own tags, and the officer
     about_both = plant.post(lesson_about("Both", [plant.receiver, plant.heater]))
     (unanswered, withdrawn) = (plant.post(plant.lesson()), plant.post(plant.lesson()))
     for number in [1, about_both, withdrawn] {
-      reply(plant.faisal, plant.inlet, improvement, number: number)
+      reply(plant.faisal, plant.inlet, sound_change, number: number)
     }
 
     reply(plant.noura, plant.ngl, dismissal, number: unanswered)

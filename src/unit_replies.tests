@@ -1,9 +1,9 @@
 import test_tabs { css }
 import server/scenarios { TestClient, wait }
-import ./checks { accept }
 import ./plant { in_plant }
 import ./progress { complete_lesson }
-import ./replies { dismissal, improvement, reply }
+import ./samples { dismissal, sound_change }
+import ./steps { accept, reply }
 
 with scenarios, test_tabs
 
@@ -60,7 +60,7 @@ test "crew read their own unit's reply, and only how the others stand" {
   in_plant(plant => {
     complete_lesson(plant)
     tab = plant.yusuf.open_tab("/lessons/1")
-    expect tab.texts(css(".wording .words")) == [improvement.text]
+    expect tab.texts(css(".wording .words")) == [sound_change.text]
     expect not tab.is_visible("Reword")
     expect tab.texts(css(".progress .pill"))
       == ["Complete", "Dismissal endorsed", "Change verified", "No such equipment"]
@@ -94,7 +94,7 @@ test "a reply is saved once, whatever the network does" {
 test "the progress bar has a segment for each unit, with the settled ones first" {
   in_plant(plant => {
     reply(plant.faisal, plant.inlet, dismissal)
-    reply(plant.khalid, plant.sulfur, improvement)
+    reply(plant.khalid, plant.sulfur, sound_change)
     accept(plant.officer, plant.sulfur, 1)
     tab = plant.ali.open_tab("/lessons/1")
     segments = [1, 2, 3].map(n => tab.attribute(css(".bar span:nth-child({n})"), "class") else "")
