@@ -122,7 +122,7 @@ Once this release has saved a reply, an adoption, a verdict or a check, expect a
 
 ## Reading the code
 
-Start with src/responses.stet, which has the rules of endorsements, checks, agreed targets and credit for adopted words, and then read src/state.stet and src/access.stet. The other files in src/ export what the screens in site/src/ call, and share/ has what both sides need. src/plant.tests sets up the small plant that most tests play in, and src/shifts.tests one with shifts and a second officer.
+Start with src/responses.stet, which has the rules of endorsements, checks, agreed targets and credit for adopted words, and then read src/state.stet and src/access.stet. The other files in src/ export what the screens in site/src/ call, and share/ has what both sides need. src/plant.tests sets up the plant that the tests play in.
 
 The page uses Stet's look, data table, pagination, MultiSelect, dialogs, menus, tabs, toasts, tooltips, icons and diff view. It stops a press with site/src/deciding.stet, since Stet's `calls.deciding_on` lets some changes through. It leaves out `sortable`, since lessons go by date and units by when they were added, and `shortcuts`, since people come for a few presses a week. The interface is in English, and text that people write in Arabic runs from right to left.
 

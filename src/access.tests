@@ -11,7 +11,6 @@ import ./lessons
 import ./main { play }
 import ./people { Placement, invited }
 import ./plant { Plant, add_unit, set_up_plant }
-import ./progress { standings }
 import ./readings
 import ./replies { Subject }
 import ./equipment
@@ -101,7 +100,7 @@ test "only an officer can tell what someone's email address is" {
     plant = set_up_plant()
     seen = Seen.of(details_seen(plant.faisal, plant.post(plant.lesson())))
     outsiders = [plant.faisal, plant.noura, joined("Ziad"), anonymous()]
-    omar = Placement { name: "Omar", role: :supervisor, unit_id: plant.ngl }
+    omar = Placement { name: "Omar", role: :supervisor, unit_id: plant.sweetening }
     _ = worlds.secretly_either(
       owner: plant.officer,
       outsiders: outsiders,
@@ -111,7 +110,7 @@ test "only an officer can tell what someone's email address is" {
 
     // Everyone tries to reply for Omar's unit and for another, and to review each reply. Omar is
     // then among those who can endorse Inlet's.
-    for (unit_id, position) in [(plant.inlet, Size(0)), (plant.ngl, 1)] {
+    for (unit_id, position) in [(plant.inlet, Size(0)), (plant.sweetening, 1)] {
       saving = Server.replies.save(1, unit_id, seen, Edit.of(none, some(dismissal)))
       for outsider in outsiders { _ = outsider.post_call(saving) }
       subject = Seen.of(Subject { position, kinds: [plant.receiver] })
@@ -119,8 +118,8 @@ test "only an officer can tell what someone's email address is" {
       for outsider in outsiders { _ = outsider.post_call(reviewing) }
     }
 
-    expect standings(plant) == [:challenged, :challenged, :unanswered]
-    try_adopting(plant, outsiders, plant.ngl, replaced: 1)
+    expect plant.standings() == [:challenged, :challenged, :unanswered]
+    try_adopting(plant, outsiders, plant.sweetening, replaced: 1)
     search_every_tab(outsiders, ["", "omar", "omar@example.com"])
   })
 }
@@ -140,7 +139,7 @@ test "nobody in another unit can tell that a crew has commented" {
       ),
     )
     expect plant.noura.send(Server.board.list(:everything, "key", 1)).cards.is_empty()
-    try_adopting(plant, outsiders, plant.ngl)
+    try_adopting(plant, outsiders, plant.sweetening)
     search_every_tab(outsiders, ["", "key", "Ali"])
   })
 }
@@ -161,7 +160,7 @@ test "another unit's crew can't tell what a reply says" {
       () => plant.faisal.post_call(saves[1]),
     )
     expect plant.yusuf.send(Server.board.list(:everything, "interlocked", 1)).cards.is_empty()
-    try_adopting(plant, outsiders, plant.ngl)
+    try_adopting(plant, outsiders, plant.sweetening)
     search_every_tab(outsiders, ["", "interlocked", "welded"])
   })
 }
@@ -182,7 +181,7 @@ test "another unit's crew can't tell what a plan says, or a target that hasn't b
       () => plant.faisal.post_call(saves[0]),
       () => plant.faisal.post_call(saves[1]),
     )
-    try_adopting(plant, outsiders, plant.ngl)
+    try_adopting(plant, outsiders, plant.sweetening)
     search_every_tab(outsiders, ["", "weld", "padlock", "omar"])
   })
 }
@@ -207,7 +206,7 @@ test "another unit's crew can't tell what an officer's note says" {
       _ = outsider.post_call(Server.replies.review(1, plant.inlet, seen, :challenged, "Hurry."))
     }
 
-    try_adopting(plant, outsiders, plant.ngl)
+    try_adopting(plant, outsiders, plant.sweetening)
     search_every_tab(outsiders, ["", "hurry"])
   })
 }

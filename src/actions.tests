@@ -1,13 +1,11 @@
 import calls { Seen }
 import test_tabs { css }
 import server/scenarios { TestClient }
-import ./account { signed_in }
-import ./deadlines { agree_on_plan }
-import ./samples { dismissal, lesson_about, plan_for, sound_change }
-import ./shifts { awaiting_inlet }
 import ./board
 import ./lessons
-import ./steps { accept, details_seen, reply, send_back }
+import ./samples { dismissal, lesson_about, plan_for, sound_change }
+import ./steps { accept, reply, send_back }
+import ./stories { agree_on_plan, awaiting_inlet }
 
 with scenarios, test_tabs
 
@@ -30,20 +28,19 @@ test "each person sees the plans that they may read, until a unit retires or a l
     sweetening = "L-001 Door opened | Sweetening | Omar | Apr 15, 2027 | Plan agreed | Apr 15, 2027"
     for reader in [plant.huda, plant.khalid] { expect rows_for(reader) == [sweetening, inlet] }
 
-    ali = signed_in("Ali")
-    expect rows_for(ali) == [inlet]
+    expect rows_for(plant.ali) == [inlet]
     screens =
-      ["/", "/lessons/1", "/actions", "/units"].map(it => ali.open_tab(it).screen()).join(" ")
+      ["/", "/lessons/1", "/actions", "/units"].map(it => plant.ali.open_tab(it).screen()).join(" ")
     expect screens.contains("Order it now.")
     for secret in ["Weld", "padlock", "Omar", "Ziad"] {
       expect not screens.contains(secret)
-      expect ali.send(Server.board.list(:everything, secret, 1)).cards.is_empty()
+      expect plant.ali.send(Server.board.list(:everything, secret, 1)).cards.is_empty()
     }
 
     plant.retire(plant.sweetening)
     expect rows_for(plant.huda) == [inlet] and "{plant.progress().due}" == "2027-06-30"
     expect send_back(plant.huda, plant.sweetening, 3) fails e and e.message.contains("retired")
-    plant.huda.send(Server.lessons.withdraw(1, Seen.of(details_seen(plant.huda)), "Posted twice."))
+    plant.withdraw()
     expect rows_for(plant.huda).is_empty()
     expect send_back(plant.huda, plant.inlet, 2) fails e and e.message.contains("withdrawn")
   })

@@ -5,24 +5,23 @@ import ./account { signed_in }
 import ./actions
 import ./comments
 import ./people { reassign }
-import ./plant { edit_lesson_as }
+import ./plant { Plant, in_plant }
 import ./readings
 import ./replies
 import ./samples { day, dismissal, other_dismissal, plan_for, sound_change, weak_change }
-import ./shifts { ShiftPlant, before_any_reply }
 import ./steps { accept, challenge, details_seen, endorse, race, reply, send_back }
 import ./to_do
 
 with scenarios, test_tabs
 
 // This is the press of a screen that's up to date.
-fn ShiftPlant.adoption(self, unit_id: Str, from: Str) -> ExportCall<()> {
+fn Plant.adoption(self, unit_id: Str, from: Str) -> ExportCall<()> {
   seen = Seen.of(@reply_of(from).wordings.last()?.position else 0)
   own = OwnReply { unit_id, position: @reply_of(unit_id).wordings.last()?.position }
   Server.adoptions.add(1, from, Seen.of(details_seen(@huda)), seen, Seen.of(own))
 }
 
-fn ShiftPlant.adopt(self, supervisor: TestClient, unit_id: Str, from: Str) {
+fn Plant.adopt(self, supervisor: TestClient, unit_id: Str, from: Str) {
   supervisor.send(@adoption(unit_id, from))
 }
 
@@ -30,7 +29,7 @@ const opener = "Adopt for our unit: Inlet's reply"
 const noon = "Mar 1, 2027, 12:00 PM"
 
 test "an adopted change is credited to its writer, and needs an acceptance of its own" {
-  before_any_reply(plant => {
+  in_plant(plant => {
     reply(plant.majed, plant.inlet, sound_change)
     accept(plant.huda, plant.inlet, 0, "I saw the gauge.")
     plant.faisal.send(Server.comments.add(1, plant.inlet, Seen.of(0), "It took a week."))
@@ -49,7 +48,7 @@ test "an adopted change is credited to its writer, and needs an acceptance of it
       == [(:check_reply, "Sweetening")]
 
     line: Text = "Written by Majed for Inlet. Adopted by Noura, Mar 1, 2027, 12:05 PM"
-    crew = signed_in("Ali").open_tab("/lessons/1")
+    crew = plant.yusuf.open_tab("/lessons/1")
     expect crew.texts(css(".wording p")) == [sound_change.text, line]
     expect not crew.screen().contains("I saw the gauge.") and crew.count(css(".comment")) == 0
 
@@ -67,7 +66,7 @@ test "an adopted change is credited to its writer, and needs an acceptance of it
 }
 
 test "an adopted dismissal is endorsed by itself" {
-  before_any_reply(plant => {
+  in_plant(plant => {
     reply(plant.majed, plant.inlet, dismissal)
     plant.adopt(plant.noura, plant.sweetening, from: plant.inlet)
     expect plant.standings() == [:awaiting, :awaiting, :unanswered]
@@ -80,7 +79,7 @@ test "an adopted dismissal is endorsed by itself" {
 }
 
 test "an adopted plan has every part but not the deadline, and can't be adopted past its target" {
-  before_any_reply(at_first => {
+  in_plant(at_first => {
     reply(at_first.majed, at_first.inlet, plan_for())
     accept(at_first.huda, at_first.inlet, 0)
     at_first.adopt(at_first.noura, at_first.sweetening, from: at_first.inlet)
@@ -103,7 +102,7 @@ test "an adopted plan has every part but not the deadline, and can't be adopted 
 }
 
 test "a plan can be adopted until its target ends in the plant, whatever the adopter's own target" {
-  before_any_reply(plant => {
+  in_plant(plant => {
     reply(plant.majed, plant.inlet, plan_for("2027-03-01"))
     reply(plant.noura, plant.sweetening, plan_for("2027-03-01", responsible: "Omar"))
     wait(11h + 58m)
@@ -115,7 +114,7 @@ test "a plan can be adopted until its target ends in the plant, whatever the ado
 }
 
 test "adopted words name their first writer, don't follow the original, and can be reworded" {
-  before_any_reply(plant => {
+  in_plant(plant => {
     reply(plant.majed, plant.inlet, weak_change)
     plant.adopt(plant.noura, plant.sweetening, from: plant.inlet)
     plant.adopt(plant.khalid, plant.sulfur, from: plant.sweetening)
@@ -130,7 +129,7 @@ test "adopted words name their first writer, don't follow the original, and can 
 
     reply(plant.sara, plant.sweetening, weak_change, was: weak_change)
     reply(plant.sara, plant.sweetening, dismissal, was: weak_change)
-    crew = signed_in("Ali").open_tab("/lessons/1")
+    crew = plant.yusuf.open_tab("/lessons/1")
     crew.click("1 earlier wording")
     expect crew.texts(css(".wording p")) == [dismissal.text, "Sara, {noon}"]
     expect crew.texts(css(".earlier p")) == [weak_change.text, line]
@@ -138,13 +137,13 @@ test "adopted words name their first writer, don't follow the original, and can 
 }
 
 test "adopting is a rewording that the crew has to read, unless the reply already says just that" {
-  before_any_reply(plant => {
+  in_plant(plant => {
     reply(plant.noura, plant.sweetening, dismissal)
     endorse(plant.khalid, plant.sweetening, 0)
-    signed_in("Ali").send(Server.readings.mark(1, Seen.of(0)))
+    plant.yusuf.send(Server.readings.mark(1, Seen.of(0)))
     reply(plant.majed, plant.inlet, sound_change)
     plant.adopt(plant.noura, plant.sweetening, from: plant.inlet)
-    expect plant.reply_of(plant.sweetening).readers?.have_not == ["Ali"]
+    expect plant.reply_of(plant.sweetening).readers?.have_not == ["Yusuf"]
 
     if each(true, false) {
       accept(plant.huda, plant.sweetening, 2)
@@ -159,9 +158,9 @@ test "adopting is a rewording that the crew has to read, unless the reply alread
 }
 
 test "only another unit's supervisor adopts a reply, and only for their own unit" {
-  before_any_reply(plant => {
+  in_plant(plant => {
     reply(plant.majed, plant.inlet, sound_change)
-    for outsider in [signed_in("Ali"), plant.huda, plant.faisal] {
+    for outsider in [plant.yusuf, plant.huda, plant.faisal] {
       expect not outsider.open_tab("/lessons/1").is_visible("Adopt for our unit")
       for id in [plant.inlet, plant.sweetening] {
         expect plant.adopt(outsider, id, from: plant.inlet) fails e and e.kind is :forbidden
@@ -180,18 +179,16 @@ table Bar   | message: Str {
   withdraw  | "That lesson has been withdrawn."
 }
 
-fn Bar.impose(self, plant: ShiftPlant) {
+fn Bar.impose(self, plant: Plant) {
   match self {
     :send_back => send_back(plant.huda, plant.inlet, 0)
     :retire => plant.retire(plant.inlet)
-    :withdraw => {
-      plant.huda.send(Server.lessons.withdraw(1, Seen.of(details_seen(plant.huda)), "An error."))
-    }
+    :withdraw => plant.withdraw()
   }
 }
 
 test "nobody adopts a sent-back wording, a retired unit's reply or one to a withdrawn lesson" {
-  before_any_reply(plant => {
+  in_plant(plant => {
     reply(plant.majed, plant.inlet, sound_change)
     bar = each(Bar.all)
     tab = plant.noura.open_tab("/lessons/1")
@@ -207,7 +204,7 @@ test "nobody adopts a sent-back wording, a retired unit's reply or one to a with
 }
 
 test "nobody reviews their own words in another unit's reply, even once those are reworded" {
-  before_any_reply(plant => {
+  in_plant(plant => {
     reply(plant.majed, plant.inlet, dismissal)
     plant.adopt(plant.noura, plant.sweetening, from: plant.inlet)
     expect plant.reply_of(plant.sweetening).possible_endorsers == ["Faisal", "Khalid"]
@@ -226,7 +223,7 @@ test "nobody reviews their own words in another unit's reply, even once those ar
 }
 
 test "whoever only passed the words on may endorse a later copy, and the original" {
-  before_any_reply(plant => {
+  in_plant(plant => {
     plant.give(plant.sulfur, plant.receiver)
     reply(plant.majed, plant.inlet, dismissal)
     plant.adopt(plant.noura, plant.sweetening, from: plant.inlet)
@@ -238,7 +235,7 @@ test "whoever only passed the words on may endorse a later copy, and the origina
 }
 
 test "a writer and an endorser don't endorse each other by way of an adopted copy" {
-  before_any_reply(plant => {
+  in_plant(plant => {
     plant.give(plant.sulfur, plant.receiver)
     reply(plant.majed, plant.inlet, dismissal)
     reply(plant.khalid, plant.sulfur, other_dismissal)
@@ -252,7 +249,7 @@ test "a writer and an endorser don't endorse each other by way of an adopted cop
 }
 
 test "an officer can't accept a reply that they wrote, helped with or adopted" {
-  before_any_reply(plant => {
+  in_plant(plant => {
     reply(plant.majed, plant.inlet, weak_change)
     reply(plant.faisal, plant.inlet, sound_change, was: weak_change)
     plant.adopt(plant.noura, plant.sweetening, from: plant.inlet)
@@ -266,7 +263,7 @@ test "an officer can't accept a reply that they wrote, helped with or adopted" {
 }
 
 test "a rewording stops the first press, and the second adopts the new words" {
-  before_any_reply(plant => {
+  in_plant(plant => {
     reply(plant.noura, plant.sweetening, dismissal)
     endorse(plant.khalid, plant.sweetening, 0)
     reply(plant.majed, plant.inlet, weak_change)
@@ -298,8 +295,8 @@ test "a rewording stops the first press, and the second adopts the new words" {
 type Changed = lesson | ours | theirs | all_three
 type Timing = before_their_reply | before_opening | while_open | unheard
 
-fn Changed.make(self, plant: ShiftPlant) {
-  if self is :lesson | :all_three { edit_lesson_as(plant.huda, it => it.due = day("2027-03-09")) }
+fn Changed.make(self, plant: Plant) {
+  if self is :lesson | :all_three { plant.edit_lesson(it => it.due = day("2027-03-09")) }
   if self is :ours | :all_three { reply(plant.sara, plant.sweetening, dismissal) }
   if self is :theirs | :all_three {
     reply(plant.faisal, plant.inlet, sound_change, was: weak_change)
@@ -308,7 +305,7 @@ fn Changed.make(self, plant: ShiftPlant) {
 
 test "the press is stopped just once if the lesson or either reply changes, or all of them do" {
   set_time_limit(2m)
-  before_any_reply(plant => {
+  in_plant(plant => {
     (changed, timing) = (each(Changed.all), each(Timing.all))
     if timing is :before_their_reply and changed is :theirs | :all_three { return }
     if timing is not :before_their_reply { reply(plant.majed, plant.inlet, weak_change) }
@@ -330,7 +327,7 @@ test "the press is stopped just once if the lesson or either reply changes, or a
 }
 
 test "a reply that arrives while the page is open is adopted at one press, and only once" {
-  before_any_reply(plant => {
+  in_plant(plant => {
     tab = plant.noura.open_tab("/lessons/1")
     reply(plant.majed, plant.inlet, plan_for())
     wait(10s)
@@ -345,7 +342,7 @@ test "a reply that arrives while the page is open is adopted at one press, and o
 }
 
 test "an adoption that races a rewording never takes the new words, or overwrites them" {
-  before_any_reply(plant => {
+  in_plant(plant => {
     reply(plant.majed, plant.inlet, weak_change)
     is_ours = each(true, false)
     was = if is_ours { none } else { some(weak_change) }
@@ -369,7 +366,7 @@ test "an adoption that races a rewording never takes the new words, or overwrite
 }
 
 test "of two units that adopt each other's replies at once, exactly one succeeds" {
-  before_any_reply(plant => {
+  in_plant(plant => {
     reply(plant.majed, plant.inlet, weak_change)
     reply(plant.noura, plant.sweetening, sound_change)
     first = plant.adoption(plant.inlet, from: plant.sweetening)

@@ -1,28 +1,12 @@
 import test_tabs { BrowserTab, css, role }
 import server/scenarios { wait }
 import ./lessons { LessonDetails }
-import ./plant { Plant, in_plant }
-import ./progress { complete_lesson }
-import ./samples { day, dismissal, sound_change }
-import ./steps { accept, challenge, reply }
+import ./plant { in_plant }
+import ./samples { sound_change }
+import ./steps { accept, reply }
+import ./stories { busy_week, complete_lesson }
 
 with scenarios, test_tabs
-
-// On March 4, lesson 1 has a challenged dismissal and a waiting one, 2 is complete, 3 is overdue
-// with a waiting dismissal, 4 was withdrawn with one, 5 is due that day, and 6 on the next.
-pub fn busy_week(plant: Plant) {
-  for (title, due) in [("Hose", 2), ("Flashback", 2), ("Mistake", 2), ("Ladder", 4), ("Seal", 5)] {
-    _ = plant.post(LessonDetails { ..plant.lesson(title), due: day("2027-03-0{due}") })
-  }
-
-  for number in [1, 3, 4] { reply(plant.faisal, plant.inlet, dismissal, number: number) }
-  challenge(plant.khalid, plant.inlet, 0)
-  reply(plant.noura, plant.ngl, dismissal)
-  reply(plant.khalid, plant.sulfur, dismissal)
-  complete_lesson(plant, 2)
-  plant.withdraw(4)
-  wait(72h)
-}
 
 fn codes(tab: BrowserTab) -> List<Text> { tab.texts(css(".lesson-row .lesson-code")) }
 
@@ -37,12 +21,9 @@ test "the board counts the lessons, and lists the open ones by when they're due"
     expect tab.texts(css(".lesson-row .byline"))[2..]
       == ["0 of 3 units settled", "1 of 3 units settled"]
     lamps = [1, 2, 3].map(n => tab.name_of(css(".lesson-row:last-child .lamp:nth-child({n})")))
-    expect lamps == [
-      "Inlet: Challenged",
-      "NGL Recovery: Needs endorsement",
-      "Sulfur Recovery: No such equipment",
-    ]
-    expect tab.texts(css(".lamp.standing-awaiting")) == ["IN", "NGL"]
+    expect lamps
+      == ["Inlet: Challenged", "Sweetening: Needs endorsement", "Sulfur: No such equipment"]
+    expect tab.texts(css(".lamp.standing-awaiting")) == ["IN", "SW"]
     expect tab.texts(css(".lesson-row:last-child :is(.severity, .tag)"))
       == ["Serious potential", "Pig receiver"]
     expect not tab.is_visible("Post a lesson")
@@ -64,11 +45,11 @@ test "a search finds a lesson by its number, its words or its tags" {
     _ = plant.post(LessonDetails {
       ..plant.lesson("Flashback"),
       story: "A short purge.",
-      tags: [plant.heater],
+      tags: [plant.detector],
     })
 
     tab = plant.ali.open_tab("/")
-    for words in ["l-002", "FLASH", "purge  heater"] {
+    for words in ["l-002", "FLASH", "purge  detector"] {
       tab.type("Search lessons", words)
       wait(1s)
       expect codes(tab) == ["L-002"] and tab.texts(css(".stats dd"))[0] == "2"
@@ -93,10 +74,10 @@ test "the second page starts where the first one ends" {
 test "the officer sees which units are behind, with the worst first" {
   in_plant(plant => {
     busy_week(plant)
-    reply(plant.noura, plant.ngl, sound_change, number: 3)
-    accept(plant.officer, plant.ngl, 1, number: 3)
+    reply(plant.noura, plant.sweetening, sound_change, number: 3)
+    accept(plant.officer, plant.sweetening, 1, number: 3)
     tab = plant.officer.open_tab("/")
-    expect tab.texts(css(".behind bdi")) == ["Inlet", "Sulfur Recovery", "NGL Recovery"]
+    expect tab.texts(css(".behind bdi")) == ["Inlet", "Sulfur", "Sweetening"]
     expect tab.texts(css(".behind span"))
       == ["1 overdue", "4 to settle", "1 overdue", "3 to settle", "3 to settle"]
   })

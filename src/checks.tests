@@ -1,13 +1,11 @@
 import calls { Edit }
 import test_tabs { css }
 import server/scenarios { TestClient, kill, start, wait }
-import ./account { signed_in }
-import ./people { reassign }
 import ./replies
 import ./responses { Objection }
 import ./samples { dismissal, other_dismissal, sound_change, weak_change }
-import ./shifts { ShiftPlant, awaiting_inlet }
 import ./steps { accept, challenge, details_seen, endorse, race, reply, send_back, subject_seen }
+import ./stories { awaiting_inlet, promote_an_author }
 
 with scenarios
 
@@ -32,18 +30,11 @@ test "a challenged dismissal that's resent as a change settles nothing until it'
   })
 }
 
-// Majed reports a change, Faisal rewords it at position 3, and Majed is made an officer.
-pub fn promote_an_author(plant: ShiftPlant) {
-  reply(plant.majed, plant.inlet, weak_change)
-  reply(plant.faisal, plant.inlet, sound_change, was: weak_change)
-  reassign(plant.huda, "Majed", :officer)
-}
-
 test "only an officer checks a reply, and one who has worded it can only send it back" {
   awaiting_inlet(plant => {
     promote_an_author(plant)
     expect accept(plant.majed, plant.inlet, 3) fails e and e.message == Objection.own_reply.message
-    for outsider in [plant.khalid, plant.faisal, signed_in("Ali")] {
+    for outsider in [plant.khalid, plant.faisal, plant.ali] {
       expect accept(outsider, plant.inlet, 3) fails e and e.kind is :forbidden
       expect send_back(outsider, plant.inlet, 3) fails e and e.kind is :forbidden
     }
@@ -159,7 +150,7 @@ test "an officer sends a change back and accepts its rewording, and both stay on
 
     kill()
     start([])
-    crew = signed_in("Ali").open_tab("/lessons/1")
+    crew = plant.ali.open_tab("/lessons/1")
     crew.click("1 earlier wording")
     expect crew.texts(css(".check strong")) == ["Accepted by Huda", "Sent back by Huda"]
     expect crew.texts(css(".check time")) == ["Mar 1, 2027, 12:01 PM", "Mar 1, 2027, 12:00 PM"]

@@ -2,9 +2,9 @@ import test_tabs { css }
 import server/scenarios { wait }
 import ./people { reassign }
 import ./plant { in_plant }
-import ./progress { complete_lesson }
 import ./samples { dismissal, other_dismissal }
 import ./steps { reply }
+import ./stories { complete_lesson }
 import ./unit_replies
 
 with scenarios
@@ -13,7 +13,7 @@ test "a crew's comments reach their unit and the officer, and say which wording 
     with test_tabs {
   in_plant(plant => {
     complete_lesson(plant)
-    plant.yusuf.send(Server.comments.add(1, plant.ngl, Seen.of(1), "The new gauge works."))
+    plant.yusuf.send(Server.comments.add(1, plant.sweetening, Seen.of(1), "The new gauge works."))
     tab = plant.ali.open_tab("/lessons/1")
     tab.type("Comment on Inlet's reply", "المفتاح يبقى في القفل")
     tab.set_network(:lost_reply(1))
@@ -58,7 +58,7 @@ test "a comment has to be on a reply of one's own unit, to a lesson that stands"
     }
 
     expect plant.yusuf.send(
-      Server.comments.add(1, plant.ngl, Seen.of(0), "Inlet's wording")
+      Server.comments.add(1, plant.sweetening, Seen.of(0), "Inlet's wording")
     ) fails e and e.kind is :not_found
     plant.officer.send(commenting)
     plant.withdraw()
@@ -69,7 +69,7 @@ test "a comment has to be on a reply of one's own unit, to a lesson that stands"
 test "an officer can comment on any reply, even a retired unit's" with test_tabs {
   in_plant(plant => {
     reply(plant.faisal, plant.inlet, dismissal)
-    plant.edit_unit(plant.inlet, it => it.is_retired = true)
+    plant.retire(plant.inlet)
     tab = plant.officer.open_tab("/lessons/1")
     tab.type("Comment on Inlet's reply", "Check this before a restart.")
     tab.click("Send comment to Inlet")
@@ -81,7 +81,7 @@ test "someone who moves to another unit leaves the old one's comments behind" {
   in_plant(plant => {
     complete_lesson(plant)
     plant.ali.send(Server.comments.add(1, plant.inlet, Seen.of(0), "Really?"))
-    reassign(plant.officer, "Faisal", :supervisor, plant.ngl)
+    reassign(plant.officer, "Faisal", :supervisor, plant.sweetening)
     expect plant.faisal.send(Server.unit_replies.to_lesson(1)).all(it => it.comments.is_empty())
   })
 }
@@ -89,7 +89,7 @@ test "someone who moves to another unit leaves the old one's comments behind" {
 test "the board shows each person the four newest comments that they may read" with test_tabs {
   in_plant(plant => {
     complete_lesson(plant)
-    plant.yusuf.send(Server.comments.add(1, plant.ngl, Seen.of(1), "Ours"))
+    plant.yusuf.send(Server.comments.add(1, plant.sweetening, Seen.of(1), "Ours"))
     for n in 1..=5 {
       plant.ali.send(Server.comments.add(1, plant.inlet, Seen.of(0), "{n}"))
     }
@@ -100,7 +100,7 @@ test "the board shows each person the four newest comments that they may read" w
 
     tab = plant.noura.open_tab("/")
     expect tab.texts(css(".excerpt")) == ["Ours"]
-    expect tab.has_text(css(".latest small"), "Yusuf, NGL Recovery, on L-001")
+    expect tab.has_text(css(".latest small"), "Yusuf, Sweetening, on L-001")
   })
 }
 

@@ -2,21 +2,21 @@
 import calls { Seen }
 import test_tabs { css }
 import server/scenarios { kill, start, wait }
-import ./plant { edit_lesson_as }
+import ./plant { Plant }
 import ./replies { Subject }
-import ./shifts { ShiftPlant, in_shift_plant }
 import ./steps { endorse }
+import ./stories { after_dismissals }
 
 with scenarios, test_tabs
 
-fn endorse_both(plant: ShiftPlant) {
+fn endorse_both(plant: Plant) {
   endorse(plant.khalid, plant.inlet, 0)
   endorse(plant.khalid, plant.sweetening, 1)
   expect plant.stage() is :complete
 }
 
 test "a new tag reopens a lesson, until the same peer endorses again" {
-  in_shift_plant(plant => {
+  after_dismissals(plant => {
     endorse_both(plant)
     plant.tag(plant.detector)
     expect plant.stage() is :open and plant.standings() == [:awaiting, :endorsed, :not_equipped]
@@ -41,7 +41,7 @@ test "a new tag reopens a lesson, until the same peer endorses again" {
 }
 
 test "new equipment reopens a lesson only if it's tagged, and only while the unit has it" {
-  in_shift_plant(plant => {
+  after_dismissals(plant => {
     endorse_both(plant)
     plant.tag(plant.flare)
     plant.give(plant.sweetening, plant.detector)
@@ -59,7 +59,7 @@ test "new equipment reopens a lesson only if it's tagged, and only while the uni
 }
 
 test "a tag that's added under an open review stops the first press, and keeps the note" {
-  in_shift_plant(plant => {
+  after_dismissals(plant => {
     tab = plant.khalid.open_tab("/lessons/1")
     tab.click("Endorse Inlet's dismissal")
     tab.type("What you checked (optional)", "I tried the door.")
@@ -86,7 +86,7 @@ table Event          | stops_verdict: Bool {
 
 test "a verdict is stopped once if the unit's tagged equipment has changed, and only then" {
   set_time_limit(3m)
-  in_shift_plant(plant => {
+  after_dismissals(plant => {
     plant.tag(plant.detector)
     event = each(Event.all)
     if event is not :gains_other_kind { plant.tag(plant.flare) }
@@ -95,7 +95,7 @@ test "a verdict is stopped once if the unit's tagged equipment has changed, and 
       :gains_tagged_kind | :gains_other_kind => plant.give(plant.inlet, plant.flare)
       :loses_tagged_kind => plant.take_off(plant.inlet, plant.detector)
       :other_unit_changes => plant.give(plant.sweetening, plant.flare)
-      :tags_are_reordered => edit_lesson_as(plant.huda, it => it.tags.reverse())
+      :tags_are_reordered => plant.edit_lesson(it => it.tags.reverse())
     }
 
     wait(10s)
@@ -116,7 +116,7 @@ test "a verdict is stopped once if the unit's tagged equipment has changed, and 
 }
 
 test "a verdict is stopped once even if it was the new equipment that brought its button" {
-  in_shift_plant(plant => {
+  after_dismissals(plant => {
     endorse(plant.sara, plant.inlet, 0)
     plant.tag(plant.flare)
     tab = plant.sara.open_tab("/lessons/1")
@@ -133,7 +133,7 @@ test "a verdict is stopped once even if it was the new equipment that brought it
 }
 
 test "a caller can't endorse ahead, for equipment that the unit doesn't have yet" {
-  in_shift_plant(plant => {
+  after_dismissals(plant => {
     plant.tag(plant.flare)
     ahead = Seen.of(Subject { position: 0, kinds: [plant.receiver, plant.flare].sorted() })
     expect plant.khalid.send(Server.replies.review(1, plant.inlet, ahead, :endorsed, "")) fails e

@@ -1,22 +1,16 @@
 // A unit's deadline is the target of its agreed plan, or else the lesson's due date.
 import test_tabs { css }
 import server/scenarios { TestClient }
-import ./account { signed_in }
 import ./board { Backlog }
 import ./lessons { LessonDetails }
-import ./plant { edit_lesson_as }
+import ./plant { Plant }
 import ./samples { day, dismissal, lesson_about, plan_for, sound_change }
-import ./shifts { ShiftPlant, awaiting_inlet }
 import ./steps { accept, reply, send_back }
+import ./stories { agree_on_plan, awaiting_inlet }
 
 with scenarios, test_tabs
 
-pub fn agree_on_plan(plant: ShiftPlant) {
-  reply(plant.majed, plant.inlet, plan_for())
-  accept(plant.huda, plant.inlet, 2)
-}
-
-fn inlet_deadline(plant: ShiftPlant) -> Text { "{plant.progress().statuses[0].deadline}" }
+fn inlet_deadline(plant: Plant) -> Text { "{plant.progress().statuses[0].deadline}" }
 
 fn dates_on_board(reader: TestClient) -> List<Text> {
   tab = reader.open_tab("/")
@@ -76,7 +70,7 @@ test "neither new equipment nor a new due date moves an agreed deadline, but sen
   awaiting_inlet(plant => {
     agree_on_plan(plant)
     plant.tag(plant.detector)
-    edit_lesson_as(plant.huda, it => it.due = day("2027-12-01"))
+    plant.edit_lesson(it => it.due = day("2027-12-01"))
     expect plant.standings()[0] is :to_be_checked and inlet_deadline(plant) == "2027-06-30"
     send_back(plant.huda, plant.inlet, 2)
     expect inlet_deadline(plant) == "2027-12-01"
@@ -98,7 +92,7 @@ test "the board goes by the earliest unsettled unit, and each unit is chased by 
     expect plant.huda.send(Server.board.backlogs())
         .map(it => "{it.name} {it.overdue}/{it.unsettled}")
       == ["Sweetening 1/2", "Inlet 0/2", "Sulfur 0/1"]
-    expect signed_in("Ali").open_tab("/lessons/1").texts(css(".progress .deadline"))
+    expect plant.ali.open_tab("/lessons/1").texts(css(".progress .deadline"))
       == ["Due Jun 30, 2027", "2 days overdue"]
   })
 }

@@ -4,7 +4,6 @@ import test_tabs { BrowserTab, css }
 import server/scenarios { TestClient, wait }
 import ./account { sign_in_again }
 import ./lessons { Bulletin }
-import ./people { invited }
 import ./plant { Plant, in_plant }
 import ./responses { Answer }
 import ./samples { dismissal, other_dismissal, sound_change, weak_change }
@@ -135,7 +134,7 @@ fn Meanwhile.happen(self, plant: Plant, decision: Decision, tab: BrowserTab) {
 fn with_open(decision: Decision, scene: fn(Plant, BrowserTab)) {
   in_plant(plant => {
     if not decision.is_about_lesson() { reply(plant.faisal, plant.inlet, decision.wordings().0) }
-    watched = Plant { ..plant, officer: invited("Huda", :officer).0 }
+    watched = Plant { ..plant, officer: plant.huda }
     tab = decision.maker(plant).open_tab("/lessons/1")
 
     // In Chromium, a page that's untouched starts afresh when its session ends.
@@ -189,15 +188,15 @@ test "signing in again stops no press if nothing has changed" {
 
 test "a change still stops a press if it came with the answer to another, or came long ago" {
   in_plant(plant => {
-    for (supervisor, unit_id) in [(plant.faisal, plant.inlet), (plant.noura, plant.ngl)] {
+    for (supervisor, unit_id) in [(plant.faisal, plant.inlet), (plant.noura, plant.sweetening)] {
       reply(supervisor, unit_id, weak_change)
     }
 
     tab = plant.officer.open_tab("/lessons/1")
-    tab.type("Comment on NGL Recovery's reply", "Thank you.")
+    tab.type("Comment on Sweetening's reply", "Thank you.")
     reply(plant.faisal, plant.inlet, sound_change, was: weak_change)
     wait(each(0s, 1h))
-    tab.click("Send comment to NGL Recovery")
+    tab.click("Send comment to Sweetening")
     Decision.accept.prepare(tab)
     Decision.accept.expect_one_stop(plant, tab)
   })

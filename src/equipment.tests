@@ -58,19 +58,19 @@ test "only an officer adds a kind" {
 
 test "a kind can be removed, unless a unit has it or a lesson is tagged with it" with test_tabs {
   in_plant(plant => {
-    tagged = plant.officer.send(Server.equipment.add("Pump"))
     _ = plant.officer.send(Server.equipment.add("Winch"))
-    plant.edit_lesson(it => it.tags.push(tagged))
+    plant.tag(plant.flare)
+    plant.give(plant.sulfur, plant.detector)
     tab = plant.officer.open_tab("/equipment")
     expect tab.texts(css(".kinds small")) == [
-      "In Inlet and Sulfur Recovery · 0 lessons",
-      "In Inlet and NGL Recovery · 1 lesson",
       "In no unit · 1 lesson",
+      "In Inlet and Sulfur · 0 lessons",
+      "In Inlet and Sweetening · 1 lesson",
       "In no unit · 0 lessons",
     ]
     tab.click("Remove Winch")
     expect tab.count(css(".kinds li")) == 3 and not tab.has_text(css(".kinds"), "Remove")
-    for id in [tagged, plant.heater] {
+    for id in [plant.flare, plant.detector] {
       expect plant.officer.send(Server.equipment.remove(id)) fails e
         and e.message.contains("in use")
     }

@@ -3,10 +3,9 @@
 import test_tabs { BrowserTab, css }
 import server/scenarios { wait }
 import ./account { sign_in_again }
-import ./plant { edit_lesson_as }
+import ./plant { Plant, in_plant }
 import ./responses { Answer }
 import ./samples { day, dismissal, plan_for, sound_change, weak_change }
-import ./shifts { ShiftPlant, before_any_reply }
 import ./steps { accept, reply, send_back }
 
 with scenarios, test_tabs
@@ -14,7 +13,7 @@ with scenarios, test_tabs
 const note_field = "What you checked (optional)"
 const note = "End of March is fine."
 
-fn open_plan_to_accept(plant: ShiftPlant) -> BrowserTab {
+fn open_plan_to_accept(plant: Plant) -> BrowserTab {
   reply(plant.majed, plant.inlet, plan_for("2027-03-31"))
   tab = plant.huda.open_tab("/lessons/1")
   tab.click("Accept Inlet's reply")
@@ -22,19 +21,19 @@ fn open_plan_to_accept(plant: ShiftPlant) -> BrowserTab {
   tab
 }
 
-fn put_off_plan(plant: ShiftPlant) {
+fn put_off_plan(plant: Plant) {
   reply(plant.majed, plant.inlet, plan_for("2028-03-31"), was: plan_for("2027-03-31"))
   wait(10s)
 }
 
-fn expect_stop(plant: ShiftPlant, tab: BrowserTab) {
+fn expect_stop(plant: Plant, tab: BrowserTab) {
   tab.click("Accept these words")
   inlet = plant.progress().statuses[0]
   expect inlet.standing is :to_be_checked and inlet.deadline == day("2027-03-08")
   expect tab.has_text(css("dialog"), "changed since") and tab.value(note_field) == note
 }
 
-fn expect_agreement(plant: ShiftPlant, tab: BrowserTab, deadline: Str) {
+fn expect_agreement(plant: Plant, tab: BrowserTab, deadline: Str) {
   tab.click("Accept these words")
   inlet = plant.progress().statuses[0]
   expect inlet.standing is :plan_agreed and inlet.deadline == day(deadline)
@@ -42,7 +41,7 @@ fn expect_agreement(plant: ShiftPlant, tab: BrowserTab, deadline: Str) {
 }
 
 test "a plan that's sent back and put off under an open dialog isn't agreed unread" {
-  before_any_reply(plant => {
+  in_plant(plant => {
     tab = open_plan_to_accept(plant)
     send_back(plant.officer, plant.inlet, 0)
     wait(10s)
@@ -53,14 +52,14 @@ test "a plan that's sent back and put off under an open dialog isn't agreed unre
 }
 
 test "a change that's accepted and then gains a tag under an open dialog isn't verified unread" {
-  before_any_reply(plant => {
+  in_plant(plant => {
     reply(plant.majed, plant.inlet, weak_change)
     tab = plant.huda.open_tab("/lessons/1")
     tab.click("Accept Inlet's reply")
     tab.type(note_field, note)
     accept(plant.officer, plant.inlet, 0)
     wait(10s)
-    edit_lesson_as(plant.officer, it => it.tags.push(plant.detector))
+    plant.tag(plant.detector)
     wait(10s)
     expect_stop(plant, tab)
     tab.click("Accept these words")
@@ -69,7 +68,7 @@ test "a change that's accepted and then gains a tag under an open dialog isn't v
 }
 
 test "a plan that's put off while its officer is signed out isn't agreed unread" {
-  before_any_reply(plant => {
+  in_plant(plant => {
     tab = open_plan_to_accept(plant)
     is_put_off = each(false, true)
     sign_in_again(tab, "Huda", () => if is_put_off { put_off_plan(plant) })
@@ -83,7 +82,7 @@ type Reworded = before_opening | before_typing | while_typing | before_starting_
 // The colleague changes only the kind of answer, so the form has no clash to ask about.
 test "a reply is stopped just once if a colleague has reworded the unit's, whenever that was" {
   set_time_limit(2m)
-  before_any_reply(plant => {
+  in_plant(plant => {
     reply(plant.majed, plant.inlet, weak_change)
     tab = plant.faisal.open_tab("/lessons/1")
     theirs = Answer { ..weak_change, stance: :dismissed }
@@ -109,7 +108,7 @@ test "a reply is stopped just once if a colleague has reworded the unit's, whene
 }
 
 test "a first reply doesn't replace one that a colleague sent while the form was empty" {
-  before_any_reply(plant => {
+  in_plant(plant => {
     tab = plant.noura.open_tab("/lessons/1")
     tab.click("Write your unit's reply")
     reply(plant.sara, plant.sweetening, sound_change)
@@ -125,7 +124,7 @@ test "a first reply doesn't replace one that a colleague sent while the form was
 }
 
 test "a supervisor's own reply or adoption stops none of their next presses" {
-  before_any_reply(plant => {
+  in_plant(plant => {
     reply(plant.majed, plant.inlet, weak_change)
     reply(plant.khalid, plant.sulfur, dismissal)
     tab = plant.noura.open_tab("/lessons/1")
@@ -145,7 +144,7 @@ test "a supervisor's own reply or adoption stops none of their next presses" {
 }
 
 test "a colleague's wording stops a press, even if it puts back what this supervisor sent" {
-  before_any_reply(plant => {
+  in_plant(plant => {
     reply(plant.majed, plant.inlet, weak_change)
     tab = plant.noura.open_tab("/lessons/1")
     tab.click("Adopt for our unit: Inlet's reply")
@@ -163,12 +162,12 @@ test "a colleague's wording stops a press, even if it puts back what this superv
 }
 
 test "two quick Enters in a plan's field are one press, so the second doesn't get past the stop" {
-  before_any_reply(plant => {
+  in_plant(plant => {
     reply(plant.majed, plant.inlet, plan_for())
     tab = plant.faisal.open_tab("/lessons/1")
     tab.click("Reword")
     tab.type("Who's responsible", "Faisal")
-    edit_lesson_as(plant.huda, it => it.due = day("2027-03-09"))
+    plant.edit_lesson(it => it.due = day("2027-03-09"))
     for (pause, wordings) in [(10s, 1), (0s, 1), (1s, 2)] {
       wait(pause)
       tab.press_in("Who's responsible", "enter")

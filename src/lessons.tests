@@ -2,10 +2,10 @@ import tasks
 import test_tabs { css, role }
 import server/scenarios { kill, start, wait }
 import ./people { invited, person_named }
-import ./plant { edit_lesson_as, in_plant }
+import ./plant { in_plant }
 import ./samples { day, dismissal, lesson_about }
-import ./shifts { in_shift_plant }
 import ./steps { details_seen, reply }
+import ./stories { after_dismissals }
 
 with scenarios
 
@@ -15,7 +15,7 @@ test "a lesson needs a tag, a day that has come, and a due date that hasn't pass
     (details, refusal) = each(
       (LessonDetails { ..usual, tags: [] }, "Tag at least one kind of equipment."),
       (
-        LessonDetails { ..usual, tags: [plant.heater, plant.heater] },
+        LessonDetails { ..usual, tags: [plant.detector, plant.detector] },
         "Choose each kind of equipment only once.",
       ),
       (LessonDetails { ..usual, happened_on: day("2027-03-02") }, "That day hasn't come yet."),
@@ -69,14 +69,14 @@ test "an officer posts a lesson, corrects it and withdraws it, while a crew memb
     office.type("How bad it could have been", "fatal")
     office.click("Post to every unit")
     expect office.is_visible("Tag at least one kind of equipment.")
-    office.type("Equipment involved", "heater")
-    office.click(role(:option, "Fired heater"))
+    office.type("Equipment involved", "detector")
+    office.click(role(:option, "H₂S detector"))
     office.click("Post to every unit")
     expect office.address() == "/lessons/2"
 
     crew = plant.ali.open_tab("/lessons/2")
     expect crew.texts(css(".bulletin .words")) == ["The purge was cut short.", "Time your purge."]
-    expect crew.texts(css(".bulletin .tag")) == ["Fired heater"]
+    expect crew.texts(css(".bulletin .tag")) == ["H₂S detector"]
     expect crew.is_visible("What happened on Feb 27, 2027") and crew.is_visible("Fatal potential")
     expect crew.has_text(css(".bulletin .byline"), "Posted by Safety Officer, Mar 1, 2027, 12:00")
     expect not crew.is_visible("Edit") and not crew.is_visible("Withdraw")
@@ -139,17 +139,16 @@ test "whatever an officer had changed when a first reply came, they can still mo
 }
 
 test "a lesson names the officer who corrected it and who withdrew it, for good" with test_tabs {
-  in_shift_plant(plant => {
+  after_dismissals(plant => {
     number = plant.officer.send(Server.lessons.post(lesson_about("Flashback", [plant.flare])))
     office = plant.huda.open_tab("/lessons/{number}/edit")
     office.click("Save")
     expect office.address() == "/lessons/{number}"
     office.close()
     wait(1h)
-    edit_lesson_as(plant.huda, it => it.title = "Flashback at light-off", number: number)
+    plant.edit_lesson(it => it.title = "Flashback at light-off", number: number)
     wait(1h)
-    seen = Seen.of(details_seen(plant.huda, number))
-    plant.huda.send(Server.lessons.withdraw(number, seen, "Posted twice."))
+    plant.withdraw(number)
     if each(false, true) {
       huda_id = person_named(plant.officer, "Huda").id
       plant.officer.send(Server.people.set_disabled(huda_id, true))
@@ -175,10 +174,10 @@ test "a change to any part of a lesson adds a line, and a save that changes noth
     plant.edit_lesson(it => it.severity = :fatal)
     plant.edit_lesson(it => it.happened_on = day("2027-02-25"))
     plant.edit_lesson(it => it.due = day("2027-04-01"))
-    plant.edit_lesson(it => it.tags.push(plant.heater))
+    plant.tag(plant.detector)
     plant.edit_lesson(_ => {})
     plant.edit_lesson(it => it.tags.reverse())
-    plant.edit_lesson(it => it.tags = [plant.heater])
+    plant.edit_lesson(it => it.tags = [plant.detector])
     expect plant.edit_lesson(it => it.tags = []) fails _
     expect plant.ali.send(Server.lessons.bulletin(1)).corrections.size == 8
   })
@@ -186,7 +185,7 @@ test "a change to any part of a lesson adds a line, and a save that changes noth
 
 test "of two officers who correct a lesson at once, the line names the one whose words were saved" {
   in_plant(plant => {
-    (names, officers) = (["Safety Officer", "Huda"], [plant.officer, invited("Huda", :officer).0])
+    (names, officers) = (["Safety Officer", "Huda"], [plant.officer, plant.huda])
     answers = simulate(only: [], () => tasks.map_index(2, i => {
       officers[i].post_call(
         Server.lessons.update(1, Edit.of(plant.lesson(), plant.lesson(names[i])))

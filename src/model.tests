@@ -27,11 +27,11 @@ with scenarios
 // People and units go by their places in these lists, and dates by their day in March.
 
 const names: List<Text> = ["Faisal", "Noura", "Khalid", "Ali", "Rami", "Yusuf", "Safety Officer"]
-const codes: List<Text> = ["IN", "NGL", "SRU"]
-const unit_names: List<Text> = ["Inlet", "NGL Recovery", "Sulfur Recovery"]
+const codes: List<Text> = ["IN", "SW", "SRU"]
+const unit_names: List<Text> = ["Inlet", "Sweetening", "Sulfur"]
 
 data Person { role: Role, unit: Int, last_read: Size? = none }
-data Kinds { receiver: Bool, heater: Bool }
+data Kinds { receiver: Bool, detector: Bool }
 data Say { peer: Int, verdict: Verdict, saw: Kinds }
 data Look { officer: Int, finding: Finding, saw: Kinds }
 
@@ -63,7 +63,7 @@ data Unit {
 data Model {
   people: List<Person>,
   units: List<Unit>,
-  is_heater_tagged: Bool = false,
+  is_detector_tagged: Bool = false,
   is_withdrawn: Bool = false,
   today: Int = 1,
 }
@@ -73,8 +73,8 @@ fn Model.new() -> Model {
     people: [0, 1, 2].map(unit => Person { role: :supervisor, unit })
       + [0, 0, 1].map(unit => Person { role: :crew, unit })
       + [Person { role: :officer, unit: 0 }],
-    units: [(true, true), (true, false), (false, true)].map(((receiver, heater)) => Unit {
-      equipment: Kinds { receiver, heater },
+    units: [(true, true), (true, false), (false, true)].map(((receiver, detector)) => Unit {
+      equipment: Kinds { receiver, detector },
     }),
   }
 }
@@ -94,13 +94,13 @@ fn Model.hears_crew(self, who: Int, unit: Int) -> Bool {
 }
 
 fn Model.tagged(self, unit: Int) -> Kinds {
-  Kinds { receiver, heater } = @units[unit].equipment
-  Kinds { receiver, heater: heater and @is_heater_tagged }
+  Kinds { receiver, detector } = @units[unit].equipment
+  Kinds { receiver, detector: detector and @is_detector_tagged }
 }
 
 fn Kinds.listed(self) -> List<Text> {
   var listed = List<Text>()
-  if @heater { listed.push("Fired heater") }
+  if @detector { listed.push("H₂S detector") }
   if @receiver { listed.push("Pig receiver") }
   listed
 }
@@ -109,7 +109,7 @@ fn Say.uncovered(self, tagged: Kinds) -> List<Text> {
   if @verdict is :challenged { return [] }
   Kinds {
     receiver: tagged.receiver and not @saw.receiver,
-    heater: tagged.heater and not @saw.heater,
+    detector: tagged.detector and not @saw.detector,
   }.listed()
 }
 
@@ -355,7 +355,9 @@ fn compare(plant: Plant, model: Model, who: Int) {
     return
   }
 
-  expect person.send(reading).map(sight_of).sorted_by(it => it.code)
+  expect person.send(reading)
+      .map(sight_of)
+      .sorted_by(it => codes.find(it.code) else panic("no such unit"))
     == [0, 1, 2].filter_map(unit => model.sight(who, unit))
   expect person.send(Server.to_do.mine()).count
     == [0, 1, 2].count(unit => model.has_task(who, unit))
@@ -378,10 +380,10 @@ fn client(plant: Plant, who: Int) -> TestClient {
   [plant.faisal, plant.noura, plant.khalid, plant.ali, plant.rami, plant.yusuf, plant.officer][who]
 }
 
-fn id_of(plant: Plant, unit: Int) -> Text { [plant.inlet, plant.ngl, plant.sulfur][unit] }
+fn id_of(plant: Plant, unit: Int) -> Text { [plant.inlet, plant.sweetening, plant.sulfur][unit] }
 
 fn kind_ids(plant: Plant, kinds: Kinds) -> List<Text> {
-  kinds.listed().map(name => if name == "Fired heater" { plant.heater } else { plant.receiver })
+  kinds.listed().map(name => if name == "H₂S detector" { plant.detector } else { plant.receiver })
 }
 
 // A 500 would mean that only `State.rules` had stopped the change.
@@ -518,7 +520,7 @@ fn take_step(plant: Plant, edit model: Model, edit rng: random.Rng) {
       model.people[who] = Person { ..model.people[who], role, unit }
     }
     :change_unit => {
-      equipment = Kinds { receiver: rng.below(4) > 0, heater: rng.below(2) > 0 }
+      equipment = Kinds { receiver: rng.below(4) > 0, detector: rng.below(2) > 0 }
       is_retired = rng.below(4) == 0
       plant.edit_unit(id_of(plant, unit), it => {
         it.equipment = kind_ids(plant, equipment)
@@ -533,6 +535,9 @@ fn take_step(plant: Plant, edit model: Model, edit rng: random.Rng) {
 test "the server agrees with a plain model, before a withdrawal and after it" (seed: u32) {
   set_time_limit(5m)
   in_plant(plant => {
+    // The model has one shift in each unit at first, so that its random steps meet more often.
+    for name in ["Majed", "Sara"] { reassign(plant.huda, name, :waiting) }
+    plant.give(plant.sulfur, plant.detector)
     var model = Model(), rng = random.new(seed)
     for count in 0..250 {
       if count % 10 == 9 {
@@ -541,8 +546,8 @@ test "the server agrees with a plain model, before a withdrawal and after it" (s
       }
 
       if count == 80 {
-        plant.edit_lesson(it => it.tags.push(plant.heater))
-        model.is_heater_tagged = true
+        plant.tag(plant.detector)
+        model.is_detector_tagged = true
       }
 
       if count == 230 {

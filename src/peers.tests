@@ -6,12 +6,11 @@ import ./account { email_of, mailed_code, signed_in }
 import ./lessons { LessonDetails }
 import ./people { Placement, invited, person_named, reassign }
 import ./plant { Plant, in_plant }
-import ./progress { standings }
 import ./replies { Subject }
 import ./reset
 import ./samples { dismissal, other_dismissal, sound_change }
-import ./shifts { in_shift_plant }
 import ./steps { challenge, endorse, race, reply }
+import ./stories { after_dismissals }
 import ./to_do
 import ./unit_replies
 
@@ -23,13 +22,13 @@ fn about(position: Size, kind: Text) -> Seen<Subject> {
 
 fn both_dismiss(plant: Plant) {
   reply(plant.faisal, plant.inlet, dismissal)
-  reply(plant.noura, plant.ngl, dismissal)
+  reply(plant.noura, plant.sweetening, dismissal)
 }
 
 test "of two supervisors who endorse each other at once, exactly one succeeds" {
   in_plant(plant => {
     both_dismiss(plant)
-    presses = [(plant.noura, plant.inlet), (plant.faisal, plant.ngl)]
+    presses = [(plant.noura, plant.inlet), (plant.faisal, plant.sweetening)]
     answers = simulate(only: [], () => tasks.map_index(2, i => {
       (peer, unit_id) = presses[i]
       peer.post_call(
@@ -39,7 +38,7 @@ test "of two supervisors who endorse each other at once, exactly one succeeds" {
 
     expect answers.count(it => it.status() == 200) == 1
     expect answers.count(it => it.contains("has endorsed yours")) == 1
-    expect standings(plant).count(it => it is :endorsed) == 1
+    expect plant.standings().count(it => it is :endorsed) == 1
   })
 }
 
@@ -68,7 +67,7 @@ test "an endorsement that races a rewording never lands on the new words" {
     expect answers[0].status() == 200 and (was_in_time or answers[1].contains("has been reworded"))
     shown = plant.faisal.send(Server.unit_replies.to_lesson(1))
     expect shown[0].wordings.map(it => it.reviews.size) == [if was_in_time { 1 } else { 0 }, 0]
-    expect standings(plant)[0] is :awaiting
+    expect plant.standings()[0] is :awaiting
   })
 }
 
@@ -77,7 +76,7 @@ test "an endorsement that races a new tag never covers it" {
     reply(plant.faisal, plant.inlet, dismissal)
     tagging = Edit.of(plant.lesson(), LessonDetails {
       ..plant.lesson(),
-      tags: [plant.receiver, plant.heater],
+      tags: [plant.receiver, plant.detector],
     })
 
     answers = race(
@@ -91,18 +90,17 @@ test "an endorsement that races a new tag never covers it" {
     expect answers[0].status() == 200
       and (was_in_time or answers[1].contains("equipment has changed"))
     reviews = copy plant.faisal.send(Server.unit_replies.to_lesson(1))[0].wordings[0].reviews
-    expect reviews.flat_map(it => it.uncovered) == if was_in_time { ["Fired heater"] } else { [] }
-    expect standings(plant)[0] is :awaiting
+    expect reviews.flat_map(it => it.uncovered) == if was_in_time { ["H₂S detector"] } else { [] }
+    expect plant.standings()[0] is :awaiting
   })
 }
 
 test "of two shifts that reword a reply at once, one is saved and the other is told" {
   in_plant(plant => {
-    (night_shift, _) = invited("Majed", :supervisor, plant.inlet)
     reply(plant.faisal, plant.inlet, dismissal)
     answers = race(
       () => reword_inlet(plant, plant.faisal, other_dismissal),
-      () => reword_inlet(plant, night_shift, sound_change),
+      () => reword_inlet(plant, plant.majed, sound_change),
     )
 
     expect answers.count(it => it.status() == 200) == 1
@@ -114,7 +112,7 @@ test "of two shifts that reword a reply at once, one is saved and the other is t
 }
 
 test "once a unit has endorsed another, no shift of that one can return it" with test_tabs {
-  in_shift_plant(plant => {
+  after_dismissals(plant => {
     endorse(plant.sara, plant.inlet, 0)
     why = responses.Objection.unit_swap.message
     for barred in [plant.faisal, plant.majed] {
@@ -141,7 +139,7 @@ test "once a unit has endorsed another, no shift of that one can return it" with
 }
 
 test "of two units that endorse each other at once, exactly one succeeds" {
-  in_shift_plant(plant => {
+  after_dismissals(plant => {
     answers = race(
       () => plant.sara.post_call(
         Server.replies.review(1, plant.inlet, about(0, plant.receiver), :endorsed, "")
@@ -167,7 +165,8 @@ test "an endorsement is saved once and still bars its return, though the server 
     kill()
     start([])
     expect plant.faisal.send(Server.unit_replies.to_lesson(1))[0].wordings[0].reviews.size == 1
-    expect endorse(plant.faisal, plant.ngl, 1) fails e and e.message.contains("has endorsed yours")
+    expect endorse(plant.faisal, plant.sweetening, 1) fails e
+      and e.message.contains("has endorsed yours")
   })
 }
 
@@ -176,9 +175,11 @@ test "the supervisor whose press arrives second is told why, and who else can en
   in_plant(plant => {
     both_dismiss(plant)
     (faisal, noura) = (plant.faisal.open_tab("/lessons/1"), plant.noura.open_tab("/lessons/1"))
-    expect faisal.texts(css(".endorsers"))
-      == ["Can be endorsed by Noura or Khalid.", "Can be endorsed by Faisal or Khalid."]
-    faisal.click("Endorse NGL Recovery's dismissal")
+    expect faisal.texts(css(".endorsers")) == [
+      "Can be endorsed by Noura, Sara, or Khalid.",
+      "Can be endorsed by Faisal, Majed, or Khalid.",
+    ]
+    faisal.click("Endorse Sweetening's dismissal")
     noura.click("Endorse Inlet's dismissal")
     faisal.set_network(:late_request(2s))
     faisal.click("Endorse these words")
@@ -187,7 +188,7 @@ test "the supervisor whose press arrives second is told why, and who else can en
     expect faisal.has_text(css("dialog"), "has endorsed yours for the same lesson")
     faisal.click("Cancel")
     expect faisal.has_text(css(".barred"), "so you can't endorse theirs")
-    expect not faisal.is_visible("Endorse NGL Recovery's dismissal")
+    expect not faisal.is_visible("Endorse Sweetening's dismissal")
     expect noura.texts(css(".endorsers")) == ["Can be endorsed by Khalid."]
 
     reassign(plant.officer, "Khalid", :crew, plant.sulfur)
@@ -204,11 +205,11 @@ test "a dismissal that's reworded while a peer is reading isn't endorsed unread"
     reply(plant.faisal, plant.inlet, other_dismissal, was: dismissal)
     wait(10s)
     tab.click("Endorse these words")
-    expect standings(plant)[0] is :awaiting
+    expect plant.standings()[0] is :awaiting
     expect tab.has_text(css("dialog"), "changed since")
       and tab.has_text(css("dialog"), other_dismissal.text)
     tab.click("Endorse these words")
-    expect standings(plant)[0] is :endorsed
+    expect plant.standings()[0] is :endorsed
   })
 }
 
@@ -242,7 +243,7 @@ test "the page keeps each verdict beside the words that it was for" with test_ta
 }
 
 test "a supervisor isn't offered as an endorser until they accept their invitation" with test_tabs {
-  in_shift_plant(plant => {
+  after_dismissals(plant => {
     endorse(plant.sara, plant.inlet, 0)
     plant.huda.send(Server.people.set_disabled(person_named(plant.huda, "Khalid").id, true))
     (omar, since) =
@@ -279,7 +280,7 @@ test "whatever has happened to an account, it's named as an endorser just if it 
         }
         :link_expires => wait(24h * 8)
         :invited_again => plant.officer.send(inviting)
-        :moved => reassign(plant.officer, "Omar", :supervisor, plant.ngl)
+        :moved => reassign(plant.officer, "Omar", :supervisor, plant.sweetening)
         :disabled => {
           wait(1m)
           plant.officer.send(
@@ -302,7 +303,7 @@ test "whatever has happened to an account, it's named as an endorser just if it 
 
 test "a dismissal that becomes a change while a peer is reviewing it needs no review"
     with test_tabs {
-  in_shift_plant(plant => {
+  after_dismissals(plant => {
     tab = plant.khalid.open_tab("/lessons/1")
     tab.click("Endorse Inlet's dismissal")
     tab.type("What you checked (optional)", "I tried the door.")

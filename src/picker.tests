@@ -4,8 +4,8 @@ import test_tabs { BrowserTab, css, role }
 import server/scenarios
 import ./account { sign_in_again }
 import ./board { BoardPage }
+import ./plant { Plant, in_plant }
 import ./samples { dismissal }
-import ./shifts { ShiftPlant, before_any_reply }
 import ./steps { reply }
 import ./units { ListedUnit }
 import ./equipment
@@ -19,7 +19,7 @@ fn write_lesson(tab: BrowserTab) {
 }
 
 test "a misspelled tag stops the lesson until it's mended" {
-  before_any_reply(plant => {
+  in_plant(plant => {
     tab = plant.huda.open_tab("/new-lesson")
     write_lesson(tab)
     for name in ["Flare", "Pig reciever"] {
@@ -41,7 +41,7 @@ test "a misspelled tag stops the lesson until it's mended" {
 }
 
 test "a kind that's typed in full stops a unit's save until it's chosen or cleared" {
-  before_any_reply(plant => {
+  in_plant(plant => {
     reply(plant.khalid, plant.sulfur, dismissal)
     tab = plant.huda.open_tab("/units")
     tab.click("Edit Sulfur")
@@ -68,7 +68,7 @@ table Form    | address: Str      | opener: Str?  | picker: Str              | f
 }
 
 // Leaves the form ready to save, with Flare chosen.
-fn Form.fill_in(self, plant: ShiftPlant) -> BrowserTab {
+fn Form.fill_in(self, plant: Plant) -> BrowserTab {
   tab = plant.huda.open_tab(@address)
   if @opener is some(opener) { tab.click(opener) }
   if self is :new_lesson { write_lesson(tab) }
@@ -79,13 +79,13 @@ fn Form.fill_in(self, plant: ShiftPlant) -> BrowserTab {
   tab
 }
 
-fn on_record(plant: ShiftPlant) -> (BoardPage, List<ListedUnit>) {
+fn on_record(plant: Plant) -> (BoardPage, List<ListedUnit>) {
   (plant.huda.send(Server.board.list(:everything, "", 1)), plant.huda.send(Server.units.list()))
 }
 
 test "no form is saved while its picker has text, however it's sent, and each names that text" {
   set_time_limit(5m)
-  before_any_reply(plant => {
+  in_plant(plant => {
     form = each(Form.all)
     before = on_record(plant)
     tab = form.fill_in(plant)
@@ -111,7 +111,7 @@ test "no form is saved while its picker has text, however it's sent, and each na
 
 test "Enter in a picker never sends its form" {
   set_time_limit(5m)
-  before_any_reply(plant => {
+  in_plant(plant => {
     form = each(Form.all)
     before = on_record(plant)
     tab = form.fill_in(plant)
@@ -127,7 +127,7 @@ test "Enter in a picker never sends its form" {
 }
 
 test "typed text still stops the form after a chip is removed, or after signing in again" {
-  before_any_reply(plant => {
+  in_plant(plant => {
     tab = Form.edit_unit.fill_in(plant)
     tab.type("Equipment in this unit", "Pig reciever")
     tab.focus("Name")
@@ -144,7 +144,7 @@ test "typed text still stops the form after a chip is removed, or after signing 
 }
 
 test "Enter chooses a kind that's spaced as it was typed, ahead of one that isn't" {
-  before_any_reply(plant => {
+  in_plant(plant => {
     for name in ["Knock out drum", "Knockout drum vent"] {
       _ = plant.huda.send(Server.equipment.add(name))
     }

@@ -3,8 +3,8 @@ import test_tabs { BrowserTab, css }
 import server/scenarios { wait }
 import ./responses { Answer, Objection, Plan }
 import ./samples { dismissal, plan_for }
-import ./shifts { awaiting_inlet }
 import ./steps { accept, challenge, endorse, reply }
+import ./stories { awaiting_inlet }
 
 with scenarios, test_tabs
 

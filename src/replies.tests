@@ -20,8 +20,7 @@ test "only a unit's own supervisor replies for it" {
 test "only a supervisor of another unit, who had no hand in a dismissal, reviews it" {
   in_plant(plant => {
     reply(plant.faisal, plant.inlet, dismissal)
-    (night_shift, _) = invited("Majed", :supervisor, plant.inlet)
-    for outsider in [plant.faisal, night_shift, plant.yusuf, plant.officer] {
+    for outsider in [plant.faisal, plant.majed, plant.yusuf, plant.officer] {
       expect endorse(outsider, plant.inlet, 0) fails e and e.kind is :forbidden
       expect challenge(outsider, plant.inlet, 0) fails e and e.kind is :forbidden
     }
@@ -40,6 +39,7 @@ test "a reply that needs no endorsement can't be given one" {
     expect endorse(plant.noura, plant.inlet, 0) fails e and e.message.contains("hasn't replied")
     reply(plant.faisal, plant.inlet, sound_change)
     expect endorse(plant.noura, plant.inlet, 0) fails e and e.message.contains("reports a change")
+    plant.give(plant.sulfur, plant.flare)
     reply(plant.khalid, plant.sulfur, dismissal)
     expect endorse(plant.noura, plant.sulfur, 1) fails e
       and e.message.contains("none of the tagged")
@@ -51,12 +51,13 @@ test "two supervisors can endorse each other on different lessons, but not on th
     second = plant.post(plant.lesson())
     for number in [1, second] {
       reply(plant.faisal, plant.inlet, dismissal, number: number)
-      reply(plant.noura, plant.ngl, dismissal, number: number)
+      reply(plant.noura, plant.sweetening, dismissal, number: number)
     }
 
     endorse(plant.noura, plant.inlet, 0)
-    expect endorse(plant.faisal, plant.ngl, 1) fails e and e.message.contains("has endorsed yours")
-    endorse(plant.faisal, plant.ngl, 1, number: second)
+    expect endorse(plant.faisal, plant.sweetening, 1) fails e
+      and e.message.contains("has endorsed yours")
+    endorse(plant.faisal, plant.sweetening, 1, number: second)
   })
 }
 
@@ -84,9 +85,9 @@ test "once a unit has replied, a lesson can only gain tags or a new due date" {
     reply(plant.faisal, plant.inlet, dismissal)
     expect plant.edit_lesson(it => it.story = "Something else.") fails e
       and e.message.contains("can't be changed")
-    expect plant.edit_lesson(it => it.tags = [plant.heater]) fails e
+    expect plant.edit_lesson(it => it.tags = [plant.detector]) fails e
       and e.message.contains("can't be removed")
-    plant.edit_lesson(it => it.tags.push(plant.heater))
+    plant.tag(plant.detector)
     plant.edit_lesson(it => it.due = day("2027-04-01"))
   })
 }
@@ -105,7 +106,8 @@ test "a withdrawn lesson takes no replies or reviews" {
   in_plant(plant => {
     reply(plant.faisal, plant.inlet, dismissal)
     plant.withdraw()
-    expect reply(plant.noura, plant.ngl, dismissal) fails e and e.message.contains("withdrawn")
+    expect reply(plant.noura, plant.sweetening, dismissal) fails e
+      and e.message.contains("withdrawn")
     expect endorse(plant.noura, plant.inlet, 0) fails e and e.message.contains("withdrawn")
   })
 }

@@ -13,7 +13,6 @@ import ./main { play }
 import ./people { invited }
 import ./plant { add_unit, in_plant }
 import ./samples { lesson_about, plan_for }
-import ./shifts { before_any_reply }
 import ./steps { reply }
 
 with scenarios
@@ -94,7 +93,7 @@ test "each search finds a name, however either is spelled" (seed: u32) with test
 }
 
 test "a knock out drum is listed once, and found, with or without its space" with test_tabs {
-  before_any_reply(plant => {
+  in_plant(plant => {
     huda = plant.huda
     drum = huda.send(Server.equipment.add("Knock out drum"))
     refusal = "“Knock out drum” is already on the list."

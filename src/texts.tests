@@ -24,7 +24,7 @@ test "wherever text is needed, an invisible one is refused with a reason" {
       officer.post_call(Server.lessons.update(1, Edit.of(usual, untitled))),
       officer.post_call(Server.lessons.withdraw(1, Seen.of(usual), mark)),
       officer.post_call(Server.equipment.add(mark)),
-      officer.post_call(Server.equipment.rename(plant.heater, Edit.of("Fired heater", mark))),
+      officer.post_call(Server.equipment.rename(plant.detector, Edit.of("H₂S detector", mark))),
       officer.post_call(Server.units.add(UnitDetails { code: mark, name: "Utilities" })),
       officer.post_call(Server.units.add(UnitDetails { code: "UTL", name: mark })),
       officer.post_call(

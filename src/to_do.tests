@@ -1,14 +1,11 @@
 import calls { Seen }
 import test_tabs { css }
 import server/scenarios { TestClient }
-import ./board { busy_week }
-import ./checks { promote_an_author }
-import ./deadlines { agree_on_plan }
 import ./lessons { LessonDetails }
 import ./plant { in_plant }
 import ./samples { day, dismissal, lesson_about, plan_for, sound_change, weak_change }
-import ./shifts { awaiting_inlet }
 import ./steps { accept, endorse, reply, send_back }
+import ./stories { agree_on_plan, awaiting_inlet, busy_week, promote_an_author }
 
 with scenarios, test_tabs
 
@@ -27,11 +24,11 @@ test "each supervisor is shown what they owe and what they can endorse, soonest 
       "L-005 Reply for your unit",
       "L-006 Reply for your unit",
       "L-001 Your dismissal was challenged",
-      "L-001 Review NGL Recovery's dismissal",
+      "L-001 Review Sweetening's dismissal",
     ]
 
     // Khalid has challenged Inlet's dismissal of lesson 1, and this bars Noura from endorsing it.
-    endorse(plant.faisal, plant.ngl, 1)
+    endorse(plant.faisal, plant.sweetening, 1)
     for peer in [plant.khalid, plant.noura] {
       expect tasks_of(peer) == [
         "L-003 Review Inlet's dismissal",

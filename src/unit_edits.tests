@@ -1,11 +1,10 @@
 // A reply says which officer retired its unit, or took tagged equipment off it.
 import test_tabs { css }
 import server/scenarios { TestClient, kill, start, wait }
-import ./people { invited }
-import ./plant { edit_unit_as, in_plant }
+import ./plant { in_plant }
 import ./samples { dismissal, lesson_about, sound_change }
-import ./shifts { in_shift_plant }
 import ./steps { challenge, endorse, reply }
+import ./stories { after_dismissals }
 
 with scenarios, test_tabs
 
@@ -17,7 +16,7 @@ fn lines_for(reader: TestClient, number: Int = 1) -> List<Text> {
 }
 
 test "an officer who completes a lesson over a challenge leaves a line, which outlasts an undo" {
-  in_shift_plant(plant => {
+  after_dismissals(plant => {
     endorse(plant.khalid, plant.sweetening, 1)
     challenge(plant.khalid, plant.inlet, 0)
     plant.take_off(plant.inlet, plant.receiver)
@@ -42,11 +41,10 @@ test "an officer who completes a lesson over a challenge leaves a line, which ou
 test "a line is shown to just those who may read the reply" {
   in_plant(plant => {
     reply(plant.faisal, plant.inlet, dismissal)
-    reply(plant.noura, plant.ngl, dismissal)
+    reply(plant.noura, plant.sweetening, dismissal)
     plant.edit_unit(plant.inlet, it => it.equipment = [])
     for reader in [plant.officer, plant.faisal, plant.khalid, plant.ali] {
-      expect lines_for(reader)
-        == ["Safety Officer took Pig receiver off the unit, Mar 1, 2027, 12:00 PM"]
+      expect lines_for(reader) == ["Huda took Pig receiver off the unit, Mar 1, 2027, 12:00 PM"]
     }
 
     expect lines_for(plant.yusuf).is_empty()
@@ -55,28 +53,27 @@ test "a line is shown to just those who may read the reply" {
 
 test "each lesson that the unit had answered names its own tags, and the officer who did it" {
   in_plant(plant => {
-    (huda, _) = invited("Huda", :officer)
-    about_both = plant.post(lesson_about("Both", [plant.receiver, plant.heater]))
+    about_both = plant.post(lesson_about("Both", [plant.receiver, plant.detector]))
     (unanswered, withdrawn) = (plant.post(plant.lesson()), plant.post(plant.lesson()))
     for number in [1, about_both, withdrawn] {
       reply(plant.faisal, plant.inlet, sound_change, number: number)
     }
 
-    reply(plant.noura, plant.ngl, dismissal, number: unanswered)
+    reply(plant.noura, plant.sweetening, dismissal, number: unanswered)
     plant.withdraw(withdrawn)
-    edit_unit_as(huda, plant.inlet, it => {
+    plant.edit_unit(plant.inlet, it => {
       it.equipment = []
       it.is_retired = true
     })
 
     // Neither a later tag nor a later reply brings a line for what was done before it.
-    plant.edit_lesson(it => it.tags.push(plant.heater))
+    plant.tag(plant.detector)
     plant.edit_unit(plant.inlet, it => it.is_retired = false)
     reply(plant.faisal, plant.inlet, dismissal, number: unanswered)
     expect [1, about_both, unanswered, withdrawn].map(it => lines_for(plant.khalid, it).join("; "))
       == [
         "Huda took Pig receiver off the unit and retired it, Mar 1, 2027, 12:00 PM",
-        "Huda took Fired heater and Pig receiver off the unit and retired it, Mar 1, 2027, 12:00 PM",
+        "Huda took H₂S detector and Pig receiver off the unit and retired it, Mar 1, 2027, 12:00 PM",
         "",
         "",
       ]
@@ -84,8 +81,8 @@ test "each lesson that the unit had answered names its own tags, and the officer
 }
 
 test "renaming a unit, adding to it or taking off untagged equipment leaves no line" {
-  in_shift_plant(plant => {
-    edit_unit_as(plant.huda, plant.inlet, it => it.name = "Gas inlet")
+  after_dismissals(plant => {
+    plant.edit_unit(plant.inlet, it => it.name = "Gas inlet")
     plant.give(plant.inlet, plant.flare)
     plant.take_off(plant.inlet, plant.detector)
     expect lines_for(plant.officer).is_empty()

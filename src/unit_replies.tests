@@ -1,16 +1,16 @@
 import test_tabs { css }
 import server/scenarios { TestClient, wait }
 import ./plant { in_plant }
-import ./progress { complete_lesson }
 import ./samples { dismissal, sound_change }
 import ./steps { accept, reply }
+import ./stories { complete_lesson }
 
 with scenarios, test_tabs
 
 test "a supervisor dismisses a lesson, is told that a peer has to agree, and makes a change instead" {
   in_plant(plant => {
     tab = plant.noura.open_tab("/lessons/1")
-    expect tab.texts(css(".reply h3")) == ["NGL Recovery · your unit", "Inlet", "Sulfur Recovery"]
+    expect tab.texts(css(".reply h3")) == ["Sweetening · your unit", "Inlet", "Sulfur"]
     expect tab.texts(css(".equipped")) == [
       "Has the tagged equipment: Pig receiver",
       "Has the tagged equipment: Pig receiver",
@@ -35,7 +35,7 @@ test "a supervisor dismisses a lesson, is told that a peer has to agree, and mak
     expect tab.texts(css(".wording .words")) == ["We fitted a second gauge."]
     expect tab.texts(css(".wording h4")) == ["What we changed"]
     expect tab.texts(css(".progress li .pill"))[1] == "To be checked"
-    accept(plant.officer, plant.ngl, 1)
+    accept(plant.officer, plant.sweetening, 1)
     wait(10s)
     expect tab.is_visible("1 of 3 units settled")
   })
@@ -70,9 +70,9 @@ test "crew read their own unit's reply, and only how the others stand" {
 test "a retired unit's reply stays on show, and one that never replied is left out" {
   in_plant(plant => {
     reply(plant.faisal, plant.inlet, dismissal)
-    for id in [plant.inlet, plant.ngl] { plant.edit_unit(id, it => it.is_retired = true) }
+    for id in [plant.inlet, plant.sweetening] { plant.retire(id) }
     tab = plant.officer.open_tab("/lessons/1")
-    expect tab.texts(css(".reply h3")) == ["Inlet", "Sulfur Recovery"]
+    expect tab.texts(css(".reply h3")) == ["Inlet", "Sulfur"]
     expect tab.texts(css(".reply .pill")) == ["Retired unit", "No reply yet"]
   })
 }

@@ -65,6 +65,6 @@ test "each unit's card has its supervisors and the size of its crew" with test_t
   play(() => {
     tab = set_up_plant().ali.open_tab("/units")
     expect tab.texts(css(".facts dd"))
-      == ["Faisal", "2 people", "Noura", "1 person", "Khalid", "0 people"]
+      == ["Faisal, Majed", "2 people", "Noura, Sara", "1 person", "Khalid", "0 people"]
   })
 }
