@@ -6,7 +6,7 @@ import assert from "node:assert/strict";
 import { execFileSync, spawnSync } from "node:child_process";
 import { mkdtempSync, readFileSync, rmSync } from "node:fs";
 import { tmpdir } from "node:os";
-import { kill, signIn, start, stop, unpack } from "../test/support/server.mjs";
+import { kill, saveReply, signIn, start, stop, unpack } from "../test/support/server.mjs";
 
 const folder = mkdtempSync(`${tmpdir()}/online-`);
 const run = (command) => execFileSync("sh", ["-c", command], { stdio: "inherit" });
@@ -28,9 +28,8 @@ function writeDeployFiles() {
 async function reportChange() {
   const majed = await signIn("majed@example.com");
   const [{ unit_id }] = await majed("unit_replies/to_lesson", { number: 1 });
-  const seen_lesson = (await majed("lessons/bulletin", { number: 1 })).details;
-  const change = { was: null, now: { stance: "changed", text: "We fitted a second gauge." } };
-  await majed("replies/save", { number: 1, unit_id, seen_lesson, change });
+  const lesson = await majed("lessons/bulletin", { number: 1 });
+  await saveReply(majed, lesson, unit_id, null, { stance: "changed", text: "We fitted a second gauge." });
 }
 
 function backUp(beginning, name) {

@@ -5,12 +5,21 @@
 // On the first lessons, every reply is then sent back, replaced by a plan, and at last by a change.
 // On a few, one unit then sends another plan, which all the others adopt at the same moment.
 import assert from "node:assert/strict";
-import { kill, mailedCode, password, post, signIn, start } from "./support/server.mjs";
+import { kill, mailedCode, password, post, saveReply, signIn, start } from "./support/server.mjs";
 
 const UNITS = 8;
 const LESSONS = 200;
 const FOLLOWED = 50; // With all of them, the script takes a minute.
 const ADOPTED = 10;
+
+// Prints how long the call takes. Returns its result, and that time in milliseconds.
+async function clocked(what, call) {
+  const began = performance.now();
+  const result = await call();
+  const time = performance.now() - began;
+  console.log(`${what} took ${Math.round(time)} ms.`);
+  return [result, time];
+}
 
 async function addUnit(officer, n, equipment) {
   const id = await officer("units/add", { unit: { code: `U${n}`, name: `Unit ${n}`, equipment } });
@@ -25,9 +34,8 @@ async function postAndDismiss(officer, units, tags) {
   const [title, story, text] = [120, 5000, 3000].map((length) => "غ".repeat(length));
   const details = { title, story, advice: story, severity: "fatal", happened_on: "2020-01-01", tags, due: "2999-01-01" };
   const number = await officer("lessons/post", { details });
-  const change = { was: null, now: { stance: "dismissed", text } };
   for (const { id, supervisor } of units) {
-    await supervisor("replies/save", { number, unit_id: id, seen_lesson: details, change });
+    await saveReply(supervisor, { number, details }, id, null, { stance: "dismissed", text });
   }
   return number;
 }
@@ -52,23 +60,17 @@ async function raceToEndorse(units, kinds, number) {
   }
 }
 
+const searchBoard = (reader, search) => reader("board/list", { shelf: "everything", search, page: 1 });
+
 async function checkBoard(reader, search) {
-  const began = performance.now();
-  const board = await reader("board/list", { shelf: "everything", search, page: 1 });
-  console.log(`The board took ${Math.round(performance.now() - began)} ms, searching for "${search}".`);
+  const [board] = await clocked(`The board, searching for "${search}",`, () => searchBoard(reader, search));
   assert.deepEqual(board.totals, { open: 0, overdue: 0, waiting_dismissals: 0, complete: LESSONS });
 }
 
 // The longest search that fits in a request costs only a few times what one word does. The limit
 // leaves room for a busy machine.
 async function checkLongSearches(reader) {
-  const timed = async (search) => {
-    const began = performance.now();
-    const { cards } = await reader("board/list", { shelf: "everything", search, page: 1 });
-    return [performance.now() - began, cards.length];
-  };
-
-  const [usual] = await timed("receiver");
+  const [, usual] = await clocked("A search of one word", () => searchBoard(reader, "receiver"));
   for (const [shape, search, shown] of [
     ["one word, repeated", "r ".repeat(900_000), 12],
     ["one long word", "r".repeat(1_800_000), 0],
@@ -76,9 +78,8 @@ async function checkLongSearches(reader) {
     ["words that all match", Array.from({ length: 1300 }, (_, n) => "غ".repeat(n + 1)).join(" "), 12],
     ["invisible marks", "\u200f".repeat(600_000), 12],
   ]) {
-    const [time, count] = await timed(search);
-    console.log(`A search of ${shape} took ${Math.round(time)} ms.`);
-    assert.equal(count, shown);
+    const [{ cards }, time] = await clocked(`A search of ${shape}`, () => searchBoard(reader, search));
+    assert.equal(cards.length, shown);
     assert.ok(time < 1000 + 10 * usual, `A search of ${shape} took too long.`);
   }
 }
@@ -87,9 +88,7 @@ async function checkLongSearches(reader) {
 async function takeOffAndPutBack(officer, id) {
   const { unit } = (await officer("units/list")).find((listed) => listed.id === id);
   const bare = { ...unit, equipment: [] };
-  const began = performance.now();
-  await officer("units/update", { id, change: { was: unit, now: bare } });
-  console.log(`Taking equipment off a unit took ${Math.round(performance.now() - began)} ms.`);
+  await clocked("Taking equipment off a unit", () => officer("units/update", { id, change: { was: unit, now: bare } }));
   await officer("units/update", { id, change: { was: bare, now: unit } });
 }
 
@@ -102,13 +101,6 @@ async function checkLines(reader, id) {
   }
 }
 
-async function clocked(what, call) {
-  const began = performance.now();
-  const result = await call();
-  console.log(`${what} took ${Math.round(performance.now() - began)} ms.`);
-  return result;
-}
-
 // Calls `step` for every unit's reply to every followed lesson. The units go at the same time.
 async function eachReply(units, step) {
   for (let number = 1; number <= FOLLOWED; number++) {
@@ -118,11 +110,9 @@ async function eachReply(units, step) {
 
 async function followPlans(officer, units, kinds) {
   const [responsible, note, text] = [100, 1000, 3000].map((length) => "غ".repeat(length));
-  const seen_lesson = (await officer("lessons/bulletin", { number: 1 })).details;
+  const { details } = await officer("lessons/bulletin", { number: 1 });
   const reword = (was, now) =>
-    eachReply(units, (number, { id, supervisor }) =>
-      supervisor("replies/save", { number, unit_id: id, seen_lesson, change: { was, now } }),
-    );
+    eachReply(units, (number, { id, supervisor }) => saveReply(supervisor, { number, details }, id, was, now));
   const check = async (finding) => {
     for (let number = 1; number <= FOLLOWED; number++) {
       const replies = await officer("unit_replies/to_lesson", { number });
@@ -137,10 +127,10 @@ async function followPlans(officer, units, kinds) {
   const plan = { stance: { planned: { meanwhile: note, responsible, target: "2999-06-30" } }, text };
   await check("sent_back");
   await reword({ stance: "dismissed", text }, plan);
-  const waiting = await clocked("The officer's tasks", () => officer("to_do/mine"));
+  const [waiting] = await clocked("The officer's tasks", () => officer("to_do/mine"));
   assert.equal(waiting.count, FOLLOWED * UNITS);
   await check("accepted");
-  const rows = await clocked("The list of plans", () => officer("actions/list"));
+  const [rows] = await clocked("The list of plans", () => officer("actions/list"));
   assert.deepEqual(rows.map((row) => row.unit.deadline), Array(FOLLOWED * UNITS).fill("2999-06-30"));
   await reword(plan, { stance: "changed", text });
   await clocked("Accepting every change", () => check("accepted"));
@@ -150,18 +140,17 @@ async function followPlans(officer, units, kinds) {
 async function adoptPlan([first, ...others], number) {
   const [responsible, meanwhile, text] = [100, 1000, 3000].map((length) => "ع".repeat(length));
   const plan = { stance: { planned: { meanwhile, responsible, target: "2999-06-30" } }, text };
-  const seen_lesson = (await first.supervisor("lessons/bulletin", { number })).details;
+  const lesson = await first.supervisor("lessons/bulletin", { number });
   const latest = async () => {
     const replies = await first.supervisor("unit_replies/to_lesson", { number });
     return new Map(replies.map(({ unit_id, wordings }) => [unit_id, wordings.at(-1)]));
   };
 
-  const change = { was: (await latest()).get(first.id).answer, now: plan };
-  await first.supervisor("replies/save", { number, unit_id: first.id, seen_lesson, change });
+  await saveReply(first.supervisor, lesson, first.id, (await latest()).get(first.id).answer, plan);
   const before = await latest();
   const presses = others.map(({ id, supervisor }) => {
     const [seen, seen_own] = [before.get(first.id).position, { unit_id: id, position: before.get(id).position }];
-    return supervisor("adoptions/add", { number, source_id: first.id, seen_lesson, seen, seen_own });
+    return supervisor("adoptions/add", { number, source_id: first.id, seen_lesson: lesson.details, seen, seen_own });
   });
   await Promise.all(presses);
 

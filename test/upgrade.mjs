@@ -3,7 +3,7 @@
 // Majed has reported a change for Inlet, which has a pig receiver and an H₂S detector. Sweetening's
 // dismissal is endorsed, and Sulfur's needs no endorsement. The lesson is tagged "Pig receiver".
 import assert from "node:assert/strict";
-import { kill, signIn, start, unpack } from "./support/server.mjs";
+import { kill, saveReply, signIn, start, unpack } from "./support/server.mjs";
 
 async function startOnOldData() {
   await kill();
@@ -52,7 +52,7 @@ try {
   await checkInlet("changed", "complete", 0);
 
   const [{ unit_id, wordings: [{ answer }] }] = await majed("unit_replies/to_lesson", { number: 1 });
-  const save = (now) => majed("replies/save", { number: 1, unit_id, seen_lesson: details, change: { was: answer, now } });
+  const save = (now) => saveReply(majed, { number: 1, details }, unit_id, answer, now);
   await save(answer);
   await checkInlet("changed", "complete", 0);
   await save({ ...answer, text: "We fitted a door interlock." });

@@ -61,3 +61,9 @@ export async function signIn(email) {
     return reply.json();
   };
 }
+
+// Replaces a unit's reply, which is `was` or else null, with `now`. `lesson` is a bulletin, or just
+// the number and the details that the supervisor saw.
+export function saveReply(supervisor, lesson, unit_id, was, now) {
+  return supervisor("replies/save", { number: lesson.number, unit_id, seen_lesson: lesson.details, change: { was, now } });
+}
