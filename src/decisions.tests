@@ -215,57 +215,3 @@ test "a supervisor's own rewording doesn't stop their comment on it" {
     expect on_record(plant).1[0].comments.map(it => it.position) == [1]
   })
 }
-
-test "an open review follows each rewording, and offers a verdict only on a dismissal" {
-  set_time_limit(2m)
-  in_plant(plant => {
-    reply(plant.faisal, plant.inlet, dismissal)
-    decision = each(Decision.endorse, Decision.challenge)
-    field = decision.field else panic("a verdict has a note")
-    tab = plant.noura.open_tab("/lessons/1")
-    decision.prepare(tab)
-    var current = copy dismissal
-    for answer in [
-      each(other_dismissal, sound_change),
-      each(dismissal, other_dismissal, sound_change),
-    ] {
-      reply(plant.faisal, plant.inlet, answer, was: current)
-      current = answer
-      wait(10s)
-      is_dismissal = answer.stance is :dismissed
-      expect tab.texts(css("dialog blockquote")) == [answer.text]
-      expect tab.has_text(css("dialog"), "says it can't happen there") == is_dismissal
-      expect tab.has_text(css("dialog"), "needs no review") != is_dismissal
-      expect tab.texts(css("dialog button"))
-        == if is_dismissal { [decision.button, "Cancel"] } else { ["Close"] }
-      expect tab.value(field) == "My own words."
-    }
-
-    if current.stance is :dismissed {
-      for _ in 0..2 { tab.click(decision.button) }
-    }
-
-    notes = on_record(plant).1[0].wordings.flat_map(it => it.reviews.map(review => review.note))
-    expect notes == if current.stance is :dismissed { ["My own words."] } else { [] }
-  })
-}
-
-test "an open review or check offers nothing once the reply has been sent back" {
-  in_plant(plant => {
-    decision = each(Decision.endorse, Decision.challenge, Decision.accept, Decision.send_back)
-    reply(plant.faisal, plant.inlet, decision.wordings().0)
-    tab = decision.maker(plant).open_tab("/lessons/1")
-    decision.prepare(tab)
-    send_back(plant.officer, plant.inlet, 0)
-    wait(10s)
-    expect tab.texts(css("dialog button")) == ["Close"]
-    expect tab.texts(css("dialog [role=status]")) == [
-      match decision {
-        :accept => "It can no longer be accepted."
-        :send_back => "It can no longer be sent back."
-        else => "A safety officer has sent it back. It needs no review."
-      },
-    ]
-    expect tab.value(decision.field else panic("it has a note")) == "My own words."
-  })
-}

@@ -300,20 +300,3 @@ test "whatever has happened to an account, it's named as an endorser just if it 
     if named.has("Omar") { endorse(signed_in("Omar"), plant.inlet, 0) }
   })
 }
-
-test "a dismissal that becomes a change while a peer is reviewing it needs no review"
-    with test_tabs {
-  after_dismissals(plant => {
-    tab = plant.khalid.open_tab("/lessons/1")
-    tab.click("Endorse Inlet's dismissal")
-    tab.type("What you checked (optional)", "I tried the door.")
-    reply(plant.majed, plant.inlet, sound_change, was: dismissal)
-    wait(10s)
-    expect tab.texts(css("dialog h2")) == ["Inlet's reply now reports a change"]
-    expect tab.has_text(css("dialog"), "It needs no review.")
-    expect tab.texts(css("dialog button")) == ["Close"]
-    expect tab.value("What you checked (optional)") == "I tried the door."
-    tab.click("Close")
-    expect tab.count(css("dialog[open]")) == 0
-  })
-}

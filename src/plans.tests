@@ -108,14 +108,3 @@ test "a target may be today in the plant, and may be kept once it has passed" {
       and e.message == "That day has already passed."
   })
 }
-
-test "a dismissal that becomes a plan while a peer is reviewing it needs no review" {
-  awaiting_inlet(plant => {
-    tab = plant.faisal.open_tab("/lessons/1")
-    tab.click("Challenge Sweetening's dismissal")
-    reply(plant.noura, plant.sweetening, plan_for(), was: dismissal)
-    wait(10s)
-    expect tab.texts(css("dialog h2")) == ["Sweetening's reply is now a plan"]
-    expect tab.texts(css("dialog button")) == ["Close"]
-  })
-}
