@@ -70,7 +70,7 @@ Those marked (owner) are the owner's decisions.
 - An adopted wording says "Written by Majed for Inlet. Adopted by Noura", with the time of adoption, and keeps that line among the earlier wordings.
 - A plan whose target has passed can't be adopted even by a unit whose own plan has that target, and the page says why.
 - An adopted copy is judged by itself, and doesn't follow the original. If that's sent back, the copies keep their standing and can be adopted in turn, and the officer isn't shown them (owner).
-- A comment stays through a rewording, and is marked as being on an earlier wording. The crew has to mark the new wording as read again.
+- A comment stays through a rewording, and is marked as being on an earlier wording. So is one that's sent before the page has heard of the rewording. The crew has to mark the new wording as read again.
 - There's no quota on rewordings, verdicts or comments, so a supervisor with a script could fill the disk (owner).
 
 ### Verdicts

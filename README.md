@@ -98,7 +98,7 @@ A *wording* is one version of a unit's reply. A *verdict* is a supervisor's endo
 
 src/model.tests compares the server with a plain model of the rules here and in NOTES.md, over long random histories in which people move, units change and days pass. That and the other tests are all that cover these:
 
-- That the pages ask about the right lesson, draw what they're sent, name the wording and the equipment that were on the screen, and stop a press if those have changed (src/decisions.tests, src/first_presses.tests, src/coverage.tests, src/checks.tests, src/adoptions.tests).
+- That the pages ask about the right lesson, draw what they're sent, name the wording and the equipment that were on the screen, and stop a press if those have changed (src/stopped_presses.tests).
 - That no form is saved while its equipment picker has text that wasn't chosen (src/picker.tests).
 - That the server accepts the other calls that it should, and gives the right reason when it refuses.
 - That an officer can't reply, adopt or endorse, which rests on their losing their post when they become one.

@@ -262,19 +262,16 @@ test "an officer can't accept a reply that they wrote, helped with or adopted" {
   })
 }
 
-test "a rewording stops the first press, and the second adopts the new words" {
+test "the dialog shows what an adoption would replace, or that it would save nothing" {
   in_plant(plant => {
     reply(plant.noura, plant.sweetening, dismissal)
     endorse(plant.khalid, plant.sweetening, 0)
     reply(plant.majed, plant.inlet, weak_change)
+    reply(plant.faisal, plant.inlet, sound_change, was: weak_change)
     tab = plant.noura.open_tab("/lessons/1")
     tab.click(opener)
     expect tab.texts(css("dialog .replaced .words")) == [dismissal.text]
     expect tab.texts(css("dialog .pill")) == ["Dismissal endorsed"]
-    reply(plant.faisal, plant.inlet, sound_change, was: weak_change)
-    wait(each(0s, 10s))
-    tab.click("Adopt these words")
-    expect plant.standings()[1] is :endorsed
     expect tab.texts(css("dialog .adopted .words")) == [sound_change.text]
 
     tab.click("Adopt these words")
@@ -292,45 +289,10 @@ test "a rewording stops the first press, and the second adopts the new words" {
   })
 }
 
-type Changed = lesson | ours | theirs | all_three
-type Timing = before_their_reply | before_opening | while_open | unheard
-
-fn Changed.make(self, plant: Plant) {
-  if self is :lesson | :all_three { plant.edit_lesson(it => it.due = day("2027-03-09")) }
-  if self is :ours | :all_three { reply(plant.sara, plant.sweetening, dismissal) }
-  if self is :theirs | :all_three {
-    reply(plant.faisal, plant.inlet, sound_change, was: weak_change)
-  }
-}
-
-test "the press is stopped just once if the lesson or either reply changes, or all of them do" {
-  set_time_limit(2m)
+test "a plan is shown whole and adopted once, whatever the network does" {
   in_plant(plant => {
-    (changed, timing) = (each(Changed.all), each(Timing.all))
-    if timing is :before_their_reply and changed is :theirs | :all_three { return }
-    if timing is not :before_their_reply { reply(plant.majed, plant.inlet, weak_change) }
-    tab = plant.noura.open_tab("/lessons/1")
-    if timing is :before_their_reply | :before_opening { changed.make(plant) }
-    wait(10s)
-    if timing is :before_their_reply { reply(plant.majed, plant.inlet, weak_change) }
-    wait(10s)
-    tab.click(opener)
-    if timing is :while_open | :unheard { changed.make(plant) }
-    if timing is :while_open { wait(10s) }
-
-    before = plant.reply_of(plant.sweetening)
-    tab.click("Adopt these words")
-    expect plant.reply_of(plant.sweetening) == before
-    tab.click("Adopt these words")
-    expect plant.reply_of(plant.sweetening).wordings.size == before.wordings.size + 1
-  })
-}
-
-test "a reply that arrives while the page is open is adopted at one press, and only once" {
-  in_plant(plant => {
-    tab = plant.noura.open_tab("/lessons/1")
     reply(plant.majed, plant.inlet, plan_for())
-    wait(10s)
+    tab = plant.noura.open_tab("/lessons/1")
     tab.click(opener)
     expect tab.texts(css("dialog dd"))
       == ["Two people prove that the barrel is vented.", "The maintenance planner", "Jun 30, 2027"]

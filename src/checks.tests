@@ -167,7 +167,7 @@ test "an officer who worded a reply is told why they can't accept it" with test_
   })
 }
 
-test "a new tag stops an open acceptance once, and leaves an earlier one short" with test_tabs {
+test "a new tag leaves an acceptance short, until the reply is accepted again" with test_tabs {
   awaiting_inlet(plant => {
     reply(plant.majed, plant.inlet, sound_change)
     accept(plant.huda, plant.inlet, 2)
@@ -178,12 +178,6 @@ test "a new tag stops an open acceptance once, and leaves an earlier one short" 
 
     tab.click("Accept Inlet's reply")
     tab.type("What you checked (optional)", "I tried the door.")
-    plant.tag(plant.flare)
-    plant.give(plant.inlet, plant.flare)
-    wait(each(0s, 10s))
-    tab.click("Accept these words")
-    expect plant.stage() is :open
-      and tab.value("What you checked (optional)") == "I tried the door."
     tab.click("Accept these words")
     expect plant.stage() is :complete
     expect tab.texts(css(".check:not(.lapsed) .words")) == ["I tried the door."]

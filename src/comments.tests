@@ -33,20 +33,6 @@ test "a crew's comments reach their unit and the officer, and say which wording 
   })
 }
 
-test "a comment that was typed before a rewording isn't put on the new words unasked"
-    with test_tabs {
-  in_plant(plant => {
-    reply(plant.faisal, plant.inlet, dismissal)
-    tab = plant.ali.open_tab("/lessons/1")
-    tab.type("Comment on Inlet's reply", "That's true. I checked it.")
-    reply(plant.faisal, plant.inlet, other_dismissal, was: dismissal)
-    wait(10s)
-    tab.click("Send comment to Inlet")
-    expect tab.count(css(".comment")) == 0 and tab.has_text(css(".crew"), "changed since")
-    expect tab.value("Comment on Inlet's reply") == "That's true. I checked it."
-  })
-}
-
 test "a comment has to be on a reply of one's own unit, to a lesson that stands" {
   in_plant(plant => {
     commenting = Server.comments.add(1, plant.inlet, Seen.of(0), "Really?")

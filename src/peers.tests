@@ -197,22 +197,6 @@ test "the supervisor whose press arrives second is told why, and who else can en
   })
 }
 
-test "a dismissal that's reworded while a peer is reading isn't endorsed unread" with test_tabs {
-  in_plant(plant => {
-    both_dismiss(plant)
-    tab = plant.khalid.open_tab("/lessons/1")
-    tab.click("Endorse Inlet's dismissal")
-    reply(plant.faisal, plant.inlet, other_dismissal, was: dismissal)
-    wait(10s)
-    tab.click("Endorse these words")
-    expect plant.standings()[0] is :awaiting
-    expect tab.has_text(css("dialog"), "changed since")
-      and tab.has_text(css("dialog"), other_dismissal.text)
-    tab.click("Endorse these words")
-    expect plant.standings()[0] is :endorsed
-  })
-}
-
 test "the page keeps each verdict beside the words that it was for" with test_tabs {
   in_plant(plant => {
     reply(plant.faisal, plant.inlet, dismissal)

@@ -41,21 +41,6 @@ test "a supervisor dismisses a lesson, is told that a peer has to agree, and mak
   })
 }
 
-test "a lesson that's corrected before the reply form opens isn't answered unread" {
-  in_plant(plant => {
-    tab = plant.faisal.open_tab("/lessons/1")
-    plant.edit_lesson(it => it.advice = "Check the hinges too.")
-    wait(10s)
-    tab.click("Write your unit's reply")
-    tab.click("Yes, so we changed something")
-    tab.type("What we changed", "We fitted a second gauge.")
-    tab.click("Send reply")
-    expect tab.count(css(".wording")) == 0 and tab.has_text(css(".reply form"), "changed since")
-    tab.click("Send reply")
-    expect tab.texts(css(".wording .words")) == ["We fitted a second gauge."]
-  })
-}
-
 test "crew read their own unit's reply, and only how the others stand" {
   in_plant(plant => {
     complete_lesson(plant)
