@@ -346,6 +346,28 @@ test "an acceptance is stopped once even if it was a new tag that brought its bu
   })
 }
 
+test "starting over stops a reply just if a colleague reworded it while that form was open" {
+  in_plant(plant => {
+    (was, now) = Button.reword.answers()
+    tab = Button.reword.open_page()
+    tab.click("Write your unit's reply")
+    tab.click("Yes, so we changed something")
+    tab.type("What we changed", was.text)
+    tab.click("Send reply")
+    Button.reword.open_form(tab)
+    Button.reword.fill_in(tab)
+    is_reworded = each(true, false)
+    if is_reworded { reply(plant.majed, plant.inlet, now, was: was) }
+    wait(10s)
+    sign_in_again(tab, "Faisal", () => {})
+    tab.click("Cancel")
+    Button.reword.open_form(tab)
+    Button.reword.fill_in(tab)
+    if is_reworded { expect_stop(plant, tab, :reword) }
+    expect_save(plant, tab, :reword)
+  })
+}
+
 // ## Several replies, and several lessons
 
 test "each reworded reply stops its own press, and no other reply's" {

@@ -5,28 +5,31 @@ import widgets/dialog { Dialog }
 import ../../src/adoptions { OwnReply }
 import ../../src/lessons { LessonDetails }
 import ../../src/unit_replies { ShownWording, UnitReply }
-import ./deciding { deciding_on, was_sent_from_here }
+import ./deciding { deciding_on }
 import ./labels { StandingBadge }
+import ./last_sent { note_sending, was_sent_from_here }
 import ./layout { FormButtons }
 import ./wordings { Words }
+
+// What an adoption is about. `theirs` is the position of the other unit's wording, if it has one.
+data Shown { lesson: LessonDetails, ours: OwnReply, theirs: Size? }
 
 // If the lesson or either unit's wording changes while the supervisor is reading, their first press
 // is stopped. This is drawn even before the other unit replies, to notice a change from then too.
 pub view AdoptButton(number: Int, lesson: LessonDetails, reply: UnitReply, own: UnitReply) {
   live ours = OwnReply { unit_id: own.unit_id, position: own.wordings.last()?.position }
   live theirs = reply.wordings.last()?.position
+  live decision = deciding_on(Shown { lesson, ours: @ours, theirs: @theirs }, (was, now) => {
+    is_ours_news = was.ours != now.ours and not was_sent_from_here(number, own)
 
-  // The arrival of the other unit's first wording replaces nothing.
-  live decision = deciding_on(
-    (lesson, @ours, @theirs),
-    (was, now) => was.0 != now.0
-      or (was.1 != now.1 and not was_sent_from_here(number, own))
-      or (was.2 != now.2 and was.2 is not none),
-  )
+    // The arrival of the other unit's first wording replaces nothing.
+    is_theirs_news = was.theirs != now.theirs and was.theirs is not none
+    was.lesson != now.lesson or is_ours_news or is_theirs_news
+  })
 
   fn adopt(current: ShownWording) {
     await @decision.press(_ => {
-      deciding.note_sending(number, own, current.answer)
+      note_sending(number, own, current.answer)
 
       // allow(unchecked-edit): the decision follows all three.
       (seen_lesson, seen, seen_own) = (Seen.of(lesson), Seen.of(current.position), Seen.of(@ours))

@@ -6,8 +6,10 @@ import ../../src/comments { ShownComment }
 import ../../src/readings { Readers }
 import ../../src/records { Remark }
 import ../../src/unit_replies { UnitReply }
-import ./deciding { SendButton, any_change, deciding_on, was_sent_from_here }
+import ./deciding { any_change, deciding_on }
+import ./double_presses { SendButton }
 import ./labels { When }
+import ./last_sent { was_sent_from_here }
 
 // `position` is that of the reply's current wording.
 pub view CrewPanel(number: Int, reply: UnitReply, position: Size) {

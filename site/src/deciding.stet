@@ -4,8 +4,7 @@
 // Stet's `calls.deciding_on` isn't enough. It lets a change through if that brought the button,
 // came with the answer to any save or sign-in, or is old.
 import calls { CallError, Seen }
-import ../../src/responses { Answer }
-import ../../src/unit_replies { UnitReply }
+import ./double_presses
 
 const stopped = "changed_elsewhere"  // Stet's code for such a refusal
 
@@ -27,7 +26,7 @@ pub helper deciding_on<T: Owned + Copy + Equal>(shown: T, is_news: fn(T, T) -> B
   pub fn press(save: fn(Seen<T>) fails CallError) {
     if @is_unread {
       @is_unread = false
-      @stopped_at = Clock.monotonic()
+      double_presses.note_stop()
       fail calls.invalid(
         "That wasn't saved, because this has changed since you opened it. Please check it and try again."
       ).with_code(stopped)
@@ -47,41 +46,3 @@ pub helper deciding_on<T: Owned + Copy + Equal>(shown: T, is_news: fn(T, T) -> B
 }
 
 pub fn any_change<T: Equal>(was: T, now: T) -> Bool { was != now }
-
-var stopped_at: MonotonicTime? = none
-
-fn has_just_stopped() -> Bool {
-  @stopped_at is some(moment) and Clock.monotonic() - moment < 500ms
-}
-
-// For each control in which Enter sends such a form.
-pub fn drop_second_enter(event: KeyEvent) {
-  if has_just_stopped() { event.prevent_default() }
-}
-
-// Sends a form. A double click, tap or Enter is one press, so its second half can't get past a
-// stop. Stet only sees to that for a press that calls the server.
-pub view SendButton(children: view(), ...button) {
-  <button
-    on.click={
-      if has_just_stopped() and (event.click_count > 1 or event.touch) { event.prevent_default() }
-    }
-    on.keydown.enter={drop_second_enter(event)}
-    ...
-  >
-    children()
-  </button>
-}
-
-// The lesson that this tab last replied to, how many wordings that would give its unit, and the
-// answer.
-var last_sent: (Int, Int, Answer?)? = none
-
-pub fn note_sending(number: Int, own: UnitReply, answer: Answer?) {
-  @last_sent = (number, own.wordings.size + 1, answer)
-}
-
-// Whether it's their own unit's reply, and they wrote or adopted its current wording in this tab.
-pub fn was_sent_from_here(number: Int, reply: UnitReply) -> Bool {
-  reply.is_own and @last_sent == (number, reply.wordings.size, reply.wordings.last()?.answer)
-}

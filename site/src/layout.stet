@@ -7,7 +7,7 @@ import widgets/dialog
 import widgets/toasts
 import widgets/tooltips
 import ../../src/account
-import ./deciding { SendButton }
+import ./double_presses { SendButton }
 import ./sign_in { SignInAgain }
 
 // Goes around every screen, including those for visitors.

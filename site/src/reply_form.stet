@@ -8,42 +8,25 @@ import ../../src/lessons { LessonDetails }
 import ../../src/replies
 import ../../src/responses { Answer, Plan }
 import ../../src/unit_replies { UnitReply }
-import ./deciding { SendButton, deciding_on, was_sent_from_here }
+import ./deciding { deciding_on }
+import ./double_presses { SendButton, drop_second_enter }
+import ./last_sent { note_sending, was_sent_from_here }
 import ./layout { Field, TextArea }
 import ./wordings { plan_heading, stance_heading }
 
-// If the lesson or the unit's wording changes, their next reply is stopped once, even if the form
-// wasn't open yet.
 pub view ReplyButton(number: Int, lesson: LessonDetails, reply: UnitReply) {
-  live position = reply.wordings.last()?.position
-  var is_writing = false
+  live writing = writing_reply(number, lesson, reply)
 
-  // Once they've begun to type, the form itself stops them for a colleague's wording.
-  live decision = deciding_on(
-    (lesson, @position),
-    (was, now) => was.0 != now.0
-      or not (was_sent_from_here(number, reply) or form_state.is_dirty(form_id)),
-  )
-
-  fn save(change: Edit<Answer?>) {
-    await @decision.press(_ => {
-      deciding.note_sending(number, reply, form_state.typed(change))
-
-      // allow(unchecked-edit): the decision follows the lesson.
-      _ = await Server.replies.save(number, reply.unit_id, Seen.of(lesson), change)
-    })
-  }
-
-  if @is_writing and reply.may_write {
+  if @writing.is_open {
     <ReplyForm
       reply={reply}
-      on.save={await save(value)}
-      on.close={@is_writing = false}
-      on.give_up={@decision.mark_unread()}
+      on.save={await @writing.save(value)}
+      on.saved={@writing.close()}
+      on.cancel={@writing.give_up()}
     />
   } else if reply.may_write {
     <div class="row tools">
-      <button class.primary={reply.wordings.is_empty()} on.click={@is_writing = true}>
+      <button class.primary={reply.wordings.is_empty()} on.click={@writing.open()}>
         <Icon name={icons.pencil}/>
         if reply.wordings.is_empty() { "Write your unit's reply" } else { "Reword" }
       </button>
@@ -54,9 +37,52 @@ pub view ReplyButton(number: Int, lesson: LessonDetails, reply: UnitReply) {
 // A person replies for only one unit, so a page has at most one of these forms.
 const form_id = "reply"
 
-// `on.give_up` hears of a Cancel after the wording has changed, which the form can't then warn of.
-view ReplyForm(reply: UnitReply, on.save: Edit<Answer?>, on.close, on.give_up) {
-  var wordings_at_first = reply.wordings.size
+// What a reply is about. `position` is that of the unit's current wording, if it has one.
+data Shown { lesson: LessonDetails, position: Size? }
+
+// Opens and closes the form, and stops the next reply once if the lesson or the unit's wording has
+// changed, even before the form was open.
+//
+// Once they've begun to type, Stet's form itself stops them for a colleague's wording, so a stop
+// here would be a second one. But the form forgets that if they cancel, and `give_up` takes it on.
+helper writing_reply(number: Int, lesson: LessonDetails, reply: UnitReply) {
+  var is_wanted = false
+  pub live is_open = @is_wanted and reply.may_write
+  var wordings_at_opening = reply.wordings.size
+
+  live shown = Shown { lesson, position: reply.wordings.last()?.position }
+
+  live decision = deciding_on(@shown, (was, now) => {
+    is_wording_news = not was_sent_from_here(number, reply) and not form_state.is_dirty(form_id)
+    was.lesson != now.lesson or (was.position != now.position and is_wording_news)
+  })
+
+  task notice_opening {
+    restart on @is_open
+
+    @wordings_at_opening = reply.wordings.size
+  }
+
+  pub fn open() { @is_wanted = true }
+
+  pub fn close() { @is_wanted = false }
+
+  pub fn give_up() {
+    if reply.wordings.size != @wordings_at_opening { @decision.mark_unread() }
+    close()
+  }
+
+  pub fn save(change: Edit<Answer?>) {
+    await @decision.press(_ => {
+      note_sending(number, reply, form_state.typed(change))
+
+      // allow(unchecked-edit): the decision follows the lesson.
+      _ = await Server.replies.save(number, reply.unit_id, Seen.of(lesson), change)
+    })
+  }
+}
+
+view ReplyForm(reply: UnitReply, on.save: Edit<Answer?>, on.saved, on.cancel) {
   live saved: Answer? = reply.wordings.last()?.answer
   var draft = Draft.of(@saved)
   live stance = @draft.stance.value()
@@ -68,7 +94,7 @@ view ReplyForm(reply: UnitReply, on.save: Edit<Answer?>, on.close, on.give_up) {
     key={reply.unit_id}
     on.submit={
       await on.save(form)
-      on.close()
+      on.saved()
     }
   >
     <fieldset class="choices">
@@ -121,9 +147,8 @@ view ReplyForm(reply: UnitReply, on.save: Edit<Answer?>, on.close, on.give_up) {
       <button
         type="button"
         on.click={
-          if reply.wordings.size != @wordings_at_first { on.give_up() }
           form.reset()
-          on.close()
+          on.cancel()
         }
       >
         "Cancel"
@@ -134,7 +159,7 @@ view ReplyForm(reply: UnitReply, on.save: Edit<Answer?>, on.close, on.give_up) {
 
 view PlanFields(edit plan: Draft<Plan>) {
   <TextArea label="What keeps people safe meanwhile" value={edit @plan.meanwhile} required/>
-  <div class="pair" on.keydown.enter={deciding.drop_second_enter(event)}>
+  <div class="pair" on.keydown.enter={drop_second_enter(event)}>
     <Field label="Who's responsible" value={edit @plan.responsible} dir="auto" required/>
     <Field label="Target date" type="date" value={edit @plan.target} required/>
   </div>
