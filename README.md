@@ -53,7 +53,7 @@ A *wording* is one version of a unit's reply. A *verdict* is a supervisor's endo
 - A withdrawn lesson never changes again, and takes no reply, verdict, check, comment or reading.
 - Only a safety officer changes the lessons, the units, the equipment or who works where.
 
-**Of replying, reviewing and checking** (src/replies.stet, src/checks.stet, src/responses.stet).
+**Of replying, reviewing and checking** (src/replies.stet, src/verdicts.stet, src/checks.stet, src/responses.stet).
 
 - A verdict or a check is saved as it was given, on the wording and the tagged equipment that the page says were seen. It's refused if either has changed.
 - A reply is refused if the lesson has changed since the page showed it. Refusing one that would overwrite a colleague's newer wording is only tested.
@@ -107,7 +107,7 @@ src/model.tests compares the server with a plain model of the rules here and in 
 - That the Open and All tabs and a search leave nothing out, and the board's order and other figures.
 - That the Actions page leaves no plan out, its order, and each row's standing and deadline.
 - That no other route gives away a reply's words, a check's note or an unaccepted target to another crew, unless their own supervisor adopts those words, or a comment to another unit, and that only officers can learn an email address (src/access.tests).
-- Races, lost replies, crashes and restarts. The simulated races get only a few orders each, unless you run `stet test src/peers.tests --for 1m`. test/large_plant.mjs also races endorsements through the built server, with 200 lessons, and follows and adopts plans there. test/upgrade.mjs opens data from before checks, and adopts a change in it. test/twins.mjs opens and edits twin names.
+- Races, lost replies, crashes and restarts. The simulated races get only a few orders each, unless you run `stet test src/verdicts.tests --for 1m`. test/large_plant.mjs also races endorsements through the built server, with 200 lessons, and follows and adopts plans there. test/upgrade.mjs opens data from before checks, and adopts a change in it. test/twins.mjs opens and edits twin names.
 - Which day it is in the plant, accounts, that two spellings of a name count as one, and that equipment in use isn't removed.
 
 ## Records from earlier releases

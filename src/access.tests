@@ -12,11 +12,12 @@ import ./main { play }
 import ./people { Placement, invited }
 import ./plant { Plant, add_unit, set_up_plant }
 import ./readings
-import ./replies { Subject }
+import ./replies
 import ./equipment
 import ./board
 import ./samples { dismissal, lesson_about, other_dismissal, plan_for }
 import ./steps { details_seen, reply, subject_seen }
+import ./subjects { Subject }
 
 with scenarios
 

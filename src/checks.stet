@@ -5,9 +5,9 @@ import ../share/spelling { says_something }
 import ./access { Viewer }
 import ./lessons
 import ./records { Lesson }
-import ./replies { Subject }
 import ./responses { Check, Finding, Note, Responses }
 import ./state { State, signature_of }
+import ./subjects { Subject }
 
 export mutation add(
   _: Staff,
@@ -22,7 +22,7 @@ export mutation add(
   // It adds just the finding that was given, on the wording and the equipment that were seen, in
   // the lesson and the unit that were named.
   spec was = (old db).responses_to(number)
-  spec seen_kinds = replies.tagged_kinds(old db, number, unit_id)
+  spec seen_kinds = subjects.tagged_kinds(old db, number, unit_id)
   spec is_as_seen = was.is_current(unit_id, seen.value.position)
     and seen_kinds is some(it)
     and it.sorted() == seen.value.kinds
@@ -59,7 +59,7 @@ export mutation add(
   lesson = lessons.find_active(db, number)
   var record = db.responses_to(number)
   (position, kinds) = access.current_reply(db, lesson, record, unit_id)
-  replies.check_as_seen(seen, position, kinds)
+  subjects.check_as_seen(seen, position, kinds)
   if finding is :sent_back and not says_something(note) {
     fail calls.invalid("Say why you're sending it back.", field: "note")
   }

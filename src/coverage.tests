@@ -3,9 +3,10 @@ import calls { Seen }
 import test_tabs { css }
 import server/scenarios { kill, start, wait }
 import ./plant { Plant }
-import ./replies { Subject }
+import ./replies
 import ./steps { endorse }
 import ./stories { after_dismissals }
+import ./subjects { Subject }
 
 with scenarios, test_tabs
 

@@ -14,10 +14,11 @@ import ./people { reassign }
 import ./plant { Plant, in_plant }
 import ./progress
 import ./readings
-import ./replies { Subject }
+import ./replies
 import ./responses { Answer, Finding, Verdict }
 import ./samples { dismissal, other_dismissal, plan_for, sound_change }
 import ./steps { details_seen }
+import ./subjects { Subject }
 import ./to_do
 import ./unit_replies { UnitReply }
 

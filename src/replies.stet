@@ -1,14 +1,21 @@
-// A supervisor's reply for their unit, and a peer's verdict on it.
+// A supervisor's reply for their unit. A peer's verdict on it is in verdicts.stet.
 import calls { Edit, Seen }
 import time
 import server/backend { Tx, User }
+import server/members { Members }
 import ../share/plant_time
 import ../share/spelling { says_something }
 import ./access
+import ./account
 import ./lessons { LessonDetails }
-import ./responses { Answer, Note, Plan, Review, Verdict, Wording }
+import ./records { Lesson }
+import ./responses { Answer, Note, Plan, Responses, Review, Verdict, Wording }
 import ./state { State }
+import ./subjects { Subject }
 import ./texts { check_filled_in }
+import ./units
+
+part verdicts
 
 // The page says which unit and which text of the lesson it showed, since an officer may have
 // changed either while the supervisor was typing.
@@ -102,118 +109,4 @@ spec fn has_sound_plan(answer: Answer, saved: Answer?, today: time.Date) -> Bool
     and says_something(plan.responsible)
     and (plan.target >= today
       or (saved?.stance is some(:planned(earlier)) and earlier.target == plan.target))
-}
-
-// What a verdict or a check is about: the position of a wording, and the ids of the unit's tagged
-// kinds of equipment, which are sorted so that their order in a form makes no difference.
-pub data Subject { position: Size, kinds: List<Text> }
-
-pub fn check_as_seen(seen: Seen<Subject>, position: Size, kinds: [Text]) {
-  seen.check_unchanged(
-    Subject { position, kinds: kinds.sorted() },
-    if seen.value.position == position {
-      "That unit's tagged equipment has changed since you looked. Check it again first."
-    } else {
-      responses.Objection.reworded.message
-    },
-  )
-}
-
-export mutation review(
-  user: User,
-  edit db: State,
-  edit tx: Tx,
-  number: Int,
-  unit_id: Text,
-  seen: Seen<Subject>,
-  verdict: Verdict,
-  note: Note,
-) {
-  // It adds just the verdict that was given, on the wording and the equipment that were seen, in
-  // the lesson and the unit that were named.
-  spec was = (old db).responses_to(number)
-  spec position = seen.value.position
-  spec kinds = tagged_kinds(old db, number, unit_id)
-  spec is_as_seen = kinds is some(it) and it.sorted() == seen.value.kinds
-  claim db.responses.differs_only_at(old db.responses, number)
-  claim db.responses_to(number).wordings == was.wordings
-    and db.responses_to(number).checks == was.checks
-  claim if succeeds { was.is_current(unit_id, position) and is_as_seen }
-  claim if succeeds {
-    was.wordings[position].answer.stance is :dismissed and not was.is_sent_back(position)
-  }
-
-  claim if succeeds {
-    db.lessons.row(number) is some(lesson)
-      and db.units.row(unit_id) is some(unit)
-      and not unit.is_retired
-      and unit.has_any(lesson.tags)
-  }
-
-  claim if succeeds {
-    (reviewer_id, from_unit, reviewed_at) = (tx.user_id, db.supervised_unit(tx.user_id), tx.now)
-    added = Review { position, reviewer_id, verdict, note, reviewed_at, from_unit, kinds }
-    db.responses_to(number).reviews == was.reviews + [added]
-  }
-
-  // The rules aren't kept by refusing everything.
-  claim if verdict is :endorsed
-      and user.id == tx.user_id
-      and is_as_seen
-      and is_free_to_endorse(old db, user.id, number, unit_id, position) {
-    succeeds
-  }
-
-  _ = access.viewer(db, user)
-  lesson = lessons.find_active(db, number)
-  var record = db.responses_to(number)
-  occasion = access.occasion_to_review(db, tx.user_id, lesson, record, unit_id)
-  check_as_seen(seen, occasion.position, occasion.kinds)
-  if verdict is :challenged and not says_something(note) {
-    fail calls.invalid("Say why you disagree.", field: "note")
-  }
-
-  record.add_review(occasion, verdict, note, tx.now) catch objection {
-    fail calls.invalid(objection.message)
-  }
-
-  db.responses.put(number, record)
-}
-
-pub spec fn tagged_kinds(db: State, number: Int, unit_id: Str) -> List<Text>? {
-  (try db.units.row(unit_id)).tagged_kinds((try db.lessons.row(number)).tags)
-}
-
-// The dismissal needs an endorsement, and this peer has yet to review it with all of the unit's
-// tagged equipment. Nobody who had a hand in it has endorsed one of theirs, and its unit hasn't
-// endorsed their unit.
-spec fn is_free_to_endorse(
-  db: State,
-  peer_id: Str,
-  number: Int,
-  unit_id: Str,
-  position: Size,
-) -> Bool {
-  db.lessons.row(number) is some(lesson)
-    and db.responses.row(number) is some(record)
-    and db.units.row(unit_id) is some(unit)
-    and db.posts.row(peer_id) is some(post)
-    and lesson.withdrawal is none
-    and not unit.is_retired
-    and unit.has_any(lesson.tags)
-    and db.supervises(peer_id, post.unit_id)
-    and post.unit_id != unit_id
-    and record.is_current(unit_id, position)
-    and record.wordings[position].answer.stance is :dismissed
-    and not record.is_sent_back(position)
-    and not record.had_hand_in(peer_id, position)
-    and record.has_yet_to_review(peer_id, position, unit.tagged_kinds(lesson.tags))
-    and every earlier in record.reviews {
-      if earlier.verdict is :endorsed and record.had_hand_in(earlier.reviewer_id, position) {
-        not record.had_hand_in(peer_id, earlier.position)
-      }
-        and if earlier.verdict is :endorsed and earlier.from_unit == unit_id {
-          record.wordings[earlier.position].unit_id != post.unit_id
-        }
-    }
 }

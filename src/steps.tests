@@ -5,8 +5,9 @@ import tasks
 import server/scenarios { Reply, TestClient }
 import ./checks
 import ./lessons { LessonDetails }
-import ./replies { Subject }
+import ./replies
 import ./responses { Answer }
+import ./subjects { Subject }
 import ./units
 
 with scenarios

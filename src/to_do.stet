@@ -4,9 +4,9 @@ import ./access { Viewer }
 import ./board
 import ./checks
 import ./lessons
-import ./peers
 import ./progress { UnitStatus }
 import ./readings
+import ./replies
 import ./state { State }
 
 pub type Errand =
@@ -81,7 +81,7 @@ fn errand_for(db: State, viewer: Viewer, number: Int, status: UnitStatus) -> Err
     if checks.options(db, viewer, lesson, record, status.unit_id).may_accept { return :check_reply }
   } else if status.standing.needs_endorsement() {
     (lesson, record) = (lessons.find(db, number), db.responses_to(number))
-    options = peers.options(db, viewer.id, lesson, record, status.unit_id)
+    options = replies.review_options(db, viewer.id, lesson, record, status.unit_id)
 
     // A peer who has challenged it has already had their say.
     if options.may_endorse and options.may_challenge { return :review }

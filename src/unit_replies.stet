@@ -11,9 +11,9 @@ import ./checks { CheckOptions }
 import ./comments { ShownComment }
 import ./equipment
 import ./lessons
-import ./peers { ReviewOptions }
 import ./readings { Readers }
 import ./records { Lesson, Unit }
+import ./replies { ReviewOptions }
 import ./responses { Answer, Finding, Origin, Responses, Verdict }
 import ./state { database, State }
 import ./units
@@ -61,7 +61,7 @@ pub data UnitReply {
   is_retired: Bool,
   standing: Standing,
   tagged_equipment: List<Text>,
-  tagged_ids: List<Text>,           // These are sorted, as a `replies.Subject` needs.
+  tagged_ids: List<Text>,           // These are sorted, as a `subjects.Subject` needs.
   wordings: List<ShownWording>,     // The last of these is the current one.
   unit_edits: List<ShownUnitEdit>,  // oldest first
   may_write: Bool,
@@ -152,11 +152,11 @@ fn describe(
       is_retirement: it.is_retirement,
     }),
     may_write: is_active and access.may_reply(db, viewer.id, unit_id),
-    review: peers.options(db, viewer.id, lesson, record, unit_id),
+    review: replies.review_options(db, viewer.id, lesson, record, unit_id),
     checking: checks.options(db, viewer, lesson, record, unit_id),
     adopting: adoptions.options(db, viewer, lesson, record, unit_id, today),
     possible_endorsers: if is_waiting {
-      peers.possible_endorsers(db, accounts, lesson, record, unit_id)
+      replies.possible_endorsers(db, accounts, lesson, record, unit_id)
     } else {
       none
     },

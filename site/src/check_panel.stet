@@ -2,8 +2,8 @@
 import icons { Icon }
 import widgets/dialog { Dialog }
 import ../../src/checks
-import ../../src/replies { Subject }
 import ../../src/responses { Finding, Note }
+import ../../src/subjects { Subject }
 import ../../src/unit_replies { ShownWording, UnitReply }
 import ./deciding { any_change, deciding_on }
 import ./labels { StandingBadge, equipment_text }

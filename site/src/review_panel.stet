@@ -2,8 +2,9 @@
 import icons { Icon }
 import locale
 import widgets/dialog { Dialog }
-import ../../src/replies { Subject }
+import ../../src/replies
 import ../../src/responses { Note, Verdict }
+import ../../src/subjects { Subject }
 import ../../src/unit_replies { ShownWording, UnitReply }
 import ./deciding { any_change, deciding_on }
 import ./labels { equipment_text }

@@ -6,11 +6,12 @@ import ./account { email_of, mailed_code, signed_in }
 import ./lessons { LessonDetails }
 import ./people { Placement, invited, person_named, reassign }
 import ./plant { Plant, in_plant }
-import ./replies { Subject }
+import ./replies
 import ./reset
 import ./samples { dismissal, other_dismissal, sound_change }
 import ./steps { challenge, endorse, race, reply }
 import ./stories { after_dismissals }
+import ./subjects { Subject }
 import ./to_do
 import ./unit_replies
 
