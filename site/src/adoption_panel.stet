@@ -6,9 +6,9 @@ import ../../src/adoptions { OwnReply }
 import ../../src/lessons { LessonDetails }
 import ../../src/unit_replies { ShownWording, UnitReply }
 import ./deciding { deciding_on }
-import ./labels { StandingBadge }
+import ./labels { Barred, StandingBadge }
 import ./last_sent { note_sending, was_sent_from_here }
-import ./layout { FormButtons }
+import ./layout { FormButtons, OnlyClose }
 import ./wordings { Words }
 
 // What an adoption is about. `theirs` is the position of the other unit's wording, if it has one.
@@ -45,7 +45,7 @@ pub view AdoptButton(number: Int, lesson: LessonDetails, reply: UnitReply, own: 
 view Offer(reply: UnitReply, current: ShownWording, own: UnitReply, on.adopt) {
   var is_asking = false
 
-  if reply.adopting.why_not is some(reason) { <p class="alert barred">{reason}</p> }
+  <Barred reason={reply.adopting.why_not}/>
   if reply.adopting.may_adopt {
     <div class="row tools">
       <button aria-label="Adopt for our unit: {reply.name}'s reply" on.click={@is_asking = true}>
@@ -68,10 +68,9 @@ view Offer(reply: UnitReply, current: ShownWording, own: UnitReply, on.adopt) {
           <Effect own={own} adopted={current}/>
           <FormButtons save="Adopt these words" on.cancel={@is_asking = false}/>
         } else {
-          <p class="alert" role="status">
+          <OnlyClose on.close={@is_asking = false}>
             {reply.adopting.why_not else "It can no longer be adopted."}
-          </p>
-          <footer><button type="button" on.click={@is_asking = false}>"Close"</button></footer>
+          </OnlyClose>
         }
       </form>
     </Dialog>

@@ -1,70 +1,67 @@
 // Where a safety officer accepts a unit's reply, or sends it back.
 import icons { Icon }
-import widgets/dialog { Dialog }
 import ../../src/checks
 import ../../src/responses { Finding, Note }
-import ../../src/subjects { Subject }
 import ../../src/unit_replies { ShownWording, UnitReply }
-import ./deciding { any_change, deciding_on }
-import ./labels { StandingBadge, equipment_text }
-import ./layout { FormButtons, TextArea }
+import ./judging { JudgingDialog, judging_of }
+import ./labels { Barred, StandingBadge }
+import ./layout { FormButtons, OnlyClose }
 import ./wordings { Byline, PlanFacts, stance_heading }
 
-// `current` is the wording that's on the screen. If it's reworded while the officer is reading, or
-// the unit's tagged equipment changes, their first press is stopped.
 pub view CheckButtons(number: Int, reply: UnitReply, current: ShownWording) {
-  live decision =
-    deciding_on(Subject { position: current.position, kinds: reply.tagged_ids }, any_change)
-  var chosen: Finding? = none
+  live checking = judging_of<Finding>(reply, current)
 
   fn send(finding: Finding, note: Note) {
-    await @decision.press(
-      seen => await Server.checks.add(number, reply.unit_id, seen, finding, note)
+    await @checking.confirm(
+      finding,
+      seen => await Server.checks.add(number, reply.unit_id, seen, finding, note),
     )
-    if @chosen == finding { @chosen = none }
   }
 
-  if reply.checking.why_not is some(reason) { <p class="alert barred">{reason}</p> }
+  <Barred reason={reply.checking.why_not}/>
   if reply.checking.may_send_back {
     <div class="row tools">
       if reply.checking.may_accept {
-        <button aria-label="Accept {reply.name}'s reply" on.click={@chosen = :accepted}>
+        <button aria-label="Accept {reply.name}'s reply" on.click={@checking.choose(:accepted)}>
           <Icon name={icons.shield_check}/>"Accept"
         </button>
       }
-      <button aria-label="Send back {reply.name}'s reply" on.click={@chosen = :sent_back}>
+      <button aria-label="Send back {reply.name}'s reply" on.click={@checking.choose(:sent_back)}>
         <Icon name={icons.undo_2}/>"Send back"
       </button>
     </div>
   }
-  if @chosen is some(finding) {
-    <Dialog aria-label="Check a reply" on.close={@chosen = none}>
-      // allow(unchecked-edit): the note starts blank, and replaces nothing.
-      <form on.submit={await send(finding, form)}>
-        <div class="row">
-          <h2 class="grow">"{reply.name}'s reply"</h2><StandingBadge standing={reply.standing}/>
-        </div>
-        <div>
-          <h4 class="eyebrow">{stance_heading(current.answer.stance)}</h4>
-          <blockquote class="words" dir="auto">{current.answer.text}</blockquote>
-          <PlanFacts answer={current.answer}/>
-          if current.origin is not none { <Byline wording={current}/> }
-        </div>
-        <p class="byline">{equipment_text(reply.tagged_equipment)}</p>
-        if finding is :accepted {
-          <TextArea label="What you checked (optional)" name="note"/>
-        } else {
-          <TextArea label="Why you're sending it back" name="note" required/>
-        }
+  if @checking.chosen is some(finding) {
+    <JudgingDialog
+      label="Check a reply"
+      reply={reply}
+      reason_label={if finding is :sent_back { "Why you're sending it back" } else { none }}
+      on.confirm={await send(finding, value)}
+      on.close={@checking.close()}
+    >
+      view words() { <CheckedWords reply={reply} current={current}/> }
+      view buttons() {
         <FindingButtons
           finding={finding}
           reply={reply}
           is_plan={current.answer.stance is :planned(_)}
-          on.cancel={@chosen = none}
+          on.cancel={@checking.close()}
         />
-      </form>
-    </Dialog>
+      }
+    </JudgingDialog>
   }
+}
+
+view CheckedWords(reply: UnitReply, current: ShownWording) {
+  <div class="row">
+    <h2 class="grow">"{reply.name}'s reply"</h2><StandingBadge standing={reply.standing}/>
+  </div>
+  <div>
+    <h4 class="eyebrow">{stance_heading(current.answer.stance)}</h4>
+    <blockquote class="words" dir="auto">{current.answer.text}</blockquote>
+    <PlanFacts answer={current.answer}/>
+    if current.origin is not none { <Byline wording={current}/> }
+  </div>
 }
 
 // The reply may have been reworded, or checked by another officer, since the dialog opened.
@@ -81,13 +78,12 @@ view FindingButtons(finding: Finding, reply: UnitReply, is_plan: Bool, on.cancel
     </p>
     <FormButtons save="Send it back" on.cancel={on.cancel()}/>
   } else {
-    <p class="alert" role="status">
+    <OnlyClose on.close={on.cancel()}>
       if finding is :accepted {
         "It can no longer be accepted."
       } else {
         "It can no longer be sent back."
       }
-    </p>
-    <footer><button type="button" on.click={on.cancel()}>"Close"</button></footer>
+    </OnlyClose>
   }
 }

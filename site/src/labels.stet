@@ -61,3 +61,8 @@ pub fn deadline_text(deadline: time.Date, days_left: Int, is_overdue: Bool) -> T
     else => "Due {locale.date(deadline)}"
   }
 }
+
+// Says why someone isn't offered a button that they might expect.
+pub view Barred(reason: Text?) {
+  if reason is some(text) { <p class="alert barred">{text}</p> }
+}

@@ -104,6 +104,12 @@ pub view FormButtons(save: Str, on.cancel) {
   </footer>
 }
 
+// Takes the place of a dialog's FormButtons once its form can't be sent. Its children say why.
+pub view OnlyClose(children: view(), on.close) {
+  <p class="alert" role="status">children()</p>
+  <footer><button type="button" on.click={on.close()}>"Close"</button></footer>
+}
+
 // People write in Arabic as well as in English, so the text sets its own direction.
 pub view TextArea(label: Str, ...textarea) {
   <div><label>{label} <textarea dir="auto" ...></textarea></label></div>
