@@ -58,7 +58,7 @@ pub fn may_reply(db: State, user_id: Str, unit_id: Str) -> Bool {
 }
 
 // Fails unless it's this user's place to review the unit's current wording.
-// `Responses.objection` then says whether the lesson's own record allows their verdict.
+// `Responses.objection_to_verdict` then says whether the lesson's own record allows their verdict.
 pub fn occasion_to_review(
   db: State,
   user_id: Str,

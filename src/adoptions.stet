@@ -33,7 +33,7 @@ export mutation add(
     and was.is_current(source_id, seen.value)
     and was.current(own_id) == seen_own.value.position
 
-  // It's saved just when the screen is up to date and the ticket's rules allow it.
+  // It's saved just when the screen is up to date and they're free to adopt those words.
   claim if succeeds {
     is_as_seen and is_free_to_adopt(old db, (old tx).user_id, number, own_id, seen.value, today)
   }
@@ -63,7 +63,7 @@ export mutation add(
       == if was.answer_of(own_id) == added.answer { was.wordings } else { was.wordings + [added] }
   }
 
-  // The harm that the ticket names: another unit is affected, such as the one that wrote the words.
+  // The harm: another unit is affected, such as the one that wrote the words.
   claim every id: Text {
     id == own_id or stands_as_before(db.responses_to(number), was, id)
   }

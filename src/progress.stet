@@ -141,8 +141,7 @@ spec fn is_true_status(
     and is_overdue == (lesson.withdrawal is none and not is_settled and today > deadline)
 }
 
-// The harm that the ticket names: a lesson goes complete on a promise, or on words that an officer
-// turned down.
+// The harm: a lesson goes complete on a promise, or on words that an officer turned down.
 pub proof fn no_promise_completes(db: State, number: Int, unit_id: Text, position: Size) {
   record = db.responses_to(number)
 

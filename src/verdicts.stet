@@ -121,10 +121,10 @@ pub fn review_options(
     return ReviewOptions {}
   }
 
-  objection = record.objection(occasion, :endorsed)
+  objection = record.objection_to_verdict(occasion, :endorsed)
   ReviewOptions {
     may_endorse: objection is none,
-    may_challenge: record.objection(occasion, :challenged) is none,
+    may_challenge: record.objection_to_verdict(occasion, :challenged) is none,
     has_endorsed: record.latest_review(user_id, occasion.position)?.verdict == :endorsed,
     why_not: if objection is some(:swap | :unit_swap | :own_wording) {
       objection?.message
