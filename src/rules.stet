@@ -1,15 +1,60 @@
-// The tests behind `State.rules`. Each compares the saved data before a change and after it.
+// The conditions behind `State.rules` and `State.invariants`, under the same headings. Each compares
+// the saved data before a change and after it. They check the mutations, so where one seems to
+// repeat a mutation's code, it has to stay apart from it.
 import server/private_rows
 import ../share/spelling { says_something }
-import ./records { Lesson, Report, Signature, UnitEdit }
-import ./responses { Answer, Check, Origin, Responses, Review, Wording }
+import ./records { Lesson, Report, Signature, Unit, UnitEdit }
+import ./responses { Answer, Check, Origin, Responses, Review, Stance, Wording }
 import ./state { State }
+
+// ## What a change adds to a lesson's record
+// Each `holds` is given the lesson's number, its record after the change, and one new item.
+
+fn all_new_wordings(before: State, after: State, holds: fn(Int, Responses, Wording) -> Bool) -> Bool {
+  after.responses.all_changes(before.responses, (number, was, new_row) => {
+    now = new_row else return true
+    every i in (was?.wordings.size else 0)..now.wordings.size { holds(number, now, now.wordings[i]) }
+  })
+}
+
+fn all_new_reviews(before: State, after: State, holds: fn(Int, Responses, Review) -> Bool) -> Bool {
+  after.responses.all_changes(before.responses, (number, was, new_row) => {
+    now = new_row else return true
+    every i in (was?.reviews.size else 0)..now.reviews.size { holds(number, now, now.reviews[i]) }
+  })
+}
+
+fn all_new_checks(before: State, after: State, holds: fn(Int, Responses, Check) -> Bool) -> Bool {
+  after.responses.all_changes(before.responses, (number, was, new_row) => {
+    now = new_row else return true
+    every i in (was?.checks.size else 0)..now.checks.size { holds(number, now, now.checks[i]) }
+  })
+}
+
+// A wording that can be given a verdict or a check, with its unit and its lesson's tags.
+data OpenReply { stance: Stance, unit: Unit, tags: List<Text> }
+
+// Returns none unless that's the current wording of a unit in service, and hasn't been sent back.
+// This asks about the data as it was before the change, so no wording is saved already judged.
+fn open_reply(before: State, number: Int, position: Size) -> OpenReply? {
+  lesson = try before.lessons.get(number)
+  record = try before.responses.get(number)
+  wording = try record.wordings.get(position)
+  unit = try before.units.get(wording.unit_id)
+  if record.current(wording.unit_id) != position { return none }
+  if record.is_sent_back(position) or unit.is_retired { return none }
+  OpenReply { stance: wording.answer.stance, unit, tags: lesson.tags }
+}
+
+// ## The plant
 
 pub fn is_plant_unchanged(before: State, after: State) -> Bool {
   after.equipment.all_changes(before.equipment, (_, _, _) => false)
     and after.units.all_changes(before.units, (_, _, _) => false)
     and after.posts.all_changes(before.posts, (_, _, _) => false)
 }
+
+// ## Lessons
 
 pub fn withdrawn_lessons_stay_fixed(before: State, after: State) -> Bool {
   after.lessons.all_old_rows(before.lessons, lesson => lesson.withdrawal is none)
@@ -34,6 +79,223 @@ pub fn answered_lessons_stay_fixed(before: State, after: State) -> Bool {
       or (now.report == was.report and was.tags.all(tag => now.tags.has(tag)))
   })
 }
+
+// ## Replies
+
+pub fn responses_only_grow(before: State, after: State) -> Bool {
+  after.responses.all_changes(before.responses, (_, old_row, new_row) => {
+    was = old_row else return true
+    now = new_row else return false
+    begins_with(now.wordings, was.wordings)
+      and begins_with(now.reviews, was.reviews)
+      and begins_with(now.checks, was.checks)
+  })
+}
+
+fn begins_with<T: Equal>(items: [T], start: [T]) -> Bool {
+  start.size <= items.size and items[..start.size] == start
+}
+
+pub fn new_wordings_are_by_supervisor(before: State, after: State, user_id: Str) -> Bool {
+  all_new_wordings(before, after, (_, _, wording) => {
+    wording.author_id == user_id and before.supervised_unit(user_id) == wording.unit_id
+  })
+}
+
+pub fn no_new_wording_passes_for_old(before: State, after: State) -> Bool {
+  all_new_wordings(before, after, (_, _, wording) => not wording.predates_checks)
+}
+
+// Otherwise someone could be credited with words that they never wrote.
+pub fn new_adoptions_are_true(before: State, after: State) -> Bool {
+  all_new_wordings(before, after, (number, _, wording) => {
+    wording.origin is none or is_true_copy(before, number, wording)
+  })
+}
+
+pub fn is_true_copy(before: State, number: Int, adopted: Wording) -> Bool {
+  record = before.responses_to(number)
+  any position in 0..record.wordings.size { is_copy_of(before, record, position, adopted) }
+}
+
+pub fn is_copy_of(before: State, record: Responses, position: Size, adopted: Wording) -> Bool {
+  original = record.wordings.get(position) else return false
+  original.answer == adopted.answer
+    and original.unit_id != adopted.unit_id
+    and record.current(original.unit_id) == position
+    and before.units.get(original.unit_id)?.is_retired == false
+    and not record.is_sent_back(position)
+    and adopted.origin is some(origin)
+    and if original.origin is some(first) {
+      origin == first
+    } else {
+      credits(record, position, origin)
+    }
+}
+
+// It names that wording's author and unit, and leaves out nobody who had a hand in it.
+fn credits(record: Responses, position: Size, origin: Origin) -> Bool {
+  original = record.wordings.get(position) else return false
+  origin.writer_id == original.author_id
+    and origin.unit_id == original.unit_id
+    and every i in 0..=position {
+      record.wordings[i].unit_id != original.unit_id or lists_hands(origin, record.wordings[i])
+    }
+}
+
+fn lists_hands(origin: Origin, wording: Wording) -> Bool {
+  if not origin.hand_ids.has(wording.author_id) { return false }
+  earlier = wording.origin else return true
+  earlier.hand_ids.all(id => origin.hand_ids.has(id))
+}
+
+// ## Verdicts
+
+pub fn new_reviews_are_by_peer(before: State, after: State, user_id: Str) -> Bool {
+  all_new_reviews(before, after, (_, record, review) => {
+    review.reviewer_id == user_id and is_by_peer(before, record, review)
+  })
+}
+
+fn is_by_peer(db: State, record: Responses, review: Review) -> Bool {
+  wording = record.wordings.get(review.position) else return false
+  own_unit = db.supervised_unit(review.reviewer_id) else return false
+  review.from_unit == own_unit
+    and own_unit != wording.unit_id
+    and not record.had_hand_in(review.reviewer_id, review.position)
+}
+
+pub fn new_reviews_are_called_for(before: State, after: State) -> Bool {
+  all_new_reviews(before, after, (number, _, review) => {
+    reply = open_reply(before, number, review.position) else return false
+    reply.stance is :dismissed and reply.unit.has_any(reply.tags)
+  })
+}
+
+// Otherwise an endorsement could cover kinds that the unit only gets later, or pass for one from an
+// earlier release, which covers everything.
+pub fn new_reviews_name_their_equipment(before: State, after: State) -> Bool {
+  all_new_reviews(before, after, (number, _, review) => {
+    reply = open_reply(before, number, review.position) else return false
+    review.kinds == reply.unit.tagged_kinds(reply.tags)
+  })
+}
+
+// ## Checks and deadlines
+
+pub fn new_checks_are_by_officer(
+  before: State,
+  after: State,
+  is_officer: Bool,
+  signature: Signature,
+) -> Bool {
+  all_new_checks(before, after, (_, _, added) => is_officer and added.signature == signature)
+}
+
+pub fn new_checks_are_of_current_replies(before: State, after: State) -> Bool {
+  all_new_checks(before, after, (number, _, added) => {
+    reply = open_reply(before, number, added.position) else return false
+    added.kinds == reply.unit.tagged_kinds(reply.tags)
+  })
+}
+
+pub fn new_acceptances_are_independent(before: State, after: State) -> Bool {
+  all_new_checks(before, after, (_, record, added) => {
+    added.finding is :sent_back or is_independent(record, added)
+  })
+}
+
+fn is_independent(record: Responses, acceptance: Check) -> Bool {
+  wording = record.wordings.get(acceptance.position) else return false
+  wording.answer.stance is not :dismissed
+    and not record.had_hand_in(acceptance.signature.officer_id, acceptance.position)
+}
+
+// A deadline is an agreed target, or else the lesson's due date. Other rules already keep both from
+// anyone but an officer, but this one would notice if a rewording ever came to move a target.
+pub fn deadlines_stay(before: State, after: State) -> Bool {
+  after.lessons.all_changes(before.lessons, (_, was, now) => was?.due == now?.due)
+    and after.responses.all_changes(before.responses, (number, _, _) => {
+      (was, now) = (before.responses_to(number), after.responses_to(number))
+      before.units.all().keys().all(id => now.agreed_target(id) == was.agreed_target(id))
+    })
+}
+
+// ## Comments and readings
+
+pub fn new_comments_are_on_own_wording(before: State, after: State) -> Bool {
+  after.comments.all_changes(before.comments, (key, _, new_row) => {
+    stored = new_row else return true
+    comment = stored.read(private_rows.read_as(stored.owner)) else return false
+    before.responses_to(key.0).wordings.get(comment.position)?.unit_id == stored.owner
+  })
+}
+
+pub fn new_readings_are_by_crew(before: State, after: State) -> Bool {
+  after.readings.all_changes(before.readings, ((number, user_id), _, new_row) => {
+    position = new_row else return true
+    post = before.active_post(user_id) else return false
+    not post.is_supervisor and before.responses_to(number).current(post.unit_id) == position
+  })
+}
+
+// ## Whatever people write
+
+pub fn new_comments_are_by(before: State, after: State, user_id: Str) -> Bool {
+  after.comments.all_changes(before.comments, (_, _, new_row) => {
+    stored = new_row else return true
+    stored.read(private_rows.read_as(stored.owner))?.author_id == user_id
+  })
+}
+
+// This isn't a `where` on the saved types, since what was saved before it has to stay on record.
+pub fn new_texts_say_something(before: State, after: State) -> Bool {
+  State {
+    names,
+    equipment,
+    units,
+    lessons,
+    comments,
+    posts: _,
+    responses: _,  // The walks above read these.
+    readings: _,
+    unit_edits: _,
+  } = after
+
+  names.all_new_values(before.names, it => it, name => says_something(name))
+    and equipment.all_new_values(before.equipment, it => it, name => says_something(name))
+    and units.all_new_values(before.units, it => it.name, name => says_something(name))
+    and units.all_new_values(before.units, it => it.code, code => says_something(code))
+    and lessons.all_new_values(before.lessons, it => it.report, report => is_filled_in(report))
+    and lessons.all_new_values(
+      before.lessons,
+      it => it.withdrawal,
+      withdrawal => {
+        reason = withdrawal else return true
+        says_something(reason)
+      },
+    )
+    and all_new_wordings(before, after, (_, _, it) => is_answer_filled_in(it.answer))
+    and all_new_reviews(before, after, (_, _, it) => it.verdict is :endorsed or says_something(it.note))
+    and all_new_checks(before, after, (_, _, it) => it.finding is not :sent_back or says_something(it.note))
+    and comments.all_changes(before.comments, (_, _, new_row) => {
+      stored = new_row else return true
+      stored.read(private_rows.read_as(stored.owner)) is some(it) and says_something(it.text)
+    })
+}
+
+fn is_filled_in(report: Report) -> Bool {
+  says_something(report.title) and says_something(report.story) and says_something(report.advice)
+}
+
+fn is_answer_filled_in(answer: Answer) -> Bool {
+  :planned(plan) = answer.stance else return says_something(answer.text)
+  says_something(answer.text)
+    and says_something(plan.meanwhile)
+    and says_something(plan.responsible)
+}
+
+// ## The lines that say what an officer did
 
 // Each correction or withdrawal adds the signature of whoever made it, and nothing else adds,
 // alters or erases one.
@@ -107,201 +369,7 @@ fn edit_due(
   )
 }
 
-pub fn responses_only_grow(before: State, after: State) -> Bool {
-  after.responses.all_changes(before.responses, (_, old_row, new_row) => {
-    was = old_row else return true
-    now = new_row else return false
-    begins_with(now.wordings, was.wordings)
-      and begins_with(now.reviews, was.reviews)
-      and begins_with(now.checks, was.checks)
-  })
-}
-
-fn begins_with<T: Equal>(items: [T], start: [T]) -> Bool {
-  start.size <= items.size and items[..start.size] == start
-}
-
-pub fn new_wordings_are_by_supervisor(before: State, after: State, user_id: Str) -> Bool {
-  after.responses.all_changes(before.responses, (_, was, new_row) => {
-    now = new_row else return true
-    every i in (was?.wordings.size else 0)..now.wordings.size {
-      now.wordings[i].author_id == user_id
-        and before.supervised_unit(user_id) == now.wordings[i].unit_id
-    }
-  })
-}
-
-// Otherwise someone could be credited with words that they never wrote.
-pub fn new_adoptions_are_true(before: State, after: State) -> Bool {
-  after.responses.all_changes(before.responses, (number, was, new_row) => {
-    now = new_row else return true
-    every i in (was?.wordings.size else 0)..now.wordings.size {
-      now.wordings[i].origin is none or is_true_copy(before, number, now.wordings[i])
-    }
-  })
-}
-
-pub fn is_true_copy(before: State, number: Int, adopted: Wording) -> Bool {
-  record = before.responses_to(number)
-  any position in 0..record.wordings.size { is_copy_of(before, record, position, adopted) }
-}
-
-pub fn is_copy_of(before: State, record: Responses, position: Size, adopted: Wording) -> Bool {
-  original = record.wordings.get(position) else return false
-  original.answer == adopted.answer
-    and original.unit_id != adopted.unit_id
-    and record.current(original.unit_id) == position
-    and before.units.get(original.unit_id)?.is_retired == false
-    and not record.is_sent_back(position)
-    and adopted.origin is some(origin)
-    and if original.origin is some(first) {
-      origin == first
-    } else {
-      credits(record, position, origin)
-    }
-}
-
-// It names that wording's author and unit, and leaves out nobody who had a hand in it.
-fn credits(record: Responses, position: Size, origin: Origin) -> Bool {
-  original = record.wordings.get(position) else return false
-  origin.writer_id == original.author_id
-    and origin.unit_id == original.unit_id
-    and every i in 0..=position {
-      record.wordings[i].unit_id != original.unit_id or lists_hands(origin, record.wordings[i])
-    }
-}
-
-fn lists_hands(origin: Origin, wording: Wording) -> Bool {
-  if not origin.hand_ids.has(wording.author_id) { return false }
-  earlier = wording.origin else return true
-  earlier.hand_ids.all(id => origin.hand_ids.has(id))
-}
-
-pub fn new_reviews_are_by_peer(before: State, after: State, user_id: Str) -> Bool {
-  after.responses.all_changes(before.responses, (_, was, new_row) => {
-    now = new_row else return true
-    every i in (was?.reviews.size else 0)..now.reviews.size {
-      now.reviews[i].reviewer_id == user_id and is_by_peer(before, now, now.reviews[i])
-    }
-  })
-}
-
-fn is_by_peer(db: State, record: Responses, review: Review) -> Bool {
-  wording = record.wordings.get(review.position) else return false
-  own_unit = db.supervised_unit(review.reviewer_id) else return false
-  review.from_unit == own_unit
-    and own_unit != wording.unit_id
-    and not record.had_hand_in(review.reviewer_id, review.position)
-}
-
-pub fn new_reviews_are_called_for(before: State, after: State) -> Bool {
-  after.responses.all_changes(before.responses, (number, was, new_row) => {
-    now = new_row else return true
-    every i in (was?.reviews.size else 0)..now.reviews.size {
-      calls_for_review(before, number, now.reviews[i].position)
-    }
-  })
-}
-
-// This asks about the data as it was before the change, so no wording is saved already endorsed.
-fn calls_for_review(before: State, number: Int, position: Size) -> Bool {
-  lesson = before.lessons.get(number) else return false
-  record = before.responses.get(number) else return false
-  wording = record.wordings.get(position) else return false
-  unit = before.units.get(wording.unit_id) else return false
-  record.current(wording.unit_id) == position
-    and wording.answer.stance is :dismissed
-    and not record.is_sent_back(position)
-    and not unit.is_retired
-    and unit.has_any(lesson.tags)
-}
-
-// Otherwise an endorsement could cover kinds that the unit only gets later, or pass for one from an
-// earlier release, which covers everything.
-pub fn new_reviews_name_their_equipment(before: State, after: State) -> Bool {
-  after.responses.all_changes(before.responses, (number, was, new_row) => {
-    now = new_row else return true
-    every i in (was?.reviews.size else 0)..now.reviews.size {
-      names_its_equipment(before, number, now, now.reviews[i])
-    }
-  })
-}
-
-fn names_its_equipment(db: State, number: Int, record: Responses, review: Review) -> Bool {
-  lesson = db.lessons.get(number) else return false
-  wording = record.wordings.get(review.position) else return false
-  unit = db.units.get(wording.unit_id) else return false
-  review.kinds == unit.tagged_kinds(lesson.tags)
-}
-
-pub fn new_checks_are_by_officer(
-  before: State,
-  after: State,
-  is_officer: Bool,
-  signature: Signature,
-) -> Bool {
-  after.responses.all_changes(before.responses, (_, was, new_row) => {
-    now = new_row else return true
-    every i in (was?.checks.size else 0)..now.checks.size {
-      is_officer and now.checks[i].signature == signature
-    }
-  })
-}
-
-// This asks about the data as it was before the change, so no wording is saved already checked.
-pub fn new_checks_are_of_current_replies(before: State, after: State) -> Bool {
-  after.responses.all_changes(before.responses, (number, was, new_row) => {
-    now = new_row else return true
-    every i in (was?.checks.size else 0)..now.checks.size {
-      is_of_current_reply(before, number, now.checks[i])
-    }
-  })
-}
-
-fn is_of_current_reply(before: State, number: Int, added: Check) -> Bool {
-  lesson = before.lessons.get(number) else return false
-  record = before.responses.get(number) else return false
-  wording = record.wordings.get(added.position) else return false
-  unit = before.units.get(wording.unit_id) else return false
-  record.current(wording.unit_id) == added.position
-    and not record.is_sent_back(added.position)
-    and not unit.is_retired
-    and added.kinds == unit.tagged_kinds(lesson.tags)
-}
-
-pub fn new_acceptances_are_independent(before: State, after: State) -> Bool {
-  after.responses.all_changes(before.responses, (_, was, new_row) => {
-    now = new_row else return true
-    every i in (was?.checks.size else 0)..now.checks.size {
-      now.checks[i].finding is :sent_back or is_independent(now, now.checks[i])
-    }
-  })
-}
-
-fn is_independent(record: Responses, acceptance: Check) -> Bool {
-  wording = record.wordings.get(acceptance.position) else return false
-  wording.answer.stance is not :dismissed
-    and not record.had_hand_in(acceptance.signature.officer_id, acceptance.position)
-}
-
-pub fn no_new_wording_passes_for_old(before: State, after: State) -> Bool {
-  after.responses.all_changes(before.responses, (_, was, new_row) => {
-    now = new_row else return true
-    every i in (was?.wordings.size else 0)..now.wordings.size {
-      not now.wordings[i].predates_checks
-    }
-  })
-}
-
-// A deadline is an agreed target, or else the lesson's due date. Other rules already keep both from
-// anyone but an officer, but this one would notice if a rewording ever came to move a target.
-pub fn deadlines_stay(before: State, after: State) -> Bool {
-  after.lessons.all_changes(before.lessons, (_, was, now) => was?.due == now?.due)
-    and after.responses.all_changes(before.responses, (number, _, _) => {
-      (was, now) = (before.responses_to(number), after.responses_to(number))
-      before.units.all().keys().all(id => now.agreed_target(id) == was.agreed_target(id))
-    })
-}
+// ## Invariants
 
 // A new release starts with an empty `before`, so these two then test every lesson.
 pub fn makes_no_swap(before: State, after: State) -> Bool {
@@ -316,83 +384,4 @@ pub fn makes_no_unit_swap(before: State, after: State) -> Bool {
     now = new_row else return true
     now.has_no_unit_swap() or (old_row is some(was) and not was.has_no_unit_swap())
   })
-}
-
-pub fn new_comments_are_by(before: State, after: State, user_id: Str) -> Bool {
-  after.comments.all_changes(before.comments, (_, _, new_row) => {
-    stored = new_row else return true
-    stored.read(private_rows.read_as(stored.owner))?.author_id == user_id
-  })
-}
-
-pub fn new_comments_are_on_own_wording(before: State, after: State) -> Bool {
-  after.comments.all_changes(before.comments, (key, _, new_row) => {
-    stored = new_row else return true
-    comment = stored.read(private_rows.read_as(stored.owner)) else return false
-    before.responses_to(key.0).wordings.get(comment.position)?.unit_id == stored.owner
-  })
-}
-
-pub fn new_readings_are_by_crew(before: State, after: State) -> Bool {
-  after.readings.all_changes(before.readings, ((number, user_id), _, new_row) => {
-    position = new_row else return true
-    post = before.active_post(user_id) else return false
-    not post.is_supervisor and before.responses_to(number).current(post.unit_id) == position
-  })
-}
-
-// This isn't a `where` on the saved types, since what was saved before it has to stay on record.
-pub fn new_texts_say_something(before: State, after: State) -> Bool {
-  State {
-    names,
-    equipment,
-    units,
-    lessons,
-    responses,
-    comments,
-    posts: _,
-    readings: _,
-    unit_edits: _,
-  } = after
-
-  names.all_new_values(before.names, it => it, name => says_something(name))
-    and equipment.all_new_values(before.equipment, it => it, name => says_something(name))
-    and units.all_new_values(before.units, it => it.name, name => says_something(name))
-    and units.all_new_values(before.units, it => it.code, code => says_something(code))
-    and lessons.all_new_values(before.lessons, it => it.report, report => is_filled_in(report))
-    and lessons.all_new_values(
-      before.lessons,
-      it => it.withdrawal,
-      withdrawal => {
-        reason = withdrawal else return true
-        says_something(reason)
-      },
-    )
-    and responses.all_changes(before.responses, (_, was, new_row) => {
-      now = new_row else return true
-      every i in (was?.wordings.size else 0)..now.wordings.size {
-        is_answer_filled_in(now.wordings[i].answer)
-      }
-        and every i in (was?.reviews.size else 0)..now.reviews.size {
-          now.reviews[i].verdict is :endorsed or says_something(now.reviews[i].note)
-        }
-        and every i in (was?.checks.size else 0)..now.checks.size {
-          now.checks[i].finding is not :sent_back or says_something(now.checks[i].note)
-        }
-    })
-    and comments.all_changes(before.comments, (_, _, new_row) => {
-      stored = new_row else return true
-      stored.read(private_rows.read_as(stored.owner)) is some(it) and says_something(it.text)
-    })
-}
-
-fn is_filled_in(report: Report) -> Bool {
-  says_something(report.title) and says_something(report.story) and says_something(report.advice)
-}
-
-fn is_answer_filled_in(answer: Answer) -> Bool {
-  :planned(plan) = answer.stance else return says_something(answer.text)
-  says_something(answer.text)
-    and says_something(plan.meanwhile)
-    and says_something(plan.responsible)
 }

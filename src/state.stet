@@ -132,42 +132,156 @@ pub State is saved_state.Stored {
       unit_edits: _,
     } = after
 
-    is_officer = tx.role >= officer_rank
+    (is_officer, signature) = (tx.role >= officer_rank, signature_of(tx))
+
+    // ## The plant
 
     only_own_name = names.all_changes(before.names, (user_id, _, _) => user_id == tx.user_id)
     kept_names =
       tx.keeps_rule("only an officer sets someone else's name", is_officer or only_own_name)
     proved require kept_names
 
-    is_plant_unchanged = rules.is_plant_unchanged(before, after)
-    kept_plant =
-      tx.keeps_rule("only an officer changes the plant", is_officer or is_plant_unchanged)
-    proved require kept_plant
+    kept_plant_for_officers = tx.keeps_rule(
+      "only an officer changes the plant",
+      is_officer or rules.is_plant_unchanged(before, after),
+    )
+    proved require kept_plant_for_officers
 
     units_stay = units.all_changes(before.units, (_, _, unit) => unit is not none)
     kept_units = tx.keeps_rule("no unit is erased", units_stay)
     proved require kept_units
 
+    // ## Lessons
+
     only_officers_post = is_officer or lessons.all_changes(before.lessons, (_, _, _) => false)
-    kept_posting = tx.keeps_rule("only an officer posts or edits a lesson", only_officers_post)
-    proved require kept_posting
+    kept_lessons_for_officers =
+      tx.keeps_rule("only an officer posts or edits a lesson", only_officers_post)
+    proved require kept_lessons_for_officers
 
     lessons_stay = lessons.all_changes(before.lessons, (_, _, lesson) => lesson is not none)
     kept_lessons = tx.keeps_rule("no lesson is erased", lessons_stay)
     proved require kept_lessons
 
     // With no tags, no dismissal would need an endorsement.
-    are_tagged = lessons.all_new_values(before.lessons, it => it.tags.size, count => count > 0)
-    kept_tags = tx.keeps_rule("a lesson has a tag", are_tagged)
+    each_has_a_tag = lessons.all_new_values(before.lessons, it => it.tags.size, count => count > 0)
+    kept_tags = tx.keeps_rule("a lesson has a tag", each_has_a_tag)
     proved require kept_tags
 
-    are_final = rules.withdrawn_lessons_stay_fixed(before, after)
-    kept_withdrawals = tx.keeps_rule("a withdrawn lesson stays as it is", are_final)
-    proved require kept_withdrawals
+    kept_withdrawn_lessons = tx.keeps_rule(
+      "a withdrawn lesson stays as it is",
+      rules.withdrawn_lessons_stay_fixed(before, after),
+    )
+    proved require kept_withdrawn_lessons
 
-    only_active = rules.only_active_lessons_take_more(before, after)
-    kept_active = tx.keeps_rule("nothing is added to a withdrawn or missing lesson", only_active)
-    proved require kept_active
+    kept_to_active_lessons = tx.keeps_rule(
+      "nothing is added to a withdrawn or missing lesson",
+      rules.only_active_lessons_take_more(before, after),
+    )
+    proved require kept_to_active_lessons
+
+    kept_answered_lessons = tx.keeps_rule(
+      "an answered lesson keeps its account and its tags",
+      rules.answered_lessons_stay_fixed(before, after),
+    )
+    proved require kept_answered_lessons
+
+    // ## Replies
+
+    kept_record = tx.keeps_rule(
+      "no wording, review or check is altered or erased",
+      rules.responses_only_grow(before, after),
+    )
+    proved require kept_record
+
+    kept_replies_for_supervisors = tx.keeps_rule(
+      "only a unit's supervisor replies for it",
+      rules.new_wordings_are_by_supervisor(before, after, tx.user_id),
+    )
+    proved require kept_replies_for_supervisors
+
+    kept_wordings_checkable = tx.keeps_rule(
+      "no new wording passes for one from before checks",
+      rules.no_new_wording_passes_for_old(before, after),
+    )
+    proved require kept_wordings_checkable
+
+    kept_credit = tx.keeps_rule(
+      "an adopted wording copies a current reply, and names its writer",
+      rules.new_adoptions_are_true(before, after),
+    )
+    proved require kept_credit
+
+    // ## Verdicts
+
+    kept_reviews_for_peers = tx.keeps_rule(
+      "a review comes from a second supervisor",
+      rules.new_reviews_are_by_peer(before, after, tx.user_id),
+    )
+    proved require kept_reviews_for_peers
+
+    kept_reviews_to_dismissals = tx.keeps_rule(
+      "a review is of a current dismissal that needs one",
+      rules.new_reviews_are_called_for(before, after),
+    )
+    proved require kept_reviews_to_dismissals
+
+    kept_reviewed_equipment = tx.keeps_rule(
+      "a review is of the tagged equipment that the unit has",
+      rules.new_reviews_name_their_equipment(before, after),
+    )
+    proved require kept_reviewed_equipment
+
+    // ## Checks and deadlines
+
+    kept_checks_for_officers = tx.keeps_rule(
+      "a check is signed by the officer who gave it",
+      rules.new_checks_are_by_officer(before, after, is_officer, signature),
+    )
+    proved require kept_checks_for_officers
+
+    kept_checks_current = tx.keeps_rule(
+      "a check is of a unit's current wording and equipment",
+      rules.new_checks_are_of_current_replies(before, after),
+    )
+    proved require kept_checks_current
+
+    kept_acceptances_independent = tx.keeps_rule(
+      "no officer accepts a dismissal, or a reply that they've worded",
+      rules.new_acceptances_are_independent(before, after),
+    )
+    proved require kept_acceptances_independent
+
+    kept_deadlines = tx.keeps_rule(
+      "only an officer moves a deadline",
+      is_officer or rules.deadlines_stay(before, after),
+    )
+    proved require kept_deadlines
+
+    // ## Comments and readings
+
+    own_unit = before.active_post(tx.user_id)?.unit_id
+    in_own_unit = comments.all_new_values(before.comments, it => it.owner, id => own_unit == id)
+    kept_comments_in_unit =
+      tx.keeps_rule("people comment in their own unit", is_officer or in_own_unit)
+    proved require kept_comments_in_unit
+
+    kept_comments_on_own_wording = tx.keeps_rule(
+      "a comment is on a wording of its own unit",
+      rules.new_comments_are_on_own_wording(before, after),
+    )
+    proved require kept_comments_on_own_wording
+
+    comments_stay = comments.all_old_rows(before.comments, _ => false)
+    kept_comments = tx.keeps_rule("no comment is altered or erased", comments_stay)
+    proved require kept_comments
+
+    kept_readings_for_crew = tx.keeps_rule(
+      "crew mark only their own current wording as read",
+      rules.new_readings_are_by_crew(before, after),
+    )
+    proved require kept_readings_for_crew
+
+    // ## Whatever people write
 
     in_own_name = lessons.all_new_values(before.lessons, it => it.author_id, id => id == tx.user_id)
       and rules.new_comments_are_by(before, after, tx.user_id)
@@ -175,92 +289,34 @@ pub State is saved_state.Stored {
     kept_authors = tx.keeps_rule("nobody writes in someone else's name", in_own_name)
     proved require kept_authors
 
-    are_fixed = rules.answered_lessons_stay_fixed(before, after)
-    kept_fixed = tx.keeps_rule("an answered lesson keeps its account and its tags", are_fixed)
-    proved require kept_fixed
+    kept_texts_filled_in = tx.keeps_rule(
+      "nothing that has to be filled in looks empty",
+      rules.new_texts_say_something(before, after),
+    )
+    proved require kept_texts_filled_in
 
-    only_grow = rules.responses_only_grow(before, after)
-    kept_record = tx.keeps_rule("no wording, review or check is altered or erased", only_grow)
-    proved require kept_record
+    // ## The lines that say what an officer did
 
-    by_supervisor = rules.new_wordings_are_by_supervisor(before, after, tx.user_id)
-    kept_replies = tx.keeps_rule("only a unit's supervisor replies for it", by_supervisor)
-    proved require kept_replies
+    kept_lesson_changes_signed = tx.keeps_rule(
+      "a lesson says who corrected or withdrew it",
+      rules.lesson_changes_are_signed(before, after, signature),
+    )
+    proved require kept_lesson_changes_signed
 
-    are_copies = rules.new_adoptions_are_true(before, after)
-    kept_credit =
-      tx.keeps_rule("an adopted wording copies a current reply, and names its writer", are_copies)
-    proved require kept_credit
+    kept_unit_edits_true = tx.keeps_rule(
+      "a reply says only what an officer did to its unit, and keeps it",
+      rules.unit_edits_are_true(before, after, signature),
+    )
+    proved require kept_unit_edits_true
 
-    by_peer = rules.new_reviews_are_by_peer(before, after, tx.user_id)
-    kept_reviews = tx.keeps_rule("a review comes from a second supervisor", by_peer)
-    proved require kept_reviews
-
-    are_called_for = rules.new_reviews_are_called_for(before, after)
-    kept_need = tx.keeps_rule("a review is of a current dismissal that needs one", are_called_for)
-    proved require kept_need
-
-    are_exact = rules.new_reviews_name_their_equipment(before, after)
-    kept_kinds = tx.keeps_rule("a review is of the tagged equipment that the unit has", are_exact)
-    proved require kept_kinds
-
-    by_officer = rules.new_checks_are_by_officer(before, after, is_officer, signature_of(tx))
-    kept_checkers = tx.keeps_rule("a check is signed by the officer who gave it", by_officer)
-    proved require kept_checkers
-
-    are_current = rules.new_checks_are_of_current_replies(before, after)
-    kept_checks = tx.keeps_rule("a check is of a unit's current wording and equipment", are_current)
-    proved require kept_checks
-
-    are_fair = rules.new_acceptances_are_independent(before, after)
-    kept_acceptances =
-      tx.keeps_rule("no officer accepts a dismissal, or a reply that they've worded", are_fair)
-    proved require kept_acceptances
-
-    are_new = rules.no_new_wording_passes_for_old(before, after)
-    kept_new = tx.keeps_rule("no new wording passes for one from before checks", are_new)
-    proved require kept_new
-
-    deadlines_stay = is_officer or rules.deadlines_stay(before, after)
-    kept_deadlines = tx.keeps_rule("only an officer moves a deadline", deadlines_stay)
-    proved require kept_deadlines
-
-    own_unit = before.active_post(tx.user_id)?.unit_id
-    in_own_unit = comments.all_new_values(before.comments, it => it.owner, id => own_unit == id)
-    kept_threads = tx.keeps_rule("people comment in their own unit", is_officer or in_own_unit)
-    proved require kept_threads
-
-    on_own_wording = rules.new_comments_are_on_own_wording(before, after)
-    kept_subjects = tx.keeps_rule("a comment is on a wording of its own unit", on_own_wording)
-    proved require kept_subjects
-
-    comments_stay = comments.all_old_rows(before.comments, _ => false)
-    kept_comments = tx.keeps_rule("no comment is altered or erased", comments_stay)
-    proved require kept_comments
-
-    by_crew = rules.new_readings_are_by_crew(before, after)
-    kept_readings = tx.keeps_rule("crew mark only their own current wording as read", by_crew)
-    proved require kept_readings
-
-    are_visible = rules.new_texts_say_something(before, after)
-    kept_texts = tx.keeps_rule("nothing that has to be filled in looks empty", are_visible)
-    proved require kept_texts
-
-    are_signed = rules.lesson_changes_are_signed(before, after, signature_of(tx))
-    kept_signatures = tx.keeps_rule("a lesson says who corrected or withdrew it", are_signed)
-    proved require kept_signatures
-
-    are_true = rules.unit_edits_are_true(before, after, signature_of(tx))
-    kept_true =
-      tx.keeps_rule("a reply says only what an officer did to its unit, and keeps it", are_true)
-    proved require kept_true
-
-    are_recorded = rules.unit_edits_are_recorded(before, after, signature_of(tx))
-    kept_recorded =
-      tx.keeps_rule("a reply says who retired its unit or took equipment off it", are_recorded)
-    proved require kept_recorded
+    kept_unit_edits_recorded = tx.keeps_rule(
+      "a reply says who retired its unit or took equipment off it",
+      rules.unit_edits_are_recorded(before, after, signature),
+    )
+    proved require kept_unit_edits_recorded
   }
 
+  // A new release also tests these on the data that it finds.
   fn invariants(before: State, after: State, edit checks: saved_state.Checks) {
     no_swap = rules.makes_no_swap(before, after)
     kept_no_swap = checks.keeps_rule("two supervisors never endorse each other", no_swap)
