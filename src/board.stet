@@ -1,9 +1,9 @@
 // The list of lessons, and the figures above it.
 import server/backend { Now, User }
-import ../share/numbering { lesson_code }
+import ../share/numbering { lesson_names }
 import ../share/plant_time
 import ../share/severity { Severity }
-import ../share/spelling { Prose }
+import ../share/spelling { Names, Prose, SearchWord }
 import ../share/standing { Shelf }
 import ./access
 import ./equipment
@@ -85,7 +85,7 @@ fn on_shelf(db: State, cards: [LessonCard], shelf: Shelf, search: Str) -> List<L
       == cards.map(card => card.number).filter(it => is_complete(db, it))
   }
 
-  words = words_of(search)
+  words = spelling.search_words(search)
   var found = cards.filter(card => shelf.holds(card.progress.stage) and matches(db, card, words))
   if shelf is :open { found.sort_by(card => card.progress.days_left) }
   found
@@ -118,23 +118,12 @@ fn card_for(db: State, number: Int, now: Moment) -> LessonCard {
   }
 }
 
-// Each word is looked for in every lesson, so a repeated one is only listed once.
-fn words_of(search: Str) -> List<Text> {
-  if search.is_blank() { return [] }
-  var words = List<Text>(), listed = Set<Text>()
-  for word in spelling.plain(search).replace("-", "").split(' ') {
-    if listed.add(word) { words.push(word) }
-  }
-
-  words
-}
-
-fn matches(db: State, card: LessonCard, words: [Text]) -> Bool {
+fn matches(db: State, card: LessonCard, words: [SearchWord]) -> Bool {
   if words.is_empty() { return true }
   report = lessons.find(db, card.number).report
-  names = ([lesson_code(card.number), card.title] + card.tag_names).map(it => spelling.joined(it))
+  (names, tags) = (lesson_names(card.number, card.title), Names(card.tag_names))
   (story, advice) = (Prose(report.story), Prose(report.advice))
-  words.all(word => names.any(it => it.contains(word)) or story.has(word) or advice.has(word))
+  words.all(word => names.has(word) or tags.has(word) or story.has(word) or advice.has(word))
 }
 
 fn totals_of(cards: [LessonCard]) -> Totals {

@@ -12,6 +12,7 @@ import ./lessons
 import ./main { play }
 import ./people { invited }
 import ./plant { add_unit, in_plant }
+import ./responses { Answer }
 import ./samples { lesson_about, plan_for }
 import ./steps { reply }
 
@@ -134,5 +135,43 @@ test "a search joins the words of an account only from the start of one, and nev
       found = plant.ali.send(Server.board.list(:everything, search, 1))
       expect found.cards.any(card => card.number == 2) == is_found
     }
+  })
+}
+
+test "both searches find a lesson by its number and title, and each by what else it shows"
+    with test_tabs {
+  in_plant(plant => {
+    plant.edit_lesson(it => {
+      it.title = "H₂S leak"
+      it.story = "The knock out drum overflowed."
+    })
+
+    reply(plant.majed, plant.inlet, plan_for(responsible: "Omar"))
+    (on_board, on_actions) = (plant.huda.open_tab("/"), plant.huda.open_tab("/actions"))
+    for (search, lessons_found, plans_found) in [
+      ("leak h2s", 1, 1), ("l001", 1, 1), ("-", 1, 1),
+      ("knockout", 1, 0), ("pigreceiver", 1, 0),
+      ("Omar", 0, 1), ("h2s omar", 0, 1), ("inlet", 0, 1),
+    ] {
+      on_board.type("Search lessons", search)
+      on_actions.type(css("input[type=search]"), search)
+      wait(1s)
+      expect on_board.count(css(".lesson-row")) == lessons_found
+      expect on_actions.count(css(".row-link")) == plans_found
+    }
+  })
+}
+
+test "a hyphen alone matches every name, but still counts as text" with test_tabs {
+  in_plant(plant => {
+    reply(plant.majed, plant.inlet, Answer { stance: :changed, text: "-" })
+    expect plant.standings()[0] is :to_be_checked
+    tab = plant.huda.open_tab("/units")
+    tab.click("Edit Sulfur")
+    tab.type("Equipment in this unit", "-")
+    expect tab.texts(css("[role=option]")) == ["Flare", "H₂S detector", "Pig receiver"]
+    tab.focus("Name")  // This closes the list, which may be over the button.
+    tab.click("Save")
+    expect tab.has_text(css("dialog"), "“-” hasn't been chosen")
   })
 }

@@ -3,8 +3,8 @@ import fields
 import locale
 import time
 import extra/data_table { DataTable, FilterOption, Query, column }
-import ../../share/numbering { lesson_code }
-import ../../share/spelling
+import ../../share/numbering { lesson_code, lesson_names }
+import ../../share/spelling { SearchWord }
 import ../../share/standing { Standing }
 import ../../src/actions { ListedPlan }
 import ./labels { StandingBadge }
@@ -29,14 +29,12 @@ pub PlanRow is fields.Fields
 // The table's own search doesn't know our spellings. So the row carries those of the searched words
 // that are in its lesson's number or title, as the board would find them.
 fn row_for(plan: ListedPlan, searched: [Text]) -> PlanRow {
-  names = [lesson_code(plan.number), plan.title].map(it => spelling.joined(it))
+  names = lesson_names(plan.number, plan.title)
   PlanRow {
     number: plan.number,
     unit_id: plan.unit.unit_id,
     lesson: "{lesson_code(plan.number)} {plan.title}",
-    found_words: searched
-      .filter(word => names.any(it => it.contains(spelling.joined(word))))
-      .join(" "),
+    found_words: searched.filter(typed => names.has(SearchWord(typed))).join(" "),
     unit: plan.unit.name,
     responsible: plan.responsible,
     target: plan.target,
