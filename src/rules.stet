@@ -1,6 +1,6 @@
-// The conditions behind `State.rules` and `State.invariants`, under the same headings. Each compares
-// the saved data before a change and after it. They check the mutations, so where one seems to
-// repeat a mutation's code, it has to stay apart from it.
+// The conditions behind `State.rules` and `State.invariants`, under the same headings. Each
+// compares the saved data before a change and after it. They check the mutations, so where one
+// seems to repeat a mutation's code, it has to stay apart from it.
 import server/private_rows
 import ../share/spelling { says_something }
 import ./records { Lesson, Report, Signature, Unit, UnitEdit }
@@ -8,26 +8,36 @@ import ./responses { Answer, Check, Origin, Responses, Review, Stance, Wording }
 import ./state { State }
 
 // ## What a change adds to a lesson's record
-// Each `holds` is given the lesson's number, its record after the change, and one new item.
 
-fn all_new_wordings(before: State, after: State, holds: fn(Int, Responses, Wording) -> Bool) -> Bool {
+// `had` is how many items there were before the change, or none if there was no record.
+fn all_added<T>(had: Size?, items: [T], holds: fn(T) -> Bool) -> Bool {
+  every i in (had else 0)..items.size { holds(items[i]) }
+}
+
+// In these three, `holds` is given the lesson's number, its record after the change, and a new
+// item.
+fn all_new_wordings(
+  before: State,
+  after: State,
+  holds: fn(Int, Responses, Wording) -> Bool,
+) -> Bool {
   after.responses.all_changes(before.responses, (number, was, new_row) => {
     now = new_row else return true
-    every i in (was?.wordings.size else 0)..now.wordings.size { holds(number, now, now.wordings[i]) }
+    all_added(was?.wordings.size, now.wordings, it => holds(number, now, it))
   })
 }
 
 fn all_new_reviews(before: State, after: State, holds: fn(Int, Responses, Review) -> Bool) -> Bool {
   after.responses.all_changes(before.responses, (number, was, new_row) => {
     now = new_row else return true
-    every i in (was?.reviews.size else 0)..now.reviews.size { holds(number, now, now.reviews[i]) }
+    all_added(was?.reviews.size, now.reviews, it => holds(number, now, it))
   })
 }
 
 fn all_new_checks(before: State, after: State, holds: fn(Int, Responses, Check) -> Bool) -> Bool {
   after.responses.all_changes(before.responses, (number, was, new_row) => {
     now = new_row else return true
-    every i in (was?.checks.size else 0)..now.checks.size { holds(number, now, now.checks[i]) }
+    all_added(was?.checks.size, now.checks, it => holds(number, now, it))
   })
 }
 
@@ -255,9 +265,9 @@ pub fn new_texts_say_something(before: State, after: State) -> Bool {
     equipment,
     units,
     lessons,
+    responses,
     comments,
     posts: _,
-    responses: _,  // The walks above read these.
     readings: _,
     unit_edits: _,
   } = after
@@ -275,13 +285,27 @@ pub fn new_texts_say_something(before: State, after: State) -> Bool {
         says_something(reason)
       },
     )
-    and all_new_wordings(before, after, (_, _, it) => is_answer_filled_in(it.answer))
-    and all_new_reviews(before, after, (_, _, it) => it.verdict is :endorsed or says_something(it.note))
-    and all_new_checks(before, after, (_, _, it) => it.finding is not :sent_back or says_something(it.note))
+    and responses.all_changes(before.responses, (_, was, now) => adds_no_blank(was, now))
     and comments.all_changes(before.comments, (_, _, new_row) => {
       stored = new_row else return true
       stored.read(private_rows.read_as(stored.owner)) is some(it) and says_something(it.text)
     })
+}
+
+// This is one walk, since no proof is found if the rule calls `all_new_wordings` and the other two.
+fn adds_no_blank(was: read Responses?, new_row: read Responses?) -> Bool {
+  now = new_row else return true
+  all_added(was?.wordings.size, now.wordings, it => is_answer_filled_in(it.answer))
+    and all_added(
+      was?.reviews.size,
+      now.reviews,
+      it => it.verdict is :endorsed or says_something(it.note),
+    )
+    and all_added(
+      was?.checks.size,
+      now.checks,
+      it => it.finding is not :sent_back or says_something(it.note),
+    )
 }
 
 fn is_filled_in(report: Report) -> Bool {
