@@ -1,6 +1,6 @@
-// Plays long random histories of one lesson on the server and on a plain model of NOTES.md, which
-// shares no code with it. People move, units change and days pass along the way. Both have to
-// accept the same steps, and show each person the same things.
+// Plays long random histories of one lesson on the server and on a plain model of the rules in
+// NOTES.md and README.md, which shares no code with it. People move, units change and days pass
+// along the way. Both have to accept the same steps, and show each person the same things.
 import calls { Edit, Seen }
 import random
 import server/scenarios { Reply, TestClient, kill, start, wait }
